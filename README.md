@@ -1,0 +1,3 @@
+# Client Site Template Rollout
+
+An HTTP service that merges a new standard configuration into customized client sites.

@@ -1,0 +1,29 @@
+// The stored data, and the rules that every change to it has to pass.
+import server/saved_state { Tx }
+import server/store
+
+// A member with this role is an engineer. Every other member is an account lead.
+pub const engineer_role = 1
+
+pub data Standard { config: Text, submitted_by: Text, submitted_at: Moment }
+
+pub type State {
+  pub standards: store.Table<Int, Standard> = store.Table(),  // by version
+  pub last_version: Int = 0,
+}
+
+pub State is store.Tables
+
+pub const database = saved_state.Database<State>.new()
+
+pub State is saved_state.Stored {
+  keeps_members = true
+
+  fn rules(before: State, after: State, edit tx: Tx) {
+    // A new table won't compile until it's listed here.
+    State { standards, last_version: _ } = after
+
+    by_engineer = standards.all_changes(before.standards, (_, _, _) => tx.role >= engineer_role)
+    tx.guard_rule("only an engineer changes the standards", by_engineer)
+  }
+}
