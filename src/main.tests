@@ -20,3 +20,17 @@ test "an engineer's standards are numbered, even across a crash" with scenarios 
     expect eve.post("/standards", `{"config":{}}`).int_at("version") == 2
   })
 }
+
+test "a standard is checked, and reads back after a crash" with scenarios {
+  with_server(() => {
+    eve = log_in("eve")
+    refused = eve.post("/standards", `{"config":{"menu":[{"id":"a"},{"id":"a"}]}}`)
+    expect refused.status() == 400 and refused.text_at("field") == "config.menu[a]"
+
+    expect eve.post("/standards", `{"config":{"menu":[{"id":"b"},{"id":"a"}]}}`).status() == 201
+    kill()
+    start([])
+    expect eve.get("/standards/1").json_at("config") == `{"menu":[{"id":"b"},{"id":"a"}]}`
+    expect eve.get("/standards/2").status() == 404
+  })
+}

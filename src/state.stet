@@ -1,11 +1,12 @@
 // The stored data, and the rules that every change to it has to pass.
 import server/saved_state { Tx }
 import server/store
+import ./tree { Node }
 
 // A member with this role is an engineer. Every other member is an account lead.
 pub const engineer_role = 1
 
-pub data Standard { config: Text, submitted_by: Text, submitted_at: Moment }
+pub data Standard { config: Frozen<Node>, submitted_by: Text, submitted_at: Moment }
 
 pub type State {
   pub standards: store.Table<Int, Standard> = store.Table(),  // by version
