@@ -84,6 +84,9 @@ pub fn raw(node: Node, path: [Step] = []) -> RawJson {
   RawJson.read_json(text(node, path)) else panic("a node is always written as JSON")
 }
 
+// A list's order as a value, for showing it to people.
+pub fn ids(order: [Step]) -> Node { :value(json.encode(order.map(step => "{step.label()}"))) }
+
 fn write(node: Node, reached_by: Step?, edit out: Text) {
   if node is :value(value) { return out.add(value) }
 

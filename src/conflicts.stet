@@ -1,0 +1,41 @@
+// Conflicts, and the decisions that settle them.
+import codec
+import json
+import sha256
+import ./paths { Path }
+import ./tree { Node }
+import ./tree_json
+
+pub type Kind =
+  | both_changed
+  | both_added
+  | client_deleted    // The client deleted it, and the standard changed it.
+  | standard_removed  // The client changed or moved it, and the standard removed it.
+  | both_reordered    // The three sides are the ids of the items that they all have.
+
+// What the starting version, the site and the new standard each have at `path`.
+pub data Conflict { path: Path, kind: Kind, base: Node?, site: Node?, standard: Node? }
+
+pub type Choice = keep_site | take_standard
+
+// Choices by their conflict's id.
+pub type Decisions = Map<Text, Choice>
+
+// The id depends on all of the conflict and on nothing else. So identical conflicts share one
+// decision, and a decision never applies to a value that nobody saw.
+pub fn Conflict.id(self) -> Text {
+  sides = [@base, @site, @standard].map(side => side.map(node => tree_json.text(node)) else "")
+  digest = sha256.sha256(json.encode((paths.format(@path), @kind.name, sides)))
+  codec.hex(digest[..16])
+}
+
+// A conflict that a merge came across.
+pub data Raised { conflict: Conflict, id: Text, choice: Choice? }
+
+pub fn raise(take conflict: Conflict, decisions: Decisions) -> Raised {
+  id = conflict.id()
+  Raised { conflict, choice: decisions.get(id), id }
+}
+
+// An undecided conflict leaves the site as it is.
+pub fn Raised.takes_standard(self) -> Bool { @choice is some(:take_standard) }
