@@ -9,12 +9,20 @@ import ./tree_json
 pub type Kind =
   | both_changed
   | both_added
-  | client_deleted    // The client deleted it, and the standard changed it.
+  | client_deleted  // The client deleted it, and the standard changed it.
   | standard_removed  // The client changed or moved it, and the standard removed it.
-  | both_reordered    // The three sides are the ids of the items that they all have.
+  | both_reordered  // The three sides are the ids of the items that they all have.
+  | rename_blocked  // The client customized where a setting moves to. `standard` is after the move.
 
 // What the starting version, the site and the new standard each have at `path`.
-pub data Conflict { path: Path, kind: Kind, base: Node?, site: Node?, standard: Node? }
+pub data Conflict {
+  path: Path,
+  kind: Kind,
+  base: Node?,
+  site: Node?,
+  standard: Node?,
+  renamed_from: Path? = none,
+}
 
 pub type Choice = keep_site | take_standard
 
@@ -25,7 +33,8 @@ pub type Decisions = Map<Text, Choice>
 // decision, and a decision never applies to a value that nobody saw.
 pub fn Conflict.id(self) -> Text {
   sides = [@base, @site, @standard].map(side => side.map(node => tree_json.text(node)) else "")
-  digest = sha256.sha256(json.encode((paths.format(@path), @kind.name, sides)))
+  source = @renamed_from.map(path => paths.format(path))
+  digest = sha256.sha256(json.encode((paths.format(@path), @kind.name, sides, source)))
   codec.hex(digest[..16])
 }
 

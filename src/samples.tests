@@ -1,7 +1,8 @@
 // Helpers that the tests share.
 import json
 import ./conflicts { Choice, Decisions, Raised }
-import ./paths
+import ./paths { Path }
+import ./renames { Rename }
 import ./tree { Node }
 import ./tree_json
 
@@ -25,3 +26,13 @@ pub fn summary(raised: [Raised]) -> Text {
 pub fn decide_all(raised: [Raised], choice: Choice) -> Decisions {
   Map.of(raised, one => (one.id, choice))
 }
+
+// Renames, written as in "a>b g.x>y".
+pub fn renamed(written: Str) -> List<Rename> {
+  written.words().map(word => {
+    (from, to) = word.cut('>')
+    Rename { from: path(from), to: path(to else panic("a rename has a >")) }
+  })
+}
+
+pub fn path(text: Str) -> Path { paths.parse(text) else panic("the path is well formed") }

@@ -1,0 +1,133 @@
+// Renamed settings. A site and its starting version are both renamed before they're merged with the
+// new standard, so a customization is compared with the setting that it was made to.
+import error
+import ./conflicts { Conflict, Decisions, Raised, raise }
+import ./paths { Path, Step }
+import ./tree { Node }
+
+// `from` is a setting of one standard, and `to` is a setting of the next. A version's renames all
+// happen at once, so two settings can swap names, and a setting can be renamed along with its
+// group.
+pub data Rename { from: Path, to: Path } where not from.is_empty() and not to.is_empty()
+
+pub fn Rename.inverse(self) -> Rename { Rename { from: @to, to: @from } }
+
+// Reads pairs of paths, and fails with 400 unless they lead from `previous` to `next`.
+pub fn read_all(written: [(Text, Text)], previous: Node, next: Node) -> List<Rename> {
+  var renames = List<Rename>(), sources = Set<Path>(), targets = Set<Path>()
+  for at, (from_text, to_text) in written {
+    from = setting_in(previous, from_text)
+      else fail invalid("renames[{at}].from", "isn't a setting of the previous standard")
+    to = setting_in(next, to_text)
+      else fail invalid("renames[{at}].to", "isn't a setting of the new standard")
+    if sources.has(from) { fail invalid("renames[{at}].from", "is renamed twice") }
+    if targets.has(to) {
+      fail invalid("renames[{at}].to", "is the new name of two settings")
+    }
+
+    sources.add(from)
+    targets.add(to)
+    renames.push(Rename { from, to })
+  }
+
+  renames
+}
+
+fn setting_in(standard: Node, text: Str) -> Path? {
+  path = try paths.parse(text)
+  if path.last() is some(:setting(_)) and standard.at(path) is not none { path } else { none }
+}
+
+fn invalid(field: Str, take reason: error.Sentence) -> error.Error {
+  error.with_field(error.bad_request(reason, code: "bad_rename"), field)
+}
+
+// Where each of `places` is once the renames are made. The innermost rename of a place applies.
+pub fn follow(renames: [Rename], places: [Path]) -> List<Path> {
+  targets = Map.of(renames, rename => (rename.from, rename.to))
+  places.map(place => {
+    for size in reverse 0..=place.size {
+      if targets.get(place[..size]) is some(target) { return target + place[size..] }
+    }
+
+    place
+  })
+}
+
+// A site and its starting version, on their way through renames. `kept` lists the places where a
+// rename was blocked and the site keeps what it has.
+pub data Pair { base: Node, site: Node, kept: List<Path> = [], raised: List<Raised> = [] }
+
+// A setting that has left its old place in both versions.
+data Moving { rename: Rename, base: Node?, site: Node? }
+
+pub fn Pair.rename(edit self, renames: [Rename], decisions: Decisions) {
+  @kept = follow(renames, @kept)
+
+  // A setting leaves before the group around it does, and arrives after.
+  var all_moving = List<Moving>()
+  for rename in renames.sorted_by(rename => -rename.from.size) {
+    base = @base.detach(rename.from)
+    site = @site.detach(rename.from)
+    if base is not none or site is not none { all_moving.push(Moving { rename, base, site }) }
+  }
+
+  all_moving.sort_by(moving => moving.rename.to.size)
+  for moving in all_moving { @attach(moving, decisions) }
+}
+
+fn Pair.attach(edit self, moving: Moving, decisions: Decisions) {
+  to = moving.rename.to
+  place = to[..reachable_steps(@site, to)]
+  if @site.at(place) == @base.at(place) {
+    @base.put(to, moving.base)
+    @site.put(to, moving.site)
+    return
+  }
+
+  // The client deleted the setting, and has nothing under its new name, so it stays deleted.
+  if moving.site is none and @site.at(to) is none { return @base.put(to, moving.base) }
+
+  proposed = after_move(@base.at(place), to[place.size..], moving.site)
+  conflict = Conflict {
+    path: place,
+    kind: :rename_blocked,
+    base: @base.at(place),
+    site: @site.at(place),
+    standard: proposed,
+    renamed_from: moving.rename.from,
+  }
+
+  raised = raise(conflict, decisions)
+  if raised.takes_standard() {
+    @base.put(to, moving.base)
+    @site.put(place, proposed)
+    @kept.retain(other => other != place)
+  } else {
+    @kept.push(place)
+  }
+
+  @raised.push(raised)
+}
+
+// How many steps of `path` lead to its end, or to the first parent that's missing or in the way.
+fn reachable_steps(root: Node, path: [Step]) -> Size {
+  for size in 1..path.size {
+    if not (root.at(path[..size]) is some(parent) and parent.can_hold(path[size])) { return size }
+  }
+
+  path.size
+}
+
+fn after_move(parent: read Node?, rest: [Step], setting: Node?) -> Node? {
+  if rest.is_empty() { return setting }
+  var filled: Node = copy (parent else :group(Map()))
+  filled.put(rest, setting)
+  filled
+}
+
+// Has the merge see no change by the standard at the places that the site keeps, so that one
+// decision settles each of them.
+pub fn Pair.settle_kept(edit self, standard: Node) {
+  for place in @kept { @base.put(place, standard.at(place)) }
+}

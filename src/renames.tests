@@ -1,0 +1,67 @@
+import ./conflicts { Choice }
+import ./samples { config, decide_all, path, renamed, summary }
+import ./tree_json
+
+fn renamed_pair(base: Str, site: Str, renames: Str, decisions: Decisions = Map()) -> Pair {
+  var pair = Pair { base: config(base), site: config(site) }
+  pair.rename(renamed(renames), decisions)
+  pair
+}
+
+test "a site's value moves with its setting" {
+  (base, site, renames, expected) = each(
+    (`{"a":1}`, `{"a":2}`, "a>b", `{"b":2}`),
+    (`{"a":1,"b":2}`, `{"a":3,"b":4}`, "a>b b>a", `{"a":4,"b":3}`),
+    (`{"a":1,"b":2}`, `{"a":3,"b":2}`, "a>b", `{"b":3}`),
+    (`{"a":1}`, `{"a":2}`, "a>a.url", `{"a":{"url":2}}`),
+    (`{"a":{"url":1}}`, `{"a":{"url":2}}`, "a.url>a", `{"a":2}`),
+    (`{"g":{"a":1}}`, `{"g":{"a":2,"x":3}}`, "g>h g.a>h.b", `{"h":{"b":2,"x":3}}`),
+    (`{"a":1}`, `{"a":2,"g":{"x":3}}`, "a>g.a", `{"g":{"a":2,"x":3}}`),
+    (
+      `{"m":[{"id":"i","a":1}]}`,
+      `{"m":[{"id":"i","a":2}]}`,
+      "m[i].a>m[i].b",
+      `{"m":[{"id":"i","b":2}]}`,
+    ),
+    (`{"a":1}`, `{}`, "a>b", `{}`),
+    (`{"m":[{"id":"i","a":1}]}`, `{"m":[]}`, "m[i].a>m[i].b", `{"m":[]}`),
+  )
+  pair = renamed_pair(base, site, renames)
+  expect tree_json.text(pair.site) == expected and pair.raised.is_empty()
+}
+
+test "a rename doesn't overwrite or undo a customization without a decision" {
+  (base, site, renames, kept, taken, place) = each(
+    (`{"a":1}`, `{"a":2,"b":3}`, "a>b", `{"b":3}`, `{"b":2}`, "b"),
+    (`{"a":1}`, `{"b":3}`, "a>b", `{"b":3}`, `{}`, "b"),
+    (`{"a":1}`, `{"a":2,"g":3}`, "a>g.a", `{"g":3}`, `{"g":{"a":2}}`, "g"),
+    (`{"a":1,"g":{"x":1}}`, `{"a":2}`, "a>g.a", `{}`, `{"g":{"a":2,"x":1}}`, "g"),
+    (`{"a":{"url":1}}`, `{"a":{"url":1,"x":2}}`, "a.url>a", `{"a":{"x":2}}`, `{"a":1}`, "a"),
+  )
+  raised = renamed_pair(base, site, renames).raised
+  expect summary(raised) == "rename_blocked {place}"
+  for (choice, expected) in [(Choice.keep_site, kept), (Choice.take_standard, taken)] {
+    expect renamed_pair(base, site, renames, decide_all(raised, choice)).site == config(expected)
+  }
+}
+
+test "a path follows the innermost rename around it" {
+  expect follow(renamed("g>h g.a>b"), [path("g.a[i]"), path("g.c"), path("ga")])
+    == [path("b[i]"), path("h.c"), path("ga")]
+}
+
+fn refusal(written: [(Text, Text)]) -> Text {
+  (previous, next) = (config(`{"a":1,"b":1,"m":[{"id":"i"}]}`), config(`{"c":1,"d":1}`))
+  _ = read_all(written, previous, next) catch e { return e.public_message() }
+  "accepted"
+}
+
+test refusal {
+  [("a", "c"), ("b", "d")] => "accepted"
+  [("c", "c")]             => "renames[0].from: isn't a setting of the previous standard"
+  [("m[i]", "c")]          => "renames[0].from: isn't a setting of the previous standard"
+  [("a", "")]              => "renames[0].to: isn't a setting of the new standard"
+  [("a", "b")]             => "renames[0].to: isn't a setting of the new standard"
+  [("a", "c"), ("a", "d")] => "renames[1].from: is renamed twice"
+  [("a", "c"), ("b", "c")] => "renames[1].to: is the new name of two settings"
+}
