@@ -1,0 +1,33 @@
+import ./samples { config, decide_all, menu, path, summary }
+
+test "an edit records the items that it deletes, and forgets those that it puts back" {
+  nested = config(`{"m":[{"id":"a","sub":[{"id":"b"}]},{"id":"c"}],"setting":1}`)
+  deleted = after_edit([], nested, config(menu("c")))
+  expect deleted == [path("m[a]"), path("m[a].sub[b]")]
+  expect after_edit(deleted, config(menu("c")), config(menu("a")))
+    == [path("m[a].sub[b]"), path("m[c]")]
+}
+
+test "a deleted item only comes back by a decision" {
+  (site, standard, deleted) = (config(menu("a")), config(menu("a b c")), [path("m[b]")])
+  var held = copy standard, taken = copy standard
+  raised = hold_back(edit held, site, standard, deleted, [], Map())
+  expect held == config(menu("a c")) and summary(raised) == "item_returns m[b]"
+
+  _ = hold_back(edit taken, site, standard, deleted, [], decide_all(raised, :take_standard))
+  expect taken == standard
+}
+
+test "an item that moved to another list is held back, but one that only shares its id isn't" {
+  (in_menu, found) = each((`[]`, "item_returns footer[b]"), (`[{"id":"b"}]`, ""))
+  standard = config(`{"footer":[{"id":"b"}],"m":` + in_menu + `}`)
+  var merged = config(`{"footer":[{"id":"b"}],"m":[]}`)
+  raised = hold_back(edit merged, config(menu("")), standard, [path("m[b]")], [], Map())
+  expect summary(raised) == found
+}
+
+test "an item that's part of another conflict isn't asked about twice" {
+  standard = config(menu("b"))
+  var merged = copy standard
+  expect hold_back(edit merged, config(`{}`), standard, [path("m[b]")], [path("m")], Map()) == []
+}
