@@ -1,0 +1,70 @@
+// Takes a site to another version of the standard: renames, then the merge, then deleted items.
+import ./conflicts { Decisions, Raised }
+import ./deletions
+import ./merging
+import ./paths { Path }
+import ./renames { Pair, Rename }
+import ./tree { Node }
+
+// What a client has: its configuration, and the items that it has deleted.
+pub data Content { config: Frozen<Node>, deleted: List<Path> = [] }
+
+pub fn Content.edited(self, take config: Frozen<Node>) -> Content {
+  Content { deleted: deletions.after_edit(@deleted, @config.value, config.value), config }
+}
+
+// `content` keeps the site's side of any conflict that's undecided.
+pub data Outcome { content: Content, raised: List<Raised> }
+
+pub fn Outcome.open_conflicts(self) -> Int { @raised.count(raised => raised.choice is none) }
+
+// `renamings` has the renames of each version after `base`, up to and including `standard`.
+pub fn upgrade(
+  base: Node,
+  site: Content,
+  renamings: [List<Rename>],
+  standard: Node,
+  decisions: Decisions,
+) -> Outcome {
+  var pair = Pair { base, site: site.config.value }, deleted = site.deleted
+  for renaming in renamings {
+    pair.rename(renaming, decisions)
+    deleted = renames.follow(renaming, deleted)
+  }
+
+  pair.settle_kept(standard)
+  merged = merging.merge(pair.base, pair.site, standard, [], decisions)
+  var config = merged.node else panic("all three versions have a root")
+
+  disputed = merged.raised
+    .filter(raised => raised.conflict.kind is not :both_reordered)
+    .map(raised => raised.conflict.path)
+  returns = deletions.hold_back(edit config, pair.site, standard, deleted, disputed, decisions)
+  deleted = deletions.still_absent(deleted + returns.map(raised => raised.conflict.path), config)
+  Outcome {
+    content: Content { config: Frozen.of(config), deleted },
+    raised: pair.raised + merged.raised + returns,
+  }
+}
+
+// Reverses the upgrade that turned `before` into `after`, for a site that now has `current`. It's
+// an upgrade in the other direction, whose customizations are the edits that were made since.
+pub fn undo(
+  before: Content,
+  after: Content,
+  current: Content,
+  renamings: [List<Rename>],
+  decisions: Decisions,
+) -> Outcome {
+  backward = renamings.reversed().map(renaming => renaming.map(rename => rename.inverse()))
+  deleted_earlier = Set.of(after.deleted)
+  edits = Content {
+    ..current,
+    deleted: current.deleted.filter(path => not deleted_earlier.has(path)),
+  }
+
+  var outcome = upgrade(after.config.value, edits, backward, before.config.value, decisions)
+  deleted = before.deleted + outcome.content.deleted
+  outcome.content.deleted = deletions.still_absent(deleted, outcome.content.config.value)
+  outcome
+}

@@ -1,0 +1,160 @@
+import ./conflicts { Choice }
+import ./paths { Step }
+import ./samples { config, decide_all, menu, path, renamed, summary }
+import ./tree_json
+
+fn customized(standard: Str, site: Str) -> Content {
+  Content { config: Frozen.of(config(standard)) }.edited(Frozen.of(config(site)))
+}
+
+fn Outcome.gives(self, expected: Str, found: Str = "") -> Bool {
+  @content.config.value == config(expected) and summary(@raised) == found
+}
+
+test "a customization follows its setting through several versions" {
+  site = customized(`{"a":1,"x":1}`, `{"a":2,"x":1}`)
+  renamings = [renamed("a>b x>y"), renamed("b>g.c")]
+  outcome = upgrade(config(`{"a":1,"x":1}`), site, renamings, config(`{"g":{"c":1},"y":5}`), Map())
+  expect outcome.gives(`{"g":{"c":2},"y":5}`)
+}
+
+test "one decision keeps a client's own setting, even if it has the renamed one's value" {
+  (base, standard) = (config(`{"a":1}`), config(`{"b":9}`))
+  site = customized(`{"a":1}`, `{"a":1,"b":1}`)
+  open = upgrade(base, site, [renamed("a>b")], standard, Map())
+  (choice, expected) = each((Choice.keep_site, `{"b":1}`), (Choice.take_standard, `{"b":9}`))
+  decided = upgrade(base, site, [renamed("a>b")], standard, decide_all(open.raised, choice))
+  expect decided.gives(expected, "rename_blocked b") and decided.open_conflicts() == 0
+}
+
+test "a deleted item is held back after the standard drops it, renames its list and adds it again" {
+  (v1, v2, v3) = (config(menu("a b")), config(menu("a")), config(`{"nav":[{"id":"a"},{"id":"b"}]}`))
+  at_v2 = upgrade(v1, customized(menu("a b"), menu("a")), [], v2, Map())
+  expect at_v2.gives(menu("a"))
+
+  at_v3 = upgrade(v2, at_v2.content, [renamed("m>nav")], v3, Map())
+  expect at_v3.gives(`{"nav":[{"id":"a"}]}`, "item_returns nav[b]")
+  expect at_v3.content.deleted == [path("nav[b]")]
+  expect upgrade(v3, at_v3.content, [], v3, Map()).gives(`{"nav":[{"id":"a"}]}`)
+}
+
+test "undoing keeps later edits, under their old names" {
+  before = customized(`{"a":1,"m":[{"id":"i"}]}`, `{"a":1,"m":[{"id":"i"}],"own":1}`)
+  after = Content { config: Frozen.of(config(`{"b":1,"n":[{"id":"i"}],"new":1,"own":1}`)) }
+  renamings = [renamed("a>b m>n")]
+  current = after.edited(Frozen.of(config(`{"b":2,"n":[],"new":1,"own":1}`)))
+  undone = undo(before, after, current, renamings, Map())
+  expect undone.gives(`{"a":2,"m":[],"own":1}`) and undone.content.deleted == [path("m[i]")]
+
+  clashing = after.edited(Frozen.of(config(`{"b":1,"n":[{"id":"i"}],"new":2,"own":1}`)))
+  expect summary(undo(before, after, clashing, renamings, Map()).raised) == "standard_removed new"
+}
+
+// The generated tests use a few places, so that edits and renames often meet.
+const places: List<Text> = [
+  "a", "b", "g", "g.a", "g.b", "h", "h.a", "m", "m[x].a", "m[y].a", "m[z].b", "m[x].sub[y].a",
+  "n[x].a",
+]
+
+type Place = Int where 0 <= it < 13
+type Value = Int where 0 <= it <= 2
+type Edit = set(Place, Value) | remove(Place) | remove_parent(Place) | move_last(Place)
+
+fn with_edits(start: Node, edits: [Edit]) -> Node {
+  var node = copy start
+  for change in edits {
+    (:set(at, _) | :remove(at) | :remove_parent(at) | :move_last(at)) = change
+    place = path(places[at])
+    parent = place[..max(place.size - 1, 1)]
+    match change {
+      :set(_, value) => node.put(place, :value("{value}"))
+      :remove(_) => _ = node.detach(place)
+      :remove_parent(_) => _ = node.detach(parent)
+      :move_last(_) => if node.detach(parent) is some(moved) { node.put(parent, moved) }
+    }
+  }
+
+  node
+}
+
+data World {
+  base: List<Edit>,
+  site: List<Edit>,
+  renames: List<(Place, Place)>,
+  standard: List<Edit>,
+}
+
+data Versions { base: Node, site: Content, renaming: List<Rename>, standard: Node }
+
+fn World.versions(self) -> Versions {
+  start =
+    config(`{"a":0,"g":{"a":0,"b":0},"m":[{"id":"x","a":0},{"id":"y","a":0},{"id":"z","b":0}]}`)
+  base = with_edits(start, @base)
+  var renaming = List<Rename>(), standard = copy base
+  for (from, to) in @renames {
+    rename = Rename { from: path(places[from]), to: path(places[to]) }
+    is_new = renaming.all(other => other.from != rename.from and other.to != rename.to)
+    if is_new and standard.detach(rename.from) is some(moved) {
+      standard.put(rename.to, moved)
+      renaming.push(rename)
+    }
+  }
+
+  standard = with_edits(standard, @standard)
+  renaming.retain(rename => base.at(rename.from) is not none and standard.at(rename.to) is not none)
+  site = Content { config: Frozen.of(base) }.edited(Frozen.of(with_edits(base, @site)))
+  Versions { base, site, renaming, standard }
+}
+
+fn Versions.upgraded(self, decisions: Decisions = Map()) -> Outcome {
+  upgrade(@base, @site, [@renaming], @standard, decisions)
+}
+
+// Written apart from `renames.follow`, so that it can judge it.
+fn Versions.new_place(self, place: [Step]) -> Path {
+  around = @renaming.filter(rename => paths.is_within(place, rename.from))
+  rename = around.max_by(rename => rename.from.size) else return place
+  rename.to + place[rename.from.size..]
+}
+
+test "a site with no customizations becomes the new standard" (world: World) {
+  versions = World { ..world, site: [] }.versions()
+  outcome = versions.upgraded()
+  expect outcome.content.config.value == versions.standard and outcome.raised.is_empty()
+}
+
+test "every customized value is under its new name, unless its rename is in conflict" (
+  world: World,
+) {
+  versions = world.versions()
+  outcome = versions.upgraded()
+  for place in places.map(text => path(text)) {
+    custom = versions.site.config.value.at(place)
+    if custom is not some(:value(_)) or custom == versions.base.at(place) { continue }
+    is_blocked = outcome.raised.any(raised => {
+      raised.conflict.renamed_from is some(from) and paths.is_within(place, from)
+    })
+
+    expect is_blocked or outcome.content.config.value.at(versions.new_place(place)) == custom
+  }
+}
+
+test "no deleted item is back while nothing is decided" (world: World) {
+  versions = world.versions()
+  outcome = versions.upgraded()
+  for place in versions.site.deleted {
+    expect outcome.content.config.value.at(versions.new_place(place)) is none
+  }
+}
+
+test "however it's decided, an upgrade is well formed and can be undone exactly" (
+  world: World,
+  choice: Choice,
+) {
+  versions = world.versions()
+  after = versions.upgraded(decide_all(versions.upgraded().raised, choice)).content
+  expect config(tree_json.text(after.config.value)) == after.config.value
+
+  undone = undo(versions.site, after, after, [versions.renaming], Map())
+  expect undone.content == versions.site and undone.raised.is_empty()
+}
