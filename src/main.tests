@@ -1,4 +1,5 @@
 // These tests run the real server on a simulated network, disk and clock.
+import json
 import server/scenarios { TestClient, anonymous, as_user, kill, start }
 
 fn with_server(scene: fn()) {
@@ -8,6 +9,40 @@ fn with_server(scene: fn()) {
 fn log_in(name: Str) -> TestClient {
   as_user(name)
     .with_login(anonymous().post("/login", "name={name}&password={name}+password", :form))
+}
+
+// Returns the new member's id.
+fn add_member(eve: TestClient, name: Str, role: Str = "lead") -> Text {
+  member = json.object().put("name", name).put("password", "{name} password").put("role", role)
+  eve.post("/members", member.finish()).text_at("id")
+}
+
+test "only engineers add and disable people" with scenarios {
+  with_server(() => {
+    eve = log_in("eve")
+    (ann_id, ed_id) = (add_member(eve, "ann"), add_member(eve, "ed", "engineer"))
+    (ann, ed) = (log_in("ann"), log_in("ed"))
+    expect ann.post("/members", `{"name":"x","password":"x password","role":"lead"}`).status()
+      == 403
+    expect ann.delete("/members/{ed_id}").status() == 403
+    expect ann.post("/standards", `{"config":{}}`).status() == 403
+    expect ed.get("/members").int_at("members.size") == 3
+
+    expect ed.delete("/members/{ed_id}").status() == 409
+    expect ed.delete("/members/{ann_id}").status() == 204
+    expect eve.delete("/members/{ed_id}").status() == 204
+    expect each(ann, ed).get("/standards/1").status() == 401
+  })
+}
+
+test "a lead replaces the password that an engineer gave them" with scenarios {
+  with_server(() => {
+    _ = add_member(log_in("eve"), "ann")
+    change = `{"password":"ann password","new_password":"known only to me"}`
+    expect log_in("ann").post("/password", change).status() == 200
+    expect anonymous().post("/login", "name=ann&password=ann+password", :form).status() == 401
+    expect anonymous().post("/login", "name=ann&password=known+only+to+me", :form).status() == 200
+  })
 }
 
 test "an engineer's standards are numbered, even across a crash" with scenarios {
