@@ -52,7 +52,7 @@ test "an engineer's standards are numbered, even across a crash" with scenarios 
     expect eve.post("/standards", `{"config":{}}`).int_at("version") == 1
     kill()
     start([])
-    expect eve.post("/standards", `{"config":{}}`).int_at("version") == 2
+    expect eve.post("/standards", `{"follows":1,"config":{}}`).int_at("version") == 2
   })
 }
 
@@ -67,5 +67,19 @@ test "a standard is checked, and reads back after a crash" with scenarios {
     start([])
     expect eve.get("/standards/1").json_at("config") == `{"menu":[{"id":"b"},{"id":"a"}]}`
     expect eve.get("/standards/2").status() == 404
+  })
+}
+
+test "a standard's renames have to lead from the latest standard" with scenarios {
+  with_server(() => {
+    eve = log_in("eve")
+    expect eve.post("/standards", `{"config":{"a":1}}`).status() == 201
+    expect eve.post("/standards", `{"config":{"b":1}}`).text_at("error") == "not_latest"
+
+    misspelled = `{"follows":1,"config":{"b":1},"renames":[{"from":"A","to":"b"}]}`
+    expect eve.post("/standards", misspelled).text_at("field") == "renames[0].from"
+    expect eve.post("/standards", misspelled.replace("A", "a")).status() == 201
+    expect eve.get("/standards/2").json_at("renames") == `[{"from":"a","to":"b"}]`
+    expect eve.get("/standards").int_at("standards.size") == 2
   })
 }

@@ -3,37 +3,69 @@ import error
 import json { Json, RawJson }
 import server/http { Created, Reply, Request, Response, SignedIn, Staff }
 import server/verbs { Verbs }
+import ./paths
+import ./renames
 import ./state { database, Standard }
+import ./tree { Node }
 import ./tree_json
 
 pub fn add_routes(edit router: http.Router<Text>) {
+  router.read("GET /standards", list)
   router.read("GET /standards/:version", show)
   router.with(http.Options { max_body: 256 << 10 }, group => group.write("POST /standards", submit))
 }
 
-data Submission is Json { config: json.Tree }
-data Submitted is Json { version: Int }
+data WrittenRename is Json { from: Text, to: Text }
+
+// `follows` is the version that the renames were written against, and is left out of the first.
+data Submission is Json { follows: Int?, config: json.Tree, renames: List<WrittenRename> = [] }
+
+data Summary is Json { version: Int, submitted_by: Text, submitted_at: Moment }
+
+fn summary(version: Int, standard: Standard) -> Summary {
+  Summary { version, submitted_by: standard.submitted_by, submitted_at: standard.submitted_at }
+}
 
 fn submit(caller: Staff<Text>, request: Request, submission: Submission) -> Response {
   config = Frozen.of(tree_json.read_config(submission.config))
+  written = submission.renames.map(rename => (rename.from, rename.to))
   database.write(request, caller, (state, tx) => {
+    latest = state.latest_version()
+    if submission.follows != latest {
+      fail error.conflict("`follows` must be the latest standard's version.", code: "not_latest")
+    }
+
+    previous = latest.map(version => state.config_of(version)) else Frozen.of(Node.group(Map()))
+    standard = Standard {
+      renames: renames.read_all(written, previous.value, config.value),
+      config,
+      submitted_by: tx.user_id,
+      submitted_at: tx.now,
+    }
+
     state.last_version += 1
-    standard = Standard { config, submitted_by: tx.user_id, submitted_at: tx.now }
     state.standards.insert(state.last_version, standard)
-    Created(Submitted { version: state.last_version }).respond()
+    Created(summary(state.last_version, standard)).respond()
   })
 }
 
-data StandardView is Json {
-  version: Int,
-  config: RawJson,
-  submitted_by: Text,
-  submitted_at: Moment,
+data Summaries is Json { standards: List<Summary> }
+
+fn list(_: SignedIn<Text>, request: Request) -> Summaries {
+  database.read(request, state => {
+    Summaries { standards: state.standards.all().map(row => summary(row.key(), row.value())) }
+  })
 }
+
+data StandardView is Json { version: Int, config: RawJson, renames: List<WrittenRename> }
 
 fn show(_: SignedIn<Text>, request: Request, version: Int) -> StandardView {
   database.read(request, state => {
-    Standard { config, submitted_by, submitted_at } = error.found(state.standards.get(version))
-    StandardView { version, config: tree_json.raw(config.value), submitted_by, submitted_at }
+    standard = error.found(state.standards.get(version))
+    written = standard.renames.map(rename => {
+      WrittenRename { from: paths.format(rename.from), to: paths.format(rename.to) }
+    })
+
+    StandardView { version, config: tree_json.raw(standard.config.value), renames: written }
   })
 }

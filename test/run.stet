@@ -35,7 +35,7 @@ fn main() {
 
   _ = exec.stop(server, :kill, 0s)
   server = start()
-  if api.post_json<Submitted>("/standards", `{"config":{}}`).version != 2 {
+  if api.post_json<Submitted>("/standards", `{"follows":1,"config":{}}`).version != 2 {
     panic("the standard is lost")
   }
 
