@@ -8,14 +8,21 @@ import server/auth
 import server/config
 import server/http
 import server/members
+import server/private_rows
 import server/saved_state
+import ./access
 import ./accounts
+import ./sites
 import ./standards
 import ./state { database, engineer_role }
+
+// A stored site can only be read through access.stet, and by the rules, which show it to nobody.
+claim never uses private_rows.read_as except [access.read_site, state.State.rules]
 
 fn add_routes(edit router: http.Router<Text>) {
   accounts.add_routes(edit router)
   standards.add_routes(edit router)
+  sites.add_routes(edit router)
   router.health("/healthz", () => true)
 }
 

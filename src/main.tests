@@ -1,6 +1,7 @@
 // These tests run the real server on a simulated network, disk and clock.
 import json
-import server/scenarios { TestClient, anonymous, as_user, kill, start }
+import tasks
+import server/scenarios { Reply, TestClient, anonymous, as_user, kill, start }
 
 fn with_server(scene: fn()) {
   scenarios.run(main, settings: ["ENGINEER_NAME=eve", "ENGINEER_PASSWORD=eve password"], scene)
@@ -81,5 +82,90 @@ test "a standard's renames have to lead from the latest standard" with scenarios
     expect eve.post("/standards", misspelled.replace("A", "a")).status() == 201
     expect eve.get("/standards/2").json_at("renames") == `[{"from":"a","to":"b"}]`
     expect eve.get("/standards").int_at("standards.size") == 2
+  })
+}
+
+const first_standard = `{"color":"blue","menu":[{"id":"home"},{"id":"blog"}]}`
+
+data Team { eve: TestClient, ann: TestClient, bo: TestClient, ann_id: Text, bo_id: Text }
+
+// Eve is the engineer. Ann leads acme and apex, and Bo leads bolt. None is customized yet.
+fn set_up_team() -> Team {
+  eve = log_in("eve")
+  (ann_id, bo_id) = (add_member(eve, "ann"), add_member(eve, "bo"))
+  expect eve.post("/standards", `{"config":` + first_standard + `}`).status() == 201
+  for (name, lead) in [("acme", ann_id), ("apex", ann_id), ("bolt", bo_id)] {
+    expect add_site(eve, name, lead).status() == 201
+  }
+
+  Team { eve, ann: log_in("ann"), bo: log_in("bo"), ann_id, bo_id }
+}
+
+fn add_site(eve: TestClient, name: Str, lead: Str, version: Int = 1) -> Reply {
+  eve.post(
+    "/sites",
+    json.object().put("name", name).put("lead", lead).put("version", version).finish(),
+  )
+}
+
+fn edit_body(revision: Int, config: Str) -> Text {
+  `{"revision":` + "{revision}," + `"config":` + config + `}`
+}
+
+fn config_of(client: TestClient, site: Str) -> Text {
+  client.get("/sites/{site}").json_at("config")
+}
+
+// Edits a site by replacing some of its JSON.
+fn customize(client: TestClient, site: Str, text: Str, replacement: Str) {
+  current = client.get("/sites/{site}")
+  config = current.json_at("config").replace(text, replacement)
+  expect client.put("/sites/{site}/config", edit_body(current.int_at("revision"), config)).status()
+    == 200
+}
+
+fn reassign(eve: TestClient, site: Str, lead: Str) -> Reply {
+  eve.put("/sites/{site}/lead", json.object().put("lead", lead).finish())
+}
+
+test "a site starts as its standard, and its lead customizes it" with scenarios {
+  with_server(() => {
+    Team { eve, ann, ann_id, .. } = set_up_team()
+    expect config_of(ann, "acme") == first_standard
+    customize(ann, "acme", `,{"id":"blog"}`, "")
+    expect ann.get("/sites/acme").json_at("deleted_items") == `["menu[blog]"]`
+    expect ann.put("/sites/acme/config", edit_body(1, `{}`)).text_at("error") == "stale"
+
+    expect add_site(eve, "acme", ann_id).text_at("error") == "taken"
+    expect add_site(eve, "Not a name", ann_id).text_at("field") == "name"
+    expect add_site(eve, "new", ann_id, version: 9).text_at("field") == "version"
+    expect add_site(eve, "new", add_member(eve, "ed", "engineer")).text_at("field") == "lead"
+  })
+}
+
+test "a lead has a site only while it's theirs" with scenarios {
+  with_server(() => {
+    Team { eve, ann, bo, bo_id, .. } = set_up_team()
+    expect bo.get("/sites").int_at("sites.size") == 1
+      and eve.get("/sites").int_at("sites.size") == 3
+    expect bo.get("/sites/acme").status() == 404
+    expect bo.put("/sites/acme/config", edit_body(1, `{}`)).status() == 404
+    expect reassign(bo, "acme", bo_id).status() == 403
+
+    expect reassign(eve, "acme", bo_id).status() == 200
+    expect bo.get("/sites/acme").status() == 200 and ann.get("/sites/acme").status() == 404
+  })
+}
+
+test "of two edits to the same revision, only one is saved" with scenarios {
+  with_server(() => {
+    ann = set_up_team().ann
+    configs = [`{"a":1}`, `{"a":2}`]
+    statuses = simulate(only: [], () => {
+      tasks.map_index(2, i => ann.put("/sites/acme/config", edit_body(1, configs[i])).status())
+    })
+
+    expect statuses.sorted() == [200, 409]
+    expect config_of(ann, "acme") == configs[if statuses[0] == 200 { 0 } else { 1 }]
   })
 }

@@ -1,8 +1,10 @@
 // The stored data, and the rules that every change to it has to pass.
+import server/private_rows { Private }
 import server/saved_state { Tx }
 import server/store
 import ./renames { Rename }
 import ./tree { Node }
+import ./upgrades { Content }
 
 // A member with this role is an engineer. Every other member is an account lead.
 pub const engineer_role = 1
@@ -15,9 +17,13 @@ pub data Standard {
   submitted_at: Moment,
 }
 
+// `version` is the standard that the site is on. `revision` goes up with every change to the site.
+pub data Site { revision: Int, version: Int, content: Content }
+
 pub type State {
   pub standards: store.Table<Int, Standard> = store.Table(),  // by version
   pub last_version: Int = 0,
+  pub sites: store.Table<Text, Private<Site>> = store.Table(),  // by name, and owned by their lead
 }
 
 pub State is store.Tables
@@ -36,12 +42,33 @@ pub State is saved_state.Stored {
 
   fn rules(before: State, after: State, edit tx: Tx) {
     // A new table won't compile until it's listed here.
-    State { standards, last_version: _ } = after
+    State { standards, last_version: _, sites } = after
+    is_engineer = tx.role >= engineer_role
 
-    by_engineer = standards.all_changes(before.standards, (_, _, _) => tx.role >= engineer_role)
+    by_engineer = standards.all_changes(before.standards, (_, _, _) => is_engineer)
     tx.guard_rule("only an engineer changes the standards", by_engineer)
 
     fixed = standards.all_changes(before.standards, (_, was, now) => was is none or now is none)
     tx.guard_rule("a submitted standard is never edited", fixed)
+
+    by_own_lead = sites.all_changes(before.sites, (_, was, now) => {
+      is_engineer or (was?.owner == tx.user_id and now?.owner == tx.user_id)
+    })
+
+    tx.guard_rule("a lead only edits their own sites", by_own_lead)
+
+    counted = sites.all_changes(before.sites, (_, was, now) => {
+      old_site = was?.read(private_rows.read_as(was?.owner else "")) else return true
+      now is some(row)
+        and row.read(private_rows.read_as(row.owner))?.revision == old_site.revision + 1
+    })
+
+    tx.guard_rule("each change to a site takes its next revision", counted)
+
+    tx.guard_rule(
+      "there are at most 500 sites",
+      sites.size() <= 500,
+      message: "There are too many sites.",
+    )
   }
 }

@@ -1,0 +1,120 @@
+// The routes for client sites and their customizations.
+import error
+import format
+import json { Json, RawJson }
+import server/http { Created, Reply, Request, Response, SignedIn, Staff }
+import server/private_rows { Private }
+import server/verbs { Verbs }
+import ./access { Found }
+import ./paths
+import ./state { database, Site, State }
+import ./tree_json
+import ./upgrades { Content }
+
+pub fn add_routes(edit router: http.Router<Text>) {
+  router.read("GET /sites", list)
+  router.read("GET /sites/:name", show)
+  router.write("PUT /sites/:name/lead", reassign)
+
+  // There's room for the largest standard, and as much again of the client's own.
+  router.with(http.Options { max_body: 512 << 10 }, group => {
+    group.write("POST /sites", create)
+    group.write("PUT /sites/:name/config", customize)
+  })
+}
+
+// Saves `found`, with whatever was changed in it, as the site's next revision.
+pub fn save(edit state: State, edit found: Found) {
+  found.site.revision += 1
+  state.sites.put(found.name, Private(found.lead, found.site))
+}
+
+data Summary is Json { name: Text, lead: Text, version: Int, revision: Int }
+
+fn summary(found: Found) -> Summary {
+  Summary {
+    name: found.name,
+    lead: found.lead,
+    version: found.site.version,
+    revision: found.site.revision,
+  }
+}
+
+type Name = Text
+  where 1 <= it.size <= 64 and it.bytes.all(byte => byte is 'a'..='z' | '0'..='9' | '-'),
+    "must be 1 to 64 lower-case letters, digits and hyphens"
+
+// `version` is the standard that the site was built from. Without a `config`, it's a plain copy.
+data NewSite is Json { name: Name, lead: Text, version: Int, config: json.Tree? }
+
+fn create(caller: Staff<Text>, request: Request, new: NewSite) -> Response {
+  config = new.config.map(source => Frozen.of(tree_json.read_config(source)))
+  database.write(request, caller, (state, tx) => {
+    access.check_can_lead(tx, new.lead)
+    standard = error.check_field("version", state.standards.get(new.version), "isn't a standard")
+    if state.sites.has(new.name) { fail error.conflict("A site has that name.", code: "taken") }
+
+    content = Content { config: standard.config }.edited(config else standard.config)
+    site = Site { revision: 0, version: new.version, content }
+    var found = Found { name: new.name, lead: new.lead, site }
+    save(edit state, edit found)
+    Created(summary(found)).respond()
+  })
+}
+
+// `revision` is the one that the edit started from, so that it can't overwrite a later one.
+data Edit is Json { revision: Int, config: json.Tree }
+
+fn customize(caller: SignedIn<Text>, request: Request, name: Str, sent: Edit) -> Response {
+  config = Frozen.of(tree_json.read_config(sent.config))
+  database.write(request, caller, (state, tx) => {
+    var found = access.site(state, access.writer_for(tx), name)
+    if sent.revision != found.site.revision {
+      fail error.conflict("The site has changed since that revision.", code: "stale")
+    }
+
+    if config != found.site.content.config {
+      found.site.content = found.site.content.edited(config)
+      save(edit state, edit found)
+    }
+
+    http.json_of(200, summary(found))
+  })
+}
+
+data NewLead is Json { lead: Text }
+
+fn reassign(caller: Staff<Text>, request: Request, name: Str, new: NewLead) -> Response {
+  database.write(request, caller, (state, tx) => {
+    var found = access.site(state, access.writer_for(tx), name)
+    access.check_can_lead(tx, new.lead)
+    if new.lead != found.lead {
+      found.lead = new.lead
+      save(edit state, edit found)
+    }
+
+    http.json_of(200, summary(found))
+  })
+}
+
+data Summaries is Json { sites: List<Summary> }
+
+fn list(caller: SignedIn<Text>, request: Request) -> Summaries {
+  database.read(request, state => {
+    Summaries { sites: access.sites(state, access.viewer_for(caller)).map(summary) }
+  })
+}
+
+data SiteView is Json { summary: format.Flat<Summary>, config: RawJson, deleted_items: List<Text> }
+
+fn show(caller: SignedIn<Text>, request: Request, name: Str) -> SiteView {
+  database.read(request, state => {
+    found = access.site(state, access.viewer_for(caller), name)
+    content = found.site.content
+    SiteView {
+      summary: format.Flat(summary(found)),
+      config: tree_json.raw(content.config.value),
+      deleted_items: content.deleted.map(path => paths.format(path)),
+    }
+  })
+}
