@@ -134,6 +134,8 @@ test "a site starts as its standard, and its lead customizes it" with scenarios 
     expect config_of(ann, "acme") == first_standard
     customize(ann, "acme", `,{"id":"blog"}`, "")
     expect ann.get("/sites/acme").json_at("deleted_items") == `["menu[blog]"]`
+    expect ann.get("/sites/acme").json_at("customizations")
+      == `[{"path":"menu[blog]","kind":"removed","from":{"id":"blog"}}]`
     expect ann.put("/sites/acme/config", edit_body(1, `{}`)).text_at("error") == "stale"
 
     expect add_site(eve, "acme", ann_id).text_at("error") == "taken"

@@ -6,6 +6,7 @@ import server/http { Created, Reply, Request, Response, SignedIn, Staff }
 import server/private_rows { Private }
 import server/verbs { Verbs }
 import ./access { Found }
+import ./differences { Difference }
 import ./paths
 import ./state { database, Site, State }
 import ./tree_json
@@ -105,7 +106,12 @@ fn list(caller: SignedIn<Text>, request: Request) -> Summaries {
   })
 }
 
-data SiteView is Json { summary: format.Flat<Summary>, config: RawJson, deleted_items: List<Text> }
+data SiteView is Json {
+  summary: format.Flat<Summary>,
+  config: RawJson,
+  customizations: List<Difference>,
+  deleted_items: List<Text>,
+}
 
 fn show(caller: SignedIn<Text>, request: Request, name: Str) -> SiteView {
   database.read(request, state => {
@@ -114,6 +120,10 @@ fn show(caller: SignedIn<Text>, request: Request, name: Str) -> SiteView {
     SiteView {
       summary: format.Flat(summary(found)),
       config: tree_json.raw(content.config.value),
+      customizations: differences.between(
+        state.config_of(found.site.version).value,
+        content.config.value,
+      ),
       deleted_items: content.deleted.map(path => paths.format(path)),
     }
   })
