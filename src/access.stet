@@ -15,6 +15,12 @@ pub fn viewer_for(caller: http.SignedIn<Text>) -> Viewer {
   Viewer { id: caller.id, is_engineer: caller.role >= engineer_role }
 }
 
+pub fn engineer(caller: http.Staff<Text>) -> Viewer {
+  claim result.id == caller.id and result.is_engineer == (caller.role >= engineer_role)
+
+  Viewer { id: caller.id, is_engineer: caller.role >= engineer_role }
+}
+
 // Who a change is for.
 pub fn writer_for(tx: Tx) -> Viewer {
   claim result.id == tx.user_id and result.is_engineer == (tx.role >= engineer_role)

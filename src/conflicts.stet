@@ -1,6 +1,7 @@
 // Conflicts, and the decisions that settle them.
 import codec
-import json
+import error
+import json { Json, RawJson }
 import sha256
 import ./paths { Path }
 import ./tree { Node }
@@ -49,3 +50,36 @@ pub fn raise(take conflict: Conflict, decisions: Decisions) -> Raised {
 
 // An undecided conflict leaves the site as it is.
 pub fn Raised.takes_standard(self) -> Bool { @choice is some(:take_standard) }
+
+// A side that has nothing at the path is left out, which tells it from a null.
+pub data ConflictView is Json {
+  id: Text,
+  path: Text,
+  kind: Kind,
+  renamed_from: Text?,
+  base: RawJson?,
+  site: RawJson?,
+  standard: RawJson?,
+  choice: Choice?,
+}
+
+pub fn Raised.view(self) -> ConflictView {
+  Conflict { path, kind, base, site, standard, renamed_from } = @conflict
+  ConflictView {
+    id: @id,
+    path: paths.format(path),
+    kind,
+    renamed_from: renamed_from.map(from => paths.format(from)),
+    base: base.map(node => tree_json.raw(node, path)),
+    site: site.map(node => tree_json.raw(node, path)),
+    standard: standard.map(node => tree_json.raw(node, path)),
+    choice: @choice,
+  }
+}
+
+pub fn unknown(id: Str) -> error.Error {
+  error.with_field(
+    error.conflict("no site has this conflict", code: "no_conflict"),
+    "decisions.{id}",
+  )
+}

@@ -12,6 +12,7 @@ import server/private_rows
 import server/saved_state
 import ./access
 import ./accounts
+import ./rollouts
 import ./sites
 import ./standards
 import ./state { database, engineer_role }
@@ -23,6 +24,7 @@ fn add_routes(edit router: http.Router<Text>) {
   accounts.add_routes(edit router)
   standards.add_routes(edit router)
   sites.add_routes(edit router)
+  rollouts.add_routes(edit router)
   router.health("/healthz", () => true)
 }
 

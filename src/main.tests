@@ -171,3 +171,80 @@ test "of two edits to the same revision, only one is saved" with scenarios {
     expect config_of(ann, "acme") == configs[if statuses[0] == 200 { 0 } else { 1 }]
   })
 }
+
+const second_standard =
+  `{"brand":{"color":"navy"},"menu":[{"id":"home"},{"id":"blog"},{"id":"help"}]}`
+
+fn submit_second(eve: TestClient) {
+  renames = `"renames":[{"from":"color","to":"brand.color"}]`
+  expect eve.post("/standards", `{"follows":1,` + renames + `,"config":` + second_standard + `}`)
+      .status()
+    == 201
+}
+
+// Acme and bolt have the same conflict over their color. Apex has no customizations.
+fn set_up_rollout() -> Team {
+  team = set_up_team()
+  customize(team.ann, "acme", "blue", "red")
+  customize(team.bo, "bolt", "blue", "red")
+  customize(team.bo, "bolt", `,{"id":"blog"}`, "")
+  submit_second(team.eve)
+  team
+}
+
+fn decisions_body(id: Str, choice: Str) -> Text {
+  json.object().object("decisions", json.object().put(id, choice)).finish()
+}
+
+fn decide_first(eve: TestClient, choice: Str) {
+  id = eve.get("/rollouts/2/conflicts").text_at("conflicts.0.id")
+  expect eve.post("/rollouts/2/decisions", decisions_body(id, choice)).status() == 204
+}
+
+test "identical conflicts are grouped, and an engineer decides them once" with scenarios {
+  with_server(() => {
+    Team { eve, ann, .. } = set_up_rollout()
+    groups = eve.get("/rollouts/2/conflicts")
+    id = groups.text_at("conflicts.0.id")
+    expect groups.body.replace(id, "ID")
+      == `{"conflicts":[{"id":"ID","path":"brand.color",`
+        + `"kind":"both_changed","base":"blue","site":"red","standard":"navy","sites":["acme","bolt"]}]}`
+    expect ann.get("/rollouts/2/conflicts").json_at("conflicts.0.sites") == `["acme"]`
+
+    expect ann.post("/rollouts/2/decisions", decisions_body(id, "keep_site")).status() == 403
+    expect eve.post("/rollouts/2/decisions", decisions_body("x", "keep_site")).status() == 409
+    expect eve.post("/rollouts/3/decisions", decisions_body(id, "keep_site")).status() == 404
+    decide_first(eve, "take_standard")
+    expect ann.get("/rollouts/2/conflicts").text_at("conflicts.0.choice") == "take_standard"
+
+    // The decision was about red, so it doesn't cover a color that's chosen later.
+    customize(ann, "acme", "red", "green")
+    expect not ann.get("/rollouts/2/conflicts").contains("take_standard")
+  })
+}
+
+test "pages of conflicts have every group once, with all of its sites" with scenarios {
+  with_server(() => {
+    Team { eve, ann_id, .. } = set_up_team()
+    for i in 0..10 {
+      expect add_site(eve, "s{i}", ann_id).status() == 201
+      customize(eve, "s{i}", "blue", "shade {i % 5}")
+    }
+
+    submit_second(eve)
+    var from = "", shades = List<Text>()
+    for size in [2, 2, 1] {
+      page = eve.get("/rollouts/2/conflicts?limit=2&from={from}")
+      expect page.int_at("conflicts.size") == size and page.contains("next") == (size == 2)
+      for i in 0..size {
+        expect page.int_at("conflicts.{i}.sites.size") == 2
+        shades.push(page.text_at("conflicts.{i}.site"))
+      }
+
+      if size == 2 { from = page.text_at("next") }
+    }
+
+    expect shades.sorted() == List.filled_by(5, i => "shade {i}")
+    expect eve.get("/rollouts/2/conflicts?from=zz").status() == 400
+  })
+}

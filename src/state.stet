@@ -2,6 +2,7 @@
 import server/private_rows { Private }
 import server/saved_state { Tx }
 import server/store
+import ./conflicts { Choice }
 import ./renames { Rename }
 import ./tree { Node }
 import ./upgrades { Content }
@@ -20,10 +21,13 @@ pub data Standard {
 // `version` is the standard that the site is on. `revision` goes up with every change to the site.
 pub data Site { revision: Int, version: Int, content: Content }
 
+pub data Decision { choice: Choice, by: Text, at: Moment }
+
 pub type State {
   pub standards: store.Table<Int, Standard> = store.Table(),  // by version
   pub last_version: Int = 0,
   pub sites: store.Table<Text, Private<Site>> = store.Table(),  // by name, and owned by their lead
+  pub decisions: store.Table<(Int, Text), Decision> = store.Table(),  // by version and conflict
 }
 
 pub State is store.Tables
@@ -42,7 +46,7 @@ pub State is saved_state.Stored {
 
   fn rules(before: State, after: State, edit tx: Tx) {
     // A new table won't compile until it's listed here.
-    State { standards, last_version: _, sites } = after
+    State { standards, last_version: _, sites, decisions } = after
     is_engineer = tx.role >= engineer_role
 
     by_engineer = standards.all_changes(before.standards, (_, _, _) => is_engineer)
@@ -64,6 +68,9 @@ pub State is saved_state.Stored {
     })
 
     tx.guard_rule("each change to a site takes its next revision", counted)
+
+    decided_by_engineer = decisions.all_changes(before.decisions, (_, _, _) => is_engineer)
+    tx.guard_rule("only an engineer decides a conflict", decided_by_engineer)
 
     tx.guard_rule(
       "there are at most 500 sites",

@@ -56,3 +56,9 @@ test "there are at most 500 sites" {
   expect is_allowed("eve", state => for i in 2..=500 { state.sites.put("{i}", row) })
   expect not is_allowed("eve", state => for i in 2..=501 { state.sites.put("{i}", row) })
 }
+
+test "only an engineer decides a conflict" {
+  decision = Decision { choice: :take_standard, by: "eve", at: Moment.epoch() }
+  expect is_allowed("eve", state => state.decisions.put((2, "id"), decision))
+  expect not is_allowed("ann", state => state.decisions.put((2, "id"), decision))
+}

@@ -1,0 +1,107 @@
+// The routes for a rollout's conflicts: listing them in groups, and deciding them.
+import codec
+import error
+import format
+import json { Json }
+import sorted { SortedMap }
+import server/http { Request, Response, SignedIn, Staff }
+import server/verbs { Verbs }
+import ./access { Viewer }
+import ./conflicts { ConflictView, Decisions }
+import ./paths
+import ./plans
+import ./state { database, Decision, State }
+
+pub fn add_routes(edit router: http.Router<Text>) {
+  router.read("GET /rollouts/:version/conflicts", list_conflicts)
+  router.write("POST /rollouts/:version/decisions", decide)
+}
+
+// One conflict, and the sites that have it.
+data Group is Json {
+  conflict: format.Flat<ConflictView>,
+  sites: List<Text> = [],
+  decided_by: Text?,
+}
+
+data Groups is Json { conflicts: List<Group>, next: Text? }
+
+type PageSize = Int where 1 <= it <= 1_000
+data Wanted is http.Query { from: Text = "", limit: PageSize = 200 }
+
+fn list_conflicts(
+  caller: SignedIn<Text>,
+  request: Request,
+  version: Int,
+  wanted: Wanted,
+) -> Groups {
+  from = error.check_field("from", codec.from_hex(wanted.from)?.into_text(), "isn't a cursor")
+  database.read(
+    request,
+    state => group_conflicts(state, access.viewer_for(caller), version, from, wanted.limit),
+  )
+}
+
+// Groups are in the order of their paths. Only one more than a page of them is held at a time.
+fn group_conflicts(
+  state: State,
+  viewer: Viewer,
+  version: Int,
+  from: Str,
+  limit: PageSize,
+) -> Groups {
+  rollout = plans.rollout(state, version)
+  var groups = SortedMap<Text, Group>()
+  for found in access.sites(state, viewer) {
+    outcome = rollout.plan(state, found.site) else continue
+    for raised in outcome.raised {
+      key = "{paths.format(raised.conflict.path)} {raised.id}"
+      if key < from or (groups.size > limit and groups.last() is some(last) and key > last.key) {
+        continue
+      }
+
+      if not groups.has(key) {
+        decided_by = state.decisions.get((version, raised.id))?.by
+        _ = groups.put(key, Group { conflict: format.Flat(raised.view()), decided_by })
+      }
+
+      edit group = groups.get(key) else panic("the group was just added")
+      if group.sites.last() != found.name { group.sites.push(found.name) }
+      if groups.size > limit + 1 { _ = groups.pop_last() }
+    }
+  }
+
+  next = if groups.size > limit { groups.pop_last().map(last => codec.hex(last.key)) } else { none }
+  Groups { conflicts: groups.values(), next }
+}
+
+data NewDecisions is Json { decisions: Decisions }
+
+fn decide(caller: Staff<Text>, request: Request, version: Int, new: NewDecisions) -> Response {
+  // This merges every site, so it's done before the change, which other writers wait for. It's only
+  // to catch a wrong id. If a conflict goes away meanwhile, its decision applies to nothing.
+  database.read(
+    request,
+    state => check_known(state, access.engineer(caller), version, new.decisions),
+  )
+  database.write(request, caller, (state, tx) => {
+    if not state.standards.has(version) { fail error.not_found() }
+    for id, choice in new.decisions {
+      state.decisions.put((version, id), Decision { choice, by: tx.user_id, at: tx.now })
+    }
+
+    http.empty(204)
+  })
+}
+
+fn check_known(state: State, viewer: Viewer, version: Int, decisions: Decisions) {
+  rollout = plans.rollout(state, version)
+  var unknown = Set.of(decisions.keys().filter(id => not rollout.decisions.has(id)))
+  for found in access.sites(state, viewer) {
+    if unknown.is_empty() { return }
+    outcome = rollout.plan(state, found.site) else continue
+    for raised in outcome.raised { _ = unknown.swap_remove(raised.id) }
+  }
+
+  if unknown.keys().first() is some(id) { fail conflicts.unknown(id) }
+}
