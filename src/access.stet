@@ -43,6 +43,18 @@ pub fn site(state: State, viewer: Viewer, name: Str) -> Found {
   error.found(read_site(viewer, name, error.found(state.sites.get(name))))
 }
 
+// The same, for what even an engineer may not do in a lead's place.
+pub fn own_site(state: State, viewer: Viewer, name: Str) -> Found {
+  claim if succeeds { result.lead == viewer.id }
+
+  found = site(state, viewer, name)
+  if found.lead != viewer.id {
+    fail error.forbidden("Only the site's lead may.", code: "not_lead")
+  }
+
+  found
+}
+
 // All that the viewer may see, by name.
 pub fn sites(state: State, viewer: Viewer) -> List<Found> {
   state.sites.all().filter_map(row => read_site(viewer, row.key(), row.value()))

@@ -68,7 +68,7 @@ fn add(caller: Staff<Text>, request: Request, new: NewMember) -> Response {
 
 // A member is disabled and not removed, since the history names them.
 fn disable(caller: Staff<Text>, request: Request, id: Str) -> Response {
-  database.write(request, caller, (_, tx) => {
+  database.write(request, caller, (state, tx) => {
     _ = error.found(tx.members.get(id))
 
     // Engineers may disable each other, and this leaves at least one.
@@ -77,6 +77,7 @@ fn disable(caller: Staff<Text>, request: Request, id: Str) -> Response {
     }
 
     members.disable(edit tx, id, members.allowed_by_app(), database)
+    state.remove_approvals_by(id)
     http.empty(204)
   })
 }

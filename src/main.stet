@@ -12,6 +12,7 @@ import server/private_rows
 import server/saved_state
 import ./access
 import ./accounts
+import ./approvals
 import ./rollouts
 import ./sites
 import ./standards
@@ -25,6 +26,7 @@ fn add_routes(edit router: http.Router<Text>) {
   standards.add_routes(edit router)
   sites.add_routes(edit router)
   rollouts.add_routes(edit router)
+  approvals.add_routes(edit router)
   router.health("/healthz", () => true)
 }
 

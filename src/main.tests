@@ -248,3 +248,69 @@ test "pages of conflicts have every group once, with all of its sites" with scen
     expect eve.get("/rollouts/2/conflicts?from=zz").status() == 400
   })
 }
+
+fn preview(client: TestClient, site: Str, version: Int = 2) -> Reply {
+  client.get("/rollouts/{version}/sites/{site}")
+}
+
+fn approve_seen(client: TestClient, site: Str, seen: Reply, version: Int = 2) -> Reply {
+  body = json.object().put("fingerprint", seen.text_at("fingerprint")).finish()
+  client.put("/rollouts/{version}/sites/{site}/approval", body)
+}
+
+fn approve(lead: TestClient, site: Str, version: Int = 2) {
+  expect approve_seen(lead, site, preview(lead, site, version), version).status() == 204
+}
+
+// Of acme, apex and bolt.
+fn statuses(eve: TestClient) -> Text {
+  progress = eve.get("/rollouts/2")
+  List.filled_by(3, i => progress.text_at("sites.{i}.status")).join(" ")
+}
+
+test "only a site's own lead approves it, once its conflicts are decided" with scenarios {
+  with_server(() => {
+    Team { eve, ann, bo, .. } = set_up_rollout()
+    expect statuses(eve) == "needs_decisions needs_approval needs_decisions"
+    expect bo.get("/rollouts/2").int_at("sites.size") == 1 and preview(bo, "acme").status() == 404
+    expect approve_seen(ann, "acme", preview(ann, "acme")).text_at("error") == "needs_decisions"
+
+    decide_first(eve, "keep_site")
+    seen = preview(ann, "acme")
+    expect seen.json_at("config") == second_standard.replace("navy", "red")
+    expect seen.text_at("conflicts.0.choice") == "keep_site" and seen.int_at("changes.size") == 3
+    expect approve_seen(eve, "acme", seen).status() == 403
+    expect approve_seen(bo, "acme", seen).status() == 404
+    expect approve_seen(ann, "acme", seen).status() == 204
+    expect statuses(eve) == "approved needs_approval needs_approval"
+  })
+}
+
+type Upset = edited | redecided | reassigned | lead_disabled | withdrawn
+
+test "an approval lapses when what it was given for changes" with scenarios {
+  upset = each(Upset.all)
+  with_server(() => {
+    Team { eve, ann, ann_id, bo_id, .. } = set_up_rollout()
+    decide_first(eve, "keep_site")
+    seen = preview(ann, "acme")
+    approve(ann, "acme")
+    customize(ann, "acme", "red", "red")
+    expect preview(eve, "acme").text_at("status") == "approved"
+
+    match upset {
+      :edited => customize(ann, "acme", "blog", "news")
+      :redecided => decide_first(eve, "take_standard")
+      :reassigned => for lead in [bo_id, ann_id] {
+        expect reassign(eve, "acme", lead).status() == 200
+      }
+      :lead_disabled => expect eve.delete("/members/{ann_id}").status() == 204
+      :withdrawn => expect ann.delete("/rollouts/2/sites/acme/approval").status() == 204
+    }
+
+    expect preview(eve, "acme").text_at("status") == "needs_approval"
+    if upset is :edited | :redecided {
+      expect approve_seen(ann, "acme", seen).text_at("error") == "stale"
+    }
+  })
+}

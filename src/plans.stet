@@ -1,9 +1,10 @@
 // What rolling a standard out would do to each site. A plan is never stored. It's worked out from
 // the site and the decisions as they are now, so it can't be out of date.
 import error
+import ./access { Found }
 import ./conflicts { Decisions }
 import ./renames { Rename }
-import ./state { Site, State }
+import ./state { Approval, fingerprint, Site, State }
 import ./tree { Node }
 import ./upgrades { Outcome }
 
@@ -33,4 +34,29 @@ pub fn Rollout.plan(self, state: State, site: Site) -> Outcome? {
     @standard.value,
     @decisions,
   )
+}
+
+// `:done` means that the site is on this version, or a later one.
+pub type Status = needs_decisions | needs_approval | approved | done
+
+// A plan as its lead reviews it. `approval` is only there if it's for this very result.
+pub data Review { outcome: Outcome, fingerprint: Text, approval: Approval? }
+
+pub fn Rollout.review(self, state: State, found: Found) -> Review? {
+  outcome = try @plan(state, found.site)
+  current = fingerprint(found.name, found.site.revision, @version, outcome.content.config.value)
+  given = state.approvals.get((@version, found.name))
+  Review {
+    outcome,
+    approval: if given?.fingerprint == current { given } else { none },
+    fingerprint: current,
+  }
+}
+
+pub fn Review.status(self) -> Status {
+  claim (result is :approved)
+    == (@approval is not none and every raised in @outcome.raised { raised.choice is not none })
+
+  if @outcome.open_conflicts() > 0 { return :needs_decisions }
+  if @approval is none { :needs_approval } else { :approved }
 }

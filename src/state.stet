@@ -1,10 +1,13 @@
 // The stored data, and the rules that every change to it has to pass.
+import codec
+import sha256
 import server/private_rows { Private }
 import server/saved_state { Tx }
 import server/store
 import ./conflicts { Choice }
 import ./renames { Rename }
 import ./tree { Node }
+import ./tree_json
 import ./upgrades { Content }
 
 // A member with this role is an engineer. Every other member is an account lead.
@@ -23,11 +26,19 @@ pub data Site { revision: Int, version: Int, content: Content }
 
 pub data Decision { choice: Choice, by: Text, at: Moment }
 
+// An approval is of one result for one revision of a site, which its fingerprint stands for.
+pub data Approval { fingerprint: Text, by: Text, at: Moment }
+
+pub fn fingerprint(name: Str, revision: Int, version: Int, config: Node) -> Text {
+  codec.hex(sha256.sha256("{name} {revision} {version} {tree_json.text(config)}"))
+}
+
 pub type State {
   pub standards: store.Table<Int, Standard> = store.Table(),  // by version
   pub last_version: Int = 0,
   pub sites: store.Table<Text, Private<Site>> = store.Table(),  // by name, and owned by their lead
   pub decisions: store.Table<(Int, Text), Decision> = store.Table(),  // by version and conflict
+  pub approvals: store.Table<(Int, Text), Approval> = store.Table(),  // by version and site
 }
 
 pub State is store.Tables
@@ -41,12 +52,18 @@ pub fn State.config_of(self, version: Int) -> Frozen<Node> {
   @standards.read(version, standard => standard.config) else panic("the standard exists")
 }
 
+pub fn State.remove_approvals_by(edit self, member_id: Str) {
+  for (key, approval) in @approvals.all().to_list() {
+    if approval.by == member_id { @approvals.remove(key) }
+  }
+}
+
 pub State is saved_state.Stored {
   keeps_members = true
 
   fn rules(before: State, after: State, edit tx: Tx) {
     // A new table won't compile until it's listed here.
-    State { standards, last_version: _, sites, decisions } = after
+    State { standards, last_version: _, sites, decisions, approvals } = after
     is_engineer = tx.role >= engineer_role
 
     by_engineer = standards.all_changes(before.standards, (_, _, _) => is_engineer)
@@ -71,6 +88,17 @@ pub State is saved_state.Stored {
 
     decided_by_engineer = decisions.all_changes(before.decisions, (_, _, _) => is_engineer)
     tx.guard_rule("only an engineer decides a conflict", decided_by_engineer)
+
+    approved_by_lead = approvals.all_changes(before.approvals, ((_, name), _, now) => {
+      is_lead = before.sites.get(name)?.owner == tx.user_id
+      if now is some(approval) {
+        is_lead and approval.by == tx.user_id
+      } else {
+        is_lead or is_engineer
+      }
+    })
+
+    tx.guard_rule("only its lead approves a site", approved_by_lead)
 
     tx.guard_rule(
       "there are at most 500 sites",

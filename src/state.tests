@@ -62,3 +62,20 @@ test "only an engineer decides a conflict" {
   expect is_allowed("eve", state => state.decisions.put((2, "id"), decision))
   expect not is_allowed("ann", state => state.decisions.put((2, "id"), decision))
 }
+
+fn approval(by: Str, revision: Int = 1) -> Approval {
+  Approval {
+    fingerprint: fingerprint("acme", revision, 2, config(`{"a":2}`)),
+    by,
+    at: Moment.epoch(),
+  }
+}
+
+test "only its lead approves a site" {
+  expect is_allowed("ann", state => state.approvals.put((2, "acme"), approval("ann")))
+  other = each("eve", "bo")
+  expect not is_allowed(
+    other,
+    state => state.approvals.put((2, "acme"), approval(each(other, "ann"))),
+  )
+}
