@@ -13,6 +13,7 @@ import server/saved_state
 import ./access
 import ./accounts
 import ./approvals
+import ./waves
 import ./rollouts
 import ./sites
 import ./standards
@@ -27,6 +28,7 @@ fn add_routes(edit router: http.Router<Text>) {
   sites.add_routes(edit router)
   rollouts.add_routes(edit router)
   approvals.add_routes(edit router)
+  waves.add_routes(edit router)
   router.health("/healthz", () => true)
 }
 

@@ -33,12 +33,19 @@ pub fn fingerprint(name: Str, revision: Int, version: Int, config: Node) -> Text
   codec.hex(sha256.sha256("{name} {revision} {version} {tree_json.text(config)}"))
 }
 
+pub data Wave { version: Int, sites: List<Text>, by: Text, at: Moment }
+
+// What a wave did to one site.
+pub data Move { from_version: Int, before: Content, after: Content, approved_by: Text }
+
 pub type State {
   pub standards: store.Table<Int, Standard> = store.Table(),  // by version
   pub last_version: Int = 0,
   pub sites: store.Table<Text, Private<Site>> = store.Table(),  // by name, and owned by their lead
   pub decisions: store.Table<(Int, Text), Decision> = store.Table(),  // by version and conflict
   pub approvals: store.Table<(Int, Text), Approval> = store.Table(),  // by version and site
+  pub waves: store.Table<Int, Wave> = store.Table(),  // numbered from 1
+  pub moves: store.Table<(Int, Text), Move> = store.Table(),  // by wave and site
 }
 
 pub State is store.Tables
@@ -63,7 +70,7 @@ pub State is saved_state.Stored {
 
   fn rules(before: State, after: State, edit tx: Tx) {
     // A new table won't compile until it's listed here.
-    State { standards, last_version: _, sites, decisions, approvals } = after
+    State { standards, last_version: _, sites, decisions, approvals, waves, moves } = after
     is_engineer = tx.role >= engineer_role
 
     by_engineer = standards.all_changes(before.standards, (_, _, _) => is_engineer)
@@ -99,6 +106,35 @@ pub State is saved_state.Stored {
     })
 
     tx.guard_rule("only its lead approves a site", approved_by_lead)
+
+    as_approved = sites.all_changes(before.sites, (name, was, now) => {
+      (some(old_row), some(new_row)) = (was, now) else return true
+      old_site = old_row.read(private_rows.read_as(old_row.owner)) else return false
+      site = new_row.read(private_rows.read_as(new_row.owner)) else return false
+      if site.version <= old_site.version { return is_engineer or site.version == old_site.version }
+      approval = before.approvals.get((site.version, name)) else return false
+      is_engineer
+        and approval.by == old_row.owner
+        and approval.fingerprint
+          == fingerprint(name, old_site.revision, site.version, site.content.config.value)
+    })
+
+    tx.guard_rule("a site only gets a new standard as its lead approved it", as_approved)
+
+    whole = waves.all_changes(before.waves, (number, _, now) => {
+      wave = now else return false
+      is_engineer and wave.sites.all(name => {
+        row = sites.get(name) else return false
+        moves.has((number, name))
+          and row.read(private_rows.read_as(row.owner))?.version == wave.version
+      })
+    })
+
+    tx.guard_rule("a wave moves all of its sites", whole)
+    tx.guard_rule(
+      "what a wave did is never forgotten",
+      moves.all_old_rows(before.moves, _ => false),
+    )
 
     tx.guard_rule(
       "there are at most 500 sites",

@@ -79,3 +79,51 @@ test "only its lead approves a site" {
     state => state.approvals.put((2, "acme"), approval(each(other, "ann"))),
   )
 }
+
+test "a site only gets a new standard as its lead approved it" {
+  var approved = sample_state(), stale = sample_state(), by_another = sample_state()
+  approved.approvals.put((2, "acme"), approval("ann"))
+  stale.approvals.put((2, "acme"), approval("ann", revision: 0))
+  by_another.approvals.put((2, "acme"), approval("bo"))
+
+  upgraded = Private("ann", site(2, 2, `{"a":2}`))
+  expect is_allowed("eve", state => state.sites.put("acme", upgraded), approved)
+  expect not is_allowed("ann", state => state.sites.put("acme", upgraded), approved)
+  expect not is_allowed(
+    "eve",
+    state => state.sites.put("acme", Private("ann", site(2, 2, `{"a":3}`))),
+    approved,
+  )
+  for before in [sample_state(), stale, by_another] {
+    expect not is_allowed("eve", state => state.sites.put("acme", upgraded), before)
+  }
+}
+
+fn wave_of(sites: [Text]) -> Wave { Wave { version: 2, sites, by: "eve", at: Moment.epoch() } }
+
+// Acme has been moved to the second standard, and bolt hasn't.
+fn state_with_move() -> State {
+  var state = sample_state()
+  (before, after) = (site(1), site(2, 2, `{"a":2}`))
+  state.sites.put("acme", Private("ann", after))
+  state.sites.put("bolt", Private("bo", before))
+  for name in ["acme", "bolt"] {
+    state.moves.put((1, name), Move {
+      from_version: 1,
+      before: before.content,
+      after: after.content,
+      approved_by: "ann",
+    })
+  }
+
+  state
+}
+
+test "a wave moves all of its sites, and what it did is never forgotten" {
+  before = state_with_move()
+  expect is_allowed("eve", state => state.waves.put(1, wave_of(["acme"])), before)
+  expect not is_allowed("ann", state => state.waves.put(1, wave_of(["acme"])), before)
+  expect not is_allowed("eve", state => state.waves.put(1, wave_of(["acme", "bolt"])), before)
+  expect not is_allowed("eve", state => state.waves.put(2, wave_of(["acme"])), before)
+  expect not is_allowed("eve", state => state.moves.remove((1, "acme")), before)
+}
