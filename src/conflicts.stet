@@ -1,6 +1,7 @@
 // Conflicts, and the decisions that settle them.
 import codec
 import error
+import format
 import json { Json, RawJson }
 import sha256
 import ./paths { Path }
@@ -76,6 +77,17 @@ pub fn Raised.view(self) -> ConflictView {
     choice: @choice,
   }
 }
+
+// One conflict, and the sites that have it.
+pub data Group is Json {
+  conflict: format.Flat<ConflictView>,
+  sites: List<Text> = [],
+  decided_by: Text? = none,
+}
+
+pub fn Group.of(raised: Raised) -> Group { Group { conflict: format.Flat(raised.view()) } }
+
+pub fn Group.add_site(edit self, name: Str) { @sites.push_unique(name) }
 
 pub fn unknown(id: Str) -> error.Error {
   error.with_field(

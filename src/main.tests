@@ -394,3 +394,77 @@ test "whatever fails, a wave is all or nothing, and a retry doesn't repeat it" w
     expect statuses(eve) == "done done done" and eve.get("/waves").int_at("waves.size") == 1
   })
 }
+
+fn reverse_wave(client: TestClient, wave: Int, body: Str = `{}`) -> Reply {
+  client.post("/waves/{wave}/reversal", body)
+}
+
+test "reversing a wave gives back what its sites had, even what was decided away" with scenarios {
+  with_server(() => {
+    Team { eve, ann, .. } = set_up_approved("take_standard")
+    before = ["acme", "bolt"].map(site => config_of(eve, site))
+    expect commit(eve, ["acme", "bolt"]).status() == 201 and commit(eve, ["apex"]).status() == 201
+    expect config_of(eve, "acme") == second_standard
+
+    expect reverse_wave(ann, 1).status() == 403 and reverse_wave(eve, 3).status() == 404
+    expect reverse_wave(eve, 1).status() == 200
+    expect ["acme", "bolt"].map(site => config_of(eve, site)) == before
+    expect statuses(eve) == "needs_approval done needs_approval"
+
+    approve(ann, "acme")
+    expect commit(eve, ["acme"]).int_at("wave") == 3
+    expect reverse_wave(eve, 1).text_at("error") == "reversed"
+  })
+}
+
+test "a reversal keeps later edits, and waits for a decision on those that conflict"
+    with scenarios {
+  (choice, help) = each(("keep_site", `,{"id":"help","url":"/faq"}`), ("take_standard", ""))
+  with_server(() => {
+    Team { eve, ann, .. } = set_up_approved()
+    expect commit(eve, ["bolt", "acme", "apex"]).status() == 201
+    customize(ann, "apex", "navy", "teal")
+    for site in ["acme", "apex"] { customize(ann, site, `"help"`, `"help","url":"/faq"`) }
+
+    refused = reverse_wave(eve, 1)
+    expect refused.status() == 409 and refused.text_at("conflicts.0.path") == "menu[help]"
+    expect refused.json_at("conflicts.0.sites") == `["acme","apex"]`
+    expect refused.text_at("conflicts.1.path") == "color" and refused.int_at("conflicts.size") == 2
+
+    (over_help, over_color) = (refused.text_at("conflicts.0.id"), refused.text_at("conflicts.1.id"))
+    expect reverse_wave(eve, 1, decisions_body(over_help, choice)).int_at("conflicts.size") == 1
+    expect statuses(eve) == "done done done"
+
+    both = json.object().put(over_help, choice).put(over_color, "keep_site")
+    reversed = reverse_wave(eve, 1, json.object().object("decisions", both).finish())
+    expect reversed.text_at("reversal.decisions.{over_help}") == choice
+    expect config_of(ann, "apex")
+      == `{"color":"teal","menu":[{"id":"home"},{"id":"blog"}` + help + `]}`
+  })
+}
+
+test "a site's waves are reversed from the last to the first" with scenarios {
+  with_server(() => {
+    Team { eve, ann, .. } = set_up_approved()
+    expect commit(eve, ["acme", "apex"]).status() == 201
+    expect eve.post("/standards", `{"follows":2,"config":{}}`).status() == 201
+    approve(ann, "apex", version: 3)
+    expect commit(eve, ["apex"], version: 3).status() == 201
+
+    expect reverse_wave(eve, 1).text_at("error") == "later_wave"
+    expect eve.get("/sites/acme").int_at("version") == 2
+    expect reverse_wave(eve, 2).status() == 200 and reverse_wave(eve, 1).status() == 200
+    expect config_of(ann, "apex") == first_standard
+  })
+}
+
+test "whatever fails, a reversal is all or nothing" with scenarios {
+  with_server(() => {
+    eve = set_up_approved().eve
+    expect commit(eve, ["acme", "apex", "bolt"]).status() == 201
+    reply = simulate(() => reverse_wave(eve, 1))
+    after = statuses(eve)
+    expect after == "needs_approval needs_approval needs_approval"
+      or (after == "done done done" and reply.end is not :status(200))
+  })
+}

@@ -1,13 +1,12 @@
 // The routes for a rollout's conflicts: listing them in groups, and deciding them.
 import codec
 import error
-import format
 import json { Json }
 import sorted { SortedMap }
 import server/http { Request, Response, SignedIn, Staff }
 import server/verbs { Verbs }
 import ./access { Viewer }
-import ./conflicts { ConflictView, Decisions }
+import ./conflicts { Decisions, Group }
 import ./paths
 import ./plans
 import ./state { database, Decision, State }
@@ -15,13 +14,6 @@ import ./state { database, Decision, State }
 pub fn add_routes(edit router: http.Router<Text>) {
   router.read("GET /rollouts/:version/conflicts", list_conflicts)
   router.write("POST /rollouts/:version/decisions", decide)
-}
-
-// One conflict, and the sites that have it.
-data Group is Json {
-  conflict: format.Flat<ConflictView>,
-  sites: List<Text> = [],
-  decided_by: Text?,
 }
 
 data Groups is Json { conflicts: List<Group>, next: Text? }
@@ -62,11 +54,11 @@ fn group_conflicts(
 
       if not groups.has(key) {
         decided_by = state.decisions.get((version, raised.id))?.by
-        _ = groups.put(key, Group { conflict: format.Flat(raised.view()), decided_by })
+        _ = groups.put(key, Group { ..Group.of(raised), decided_by })
       }
 
       edit group = groups.get(key) else panic("the group was just added")
-      if group.sites.last() != found.name { group.sites.push(found.name) }
+      group.add_site(found.name)
       if groups.size > limit + 1 { _ = groups.pop_last() }
     }
   }

@@ -4,7 +4,7 @@ import sha256
 import server/private_rows { Private }
 import server/saved_state { Tx }
 import server/store
-import ./conflicts { Choice }
+import ./conflicts { Choice, Decisions }
 import ./renames { Rename }
 import ./tree { Node }
 import ./tree_json
@@ -33,7 +33,10 @@ pub fn fingerprint(name: Str, revision: Int, version: Int, config: Node) -> Text
   codec.hex(sha256.sha256("{name} {revision} {version} {tree_json.text(config)}"))
 }
 
-pub data Wave { version: Int, sites: List<Text>, by: Text, at: Moment }
+pub data Wave { version: Int, sites: List<Text>, by: Text, at: Moment, reversal: Reversal? = none }
+
+// `decisions` settled the conflicts between going back and the edits made since the wave.
+pub data Reversal { by: Text, at: Moment, decisions: Decisions }
 
 // What a wave did to one site.
 pub data Move { from_version: Int, before: Content, after: Content, approved_by: Text }
@@ -125,8 +128,9 @@ pub State is saved_state.Stored {
       wave = now else return false
       is_engineer and wave.sites.all(name => {
         row = sites.get(name) else return false
-        moves.has((number, name))
-          and row.read(private_rows.read_as(row.owner))?.version == wave.version
+        move = moves.get((number, name)) else return false
+        expected = if wave.reversal is none { wave.version } else { move.from_version }
+        row.read(private_rows.read_as(row.owner))?.version == expected
       })
     })
 

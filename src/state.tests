@@ -127,3 +127,19 @@ test "a wave moves all of its sites, and what it did is never forgotten" {
   expect not is_allowed("eve", state => state.waves.put(2, wave_of(["acme"])), before)
   expect not is_allowed("eve", state => state.moves.remove((1, "acme")), before)
 }
+
+test "a reversal takes all of its sites back" {
+  before = state_with_move()
+  reversal = Reversal { by: "eve", at: Moment.epoch(), decisions: Map() }
+  expect is_allowed(
+    "eve",
+    state => state.waves.put(1, Wave { ..wave_of(["bolt"]), reversal }),
+    before,
+  )
+  expect not is_allowed(
+    "eve",
+    state => state.waves.put(1, Wave { ..wave_of(["acme", "bolt"]), reversal }),
+    before,
+  )
+  expect not is_allowed("ann", state => state.sites.put("acme", Private("ann", site(3))), before)
+}

@@ -1,25 +1,37 @@
-// The routes for committing approved sites in waves.
+// The routes for committing approved sites in waves, and for reversing a wave.
 import error
 import json { Json }
 import server/http { Created, Reply, Request, Response, Staff }
 import server/saved_state { Tx }
 import server/verbs { Verbs }
 import ./access
+import ./conflicts { Decisions, Group, Raised }
 import ./plans { Rollout }
 import ./sites
-import ./state { database, Move, State, Wave }
+import ./upgrades
+import ./state { database, Move, Reversal, State, Wave }
 
 pub fn add_routes(edit router: http.Router<Text>) {
   router.read("GET /waves", list)
 
   // A wave merges all of its sites in one change.
-  router.with(http.Options { cpu: 60s }, group => {
+  router.with(http.Options { cpu: 60s, max_body: 1 << 20 }, group => {
     group.write("POST /rollouts/:version/waves", commit)
+    group.write("POST /waves/:wave/reversal", reverse_wave)
   })
 }
 
 data MoveView is Json { name: Text, from_version: Int, approved_by: Text }
-data WaveView is Json { wave: Int, version: Int, by: Text, at: Moment, sites: List<MoveView> }
+data ReversalView is Json { by: Text, at: Moment, decisions: Decisions }
+
+data WaveView is Json {
+  wave: Int,
+  version: Int,
+  by: Text,
+  at: Moment,
+  sites: List<MoveView>,
+  reversal: ReversalView?,
+}
 
 fn view(state: State, number: Int, wave: Wave) -> WaveView {
   moves = state.moves.all().under(number).map(row => {
@@ -27,7 +39,9 @@ fn view(state: State, number: Int, wave: Wave) -> WaveView {
     MoveView { name: row.key().1, from_version, approved_by }
   })
 
-  WaveView { wave: number, version: wave.version, by: wave.by, at: wave.at, sites: moves }
+  reversal =
+    wave.reversal.map(done => ReversalView { by: done.by, at: done.at, decisions: done.decisions })
+  WaveView { wave: number, version: wave.version, by: wave.by, at: wave.at, sites: moves, reversal }
 }
 
 data Waves is Json { waves: List<WaveView> }
@@ -76,6 +90,69 @@ fn commit_site(edit state: State, tx: Tx, rollout: Rollout, wave: Int, name: Str
   found.site.version = rollout.version
   found.site.content = after
   sites.save(edit state, edit found)
+}
+
+data NewReversal is Json { decisions: Decisions = Map() }
+data Undecided is Json { error: Text, message: Text, conflicts: List<Group> }
+
+const max_listed_conflicts = 1_000
+
+fn reverse_wave(caller: Staff<Text>, request: Request, wave: Int, new: NewReversal) -> Response {
+  database.write(request, caller, (state, tx) => {
+    committed = error.found(state.waves.get(wave))
+    if committed.reversal is not none {
+      fail error.conflict("The wave has been reversed already.", code: "reversed")
+    }
+
+    var applied = Decisions(), open = Map<Text, Group>()
+    for name in committed.sites {
+      for raised in restore_site(edit state, tx, wave, committed.version, name, new.decisions) {
+        if raised.choice is some(choice) {
+          applied[raised.id] = choice
+        } else if open.has(raised.id) or open.size < max_listed_conflicts {
+          open.get_or_insert_by(raised.id, () => Group.of(raised)).add_site(name)
+        }
+      }
+    }
+
+    // The store discards a change that answers 409, so no site is restored.
+    if not open.is_empty() {
+      message = "Edits made since the wave conflict with reversing it. Send a decision for each."
+      undecided = Undecided { error: "needs_decisions", message, conflicts: open.values() }
+      return http.json(409, json.encode(undecided))
+    }
+
+    reversed = Wave {
+      ..committed,
+      reversal: Reversal { by: tx.user_id, at: tx.now, decisions: applied },
+    }
+
+    state.waves.put(wave, reversed)
+    http.json_of(200, view(state, wave, reversed))
+  })
+}
+
+// Returns the conflicts that it came across.
+fn restore_site(
+  edit state: State,
+  tx: Tx,
+  wave: Int,
+  version: Int,
+  name: Str,
+  decisions: Decisions,
+) -> List<Raised> {
+  var found = access.site(state, access.writer_for(tx), name)
+  if found.site.version != version {
+    fail refusal(name, "is in a later wave, which has to be reversed first", "later_wave")
+  }
+
+  move = state.moves.get((wave, name)) else panic("a wave has a move for each of its sites")
+  renamings = plans.renamings(state, move.from_version, version)
+  outcome = upgrades.undo(move.before, move.after, found.site.content, renamings, decisions)
+  found.site.version = move.from_version
+  found.site.content = outcome.content
+  sites.save(edit state, edit found)
+  outcome.raised
 }
 
 fn refusal(site: Str, take reason: error.Sentence, take code: error.Sentence) -> error.Error {
