@@ -468,3 +468,23 @@ test "whatever fails, a reversal is all or nothing" with scenarios {
       or (after == "done done done" and reply.end is not :status(200))
   })
 }
+
+test "a standard that forgot a rename is withdrawn and submitted again" with scenarios {
+  with_server(() => {
+    Team { eve, ann, .. } = set_up_team()
+    customize(ann, "acme", "blue", "red")
+    expect eve.post("/standards", `{"follows":1,"config":` + second_standard + `}`).status() == 201
+    expect preview(ann, "acme").text_at("conflicts.0.kind") == "standard_removed"
+    approve(ann, "apex")
+    expect commit(eve, ["apex"]).status() == 201
+
+    expect eve.delete("/standards/1").text_at("error") == "not_latest"
+    expect eve.delete("/standards/2").text_at("error") == "in_use"
+    expect reverse_wave(eve, 1).status() == 200
+    expect ann.delete("/standards/2").status() == 403 and eve.delete("/standards/2").status() == 204
+    expect eve.get("/rollouts/2").status() == 404
+
+    submit_second(eve)
+    expect preview(ann, "acme", version: 3).text_at("config.brand.color") == "red"
+  })
+}

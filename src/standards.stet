@@ -3,6 +3,7 @@ import error
 import json { Json, RawJson }
 import server/http { Created, Reply, Request, Response, SignedIn, Staff }
 import server/verbs { Verbs }
+import ./access
 import ./paths
 import ./renames
 import ./state { database, Standard }
@@ -12,6 +13,7 @@ import ./tree_json
 pub fn add_routes(edit router: http.Router<Text>) {
   router.read("GET /standards", list)
   router.read("GET /standards/:version", show)
+  router.write("DELETE /standards/:version", withdraw)
   router.with(http.Options { max_body: 256 << 10 }, group => group.write("POST /standards", submit))
 }
 
@@ -46,6 +48,26 @@ fn submit(caller: Staff<Text>, request: Request, submission: Submission) -> Resp
     state.last_version += 1
     state.standards.insert(state.last_version, standard)
     Created(summary(state.last_version, standard)).respond()
+  })
+}
+
+// This is how a forgotten rename is put right, since the next standard could no longer name the old
+// setting. The version's number isn't used again.
+fn withdraw(caller: Staff<Text>, request: Request, version: Int) -> Response {
+  database.write(request, caller, (state, tx) => {
+    if not state.standards.has(version) { fail error.not_found() }
+    if state.latest_version() != version {
+      fail error.conflict("Only the latest standard can be withdrawn.", code: "not_latest")
+    }
+
+    if access.sites(state, access.writer_for(tx)).any(found => found.site.version == version) {
+      fail error.conflict("Some sites are on this standard.", code: "in_use")
+    }
+
+    state.standards.remove(version)
+    _ = state.decisions.remove_range(:under(version))
+    _ = state.approvals.remove_range(:under(version))
+    http.empty(204)
   })
 }
 

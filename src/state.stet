@@ -82,6 +82,16 @@ pub State is saved_state.Stored {
     fixed = standards.all_changes(before.standards, (_, was, now) => was is none or now is none)
     tx.guard_rule("a submitted standard is never edited", fixed)
 
+    // A site's merge needs its starting version, and the renames of every version after that.
+    unneeded = standards.all_changes(before.standards, (version, _, now) => {
+      now is not none
+        or (before.latest_version() == version and sites.all().values().all(row => {
+          row.read(private_rows.read_as(row.owner))?.version != version
+        }))
+    })
+
+    tx.guard_rule("only the latest standard is withdrawn, and only if no site is on it", unneeded)
+
     by_own_lead = sites.all_changes(before.sites, (_, was, now) => {
       is_engineer or (was?.owner == tx.user_id and now?.owner == tx.user_id)
     })

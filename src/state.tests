@@ -143,3 +143,12 @@ test "a reversal takes all of its sites back" {
   )
   expect not is_allowed("ann", state => state.sites.put("acme", Private("ann", site(3))), before)
 }
+
+test "only the latest standard is withdrawn, and only if no site is on it" {
+  expect is_allowed("eve", state => state.standards.remove(2))
+  expect not is_allowed("eve", state => state.standards.remove(2), state_with_move())
+
+  var with_third = sample_state()
+  with_third.standards.put(3, standard(`{}`))
+  expect not is_allowed("eve", state => state.standards.remove(2), with_third)
+}
