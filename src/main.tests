@@ -1,6 +1,8 @@
 // These tests run the real server on a simulated network, disk and clock.
 import json
 import tasks
+import server/access_test { Customer }
+import server/request_search
 import server/scenarios { Reply, TestClient, anonymous, as_user, kill, start }
 
 fn with_server(scene: fn()) {
@@ -487,4 +489,77 @@ test "a standard that forgot a rename is withdrawn and submitted again" with sce
     submit_second(eve)
     expect preview(ann, "acme", version: 3).text_at("config.brand.color") == "red"
   })
+}
+
+// The standards are everyone's, so they're submitted once for both customers.
+fn with_standards(scene: fn()) {
+  with_server(() => {
+    eve = log_in("eve")
+    expect eve.post("/standards", `{"config":` + first_standard + `}`).status() == 201
+    submit_second(eve)
+    scene()
+  })
+}
+
+// Here a customer is one lead, whose sites have been through a wave and back.
+fn set_up_lead(name: Str) -> Customer {
+  eve = log_in("eve")
+  id = add_member(eve, name)
+  same_password =
+    json.object().put("password", "{name} password").put("new_password", "{name} password")
+  expect log_in(name).post("/password", same_password.finish()).status() == 200
+  (lead, spare) = (log_in(name), log_in(name))
+
+  sites: List<Text> = ["{name.lower_ascii()}-one", "{name.lower_ascii()}-two"]
+  config = json.Tree.read_json(first_standard) else panic("the sample is JSON")
+  var decisions = Map<Text, Text>()
+  for site in sites {
+    new = json.object().put("name", site).put("lead", id).put("version", 1)
+    expect eve.post("/sites", new.put("config", config).finish()).status() == 201
+    customize(lead, site, "blue", "{site} blue")
+    decisions[preview(lead, site).text_at("conflicts.0.id")] = "keep_site"
+  }
+
+  expect eve.post("/rollouts/2/decisions", json.object().put("decisions", decisions).finish())
+      .status()
+    == 204
+  for site in sites { approve(lead, site) }
+  expect reverse_wave(eve, commit(eve, sites).int_at("wave")).status() == 200
+  for site in sites { approve(lead, site) }
+
+  third = eve.post("/standards", `{"follows":2,"config":{}}`).int_at("version")
+  expect eve.delete("/standards/{third}").status() == 204
+  Customer {
+    people: [lead],
+    staff: [eve],
+    staff_only: [
+      "/members/*",
+      "/waves/*",
+      "POST DELETE /standards/*",
+      "POST /sites",
+      "/sites/:name/lead",
+      "/rollouts/:version/decisions",
+      "/rollouts/:version/waves",
+    ],
+    leavers: [(spare, spare.new_request("POST", "/logout", ""))],
+  }
+}
+
+test "each route keeps leads apart" with scenarios {
+  set_time_limit(5m)
+  access_test.run(with_standards, set_up_lead, [
+    :shared("GET /standards"),
+    :shared("GET /standards/:version"),
+  ])
+}
+
+// The search only sends requests as `people`, so here the engineer is one of them.
+fn set_up_lead_and_engineer(name: Str) -> Customer {
+  customer = set_up_lead(name)
+  Customer { people: customer.staff + customer.people }
+}
+
+test "no sequence of requests breaks a rule or panics" (seed: request_search.Seed) with scenarios {
+  set_time_limit(5m)
+  request_search.run(with_standards, seed, set_up_lead_and_engineer)
 }
