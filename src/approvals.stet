@@ -53,12 +53,12 @@ fn preview(caller: SignedIn<Text>, request: Request, version: Int, name: Str) ->
   database.read(request, state => {
     found = access.site(state, access.viewer_for(caller), name)
     review = pending_review(state, version, found)
-    merged = review.outcome.content.config.value
+    merged = review.outcome.content.config
     Preview {
       status: review.status(),
       fingerprint: review.fingerprint,
       conflicts: review.outcome.raised.map(raised => raised.view()),
-      changes: differences.between(found.site.content.config.value, merged),
+      changes: differences.between(found.site.content.unpack().config, merged),
       config: tree_json.raw(merged),
     }
   })

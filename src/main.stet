@@ -26,9 +26,14 @@ fn add_routes(edit router: http.Router<Text>) {
   accounts.add_routes(edit router)
   standards.add_routes(edit router)
   sites.add_routes(edit router)
-  rollouts.add_routes(edit router)
-  approvals.add_routes(edit router)
-  waves.add_routes(edit router)
+
+  // These may merge every site, and each of the largest takes about a tenth of a second.
+  router.with(http.Options { time_limit: 5m, cpu: 60s }, group => {
+    rollouts.add_routes(edit group)
+    approvals.add_routes(edit group)
+    waves.add_routes(edit group)
+  })
+
   router.health("/healthz", () => true)
 }
 
@@ -44,7 +49,10 @@ fn main() {
 
   // Check the settings first, since opening the data may upgrade it, and that can't be undone.
   http_config.validate(host)
-  with saved_state.Store = database.open() {
+
+  // A wave is saved in one change, and its limit on sites is what bounds that.
+  with saved_state.Store =
+      database.open(saved_state.Options { max_change_bytes: system.no_limit }) {
     members.add_admin_from_env("ENGINEER_NAME", "ENGINEER_PASSWORD", database, engineer_role)
     cores.each(config.core_count(port), _ => {
       http.serve(

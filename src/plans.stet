@@ -4,7 +4,7 @@ import error
 import ./access { Found }
 import ./conflicts { Decisions }
 import ./renames { Rename }
-import ./state { Approval, fingerprint, Site, State }
+import ./state { Approval, fingerprint, pack, Packed, Site, State }
 import ./tree { Node }
 import ./upgrades { Outcome }
 
@@ -29,7 +29,7 @@ pub fn Rollout.plan(self, state: State, site: Site) -> Outcome? {
   if site.version >= @version { return none }
   upgrades.upgrade(
     state.config_of(site.version).value,
-    site.content,
+    site.content.unpack(),
     renamings(state, site.version, @version),
     @standard.value,
     @decisions,
@@ -40,14 +40,16 @@ pub fn Rollout.plan(self, state: State, site: Site) -> Outcome? {
 pub type Status = needs_decisions | needs_approval | approved | done
 
 // A plan as its lead reviews it. `approval` is only there if it's for this very result.
-pub data Review { outcome: Outcome, fingerprint: Text, approval: Approval? }
+pub data Review { outcome: Outcome, packed: Packed, fingerprint: Text, approval: Approval? }
 
 pub fn Rollout.review(self, state: State, found: Found) -> Review? {
   outcome = try @plan(state, found.site)
-  current = fingerprint(found.name, found.site.revision, @version, outcome.content.config.value)
+  packed = pack(outcome.content)
+  current = fingerprint(found.name, found.site.revision, @version, packed)
   given = state.approvals.get((@version, found.name))
   Review {
     outcome,
+    packed,
     approval: if given?.fingerprint == current { given } else { none },
     fingerprint: current,
   }

@@ -8,7 +8,7 @@ import server/verbs { Verbs }
 import ./access { Found }
 import ./differences { Difference }
 import ./paths
-import ./state { database, Site, State }
+import ./state { database, pack, Site, State }
 import ./tree_json
 import ./upgrades { Content }
 
@@ -49,13 +49,14 @@ type Name = Text
 data NewSite is Json { name: Name, lead: Text, version: Int, config: json.Tree? }
 
 fn create(caller: Staff<Text>, request: Request, new: NewSite) -> Response {
-  config = new.config.map(source => Frozen.of(tree_json.read_config(source)))
+  config = new.config.map(source => tree_json.read_config(source))
   database.write(request, caller, (state, tx) => {
     access.check_can_lead(tx, new.lead)
     standard = error.check_field("version", state.standards.get(new.version), "isn't a standard")
     if state.sites.has(new.name) { fail error.conflict("A site has that name.", code: "taken") }
 
-    content = Content { config: standard.config }.edited(config else standard.config)
+    plain = Content { config: standard.config.value }
+    content = pack(if config is some(own) { plain.edited(own) } else { plain })
     site = Site { revision: 0, version: new.version, content }
     var found = Found { name: new.name, lead: new.lead, site }
     save(edit state, edit found)
@@ -67,15 +68,16 @@ fn create(caller: Staff<Text>, request: Request, new: NewSite) -> Response {
 data Edit is Json { revision: Int, config: json.Tree }
 
 fn customize(caller: SignedIn<Text>, request: Request, name: Str, sent: Edit) -> Response {
-  config = Frozen.of(tree_json.read_config(sent.config))
+  config = tree_json.read_config(sent.config)
   database.write(request, caller, (state, tx) => {
     var found = access.site(state, access.writer_for(tx), name)
     if sent.revision != found.site.revision {
       fail error.conflict("The site has changed since that revision.", code: "stale")
     }
 
-    if config != found.site.content.config {
-      found.site.content = found.site.content.edited(config)
+    current = found.site.content.unpack()
+    if config != current.config {
+      found.site.content = pack(current.edited(config))
       save(edit state, edit found)
     }
 
@@ -116,13 +118,13 @@ data SiteView is Json {
 fn show(caller: SignedIn<Text>, request: Request, name: Str) -> SiteView {
   database.read(request, state => {
     found = access.site(state, access.viewer_for(caller), name)
-    content = found.site.content
+    content = found.site.content.unpack()
     SiteView {
       summary: format.Flat(summary(found)),
-      config: tree_json.raw(content.config.value),
+      config: tree_json.raw(content.config),
       customizations: differences.between(
         state.config_of(found.site.version).value,
-        content.config.value,
+        content.config,
       ),
       deleted_items: content.deleted.map(path => paths.format(path)),
     }

@@ -5,6 +5,7 @@ import server/private_rows { Private }
 import server/saved_state { Tx }
 import server/store
 import ./conflicts { Choice, Decisions }
+import ./paths { Path }
 import ./renames { Rename }
 import ./tree { Node }
 import ./tree_json
@@ -21,16 +22,28 @@ pub data Standard {
   submitted_at: Moment,
 }
 
+// A site's Content as it's stored. As a tree it would take some twenty times the memory, in the
+// site and twice more for every wave. `config` is canonical JSON, so equal texts are equal trees.
+pub data Packed { config: Frozen<Text>, deleted: List<Path> }
+
+pub fn pack(content: Content) -> Packed {
+  Packed { config: Frozen.of(tree_json.text(content.config)), deleted: content.deleted }
+}
+
+pub fn Packed.unpack(self) -> Content {
+  Content { config: tree_json.read_saved(@config.value), deleted: @deleted }
+}
+
 // `version` is the standard that the site is on. `revision` goes up with every change to the site.
-pub data Site { revision: Int, version: Int, content: Content }
+pub data Site { revision: Int, version: Int, content: Packed }
 
 pub data Decision { choice: Choice, by: Text, at: Moment }
 
 // An approval is of one result for one revision of a site, which its fingerprint stands for.
 pub data Approval { fingerprint: Text, by: Text, at: Moment }
 
-pub fn fingerprint(name: Str, revision: Int, version: Int, config: Node) -> Text {
-  codec.hex(sha256.sha256("{name} {revision} {version} {tree_json.text(config)}"))
+pub fn fingerprint(name: Str, revision: Int, version: Int, content: Packed) -> Text {
+  codec.hex(sha256.sha256("{name} {revision} {version} {content.config.value}"))
 }
 
 pub data Wave { version: Int, sites: List<Text>, by: Text, at: Moment, reversal: Reversal? = none }
@@ -39,7 +52,7 @@ pub data Wave { version: Int, sites: List<Text>, by: Text, at: Moment, reversal:
 pub data Reversal { by: Text, at: Moment, decisions: Decisions }
 
 // What a wave did to one site.
-pub data Move { from_version: Int, before: Content, after: Content, approved_by: Text }
+pub data Move { from_version: Int, before: Packed, after: Packed, approved_by: Text }
 
 pub type State {
   pub standards: store.Table<Int, Standard> = store.Table(),  // by version
@@ -128,8 +141,7 @@ pub State is saved_state.Stored {
       approval = before.approvals.get((site.version, name)) else return false
       is_engineer
         and approval.by == old_row.owner
-        and approval.fingerprint
-          == fingerprint(name, old_site.revision, site.version, site.content.config.value)
+        and approval.fingerprint == fingerprint(name, old_site.revision, site.version, site.content)
     })
 
     tx.guard_rule("a site only gets a new standard as its lead approved it", as_approved)

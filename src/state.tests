@@ -12,7 +12,7 @@ fn standard(source: Str) -> Standard {
 }
 
 fn site(revision: Int, version: Int = 1, source: Str = `{"a":1}`) -> Site {
-  Site { revision, version, content: Content { config: Frozen.of(config(source)) } }
+  Site { revision, version, content: pack(Content { config: config(source) }) }
 }
 
 // Two standards, and Ann's site on the first. Eve is the engineer.
@@ -65,7 +65,7 @@ test "only an engineer decides a conflict" {
 
 fn approval(by: Str, revision: Int = 1) -> Approval {
   Approval {
-    fingerprint: fingerprint("acme", revision, 2, config(`{"a":2}`)),
+    fingerprint: fingerprint("acme", revision, 2, site(2, 2, `{"a":2}`).content),
     by,
     at: Moment.epoch(),
   }

@@ -11,23 +11,33 @@ const max_label_bytes = 200
 pub fn read_config(source: json.Tree) -> Node {
   if source is not :object(_) { fail invalid([], "must be an object") }
   var path = Path()
-  read_node(source, edit path)
+  read_node(source, edit path, max_levels)
 }
 
-fn read_node(source: json.Tree, edit path: Path) -> Node {
+// Reads back what `text` wrote. That may be deeper than a caller may send, since a rename can move
+// a client's own settings further down.
+pub fn read_saved(saved: Str) -> Node {
+  var path = Path()
+  options = json.Options { max_depth: Int.max_value() }
+  read_node(json.parse_with(saved, options).tree(), edit path, Int.max_value()) catch _ {
+    panic("a saved configuration reads back")
+  }
+}
+
+fn read_node(source: json.Tree, edit path: Path, levels: Int) -> Node {
   match source {
     :object(fields) => {
       is_item = path.last() is some(:item(_))
       var settings = Children()
       for at, name in fields.names {
         if is_item and name == "id" { continue }
-        settings[:setting(name)] = read_child(fields.values[at], :setting(name), edit path)
+        settings[:setting(name)] = read_child(fields.values[at], :setting(name), edit path, levels)
       }
 
       :group(settings)
     }
     :list(sources) if sources.is_empty() or sources.any(item => item.get("id") is not none) => {
-      read_list(sources, edit path)
+      read_list(sources, edit path, levels)
     }
     else => {
       var text = ""
@@ -39,30 +49,28 @@ fn read_node(source: json.Tree, edit path: Path) -> Node {
 
 // A list that's only partly identified is refused. Treating it as one value would hide which of its
 // items a client has deleted.
-fn read_list(sources: [json.Tree], edit path: Path) -> Node {
+fn read_list(sources: [json.Tree], edit path: Path, levels: Int) -> Node {
   var items = Children(), order = List<Step>()
   for source in sources {
     id = source.at("id").as_text() else fail invalid(path, "each item needs a string as its id")
     step = Step.item(id)
     if items.has(step) { fail invalid(path + [step], "two items have this id") }
-    items[step] = read_child(source, step, edit path)
+    items[step] = read_child(source, step, edit path, levels)
     order.push(step)
   }
 
   :list(items, order)
 }
 
-fn read_child(source: json.Tree, step: Step, edit path: Path) -> Node {
-  if path.size >= max_levels {
-    fail invalid(path, "is nested over {max_levels} levels deep")
-  }
+fn read_child(source: json.Tree, step: Step, edit path: Path, levels: Int) -> Node {
+  if path.size >= levels { fail invalid(path, "is nested over {levels} levels deep") }
 
   if not 1 <= step.label().size <= max_label_bytes {
     fail invalid(path, "names and ids must have 1 to {max_label_bytes} bytes")
   }
 
   path.push(step)
-  child = read_node(source, edit path)
+  child = read_node(source, edit path, levels)
   _ = path.pop()
   child
 }

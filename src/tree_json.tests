@@ -29,6 +29,11 @@ test "settings may be 32 levels deep" {
   expect refusal(`{"a":`.repeat(33) + "1" + `}`.repeat(33)).ends_with("over 32 levels deep")
 }
 
+test "a saved configuration reads back however deep renames have made it" {
+  deep = `{"a":`.repeat(130) + "[[1]]" + `}`.repeat(130)
+  expect text(read_saved(deep)) == deep and raw(read_saved(deep)).text() == deep
+}
+
 test "any JSON that's accepted reads back the same" (sample: json.Sample) {
   source = json.object().put("a", sample.tree()).finish()
   node = config(source) catch error.Error { status: 400, .. } { return }

@@ -7,10 +7,10 @@ import ./renames { Pair, Rename }
 import ./tree { Node }
 
 // What a client has: its configuration, and the items that it has deleted.
-pub data Content { config: Frozen<Node>, deleted: List<Path> = [] }
+pub data Content { config: Node, deleted: List<Path> = [] }
 
-pub fn Content.edited(self, take config: Frozen<Node>) -> Content {
-  Content { deleted: deletions.after_edit(@deleted, @config.value, config.value), config }
+pub fn Content.edited(self, take config: Node) -> Content {
+  Content { deleted: deletions.after_edit(@deleted, @config, config), config }
 }
 
 // `content` keeps the site's side of any conflict that's undecided.
@@ -26,7 +26,7 @@ pub fn upgrade(
   standard: Node,
   decisions: Decisions,
 ) -> Outcome {
-  var pair = Pair { base, site: site.config.value }, deleted = site.deleted
+  var pair = Pair { base, site: site.config }, deleted = site.deleted
   for renaming in renamings {
     pair.rename(renaming, decisions)
     deleted = renames.follow(renaming, deleted)
@@ -41,10 +41,7 @@ pub fn upgrade(
     .map(raised => raised.conflict.path)
   returns = deletions.hold_back(edit config, pair.site, standard, deleted, disputed, decisions)
   deleted = deletions.still_absent(deleted + returns.map(raised => raised.conflict.path), config)
-  Outcome {
-    content: Content { config: Frozen.of(config), deleted },
-    raised: pair.raised + merged.raised + returns,
-  }
+  Outcome { content: Content { config, deleted }, raised: pair.raised + merged.raised + returns }
 }
 
 // Reverses the upgrade that turned `before` into `after`, for a site that now has `current`. It's
@@ -63,8 +60,8 @@ pub fn undo(
     deleted: current.deleted.filter(path => not deleted_earlier.has(path)),
   }
 
-  var outcome = upgrade(after.config.value, edits, backward, before.config.value, decisions)
+  var outcome = upgrade(after.config, edits, backward, before.config, decisions)
   deleted = before.deleted + outcome.content.deleted
-  outcome.content.deleted = deletions.still_absent(deleted, outcome.content.config.value)
+  outcome.content.deleted = deletions.still_absent(deleted, outcome.content.config)
   outcome
 }

@@ -4,11 +4,11 @@ import ./samples { config, decide_all, menu, path, renamed, summary }
 import ./tree_json
 
 fn customized(standard: Str, site: Str) -> Content {
-  Content { config: Frozen.of(config(standard)) }.edited(Frozen.of(config(site)))
+  Content { config: config(standard) }.edited(config(site))
 }
 
 fn Outcome.gives(self, expected: Str, found: Str = "") -> Bool {
-  @content.config.value == config(expected) and summary(@raised) == found
+  @content.config == config(expected) and summary(@raised) == found
 }
 
 test "a customization follows its setting through several versions" {
@@ -40,13 +40,13 @@ test "a deleted item is held back after the standard drops it, renames its list 
 
 test "undoing keeps later edits, under their old names" {
   before = customized(`{"a":1,"m":[{"id":"i"}]}`, `{"a":1,"m":[{"id":"i"}],"own":1}`)
-  after = Content { config: Frozen.of(config(`{"b":1,"n":[{"id":"i"}],"new":1,"own":1}`)) }
+  after = Content { config: config(`{"b":1,"n":[{"id":"i"}],"new":1,"own":1}`) }
   renamings = [renamed("a>b m>n")]
-  current = after.edited(Frozen.of(config(`{"b":2,"n":[],"new":1,"own":1}`)))
+  current = after.edited(config(`{"b":2,"n":[],"new":1,"own":1}`))
   undone = undo(before, after, current, renamings, Map())
   expect undone.gives(`{"a":2,"m":[],"own":1}`) and undone.content.deleted == [path("m[i]")]
 
-  clashing = after.edited(Frozen.of(config(`{"b":1,"n":[{"id":"i"}],"new":2,"own":1}`)))
+  clashing = after.edited(config(`{"b":1,"n":[{"id":"i"}],"new":2,"own":1}`))
   expect summary(undo(before, after, clashing, renamings, Map()).raised) == "standard_removed new"
 }
 
@@ -102,7 +102,7 @@ fn World.versions(self) -> Versions {
 
   standard = with_edits(standard, @standard)
   renaming.retain(rename => base.at(rename.from) is not none and standard.at(rename.to) is not none)
-  site = Content { config: Frozen.of(base) }.edited(Frozen.of(with_edits(base, @site)))
+  site = Content { config: base }.edited(with_edits(base, @site))
   Versions { base, site, renaming, standard }
 }
 
@@ -120,7 +120,7 @@ fn Versions.new_place(self, place: [Step]) -> Path {
 test "a site with no customizations becomes the new standard" (world: World) {
   versions = World { ..world, site: [] }.versions()
   outcome = versions.upgraded()
-  expect outcome.content.config.value == versions.standard and outcome.raised.is_empty()
+  expect outcome.content.config == versions.standard and outcome.raised.is_empty()
 }
 
 test "every customized value is under its new name, unless its rename is in conflict" (
@@ -129,13 +129,13 @@ test "every customized value is under its new name, unless its rename is in conf
   versions = world.versions()
   outcome = versions.upgraded()
   for place in places.map(text => path(text)) {
-    custom = versions.site.config.value.at(place)
+    custom = versions.site.config.at(place)
     if custom is not some(:value(_)) or custom == versions.base.at(place) { continue }
     is_blocked = outcome.raised.any(raised => {
       raised.conflict.renamed_from is some(from) and paths.is_within(place, from)
     })
 
-    expect is_blocked or outcome.content.config.value.at(versions.new_place(place)) == custom
+    expect is_blocked or outcome.content.config.at(versions.new_place(place)) == custom
   }
 }
 
@@ -143,7 +143,7 @@ test "no deleted item is back while nothing is decided" (world: World) {
   versions = world.versions()
   outcome = versions.upgraded()
   for place in versions.site.deleted {
-    expect outcome.content.config.value.at(versions.new_place(place)) is none
+    expect outcome.content.config.at(versions.new_place(place)) is none
   }
 }
 
@@ -153,7 +153,7 @@ test "however it's decided, an upgrade is well formed and can be undone exactly"
 ) {
   versions = world.versions()
   after = versions.upgraded(decide_all(versions.upgraded().raised, choice)).content
-  expect config(tree_json.text(after.config.value)) == after.config.value
+  expect tree_json.read_saved(tree_json.text(after.config)) == after.config
 
   undone = undo(versions.site, after, after, [versions.renaming], Map())
   expect undone.content == versions.site and undone.raised.is_empty()

@@ -9,14 +9,13 @@ import ./conflicts { Decisions, Group, Raised }
 import ./plans { Rollout }
 import ./sites
 import ./upgrades
-import ./state { database, Move, Reversal, State, Wave }
+import ./state { database, Move, pack, Reversal, State, Wave }
 
 pub fn add_routes(edit router: http.Router<Text>) {
   router.read("GET /waves", list)
+  router.write("POST /rollouts/:version/waves", commit)
 
-  // A wave merges all of its sites in one change.
-  router.with(http.Options { cpu: 60s, max_body: 1 << 20 }, group => {
-    group.write("POST /rollouts/:version/waves", commit)
+  router.with(http.Options { max_body: 1 << 20 }, group => {
     group.write("POST /waves/:wave/reversal", reverse_wave)
   })
 }
@@ -78,7 +77,7 @@ fn commit_site(edit state: State, tx: Tx, rollout: Rollout, wave: Int, name: Str
   if status is not :approved { fail refusal(name, "isn't approved", "{status}") }
 
   approval = review.approval else panic("an approved site has an approval")
-  after = review.outcome.content
+  after = review.packed
   state.moves.insert((wave, name), Move {
     from_version: found.site.version,
     before: found.site.content,
@@ -148,9 +147,15 @@ fn restore_site(
 
   move = state.moves.get((wave, name)) else panic("a wave has a move for each of its sites")
   renamings = plans.renamings(state, move.from_version, version)
-  outcome = upgrades.undo(move.before, move.after, found.site.content, renamings, decisions)
+  outcome = upgrades.undo(
+    move.before.unpack(),
+    move.after.unpack(),
+    found.site.content.unpack(),
+    renamings,
+    decisions,
+  )
   found.site.version = move.from_version
-  found.site.content = outcome.content
+  found.site.content = pack(outcome.content)
   sites.save(edit state, edit found)
   outcome.raised
 }
