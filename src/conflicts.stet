@@ -24,7 +24,7 @@ pub data Conflict {
   base: Node?,
   site: Node?,
   standard: Node?,
-  renamed_from: Path? = none,
+  renamed_from: List<Path> = [],
 }
 
 pub type Choice = keep_site | take_standard
@@ -36,8 +36,8 @@ pub type Decisions = Map<Text, Choice>
 // decision, and a decision never applies to a value that nobody saw.
 pub fn Conflict.id(self) -> Text {
   sides = [@base, @site, @standard].map(side => side.map(node => tree_json.text(node)) else "")
-  source = @renamed_from.map(path => paths.format(path))
-  digest = sha256.sha256(json.encode((paths.format(@path), @kind.name, sides, source)))
+  sources = @renamed_from.map(path => paths.format(path))
+  digest = sha256.sha256(json.encode((paths.format(@path), @kind.name, sides, sources)))
   codec.hex(digest[..16])
 }
 
@@ -57,7 +57,7 @@ pub data ConflictView is Json {
   id: Text,
   path: Text,
   kind: Kind,
-  renamed_from: Text?,
+  renamed_from: List<Text>?,
   base: RawJson?,
   site: RawJson?,
   standard: RawJson?,
@@ -70,7 +70,11 @@ pub fn Raised.view(self) -> ConflictView {
     id: @id,
     path: paths.format(path),
     kind,
-    renamed_from: renamed_from.map(from => paths.format(from)),
+    renamed_from: if kind is :rename_blocked {
+      renamed_from.map(from => paths.format(from))
+    } else {
+      none
+    },
     base: base.map(node => tree_json.raw(node, path)),
     site: site.map(node => tree_json.raw(node, path)),
     standard: standard.map(node => tree_json.raw(node, path)),

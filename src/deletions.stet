@@ -52,7 +52,10 @@ pub fn hold_back(
   var covered = Set.of(disputed), all_raised = List<Raised>()
   for path in item_paths(merged) {
     has_moved = id_at(path) is some(id) and displaced.has(id) and site.at(path) is none
-    if not (deleted_paths.has(path) or has_moved) or is_covered(path, covered) { continue }
+    if not (deleted_paths.has(path) or has_moved)
+        or paths.first_around(path, place => covered.has(place)) is not none {
+      continue
+    }
 
     conflict = Conflict {
       path,
@@ -72,11 +75,3 @@ pub fn hold_back(
 }
 
 fn id_at(path: [Step]) -> Step? { path.last() }
-
-fn is_covered(path: [Step], places: Set<Path>) -> Bool {
-  for size in 1..=path.size {
-    if places.has(path[..size]) { return true }
-  }
-
-  false
-}

@@ -50,3 +50,12 @@ pub fn parse(text: Str) -> Path? {
 pub fn is_within(path: [Step], ancestor: [Step]) -> Bool {
   ancestor.size <= path.size and path[..ancestor.size] == ancestor
 }
+
+// The shortest start of `path` that `is_wanted`, which may be all of it.
+pub fn first_around(path: [Step], is_wanted: fn([Step]) -> Bool) -> Path? {
+  for size in 1..=path.size {
+    if is_wanted(path[..size]) { return path[..size] }
+  }
+
+  none
+}

@@ -73,36 +73,69 @@ pub fn Pair.rename(edit self, renames: [Rename], decisions: Decisions) {
   }
 
   all_moving.sort_by(moving => moving.rename.to.size)
-  for moving in all_moving { @attach(moving, decisions) }
-}
-
-fn Pair.attach(edit self, moving: Moving, decisions: Decisions) {
-  to = moving.rename.to
-  place = to[..reachable_steps(@site, to)]
-  if @site.at(place) == @base.at(place) {
-    @base.put(to, moving.base)
-    @site.put(to, moving.site)
-    return
+  var blocked = Map<Path, List<Moving>>()
+  for moving in all_moving {
+    to = moving.rename.to
+    place = paths.first_around(to, path => blocked.has(path)) else @obstacle(moving)
+    if place is some(in_the_way) {
+      blocked.get_or_insert(in_the_way, []).push(moving)
+    } else {
+      @attach(moving)
+    }
   }
 
-  // The client deleted the setting, and has nothing under its new name, so it stays deleted.
-  if moving.site is none and @site.at(to) is none { return @base.put(to, moving.base) }
+  for place, waiting in blocked { @ask(place, waiting, decisions) }
+}
 
-  proposed = after_move(@base.at(place), to[place.size..], moving.site)
+// The place of a customization that the move would overwrite or undo.
+fn Pair.obstacle(self, moving: Moving) -> Path? {
+  if moving.site is none and @site.at(moving.rename.to) is none { return none }
+  place = @landing(moving.rename.to)
+  if @site.at(place) == @base.at(place) { none } else { place }
+}
+
+// The start of `to`, up to its end or the first parent that the site lacks or has something else
+// at.
+fn Pair.landing(self, to: [Step]) -> Path {
+  for size in 1..to.size {
+    if not (@site.at(to[..size]) is some(parent) and parent.can_hold(to[size])) {
+      return to[..size]
+    }
+  }
+
+  to
+}
+
+fn Pair.attach(edit self, moving: Moving) {
+  to = moving.rename.to
+
+  // A setting that the client deleted mustn't bring back a parent that they deleted too.
+  place = @landing(to)
+  if @site.at(place) == @base.at(place) { @site.put(to, moving.site) }
+  @base.put(to, moving.base)
+}
+
+// Raises one conflict for all of the settings that are waiting to move to `place` or into it.
+fn Pair.ask(edit self, place: [Step], waiting: [Moving], decisions: Decisions) {
+  var proposed: Node? = @base.at(place)
+  for moving in waiting {
+    put_inside(edit proposed, moving.rename.to[place.size..], moving.site)
+  }
+
   conflict = Conflict {
     path: place,
     kind: :rename_blocked,
     base: @base.at(place),
     site: @site.at(place),
     standard: proposed,
-    renamed_from: moving.rename.from,
+    renamed_from: waiting.map(moving => moving.rename.from),
   }
 
   raised = raise(conflict, decisions)
   if raised.takes_standard() {
-    @base.put(to, moving.base)
+    for moving in waiting { @base.put(moving.rename.to, moving.base) }
     @site.put(place, proposed)
-    @kept.retain(other => other != place)
+    @kept.retain(other => not paths.is_within(other, place))
   } else {
     @kept.push(place)
   }
@@ -110,20 +143,14 @@ fn Pair.attach(edit self, moving: Moving, decisions: Decisions) {
   @raised.push(raised)
 }
 
-// How many steps of `path` lead to its end, or to the first parent that's missing or in the way.
-fn reachable_steps(root: Node, path: [Step]) -> Size {
-  for size in 1..path.size {
-    if not (root.at(path[..size]) is some(parent) and parent.can_hold(path[size])) { return size }
+fn put_inside(edit parent: Node?, rest: [Step], take setting: Node?) {
+  if rest.is_empty() {
+    parent = setting
+  } else {
+    var filled = parent.take() else :group(Map())
+    filled.put(rest, setting)
+    parent = filled
   }
-
-  path.size
-}
-
-fn after_move(parent: read Node?, rest: [Step], setting: Node?) -> Node? {
-  if rest.is_empty() { return setting }
-  var filled: Node = copy (parent else :group(Map()))
-  filled.put(rest, setting)
-  filled
 }
 
 // Has the merge see no change by the standard at the places that the site keeps, so that one

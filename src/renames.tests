@@ -36,6 +36,8 @@ test "a rename doesn't overwrite or undo a customization without a decision" {
     (`{"a":1}`, `{"b":3}`, "a>b", `{"b":3}`, `{}`, "b"),
     (`{"a":1}`, `{"a":2,"g":3}`, "a>g.a", `{"g":3}`, `{"g":{"a":2}}`, "g"),
     (`{"a":1,"g":{"x":1}}`, `{"a":2}`, "a>g.a", `{}`, `{"g":{"a":2,"x":1}}`, "g"),
+    (`{"a":1,"b":1,"g":{}}`, `{"a":2,"b":3}`, "a>g.a b>g.b", `{}`, `{"g":{"a":2,"b":3}}`, "g"),
+    (`{"g":{"a":1}}`, `{"g":{"a":2},"h":{}}`, "g>h g.a>h.b", `{"h":{}}`, `{"h":{"b":2}}`, "h"),
     (`{"a":{"url":1}}`, `{"a":{"url":1,"x":2}}`, "a.url>a", `{"a":{"x":2}}`, `{"a":1}`, "a"),
   )
   raised = renamed_pair(base, site, renames).raised

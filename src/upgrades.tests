@@ -132,7 +132,7 @@ test "every customized value is under its new name, unless its rename is in conf
     custom = versions.site.config.at(place)
     if custom is not some(:value(_)) or custom == versions.base.at(place) { continue }
     is_blocked = outcome.raised.any(raised => {
-      raised.conflict.renamed_from is some(from) and paths.is_within(place, from)
+      raised.conflict.renamed_from.any(from => paths.is_within(place, from))
     })
 
     expect is_blocked or outcome.content.config.at(versions.new_place(place)) == custom
