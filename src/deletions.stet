@@ -5,19 +5,24 @@ import ./conflicts { Conflict, Decisions, Raised, raise }
 import ./paths { Path, Step }
 import ./tree { Node }
 
-// Every item's path, with an item ahead of the ones inside it.
-fn item_paths(root: Node) -> List<Path> {
+// The paths of the items that are wanted, with an item ahead of the ones inside it.
+fn item_paths(root: Node, is_wanted: fn([Step]) -> Bool) -> List<Path> {
   var found = List<Path>(), path = Path()
-  add_item_paths(root, edit path, edit found)
+  add_item_paths(root, edit path, is_wanted, edit found)
   found
 }
 
-fn add_item_paths(node: Node, edit path: Path, edit found: List<Path>) {
+fn add_item_paths(
+  node: Node,
+  edit path: Path,
+  is_wanted: fn([Step]) -> Bool,
+  edit found: List<Path>,
+) {
   (:group(children) | :list(children, _)) = node else return
   for step, child in children {
     path.push(step)
-    if step is :item(_) { found.push(path) }
-    add_item_paths(child, edit path, edit found)
+    if step is :item(_) and is_wanted(path) { found.push(path) }
+    add_item_paths(child, edit path, is_wanted, edit found)
     _ = path.pop()
   }
 }
@@ -29,7 +34,7 @@ pub fn still_absent(deleted: [Path], config: Node) -> List<Path> {
 
 // What a site remembers once its client has edited it. Putting an item back forgets its deletion.
 pub fn after_edit(deleted: [Path], before: Node, after: Node) -> List<Path> {
-  still_absent(deleted + item_paths(before), after)
+  still_absent(deleted + item_paths(before, path => after.at(path) is none), after)
 }
 
 // Raises a conflict for each deleted item that has come back in `merged`, and takes it out again
@@ -46,17 +51,15 @@ pub fn hold_back(
   if deleted.is_empty() { return [] }
 
   // An id is only an identity within its list, unless the standard has taken it out of that list.
-  displaced =
-    Set.of(deleted.filter(path => standard.at(path) is none).filter_map(path => id_at(path)))
+  displaced = Set.of(deleted.filter(path => standard.at(path) is none).map(path => path.last()))
   deleted_paths = Set.of(deleted)
-  var covered = Set.of(disputed), all_raised = List<Raised>()
-  for path in item_paths(merged) {
-    has_moved = id_at(path) is some(id) and displaced.has(id) and site.at(path) is none
-    if not (deleted_paths.has(path) or has_moved)
-        or paths.first_around(path, place => covered.has(place)) is not none {
-      continue
-    }
+  returned = item_paths(merged, path => {
+    deleted_paths.has(path) or (displaced.has(path.last()) and site.at(path) is none)
+  })
 
+  var covered = Set.of(disputed), all_raised = List<Raised>()
+  for path in returned {
+    if paths.first_around(path, place => covered.has(place)) is not none { continue }
     conflict = Conflict {
       path,
       kind: :item_returns,
@@ -73,5 +76,3 @@ pub fn hold_back(
 
   all_raised
 }
-
-fn id_at(path: [Step]) -> Step? { path.last() }

@@ -22,6 +22,7 @@ pub fn merge(
 
   match (site, standard) {
     (some(:group(ours)), some(:group(theirs))) => {
+      // allow(may-not-terminate): each call is one level further down the site and the standard.
       (settings, raised) = merge_children(base, ours, theirs, Set(), path, decisions)
       Merged { node: :group(settings), raised }
     }

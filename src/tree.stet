@@ -66,6 +66,8 @@ pub fn Node.put(edit self, path: [Step], take node: Node?) {
 
   if @child(step) is none { @add_empty_child(step) }
   edit child = @child(step) else panic("the child was just added")
+
+  // allow(may-not-terminate): each call takes one step off a path, which is in a standard.
   if path.size > 1 { return child.put(path[1..], node) }
   match take node {
     some(new) => child = new
