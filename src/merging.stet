@@ -7,6 +7,34 @@ import ./tree { Children, Node }
 
 pub data Merged { node: Node?, raised: List<Raised> = [] }
 
+// What's found by following `steps` down from `node`.
+pub spec fn found_at(node: Node?, steps: [Step]) -> Node? {
+  if steps.size == 0 { return node }
+  match node {
+    some(:group(children)) | some(:list(children, _)) =>
+      found_at(children.get(steps[0]), steps[1..])
+    else => none
+  }
+}
+
+// The client has set a value there, or deleted whatever was there.
+pub spec fn is_customized(base: Node?, site: Node?, steps: [Step]) -> Bool {
+  match found_at(site, steps) {
+    some(:value(text)) => not (found_at(base, steps) is some(:value(was)) and was == text)
+    none => found_at(base, steps) is not none
+    else => false
+  }
+}
+
+// Someone decided for the standard in a conflict at `place`, or at something around it.
+pub spec fn is_overruled(place: [Step], raised: [Raised], decisions: Decisions) -> Bool {
+  any one in raised {
+    decisions.get(one.id) is some(:take_standard)
+      and one.conflict.kind is not :both_reordered
+      and one.conflict.path.is_prefix_of(place)
+  }
+}
+
 // Merges what the three versions have at `path`. `was_moved` says that this is an item whose place
 // the client changed, which is a customization even if its fields are untouched.
 pub fn merge(
@@ -17,6 +45,24 @@ pub fn merge(
   decisions: Decisions,
   was_moved: Bool = false,
 ) -> Merged {
+  claim if site == base and not was_moved {
+    identical(result.node, standard) and result.raised.is_empty()
+  }
+
+  // Nothing that the client set or deleted is lost without a decision, at any depth.
+  claim every steps: List<Step> {
+    if is_customized(base, site, steps)
+        and not is_overruled(path + steps, result.raised, decisions) {
+      found_at(result.node, steps) == found_at(site, steps)
+    }
+  }
+
+  prove every steps: List<Step> {
+    if site == base { not is_customized(base, site, steps) }
+  } by {
+    equal_is_plain(base, site, steps)
+  }
+
   if site == base and not (was_moved and standard is none) { return Merged { node: standard } }
   if standard == base or standard == site { return Merged { node: site } }
 
@@ -44,6 +90,31 @@ pub fn merge(
   }
 }
 
+spec fn keeps_child(
+  base: Node?,
+  site: Children,
+  merged: Children,
+  step: Step,
+  path: [Step],
+  raised: [Raised],
+  decisions: Decisions,
+) -> Bool {
+  every steps: List<Step> {
+    if is_customized(found_at(base, [step]), site.get(step), steps)
+        and not is_overruled(path + [step] + steps, raised, decisions) {
+      found_at(merged.get(step), steps) == found_at(site.get(step), steps)
+    }
+  }
+}
+
+proof fn equal_is_plain(base: Node?, site: Node?, steps: [Step]) {
+  claim if site == base { not is_customized(base, site, steps) }
+
+  if steps.size > 0 {
+    equal_is_plain(found_at(base, [steps[0]]), found_at(site, [steps[0]]), steps[1..])
+  }
+}
+
 table kind_of(in_base: Bool, in_site: Bool, in_standard: Bool) -> Kind {
   false | _     | _     => :both_added
   true  | false | _     => :client_deleted
@@ -59,8 +130,21 @@ fn merge_children(
   path: [Step],
   decisions: Decisions,
 ) -> (Children, List<Raised>) {
+  claim every step: Step {
+    keeps_child(base, site, result.0, step, path, result.1, decisions)
+  }
+
   var children = Children(), raised = List<Raised>()
-  for step in site.keys() + standard.keys().filter(step => not site.has(step)) {
+  steps = site.keys() + standard.keys().filter(step => not site.has(step))
+  for at, step in steps {
+    invariant every done in steps[..at] {
+      keeps_child(base, site, children, done, path, raised, decisions)
+    }
+
+    invariant every other: Step {
+      if children.has(other) { steps[..at].has(other) }
+    }
+
     merged = merge(
       base?.child(step),
       site.get(step),

@@ -26,6 +26,17 @@ pub fn upgrade(
   standard: Node,
   decisions: Decisions,
 ) -> Outcome {
+  // A site with no customizations becomes exactly the new standard, with nothing to decide.
+  claim if site.config == base and site.deleted.is_empty() {
+    identical(result.content.config, standard)
+      and result.content.deleted.is_empty()
+      and result.raised.is_empty()
+  }
+
+  if site.config == base and site.deleted.is_empty() {
+    return Outcome { content: Content { config: standard }, raised: [] }
+  }
+
   var pair = Pair { base, site: site.config }, deleted = site.deleted
   for renaming in renamings {
     pair.rename(renaming, decisions)
@@ -53,6 +64,11 @@ pub fn undo(
   renamings: [List<Rename>],
   decisions: Decisions,
 ) -> Outcome {
+  // A site that hasn't been edited gets back exactly the configuration that it had.
+  claim if current.config == after.config and current.deleted == after.deleted {
+    identical(result.content.config, before.config) and result.raised.is_empty()
+  }
+
   backward = renamings.reversed().map(renaming => renaming.map(rename => rename.inverse()))
   deleted_earlier = Set.of(after.deleted)
   edits = Content {

@@ -123,6 +123,14 @@ test "a site with no customizations becomes the new standard" (world: World) {
   expect outcome.content.config == versions.standard and outcome.raised.is_empty()
 }
 
+test "a site with just a setting of its own becomes the new standard, plus that" (world: World) {
+  var versions = World { ..world, site: [] }.versions(), expected = copy versions.standard
+  versions.site.config.put(path("own"), :value("1"))
+  expected.put(path("own"), :value("1"))
+  outcome = versions.upgraded()
+  expect outcome.content.config == expected and outcome.raised.is_empty()
+}
+
 test "every customized value is under its new name, unless its rename is in conflict" (
   world: World,
 ) {
@@ -157,4 +165,9 @@ test "however it's decided, an upgrade is well formed and can be undone exactly"
 
   undone = undo(versions.site, after, after, [versions.renaming], Map())
   expect undone.content == versions.site and undone.raised.is_empty()
+
+  var edited = copy after, expected = copy versions.site
+  edited.config.put(path("own"), :value("1"))
+  expected.config.put(path("own"), :value("1"))
+  expect undo(versions.site, after, edited, [versions.renaming], Map()).content == expected
 }
