@@ -14,7 +14,7 @@ pub type Kind =
   | client_deleted  // The client deleted it, and the standard changed it.
   | standard_removed  // The client changed or moved it, and the standard removed it.
   | item_returns  // The standard adds an item that the client once deleted.
-  | both_reordered  // The three sides are the ids of the items that they all have.
+  | both_reordered  // The three sides are lists of ids, without those that were added.
   | rename_blocked  // The client customized where a setting moves to. `standard` is after the move.
 
 // What the starting version, the site and the new standard each have at `path`.

@@ -161,7 +161,7 @@ fn merge_children(
 }
 
 // Orders every item that the site or the standard has. The conflict leaves out the items that
-// either side added or removed, so that sites with different additions still share it.
+// either side added, so that sites with different additions still share it.
 fn merge_order(
   base: [Step],
   site: [Step],
@@ -169,16 +169,18 @@ fn merge_order(
   path: [Step],
   decisions: Decisions,
 ) -> (List<Step>, List<Raised>) {
-  shared = ordering.common(ordering.common(base, site), standard)
+  // What the client moved includes the items that the standard removes, since it may keep those.
+  (original, customized) = (ordering.common(base, site), ordering.common(site, base))
+  shared = ordering.common(original, standard)
   (ours, theirs) = (ordering.common(site, shared), ordering.common(standard, shared))
-  if ours == shared { return (ordering.weave(theirs, site, standard), []) }
+  if customized == original { return (ordering.weave(theirs, site, standard), []) }
   if theirs == shared or theirs == ours { return (ordering.weave(ours, site, standard), []) }
 
   conflict = Conflict {
     path,
     kind: :both_reordered,
-    base: tree_json.ids(shared),
-    site: tree_json.ids(ours),
+    base: tree_json.ids(original),
+    site: tree_json.ids(customized),
     standard: tree_json.ids(theirs),
   }
 

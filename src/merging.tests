@@ -58,6 +58,7 @@ test "a conflict in a list leaves the rest of it merged" {
     ("a b=1 c", "a b=2 c", "a c n", "a b=2 c n", "a c n", "standard_removed m[b]"),
     ("a b c", "c a b", "a b n", "c a b n", "a b n", "standard_removed m[c]"),
     ("a b c", "b x a c", "a c n b", "b x a c n", "a c n b x", "both_reordered m"),
+    ("c a e", "c e a", "a c", "c e a", "a c", "standard_removed m[e], both_reordered m"),
     ("a", "x=1 a", "a x=2", "x=1 a", "x=2 a", "both_added m[x].n"),
   )
   expect outcome(menu(base), menu(site), menu(standard), :keep_site) == (menu(kept), found)
