@@ -5,6 +5,8 @@ import ./ordering
 import ./paths { Step }
 import ./tree { Children, Node }
 
+part merging_proofs
+
 pub data Merged { node: Node?, raised: List<Raised> = [] }
 
 // What's found by following `steps` down from `node`.
@@ -35,6 +37,24 @@ pub spec fn is_overruled(place: [Step], raised: [Raised], decisions: Decisions) 
   }
 }
 
+// If the client customized what's at `steps`, then `merged` has the same there, or it was
+// overruled.
+pub spec fn keeps(
+  base: Node?,
+  site: Node?,
+  merged: Node?,
+  path: [Step],
+  steps: [Step],
+  raised: [Raised],
+  decisions: Decisions,
+) -> Bool {
+  if is_customized(base, site, steps) and not is_overruled(path + steps, raised, decisions) {
+    found_at(merged, steps) == found_at(site, steps)
+  } else {
+    true
+  }
+}
+
 // Merges what the three versions have at `path`. `was_moved` says that this is an item whose place
 // the client changed, which is a customization even if its fields are untouched.
 pub fn merge(
@@ -51,10 +71,7 @@ pub fn merge(
 
   // Nothing that the client set or deleted is lost without a decision, at any depth.
   claim every steps: List<Step> {
-    if is_customized(base, site, steps)
-        and not is_overruled(path + steps, result.raised, decisions) {
-      found_at(result.node, steps) == found_at(site, steps)
-    }
+    keeps(base, site, result.node, path, steps, result.raised, decisions)
   }
 
   prove every steps: List<Step> {
@@ -70,6 +87,14 @@ pub fn merge(
     (some(:group(ours)), some(:group(theirs))) => {
       // allow(may-not-terminate): each call is one level further down the site and the standard.
       (settings, raised) = merge_children(base, ours, theirs, Set(), path, decisions)
+
+      // This step and the one below keep the proof quick.
+      prove every steps: List<Step> {
+        keeps(base, site, some(:group(settings)), path, steps, raised, decisions)
+      } by {
+        lift(base, site, some(:group(settings)), ours, settings, path, steps, raised, [], decisions)
+      }
+
       Merged { node: :group(settings), raised }
     }
     (some(:list(ours, our_order)), some(:list(theirs, their_order))) => {
@@ -77,41 +102,23 @@ pub fn merge(
       moved = ordering.moved_items(base_order, our_order)
       (items, raised) = merge_children(base, ours, theirs, moved, path, decisions)
       (order, reordered) = merge_order(base_order, our_order, their_order, path, decisions)
-      Merged {
-        node: :list(items, order.filter(step => items.has(step))),
-        raised: raised + reordered,
+      spec merged_items = items
+      node = Node.list(items, order.filter(step => items.has(step)))
+
+      // As above.
+      prove every steps: List<Step> {
+        keeps(base, site, node, path, steps, raised + reordered, decisions)
+      } by {
+        lift(base, site, node, ours, merged_items, path, steps, raised, reordered, decisions)
       }
+
+      Merged { node, raised: raised + reordered }
     }
     else => {
       kind = kind_of(base is not none, site is not none, standard is not none)
       raised = raise(Conflict { path, kind, base, site, standard }, decisions)
       Merged { node: if raised.takes_standard() { standard } else { site }, raised: [raised] }
     }
-  }
-}
-
-spec fn keeps_child(
-  base: Node?,
-  site: Children,
-  merged: Children,
-  step: Step,
-  path: [Step],
-  raised: [Raised],
-  decisions: Decisions,
-) -> Bool {
-  every steps: List<Step> {
-    if is_customized(found_at(base, [step]), site.get(step), steps)
-        and not is_overruled(path + [step] + steps, raised, decisions) {
-      found_at(merged.get(step), steps) == found_at(site.get(step), steps)
-    }
-  }
-}
-
-proof fn equal_is_plain(base: Node?, site: Node?, steps: [Step]) {
-  claim if site == base { not is_customized(base, site, steps) }
-
-  if steps.size > 0 {
-    equal_is_plain(found_at(base, [steps[0]]), found_at(site, [steps[0]]), steps[1..])
   }
 }
 
