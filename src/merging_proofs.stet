@@ -46,7 +46,6 @@ proof fn lift(
 
   if steps.size > 0 {
     (step, rest) = (steps[0], steps[1..])
-    prove keeps_child(base, ours, children, step, path, raised, decisions)
     prove keeps(
       found_at(base, [step]),
       ours.get(step),
@@ -57,7 +56,6 @@ proof fn lift(
       decisions,
     )
     prove path + [step] + rest == path + steps
-    prove identical(found_at(base, steps), found_at(found_at(base, [step]), rest))
   }
 }
 
