@@ -491,6 +491,42 @@ test "a standard that forgot a rename is withdrawn and submitted again" with sce
   })
 }
 
+test "a blocked rename shows what it would put in the client's place" with scenarios {
+  with_server(() => {
+    Team { eve, ann, .. } = set_up_team()
+    customize(ann, "acme", `"blue"`, `"red","brand":"Acme"`)
+    submit_second(eve)
+    shown = preview(ann, "acme")
+    expect shown.json_at("conflicts").replace(shown.text_at("conflicts.0.id"), "ID")
+      == `[{"id":"ID","path":"brand","kind":"rename_blocked","renamed_from":["color"],`
+        + `"site":"Acme","standard":{"color":"red"}}]`
+  })
+}
+
+test "a deletion outlasts a standard that drops the item, and a reversal" with scenarios {
+  with_server(() => {
+    Team { eve, ann, .. } = set_up_team()
+    customize(ann, "acme", `,{"id":"blog"}`, "")
+    without = first_standard.replace(`,{"id":"blog"}`, "")
+    expect eve.post("/standards", `{"follows":1,"config":` + without + `}`).status() == 201
+    expect eve.post("/standards", `{"follows":2,"config":` + first_standard + `}`).status() == 201
+    approve(ann, "acme")
+    expect commit(eve, ["acme"]).status() == 201
+    expect preview(ann, "acme", version: 3).text_at("conflicts.0.kind") == "item_returns"
+
+    id = preview(ann, "acme", version: 3).text_at("conflicts.0.id")
+    expect eve.post("/rollouts/3/decisions", decisions_body(id, "take_standard")).status() == 204
+    approve(ann, "acme", version: 3)
+    expect commit(eve, ["acme"], version: 3).status() == 201
+    expect config_of(ann, "acme") == first_standard
+      and ann.get("/sites/acme").json_at("deleted_items") == "[]"
+
+    expect reverse_wave(eve, 2).status() == 200
+    expect config_of(ann, "acme") == without
+      and ann.get("/sites/acme").json_at("deleted_items") == `["menu[blog]"]`
+  })
+}
+
 // The standards are everyone's, so they're submitted once for both customers.
 fn with_standards(scene: fn()) {
   with_server(() => {

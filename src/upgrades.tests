@@ -27,6 +27,17 @@ test "one decision keeps a client's own setting, even if it has the renamed one'
   expect decided.gives(expected, "rename_blocked b") and decided.open_conflicts() == 0
 }
 
+test "a place that was kept from one rename can be given up to a later one" {
+  (base, standard) = (config(`{"a":1,"c":1}`), config(`{"b":9}`))
+  site = customized(`{"a":1,"c":1}`, `{"a":1,"b":2,"c":1}`)
+  renamings = [renamed("a>b"), renamed("c>b")]
+  [first, second] =
+    upgrade(base, site, renamings, standard, Map()).raised else panic("both are blocked")
+  decisions = Map.of_pairs([(first.id, Choice.keep_site), (second.id, Choice.take_standard)])
+  expect upgrade(base, site, renamings, standard, decisions)
+    .gives(`{"b":9}`, "rename_blocked b, rename_blocked b")
+}
+
 test "a deleted item is held back after the standard drops it, renames its list and adds it again" {
   (v1, v2, v3) = (config(menu("a b")), config(menu("a")), config(`{"nav":[{"id":"a"},{"id":"b"}]}`))
   at_v2 = upgrade(v1, customized(menu("a b"), menu("a")), [], v2, Map())
