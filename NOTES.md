@@ -17,3 +17,26 @@
 6. A wave is committed or reversed for all of its sites or for none, and reversing it gives back
    what each site had, plus any edits made since.
 7. No other lead can see or change my sites.
+
+## Other rules
+- Two conflicts are identical if their path, kind and all three sides are. A decision holds for any
+  site that has that conflict in that rollout, now or later.
+- To treat one site in a group differently, commit the others and then change the decision.
+- Deciding a blocked rename can uncover another conflict.
+- An approval lapses if the site is edited or reassigned, its merged result changes, or its lead is
+  disabled. A reversal needs no approval, and its sites have to be approved again.
+- Engineers can't be leads. They can edit any site directly, on a client's behalf.
+- An engineer chooses a new member's first password, so the member should change it.
+- A site may skip versions, and follows the renames of each. Its waves are reversed last to first.
+- A version's renames happen at once: `from` is a path in the previous standard, and `to` in the new.
+- A rename is of one setting or group, along with all that's inside it. It has no wildcards, so it
+  doesn't reach a field of an item that the client added.
+- An item's id can't be renamed. A new id is a new item.
+- An item that only one side places stays behind the shared item that it followed, the client's first.
+- An item counts as moved by the client if it has changed sides with any other.
+- A deleted item is remembered, and counts as a customization, until the site has it again.
+- The order of an object's names doesn't matter, and they come back sorted. Numbers are compared as
+  written, so 1.0 isn't 1. A null is a value, and not a deletion.
+- A list in which only some items have an id, or two have the same one, is refused.
+- Sites can't be deleted, and every wave's copies of its sites are kept.
+- A merge can leave a site over the size of a request. Its next edit then has to bring it under.

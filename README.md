@@ -1,3 +1,117 @@
 # Client Site Template Rollout
 
-An HTTP service that merges a new standard configuration into customized client sites.
+An HTTP service that merges a new standard configuration into customized client sites. An engineer
+submits the standard with its renamed settings, and decides each group of identical conflicts once.
+Account leads approve their own sites, and the engineer commits them in waves that can be reversed.
+
+## Running it
+
+    stet build
+    ENGINEER_NAME=eve ENGINEER_PASSWORD='a long password' tmp/main
+
+That adds the first engineer, listens on 127.0.0.1:8080 (`HOST`, `PORT`) and keeps its data in data/
+(`DATA`). Here is a whole rollout, from another shell:
+
+```sh
+api() { curl -s -X "$2" "127.0.0.1:8080$3" ${1:+-H "Authorization: Bearer $1"} ${4:+--json "$4"}; echo; }
+field() { sed "s/.*\"$1\":\"\([^\"]*\)\".*/\1/"; }
+
+eve=$(api "" POST /login '{"name":"eve","password":"a long password"}' | field token)
+lead=$(api $eve POST /members '{"name":"ann","password":"another password","role":"lead"}' | field id)
+ann=$(api "" POST /login '{"name":"ann","password":"another password"}' | field token)
+
+# The first standard, and a client who changes the color and deletes the blog.
+api $eve POST /standards '{"config":{"color":"blue","menu":[{"id":"home"},{"id":"blog"}]}}'
+api $eve POST /sites '{"name":"acme","lead":"'$lead'","version":1}'
+api $ann PUT /sites/acme/config '{"revision":1,"config":{"color":"red","menu":[{"id":"home"}]}}'
+
+# The next standard renames the color, changes it, and adds an item.
+api $eve POST /standards '{"follows":1,"renames":[{"from":"color","to":"brand.color"}],
+  "config":{"brand":{"color":"navy"},"menu":[{"id":"home"},{"id":"blog"},{"id":"help"}]}}'
+conflict=$(api $eve GET /rollouts/2/conflicts | field id)
+api $eve POST /rollouts/2/decisions '{"decisions":{"'$conflict'":"keep_site"}}'
+
+seen=$(api $ann GET /rollouts/2/sites/acme | field fingerprint)
+api $ann PUT /rollouts/2/sites/acme/approval '{"fingerprint":"'$seen'"}'
+api $eve POST /rollouts/2/waves '{"sites":["acme"]}'
+api $ann GET /sites/acme   # brand.color is red, and the menu is home and help
+api $eve POST /waves/1/reversal '{}'
+```
+
+## Configurations
+
+A configuration is a JSON object. An array of objects that each have a string `id` is a list of
+items, and is merged by those ids. Any other array is one value. A path is written as
+`menus.main[home].label`, with a backslash before any `.`, `[`, `]` or `\` in a name.
+
+A conflict shows what the site's starting version (`base`), the `site` and the new `standard` have
+at its path. It's decided as `keep_site` or `take_standard`.
+
+| Kind | What happened |
+|-|-|
+| `both_changed`, `both_added` | The client and the standard gave it different values |
+| `client_deleted` | The client deleted it, and the standard changed it |
+| `standard_removed` | The client changed or moved it, and the standard removed it |
+| `both_reordered` | They put a list in different orders |
+| `item_returns` | The standard adds an item that the client once deleted, or moves it to another list |
+| `rename_blocked` | The client customized the place that the settings in `renamed_from` move to. `keep_site` keeps that place and drops those settings. `take_standard` puts them there, with the client's values, as `standard` shows |
+
+## Routes
+
+Send the login's token as a bearer token. A lead only sees their own sites. An error is
+`{"error", "message"}`, with a `field` if one is at fault. A write can be retried under an
+`idempotency-key` header.
+
+| Route | Who | Body, or what it returns |
+|-|-|-|
+| `POST /login` | anyone | `name`, `password` |
+| `POST /logout`, `POST /password` | everyone | the second takes `password`, `new_password` |
+| `POST /members` | engineer | `name`, `password`, `role` (`lead` or `engineer`) |
+| `GET /members`, `DELETE /members/:id` | engineer | lists people, or disables one |
+| `POST /standards` | engineer | `config`, `renames`, and `follows`: the latest version, if there is one |
+| `GET /standards`, `GET /standards/:version` | everyone | |
+| `DELETE /standards/:version` | engineer | withdraws the latest, if no site is on it |
+| `POST /sites` | engineer | `name`, `lead`, its starting `version`, and `config` if it's already customized |
+| `GET /sites`, `GET /sites/:name` | everyone | the second has its config, customizations and deleted items |
+| `PUT /sites/:name/config` | everyone | the current `revision`, and the whole `config` |
+| `PUT /sites/:name/lead` | engineer | `lead` |
+| `GET /rollouts/:version` | everyone | each site's status: `needs_decisions`, `needs_approval`, `approved` or `done` |
+| `GET /rollouts/:version/conflicts` | everyone | the groups, with their sites. It takes `?limit=`, and `?from=` with a page's `next` |
+| `POST /rollouts/:version/decisions` | engineer | `decisions`: a choice for each conflict's id |
+| `GET /rollouts/:version/sites/:name` | everyone | the merged config, its changes, its conflicts and its `fingerprint` |
+| `PUT`, `DELETE /rollouts/:version/sites/:name/approval` | its lead | the first takes that `fingerprint` |
+| `POST /rollouts/:version/waves` | engineer | `sites` |
+| `GET /waves` | engineer | who approved, committed and reversed each |
+| `POST /waves/:wave/reversal` | engineer | `{}`. If later edits conflict, a 409 lists them, and you send `decisions` |
+
+There can be 500 sites, and 100 in a wave. A standard's request may be 256 KiB and a site's 512 KiB,
+with 32 levels and 200 bytes in a name. A site of that size takes about 0.1 s to merge, and other
+writes wait while a wave is merged.
+
+## How sure it is
+
+**Proved**
+- A site with no customizations becomes exactly the new standard, with nothing to decide.
+- The three-way merge keeps every value that a client set and everything that they deleted, unless
+  a conflict there or around it was decided for the standard. The renaming before that merge, the
+  order of lists, a client's empty lists, groups and items, and holding back items deleted under
+  earlier standards are only tested.
+- Undoing the upgrade of a site that hasn't been edited since gives back the configuration it had.
+- A stored site can only be read for an engineer or its lead. That only engineers reach the copies
+  that waves keep is tested.
+
+The first three are about configurations in memory. Writing and reading their JSON, and giving the
+merge the right versions, are only tested.
+
+**Checked on every change, before it's saved**
+- A site only gets a newer standard if its lead approved that exact result for its current revision.
+- A wave or a reversal changes the version of all of its sites.
+- Only engineers submit, decide, commit and reverse, and a lead only edits their own sites.
+
+**Tested**
+- With generated sites and standards: customizations follow renames, deleted items stay away, and
+  items that a client reordered keep that order.
+- By examples: the standard's own changes arrive, identical conflicts are grouped, and a reversal
+  keeps later edits.
+- On the whole server: races, crashes and disk faults in a wave, and each route with another lead's
+  sites. test/largest.py runs the largest sites, and slow/most_sites.sh runs 500 of them.
