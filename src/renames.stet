@@ -73,6 +73,11 @@ pub fn Pair.rename(edit self, renames: [Rename], decisions: Decisions) {
   }
 
   all_moving.sort_by(moving => moving.rename.to.size)
+  @land(all_moving, decisions)
+}
+
+// Puts each setting in its new place, or asks if something of the client's is in the way.
+fn Pair.land(edit self, all_moving: [Moving], decisions: Decisions) {
   var blocked = Map<Path, List<Moving>>()
   for moving in all_moving {
     to = moving.rename.to
@@ -132,15 +137,15 @@ fn Pair.ask(edit self, place: [Step], waiting: [Moving], decisions: Decisions) {
   }
 
   raised = raise(conflict, decisions)
-  if raised.takes_standard() {
-    for moving in waiting { @base.put(moving.rename.to, moving.base) }
-    @site.put(place, proposed)
-    @kept.retain(other => not paths.is_within(other, place))
-  } else {
-    @kept.push(place)
-  }
-
   @raised.push(raised)
+  if not raised.takes_standard() { return @kept.push(place) }
+
+  // The decision only gives up what's there now. One of the settings may still be in another's way.
+  @site.put(place, @base.at(place))
+  @kept.retain(other => not paths.is_within(other, place))
+
+  // allow(may-not-terminate): nothing is in the first one's way now, so fewer wait each time.
+  @land(waiting, decisions)
 }
 
 fn put_inside(edit parent: Node?, rest: [Step], take setting: Node?) {

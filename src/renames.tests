@@ -47,6 +47,17 @@ test "a rename doesn't overwrite or undo a customization without a decision" {
   }
 }
 
+test "giving up a place doesn't let one of the settings that move there overwrite another" {
+  (base, site, renames) = (`{"g":{},"x":1}`, `{"g":{"b":7},"h":3,"x":1}`, "g>h x>h.b")
+  decisions = decide_all(renamed_pair(base, site, renames).raised, :take_standard)
+  pair = renamed_pair(base, site, renames, decisions)
+  expect summary(pair.raised) == "rename_blocked h, rename_blocked h.b"
+  expect pair.site == config(`{"h":{"b":7}}`)
+
+  both = renamed_pair(base, site, renames, decide_all(pair.raised, :take_standard))
+  expect both.site == config(`{"h":{"b":1}}`)
+}
+
 test "a path follows the innermost rename around it" {
   expect follow(renamed("g>h g.a>b"), [path("g.a[i]"), path("g.c"), path("ga")])
     == [path("b[i]"), path("h.c"), path("ga")]
