@@ -39,7 +39,8 @@ pub fn after_edit(deleted: [Path], before: Node, after: Node) -> List<Path> {
 
 // Raises a conflict for each deleted item that has come back in `merged`, and takes it out again
 // unless it's decided otherwise. An item within one of the `disputed` places is left to the
-// conflict that's there already, which shows it.
+// conflict that's there already, which shows it. One that `site` has isn't coming back, even if a
+// rename has put it where a deleted one was.
 pub fn hold_back(
   edit merged: Node,
   site: Node,
@@ -53,12 +54,11 @@ pub fn hold_back(
   // An id is only an identity within its list, unless the standard has taken it out of that list.
   displaced = Set.of(deleted.filter(path => standard.at(path) is none).map(path => path.last()))
   deleted_paths = Set.of(deleted)
-  returned = item_paths(merged, path => {
-    deleted_paths.has(path) or (displaced.has(path.last()) and site.at(path) is none)
-  })
+  suspects = item_paths(merged, path => deleted_paths.has(path) or displaced.has(path.last()))
 
   var covered = Set.of(disputed), all_raised = List<Raised>()
-  for path in returned {
+  for path in suspects {
+    if site.at(path) is not none { continue }
     if paths.first_around(path, place => covered.has(place)) is not none { continue }
     conflict = Conflict {
       path,

@@ -61,7 +61,8 @@ pub data Pair { base: Node, site: Node, kept: List<Path> = [], raised: List<Rais
 // A setting that has left its old place in both versions.
 data Moving { rename: Rename, base: Node?, site: Node? }
 
-pub fn Pair.rename(edit self, renames: [Rename], decisions: Decisions) {
+// `deleted_ids` has the last step of each item that the client has deleted.
+pub fn Pair.rename(edit self, renames: [Rename], deleted_ids: Set<Step>, decisions: Decisions) {
   @kept = follow(renames, @kept)
 
   // A setting leaves before the group around it does, and arrives after.
@@ -73,19 +74,23 @@ pub fn Pair.rename(edit self, renames: [Rename], decisions: Decisions) {
   }
 
   all_moving.sort_by(moving => moving.rename.to.size)
-  @land(all_moving, decisions)
+  @land(all_moving, deleted_ids, decisions)
 }
 
 // Puts each setting in its new place, or asks if something of the client's is in the way.
-fn Pair.land(edit self, all_moving: [Moving], decisions: Decisions) {
+fn Pair.land(edit self, all_moving: [Moving], deleted_ids: Set<Step>, decisions: Decisions) {
   var blocked = Map<Path, List<Moving>>()
   for moving in all_moving {
     to = moving.rename.to
     place = paths.first_around(to, path => blocked.has(path)) else @obstacle(moving)
     if place is some(in_the_way) {
       blocked.get_or_insert(in_the_way, []).push(moving)
+    } else if @returning_item(to, deleted_ids) is some(item) {
+      // The item's list is made now, so that the decision is about that item alone.
+      @attach(item, none, none)
+      blocked.get_or_insert(item, []).push(moving)
     } else {
-      @attach(moving)
+      @attach(to, moving.base, moving.site)
     }
   }
 
@@ -96,8 +101,20 @@ fn Pair.land(edit self, all_moving: [Moving], decisions: Decisions) {
 fn Pair.obstacle(self, moving: Moving) -> Path? {
   if moving.site is none and @site.at(moving.rename.to) is none { return none }
   place = @landing(moving.rename.to)
-  if @site.at(place) == @base.at(place) { none } else { place }
+  if @is_plain_at(place) { none } else { place }
 }
+
+// An item that the move would make in the site, and whose id the client has deleted. The merge
+// couldn't hold it back, since by then the site would seem to have had it all along.
+fn Pair.returning_item(self, to: [Step], deleted_ids: Set<Step>) -> Path? {
+  item = try paths.first_around(to, path => {
+    deleted_ids.has(path[path.size - 1]) and @site.at(path) is none
+  })
+
+  if @is_plain_at(@landing(to)) { item } else { none }
+}
+
+fn Pair.is_plain_at(self, place: [Step]) -> Bool { @site.at(place) == @base.at(place) }
 
 // The start of `to`, up to its end or the first parent that the site lacks or has something else
 // at.
@@ -111,13 +128,10 @@ fn Pair.landing(self, to: [Step]) -> Path {
   to
 }
 
-fn Pair.attach(edit self, moving: Moving) {
-  to = moving.rename.to
-
+fn Pair.attach(edit self, to: [Step], take base: Node?, take site: Node?) {
   // A setting that the client deleted mustn't bring back a parent that they deleted too.
-  place = @landing(to)
-  if @site.at(place) == @base.at(place) { @site.put(to, moving.site) }
-  @base.put(to, moving.base)
+  if @is_plain_at(@landing(to)) { @site.put(to, site) }
+  @base.put(to, base)
 }
 
 // Raises one conflict for all of the settings that are waiting to move to `place` or into it.
@@ -144,8 +158,9 @@ fn Pair.ask(edit self, place: [Step], waiting: [Moving], decisions: Decisions) {
   @site.put(place, @base.at(place))
   @kept.retain(other => not paths.is_within(other, place))
 
+  // The conflict showed every item that they make, so none of those is asked about again.
   // allow(may-not-terminate): nothing is in the first one's way now, so fewer wait each time.
-  @land(waiting, decisions)
+  @land(waiting, Set(), decisions)
 }
 
 fn put_inside(edit parent: Node?, rest: [Step], take setting: Node?) {

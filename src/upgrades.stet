@@ -38,8 +38,9 @@ pub fn upgrade(
   }
 
   var pair = Pair { base, site: site.config }, deleted = site.deleted
+  deleted_ids = Set.of(deleted.filter_map(path => path.last()))
   for renaming in renamings {
-    pair.rename(renaming, decisions)
+    pair.rename(renaming, deleted_ids, decisions)
     deleted = renames.follow(renaming, deleted)
   }
 
@@ -51,7 +52,9 @@ pub fn upgrade(
     .filter(raised => raised.conflict.kind is not :both_reordered)
     .map(raised => raised.conflict.path)
   returns = deletions.hold_back(edit config, pair.site, standard, deleted, disputed, decisions)
-  deleted = deletions.still_absent(deleted + returns.map(raised => raised.conflict.path), config)
+  kept_out = pair.kept.filter(path => path.last() is some(:item(_)))
+    + returns.map(raised => raised.conflict.path)
+  deleted = deletions.still_absent(deleted + kept_out, config)
   Outcome { content: Content { config, deleted }, raised: pair.raised + merged.raised + returns }
 }
 

@@ -49,6 +49,42 @@ test "a deleted item is held back after the standard drops it, renames its list 
   expect upgrade(v3, at_v3.content, [], v3, Map()).gives(`{"nav":[{"id":"a"}]}`)
 }
 
+test "a client's own item isn't taken for one that they deleted from a renamed list" {
+  (base, standard) = (`{"n":[{"id":"x"}]}`, config(menu("x")))
+  site = customized(base, `{"m":[{"id":"x","n":1}],"n":[]}`)
+  expect upgrade(config(base), site, [renamed("n>m")], standard, Map())
+    .gives(menu("x=1"), "rename_blocked m")
+}
+
+test "an item stays in its renamed list, though the list's new name once had a deleted one" {
+  site = Content { config: config(`{"n":[{"id":"x","n":1}]}`), deleted: [path("m[x]")] }
+  outcome = upgrade(config(`{"n":[{"id":"x"}]}`), site, [renamed("n>m")], config(menu("x")), Map())
+  expect outcome.gives(menu("x=1")) and outcome.content.deleted == []
+}
+
+test "a deleted item doesn't come back in another list by way of a rename of its field" {
+  base = menu("b=1")
+  standard = config(`{"foot":[{"id":"b","label":2,"n":1},{"id":"c"}],"m":[]}`)
+  (site, renamings) = (customized(base, menu("")), [renamed("m[b].n>foot[b].n")])
+  open = upgrade(config(base), site, renamings, standard, Map())
+  expect open.gives(`{"foot":[{"id":"c"}],"m":[]}`, "rename_blocked foot[b]")
+  expect open.content.deleted == [path("m[b]"), path("foot[b]")]
+
+  expect upgrade(config(base), site, renamings, standard, decide_all(open.raised, :take_standard))
+    .gives(`{"foot":[{"id":"b","label":2},{"id":"c"}],"m":[]}`, "rename_blocked foot[b]")
+}
+
+test "a setting that moves into an item that was deleted long ago is shown as the client's" {
+  site = Content { config: config(`{"a":2,"m":[]}`), deleted: [path("m[b]")] }
+  (base, renamings, standard) = (config(`{"a":1,"m":[]}`), [renamed("a>m[b].n")], menu("b=1"))
+  open = upgrade(base, site, renamings, config(standard), Map())
+  expect open.gives(menu(""), "rename_blocked m[b]")
+  expect open.raised[0].conflict.renamed_from == [path("a")]
+
+  expect upgrade(base, site, renamings, config(standard), decide_all(open.raised, :take_standard))
+    .gives(menu("b=2"), "rename_blocked m[b]")
+}
+
 test "undoing keeps later edits, under their old names" {
   before = customized(`{"a":1,"m":[{"id":"i"}]}`, `{"a":1,"m":[{"id":"i"}],"own":1}`)
   after = Content { config: config(`{"b":1,"n":[{"id":"i"}],"new":1,"own":1}`) }
