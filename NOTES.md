@@ -23,7 +23,8 @@
   site that has that conflict in that rollout, now or later.
 - To treat one site in a group differently, commit the others and then change the decision.
 - Deciding a blocked rename can uncover another conflict.
-- A rename is also blocked if it would add an item whose id the client has deleted, from any list.
+- A customized setting's rename is also blocked if it would add an item whose id the client has
+  deleted, from any list.
 - An approval lapses if the site is edited or reassigned, its merged result changes, or its lead is
   disabled. A reversal needs no approval, and its sites have to be approved again.
 - Engineers can't be leads. They can edit any site directly, on a client's behalf.

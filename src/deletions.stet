@@ -32,6 +32,15 @@ pub fn still_absent(deleted: [Path], config: Node) -> List<Path> {
   Set.of(deleted).keys().filter(path => config.at(path) is none)
 }
 
+// The ids of the `deleted` items.
+pub fn ids(deleted: [Path]) -> Set<Step> { Set.of(deleted.filter_map(path => path.last())) }
+
+// The same, without any that `config` has in some other list.
+pub fn ids_missing_from(deleted: [Path], config: Node) -> Set<Step> {
+  all = ids(deleted)
+  all.difference(ids(item_paths(config, path => all.has(path[path.size - 1]))))
+}
+
 // What a site remembers once its client has edited it. Putting an item back forgets its deletion.
 pub fn after_edit(deleted: [Path], before: Node, after: Node) -> List<Path> {
   still_absent(deleted + item_paths(before, path => after.at(path) is none), after)

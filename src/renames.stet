@@ -86,6 +86,9 @@ fn Pair.land(edit self, all_moving: [Moving], deleted_ids: Set<Step>, decisions:
     if place is some(in_the_way) {
       blocked.get_or_insert(in_the_way, []).push(moving)
     } else if @returning_item(to, deleted_ids) is some(item) {
+      // With nothing of the client's to carry there, the item is left to `deletions.hold_back`.
+      if moving.site == moving.base { continue }
+
       // The item's list is made now, so that the decision is about that item alone.
       @attach(item, none, none)
       blocked.get_or_insert(item, []).push(moving)

@@ -2,7 +2,7 @@
 import ./conflicts { Decisions, Raised }
 import ./deletions
 import ./merging
-import ./paths { Path }
+import ./paths { Path, Step }
 import ./renames { Pair, Rename }
 import ./tree { Node }
 
@@ -19,12 +19,14 @@ pub data Outcome { content: Content, raised: List<Raised> }
 pub fn Outcome.open_conflicts(self) -> Int { @raised.count(raised => raised.choice is none) }
 
 // `renamings` has the renames of each version after `base`, up to and including `standard`.
+// `unwanted` has the ids of any other items that a rename mustn't bring back.
 pub fn upgrade(
   base: Node,
   site: Content,
   renamings: [List<Rename>],
   standard: Node,
   decisions: Decisions,
+  unwanted: Set<Step> = Set(),
 ) -> Outcome {
   // A site with no customizations becomes exactly the new standard, with nothing to decide.
   claim if site.config == base and site.deleted.is_empty() {
@@ -38,7 +40,7 @@ pub fn upgrade(
   }
 
   var pair = Pair { base, site: site.config }, deleted = site.deleted
-  deleted_ids = Set.of(deleted.filter_map(path => path.last()))
+  deleted_ids = deletions.ids(deleted).union(unwanted)
   for renaming in renamings {
     pair.rename(renaming, deleted_ids, decisions)
     deleted = renames.follow(renaming, deleted)
@@ -79,7 +81,8 @@ pub fn undo(
     deleted: current.deleted.filter(path => not deleted_earlier.has(path)),
   }
 
-  var outcome = upgrade(after.config, edits, backward, before.config, decisions)
+  unwanted = deletions.ids_missing_from(before.deleted, before.config)
+  var outcome = upgrade(after.config, edits, backward, before.config, decisions, unwanted)
   deleted = before.deleted + outcome.content.deleted
   outcome.content.deleted = deletions.still_absent(deleted, outcome.content.config)
   outcome

@@ -1,4 +1,5 @@
-import ./conflicts { Choice }
+import ./conflicts { Choice, Conflict }
+import ./histories { all_paths, Reversal, value_paths, Wave }
 import ./paths { Step }
 import ./samples { config, decide_all, menu, path, renamed, summary }
 import ./tree_json
@@ -97,6 +98,16 @@ test "undoing keeps later edits, under their old names" {
   expect summary(undo(before, after, clashing, renamings, Map()).raised) == "standard_removed new"
 }
 
+test "undoing a rename doesn't slip in an item that was deleted before the wave" {
+  before = customized(menu("x=1"), `{}`)
+  after = Content { ..before, config: config(`{"b":1}`) }
+  renamings = [renamed("m[x].n>b")]
+  expect undo(before, after, after.edited(config(`{"b":2}`)), renamings, Map())
+    .gives(`{}`, "rename_blocked m[x]")
+  expect undo(before, after, after.edited(config(`{"b":1,"m":[{"id":"y"}]}`)), renamings, Map())
+    .gives(menu("y"))
+}
+
 // The generated tests use a few places, so that edits and renames often meet.
 const places: List<Text> = [
   "a", "b", "g", "g.a", "g.b", "h", "h.a", "m", "m[x].a", "m[y].a", "m[z].b", "m[x].sub[y].a",
@@ -158,8 +169,8 @@ fn Versions.upgraded(self, decisions: Decisions = Map()) -> Outcome {
 }
 
 // Written apart from `renames.follow`, so that it can judge it.
-fn Versions.new_place(self, place: [Step]) -> Path {
-  around = @renaming.filter(rename => paths.is_within(place, rename.from))
+fn new_place(renaming: [Rename], place: [Step]) -> Path {
+  around = renaming.filter(rename => paths.is_within(place, rename.from))
   rename = around.max_by(rename => rename.from.size) else return place
   rename.to + place[rename.from.size..]
 }
@@ -190,7 +201,7 @@ test "every customized value is under its new name, unless its rename is in conf
       raised.conflict.renamed_from.any(from => paths.is_within(place, from))
     })
 
-    expect is_blocked or outcome.content.config.at(versions.new_place(place)) == custom
+    expect is_blocked or outcome.content.config.at(new_place(versions.renaming, place)) == custom
   }
 }
 
@@ -198,7 +209,7 @@ test "no deleted item is back while nothing is decided" (world: World) {
   versions = world.versions()
   outcome = versions.upgraded()
   for place in versions.site.deleted {
-    expect outcome.content.config.at(versions.new_place(place)) is none
+    expect outcome.content.config.at(new_place(versions.renaming, place)) is none
   }
 }
 
@@ -217,4 +228,99 @@ test "however it's decided, an upgrade is well formed and can be undone exactly"
   edited.config.put(path("own"), :value("1"))
   expected.config.put(path("own"), :value("1"))
   expect undo(versions.site, after, edited, [versions.renaming], Map()).content == expected
+}
+
+// Where `place` is before the wave, and after each of its versions.
+fn Wave.trail(self, place: [Step]) -> List<Path> {
+  var trail: List<Path> = [place]
+  for renaming in @renamings { trail.push(new_place(renaming, trail[trail.size - 1])) }
+  trail
+}
+
+fn Wave.destination(self, place: [Step]) -> Path { @trail(place)[@renamings.size] }
+
+fn holds_value(side: Node?, value: Str) -> Bool {
+  side is some(node) and (node == :value(value) or value_paths(node).has(value))
+}
+
+// Someone chose against the side of a conflict that had `value`, or against a rename of it.
+fn Outcome.was_told_to_drop(self, value: Str, trail: [Path]) -> Bool {
+  @raised.any(raised => {
+    if raised.takes_standard() { return holds_value(raised.conflict.site, value) }
+    raised.conflict.renamed_from.any(from => trail.any(place => paths.is_within(place, from)))
+  })
+}
+
+test "in any history, a client's value is under its new name unless someone chose to drop it" (
+  seed: Int,
+) {
+  for wave in histories.waves(seed) {
+    for value, place in value_paths(wave.before.config) {
+      if wave.base.at(place) == :value(value) { continue }
+      expect wave.outcome.content.config.at(wave.destination(place)) == :value(value)
+        or wave.outcome.was_told_to_drop(value, wave.trail(place))
+    }
+  }
+}
+
+test "in any history, what a client deleted is still missing unless someone chose otherwise" (
+  seed: Int,
+) {
+  for wave in histories.waves(seed) {
+    for place in all_paths(wave.base) {
+      if wave.before.config.at(place) is not none { continue }
+      trail = wave.trail(place)
+
+      // If its rename is blocked and not made, what's under the new name is the client's own.
+      is_overruled = wave.outcome.raised.any(raised => {
+        (raised.takes_standard() or raised.conflict.kind is :rename_blocked)
+          and trail.any(stop => paths.is_within(stop, raised.conflict.path))
+      })
+
+      expect is_overruled or wave.outcome.content.config.at(wave.destination(place)) is none
+    }
+  }
+}
+
+fn ids_in(node: Node) -> List<Step> {
+  all_paths(node).filter_map(place => place.last()).filter(step => step is :item(_))
+}
+
+// Someone chose the side of a conflict that had an item with this id.
+fn Outcome.was_told_to_add(self, id: Step) -> Bool {
+  @raised.any(raised => {
+    Conflict { path: place, standard, .. } = raised.conflict
+    raised.takes_standard()
+      and standard is some(node)
+      and (place.last() == id or ids_in(node).has(id))
+  })
+}
+
+// This remembers deletions by id alone, so it shares nothing with how the sites remember them.
+test "in any history, a deleted item is in no list until someone chooses to have it" (seed: Int) {
+  for events in histories.draw(seed) {
+    var gone = Set<Step>()
+    for event in events {
+      (outcome, target) = match event {
+        :edited(before, after) => {
+          gone = gone.union(Set.of(ids_in(before))).difference(Set.of(ids_in(after)))
+          continue
+        }
+        :committed(wave) => (wave.outcome, wave.standard)
+        :reversed(Reversal { wave, outcome: undone, .. }) => {
+          // What the wave itself removed is given back, whatever has had its id since.
+          had = Set.of(ids_in(wave.before.config))
+          gone = gone.difference(had.difference(Set.of(ids_in(wave.outcome.content.config))))
+          (undone, wave.before.config)
+        }
+      }
+
+      for id in ids_in(outcome.content.config) {
+        // If two lists have the id, one of them has a different item.
+        if gone.swap_remove(id) and ids_in(target).count(other => other == id) <= 1 {
+          expect outcome.was_told_to_add(id)
+        }
+      }
+    }
+  }
 }

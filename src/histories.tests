@@ -1,0 +1,190 @@
+// Draws the life of one site: its client edits it, standards are submitted, and waves that may skip
+// versions are committed and reversed, with each conflict decided at random.
+//
+// No value is written twice, so a test can tell where one has gone without following any rename.
+import random
+import ./conflicts { Choice, Decisions }
+import ./paths { Path, Step }
+import ./renames { Rename }
+import ./samples { path }
+import ./tree { Node }
+import ./tree_json
+import ./upgrades { Content, Outcome }
+
+// An upgrade of `before` from `base` to `standard`, with every conflict decided.
+pub data Wave {
+  base: Node,
+  before: Content,
+  renamings: List<List<Rename>>,
+  standard: Node,
+  outcome: Outcome,
+}
+
+pub data Reversal { wave: Wave, current: Content, outcome: Outcome }
+
+pub type Event = edited(before: Node, after: Node) | committed(Wave) | reversed(Reversal)
+
+pub fn Wave.undone(self, current: Content, decisions: Decisions = Map()) -> Outcome {
+  upgrades.undo(@before, @outcome.content, current, @renamings, decisions)
+}
+
+// The path of everything inside `node`.
+pub fn all_paths(node: Node) -> List<Path> {
+  node.steps().flat_map(step => {
+    child = node.child(step) else panic("a node has its own steps")
+    ([Path()] + all_paths(child)).map(rest => [step] + rest)
+  })
+}
+
+// The path of each value in `node`, by that value.
+pub fn value_paths(node: Node) -> Map<Text, Path> {
+  var found = Map<Text, Path>()
+  for place in all_paths(node) {
+    if node.at(place) is some(:value(value)) { found[value] = place }
+  }
+
+  found
+}
+
+// There are few, so that edits and renames often meet.
+const places: List<Text> = [
+  "a", "b", "g", "g.a", "g.b", "g.m[x].a", "h", "h.a", "h.b", "m", "m[x].a", "m[y].a", "m[z].b",
+  "m[x].sub[w].a", "n", "n[x].a", "n[w].b",
+]
+
+data Version { config: Node, renaming: List<Rename> }
+
+type History {
+  rng: random.Rng,
+  last_value: Int = 0,
+  versions: List<Version> = [],
+  site_version: Int = 0,
+  site: Content = Content { config: :group(Map()) },
+  waves: List<Wave> = [],
+  events: List<Event> = [],
+}
+
+// The events of each of many histories.
+pub fn draw(seed: Int) -> List<List<Event>> {
+  List.filled_by(20, index => {
+    var history = History { rng: random.stream(seed, index) }
+    history.start()
+    for _ in 0..history.rng.between(4, 16) {
+      match history.rng.below(7) {
+        0..=1 => history.customize()
+        2..=3 => history.submit()
+        4..=5 => history.commit()
+        else => history.reverse_last()
+      }
+    }
+
+    history.events
+  })
+}
+
+pub fn waves(seed: Int) -> List<Wave> {
+  draw(seed).join([]).filter_map(event => if event is :committed(wave) { wave } else { none })
+}
+
+fn History.any_place(edit self) -> Path { path(places[@rng.below(places.size)]) }
+
+fn History.new_value(edit self) -> Node {
+  @last_value += 1
+  :value("{@last_value}")
+}
+
+fn History.start(edit self) {
+  for _ in 0..10 { @site.config.put(@any_place(), @new_value()) }
+  @versions.push(Version { config: @site.config, renaming: [] })
+  @customize()
+}
+
+// Sets or removes something, reorders a list, or moves an item to another list.
+fn History.change(edit self, edit config: Node) {
+  existing = all_paths(config)
+  item = @rng.choice(existing.filter(place => place.last() is some(:item(_))))
+  match (@rng.below(8), item) {
+    (0..=1, some(place)) => _ = config.detach(place)
+    (2, some(place)) => config.put(place, config.detach(place))
+    (3, some(place)) => _ = @move_item(edit config, place)
+    (4, _) => if @rng.choice(existing) is some(place) { _ = config.detach(place) }
+    (5, _) => if @rng.choice(value_paths(config).values()) is some(place) {
+      config.put(place, @new_value())
+    }
+    else => config.put(@any_place(), @new_value())
+  }
+}
+
+// Returns its new place.
+fn History.move_item(edit self, edit config: Node, item: Path) -> Path {
+  place = path(["m", "n", "g.m"][@rng.below(3)]) + item[item.size - 1..]
+  var moved = config.detach(item) else panic("the item is there")
+  for _, inside in value_paths(moved) { moved.put(inside, @new_value()) }
+  config.put(place, moved)
+  place
+}
+
+fn History.customize(edit self) {
+  var config = copy @site.config
+  for _ in 0..@rng.between(1, 4) { @change(edit config) }
+  @events.push(:edited(before: @site.config, after: config))
+  @site = @site.edited(config)
+}
+
+fn History.submit(edit self) {
+  previous = @versions[@versions.size - 1].config
+  settings = all_paths(previous).filter(place => place.last() is some(:setting(_)))
+  sources = @rng.sample(settings, @rng.below(4))
+  var renaming = sources.map(from => Rename { from, to: @any_place() }), config = copy previous
+  renaming = renaming.filter(rename => renaming.count(other => other.to == rename.to) == 1)
+
+  var moving = List<(Path, Node?)>()
+  for rename in renaming.sorted_by(rename => -rename.from.size) {
+    moving.push((rename.to, config.detach(rename.from)))
+  }
+
+  for (to, setting) in moving.sorted_by(((to, _)) => to.size) { config.put(to, setting) }
+  for _ in 0..@rng.below(4) { @change(edit config) }
+  renaming.retain(rename => config.at(rename.to) is not none)
+  @versions.push(Version { config, renaming })
+}
+
+// Deciding one conflict can uncover another, so this goes on until none is open.
+fn decided(edit rng: random.Rng, merge: fn(Decisions) -> Outcome) -> Outcome {
+  var decisions = Decisions()
+  loop {
+    outcome = merge(decisions)
+    if outcome.open_conflicts() == 0 {
+      expect tree_json.read_saved(tree_json.text(outcome.content.config)) == outcome.content.config
+      return outcome
+    }
+
+    for raised in outcome.raised {
+      if raised.choice is none { decisions[raised.id] = Choice.all[rng.below(2)] }
+    }
+  }
+}
+
+fn History.commit(edit self) {
+  if @site_version == @versions.size - 1 { @submit() }
+  version = @rng.between(@site_version + 1, @versions.size - 1)
+  (base, before, standard) = (@versions[@site_version].config, @site, @versions[version].config)
+  renamings = @versions[@site_version + 1..version + 1].map(next => next.renaming)
+  outcome =
+    decided(edit @rng, decisions => upgrades.upgrade(base, before, renamings, standard, decisions))
+
+  wave = Wave { base, before, renamings, standard, outcome }
+  (@site, @site_version) = (outcome.content, version)
+  @events.push(:committed(wave))
+  @waves.push(wave)
+}
+
+fn History.reverse_last(edit self) {
+  wave = @waves.pop() else return
+  if @rng.chance(0.7) { @customize() }
+  current = @site
+  outcome = decided(edit @rng, decisions => wave.undone(current, decisions))
+  @site = outcome.content
+  @site_version -= wave.renamings.size
+  @events.push(:reversed(Reversal { wave, current, outcome }))
+}
