@@ -23,13 +23,14 @@
   site that has that conflict in that rollout, now or later.
 - To treat one site in a group differently, commit the others and then change the decision.
 - Deciding a blocked rename can uncover another conflict.
-- A customized setting's rename is also blocked if it would add an item whose id the client has
-  deleted, from any list.
+- A rename is also blocked if it would add an item whose id the client has deleted, from any list.
 - An approval lapses if the site is edited or reassigned, its merged result changes, or its lead is
   disabled. A reversal needs no approval, and its sites have to be approved again.
 - Engineers can't be leads. They can edit any site directly, on a client's behalf.
 - An engineer chooses a new member's first password, so the member should change it.
 - A site may skip versions, and follows the renames of each. Its waves are reversed last to first.
+- A reversal takes back only the renames that its wave made in that site. A wave that was saved
+  without that record is taken to have made them all.
 - A version's renames happen at once: `from` is a path in the previous standard, and `to` in the new.
 - A rename is of one setting or group, along with all that's inside it. It has no wildcards, so it
   doesn't reach a field of an item that the client added.

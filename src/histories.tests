@@ -25,7 +25,8 @@ pub data Reversal { wave: Wave, current: Content, outcome: Outcome }
 pub type Event = edited(before: Node, after: Node) | committed(Wave) | reversed(Reversal)
 
 pub fn Wave.undone(self, current: Content, decisions: Decisions = Map()) -> Outcome {
-  upgrades.undo(@before, @outcome.content, current, @renamings, decisions)
+  made = upgrades.renames_made(@renamings, @outcome.skipped)
+  upgrades.undo(@before, @outcome.content, current, made, decisions)
 }
 
 // The path of everything inside `node`.
@@ -84,6 +85,12 @@ pub fn draw(seed: Int) -> List<List<Event>> {
 
 pub fn waves(seed: Int) -> List<Wave> {
   draw(seed).join([]).filter_map(event => if event is :committed(wave) { wave } else { none })
+}
+
+pub fn reversals(seed: Int) -> List<Reversal> {
+  draw(seed)
+    .join([])
+    .filter_map(event => if event is :reversed(reversal) { reversal } else { none })
 }
 
 fn History.any_place(edit self) -> Path { path(places[@rng.below(places.size)]) }

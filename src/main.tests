@@ -503,6 +503,35 @@ test "a blocked rename shows what it would put in the client's place" with scena
   })
 }
 
+test "a reversal only takes back the renames that its wave made" with scenarios {
+  (choice, later_choice, expected) = each(
+    ("keep_site", "take_standard", `"brand":{"color":"teal"},"color":"blue"`),
+    ("take_standard", "keep_site", `"brand":{"color":"own"},"color":"teal"`),
+  )
+  with_server(() => {
+    Team { eve, ann, .. } = set_up_team()
+    customize(ann, "acme", `"color"`, `"brand":{"color":"own"},"color"`)
+    submit_second(eve)
+    id = preview(ann, "acme").text_at("conflicts.0.id")
+    expect eve.post("/rollouts/2/decisions", decisions_body(id, choice)).status() == 204
+    approve(ann, "acme")
+    expect commit(eve, ["acme"]).status() == 201
+
+    // What counts is the decision that the wave was committed under.
+    expect eve.post("/rollouts/2/decisions", decisions_body(id, later_choice)).status() == 204
+    customize(ann, "acme", ann.get("/sites/acme").text_at("config.brand.color"), "teal")
+    kill()
+    start([])
+    refused = reverse_wave(eve, 1)
+    if choice == "take_standard" {
+      body = decisions_body(refused.text_at("conflicts.0.id"), "keep_site")
+      expect reverse_wave(eve, 1, body).status() == 200
+    }
+
+    expect config_of(ann, "acme") == first_standard.replace(`"color":"blue"`, expected)
+  })
+}
+
 test "a deletion outlasts a standard that drops the item, and a reversal" with scenarios {
   with_server(() => {
     Team { eve, ann, .. } = set_up_team()

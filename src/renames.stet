@@ -56,7 +56,14 @@ pub fn follow(renames: [Rename], places: [Path]) -> List<Path> {
 
 // A site and its starting version, on their way through renames. `kept` lists the places where a
 // rename was blocked and the site keeps what it has.
-pub data Pair { base: Node, site: Node, kept: List<Path> = [], raised: List<Raised> = [] }
+// `skipped` has those of the latest renames whose new name holds something else in the site.
+pub data Pair {
+  base: Node,
+  site: Node,
+  kept: List<Path> = [],
+  skipped: List<Rename> = [],
+  raised: List<Raised> = [],
+}
 
 // A setting that has left its old place in both versions.
 data Moving { rename: Rename, base: Node?, site: Node? }
@@ -64,17 +71,23 @@ data Moving { rename: Rename, base: Node?, site: Node? }
 // `deleted_ids` has the last step of each item that the client has deleted.
 pub fn Pair.rename(edit self, renames: [Rename], deleted_ids: Set<Step>, decisions: Decisions) {
   @kept = follow(renames, @kept)
+  @skipped = []
 
   // A setting leaves before the group around it does, and arrives after.
-  var all_moving = List<Moving>()
+  var all_moving = List<Moving>(), absent = List<Rename>()
   for rename in renames.sorted_by(rename => -rename.from.size) {
     base = @base.detach(rename.from)
     site = @site.detach(rename.from)
-    if base is not none or site is not none { all_moving.push(Moving { rename, base, site }) }
+    if base is none and site is none {
+      absent.push(rename)
+    } else {
+      all_moving.push(Moving { rename, base, site })
+    }
   }
 
   all_moving.sort_by(moving => moving.rename.to.size)
   @land(all_moving, deleted_ids, decisions)
+  @skipped += absent.filter(rename => @site.at(rename.to) is not none)
 }
 
 // Puts each setting in its new place, or asks if something of the client's is in the way.
@@ -86,9 +99,6 @@ fn Pair.land(edit self, all_moving: [Moving], deleted_ids: Set<Step>, decisions:
     if place is some(in_the_way) {
       blocked.get_or_insert(in_the_way, []).push(moving)
     } else if @returning_item(to, deleted_ids) is some(item) {
-      // With nothing of the client's to carry there, the item is left to `deletions.hold_back`.
-      if moving.site == moving.base { continue }
-
       // The item's list is made now, so that the decision is about that item alone.
       @attach(item, none, none)
       blocked.get_or_insert(item, []).push(moving)
@@ -155,7 +165,10 @@ fn Pair.ask(edit self, place: [Step], waiting: [Moving], decisions: Decisions) {
 
   raised = raise(conflict, decisions)
   @raised.push(raised)
-  if not raised.takes_standard() { return @kept.push(place) }
+  if not raised.takes_standard() {
+    @skipped += waiting.map(moving => moving.rename)
+    return @kept.push(place)
+  }
 
   // The decision only gives up what's there now. One of the settings may still be in another's way.
   @site.put(place, @base.at(place))
@@ -179,5 +192,8 @@ fn put_inside(edit parent: Node?, rest: [Step], take setting: Node?) {
 // Has the merge see no change by the standard at the places that the site keeps, so that one
 // decision settles each of them.
 pub fn Pair.settle_kept(edit self, standard: Node) {
-  for place in @kept { @base.put(place, standard.at(place)) }
+  for place in @kept {
+    // Making parents that the standard lacks could wipe out a setting that the client deleted.
+    if standard.at(place) is some(node) { @base.put(place, node) } else { _ = @base.detach(place) }
+  }
 }

@@ -51,8 +51,15 @@ pub data Wave { version: Int, sites: List<Text>, by: Text, at: Moment, reversal:
 // `decisions` settled the conflicts between going back and the edits made since the wave.
 pub data Reversal { by: Text, at: Moment, decisions: Decisions }
 
-// What a wave did to one site.
-pub data Move { from_version: Int, before: Packed, after: Packed, approved_by: Text }
+// What a wave did to one site. `skipped` has the renames that it didn't make there, which can't be
+// worked out later, since a decision may be changed.
+pub data Move {
+  from_version: Int,
+  before: Packed,
+  after: Packed,
+  approved_by: Text,
+  skipped: List<List<Rename>> = [],
+}
 
 pub type State {
   pub standards: store.Table<Int, Standard> = store.Table(),  // by version

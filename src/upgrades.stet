@@ -14,7 +14,8 @@ pub fn Content.edited(self, take config: Node) -> Content {
 }
 
 // `content` keeps the site's side of any conflict that's undecided.
-pub data Outcome { content: Content, raised: List<Raised> }
+// `skipped` has the renames that weren't made in this site, for each version in turn.
+pub data Outcome { content: Content, raised: List<Raised>, skipped: List<List<Rename>> = [] }
 
 pub fn Outcome.open_conflicts(self) -> Int { @raised.count(raised => raised.choice is none) }
 
@@ -40,9 +41,11 @@ pub fn upgrade(
   }
 
   var pair = Pair { base, site: site.config }, deleted = site.deleted
+  var skipped = List<List<Rename>>()
   deleted_ids = deletions.ids(deleted).union(unwanted)
   for renaming in renamings {
     pair.rename(renaming, deleted_ids, decisions)
+    skipped.push(pair.skipped)
     deleted = renames.follow(renaming, deleted)
   }
 
@@ -57,11 +60,27 @@ pub fn upgrade(
   kept_out = pair.kept.filter(path => path.last() is some(:item(_)))
     + returns.map(raised => raised.conflict.path)
   deleted = deletions.still_absent(deleted + kept_out, config)
-  Outcome { content: Content { config, deleted }, raised: pair.raised + merged.raised + returns }
+  Outcome {
+    content: Content { config, deleted },
+    raised: pair.raised + merged.raised + returns,
+    skipped,
+  }
+}
+
+// Those of `renamings` that an upgrade made, given the ones that it `skipped`.
+pub fn renames_made(renamings: [List<Rename>], skipped: [List<Rename>]) -> List<List<Rename>> {
+  var made = copy renamings
+  for at, unmade in skipped {
+    sources = Set.of(unmade.map(rename => rename.from))
+    made[at].retain(rename => not sources.has(rename.from))
+  }
+
+  made
 }
 
 // Reverses the upgrade that turned `before` into `after`, for a site that now has `current`. It's
 // an upgrade in the other direction, whose customizations are the edits that were made since.
+// `renamings` has just the renames that it made, or a client's own setting would be renamed too.
 pub fn undo(
   before: Content,
   after: Content,

@@ -86,6 +86,14 @@ test "a setting that moves into an item that was deleted long ago is shown as th
     .gives(menu("b=2"), "rename_blocked m[b]")
 }
 
+test "a kept place that the standard has since dropped doesn't hide a deletion beside it" {
+  base = `{"a":1,"b":1,"m":[]}`
+  site = Content { config: config(`{"a":2,"m":[]}`), deleted: [path("m[x]")] }
+  renamings = [renamed("a>m[x].n"), renamed("m>g b>g.b")]
+  expect upgrade(config(base), site, renamings, config(`{"g":{"b":1}}`), Map())
+    .gives(`{"g":{}}`, "rename_blocked m[x]")
+}
+
 test "undoing keeps later edits, under their old names" {
   before = customized(`{"a":1,"m":[{"id":"i"}]}`, `{"a":1,"m":[{"id":"i"}],"own":1}`)
   after = Content { config: config(`{"b":1,"n":[{"id":"i"}],"new":1,"own":1}`) }
@@ -105,7 +113,31 @@ test "undoing a rename doesn't slip in an item that was deleted before the wave"
   expect undo(before, after, after.edited(config(`{"b":2}`)), renamings, Map())
     .gives(`{}`, "rename_blocked m[x]")
   expect undo(before, after, after.edited(config(`{"b":1,"m":[{"id":"y"}]}`)), renamings, Map())
-    .gives(menu("y"))
+    .gives(menu("y"), "rename_blocked m[x], standard_removed m")
+}
+
+test "undoing leaves the client's own setting alone where a rename wasn't made" {
+  // In the second case, the site skips the version that had the setting.
+  (base, site) = each((`{"a":1}`, `{"a":1,"b":1}`), (`{}`, `{"b":1}`))
+  (before, renamings) = (customized(base, site), [renamed("a>b")])
+  wave = upgrade(config(base), before, renamings, config(`{"b":1}`), Map())
+  current = wave.content.edited(config(`{"b":4}`))
+  undone = undo(before, wave.content, current, renames_made(renamings, wave.skipped), Map())
+  expect undone.gives(site.replace(`"b":1`, `"b":4`))
+}
+
+test "undoing keeps a deletion whose setting passed through an item with a deleted id" {
+  base = config(`{"g":{"b":1},"h":1}`)
+  before = Content { config: base, deleted: [path("n[w]")] }
+  renamings = [renamed("g>m[w].a"), renamed("m[w].a>h")]
+  standard = config(`{"h":{"b":1}}`)
+  asked = upgrade(base, before, renamings, standard, Map()).raised
+  wave = upgrade(base, before, renamings, standard, decide_all(asked, :take_standard))
+
+  (current, made) = (wave.content.edited(config(`{"h":{}}`)), renames_made(renamings, wave.skipped))
+  decisions = decide_all(undo(before, wave.content, current, made, Map()).raised, :take_standard)
+  expect undo(before, wave.content, current, made, decisions).content.config
+    == config(`{"g":{},"h":1}`)
 }
 
 // The generated tests use a few places, so that edits and renames often meet.
@@ -269,6 +301,13 @@ test "in any history, what a client deleted is still missing unless someone chos
   for wave in histories.waves(seed) {
     for place in all_paths(wave.base) {
       if wave.before.config.at(place) is not none { continue }
+
+      // A skipped version may have replaced the setting, and then only its value can identify it.
+      is_same = wave.standard.at(wave.destination(place)) == wave.base.at(place)
+      if wave.renamings.size > 1 and not (is_same and wave.base.at(place) is some(:value(_))) {
+        continue
+      }
+
       trail = wave.trail(place)
 
       // If its rename is blocked and not made, what's under the new name is the client's own.
@@ -321,6 +360,84 @@ test "in any history, a deleted item is in no list until someone chooses to have
           expect outcome.was_told_to_add(id)
         }
       }
+    }
+  }
+}
+
+// The wave didn't keep the site's setting, so it only has `value` because the standard does too.
+fn Wave.gave_way_to_standard(self, value: Str, place: [Step]) -> Bool {
+  @outcome.was_told_to_drop(value, @trail(place)) or @outcome.raised.any(raised => {
+    raised.takes_standard()
+      and raised.conflict.kind is not :rename_blocked
+      and holds_value(raised.conflict.standard, value)
+  })
+}
+
+test "in any history, a reversal takes an edit of a setting back to where that setting was" (
+  seed: Int,
+) {
+  for wave in histories.waves(seed) {
+    after = wave.outcome.content
+    for value, old_place in value_paths(wave.before.config) {
+      place = wave.destination(old_place)
+      if after.config.at(place) != :value(value) { continue }
+      if wave.gave_way_to_standard(value, old_place) { continue }
+      for new in [some(Node.value("0")), none] {
+        var edited = copy after.config, expected = copy wave.before.config
+        edited.put(place, new)
+        expected.put(old_place, new)
+        current = after.edited(edited)
+
+        undone = wave.undone(current)
+        if undone.raised.is_empty() { expect undone.content.config == expected }
+
+        // Going back by one version, it only asks about a rename, and one of the choices is right.
+        if wave.renamings.size > 1 { continue }
+        expect undone.raised.all(raised => raised.conflict.kind is :rename_blocked)
+        expect undone.raised.is_empty() or Choice.all.any(choice => {
+          wave.undone(current, decide_all(undone.raised, choice)).content.config.at(old_place)
+            == new
+        })
+      }
+    }
+  }
+}
+
+test "in any history, a reversal keeps each later value unless someone chose to drop it" (
+  seed: Int,
+) {
+  for reversal in histories.reversals(seed) {
+    Reversal { wave, current, outcome } = reversal
+    for value, place in value_paths(current.config) {
+      if wave.outcome.content.config.at(place) == :value(value) { continue }
+      expect holds_value(outcome.content.config, value)
+        or outcome.was_told_to_drop(value, wave.trail_back(place))
+    }
+  }
+}
+
+// Where `place` is after the wave, and as each of its versions is undone.
+fn Wave.trail_back(self, place: [Step]) -> List<Path> {
+  made = renames_made(@renamings, @outcome.skipped).reversed()
+  backward = made.map(renaming => renaming.map(rename => rename.inverse()))
+  Wave { ..self, renamings: backward }.trail(place)
+}
+
+test "in any history, a reversal gives back each value that no later edit touched" (seed: Int) {
+  for reversal in histories.reversals(seed) {
+    Reversal { wave, current, outcome } = reversal
+    after = wave.outcome.content.config
+    edited = all_paths(after).filter(place => current.config.at(place) != after.at(place))
+    for value, place in value_paths(wave.before.config) {
+      is_edited = edited.any(later => after.at(later) == :value(value))
+      is_kept_over = outcome.raised.any(raised => {
+        not raised.takes_standard()
+          and (raised.conflict.kind is :rename_blocked
+            or (raised.conflict.kind is not :both_reordered
+              and paths.is_within(place, raised.conflict.path)))
+      })
+
+      expect is_edited or is_kept_over or outcome.content.config.at(place) == :value(value)
     }
   }
 }

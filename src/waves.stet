@@ -83,6 +83,7 @@ fn commit_site(edit state: State, tx: Tx, rollout: Rollout, wave: Int, name: Str
     before: found.site.content,
     after,
     approved_by: approval.by,
+    skipped: review.outcome.skipped,
   })
 
   state.approvals.remove((rollout.version, name))
@@ -151,7 +152,7 @@ fn restore_site(
     move.before.unpack(),
     move.after.unpack(),
     found.site.content.unpack(),
-    renamings,
+    upgrades.renames_made(renamings, move.skipped),
     decisions,
   )
   found.site.version = move.from_version
