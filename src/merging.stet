@@ -3,21 +3,11 @@ import ./tree_json
 import ./conflicts { Conflict, Decisions, Kind, Raised, raise }
 import ./ordering
 import ./paths { Step }
-import ./tree { Children, Node }
+import ./tree { Children, found_at, Node }
 
 part merging_proofs
 
 pub data Merged { node: Node?, raised: List<Raised> = [] }
-
-// What's found by following `steps` down from `node`.
-pub spec fn found_at(node: Node?, steps: [Step]) -> Node? {
-  if steps.size == 0 { return node }
-  match node {
-    some(:group(children)) | some(:list(children, _)) =>
-      found_at(children.get(steps[0]), steps[1..])
-    else => none
-  }
-}
 
 // The client has set a value there, or deleted whatever was there.
 pub spec fn is_customized(base: Node?, site: Node?, steps: [Step]) -> Bool {

@@ -1,12 +1,40 @@
 // A configuration, as a tree of settings and list items.
 import ./paths { Path, Step }
 
+part tree_proofs
+
 pub type Children = Map<Step, Node>
 
 pub type Node =
   | value(Text)                               // canonical JSON, which is only ever compared whole
   | group(Children)                           // settings, or an item's fields other than its id
   | list(items: Children, order: List<Step>)  // `order` has each key of `items` once
+
+// What's found by following `steps` down from `node`.
+pub spec fn found_at(node: Node?, steps: [Step]) -> Node? {
+  if steps.size == 0 { return node }
+  match node {
+    some(:group(children)) | some(:list(children, _)) =>
+      found_at(children.get(steps[0]), steps[1..])
+    else => none
+  }
+}
+
+pub spec fn value_at(node: Node?, steps: [Step]) -> Text? {
+  if found_at(node, steps) is some(:value(text)) { text } else { none }
+}
+
+// How many steps of `path` start from a node of the right kind.
+pub spec fn room_for(node: Node?, path: [Step]) -> Int {
+  claim 0 <= result <= path.size
+
+  if path.size == 0 { return 0 }
+  match (node, path[0]) {
+    (some(:group(children)), :setting(_)) | (some(:list(children, _)), :item(_)) =>
+      1 + room_for(children.get(path[0]), path[1..])
+    else => 0
+  }
+}
 
 pub fn Node.child(self, step: Step) -> edit Node? {
   match edit self {
@@ -16,6 +44,8 @@ pub fn Node.child(self, step: Step) -> edit Node? {
 }
 
 pub fn Node.at(self, path: [Step]) -> read Node? {
+  claim identical(result, found_at(self, path))
+
   [step, ..] = path else return self
   (try @child(step)).at(path[1..])
 }
@@ -34,16 +64,43 @@ pub fn Node.can_hold(self, step: Step) -> Bool {
   (self, step) is (:group(_), :setting(_)) | (:list(_, _), :item(_))
 }
 
+// How many steps `put` can take along `path` before it has to make a parent.
+pub fn Node.room(self, path: [Step]) -> Size {
+  claim result == room_for(self, path)
+
+  [step, ..] = path else return 0
+  if not @can_hold(step) { return 0 }
+  1 + if @child(step) is some(child) { child.room(path[1..]) } else { 0 }
+}
+
+// What `detach` does to the value at `steps`.
+pub spec fn is_detached(before: Node?, after: Node?, path: [Step], steps: [Step]) -> Bool {
+  value_at(after, steps) == if path.is_prefix_of(steps) { none } else { value_at(before, steps) }
+}
+
 // Removes and returns what's at `path`.
 pub fn Node.detach(edit self, path: [Step]) -> Node? {
   require not path.is_empty()
+  claim identical(result, found_at(old self, path))
+  claim every steps: Path { is_detached(old self, self, path, steps) }
 
   step = path[0]
-  if path.size > 1 {
-    edit child = @child(step) else return none
-    return child.detach(path[1..])
+  detached = if path.size == 1 {
+    @remove_child(step)
+  } else if edit @child(step) is some(child) {
+    child.detach(path[1..])
+  } else {
+    none
   }
 
+  prove every steps: Path { is_detached(old self, self, path, steps) } by {
+    detached_in_child(old self, self, path, steps)
+  }
+
+  detached
+}
+
+fn Node.remove_child(edit self, step: Step) -> Node? {
   match edit self {
     :value(_) => none
     :group(settings) => settings.swap_remove(step)
@@ -54,24 +111,47 @@ pub fn Node.detach(edit self, path: [Step]) -> Node? {
   }
 }
 
+// What `put` does to the value at `steps`. It only loses one that's in a parent that it replaces.
+pub spec fn is_put(before: Node?, after: Node?, path: [Step], node: Node?, steps: [Step]) -> Bool {
+  if path.is_prefix_of(steps) {
+    return value_at(after, steps) == value_at(node, steps[path.size..])
+  }
+
+  value_at(after, steps) == value_at(before, steps)
+    or (value_at(after, steps) is none and path[..room_for(before, path)].is_prefix_of(steps))
+}
+
 // Makes `node` what's at `path`, or leaves that place empty if it's none. A parent that's missing
 // or of the wrong kind starts out empty, and a new item goes at the end of its list.
 pub fn Node.put(edit self, path: [Step], take node: Node?) {
   require not path.is_empty()
+  claim every steps: Path { is_put(old self, self, path, old node, steps) }
 
   step = path[0]
   if not @can_hold(step) {
     self = if step is :item(_) { :list(Map(), []) } else { :group(Map()) }
   }
 
-  if @child(step) is none { @add_empty_child(step) }
-  edit child = @child(step) else panic("the child was just added")
+  if path.size == 1 and node is none {
+    _ = @remove_child(step)
+  } else {
+    if @child(step) is none { @add_empty_child(step) }
+    edit child = @child(step) else panic("the child was just added")
+    if path.size > 1 {
+      // allow(may-not-terminate): each call takes one step off a path, which is in a standard.
+      child.put(path[1..], node)
+      prove every rest: Path {
+        is_put(child_to_edit(old self, step), child, path[1..], old node, rest)
+      } by {
+        empty_is_none(child, path[1..], old node, rest)
+      }
+    } else {
+      child = node else panic("none was dealt with above")
+    }
+  }
 
-  // allow(may-not-terminate): each call takes one step off a path, which is in a standard.
-  if path.size > 1 { return child.put(path[1..], node) }
-  match take node {
-    some(new) => child = new
-    none => _ = @detach(path)
+  prove every steps: Path { is_put(old self, self, path, old node, steps) } by {
+    put_in_child(old self, self, path, old node, steps)
   }
 }
 
