@@ -4,7 +4,7 @@ import error
 import format
 import json { Json, RawJson }
 import sha256
-import ./paths { Path }
+import ./paths { Path, Step }
 import ./tree { Node }
 import ./tree_json
 
@@ -51,6 +51,15 @@ pub fn raise(take conflict: Conflict, decisions: Decisions) -> Raised {
 
 // An undecided conflict leaves the site as it is.
 pub fn Raised.takes_standard(self) -> Bool { @choice is some(:take_standard) }
+
+// Someone decided for the standard in a conflict at `place`, or at something around it.
+pub spec fn is_overruled(place: [Step], raised: [Raised], decisions: Decisions) -> Bool {
+  any one in raised {
+    decisions.get(one.id) is some(:take_standard)
+      and one.conflict.kind is not :both_reordered
+      and one.conflict.path.is_prefix_of(place)
+  }
+}
 
 // A side that has nothing at the path is left out, which tells it from a null.
 pub data ConflictView is Json {

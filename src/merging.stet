@@ -1,6 +1,6 @@
 // The three-way merge of a site with a new standard, given the standard that it started from.
 import ./tree_json
-import ./conflicts { Conflict, Decisions, Kind, Raised, raise }
+import ./conflicts { Conflict, Decisions, is_overruled, Kind, Raised, raise }
 import ./ordering
 import ./paths { Step }
 import ./tree { Children, found_at, Node }
@@ -15,15 +15,6 @@ pub spec fn is_customized(base: Node?, site: Node?, steps: [Step]) -> Bool {
     some(:value(text)) => not (found_at(base, steps) is some(:value(was)) and was == text)
     none => found_at(base, steps) is not none
     else => false
-  }
-}
-
-// Someone decided for the standard in a conflict at `place`, or at something around it.
-pub spec fn is_overruled(place: [Step], raised: [Raised], decisions: Decisions) -> Bool {
-  any one in raised {
-    decisions.get(one.id) is some(:take_standard)
-      and one.conflict.kind is not :both_reordered
-      and one.conflict.path.is_prefix_of(place)
   }
 }
 

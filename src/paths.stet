@@ -53,6 +53,8 @@ pub fn is_within(path: [Step], ancestor: [Step]) -> Bool {
 
 // The shortest start of `path` that `is_wanted`, which may be all of it.
 pub fn first_around(path: [Step], is_wanted: fn([Step]) -> Bool) -> Path? {
+  claim if result is some(start) { start.size > 0 and start.is_prefix_of(path) }
+
   for size in 1..=path.size {
     if is_wanted(path[..size]) { return path[..size] }
   }

@@ -1,9 +1,11 @@
 // Renamed settings. A site and its starting version are both renamed before they're merged with the
 // new standard, so a customization is compared with the setting that it was made to.
 import error
-import ./conflicts { Conflict, Decisions, Raised, raise }
+import ./conflicts { Conflict, Decisions, is_overruled, Raised, raise }
 import ./paths { Path, Step }
-import ./tree { Node }
+import ./tree { found_at, is_put, Node, room_for, value_at }
+
+part renames_proofs
 
 // `from` is a setting of one standard, and `to` is a setting of the next. A version's renames all
 // happen at once, so two settings can swap names, and a setting can be renamed along with its
@@ -68,46 +70,173 @@ pub data Pair {
 // A setting that has left its old place in both versions.
 data Moving { rename: Rename, base: Node?, site: Node? }
 
+// Of the renames of `place` and of the groups around it, this is the one that applies.
+pub spec fn is_innermost(rename: Rename, renames: [Rename], place: [Step]) -> Bool {
+  rename.from.is_prefix_of(place) and every other in renames {
+    if other.from.is_prefix_of(place) { other.from.size < rename.from.size or other == rename }
+  }
+}
+
+pub spec fn is_untouched(renames: [Rename], place: [Step]) -> Bool {
+  every rename in renames { not rename.from.is_prefix_of(place) }
+}
+
+pub spec fn leads(renames: [Rename], place: [Step], new_place: [Step]) -> Bool {
+  (is_untouched(renames, place) and new_place == place) or any rename in renames {
+    is_innermost(rename, renames, place) and new_place == rename.to + place[rename.from.size..]
+  }
+}
+
+// The value at `place`, if the client set it.
+pub spec fn own_value(base: Node?, site: Node?, place: [Step]) -> Text? {
+  if value_at(site, place) == value_at(base, place) { none } else { value_at(site, place) }
+}
+
+// A conflict names the rename of `place`, and nobody has decided to make it.
+pub spec fn is_left_behind(place: [Step], raised: [Raised], decisions: Decisions) -> Bool {
+  any one in raised {
+    decisions.get(one.id) is not some(:take_standard)
+      and any from in one.conflict.renamed_from { from.is_prefix_of(place) }
+  }
+}
+
+pub spec fn is_settled(pair: Pair, place: [Step], value: Text, decisions: Decisions) -> Bool {
+  own_value(pair.base, pair.site, place) == value or is_overruled(place, pair.raised, decisions)
+}
+
+pub spec fn has_followed(
+  before: Pair,
+  after: Pair,
+  renames: [Rename],
+  place: [Step],
+  new_place: [Step],
+  decisions: Decisions,
+) -> Bool {
+  value = own_value(before.base, before.site, place) else return true
+  not leads(renames, place, new_place)
+    or is_settled(after, new_place, value, decisions)
+    or is_left_behind(place, after.raised, decisions)
+}
+
 // `deleted_ids` has the last step of each item that the client has deleted.
 pub fn Pair.rename(edit self, renames: [Rename], deleted_ids: Set<Step>, decisions: Decisions) {
+  claim (old @raised).is_prefix_of(@raised)
+
+  // A value that the client set follows its setting, unless there's a conflict about that.
+  claim every place: Path {
+    every new_place: Path {
+      has_followed(old self, self, renames, place, new_place, decisions)
+    }
+  }
+
   @kept = follow(renames, @kept)
   @skipped = []
 
   // A setting leaves before the group around it does, and arrives after.
-  var all_moving = List<Moving>(), absent = List<Rename>()
-  for rename in renames.sorted_by(rename => -rename.from.size) {
-    base = @base.detach(rename.from)
-    site = @site.detach(rename.from)
-    if base is none and site is none {
-      absent.push(rename)
-    } else {
-      all_moving.push(Moving { rename, base, site })
+  innermost_first = renames.sorted_by(rename => -rename.from.size)
+  lifted = @lift(innermost_first)
+  all_moving =
+    lifted.filter(moving => not moving.is_absent()).sorted_by(moving => moving.rename.to.size)
+  spec emptied = self
+  @land(all_moving, deleted_ids, decisions)
+  prove every moving in lifted { moving.is_absent() or has_landed(self, moving, decisions) }
+  prove every place: Path {
+    every new_place: Path {
+      has_followed(old self, self, renames, place, new_place, decisions)
+    }
+  } by {
+    followed(old self, emptied, self, renames, innermost_first, lifted, place, new_place, decisions)
+  }
+
+  @skipped += lifted
+    .filter(moving => moving.is_absent() and @site.at(moving.rename.to) is not none)
+    .map(moving => moving.rename)
+}
+
+fn Moving.is_absent(self) -> Bool { @base is none and @site is none }
+
+// Takes each setting out of its old place, in the order given.
+fn Pair.lift(edit self, renames: [Rename]) -> List<Moving> {
+  claim identical(@raised, old @raised)
+  claim result.size == renames.size
+    and every i in 0..renames.size { result[i].rename == renames[i] }
+  claim every place: Path { is_lifted(old self, self, renames, result, place) }
+
+  var lifted = List<Moving>()
+  for at, rename in renames {
+    invariant lifted.size == at and every i in 0..at { lifted[i].rename == renames[i] }
+    invariant every place: Path { is_lifted(old self, self, renames[..at], lifted, place) }
+
+    spec (earlier, lifted_earlier) = (self, lifted)
+    moving = Moving { rename, base: @base.detach(rename.from), site: @site.detach(rename.from) }
+    lifted.push(moving)
+    prove every place: Path { is_lifted(old self, self, renames[..at + 1], lifted, place) } by {
+      lift_one(old self, earlier, self, renames[..at], lifted_earlier, lifted[at], place)
     }
   }
 
-  all_moving.sort_by(moving => moving.rename.to.size)
-  @land(all_moving, deleted_ids, decisions)
-  @skipped += absent.filter(rename => @site.at(rename.to) is not none)
+  lifted
 }
 
 // Puts each setting in its new place, or asks if something of the client's is in the way.
 fn Pair.land(edit self, all_moving: [Moving], deleted_ids: Set<Step>, decisions: Decisions) {
+  claim goes_on(old self, self, decisions)
+  claim every moving in all_moving { has_landed(self, moving, decisions) }
+
   var blocked = Map<Path, List<Moving>>()
-  for moving in all_moving {
+  for at, moving in all_moving {
+    invariant goes_on(old self, self, decisions)
+    invariant every done in all_moving[..at] {
+      has_landed(self, done, decisions) or is_waiting(SpecMap.of(blocked), done)
+    }
+
+    spec earlier = self
     to = moving.rename.to
     place = paths.first_around(to, path => blocked.has(path)) else @obstacle(moving)
     if place is some(in_the_way) {
-      blocked.get_or_insert(in_the_way, []).push(moving)
+      wait(edit blocked, in_the_way, moving)
     } else if @returning_item(to, deleted_ids) is some(item) {
       // The item's list is made now, so that the decision is about that item alone.
       @attach(item, none, none)
-      blocked.get_or_insert(item, []).push(moving)
+      wait(edit blocked, item, moving)
     } else {
       @attach(to, moving.base, moving.site)
     }
+
+    prove goes_on(earlier, self, decisions)
+    proof goes_on_twice(old self, earlier, self, decisions)
+    prove has_landed(self, moving, decisions) or is_waiting(SpecMap.of(blocked), moving)
+    prove every done in all_moving[..at] {
+      has_landed(self, done, decisions) or is_waiting(SpecMap.of(blocked), done)
+    } by {
+      stays_landed(earlier, self, done, decisions)
+    }
   }
 
-  for place, waiting in blocked { @ask(place, waiting, decisions) }
+  for place, waiting in blocked {
+    invariant goes_on(old self, self, decisions)
+    invariant every moving in all_moving {
+      has_landed(self, moving, decisions) or is_waiting(_rest, moving)
+    }
+
+    spec earlier = self
+    @ask(place, waiting, decisions)
+    proof goes_on_twice(old self, earlier, self, decisions)
+    prove every moving in all_moving {
+      if has_landed(earlier, moving, decisions) { has_landed(self, moving, decisions) }
+    } by {
+      stays_landed(earlier, self, moving, decisions)
+    }
+  }
+}
+
+fn wait(edit blocked: Map<Path, List<Moving>>, place: Path, moving: Moving) {
+  claim is_waiting(SpecMap.of(blocked), moving)
+  claim every other: Moving {
+    if is_waiting(SpecMap.of(old blocked), other) { is_waiting(SpecMap.of(blocked), other) }
+  }
+
+  blocked.get_or_insert(place, []).push(moving)
 }
 
 // The place of a customization that the move would overwrite or undo.
@@ -131,24 +260,42 @@ fn Pair.is_plain_at(self, place: [Step]) -> Bool { @site.at(place) == @base.at(p
 
 // The start of `to`, up to its end or the first parent that the site lacks or has something else
 // at.
-fn Pair.landing(self, to: [Step]) -> Path {
-  for size in 1..to.size {
-    if not (@site.at(to[..size]) is some(parent) and parent.can_hold(to[size])) {
-      return to[..size]
+fn Pair.landing(self, to: [Step]) -> Path { to[..@site.room(to)] }
+
+fn Pair.attach(edit self, to: [Step], take base: Node?, take site: Node?) {
+  claim identical(@raised, old @raised)
+  claim if is_clear(old self, to) or (old site is none and found_at(old @site, to) is none) {
+    every place: Path { stays(old self, self, place) }
+  }
+
+  claim if is_clear(old self, to) {
+    every place: Path {
+      if to.is_prefix_of(place) {
+        own_value(@base, @site, place) == own_value(old base, old site, place[to.size..])
+      }
     }
   }
 
-  to
-}
-
-fn Pair.attach(edit self, to: [Step], take base: Node?, take site: Node?) {
   // A setting that the client deleted mustn't bring back a parent that they deleted too.
   if @is_plain_at(@landing(to)) { @site.put(to, site) }
   @base.put(to, base)
+
+  prove every place: Path {
+    if is_clear(old self, to) or (old site is none and found_at(old @site, to) is none) {
+      stays(old self, self, place)
+    }
+  } by {
+    attached_elsewhere(old self, self, to, old base, old site, place)
+  }
 }
 
 // Raises one conflict for all of the settings that are waiting to move to `place` or into it.
-fn Pair.ask(edit self, place: [Step], waiting: [Moving], decisions: Decisions) {
+fn Pair.ask(edit self, blocked_at: [Step], waiting: [Moving], decisions: Decisions) {
+  claim goes_on(old self, self, decisions)
+  claim every moving in waiting { has_landed(self, moving, decisions) }
+
+  // This is `blocked_at` itself. Asking again shows that giving it up can't replace a parent.
+  place = @landing(blocked_at)
   var proposed: Node? = @base.at(place)
   for moving in waiting {
     put_inside(edit proposed, moving.rename.to[place.size..], moving.site)
@@ -173,10 +320,19 @@ fn Pair.ask(edit self, place: [Step], waiting: [Moving], decisions: Decisions) {
   // The decision only gives up what's there now. One of the settings may still be in another's way.
   @site.put(place, @base.at(place))
   @kept.retain(other => not paths.is_within(other, place))
+  spec cleared = self
+  prove goes_on(old self, self, decisions) by {
+    prove every other: Path { is_still_settled(old self, self, other, decisions) } by {
+      tree.room_for_start(old @site, blocked_at)
+      prove is_put(old @site, @site, place, found_at(@base, place), other)
+      prove if place.is_prefix_of(other) { is_overruled(other, @raised, decisions) }
+    }
+  }
 
   // The conflict showed every item that they make, so none of those is asked about again.
   // allow(may-not-terminate): nothing is in the first one's way now, so fewer wait each time.
   @land(waiting, Set(), decisions)
+  proof goes_on_twice(old self, cleared, self, decisions)
 }
 
 fn put_inside(edit parent: Node?, rest: [Step], take setting: Node?) {
@@ -189,11 +345,27 @@ fn put_inside(edit parent: Node?, rest: [Step], take setting: Node?) {
   }
 }
 
+pub spec fn is_old_or_standard(before: Node, after: Node, standard: Node, steps: [Step]) -> Bool {
+  value = value_at(after, steps)
+  value is none or value == value_at(before, steps) or value == value_at(standard, steps)
+}
+
 // Has the merge see no change by the standard at the places that the site keeps, so that one
 // decision settles each of them.
 pub fn Pair.settle_kept(edit self, standard: Node) {
+  claim identical(@site, old @site) and identical(@raised, old @raised)
+  claim every steps: Path { is_old_or_standard(old @base, @base, standard, steps) }
+
   for place in @kept {
+    invariant every steps: Path { is_old_or_standard(old @base, @base, standard, steps) }
+
+    spec earlier = @base
+
     // Making parents that the standard lacks could wipe out a setting that the client deleted.
     if standard.at(place) is some(node) { @base.put(place, node) } else { _ = @base.detach(place) }
+    prove every steps: Path { is_old_or_standard(old @base, @base, standard, steps) } by {
+      prove is_old_or_standard(old @base, earlier, standard, steps)
+      if place.is_prefix_of(steps) { tree.found_in_parts(standard, place, steps) }
+    }
   }
 }

@@ -113,3 +113,14 @@ proof fn put_in_child(before: Node?, after: Node?, path: [Step], node: Node?, st
     }
   }
 }
+
+// A path has room for all of its start that it has room for.
+pub proof fn room_for_start(node: Node?, path: [Step]) {
+  claim room_for(node, path[..room_for(node, path)]) == room_for(node, path)
+
+  room = room_for(node, path)
+  if room > 0 {
+    room_for_start(child_of(node, path[0]), path[1..])
+    prove path[..room][1..] == path[1..][..room - 1]
+  }
+}

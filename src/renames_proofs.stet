@@ -1,0 +1,204 @@
+// The terms and lemmas behind `Pair.rename`'s claims.
+part of renames
+
+// A value of the client's at `place` is still there.
+spec fn stays(before: Pair, after: Pair, place: [Step]) -> Bool {
+  if own_value(before.base, before.site, place) is some(value) {
+    own_value(after.base, after.site, place) == value
+  } else {
+    true
+  }
+}
+
+spec fn is_still_settled(before: Pair, after: Pair, place: [Step], decisions: Decisions) -> Bool {
+  stays(before, after, place) or is_overruled(place, after.raised, decisions)
+}
+
+// No conflict is forgotten, and no value of the client's goes without a decision.
+spec fn goes_on(before: Pair, after: Pair, decisions: Decisions) -> Bool {
+  before.raised.is_prefix_of(after.raised)
+    and every place: Path { is_still_settled(before, after, place, decisions) }
+}
+
+spec fn has_brought(pair: Pair, moving: Moving, place: [Step], decisions: Decisions) -> Bool {
+  if not moving.rename.to.is_prefix_of(place) { return true }
+  value = own_value(moving.base, moving.site, place[moving.rename.to.size..]) else return true
+  is_settled(pair, place, value, decisions)
+}
+
+spec fn has_landed(pair: Pair, moving: Moving, decisions: Decisions) -> Bool {
+  is_left_behind(moving.rename.from, pair.raised, decisions)
+    or every place: Path { has_brought(pair, moving, place, decisions) }
+}
+
+spec fn is_waiting(blocked: SpecMap<Path, List<Moving>>, moving: Moving) -> Bool {
+  any _, waiting in blocked {
+    any other in waiting { identical(other, moving) }
+  }
+}
+
+// The site has no customization in the way of a setting that moves to `to`.
+spec fn is_clear(pair: Pair, to: [Step]) -> Bool {
+  place = to[..room_for(pair.site, to)]
+  found_at(pair.site, place) == found_at(pair.base, place)
+}
+
+// A value of the client's at `place` has left with the first rename around it, if there is one.
+spec fn is_lifted(
+  before: Pair,
+  after: Pair,
+  renames: [Rename],
+  lifted: [Moving],
+  place: [Step],
+) -> Bool {
+  value = own_value(before.base, before.site, place) else return true
+  first = renames.find_where(rename => rename.from.is_prefix_of(place))
+    else return stays(before, after, place)
+  first < lifted.size
+    and own_value(lifted[first].base, lifted[first].site, place[renames[first].from.size..])
+      == value
+}
+
+proof fn lift_one(
+  start: Pair,
+  before: Pair,
+  after: Pair,
+  renames: [Rename],
+  lifted: [Moving],
+  moving: Moving,
+  place: Path,
+) {
+  require lifted.size == renames.size and is_lifted(start, before, renames, lifted, place)
+  require identical(moving.base, found_at(before.base, moving.rename.from))
+  require identical(moving.site, found_at(before.site, moving.rename.from))
+  require tree.is_detached(before.base, after.base, moving.rename.from, place)
+  require tree.is_detached(before.site, after.site, moving.rename.from, place)
+  claim is_lifted(start, after, renames + [moving.rename], lifted + [moving], place)
+
+  if moving.rename.from.is_prefix_of(place) {
+    tree.found_in_parts(before.base, moving.rename.from, place)
+    tree.found_in_parts(before.site, moving.rename.from, place)
+  }
+}
+
+proof fn attached_elsewhere(
+  before: Pair,
+  after: Pair,
+  to: [Step],
+  base: Node?,
+  site: Node?,
+  place: Path,
+) {
+  require is_put(before.base, after.base, to, base, place)
+  require if is_clear(before, to) {
+    is_put(before.site, after.site, to, site, place)
+  } else {
+    identical(after.site, before.site)
+  }
+
+  claim if is_clear(before, to) or found_at(before.site, to) is none { stays(before, after, place) }
+
+  landing = to[..room_for(before.site, to)]
+  if to.is_prefix_of(place) {
+    tree.found_in_parts(before.site, to, place)
+    prove landing.is_prefix_of(place)
+  }
+
+  if landing.is_prefix_of(place) {
+    tree.found_in_parts(before.site, landing, place)
+    tree.found_in_parts(before.base, landing, place)
+    tree.equal_values(
+      found_at(before.site, landing),
+      found_at(before.base, landing),
+      place[landing.size..],
+    )
+  }
+}
+
+pub proof fn still_raised(place: [Step], earlier: [Raised], later: [Raised], decisions: Decisions) {
+  require earlier.is_prefix_of(later)
+  claim if is_overruled(place, earlier, decisions) { is_overruled(place, later, decisions) }
+  claim if is_left_behind(place, earlier, decisions) { is_left_behind(place, later, decisions) }
+}
+
+proof fn goes_on_twice(first: Pair, second: Pair, third: Pair, decisions: Decisions) {
+  require goes_on(first, second, decisions) and goes_on(second, third, decisions)
+  claim goes_on(first, third, decisions)
+
+  prove every place: Path { is_still_settled(first, third, place, decisions) } by {
+    prove is_still_settled(first, second, place, decisions)
+      and is_still_settled(second, third, place, decisions)
+    still_raised(place, second.raised, third.raised, decisions)
+  }
+}
+
+proof fn stays_landed(before: Pair, after: Pair, moving: Moving, decisions: Decisions) {
+  require goes_on(before, after, decisions)
+  claim if has_landed(before, moving, decisions) { has_landed(after, moving, decisions) }
+
+  still_raised(moving.rename.from, before.raised, after.raised, decisions)
+  prove every place: Path {
+    if has_brought(before, moving, place, decisions) {
+      has_brought(after, moving, place, decisions)
+    }
+  } by {
+    prove is_still_settled(before, after, place, decisions)
+    still_raised(place, before.raised, after.raised, decisions)
+  }
+}
+
+// A value that's lifted and then lands has followed the innermost rename around it.
+proof fn followed(
+  start: Pair,
+  emptied: Pair,
+  end: Pair,
+  renames: [Rename],
+  sorted: [Rename],
+  lifted: [Moving],
+  place: Path,
+  new_place: Path,
+  decisions: Decisions,
+) {
+  require every rename in renames { sorted.has(rename) }
+  require every rename in sorted { renames.has(rename) }
+  require every j in 0..sorted.size {
+    every i in 0..j { sorted[i].from.size >= sorted[j].from.size }
+  }
+
+  require lifted.size == sorted.size and every i in 0..sorted.size { lifted[i].rename == sorted[i] }
+  require is_lifted(start, emptied, sorted, lifted, place) and goes_on(emptied, end, decisions)
+  require every moving in lifted {
+    (moving.base is none and moving.site is none) or has_landed(end, moving, decisions)
+  }
+
+  claim has_followed(start, end, renames, place, new_place, decisions)
+
+  if own_value(start.base, start.site, place) is some(value) and leads(renames, place, new_place) {
+    if sorted.find_where(rename => rename.from.is_prefix_of(place)) is some(first) {
+      (rename, moving) = (sorted[first], lifted[first])
+      prove renames.has(rename) and rename.from.is_prefix_of(place)
+      prove every other in sorted {
+        if other.from.is_prefix_of(place) { other.from.size <= rename.from.size }
+      }
+
+      prove every other in renames {
+        if is_innermost(other, renames, place) { other == rename }
+      }
+
+      prove new_place == rename.to + place[rename.from.size..]
+      prove rename.to.is_prefix_of(new_place)
+        and new_place[rename.to.size..] == place[rename.from.size..]
+      prove own_value(moving.base, moving.site, place[rename.from.size..]) == value
+      prove has_landed(end, moving, decisions)
+      if is_left_behind(rename.from, end.raised, decisions) {
+        prove is_left_behind(place, end.raised, decisions)
+      } else {
+        prove has_brought(end, moving, new_place, decisions)
+      }
+    } else {
+      prove is_untouched(renames, place)
+      prove new_place == place
+      prove is_still_settled(emptied, end, place, decisions)
+    }
+  }
+}
