@@ -3,7 +3,7 @@
 // again, or moves to another list. Each site therefore remembers their paths.
 import ./conflicts { Conflict, Decisions, Raised, raise }
 import ./paths { Path, Step }
-import ./tree { Node }
+import ./tree { Node, value_at }
 
 // The paths of the items that are wanted, with an item ahead of the ones inside it.
 fn item_paths(root: Node, is_wanted: fn([Step]) -> Bool) -> List<Path> {
@@ -46,6 +46,11 @@ pub fn after_edit(deleted: [Path], before: Node, after: Node) -> List<Path> {
   still_absent(deleted + item_paths(before, path => after.at(path) is none), after)
 }
 
+// If `site` has a value at `place`, then `after` has the same there as `before`.
+pub spec fn spares(site: Node, before: Node, after: Node, place: [Step]) -> Bool {
+  value_at(site, place) is none or value_at(after, place) == value_at(before, place)
+}
+
 // Raises a conflict for each deleted item that has come back in `merged`, and takes it out again
 // unless it's decided otherwise. An item within one of the `disputed` places is left to the
 // conflict that's there already, which shows it. One that `site` has isn't coming back, even if a
@@ -58,6 +63,8 @@ pub fn hold_back(
   disputed: [Path],
   decisions: Decisions,
 ) -> List<Raised> {
+  claim every place: Path { spares(site, old merged, merged, place) }
+
   if deleted.is_empty() { return [] }
 
   // An id is only an identity within its list, unless the standard has taken it out of that list.
@@ -67,6 +74,8 @@ pub fn hold_back(
 
   var covered = Set.of(disputed), all_raised = List<Raised>()
   for path in suspects {
+    invariant every place: Path { spares(site, old merged, merged, place) }
+
     if site.at(path) is not none { continue }
     if paths.first_around(path, place => covered.has(place)) is not none { continue }
     conflict = Conflict {
@@ -79,6 +88,10 @@ pub fn hold_back(
 
     raised = raise(conflict, decisions)
     if not raised.takes_standard() { _ = merged.detach(path) }
+    prove every place: Path { spares(site, old merged, merged, place) } by {
+      if path.is_prefix_of(place) { tree.found_in_parts(site, path, place) }
+    }
+
     covered.add(path)
     all_raised.push(raised)
   }

@@ -3,7 +3,7 @@ import ./tree_json
 import ./conflicts { Conflict, Decisions, is_overruled, Kind, Raised, raise }
 import ./ordering
 import ./paths { Step }
-import ./tree { Children, found_at, Node }
+import ./tree { Children, found_at, Node, value_at }
 
 part merging_proofs
 
@@ -36,6 +36,12 @@ pub spec fn keeps(
   }
 }
 
+// If the site and the standard have the same value at `steps`, so does `merged`.
+pub spec fn agrees(site: Node?, standard: Node?, merged: Node?, steps: [Step]) -> Bool {
+  value = value_at(site, steps)
+  value is none or value != value_at(standard, steps) or value == value_at(merged, steps)
+}
+
 // Merges what the three versions have at `path`. `was_moved` says that this is an item whose place
 // the client changed, which is a customization even if its fields are untouched.
 pub fn merge(
@@ -54,6 +60,8 @@ pub fn merge(
   claim every steps: List<Step> {
     keeps(base, site, result.node, path, steps, result.raised, decisions)
   }
+
+  claim every steps: List<Step> { agrees(site, standard, result.node, steps) }
 
   prove every steps: List<Step> {
     if site == base { not is_customized(base, site, steps) }
@@ -76,6 +84,10 @@ pub fn merge(
         lift(base, site, some(:group(settings)), ours, settings, path, steps, raised, [], decisions)
       }
 
+      prove every steps: List<Step> { agrees(site, standard, some(:group(settings)), steps) } by {
+        lift_agreement(site, standard, some(:group(settings)), ours, theirs, settings, steps)
+      }
+
       Merged { node: :group(settings), raised }
     }
     (some(:list(ours, our_order)), some(:list(theirs, their_order))) => {
@@ -91,6 +103,10 @@ pub fn merge(
         keeps(base, site, node, path, steps, raised + reordered, decisions)
       } by {
         lift(base, site, node, ours, merged_items, path, steps, raised, reordered, decisions)
+      }
+
+      prove every steps: List<Step> { agrees(site, standard, node, steps) } by {
+        lift_agreement(site, standard, node, ours, theirs, merged_items, steps)
       }
 
       Merged { node, raised: raised + reordered }
@@ -122,6 +138,8 @@ fn merge_children(
     keeps_child(base, site, result.0, step, path, result.1, decisions)
   }
 
+  claim every step: Step { child_agrees(site, standard, result.0, step) }
+
   var children = Children(), raised = List<Raised>()
   steps = site.keys() + standard.keys().filter(step => not site.has(step))
   for at, step in steps {
@@ -129,6 +147,7 @@ fn merge_children(
       keeps_child(base, site, children, done, path, raised, decisions)
     }
 
+    invariant every done in steps[..at] { child_agrees(site, standard, children, done) }
     invariant every other: Step {
       if children.has(other) { steps[..at].has(other) }
     }

@@ -66,3 +66,29 @@ proof fn equal_is_plain(base: Node?, site: Node?, steps: [Step]) {
     equal_is_plain(found_at(base, [steps[0]]), found_at(site, [steps[0]]), steps[1..])
   }
 }
+
+spec fn child_agrees(site: Children, standard: Children, merged: Children, step: Step) -> Bool {
+  every steps: List<Step> {
+    agrees(site.get(step), standard.get(step), merged.get(step), steps)
+  }
+}
+
+proof fn lift_agreement(
+  site: Node?,
+  standard: Node?,
+  merged: Node?,
+  ours: Children,
+  theirs: Children,
+  children: Children,
+  steps: List<Step>,
+) {
+  require site is some(:group(held)) | some(:list(held, _)) and identical(held, ours)
+  require standard is some(:group(held)) | some(:list(held, _)) and identical(held, theirs)
+  require merged is some(:group(held)) | some(:list(held, _)) and identical(held, children)
+  require every step: Step { child_agrees(ours, theirs, children, step) }
+  claim agrees(site, standard, merged, steps)
+
+  if steps.size > 0 {
+    prove agrees(ours.get(steps[0]), theirs.get(steps[0]), children.get(steps[0]), steps[1..])
+  }
+}

@@ -1,10 +1,12 @@
 // Takes a site to another version of the standard: renames, then the merge, then deleted items.
-import ./conflicts { Decisions, Raised }
+import ./conflicts { Decisions, is_overruled, Raised }
 import ./deletions
 import ./merging
 import ./paths { Path, Step }
-import ./renames { Pair, Rename }
-import ./tree { Node }
+import ./renames { is_left_behind, leads, own_value, Pair, Rename }
+import ./tree { Node, value_at }
+
+part upgrades_proofs
 
 // What a client has: its configuration, and the items that it has deleted.
 pub data Content { config: Node, deleted: List<Path> = [] }
@@ -18,6 +20,34 @@ pub fn Content.edited(self, take config: Node) -> Content {
 pub data Outcome { content: Content, raised: List<Raised>, skipped: List<List<Rename>> = [] }
 
 pub fn Outcome.open_conflicts(self) -> Int { @raised.count(raised => raised.choice is none) }
+
+// `names` has one setting's path in the starting version, and then in each later one.
+pub spec fn is_one_setting(names: [Path], renamings: [List<Rename>]) -> Bool {
+  names.size == renamings.size + 1
+    and every i in 0..renamings.size { leads(renamings[i], names[i], names[i + 1]) }
+}
+
+// A conflict over the setting went to the standard, or its rename is in conflict and wasn't made.
+pub spec fn is_given_up(names: [Path], raised: [Raised], decisions: Decisions) -> Bool {
+  any name in names {
+    is_overruled(name, raised, decisions) or is_left_behind(name, raised, decisions)
+  }
+}
+
+// If the client set the setting's value, `after` has that under its last name, or it was given up.
+pub spec fn keeps_value(
+  base: Node,
+  site: Node,
+  after: Node,
+  renamings: [List<Rename>],
+  names: [Path],
+  raised: [Raised],
+  decisions: Decisions,
+) -> Bool {
+  if not is_one_setting(names, renamings) { return true }
+  value = own_value(base, site, names[0]) else return true
+  value_at(after, names[renamings.size]) == value or is_given_up(names, raised, decisions)
+}
 
 // `renamings` has the renames of each version after `base`, up to and including `standard`.
 // `unwanted` has the ids of any other items that a rename mustn't bring back.
@@ -36,35 +66,73 @@ pub fn upgrade(
       and result.raised.is_empty()
   }
 
+  // Every value that the client set ends up under its setting's new name, unless it's given up.
+  claim every names: List<Path> {
+    keeps_value(
+      base, site.config, result.content.config, renamings, names, result.raised, decisions,
+    )
+  }
+
   if site.config == base and site.deleted.is_empty() {
+    prove every names: List<Path> {
+      keeps_value(base, site.config, standard, renamings, names, [], decisions)
+    } by {
+      if names.size > 0 { tree.equal_values(site.config, base, names[0]) }
+    }
+
     return Outcome { content: Content { config: standard }, raised: [] }
   }
 
   var pair = Pair { base, site: site.config }, deleted = site.deleted
   var skipped = List<List<Rename>>()
   deleted_ids = deletions.ids(deleted).union(unwanted)
-  for renaming in renamings {
+  for at, renaming in renamings {
+    invariant every names: List<Path> {
+      has_come(base, site.config, pair, renamings, at, names, decisions)
+    }
+
+    spec earlier = pair
     pair.rename(renaming, deleted_ids, decisions)
+    prove every names: List<Path> {
+      has_come(base, site.config, pair, renamings, at + 1, names, decisions)
+    } by {
+      one_version(base, site.config, earlier, pair, renamings, at, names, decisions)
+    }
+
     skipped.push(pair.skipped)
     deleted = renames.follow(renaming, deleted)
   }
 
+  spec renamed = pair
   pair.settle_kept(standard)
   merged = merging.merge(pair.base, pair.site, standard, [], decisions)
+  spec (settled, three_way) = (pair.base, merged)
   var config = merged.node else panic("all three versions have a root")
 
   disputed = merged.raised
-    .filter(raised => raised.conflict.kind is not :both_reordered)
-    .map(raised => raised.conflict.path)
-  returns = deletions.hold_back(edit config, pair.site, standard, deleted, disputed, decisions)
+    .filter(one => one.conflict.kind is not :both_reordered)
+    .map(one => one.conflict.path)
+  held_back = deletions.hold_back(edit config, pair.site, standard, deleted, disputed, decisions)
   kept_out = pair.kept.filter(path => path.last() is some(:item(_)))
-    + returns.map(raised => raised.conflict.path)
+    + held_back.map(one => one.conflict.path)
   deleted = deletions.still_absent(deleted + kept_out, config)
-  Outcome {
-    content: Content { config, deleted },
-    raised: pair.raised + merged.raised + returns,
-    skipped,
+  spec last_raised = held_back
+  raised = pair.raised + merged.raised + held_back
+  prove every names: List<Path> {
+    keeps_value(base, site.config, config, renamings, names, raised, decisions)
+  } by {
+    if is_one_setting(names, renamings) {
+      place = names[renamings.size]
+      prove has_come(base, site.config, renamed, renamings, renamings.size, names, decisions)
+      still_given_up(names, renamed.raised, raised, decisions)
+      through_merge(
+        renamed, settled, standard, three_way.node, config, place, three_way.raised, last_raised,
+        decisions,
+      )
+    }
   }
+
+  Outcome { content: Content { config, deleted }, raised, skipped }
 }
 
 // Those of `renamings` that an upgrade made, given the ones that it `skipped`.
@@ -76,6 +144,10 @@ pub fn renames_made(renamings: [List<Rename>], skipped: [List<Rename>]) -> List<
   }
 
   made
+}
+
+pub fn backward(renamings: [List<Rename>]) -> List<List<Rename>> {
+  renamings.reversed().map(renaming => renaming.map(rename => rename.inverse()))
 }
 
 // Reverses the upgrade that turned `before` into `after`, for a site that now has `current`. It's
@@ -93,7 +165,19 @@ pub fn undo(
     identical(result.content.config, before.config) and result.raised.is_empty()
   }
 
-  backward = renamings.reversed().map(renaming => renaming.map(rename => rename.inverse()))
+  // Every value that was set since ends up under its setting's old name, unless it's given up.
+  claim every names: List<Path> {
+    keeps_value(
+      after.config,
+      current.config,
+      result.content.config,
+      backward(renamings),
+      names,
+      result.raised,
+      decisions,
+    )
+  }
+
   deleted_earlier = Set.of(after.deleted)
   edits = Content {
     ..current,
@@ -101,7 +185,8 @@ pub fn undo(
   }
 
   unwanted = deletions.ids_missing_from(before.deleted, before.config)
-  var outcome = upgrade(after.config, edits, backward, before.config, decisions, unwanted)
+  var outcome =
+    upgrade(after.config, edits, backward(renamings), before.config, decisions, unwanted)
   deleted = before.deleted + outcome.content.deleted
   outcome.content.deleted = deletions.still_absent(deleted, outcome.content.config)
   outcome
