@@ -3,7 +3,7 @@
 // again, or moves to another list. Each site therefore remembers their paths.
 import ./conflicts { Conflict, Decisions, Raised, raise }
 import ./paths { Path, Step }
-import ./tree { Node, value_at }
+import ./tree { found_at, Node, value_at }
 
 // The paths of the items that are wanted, with an item ahead of the ones inside it.
 fn item_paths(root: Node, is_wanted: fn([Step]) -> Bool) -> List<Path> {
@@ -46,8 +46,9 @@ pub fn after_edit(deleted: [Path], before: Node, after: Node) -> List<Path> {
   still_absent(deleted + item_paths(before, path => after.at(path) is none), after)
 }
 
-// If `site` has a value at `place`, then `after` has the same there as `before`.
+// If `site` has a value at `place`, then `after` has the same there as `before`. It adds nothing.
 pub spec fn spares(site: Node, before: Node, after: Node, place: [Step]) -> Bool {
+  if found_at(before, place) is none { return found_at(after, place) is none }
   value_at(site, place) is none or value_at(after, place) == value_at(before, place)
 }
 

@@ -59,7 +59,7 @@ proof fn lift(
   }
 }
 
-proof fn equal_is_plain(base: Node?, site: Node?, steps: [Step]) {
+pub proof fn equal_is_plain(base: Node?, site: Node?, steps: [Step]) {
   claim if site == base { not is_customized(base, site, steps) }
 
   if steps.size > 0 {

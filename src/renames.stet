@@ -118,9 +118,16 @@ pub spec fn has_followed(
     or is_left_behind(place, after.raised, decisions)
 }
 
+pub spec fn is_unchanged(before: Pair, after: Pair) -> Bool {
+  identical(after.base, before.base)
+    and identical(after.site, before.site)
+    and after.kept.size == before.kept.size
+}
+
 // `deleted_ids` has the last step of each item that the client has deleted.
 pub fn Pair.rename(edit self, renames: [Rename], deleted_ids: Set<Step>, decisions: Decisions) {
   claim (old @raised).is_prefix_of(@raised)
+  claim if renames.is_empty() { is_unchanged(old self, self) }
 
   // A value that the client set follows its setting, unless there's a conflict about that.
   claim every place: Path {
@@ -160,6 +167,7 @@ fn Pair.lift(edit self, renames: [Rename]) -> List<Moving> {
   claim identical(@raised, old @raised)
   claim result.size == renames.size
     and every i in 0..renames.size { result[i].rename == renames[i] }
+  claim if renames.is_empty() { is_unchanged(old self, self) }
   claim every place: Path { is_lifted(old self, self, renames, result, place) }
 
   var lifted = List<Moving>()
@@ -181,6 +189,7 @@ fn Pair.lift(edit self, renames: [Rename]) -> List<Moving> {
 // Puts each setting in its new place, or asks if something of the client's is in the way.
 fn Pair.land(edit self, all_moving: [Moving], deleted_ids: Set<Step>, decisions: Decisions) {
   claim goes_on(old self, self, decisions)
+  claim if all_moving.is_empty() { is_unchanged(old self, self) }
   claim every moving in all_moving { has_landed(self, moving, decisions) }
 
   var blocked = Map<Path, List<Moving>>()
@@ -354,6 +363,7 @@ pub spec fn is_old_or_standard(before: Node, after: Node, standard: Node, steps:
 // decision settles each of them.
 pub fn Pair.settle_kept(edit self, standard: Node) {
   claim identical(@site, old @site) and identical(@raised, old @raised)
+  claim if @kept.is_empty() { identical(@base, old @base) }
   claim every steps: Path { is_old_or_standard(old @base, @base, standard, steps) }
 
   for place in @kept {

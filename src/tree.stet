@@ -73,8 +73,9 @@ pub fn Node.room(self, path: [Step]) -> Size {
   1 + if @child(step) is some(child) { child.room(path[1..]) } else { 0 }
 }
 
-// What `detach` does to the value at `steps`.
+// What `detach` does at `steps`.
 pub spec fn is_detached(before: Node?, after: Node?, path: [Step], steps: [Step]) -> Bool {
+  if found_at(before, steps) is none { return found_at(after, steps) is none }
   value_at(after, steps) == if path.is_prefix_of(steps) { none } else { value_at(before, steps) }
 }
 

@@ -34,7 +34,7 @@ spec fn child_to_edit(node: Node?, step: Step) -> Node? {
 
 proof fn detached_in_child(before: Node?, after: Node?, path: [Step], steps: Path) {
   require path.size > 0
-  require value_at(after, []) == value_at(before, [])
+  require before is not none and value_at(after, []) == value_at(before, [])
   require every other: Step {
     other == path[0] or identical(child_of(after, other), child_of(before, other))
   }
@@ -58,7 +58,7 @@ proof fn detached_in_child(before: Node?, after: Node?, path: [Step], steps: Pat
 
 proof fn first_step(node: Node?, steps: [Step]) {
   require steps.size > 0
-  claim value_at(node, steps) == value_at(child_of(node, steps[0]), steps[1..])
+  claim identical(found_at(node, steps), found_at(child_of(node, steps[0]), steps[1..]))
 }
 
 proof fn prefix_by_steps(path: [Step], steps: [Step]) {

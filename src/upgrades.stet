@@ -4,7 +4,7 @@ import ./deletions
 import ./merging
 import ./paths { Path, Step }
 import ./renames { is_left_behind, leads, own_value, Pair, Rename }
-import ./tree { Node, value_at }
+import ./tree { found_at, Node, value_at }
 
 part upgrades_proofs
 
@@ -49,6 +49,23 @@ pub spec fn keeps_value(
   value_at(after, names[renamings.size]) == value or is_given_up(names, raised, decisions)
 }
 
+// If the client deleted what's at `place`, `after` has nothing there, or that was overruled.
+pub spec fn keeps_deletion(
+  base: Node,
+  site: Node,
+  after: Node,
+  place: [Step],
+  raised: [Raised],
+  decisions: Decisions,
+) -> Bool {
+  if found_at(base, place) is none or found_at(site, place) is not none { return true }
+  found_at(after, place) is none or is_overruled(place, raised, decisions)
+}
+
+pub spec fn renames_nothing(renamings: [List<Rename>]) -> Bool {
+  every renaming in renamings { renaming.is_empty() }
+}
+
 // `renamings` has the renames of each version after `base`, up to and including `standard`.
 // `unwanted` has the ids of any other items that a rename mustn't bring back.
 pub fn upgrade(
@@ -73,7 +90,20 @@ pub fn upgrade(
     )
   }
 
+  // If nothing is renamed, whatever the client deleted is still missing, unless it's overruled.
+  claim if renames_nothing(renamings) {
+    every place: Path {
+      keeps_deletion(base, site.config, result.content.config, place, result.raised, decisions)
+    }
+  }
+
   if site.config == base and site.deleted.is_empty() {
+    prove every place: Path {
+      keeps_deletion(base, site.config, standard, place, [], decisions)
+    } by {
+      merging.equal_is_plain(base, site.config, place)
+    }
+
     prove every names: List<Path> {
       keeps_value(base, site.config, standard, renamings, names, [], decisions)
     } by {
@@ -89,6 +119,10 @@ pub fn upgrade(
   for at, renaming in renamings {
     invariant every names: List<Path> {
       has_come(base, site.config, pair, renamings, at, names, decisions)
+    }
+
+    invariant if renames_nothing(renamings) {
+      renames.is_unchanged(Pair { base, site: site.config }, pair)
     }
 
     spec earlier = pair
@@ -130,6 +164,17 @@ pub fn upgrade(
         decisions,
       )
     }
+  }
+
+  prove every place: Path {
+    if renames_nothing(renamings) {
+      keeps_deletion(base, site.config, config, place, raised, decisions)
+    }
+  } by {
+    deletion_through_merge(
+      base, site.config, three_way.node, config, place, renamed.raised, three_way.raised,
+      last_raised, decisions,
+    )
   }
 
   Outcome { content: Content { config, deleted }, raised, skipped }

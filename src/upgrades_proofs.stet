@@ -75,3 +75,23 @@ proof fn through_merge(
     is_overruled(place, renamed.raised + raised + held_back, decisions)
   }
 }
+
+proof fn deletion_through_merge(
+  base: Node,
+  site: Node,
+  merged: Node?,
+  config: Node,
+  place: Path,
+  earlier: [Raised],
+  raised: [Raised],
+  held_back: [Raised],
+  decisions: Decisions,
+) {
+  require merging.keeps(base, site, merged, [], place, raised, decisions)
+  require merged is some(root) and deletions.spares(site, root, config, place)
+  claim keeps_deletion(base, site, config, place, earlier + raised + held_back, decisions)
+
+  prove if is_overruled(place, raised, decisions) {
+    is_overruled(place, earlier + raised + held_back, decisions)
+  }
+}
