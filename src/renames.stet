@@ -14,10 +14,23 @@ pub data Rename { from: Path, to: Path } where not from.is_empty() and not to.is
 
 pub fn Rename.inverse(self) -> Rename { Rename { from: @to, to: @from } }
 
+pub spec fn is_one_to_one(renames: [Rename]) -> Bool {
+  every j in 0..renames.size {
+    every i in 0..j {
+      renames[i].from != renames[j].from and renames[i].to != renames[j].to
+    }
+  }
+}
+
 // Reads pairs of paths, and fails with 400 unless they lead from `previous` to `next`.
 pub fn read_all(written: [(Text, Text)], previous: Node, next: Node) -> List<Rename> {
+  claim if succeeds { is_one_to_one(result) }
+
   var renames = List<Rename>(), sources = Set<Path>(), targets = Set<Path>()
   for at, (from_text, to_text) in written {
+    invariant is_one_to_one(renames)
+    invariant every rename in renames { sources.has(rename.from) and targets.has(rename.to) }
+
     from = setting_in(previous, from_text)
       else fail invalid("renames[{at}].from", "isn't a setting of the previous standard")
     to = setting_in(next, to_text)
@@ -46,14 +59,37 @@ fn invalid(field: Str, take reason: error.Sentence) -> error.Error {
 
 // Where each of `places` is once the renames are made. The innermost rename of a place applies.
 pub fn follow(renames: [Rename], places: [Path]) -> List<Path> {
+  // So every place leads somewhere, and the claims that start from `leads` leave none out.
+  claim result.size == places.size
+  claim if is_one_to_one(renames) {
+    every i in 0..places.size { leads(renames, places[i], result[i]) }
+  }
+
   targets = Map.of(renames, rename => (rename.from, rename.to))
-  places.map(place => {
-    for size in reverse 0..=place.size {
-      if targets.get(place[..size]) is some(target) { return target + place[size..] }
+  var moved = List<Path>()
+  for at, place in places {
+    invariant moved.size == at
+    invariant if is_one_to_one(renames) {
+      every i in 0..at { leads(renames, places[i], moved[i]) }
     }
 
-    place
-  })
+    moved.push(follow_one(targets, place))
+    proof found_innermost(renames, targets, place, moved[at])
+  }
+
+  moved
+}
+
+fn follow_one(targets: Map<Path, Path>, place: Path) -> Path {
+  claim is_looked_up(targets, place, result)
+
+  for size in reverse 0..place.size + 1 {
+    invariant every longer in size..place.size + 1 { not targets.has(place[..longer]) }
+
+    if targets.get(place[..size]) is some(target) { return target + place[size..] }
+  }
+
+  place
 }
 
 // A site and its starting version, on their way through renames. `kept` lists the places where a

@@ -202,3 +202,51 @@ proof fn followed(
     }
   }
 }
+
+// `new_place` comes from the longest start of `place` that `targets` has.
+spec fn is_looked_up(targets: Map<Path, Path>, place: [Step], new_place: [Step]) -> Bool {
+  (new_place == place and every size in 0..place.size + 1 { not targets.has(place[..size]) })
+    or any size in 0..place.size + 1 {
+      targets.get(place[..size]) is some(target)
+        and new_place == target + place[size..]
+        and every longer in size + 1..place.size + 1 { not targets.has(place[..longer]) }
+    }
+}
+
+proof fn found_innermost(
+  renames: [Rename],
+  targets: Map<Path, Path>,
+  place: [Step],
+  new_place: [Step],
+) {
+  require is_looked_up(targets, place, new_place)
+  require every rename in renames { targets.has(rename.from) }
+  require every from, to in targets {
+    any rename in renames { rename.from == from and rename.to == to }
+  }
+
+  claim if is_one_to_one(renames) { leads(renames, place, new_place) }
+
+  prove every rename in renames {
+    if rename.from.is_prefix_of(place) { targets.has(place[..rename.from.size]) }
+  }
+
+  prove every size in 0..place.size + 1 {
+    if is_one_to_one(renames)
+        and targets.get(place[..size]) is some(target)
+        and new_place == target + place[size..]
+        and every longer in size + 1..place.size + 1 { not targets.has(place[..longer]) } {
+      leads(renames, place, new_place)
+    }
+  } by {
+    prove any rename in renames {
+      rename.from == place[..size] and rename.to == targets[place[..size]]
+    }
+
+    if renames.find_where(
+      rename => rename.from == place[..size] and rename.to == targets[place[..size]]
+    ) is some(at) {
+      prove is_innermost(renames[at], renames, place)
+    }
+  }
+}
