@@ -556,6 +556,71 @@ test "a deletion outlasts a standard that drops the item, and a reversal" with s
   })
 }
 
+// Every page of a lead's conflicts, one at a time.
+fn conflict_pages(lead: TestClient) -> List<Reply> {
+  var pages = List<Reply>(), from = ""
+  loop {
+    page = lead.get("/rollouts/2/conflicts?limit=1&from={from}")
+    pages.push(page)
+    if not page.contains("next") { return pages }
+    from = page.text_at("next")
+  }
+}
+
+// All that Bo can read, and each of his writes to a site that isn't his.
+fn all_that_bo_is_told(bo: TestClient) -> List<Text> {
+  var replies = conflict_pages(bo)
+  for route in [
+    "/sites", "/standards", "/waves", "/members", "/rollouts/2", "/rollouts/2/conflicts",
+  ] {
+    replies.push(bo.get(route))
+  }
+
+  for site in ["able", "acme", "bolt"] {
+    replies += [bo.get("/sites/{site}"), preview(bo, site), preview(bo, site, version: 9)]
+    if site == "bolt" { continue }
+    for revision in 0..4 {
+      replies.push(bo.put("/sites/{site}/config", edit_body(revision, `{}`)))
+    }
+
+    replies.push(approve_seen(bo, site, preview(bo, "bolt")))
+    replies.push(bo.delete("/rollouts/2/sites/{site}/approval"))
+  }
+
+  replies.map(reply => "{reply.status()} {reply.body}")
+}
+
+// `two_worlds` would try every word of the scene in all three inputs of the conflicts' route, which
+// is over 100,000 requests.
+test "nothing that happens to Ann's sites changes what Bo is told" with scenarios {
+  with_server(() => {
+    Team { eve, ann, bo, ann_id, .. } = set_up_team()
+    customize(bo, "bolt", "blue", "red")
+    customize(bo, "bolt", `"}`, `","n":1}`)
+    expect eve.post("/standards", `{"follows":1,"config":{"color":"navy","menu":[]}}`).status()
+      == 201
+    expect conflict_pages(bo).size == 3
+    told = all_that_bo_is_told(bo)
+
+    for step in 0..7 {
+      match step {
+        0 => expect add_site(eve, "able", ann_id).status() == 201
+        1 => customize(ann, "able", "blue", "red")             // This is one of Bo's conflicts too.
+        2 => customize(ann, "acme", `"blog"`, `"blog","n":2`)  // This falls among his.
+        3 => {
+          id = preview(ann, "acme").text_at("conflicts.0.id")
+          expect eve.post("/rollouts/2/decisions", decisions_body(id, "keep_site")).status() == 204
+        }
+        4 => approve(ann, "acme")
+        5 => expect commit(eve, ["acme"]).status() == 201
+        else => expect reverse_wave(eve, 1).status() == 200
+      }
+
+      expect all_that_bo_is_told(bo) == told
+    }
+  })
+}
+
 // The standards are everyone's, so they're submitted once for both customers.
 fn with_standards(scene: fn()) {
   with_server(() => {
