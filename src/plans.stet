@@ -1,36 +1,42 @@
 // What rolling a standard out would do to each site. A plan is never stored. It's worked out from
 // the site and the decisions as they are now, so it can't be out of date.
 import error
+import server/store
 import ./access { Found }
 import ./conflicts { Decisions }
 import ./renames { Rename }
-import ./state { Approval, fingerprint, pack, Packed, Site, State }
+import ./state { Approval, Decision, fingerprint, pack, Packed, Site, Standard }
 import ./tree { Node }
 import ./upgrades { Outcome }
+
+// These functions take single tables, and not the State, so that they can't look at any other site.
+pub type Standards = store.Table<Int, Standard>
+pub type DecisionRows = store.Table<(Int, Text), Decision>
 
 // A standard, and what has been decided about rolling it out.
 pub data Rollout { version: Int, standard: Frozen<Node>, decisions: Decisions }
 
 // Fails with 404 if there's no such standard.
-pub fn rollout(state: State, version: Int) -> Rollout {
-  standard = error.found(state.standards.read(version, found => found.config))
+pub fn rollout(standards: Standards, decided: DecisionRows, version: Int) -> Rollout {
+  standard = error.found(standards.read(version, found => found.config))
   var decisions = Decisions()
-  for row in state.decisions.all().under(version) { decisions[row.key().1] = row.value().choice }
+  for row in decided.all().under(version) { decisions[row.key().1] = row.value().choice }
   Rollout { version, standard, decisions }
 }
 
 // The renames of each version after `from`, up to and including `to`.
-pub fn renamings(state: State, from: Int, to: Int) -> List<List<Rename>> {
-  state.standards.all().after(from).through(to).map(row => row.value().renames)
+pub fn renamings(standards: Standards, from: Int, to: Int) -> List<List<Rename>> {
+  standards.all().after(from).through(to).map(row => row.value().renames)
 }
 
 // Returns none if the site is on this version already, or a later one.
-pub fn Rollout.plan(self, state: State, site: Site) -> Outcome? {
+pub fn Rollout.plan(self, standards: Standards, site: Site) -> Outcome? {
   if site.version >= @version { return none }
+  base = standards.read(site.version, found => found.config) else panic("a site's standard exists")
   upgrades.upgrade(
-    state.config_of(site.version).value,
+    base.value,
     site.content.unpack(),
-    renamings(state, site.version, @version),
+    renamings(standards, site.version, @version),
     @standard.value,
     @decisions,
   )
@@ -42,11 +48,10 @@ pub type Status = needs_decisions | needs_approval | approved | done
 // A plan as its lead reviews it. `approval` is only there if it's for this very result.
 pub data Review { outcome: Outcome, packed: Packed, fingerprint: Text, approval: Approval? }
 
-pub fn Rollout.review(self, state: State, found: Found) -> Review? {
-  outcome = try @plan(state, found.site)
+pub fn Rollout.review(self, standards: Standards, found: Found, given: Approval?) -> Review? {
+  outcome = try @plan(standards, found.site)
   packed = pack(outcome.content)
   current = fingerprint(found.name, found.site.revision, @version, packed)
-  given = state.approvals.get((@version, found.name))
   Review {
     outcome,
     packed,

@@ -5,10 +5,10 @@ import json { Json }
 import sorted { SortedMap }
 import server/http { Request, Response, SignedIn, Staff }
 import server/verbs { Verbs }
-import ./access { Viewer }
+import ./access { Found, Viewer }
 import ./conflicts { Decisions, Group }
 import ./paths
-import ./plans
+import ./plans { DecisionRows, Rollout, Standards }
 import ./state { database, Decision, State }
 
 pub fn add_routes(edit router: http.Router<Text>) {
@@ -16,9 +16,9 @@ pub fn add_routes(edit router: http.Router<Text>) {
   router.write("POST /rollouts/:version/decisions", decide)
 }
 
-data Groups is Json { conflicts: List<Group>, next: Text? }
+pub data Groups is Json { conflicts: List<Group>, next: Text? }
 
-type PageSize = Int where 1 <= it <= 1_000
+pub type PageSize = Int where 1 <= it <= 1_000
 data Wanted is http.Query { from: Text = "", limit: PageSize = 200 }
 
 fn list_conflicts(
@@ -30,22 +30,40 @@ fn list_conflicts(
   from = error.check_field("from", codec.from_hex(wanted.from)?.into_text(), "isn't a cursor")
   database.read(
     request,
-    state => group_conflicts(state, access.viewer_for(caller), version, from, wanted.limit),
+    state => conflicts_page(state, access.viewer_for(caller), version, from, wanted.limit),
   )
 }
 
-// Groups are in the order of their paths. Only one more than a page of them is held at a time.
-fn group_conflicts(
+pub fn conflicts_page(
   state: State,
   viewer: Viewer,
   version: Int,
   from: Str,
   limit: PageSize,
 ) -> Groups {
-  rollout = plans.rollout(state, version)
+  rollout = plans.rollout(state.standards, state.decisions, version)
+  group_conflicts(
+    rollout,
+    state.standards,
+    state.decisions,
+    access.sites(state, viewer),
+    from,
+    limit,
+  )
+}
+
+// Groups are in the order of their paths. Only one more than a page of them is held at a time.
+fn group_conflicts(
+  rollout: Rollout,
+  standards: Standards,
+  decided: DecisionRows,
+  sites: [Found],
+  from: Str,
+  limit: PageSize,
+) -> Groups {
   var groups = SortedMap<Text, Group>()
-  for found in access.sites(state, viewer) {
-    outcome = rollout.plan(state, found.site) else continue
+  for found in sites {
+    outcome = rollout.plan(standards, found.site) else continue
     for raised in outcome.raised {
       key = "{paths.format(raised.conflict.path)} {raised.id}"
       if key < from or (groups.size > limit and groups.last() is some(last) and key > last.key) {
@@ -53,7 +71,7 @@ fn group_conflicts(
       }
 
       if not groups.has(key) {
-        decided_by = state.decisions.get((version, raised.id))?.by
+        decided_by = decided.get((rollout.version, raised.id))?.by
         _ = groups.put(key, Group { ..Group.of(raised), decided_by })
       }
 
@@ -87,11 +105,11 @@ fn decide(caller: Staff<Text>, request: Request, version: Int, new: NewDecisions
 }
 
 fn check_known(state: State, viewer: Viewer, version: Int, decisions: Decisions) {
-  rollout = plans.rollout(state, version)
+  rollout = plans.rollout(state.standards, state.decisions, version)
   var unknown = Set.of(decisions.keys().filter(id => not rollout.decisions.has(id)))
   for found in access.sites(state, viewer) {
     if unknown.is_empty() { return }
-    outcome = rollout.plan(state, found.site) else continue
+    outcome = rollout.plan(state.standards, found.site) else continue
     for raised in outcome.raised { _ = unknown.swap_remove(raised.id) }
   }
 

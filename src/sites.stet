@@ -5,10 +5,11 @@ import json { Json, RawJson }
 import server/http { Created, Reply, Request, Response, SignedIn, Staff }
 import server/private_rows { Private }
 import server/verbs { Verbs }
-import ./access { Found }
+import ./access { Found, Viewer }
 import ./differences { Difference }
 import ./paths
 import ./state { database, pack, Site, State }
+import ./tree { Node }
 import ./tree_json
 import ./upgrades { Content }
 
@@ -30,7 +31,7 @@ pub fn save(edit state: State, edit found: Found) {
   state.sites.put(found.name, Private(found.lead, found.site))
 }
 
-data Summary is Json { name: Text, lead: Text, version: Int, revision: Int }
+pub data Summary is Json { name: Text, lead: Text, version: Int, revision: Int }
 
 fn summary(found: Found) -> Summary {
   Summary {
@@ -70,11 +71,7 @@ data Edit is Json { revision: Int, config: json.Tree }
 fn customize(caller: SignedIn<Text>, request: Request, name: Str, sent: Edit) -> Response {
   config = tree_json.read_config(sent.config)
   database.write(request, caller, (state, tx) => {
-    var found = access.site(state, access.writer_for(tx), name)
-    if sent.revision != found.site.revision {
-      fail error.conflict("The site has changed since that revision.", code: "stale")
-    }
-
+    var found = site_to_edit(state, access.writer_for(tx), name, sent.revision)
     current = found.site.content.unpack()
     if config != current.config {
       found.site.content = pack(current.edited(config))
@@ -83,6 +80,15 @@ fn customize(caller: SignedIn<Text>, request: Request, name: Str, sent: Edit) ->
 
     http.json_of(200, summary(found))
   })
+}
+
+pub fn site_to_edit(state: State, viewer: Viewer, name: Str, revision: Int) -> Found {
+  found = access.site(state, viewer, name)
+  if revision != found.site.revision {
+    fail error.conflict("The site has changed since that revision.", code: "stale")
+  }
+
+  found
 }
 
 data NewLead is Json { lead: Text }
@@ -100,15 +106,17 @@ fn reassign(caller: Staff<Text>, request: Request, name: Str, new: NewLead) -> R
   })
 }
 
-data Summaries is Json { sites: List<Summary> }
+pub data Summaries is Json { sites: List<Summary> }
 
 fn list(caller: SignedIn<Text>, request: Request) -> Summaries {
-  database.read(request, state => {
-    Summaries { sites: access.sites(state, access.viewer_for(caller)).map(summary) }
-  })
+  database.read(request, state => summaries(state, access.viewer_for(caller)))
 }
 
-data SiteView is Json {
+pub fn summaries(state: State, viewer: Viewer) -> Summaries {
+  Summaries { sites: access.sites(state, viewer).map(summary) }
+}
+
+pub data SiteView is Json {
   summary: format.Flat<Summary>,
   config: RawJson,
   customizations: List<Difference>,
@@ -116,17 +124,20 @@ data SiteView is Json {
 }
 
 fn show(caller: SignedIn<Text>, request: Request, name: Str) -> SiteView {
-  database.read(request, state => {
-    found = access.site(state, access.viewer_for(caller), name)
-    content = found.site.content.unpack()
-    SiteView {
-      summary: format.Flat(summary(found)),
-      config: tree_json.raw(content.config),
-      customizations: differences.between(
-        state.config_of(found.site.version).value,
-        content.config,
-      ),
-      deleted_items: content.deleted.map(path => paths.format(path)),
-    }
-  })
+  database.read(request, state => view(state, access.viewer_for(caller), name))
+}
+
+pub fn view(state: State, viewer: Viewer, name: Str) -> SiteView {
+  found = access.site(state, viewer, name)
+  view_of(found, state.config_of(found.site.version).value)
+}
+
+fn view_of(found: Found, standard: Node) -> SiteView {
+  content = found.site.content.unpack()
+  SiteView {
+    summary: format.Flat(summary(found)),
+    config: tree_json.raw(content.config),
+    customizations: differences.between(standard, content.config),
+    deleted_items: content.deleted.map(path => paths.format(path)),
+  }
 }

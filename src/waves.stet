@@ -58,7 +58,7 @@ data NewWave is Json { sites: SiteNames }
 
 fn commit(caller: Staff<Text>, request: Request, version: Int, new: NewWave) -> Response {
   database.write(request, caller, (state, tx) => {
-    rollout = plans.rollout(state, version)
+    rollout = plans.rollout(state.standards, state.decisions, version)
     number = state.waves.size() + 1
     for name in new.sites { commit_site(edit state, tx, rollout, number, name) }
 
@@ -71,7 +71,7 @@ fn commit(caller: Staff<Text>, request: Request, version: Int, new: NewWave) -> 
 fn commit_site(edit state: State, tx: Tx, rollout: Rollout, wave: Int, name: Str) {
   if not state.sites.has(name) { fail refusal(name, "no such site", "no_site") }
   var found = access.site(state, access.writer_for(tx), name)
-  review = rollout.review(state, found)
+  review = rollout.review(state.standards, found, state.approvals.get((rollout.version, name)))
     else fail refusal(name, "is on this version or a later one", "done")
   status = review.status()
   if status is not :approved { fail refusal(name, "isn't approved", "{status}") }
@@ -147,7 +147,7 @@ fn restore_site(
   }
 
   move = state.moves.get((wave, name)) else panic("a wave has a move for each of its sites")
-  renamings = plans.renamings(state, move.from_version, version)
+  renamings = plans.renamings(state.standards, move.from_version, version)
   outcome = upgrades.undo(
     move.before.unpack(),
     move.after.unpack(),
