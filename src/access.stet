@@ -28,6 +28,8 @@ pub fn writer_for(tx: Tx) -> Viewer {
   Viewer { id: tx.user_id, is_engineer: tx.role >= engineer_role }
 }
 
+pub spec fn is_lead(viewer: Viewer, id: Text) -> Bool { not viewer.is_engineer and viewer.id == id }
+
 // A site that the viewer may see. `lead` is a member's id.
 pub data Found { name: Text, lead: Text, site: Site }
 
@@ -55,8 +57,25 @@ pub fn own_site(state: State, viewer: Viewer, name: Str) -> Found {
   found
 }
 
+// `listed` has each site that the viewer may see and no other, in the order of their names.
+pub spec fn lists_visible(state: State, viewer: Viewer, listed: [Found]) -> Bool {
+  listed.strictly_sorted((a, b) => a.name < b.name)
+    and (every found in listed {
+      state.sites.row(found.name) is some(stored)
+        and identical(read_site(viewer, found.name, stored), some(found))
+    })
+    and every name: Text {
+      if state.sites.row(name) is some(stored)
+          and (viewer.is_engineer or stored.owner == viewer.id) {
+        any found in listed { found.name == name }
+      }
+    }
+}
+
 // All that the viewer may see, by name.
 pub fn sites(state: State, viewer: Viewer) -> List<Found> {
+  claim lists_visible(state, viewer, result)
+
   state.sites.all().filter_map(row => read_site(viewer, row.key(), row.value()))
 }
 

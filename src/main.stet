@@ -14,6 +14,7 @@ import ./access
 import ./accounts
 import ./approvals
 import ./waves
+import ./privacy
 import ./rollouts
 import ./sites
 import ./standards
