@@ -97,10 +97,12 @@ pub State is saved_state.Stored {
     is_engineer = tx.role >= engineer_role
 
     by_engineer = standards.all_changes(before.standards, (_, _, _) => is_engineer)
-    tx.guard_rule("only an engineer changes the standards", by_engineer)
+    kept_by_engineer = tx.keeps_rule("only an engineer changes the standards", by_engineer)
+    proved require kept_by_engineer
 
     fixed = standards.all_changes(before.standards, (_, was, now) => was is none or now is none)
-    tx.guard_rule("a submitted standard is never edited", fixed)
+    kept_fixed = tx.keeps_rule("a submitted standard is never edited", fixed)
+    proved require kept_fixed
 
     // A site's merge needs its starting version, and the renames of every version after that.
     unneeded = standards.all_changes(before.standards, (version, _, now) => {
@@ -116,7 +118,8 @@ pub State is saved_state.Stored {
       is_engineer or (was?.owner == tx.user_id and now?.owner == tx.user_id)
     })
 
-    tx.guard_rule("a lead only edits their own sites", by_own_lead)
+    kept_by_own_lead = tx.keeps_rule("a lead only edits their own sites", by_own_lead)
+    proved require kept_by_own_lead
 
     counted = sites.all_changes(before.sites, (_, was, now) => {
       old_site = was?.read(private_rows.read_as(was?.owner else "")) else return true
@@ -127,7 +130,9 @@ pub State is saved_state.Stored {
     tx.guard_rule("each change to a site takes its next revision", counted)
 
     decided_by_engineer = decisions.all_changes(before.decisions, (_, _, _) => is_engineer)
-    tx.guard_rule("only an engineer decides a conflict", decided_by_engineer)
+    kept_decided_by_engineer =
+      tx.keeps_rule("only an engineer decides a conflict", decided_by_engineer)
+    proved require kept_decided_by_engineer
 
     approved_by_lead = approvals.all_changes(before.approvals, ((_, name), _, now) => {
       is_lead = before.sites.get(name)?.owner == tx.user_id
@@ -138,7 +143,8 @@ pub State is saved_state.Stored {
       }
     })
 
-    tx.guard_rule("only its lead approves a site", approved_by_lead)
+    kept_approved_by_lead = tx.keeps_rule("only its lead approves a site", approved_by_lead)
+    proved require kept_approved_by_lead
 
     as_approved = sites.all_changes(before.sites, (name, was, now) => {
       (some(old_row), some(new_row)) = (was, now) else return true
