@@ -364,6 +364,35 @@ test "in any history, a deleted item is in no list until someone chooses to have
   }
 }
 
+// The test above leaves out an id that's in two lists, and there only its path tells an item apart.
+test "in any history, a deleted item is remembered under its new name until the site has it" (
+  seed: Int,
+) {
+  for wave in histories.waves(seed) {
+    after = wave.outcome.content
+    had = all_paths(wave.before.config).map(place => wave.destination(place))
+    for deleted in wave.before.deleted {
+      place = wave.destination(deleted)
+      if after.config.at(place) is none {
+        expect after.deleted.has(place)
+      } else {
+        expect had.has(place) or wave.outcome.was_told_to_add(place[place.size - 1])
+      }
+    }
+  }
+}
+
+test "in any history, a reversal forgets no deletion from before its wave or since" (seed: Int) {
+  for reversal in histories.reversals(seed) {
+    Reversal { wave, current, outcome } = reversal
+    since = current.deleted.filter(place => not wave.outcome.content.deleted.has(place))
+    for place in wave.before.deleted
+        + since.map(later => wave.trail_back(later)[wave.renamings.size]) {
+      expect outcome.content.deleted.has(place) == (outcome.content.config.at(place) is none)
+    }
+  }
+}
+
 // The wave didn't keep the site's setting, so it only has `value` because the standard does too.
 fn Wave.gave_way_to_standard(self, value: Str, place: [Step]) -> Bool {
   @outcome.was_told_to_drop(value, @trail(place)) or @outcome.raised.any(raised => {
