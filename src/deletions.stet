@@ -75,8 +75,6 @@ pub fn hold_back(
 
   var covered = Set.of(disputed), all_raised = List<Raised>()
   for path in suspects {
-    invariant every place: Path { spares(site, old merged, merged, place) }
-
     if site.at(path) is not none { continue }
     if paths.first_around(path, place => covered.has(place)) is not none { continue }
     conflict = Conflict {

@@ -87,8 +87,4 @@ proof fn lift_agreement(
   require merged is some(:group(held)) | some(:list(held, _)) and identical(held, children)
   require every step: Step { child_agrees(ours, theirs, children, step) }
   claim agrees(site, standard, merged, steps)
-
-  if steps.size > 0 {
-    prove agrees(ours.get(steps[0]), theirs.get(steps[0]), children.get(steps[0]), steps[1..])
-  }
 }

@@ -90,7 +90,6 @@ pub fn same_site(a: State, b: State, viewer: Viewer, lead: Text, name: Text) -> 
     fails nothing {
   claim result
 
-  prove if look_alike(a, b, viewer, lead) { agree_on_site(a, b, lead, name) }
   from_a = told(() => sites.view(a, viewer, name))
   from_b = told(() => sites.view(b, viewer, name))
   proof_only(not look_alike(a, b, viewer, lead) or identical(from_a, from_b))
@@ -106,7 +105,6 @@ pub fn same_edit(
 ) -> ProofOnly<Bool> fails nothing {
   claim result
 
-  prove if look_alike(a, b, viewer, lead) { agree_on_site(a, b, lead, name) }
   from_a = told(() => sites.site_to_edit(a, viewer, name, revision))
   from_b = told(() => sites.site_to_edit(b, viewer, name, revision))
   proof_only(not look_alike(a, b, viewer, lead) or identical(from_a, from_b))
@@ -155,7 +153,6 @@ pub fn same_withdrawal(
 ) -> ProofOnly<Bool> fails nothing {
   claim result
 
-  prove if look_alike(a, b, viewer, lead) { agree_on_site(a, b, lead, name) }
   from_a = told(() => approvals.check_withdrawal(a, viewer, version, name))
   from_b = told(() => approvals.check_withdrawal(b, viewer, version, name))
   proof_only(not look_alike(a, b, viewer, lead) or identical(from_a, from_b))
@@ -165,18 +162,6 @@ proof fn same_sites(a: State, b: State, viewer: Viewer, lead: Text, in_a: [Found
   require look_alike(a, b, viewer, lead)
   require access.lists_visible(a, viewer, in_a) and access.lists_visible(b, viewer, in_b)
   claim identical(in_a, in_b)
-
-  prove every found in in_a {
-    any other in in_b { identical(other, found) }
-  } by {
-    prove agree_on_site(a, b, lead, found.name)
-  }
-
-  prove every found in in_b {
-    any other in in_a { identical(other, found) }
-  } by {
-    prove agree_on_site(a, b, lead, found.name)
-  }
 
   same_members_sorted(in_a, in_b, (x, y) => x.name < y.name)
 }

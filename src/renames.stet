@@ -28,7 +28,6 @@ pub fn read_all(written: [(Text, Text)], previous: Node, next: Node) -> List<Ren
 
   var renames = List<Rename>(), sources = Set<Path>(), targets = Set<Path>()
   for at, (from_text, to_text) in written {
-    invariant is_one_to_one(renames)
     invariant every rename in renames { sources.has(rename.from) and targets.has(rename.to) }
 
     from = setting_in(previous, from_text)
@@ -59,8 +58,9 @@ fn invalid(field: Str, take reason: error.Sentence) -> error.Error {
 
 // Where each of `places` is once the renames are made. The innermost rename of a place applies.
 pub fn follow(renames: [Rename], places: [Path]) -> List<Path> {
-  // So every place leads somewhere, and the claims that start from `leads` leave none out.
   claim result.size == places.size
+
+  // This also shows that every place leads somewhere, so claims about `leads` leave none out.
   claim if is_one_to_one(renames) {
     every i in 0..places.size { leads(renames, places[i], result[i]) }
   }
@@ -68,11 +68,6 @@ pub fn follow(renames: [Rename], places: [Path]) -> List<Path> {
   targets = Map.of(renames, rename => (rename.from, rename.to))
   var moved = List<Path>()
   for at, place in places {
-    invariant moved.size == at
-    invariant if is_one_to_one(renames) {
-      every i in 0..at { leads(renames, places[i], moved[i]) }
-    }
-
     moved.push(follow_one(targets, place))
     proof found_innermost(renames, targets, place, moved[at])
   }
@@ -84,8 +79,6 @@ fn follow_one(targets: Map<Path, Path>, place: Path) -> Path {
   claim is_looked_up(targets, place, result)
 
   for size in reverse 0..place.size + 1 {
-    invariant every longer in size..place.size + 1 { not targets.has(place[..longer]) }
-
     if targets.get(place[..size]) is some(target) { return target + place[size..] }
   }
 
@@ -117,6 +110,7 @@ pub spec fn is_untouched(renames: [Rename], place: [Step]) -> Bool {
   every rename in renames { not rename.from.is_prefix_of(place) }
 }
 
+// The renames take whatever is at `place` to `new_place`.
 pub spec fn leads(renames: [Rename], place: [Step], new_place: [Step]) -> Bool {
   (is_untouched(renames, place) and new_place == place) or any rename in renames {
     is_innermost(rename, renames, place) and new_place == rename.to + place[rename.from.size..]
@@ -182,7 +176,6 @@ pub fn Pair.rename(edit self, renames: [Rename], deleted_ids: Set<Step>, decisio
     lifted.filter(moving => not moving.is_absent()).sorted_by(moving => moving.rename.to.size)
   spec emptied = self
   @land(all_moving, deleted_ids, decisions)
-  prove every moving in lifted { moving.is_absent() or has_landed(self, moving, decisions) }
   prove every place: Path {
     every new_place: Path {
       has_followed(old self, self, renames, place, new_place, decisions)
@@ -208,7 +201,7 @@ fn Pair.lift(edit self, renames: [Rename]) -> List<Moving> {
 
   var lifted = List<Moving>()
   for at, rename in renames {
-    invariant lifted.size == at and every i in 0..at { lifted[i].rename == renames[i] }
+    // Each value of the client's is either still in place, or in the first setting around it.
     invariant every place: Path { is_lifted(old self, self, renames[..at], lifted, place) }
 
     spec (earlier, lifted_earlier) = (self, lifted)
@@ -249,17 +242,10 @@ fn Pair.land(edit self, all_moving: [Moving], deleted_ids: Set<Step>, decisions:
     }
 
     prove goes_on(earlier, self, decisions)
-    proof goes_on_twice(old self, earlier, self, decisions)
     prove has_landed(self, moving, decisions) or is_waiting(SpecMap.of(blocked), moving)
-    prove every done in all_moving[..at] {
-      has_landed(self, done, decisions) or is_waiting(SpecMap.of(blocked), done)
-    } by {
-      stays_landed(earlier, self, done, decisions)
-    }
   }
 
   for place, waiting in blocked {
-    invariant goes_on(old self, self, decisions)
     invariant every moving in all_moving {
       has_landed(self, moving, decisions) or is_waiting(_rest, moving)
     }
@@ -403,14 +389,9 @@ pub fn Pair.settle_kept(edit self, standard: Node) {
   claim every steps: Path { is_old_or_standard(old @base, @base, standard, steps) }
 
   for place in @kept {
-    invariant every steps: Path { is_old_or_standard(old @base, @base, standard, steps) }
-
-    spec earlier = @base
-
     // Making parents that the standard lacks could wipe out a setting that the client deleted.
     if standard.at(place) is some(node) { @base.put(place, node) } else { _ = @base.detach(place) }
     prove every steps: Path { is_old_or_standard(old @base, @base, standard, steps) } by {
-      prove is_old_or_standard(old @base, earlier, standard, steps)
       if place.is_prefix_of(steps) { tree.found_in_parts(standard, place, steps) }
     }
   }

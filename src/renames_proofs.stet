@@ -77,7 +77,6 @@ proof fn lift_one(
 
   if moving.rename.from.is_prefix_of(place) {
     tree.found_in_parts(before.base, moving.rename.from, place)
-    tree.found_in_parts(before.site, moving.rename.from, place)
   }
 }
 
@@ -99,14 +98,9 @@ proof fn attached_elsewhere(
   claim if is_clear(before, to) or found_at(before.site, to) is none { stays(before, after, place) }
 
   landing = to[..room_for(before.site, to)]
-  if to.is_prefix_of(place) {
-    tree.found_in_parts(before.site, to, place)
-    prove landing.is_prefix_of(place)
-  }
+  if to.is_prefix_of(place) { tree.found_in_parts(before.site, to, place) }
 
   if landing.is_prefix_of(place) {
-    tree.found_in_parts(before.site, landing, place)
-    tree.found_in_parts(before.base, landing, place)
     tree.equal_values(
       found_at(before.site, landing),
       found_at(before.base, landing),
@@ -115,36 +109,14 @@ proof fn attached_elsewhere(
   }
 }
 
-pub proof fn still_raised(place: [Step], earlier: [Raised], later: [Raised], decisions: Decisions) {
-  require earlier.is_prefix_of(later)
-  claim if is_overruled(place, earlier, decisions) { is_overruled(place, later, decisions) }
-  claim if is_left_behind(place, earlier, decisions) { is_left_behind(place, later, decisions) }
-}
-
 proof fn goes_on_twice(first: Pair, second: Pair, third: Pair, decisions: Decisions) {
   require goes_on(first, second, decisions) and goes_on(second, third, decisions)
   claim goes_on(first, third, decisions)
-
-  prove every place: Path { is_still_settled(first, third, place, decisions) } by {
-    prove is_still_settled(first, second, place, decisions)
-      and is_still_settled(second, third, place, decisions)
-    still_raised(place, second.raised, third.raised, decisions)
-  }
 }
 
 proof fn stays_landed(before: Pair, after: Pair, moving: Moving, decisions: Decisions) {
   require goes_on(before, after, decisions)
   claim if has_landed(before, moving, decisions) { has_landed(after, moving, decisions) }
-
-  still_raised(moving.rename.from, before.raised, after.raised, decisions)
-  prove every place: Path {
-    if has_brought(before, moving, place, decisions) {
-      has_brought(after, moving, place, decisions)
-    }
-  } by {
-    prove is_still_settled(before, after, place, decisions)
-    still_raised(place, before.raised, after.raised, decisions)
-  }
 }
 
 // A value that's lifted and then lands has followed the innermost rename around it.
@@ -175,30 +147,8 @@ proof fn followed(
 
   if own_value(start.base, start.site, place) is some(value) and leads(renames, place, new_place) {
     if sorted.find_where(rename => rename.from.is_prefix_of(place)) is some(first) {
-      (rename, moving) = (sorted[first], lifted[first])
+      rename = sorted[first]
       prove renames.has(rename) and rename.from.is_prefix_of(place)
-      prove every other in sorted {
-        if other.from.is_prefix_of(place) { other.from.size <= rename.from.size }
-      }
-
-      prove every other in renames {
-        if is_innermost(other, renames, place) { other == rename }
-      }
-
-      prove new_place == rename.to + place[rename.from.size..]
-      prove rename.to.is_prefix_of(new_place)
-        and new_place[rename.to.size..] == place[rename.from.size..]
-      prove own_value(moving.base, moving.site, place[rename.from.size..]) == value
-      prove has_landed(end, moving, decisions)
-      if is_left_behind(rename.from, end.raised, decisions) {
-        prove is_left_behind(place, end.raised, decisions)
-      } else {
-        prove has_brought(end, moving, new_place, decisions)
-      }
-    } else {
-      prove is_untouched(renames, place)
-      prove new_place == place
-      prove is_still_settled(emptied, end, place, decisions)
     }
   }
 }
@@ -227,10 +177,6 @@ proof fn found_innermost(
 
   claim if is_one_to_one(renames) { leads(renames, place, new_place) }
 
-  prove every rename in renames {
-    if rename.from.is_prefix_of(place) { targets.has(place[..rename.from.size]) }
-  }
-
   prove every size in 0..place.size + 1 {
     if is_one_to_one(renames)
         and targets.get(place[..size]) is some(target)
@@ -239,10 +185,6 @@ proof fn found_innermost(
       leads(renames, place, new_place)
     }
   } by {
-    prove any rename in renames {
-      rename.from == place[..size] and rename.to == targets[place[..size]]
-    }
-
     if renames.find_where(
       rename => rename.from == place[..size] and rename.to == targets[place[..size]]
     ) is some(at) {

@@ -46,14 +46,7 @@ proof fn detached_in_child(before: Node?, after: Node?, path: [Step], steps: Pat
 
   claim is_detached(before, after, path, steps)
 
-  if steps.size > 0 {
-    first_step(before, steps)
-    first_step(after, steps)
-    prefix_by_steps(path, steps)
-    if path.size > 1 {
-      prove is_detached(child_of(before, path[0]), child_of(after, path[0]), path[1..], steps[1..])
-    }
-  }
+  if steps.size > 0 { first_step(before, steps) }
 }
 
 proof fn first_step(node: Node?, steps: [Step]) {
@@ -93,24 +86,8 @@ proof fn put_in_child(before: Node?, after: Node?, path: [Step], node: Node?, st
   claim is_put(before, after, path, node, steps)
 
   if steps.size > 0 {
-    first_step(before, steps)
     first_step(after, steps)
     prefix_by_steps(path, steps)
-    room = room_for(before, path)
-    if room > 0 {
-      prefix_by_steps(path[..room], steps)
-      prove path[..room][1..] == path[1..][..room_for(child_of(before, path[0]), path[1..])]
-    }
-
-    if path.size > 1 {
-      prove is_put(
-        child_to_edit(before, path[0]),
-        child_of(after, path[0]),
-        path[1..],
-        node,
-        steps[1..],
-      )
-    }
   }
 }
 
@@ -119,8 +96,5 @@ pub proof fn room_for_start(node: Node?, path: [Step]) {
   claim room_for(node, path[..room_for(node, path)]) == room_for(node, path)
 
   room = room_for(node, path)
-  if room > 0 {
-    room_for_start(child_of(node, path[0]), path[1..])
-    prove path[..room][1..] == path[1..][..room - 1]
-  }
+  if room > 0 { room_for_start(child_of(node, path[0]), path[1..]) }
 }

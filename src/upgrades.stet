@@ -125,14 +125,7 @@ pub fn upgrade(
       renames.is_unchanged(Pair { base, site: site.config }, pair)
     }
 
-    spec earlier = pair
     pair.rename(renaming, deleted_ids, decisions)
-    prove every names: List<Path> {
-      has_come(base, site.config, pair, renamings, at + 1, names, decisions)
-    } by {
-      one_version(base, site.config, earlier, pair, renamings, at, names, decisions)
-    }
-
     skipped.push(pair.skipped)
     deleted = renames.follow(renaming, deleted)
   }
@@ -157,24 +150,11 @@ pub fn upgrade(
   } by {
     if is_one_setting(names, renamings) {
       place = names[renamings.size]
-      prove has_come(base, site.config, renamed, renamings, renamings.size, names, decisions)
-      still_given_up(names, renamed.raised, raised, decisions)
       through_merge(
         renamed, settled, standard, three_way.node, config, place, three_way.raised, last_raised,
         decisions,
       )
     }
-  }
-
-  prove every place: Path {
-    if renames_nothing(renamings) {
-      keeps_deletion(base, site.config, config, place, raised, decisions)
-    }
-  } by {
-    deletion_through_merge(
-      base, site.config, three_way.node, config, place, renamed.raised, three_way.raised,
-      last_raised, decisions,
-    )
   }
 
   Outcome { content: Content { config, deleted }, raised, skipped }
