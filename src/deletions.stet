@@ -35,10 +35,10 @@ pub fn still_absent(deleted: [Path], config: Node) -> List<Path> {
 // The ids of the `deleted` items.
 pub fn ids(deleted: [Path]) -> Set<Step> { Set.of(deleted.filter_map(path => path.last())) }
 
-// The same, without any that `config` has in some other list.
-pub fn ids_missing_from(deleted: [Path], config: Node) -> Set<Step> {
-  all = ids(deleted)
-  all.difference(ids(item_paths(config, path => all.has(path[path.size - 1]))))
+// Those of the `wanted` ids that no list in `config` has.
+pub fn missing_from(wanted: Set<Step>, config: Node) -> Set<Step> {
+  if wanted.is_empty() { return Set() }
+  wanted.difference(ids(item_paths(config, path => wanted.has(path[path.size - 1]))))
 }
 
 // What a site remembers once its client has edited it. Putting an item back forgets its deletion.

@@ -171,10 +171,11 @@ pub fn Pair.rename(edit self, renames: [Rename], deleted_ids: Set<Step>, decisio
 
   // A setting leaves before the group around it does, and arrives after.
   innermost_first = renames.sorted_by(rename => -rename.from.size)
-  lifted = @lift(innermost_first)
-  all_moving =
-    lifted.filter(moving => not moving.is_absent()).sorted_by(moving => moving.rename.to.size)
-  spec emptied = self
+  var all_moving = @lift(innermost_first)
+  spec (emptied, lifted) = (self, all_moving)
+  absent = all_moving.filter(moving => moving.is_absent()).map(moving => moving.rename)
+  all_moving.retain(moving => not moving.is_absent())
+  all_moving.sort_by(moving => moving.rename.to.size)
   @land(all_moving, deleted_ids, decisions)
   prove every place: Path {
     every new_place: Path {
@@ -184,9 +185,7 @@ pub fn Pair.rename(edit self, renames: [Rename], deleted_ids: Set<Step>, decisio
     followed(old self, emptied, self, renames, innermost_first, lifted, place, new_place, decisions)
   }
 
-  @skipped += lifted
-    .filter(moving => moving.is_absent() and @site.at(moving.rename.to) is not none)
-    .map(moving => moving.rename)
+  @skipped += absent.filter(rename => @site.at(rename.to) is not none)
 }
 
 fn Moving.is_absent(self) -> Bool { @base is none and @site is none }

@@ -181,12 +181,12 @@ pub fn backward(renamings: [List<Rename>]) -> List<List<Rename>> {
 pub fn undo(
   before: Content,
   after: Content,
-  current: Content,
+  take current: Content,
   renamings: [List<Rename>],
   decisions: Decisions,
 ) -> Outcome {
   // A site that hasn't been edited gets back exactly the configuration that it had.
-  claim if current.config == after.config and current.deleted == after.deleted {
+  claim if old current.config == after.config and old current.deleted == after.deleted {
     identical(result.content.config, before.config) and result.raised.is_empty()
   }
 
@@ -194,7 +194,7 @@ pub fn undo(
   claim every names: List<Path> {
     keeps_value(
       after.config,
-      current.config,
+      old current.config,
       result.content.config,
       backward(renamings),
       names,
@@ -204,12 +204,14 @@ pub fn undo(
   }
 
   deleted_earlier = Set.of(after.deleted)
-  edits = Content {
-    ..current,
-    deleted: current.deleted.filter(path => not deleted_earlier.has(path)),
-  }
+  var edits = current
+  edits.deleted.retain(path => not deleted_earlier.has(path))
 
-  unwanted = deletions.ids_missing_from(before.deleted, before.config)
+  // A rename mustn't lead back into an item that was deleted before the wave. Few go through any
+  // item, so the site seldom has to be searched.
+  steps = Set.of(renamings.flat_map(renaming => renaming.flat_map(rename => rename.from)))
+  unwanted =
+    deletions.missing_from(deletions.ids(before.deleted).intersection(steps), before.config)
   var outcome =
     upgrade(after.config, edits, backward(renamings), before.config, decisions, unwanted)
   deleted = before.deleted + outcome.content.deleted
