@@ -1,6 +1,9 @@
 # Notes
 
 ## Open questions
+- **May a lead learn that another site had the same conflict?** Here they can. A decision is made
+  once for a group, so a lead whose new conflict is already decided can tell that some site had that
+  very value, though not whose. Hiding that would take a decision for each lead.
 - **Who decides a conflict?** SPEC.md doesn't say. Here an engineer does, once for the whole group,
   and each lead then approves or doesn't.
 - **What if a client edits a site after its wave, and the wave is reversed?** Here the edit is kept.
@@ -23,7 +26,6 @@
   site that has that conflict in that rollout, now or later.
 - To treat one site in a group differently, commit the others and then change the decision.
 - Deciding a blocked rename can uncover another conflict.
-- A rename is also blocked if it would add an item whose id the client has deleted, from any list.
 - An approval lapses if the site is edited or reassigned, its merged result changes, or its lead is
   disabled. A reversal needs no approval, and its sites have to be approved again.
 - Engineers can't be leads. They can edit any site directly, on a client's behalf.

@@ -54,7 +54,7 @@ at its path. It's decided as `keep_site` or `take_standard`.
 | `standard_removed` | The client changed or moved it, and the standard removed it |
 | `both_reordered` | They put a list in different orders |
 | `item_returns` | The standard adds an item that the client once deleted, or moves it to another list |
-| `rename_blocked` | The client customized the place that the settings in `renamed_from` move to. `keep_site` keeps that place and drops those settings. `take_standard` puts them there, with the client's values, as `standard` shows |
+| `rename_blocked` | The client customized the place that the settings in `renamed_from` move to, or it's a new item with an id that they once deleted. `keep_site` keeps that place and drops those settings. `take_standard` puts them there, with the client's values, as `standard` shows |
 
 ## Routes
 
@@ -90,28 +90,48 @@ writes wait while a wave is merged.
 
 ## How sure it is
 
-**Proved**
+**Proved, of a whole upgrade or reversal**
 - A site with no customizations becomes exactly the new standard, with nothing to decide.
-- The three-way merge keeps every value that a client set and everything that they deleted, unless
-  a conflict there or around it was decided for the standard. The renaming before that merge, the
-  order of lists, a client's empty lists, groups and items, and holding back items deleted under
-  earlier standards are only tested.
-- Undoing the upgrade of a site that hasn't been edited since gives back the configuration it had.
+- Every value that a client set ends up under its setting's new name, through the renames of any
+  number of versions. There are two exceptions: a conflict at or around one of its names was decided
+  for the standard, or a blocked rename of it wasn't.
+- If nothing is renamed, whatever the client deleted from the starting version is still missing,
+  unless a conflict at or around it was decided for the standard.
+- Reversing a site that hasn't been edited gives back the configuration that it had. If it has been,
+  every value that was set since follows the renames back, with the same two exceptions. Working out
+  which renames to take back is only tested.
+
+These are about configurations in memory, and about values: not the order of a list, or an empty
+list, group or item. Reading and writing JSON, giving the merge the right versions, and what a
+conflict shows are only tested.
+
+**Proved, of who can do what**
+- A lead gets the same answers and refusals whatever other leads' sites there are, and whatever
+  their approvals and the waves hold. That covers their sites, conflicts, cursors, statuses and
+  previews, and whether an edit, an approval or its withdrawal is refused.
+  - It takes the engineers' decisions as given. A lead who has the same conflict as another site
+    sees its decision (see NOTES.md).
+  - It says nothing of timing, and trusts each handler to pass the real caller and send the answer.
+    A new route needs its own function in src/privacy.stet.
 - A stored site can only be read for an engineer or its lead. That only engineers reach the copies
   that waves keep is tested.
-
-The first three are about configurations in memory. Writing and reading their JSON, and giving the
-merge the right versions, are only tested.
+- No route lets a lead change another's site, the standards or the decisions, lets anyone but its
+  lead approve a site, or edits a submitted standard. These are also checked on every change.
 
 **Checked on every change, before it's saved**
 - A site only gets a newer standard if its lead approved that exact result for its current revision.
-- A wave or a reversal changes the version of all of its sites.
-- Only engineers submit, decide, commit and reverse, and a lead only edits their own sites.
+- A wave or a reversal is an engineer's, and changes the version of all of its sites.
 
 **Tested**
-- With generated sites and standards: customizations follow renames, deleted items stay away, and
-  items that a client reordered keep that order.
-- By examples: the standard's own changes arrive, identical conflicts are grouped, and a reversal
-  keeps later edits.
-- On the whole server: races, crashes and disk faults in a wave, and each route with another lead's
-  sites. test/largest.py runs the largest sites, and slow/most_sites.sh runs 500 of them.
+- With generated histories of a site, which have edits, several standards, waves that skip versions
+  or don't, reversals, and a random decision for each conflict:
+  - Deletions follow renames, and a deleted item stays away, even from another list, until someone
+    takes a side of a conflict that shows it.
+  - A client's value is only lost by a decision on a conflict that shows it or names its rename.
+  - A reversal gives back each value that no later edit touched, takes later edits back to their
+    old names, and forgets no deletion.
+- With generated lists: items that a client reordered keep that order.
+- By examples: the standard's own changes arrive, and identical conflicts are grouped.
+- On the whole server: races, crashes and disk faults in a wave, each route with another lead's
+  sites, and that nothing done to those changes what a lead is told. test/largest.py runs the
+  largest sites, and slow/most_sites.sh runs 500 of them.
