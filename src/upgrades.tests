@@ -94,6 +94,25 @@ test "a kept place that the standard has since dropped doesn't hide a deletion b
     .gives(`{"g":{}}`, "rename_blocked m[x]")
 }
 
+test "a list that the client emptied isn't filled again when the standard gives its entries ids" {
+  (base, standard) = (`{"m":["a","b"],"n":1}`, menu("a=1 b"))
+  site = customized(base, `{"m":[],"n":1}`)
+  (renaming, found) = each(("", "both_changed m"), ("n>m[a].n", "rename_blocked m"))
+  renamings = [renamed(renaming)]
+  open = upgrade(config(base), site, renamings, config(standard), Map())
+  expect open.gives(menu(""), found)
+
+  decisions = decide_all(open.raised, :take_standard)
+  expect upgrade(config(base), site, renamings, config(standard), decisions).gives(standard, found)
+}
+
+test "a deleted setting's rename doesn't hide that both sides changed its new parent" {
+  base = `{"a":1,"g":5}`
+  site = customized(base, `{"g":6}`)
+  expect upgrade(config(base), site, [renamed("a>g.a")], config(`{"g":{"a":1}}`), Map())
+    .gives(`{"g":6}`, "rename_blocked g")
+}
+
 test "undoing keeps later edits, under their old names" {
   before = customized(`{"a":1,"m":[{"id":"i"}]}`, `{"a":1,"m":[{"id":"i"}],"own":1}`)
   after = Content { config: config(`{"b":1,"n":[{"id":"i"}],"new":1,"own":1}`) }
