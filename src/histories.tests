@@ -106,17 +106,20 @@ fn History.start(edit self) {
   @customize()
 }
 
-// Sets or removes something, reorders a list, or moves an item to another list.
+// Sets, empties or removes something, reorders a list, or moves an item to another list.
 fn History.change(edit self, edit config: Node) {
   existing = all_paths(config)
   item = @rng.choice(existing.filter(place => place.last() is some(:item(_))))
-  match (@rng.below(8), item) {
+  match (@rng.below(9), item) {
     (0..=1, some(place)) => _ = config.detach(place)
     (2, some(place)) => config.put(place, config.detach(place))
     (3, some(place)) => _ = @move_item(edit config, place)
     (4, _) => if @rng.choice(existing) is some(place) { _ = config.detach(place) }
     (5, _) => if @rng.choice(value_paths(config).values()) is some(place) {
       config.put(place, @new_value())
+    }
+    (6, _) => {
+      config.put(@any_place(), if @rng.chance(0.5) { Node.group(Map()) } else { :list(Map(), []) })
     }
     else => config.put(@any_place(), @new_value())
   }

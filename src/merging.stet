@@ -9,12 +9,13 @@ part merging_proofs
 
 pub data Merged { node: Node?, raised: List<Raised> = [] }
 
-// The client has set a value there, or deleted whatever was there.
+// The client has set a value there, deleted whatever was there, or made it another kind of thing.
 pub spec fn is_customized(base: Node?, site: Node?, steps: [Step]) -> Bool {
   match found_at(site, steps) {
     some(:value(text)) => not (found_at(base, steps) is some(:value(was)) and was == text)
+    some(:group(_)) => found_at(base, steps) is some(:value(_)) | some(:list(_, _))
+    some(:list(_, _)) => found_at(base, steps) is some(:value(_)) | some(:group(_))
     none => found_at(base, steps) is not none
-    else => false
   }
 }
 

@@ -340,6 +340,25 @@ test "in any history, what a client deleted is still missing unless someone chos
   }
 }
 
+test "in any history, a client's list or group in a value's place isn't added to unasked" (
+  seed: Int,
+) {
+  for wave in histories.waves(seed) {
+    for _, place in value_paths(wave.base) {
+      own = wave.before.config.at(place) else continue
+      if own is :value(_) { continue }
+      is_asked = wave.outcome.raised.any(raised => {
+        around = raised.conflict.renamed_from + [raised.conflict.path]
+        wave.trail(place).any(stop => around.any(start => paths.is_within(stop, start)))
+      })
+
+      if is_asked { continue }
+      merged = wave.outcome.content.config.at(wave.destination(place))
+      expect merged is some(node) and all_paths(node).all(inside => own.at(inside) is not none)
+    }
+  }
+}
+
 fn ids_in(node: Node) -> List<Step> {
   all_paths(node).filter_map(place => place.last()).filter(step => step is :item(_))
 }
