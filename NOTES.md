@@ -36,6 +36,8 @@
 - A version's renames happen at once: `from` is a path in the previous standard, and `to` in the new.
 - A rename is of one setting or group, along with all that's inside it. It has no wildcards, so it
   doesn't reach a field of an item that the client added.
+- If both sides add a list or a group at one place, its contents are merged. If both put one in the
+  place of another kind of thing, that's a conflict.
 - An item's id can't be renamed. A new id is a new item.
 - An item that only one side places stays behind the shared item that it followed, the client's first.
 - An item counts as moved by the client if it has changed sides with any other.

@@ -73,8 +73,9 @@ pub fn merge(
   if site == base and not (was_moved and standard is none) { return Merged { node: standard } }
   if standard == base or standard == site { return Merged { node: site } }
 
-  match (site, standard) {
-    (some(:group(ours)), some(:group(theirs))) => {
+  // If it started as another kind of thing, there's no telling what the client took out of it.
+  match (base, site, standard) {
+    (none | some(:group(_)), some(:group(ours)), some(:group(theirs))) => {
       // allow(may-not-terminate): each call is one level further down the site and the standard.
       (settings, raised) = merge_children(base, ours, theirs, Set(), path, decisions)
 
@@ -91,7 +92,7 @@ pub fn merge(
 
       Merged { node: :group(settings), raised }
     }
-    (some(:list(ours, our_order)), some(:list(theirs, their_order))) => {
+    (none | some(:list(_, _)), some(:list(ours, our_order)), some(:list(theirs, their_order))) => {
       base_order = if base is some(:list(_, order)) { order[..] } else { [] }
       moved = ordering.moved_items(base_order, our_order)
       (items, raised) = merge_children(base, ours, theirs, moved, path, decisions)

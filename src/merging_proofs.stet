@@ -38,6 +38,7 @@ proof fn lift(
 ) {
   require site is some(:group(held)) | some(:list(held, _)) and identical(held, ours)
   require merged is some(:group(held)) | some(:list(held, _)) and identical(held, children)
+  require not is_customized(base, site, [])
   require every step: Step {
     keeps_child(base, ours, children, step, path, raised, decisions)
   }

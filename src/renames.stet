@@ -271,8 +271,16 @@ fn wait(edit blocked: Map<Path, List<Moving>>, place: Path, moving: Moving) {
 
 // The place of a customization that the move would overwrite or undo.
 fn Pair.obstacle(self, moving: Moving) -> Path? {
-  if moving.site is none and @site.at(moving.rename.to) is none { return none }
-  place = @landing(moving.rename.to)
+  to = moving.rename.to
+
+  // In the starting version, the move replaces what's at `to` or a parent of the wrong kind.
+  replaced = to[..@base.room(to)]
+  if @base.at(replaced) is some(was) and @site.at(replaced) is some(own) and own != was {
+    return replaced
+  }
+
+  if moving.site is none and @site.at(to) is none { return none }
+  place = @landing(to)
   if @is_plain_at(place) { none } else { place }
 }
 
