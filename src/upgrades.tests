@@ -39,6 +39,17 @@ test "a place that was kept from one rename can be given up to a later one" {
     .gives(`{"b":9}`, "rename_blocked b, rename_blocked b")
 }
 
+test "a setting that a later version moves into a kept place is still merged" {
+  (base, standard) = (`{"a":{"y":0},"c":1}`, config(`{"g":{"c":2,"y":0}}`))
+  (value, expected, found) = each(
+    ("1", `{"g":{"c":2,"x":0}}`, "rename_blocked g"),
+    ("3", `{"g":{"c":3,"x":0}}`, "rename_blocked g, both_changed g.c"),
+  )
+  site = customized(base, `{"a":{"y":0},"g":{"x":0},"c":` + value + `}`)
+  expect upgrade(config(base), site, [renamed("a>g"), renamed("c>g.c")], standard, Map())
+    .gives(expected, found)
+}
+
 test "a deleted item is held back after the standard drops it, renames its list and adds it again" {
   (v1, v2, v3) = (config(menu("a b")), config(menu("a")), config(`{"nav":[{"id":"a"},{"id":"b"}]}`))
   at_v2 = upgrade(v1, customized(menu("a b"), menu("a")), [], v2, Map())
