@@ -83,8 +83,20 @@ pub fn draw(seed: Int) -> List<List<Event>> {
   })
 }
 
+// Much customized sites that have fallen far behind, so that one version's renames meet another's.
+fn draw_late(seed: Int) -> List<List<Event>> {
+  List.filled_by(20, index => {
+    var history = History { rng: random.stream(seed, 20 + index) }
+    history.start()
+    for _ in 0..2 { history.customize() }
+    for _ in 0..4 { history.submit() }
+    history.commit_to(4)
+    history.events
+  })
+}
+
 pub fn waves(seed: Int) -> List<Wave> {
-  draw(seed).join([]).filter_map(event => if event is :committed(wave) { wave } else { none })
+  (draw(seed) + draw_late(seed)).join([]).filter_map(event => if event is :committed(wave) { wave } else { none })
 }
 
 pub fn reversals(seed: Int) -> List<Reversal> {
@@ -177,7 +189,10 @@ fn decided(edit rng: random.Rng, merge: fn(Decisions) -> Outcome) -> Outcome {
 
 fn History.commit(edit self) {
   if @site_version == @versions.size - 1 { @submit() }
-  version = @rng.between(@site_version + 1, @versions.size - 1)
+  @commit_to(@rng.between(@site_version + 1, @versions.size - 1))
+}
+
+fn History.commit_to(edit self, version: Int) {
   (base, before, standard) = (@versions[@site_version].config, @site, @versions[version].config)
   renamings = @versions[@site_version + 1..version + 1].map(next => next.renaming)
   outcome =

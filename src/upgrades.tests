@@ -370,6 +370,54 @@ test "in any history, a client's list or group in a value's place isn't added to
   }
 }
 
+test "in any history, an old standard's value only stays if someone chose to keep it" (seed: Int) {
+  for wave in histories.waves(seed) {
+    inherited = value_paths(wave.base)
+    for value, place in value_paths(wave.outcome.content.config) {
+      old_place = inherited.get(value) else continue
+      if wave.before.config.at(old_place) != :value(value) { continue }
+      expect wave.standard.at(place) == :value(value) or wave.outcome.raised.any(raised => {
+        not raised.takes_standard() and holds_value(raised.conflict.site, value)
+      })
+    }
+  }
+}
+
+// The client set, deleted or replaced what's at `place`, and not just something inside it.
+fn Wave.is_changed_at(self, place: [Step]) -> Bool {
+  match (@base.at(place), @before.config.at(place)) {
+    (none | some(:group(_)), some(:group(_))) => false
+    (none | some(:list(_, _)), some(:list(_, _))) => false
+    (was, own) => was != own
+  }
+}
+
+// A conflict around `place` went to the site. Its path may be that of any of the wave's versions.
+fn Wave.is_kept_at(self, place: [Step]) -> Bool {
+  for raised in @outcome.raised {
+    if raised.takes_standard() or raised.conflict.kind is :both_reordered { continue }
+    for done in 0..=@renamings.size {
+      kept = Wave { ..self, renamings: @renamings[done..] }.destination(raised.conflict.path)
+      if paths.is_within(place, kept) { return true }
+    }
+  }
+
+  false
+}
+
+test "in any history, the standard's values arrive wherever the client has no say" (seed: Int) {
+  for wave in histories.waves(seed) {
+    changed = (all_paths(wave.base) + all_paths(wave.before.config))
+      .filter(place => wave.is_changed_at(place))
+      .map(place => wave.destination(place))
+    for value, place in value_paths(wave.standard) {
+      expect wave.outcome.content.config.at(place) == :value(value)
+        or changed.any(around => paths.is_within(place, around))
+        or wave.is_kept_at(place)
+    }
+  }
+}
+
 fn ids_in(node: Node) -> List<Step> {
   all_paths(node).filter_map(place => place.last()).filter(step => step is :item(_))
 }
