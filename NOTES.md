@@ -26,6 +26,8 @@
   site that has that conflict in that rollout, now or later.
 - To treat one site in a group differently, commit the others and then change the decision.
 - Deciding a blocked rename can uncover another conflict.
+- A place that's kept from a rename gets none of that wave's changes, except to the settings that a
+  later version's renames move into it or out of it.
 - An approval lapses if the site is edited or reassigned, its merged result changes, or its lead is
   disabled. A reversal needs no approval, and its sites have to be approved again.
 - Engineers can't be leads. They can edit any site directly, on a client's behalf.

@@ -85,13 +85,42 @@ fn follow_one(targets: Map<Path, Path>, place: Path) -> Path {
   place
 }
 
-// A site and its starting version, on their way through renames. `kept` lists the places where a
-// rename was blocked and the site keeps what it has.
+// Where a rename was blocked and not made, the site keeps what it has, and that isn't merged. A mark
+// says whether that's so of all that's within `place`, and overrides the marks before it.
+pub data Mark { place: Path, is_kept: Bool }
+
+fn not_overridden(marks: [Mark]) -> List<Mark> {
+  var found = List<Mark>(), later = Set<Path>()
+  for mark in reverse marks {
+    if paths.first_around(mark.place, place => later.has(place)) is none { found.push(mark) }
+    later.add(mark.place)
+  }
+
+  found
+}
+
+// A kept place is still kept under its new name, unless something overwrites it. A setting that
+// moves into it, or out of it, is merged like any other.
+fn follow_marks(renames: [Rename], marks: [Mark]) -> List<Mark> {
+  if marks.is_empty() { return [] }
+
+  current = not_overridden(marks)
+  places = follow(renames, current.map(mark => mark.place))
+  origins = follow(renames.map(rename => rename.inverse()), places)
+  var followed = renames.map(rename => Mark { place: rename.to, is_kept: false })
+  for at, mark in current {
+    if origins[at] == mark.place { followed.push(Mark { ..mark, place: places[at] }) }
+  }
+
+  followed.sorted_by(mark => mark.place.size)
+}
+
+// A site and its starting version, on their way through renames.
 // `skipped` has those of the latest renames whose new name holds something else in the site.
 pub data Pair {
   base: Node,
   site: Node,
-  kept: List<Path> = [],
+  marks: List<Mark> = [],
   skipped: List<Rename> = [],
   raised: List<Raised> = [],
 }
@@ -151,7 +180,7 @@ pub spec fn has_followed(
 pub spec fn is_unchanged(before: Pair, after: Pair) -> Bool {
   identical(after.base, before.base)
     and identical(after.site, before.site)
-    and after.kept.size == before.kept.size
+    and (after.marks.is_empty() or not before.marks.is_empty())
 }
 
 // `deleted_ids` has the last step of each item that the client has deleted.
@@ -166,7 +195,6 @@ pub fn Pair.rename(edit self, renames: [Rename], deleted_ids: Set<Step>, decisio
     }
   }
 
-  @kept = follow(renames, @kept)
   @skipped = []
 
   // A setting leaves before the group around it does, and arrives after.
@@ -176,6 +204,7 @@ pub fn Pair.rename(edit self, renames: [Rename], deleted_ids: Set<Step>, decisio
   absent = all_moving.filter(moving => moving.is_absent()).map(moving => moving.rename)
   all_moving.retain(moving => not moving.is_absent())
   all_moving.sort_by(moving => moving.rename.to.size)
+  @marks = follow_marks(all_moving.map(moving => moving.rename), @marks)
   @land(all_moving, deleted_ids, decisions)
   prove every place: Path {
     every new_place: Path {
@@ -350,14 +379,14 @@ fn Pair.ask(edit self, blocked_at: [Step], waiting: [Moving], decisions: Decisio
 
   raised = raise(conflict, decisions)
   @raised.push(raised)
+  @marks.push(Mark { place, is_kept: not raised.takes_standard() })
   if not raised.takes_standard() {
     @skipped += waiting.map(moving => moving.rename)
-    return @kept.push(place)
+    return
   }
 
   // The decision only gives up what's there now. One of the settings may still be in another's way.
   @site.put(place, @base.at(place))
-  @kept.retain(other => not paths.is_within(other, place))
   spec cleared = self
   prove goes_on(old self, self, decisions) by {
     prove every other: Path { is_still_settled(old self, self, other, decisions) } by {
@@ -392,14 +421,23 @@ pub spec fn is_old_or_standard(before: Node, after: Node, standard: Node, steps:
 // decision settles each of them.
 pub fn Pair.settle_kept(edit self, standard: Node) {
   claim identical(@site, old @site) and identical(@raised, old @raised)
-  claim if @kept.is_empty() { identical(@base, old @base) }
+  claim if @marks.is_empty() { identical(@base, old @base) }
   claim every steps: Path { is_old_or_standard(old @base, @base, standard, steps) }
 
-  for place in @kept {
-    // Making parents that the standard lacks could wipe out a setting that the client deleted.
-    if standard.at(place) is some(node) { @base.put(place, node) } else { _ = @base.detach(place) }
+  if @marks.is_empty() { return }
+
+  renamed = copy @base
+  for mark in @marks {
+    place = mark.place
+    settled = if mark.is_kept { standard.at(place) } else { renamed.at(place) }
+
+    // Making parents for nothing could wipe out a setting that the client deleted.
+    if settled is some(node) { @base.put(place, node) } else { _ = @base.detach(place) }
     prove every steps: Path { is_old_or_standard(old @base, @base, standard, steps) } by {
-      if place.is_prefix_of(steps) { tree.found_in_parts(standard, place, steps) }
+      if place.is_prefix_of(steps) {
+        tree.found_in_parts(standard, place, steps)
+        tree.found_in_parts(renamed, place, steps)
+      }
     }
   }
 }

@@ -140,7 +140,9 @@ pub fn upgrade(
     .filter(one => one.conflict.kind is not :both_reordered)
     .map(one => one.conflict.path)
   held_back = deletions.hold_back(edit config, pair.site, standard, deleted, disputed, decisions)
-  kept_out = pair.kept.filter(path => path.last() is some(:item(_)))
+  kept_out = pair.marks
+      .filter(mark => mark.is_kept and mark.place.last() is some(:item(_)))
+      .map(mark => mark.place)
     + held_back.map(one => one.conflict.path)
   deleted = deletions.still_absent(deleted + kept_out, config)
   spec last_raised = held_back
