@@ -85,8 +85,8 @@ fn follow_one(targets: Map<Path, Path>, place: Path) -> Path {
   place
 }
 
-// Where a rename was blocked and not made, the site keeps what it has, and that isn't merged. A mark
-// says whether that's so of all that's within `place`, and overrides the marks before it.
+// Where a rename was blocked and not made, the site keeps what it has, and that isn't merged. A
+// mark says whether that's so of all that's within `place`, and overrides the marks before it.
 pub data Mark { place: Path, is_kept: Bool }
 
 fn not_overridden(marks: [Mark]) -> List<Mark> {

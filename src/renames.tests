@@ -58,6 +58,15 @@ test "giving up a place doesn't let one of the settings that move there overwrit
   expect both.site == config(`{"h":{"b":1}}`)
 }
 
+test "blocked renames don't share a decision if it would drop different values" {
+  ids = ["7", "8"].map(value => {
+    site = `{"h":3,"x":1,"g":{"b":` + value + `}}`
+    renamed_pair(`{"g":{},"x":1}`, site, "g>h x>h.b").raised[0].id
+  })
+
+  expect ids[0] != ids[1]
+}
+
 test "a path follows the innermost rename around it" {
   expect follow(renamed("g>h g.a>b"), [path("g.a[i]"), path("g.c"), path("ga")])
     == [path("b[i]"), path("h.c"), path("ga")]
