@@ -1,3 +1,4 @@
+import json
 import ./conflicts { Choice, Conflict }
 import ./histories { all_paths, Reversal, value_paths, Wave }
 import ./paths { Step }
@@ -321,6 +322,21 @@ test "in any history, a client's value is under its new name unless someone chos
       if wave.base.at(place) == :value(value) { continue }
       expect wave.outcome.content.config.at(wave.destination(place)) == :value(value)
         or wave.outcome.was_told_to_drop(value, wave.trail(place))
+    }
+  }
+}
+
+// The numbers in a conflict as it's sent, which in a history are its values.
+fn values_shown(raised: Raised) -> List<Text> {
+  json.encode(raised.view()).split_in(ascii_set(`:,{}[]`)).map(word => "{word}")
+}
+
+test "in any history, a client's value is only dropped if a conflict showed it" (seed: Int) {
+  for wave in histories.waves(seed) {
+    kept = value_paths(wave.outcome.content.config)
+    shown = wave.outcome.raised.flat_map(values_shown)
+    for value, place in value_paths(wave.before.config) {
+      expect wave.base.at(place) == :value(value) or kept.has(value) or shown.has(value)
     }
   }
 }
