@@ -54,7 +54,7 @@ at its path. It's decided as `keep_site` or `take_standard`.
 | `standard_removed` | The client changed or moved it, and the standard removed it |
 | `both_reordered` | They put a list in different orders |
 | `item_returns` | The standard adds an item that the client once deleted, or moves it to another list |
-| `rename_blocked` | The client customized the place that the settings in `renamed_from` move to, or it's a new item with an id that they once deleted. `keep_site` keeps that place and drops those settings. `take_standard` puts them there, with the client's values, as `standard` shows |
+| `rename_blocked` | The client customized the place that the settings in `renamed_from` move to, or it's a new item with an id that they once deleted. `keep_site` keeps that place and drops those settings. `take_standard` puts them there, with the client's values, as `standard` shows. If one moves into another, `altered` shows what the client had in that other |
 
 ## Routes
 
@@ -127,7 +127,7 @@ conflict shows are only tested.
   or don't, reversals, and a random decision for each conflict:
   - Deletions follow renames, and a deleted item stays away, even from another list, until someone
     takes a side of a conflict that shows it.
-  - A client's value is only lost by a decision on a conflict that shows it or names its rename.
+  - A client's value is only lost by a decision on a conflict that shows it.
   - A reversal gives back each value that no later edit touched, takes later edits back to their
     old names, and forgets no deletion.
 - With generated lists: items that a client reordered keep that order.

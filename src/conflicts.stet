@@ -18,6 +18,7 @@ pub type Kind =
   | rename_blocked  // The client customized where a setting moves to. `standard` is after the move.
 
 // What the starting version, the site and the new standard each have at `path`.
+// `altered` has the client's settings among `renamed_from` that `standard` doesn't show as they are.
 pub data Conflict {
   path: Path,
   kind: Kind,
@@ -25,6 +26,7 @@ pub data Conflict {
   site: Node?,
   standard: Node?,
   renamed_from: List<Path> = [],
+  altered: List<(Path, Node)> = [],
 }
 
 pub type Choice = keep_site | take_standard
@@ -37,8 +39,9 @@ pub type Decisions = Map<Text, Choice>
 pub fn Conflict.id(self) -> Text {
   sides = [@base, @site, @standard].map(side => side.map(node => tree_json.text(node)) else "")
   sources = @renamed_from.map(path => paths.format(path))
-  digest = sha256.sha256(json.encode((paths.format(@path), @kind.name, sides, sources)))
-  codec.hex(digest[..16])
+  var whole = json.encode((paths.format(@path), @kind.name, sides, sources))
+  for (from, node) in @altered { whole += json.encode((paths.format(from), tree_json.text(node))) }
+  codec.hex(sha256.sha256(whole)[..16])
 }
 
 // A conflict that a merge came across.
@@ -67,6 +70,7 @@ pub data ConflictView is Json {
   path: Text,
   kind: Kind,
   renamed_from: List<Text>?,
+  altered: Map<Text, RawJson>?,
   base: RawJson?,
   site: RawJson?,
   standard: RawJson?,
@@ -74,7 +78,8 @@ pub data ConflictView is Json {
 }
 
 pub fn Raised.view(self) -> ConflictView {
-  Conflict { path, kind, base, site, standard, renamed_from } = @conflict
+  Conflict { path, kind, base, site, standard, renamed_from, altered } = @conflict
+  originals = Map.of(altered, ((from, node)) => (paths.format(from), tree_json.raw(node)))
   ConflictView {
     id: @id,
     path: paths.format(path),
@@ -84,6 +89,7 @@ pub fn Raised.view(self) -> ConflictView {
     } else {
       none
     },
+    altered: if originals.is_empty() { none } else { originals },
     base: base.map(node => tree_json.raw(node, path)),
     site: site.map(node => tree_json.raw(node, path)),
     standard: standard.map(node => tree_json.raw(node, path)),

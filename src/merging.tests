@@ -79,6 +79,9 @@ test "conflicts share an id only if they're identical" {
   expect conflict_id("a b c", "b a c", "a c b") == conflict_id("a b c", "b x a c", "a c b")
 }
 
+// Saved decisions are found by these ids, so a change to one would undo them.
+expect conflict_id("a=1", "a=2", "a=3") == "638a0fba079fc9c170f3cdf59aa7d046"
+
 type Id = a | b | c | d | e
 
 fn ids(drawn: [Id]) -> List<Text> { Set.of(drawn).keys().map(id => "{id}") }

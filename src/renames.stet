@@ -375,6 +375,7 @@ fn Pair.ask(edit self, blocked_at: [Step], waiting: [Moving], decisions: Decisio
     site: @site.at(place),
     standard: proposed,
     renamed_from: waiting.map(moving => moving.rename.from),
+    altered: waiting.filter_map(moving => moving.if_altered(place, proposed)),
   }
 
   raised = raise(conflict, decisions)
@@ -400,6 +401,12 @@ fn Pair.ask(edit self, blocked_at: [Step], waiting: [Moving], decisions: Decisio
   // allow(may-not-terminate): nothing is in the first one's way now, so fewer wait each time.
   @land(waiting, Set(), decisions)
   proof goes_on_twice(old self, cleared, self, decisions)
+}
+
+// A setting that the client customized, if another has moved into it in what's `proposed`.
+fn Moving.if_altered(self, place: [Step], proposed: Node?) -> (Path, Node)? {
+  if @site == @base or @site == proposed?.at(@rename.to[place.size..]) { return none }
+  (@rename.from, try @site)
 }
 
 fn put_inside(edit parent: Node?, rest: [Step], take setting: Node?) {
