@@ -125,6 +125,20 @@ test "a deleted setting's rename doesn't hide that both sides changed its new pa
     .gives(`{"g":6}`, "rename_blocked g")
 }
 
+test "a rename into a new item doesn't count as the standard reordering its list" {
+  base = `{"m":[{"id":"a"},{"id":"b"}],"x":1}`
+  (items, expected) = each(
+    (`{"id":"b"},{"id":"a"}`, menu("new=1 b a")),
+    (
+      `{"id":"a"},{"id":"b"},{"id":"new","own":1}`,
+      `{"m":[{"id":"a"},{"id":"b"},{"id":"new","n":1,"own":1}]}`,
+    ),
+  )
+  site = customized(base, `{"x":1,"m":[` + items + `]}`)
+  expect upgrade(config(base), site, [renamed("x>m[new].n")], config(menu("new=1 a b")), Map())
+    .gives(expected)
+}
+
 test "undoing keeps later edits, under their old names" {
   before = customized(`{"a":1,"m":[{"id":"i"}]}`, `{"a":1,"m":[{"id":"i"}],"own":1}`)
   after = Content { config: config(`{"b":1,"n":[{"id":"i"}],"new":1,"own":1}`) }
