@@ -307,6 +307,39 @@ test "however it's decided, an upgrade is well formed and can be undone exactly"
   expect undo(versions.site, after, edited, [versions.renaming], Map()).content == expected
 }
 
+type Id = a | b | c | d | e
+
+fn list_of(ids: [Id], field: Str) -> Node {
+  var node = config(menu(""))
+  for id in ids { node.put(path("m[{id}].{field}"), :value("1")) }
+  node
+}
+
+test "renames into a list's items change neither its order nor the conflicts over that" (
+  drawn: [List<Id>; 3],
+) {
+  var base = list_of(drawn[0], "old"), site = list_of(drawn[1], "own")
+  var standard = list_of(drawn[2], "new"), renaming = List<Rename>()
+  for id in Set.of(drawn[2]) {
+    // A rename into an item that the client deleted is blocked, which is another matter.
+    if drawn[0].has(id) and not drawn[1].has(id) { continue }
+    rename = Rename { from: path("{id}"), to: path("m[{id}].moved") }
+    base.put(rename.from, :value("1"))
+    site.put(rename.from, :value("1"))
+    standard.put(rename.to, :value("1"))
+    renaming.push(rename)
+  }
+
+  // A later version renames the list.
+  standard.put(path("n"), standard.detach(path("m")))
+  orders = [renaming, []].map(first => {
+    outcome = upgrade(base, Content { config: site }, [first, renamed("m>n")], standard, Map())
+    (outcome.content.config.at(path("n"))?.steps(), outcome.raised.map(raised => raised.id))
+  })
+
+  expect orders[0] == orders[1]
+}
+
 // Where `place` is before the wave, and after each of its versions.
 fn Wave.trail(self, place: [Step]) -> List<Path> {
   var trail: List<Path> = [place]
