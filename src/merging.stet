@@ -2,12 +2,15 @@
 import ./tree_json
 import ./conflicts { Conflict, Decisions, is_overruled, Kind, Raised, raise }
 import ./ordering
-import ./paths { Step }
+import ./paths { Path, Step }
 import ./tree { Children, found_at, Node, value_at }
 
 part merging_proofs
 
 pub data Merged { node: Node?, raised: List<Raised> = [] }
+
+// The items that renames put at the end of a list, to hold a setting. Nobody chose that place.
+pub data Appended { to_base: Set<Step> = Set(), to_site: Set<Step> = Set() }
 
 // The client has set a value there, deleted whatever was there, or made it another kind of thing.
 pub spec fn is_customized(base: Node?, site: Node?, steps: [Step]) -> Bool {
@@ -44,13 +47,15 @@ pub spec fn agrees(site: Node?, standard: Node?, merged: Node?, steps: [Step]) -
 }
 
 // Merges what the three versions have at `path`. `was_moved` says that this is an item whose place
-// the client changed, which is a customization even if its fields are untouched.
+// the client changed, which is a customization even if its fields are untouched. `appended` is by
+// the list's path.
 pub fn merge(
   base: read Node?,
   site: read Node?,
   standard: read Node?,
   path: [Step],
   decisions: Decisions,
+  appended: Map<Path, Appended> = Map(),
   was_moved: Bool = false,
 ) -> Merged {
   claim if site == base and not was_moved {
@@ -77,7 +82,7 @@ pub fn merge(
   match (base, site, standard) {
     (none | some(:group(_)), some(:group(ours)), some(:group(theirs))) => {
       // allow(may-not-terminate): each call is one level further down the site and the standard.
-      (settings, raised) = merge_children(base, ours, theirs, Set(), path, decisions)
+      (settings, raised) = merge_children(base, ours, theirs, Set(), path, decisions, appended)
 
       // This step and the one below keep the proof quick.
       prove every steps: List<Step> {
@@ -92,10 +97,12 @@ pub fn merge(
 
       Merged { node: :group(settings), raised }
     }
-    (none | some(:list(_, _)), some(:list(ours, our_order)), some(:list(theirs, their_order))) => {
-      base_order = if base is some(:list(_, order)) { order[..] } else { [] }
+    (none | some(:list(_, _)), some(:list(ours, site_order)), some(:list(theirs, their_order))) => {
+      unplaced = appended.get(path) else Appended {}
+      base_order = (base?.steps() else []).filter(step => not unplaced.to_base.has(step))
+      our_order = site_order.filter(step => not (unplaced.to_site.has(step) and theirs.has(step)))
       moved = ordering.moved_items(base_order, our_order)
-      (items, raised) = merge_children(base, ours, theirs, moved, path, decisions)
+      (items, raised) = merge_children(base, ours, theirs, moved, path, decisions, appended)
       (order, reordered) = merge_order(base_order, our_order, their_order, path, decisions)
       spec merged_items = items
       node = Node.list(items, order.filter(step => items.has(step)))
@@ -135,6 +142,7 @@ fn merge_children(
   moved: Set<Step>,
   path: [Step],
   decisions: Decisions,
+  appended: Map<Path, Appended>,
 ) -> (Children, List<Raised>) {
   claim every step: Step {
     keeps_child(base, site, result.0, step, path, result.1, decisions)
@@ -160,6 +168,7 @@ fn merge_children(
       standard.get(step),
       path + [step],
       decisions,
+      appended,
       moved.has(step),
     )
     if merged.node is some(node) { children[step] = node }
