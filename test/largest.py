@@ -3,44 +3,13 @@
 
 SITES sets how many. PROGRAM and PORT say what to run, and where.
 """
-import http.client
-import json
 import os
-import subprocess
 import tempfile
-import time
+
+from api import PASSWORD, call, log_in, serving, slowest
 
 SITES = int(os.environ.get("SITES", 12))
-PASSWORD = "a long password"
 GROUPS, ITEMS, OWN_ITEMS = 1000, 5200, 13300
-slowest = {}
-
-
-def start(data):
-    settings = {"DATA": data, "ENGINEER_NAME": "eve", "ENGINEER_PASSWORD": PASSWORD}
-    server = subprocess.Popen(
-        [os.environ["PROGRAM"]], env=os.environ | settings, stdout=subprocess.PIPE, stderr=subprocess.DEVNULL
-    )
-    assert server.stdout.readline(), "the server didn't start"
-    return server
-
-
-def call(token, method, route, *params, body=None, status=200):
-    connection = http.client.HTTPConnection("127.0.0.1", int(os.environ["PORT"]), timeout=300)
-    headers = {"Content-Type": "application/json"} | ({"Authorization": f"Bearer {token}"} if token else {})
-    sent = None if body is None else json.dumps(body, separators=(",", ":"))
-    began = time.monotonic()
-    connection.request(method, route.format(*params), sent, headers)
-    response = connection.getresponse()
-    text = response.read()
-    key = f"{method} {route}"
-    slowest[key] = max(slowest.get(key, (0, 0)), (time.monotonic() - began, len(sent or "")))
-    assert response.status == status, (key, response.status, text[:300])
-    return json.loads(text) if text else None
-
-
-def log_in(name):
-    return call(None, "POST", "/login", body={"name": name, "password": PASSWORD})["token"]
 
 
 def standard(group, color):
@@ -96,12 +65,8 @@ def roll_back(names, first, second):
 
 with tempfile.TemporaryDirectory() as data:
     for stage in [roll_out, roll_back]:  # The server is killed between them.
-        server = start(data)
-        try:
+        with serving(data):
             stage([f"site-{i:03}" for i in range(SITES)], standard("old", "blue"), standard("new", "navy"))
-        finally:
-            server.kill()
-            server.wait()
 
 for key, (seconds, size) in slowest.items():
     print(f"{seconds:7.2f} s {size:7} bytes  {key}")
