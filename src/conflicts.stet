@@ -18,7 +18,8 @@ pub type Kind =
   | rename_blocked  // The client customized where a setting moves to. `standard` is after the move.
 
 // What the starting version, the site and the new standard each have at `path`.
-// `altered` has the client's settings among `renamed_from` that `standard` doesn't show as they are.
+// `altered` has the client's settings among `renamed_from` that `standard` doesn't show as they
+// are.
 pub data Conflict {
   path: Path,
   kind: Kind,
@@ -40,7 +41,10 @@ pub fn Conflict.id(self) -> Text {
   sides = [@base, @site, @standard].map(side => side.map(node => tree_json.text(node)) else "")
   sources = @renamed_from.map(path => paths.format(path))
   var whole = json.encode((paths.format(@path), @kind.name, sides, sources))
-  for (from, node) in @altered { whole += json.encode((paths.format(from), tree_json.text(node))) }
+  for (from, node) in @altered {
+    whole += json.encode((paths.format(from), tree_json.text(node)))
+  }
+
   codec.hex(sha256.sha256(whole)[..16])
 }
 

@@ -41,8 +41,18 @@ pub fn missing_from(wanted: Set<Step>, config: Node) -> Set<Step> {
   wanted.difference(ids(item_paths(config, path => wanted.has(path[path.size - 1]))))
 }
 
+// This is room for every item of the largest site, if their names are short.
+const max_bytes = 8 << 20
+
+// About how much memory the paths take.
+fn bytes_in(deleted: [Path]) -> Int {
+  deleted.sum(path => path.sum(step => 32 + step.label().size))
+}
+
 // What a site remembers once its client has edited it. Putting an item back forgets its deletion.
 pub fn after_edit(deleted: [Path], before: Node, after: Node) -> List<Path> {
+  claim if succeeds { bytes_in(result) <= max(max_bytes, bytes_in(deleted)) }
+
   still_absent(deleted + item_paths(before, path => after.at(path) is none), after)
 }
 

@@ -96,7 +96,8 @@ fn draw_late(seed: Int) -> List<List<Event>> {
 }
 
 pub fn waves(seed: Int) -> List<Wave> {
-  (draw(seed) + draw_late(seed)).join([]).filter_map(event => if event is :committed(wave) { wave } else { none })
+  (draw(seed) + draw_late(seed)).join([])
+    .filter_map(event => if event is :committed(wave) { wave } else { none })
 }
 
 pub fn reversals(seed: Int) -> List<Reversal> {
