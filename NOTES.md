@@ -43,7 +43,8 @@
 - An item's id can't be renamed. A new id is a new item.
 - An item that only one side places stays behind the shared item that it followed, the client's first.
 - An item counts as moved by the client if it has changed sides with any other.
-- A deleted item is remembered, and counts as a customization, until the site has it again.
+- A deleted item is remembered, and counts as a customization, until the site has it again in that
+  list, or an edit says to forget it.
 - The order of an object's names doesn't matter, and they come back sorted. Numbers are compared as
   written, so 1.0 isn't 1. A null is a value, and not a deletion.
 - A list in which only some items have an id, or two have the same one, is refused.

@@ -73,7 +73,7 @@ Send the login's token as a bearer token. A lead only sees their own sites. An e
 | `DELETE /standards/:version` | engineer | withdraws the latest, if no site is on it |
 | `POST /sites` | engineer | `name`, `lead`, its starting `version`, and `config` if it's already customized |
 | `GET /sites`, `GET /sites/:name` | everyone | the second has its config, customizations and deleted items |
-| `PUT /sites/:name/config` | everyone | the current `revision`, and the whole `config` |
+| `PUT /sites/:name/config` | everyone | the current `revision`, and the whole `config`. With `"forget_deleted": true`, the site forgets each deleted item that its standard doesn't have |
 | `PUT /sites/:name/lead` | engineer | `lead` |
 | `GET /rollouts/:version` | everyone | each site's status: `needs_decisions`, `needs_approval`, `approved` or `done` |
 | `GET /rollouts/:version/conflicts` | everyone | the groups, with their sites. It takes `?limit=`, and `?from=` with a page's `next` |
@@ -87,6 +87,9 @@ Send the login's token as a bearer token. A lead only sees their own sites. An e
 There can be 500 sites, and 100 in a wave. A standard's request may be 256 KiB and a site's 512 KiB,
 with 32 levels and 200 bytes in a name. A site of that size takes about 0.1 s to merge, and other
 writes wait while a wave is merged.
+
+A site remembers 8 MiB of deleted items' paths, counting 32 more bytes for each name or id. That's
+about 70,000 like `menus.main[home]`. An edit that needs more gets 409 `too_many_deleted`.
 
 ## How sure it is
 

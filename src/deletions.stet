@@ -1,6 +1,7 @@
 // The items that a client has deleted. A three-way merge only knows of a deletion while the item is
 // in the site's starting version, so it would bring back one that the standard drops and later adds
 // again, or moves to another list. Each site therefore remembers their paths.
+import error
 import ./conflicts { Conflict, Decisions, Raised, raise }
 import ./paths { Path, Step }
 import ./tree { found_at, Node, value_at }
@@ -53,7 +54,17 @@ fn bytes_in(deleted: [Path]) -> Int {
 pub fn after_edit(deleted: [Path], before: Node, after: Node) -> List<Path> {
   claim if succeeds { bytes_in(result) <= max(max_bytes, bytes_in(deleted)) }
 
-  still_absent(deleted + item_paths(before, path => after.at(path) is none), after)
+  remembered = still_absent(deleted + item_paths(before, path => after.at(path) is none), after)
+
+  // A rename may have taken the site over the limit already, and it can still be edited.
+  if bytes_in(remembered) > max(max_bytes, bytes_in(deleted)) {
+    fail error.conflict(
+      "The site can't remember so many deleted items. Send `forget_deleted` with the edit.",
+      code: "too_many_deleted",
+    )
+  }
+
+  remembered
 }
 
 // If `site` has a value at `place`, then `after` has the same there as `before`. It adds nothing.
@@ -81,11 +92,13 @@ pub fn hold_back(
   // An id is only an identity within its list, unless the standard has taken it out of that list.
   displaced = Set.of(deleted.filter(path => standard.at(path) is none).map(path => path.last()))
   deleted_paths = Set.of(deleted)
-  suspects = item_paths(merged, path => deleted_paths.has(path) or displaced.has(path.last()))
+  suspects = item_paths(merged, path => {
+    (deleted_paths.has(path) or displaced.has(path.last())) and site.at(path) is none
+  })
 
   var covered = Set.of(disputed), all_raised = List<Raised>()
   for path in suspects {
-    if site.at(path) is not none { continue }
+    if site.at(path) is not none { continue }  // It's no suspect, but the proof can't tell.
     if paths.first_around(path, place => covered.has(place)) is not none { continue }
     conflict = Conflict {
       path,

@@ -147,6 +147,20 @@ test "a site starts as its standard, and its lead customizes it" with scenarios 
   })
 }
 
+test "a site only forgets its deleted items when it's told to, and never its standard's"
+    with scenarios {
+  with_server(() => {
+    ann = set_up_team().ann
+    customize(ann, "acme", "blog", "sale")
+    customize(ann, "acme", "sale", "news")
+    expect ann.get("/sites/acme").json_at("deleted_items") == `["menu[blog]","menu[sale]"]`
+
+    forgetful = edit_body(3, config_of(ann, "acme") + `,"forget_deleted":true`)
+    expect ann.put("/sites/acme/config", forgetful).int_at("revision") == 4
+    expect ann.get("/sites/acme").json_at("deleted_items") == `["menu[blog]"]`
+  })
+}
+
 test "a lead has a site only while it's theirs" with scenarios {
   with_server(() => {
     Team { eve, ann, bo, bo_id, .. } = set_up_team()
@@ -646,6 +660,11 @@ fn set_up_lead(name: Str) -> Customer {
   for site in sites {
     new = json.object().put("name", site).put("lead", id).put("version", 1)
     expect eve.post("/sites", new.put("config", config).finish()).status() == 201
+    for forgets in ["true", "false"] {
+      unchanged = edit_body(1, first_standard + `,"forget_deleted":` + forgets)
+      expect lead.put("/sites/{site}/config", unchanged).status() == 200
+    }
+
     customize(lead, site, "blue", "{site} blue")
     decisions[preview(lead, site).text_at("conflicts.0.id")] = "keep_site"
   }

@@ -66,15 +66,22 @@ fn create(caller: Staff<Text>, request: Request, new: NewSite) -> Response {
 }
 
 // `revision` is the one that the edit started from, so that it can't overwrite a later one.
-data Edit is Json { revision: Int, config: json.Tree }
+// `forget_deleted` has the site forget each deleted item that its standard doesn't have.
+data Edit is Json { revision: Int, config: json.Tree, forget_deleted: Bool = false }
 
 fn customize(caller: SignedIn<Text>, request: Request, name: Str, sent: Edit) -> Response {
   config = tree_json.read_config(sent.config)
   database.write(request, caller, (state, tx) => {
     var found = site_to_edit(state, access.writer_for(tx), name, sent.revision)
     current = found.site.content.unpack()
-    if config != current.config {
-      found.site.content = pack(current.edited(config))
+    edited = if sent.forget_deleted {
+      Content { config: state.config_of(found.site.version).value }.edited(config)
+    } else {
+      current.edited(config)
+    }
+
+    if edited != current {
+      found.site.content = pack(edited)
       save(edit state, edit found)
     }
 

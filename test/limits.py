@@ -40,10 +40,13 @@ def deletions_dont_pile_up():
     [name] = team.names
     for turn in range(8):
         # Each edit deletes the last one's items, whose paths take 6 MB.
-        team.edit(name, buried([{"id": f"{turn}-{i}"} for i in range(1000)]), status=None)
+        config = buried([{"id": f"{turn}-{i}"} for i in range(1000)])
+        team.edit(name, config, status=200 if turn < 2 else 409)
 
     remembered = sum(map(len, call(team.ann, "GET", "/sites/{}", name)["deleted_items"]))
     assert remembered <= 8 << 20, remembered
+    team.edit(name, {"color": "blue"}, forget_deleted=True)
+    assert call(team.ann, "GET", "/sites/{}", name)["deleted_items"] == []
 
 
 def one_site_doesnt_break_a_rollout():
