@@ -27,6 +27,13 @@ class Team:
         body = {"revision": site["revision"], "config": config, **more}
         return call(self.ann, "PUT", "/sites/{}/config", name, body=body, status=status)
 
+    def commit(self):
+        for name in self.names:
+            seen = {"fingerprint": call(self.ann, "GET", "/rollouts/{}/sites/{}", self.version, name)["fingerprint"]}
+            call(self.ann, "PUT", "/rollouts/{}/sites/{}/approval", self.version, name, body=seen, status=204)
+
+        call(self.eve, "POST", "/rollouts/{}/waves", self.version, body={"sites": self.names}, status=201)
+
 
 def buried(items):
     """Gives the items the longest paths that they can have."""
@@ -59,9 +66,54 @@ def one_site_doesnt_break_a_rollout():
     call(team.eve, "GET", "/rollouts/2/conflicts")
 
 
+def a_wave_holds_many_deletions():
+    menus = {"main": [{"id": f"item{i}"} for i in range(13000)]}
+    team = Team({"color": "blue", "menus": menus}, 100)
+    for name in team.names:
+        team.edit(name, {"color": "blue", "menus": {"main": []}})
+
+    team.submit({"color": "navy", "menus": menus})
+    team.commit()
+    call(team.eve, "POST", "/waves/1/reversal", body={})
+    assert len(call(team.ann, "GET", "/sites/{}", team.names[0])["deleted_items"]) == 13000
+
+
+def the_largest_conflicts_can_be_listed():
+    team = Team({"css": "a" * 250_000}, 200)
+    for name in team.names:
+        team.edit(name, {"css": name + "c" * 500_000})
+
+    team.submit({"css": "b" * 250_000})
+    page, listed = {"next": ""}, []
+    while "next" in page:
+        page = call(team.eve, "GET", "/rollouts/2/conflicts?from={}", page["next"])
+        listed += [name for group in page["conflicts"] for name in group["sites"]]
+
+    assert sorted(listed) == team.names
+
+
+def the_largest_conflicts_dont_stop_a_reversal():
+    team = Team({"css": "a" * 250_000}, 100)
+    team.submit({"css": "b" * 250_000})
+    team.commit()
+    for name in team.names:
+        team.edit(name, {"css": name + "c" * 500_000})
+
+    decisions = {}
+    while len(decisions) < 100:
+        refusal = call(team.eve, "POST", "/waves/1/reversal", body={"decisions": decisions}, status=409)
+        assert refusal["conflicts"]
+        decisions |= {group["id"]: "keep_site" for group in refusal["conflicts"]}
+
+    call(team.eve, "POST", "/waves/1/reversal", body={"decisions": decisions})
+
+
 for check in [
     deletions_dont_pile_up,
     one_site_doesnt_break_a_rollout,
+    a_wave_holds_many_deletions,
+    the_largest_conflicts_can_be_listed,
+    the_largest_conflicts_dont_stop_a_reversal,
 ]:
     with tempfile.TemporaryDirectory() as data, serving(data):
         check()
