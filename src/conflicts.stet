@@ -4,6 +4,7 @@ import error
 import format
 import json { Json, RawJson }
 import sha256
+import sorted { SortedMap }
 import ./paths { Path, Step }
 import ./tree { Node }
 import ./tree_json
@@ -108,9 +109,45 @@ pub data Group is Json {
   decided_by: Text? = none,
 }
 
-pub fn Group.of(raised: Raised) -> Group { Group { conflict: format.Flat(raised.view()) } }
+fn Group.bytes(self) -> Size { json.encode(@conflict.value).size }
 
-pub fn Group.add_site(edit self, name: Str) { @sites.push_unique(name) }
+pub type PageSize = Int where 1 <= it <= 1_000
+
+const max_page_bytes = 16 << 20
+
+// The first groups whose keys are `from` or later, in the order of their paths. `next` is the key
+// of the first one that didn't fit.
+pub type Page {
+  from: Text,
+  limit: PageSize,
+  by_key: SortedMap<Text, Group> = SortedMap(),
+  bytes: Int = 0,
+  pub readonly next: Text? = none,
+}
+  claim @bytes <= max_page_bytes or @by_key.size <= 1
+
+pub fn Page.new(limit: PageSize, from: Str = "") -> Page { Page { from, limit } }
+
+pub fn Page.add(edit self, raised: Raised, site: Str) {
+  key = "{paths.format(raised.conflict.path)} {raised.id}"
+  if key < @from or (@next is some(end) and key >= end) { return }
+
+  if not @by_key.has(key) {
+    new = Group { conflict: format.Flat(raised.view()) }
+    @bytes += new.bytes()
+    _ = @by_key.put(key, new)
+  }
+
+  edit group = @by_key.get(key) else panic("the group was just added")
+  group.sites.push_unique(site)
+  while @by_key.size > @limit {
+    last = @by_key.pop_last() else panic("the page has a group")
+    @bytes -= last.value.bytes()
+    @next = last.key
+  }
+}
+
+pub fn Page.groups(self) -> List<Group> { @by_key.values() }
 
 pub fn unknown(id: Str) -> error.Error {
   error.with_field(

@@ -443,11 +443,11 @@ test "a reversal keeps later edits, and waits for a decision on those that confl
     for site in ["acme", "apex"] { customize(ann, site, `"help"`, `"help","url":"/faq"`) }
 
     refused = reverse_wave(eve, 1)
-    expect refused.status() == 409 and refused.text_at("conflicts.0.path") == "menu[help]"
-    expect refused.json_at("conflicts.0.sites") == `["acme","apex"]`
-    expect refused.text_at("conflicts.1.path") == "color" and refused.int_at("conflicts.size") == 2
+    expect refused.status() == 409 and refused.text_at("conflicts.1.path") == "menu[help]"
+    expect refused.json_at("conflicts.1.sites") == `["acme","apex"]`
+    expect refused.text_at("conflicts.0.path") == "color" and refused.int_at("conflicts.size") == 2
 
-    (over_help, over_color) = (refused.text_at("conflicts.0.id"), refused.text_at("conflicts.1.id"))
+    (over_color, over_help) = (refused.text_at("conflicts.0.id"), refused.text_at("conflicts.1.id"))
     expect reverse_wave(eve, 1, decisions_body(over_help, choice)).int_at("conflicts.size") == 1
     expect statuses(eve) == "done done done"
 

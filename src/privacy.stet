@@ -6,9 +6,10 @@
 // to pass the real caller, and to send what they're given.
 import ./access { Found, Viewer }
 import ./approvals
-import ./rollouts { PageSize }
+import ./rollouts
 import ./sites
 import ./state { State }
+import ./conflicts
 
 // The viewer is `lead`. The states have the same standards and decisions, and agree on that lead's
 // sites and their approvals. All the other sites, their approvals and the waves may differ.
@@ -53,7 +54,7 @@ pub fn same_conflicts(
   lead: Text,
   version: Int,
   from: Str,
-  limit: PageSize,
+  limit: conflicts.PageSize,
 ) -> ProofOnly<Bool> fails nothing {
   claim result
 

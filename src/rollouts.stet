@@ -2,12 +2,10 @@
 import codec
 import error
 import json { Json }
-import sorted { SortedMap }
 import server/http { Request, Response, SignedIn, Staff }
 import server/verbs { Verbs }
 import ./access { Found, Viewer }
-import ./conflicts { Decisions, Group }
-import ./paths
+import ./conflicts { Decisions, Group, Page }
 import ./plans { DecisionRows, Rollout, Standards }
 import ./state { database, Decision, State }
 
@@ -18,8 +16,7 @@ pub fn add_routes(edit router: http.Router<Text>) {
 
 pub data Groups is Json { conflicts: List<Group>, next: Text? }
 
-pub type PageSize = Int where 1 <= it <= 1_000
-data Wanted is http.Query { from: Text = "", limit: PageSize = 200 }
+data Wanted is http.Query { from: Text = "", limit: conflicts.PageSize = 200 }
 
 fn list_conflicts(
   caller: SignedIn<Text>,
@@ -39,7 +36,7 @@ pub fn conflicts_page(
   viewer: Viewer,
   version: Int,
   from: Str,
-  limit: PageSize,
+  limit: conflicts.PageSize,
 ) -> Groups {
   rollout = plans.rollout(state.standards, state.decisions, version)
   group_conflicts(
@@ -52,37 +49,26 @@ pub fn conflicts_page(
   )
 }
 
-// Groups are in the order of their paths. Only one more than a page of them is held at a time.
 fn group_conflicts(
   rollout: Rollout,
   standards: Standards,
   decided: DecisionRows,
   sites: [Found],
   from: Str,
-  limit: PageSize,
+  limit: conflicts.PageSize,
 ) -> Groups {
-  var groups = SortedMap<Text, Group>()
+  var page = Page(limit, from)
   for found in sites {
     outcome = rollout.plan(standards, found.site) else continue
-    for raised in outcome.raised {
-      key = "{paths.format(raised.conflict.path)} {raised.id}"
-      if key < from or (groups.size > limit and groups.last() is some(last) and key > last.key) {
-        continue
-      }
-
-      if not groups.has(key) {
-        decided_by = decided.get((rollout.version, raised.id))?.by
-        _ = groups.put(key, Group { ..Group.of(raised), decided_by })
-      }
-
-      edit group = groups.get(key) else panic("the group was just added")
-      group.add_site(found.name)
-      if groups.size > limit + 1 { _ = groups.pop_last() }
-    }
+    for raised in outcome.raised { page.add(raised, found.name) }
   }
 
-  next = if groups.size > limit { groups.pop_last().map(last => codec.hex(last.key)) } else { none }
-  Groups { conflicts: groups.values(), next }
+  var groups = page.groups()
+  for edit group in groups {
+    group.decided_by = decided.get((rollout.version, group.conflict.value.id))?.by
+  }
+
+  Groups { conflicts: groups, next: page.next.map(key => codec.hex(key)) }
 }
 
 data NewDecisions is Json { decisions: Decisions }

@@ -5,7 +5,7 @@ import server/http { Created, Reply, Request, Response, Staff }
 import server/saved_state { Tx }
 import server/verbs { Verbs }
 import ./access
-import ./conflicts { Decisions, Group, Raised }
+import ./conflicts { Decisions, Group, Page, Raised }
 import ./plans { Rollout }
 import ./sites
 import ./upgrades
@@ -104,21 +104,22 @@ fn reverse_wave(caller: Staff<Text>, request: Request, wave: Int, new: NewRevers
       fail error.conflict("The wave has been reversed already.", code: "reversed")
     }
 
-    var applied = Decisions(), open = Map<Text, Group>()
+    var applied = Decisions(), open = Page(max_listed_conflicts)
     for name in committed.sites {
       for raised in restore_site(edit state, tx, wave, committed.version, name, new.decisions) {
         if raised.choice is some(choice) {
           applied[raised.id] = choice
-        } else if open.has(raised.id) or open.size < max_listed_conflicts {
-          open.get_or_insert_by(raised.id, () => Group.of(raised)).add_site(name)
+        } else {
+          open.add(raised, name)
         }
       }
     }
 
     // The store discards a change that answers 409, so no site is restored.
-    if not open.is_empty() {
+    groups = open.groups()
+    if not groups.is_empty() {
       message = "Edits made since the wave conflict with reversing it. Send a decision for each."
-      undecided = Undecided { error: "needs_decisions", message, conflicts: open.values() }
+      undecided = Undecided { error: "needs_decisions", message, conflicts: groups }
       return http.json(409, json.encode(undecided))
     }
 
