@@ -76,13 +76,13 @@ Send the login's token as a bearer token. A lead only sees their own sites. An e
 | `PUT /sites/:name/config` | everyone | the current `revision`, and the whole `config`. With `"forget_deleted": true`, the site forgets each deleted item that its standard doesn't have |
 | `PUT /sites/:name/lead` | engineer | `lead` |
 | `GET /rollouts/:version` | everyone | each site's status: `needs_decisions`, `needs_approval`, `approved` or `done` |
-| `GET /rollouts/:version/conflicts` | everyone | the groups, with their sites. It takes `?limit=`, and `?from=` with a page's `next` |
+| `GET /rollouts/:version/conflicts` | everyone | the groups, with their sites. It takes `?limit=`, and `?from=` with a page's `next`. A page ends early at 16 MiB |
 | `POST /rollouts/:version/decisions` | engineer | `decisions`: a choice for each conflict's id |
 | `GET /rollouts/:version/sites/:name` | everyone | the merged config, its changes, its conflicts and its `fingerprint` |
 | `PUT`, `DELETE /rollouts/:version/sites/:name/approval` | its lead | the first takes that `fingerprint` |
 | `POST /rollouts/:version/waves` | engineer | `sites` |
 | `GET /waves` | engineer | who approved, committed and reversed each |
-| `POST /waves/:wave/reversal` | engineer | `{}`. If later edits conflict, a 409 lists them, and you send `decisions` |
+| `POST /waves/:wave/reversal` | engineer | `{}`. If later edits conflict, a 409 lists a page of those that are undecided, and you send all the `decisions` so far |
 
 There can be 500 sites, and 100 in a wave. A standard's request may be 256 KiB and a site's 512 KiB,
 with 32 levels and 200 bytes in a name. A site of that size takes about 0.1 s to merge, and other

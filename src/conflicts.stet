@@ -140,7 +140,7 @@ pub fn Page.add(edit self, raised: Raised, site: Str) {
 
   edit group = @by_key.get(key) else panic("the group was just added")
   group.sites.push_unique(site)
-  while @by_key.size > @limit {
+  while @by_key.size > @limit or (@bytes > max_page_bytes and @by_key.size > 1) {
     last = @by_key.pop_last() else panic("the page has a group")
     @bytes -= last.value.bytes()
     @next = last.key

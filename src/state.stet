@@ -24,14 +24,15 @@ pub data Standard {
 
 // A site's Content as it's stored. As a tree it would take some twenty times the memory, in the
 // site and twice more for every wave. `config` is canonical JSON, so equal texts are equal trees.
-pub data Packed { config: Frozen<Text>, deleted: List<Path> }
+// Both parts are frozen, so that a wave's copies don't count toward one request's memory.
+pub data Packed { config: Frozen<Text>, deleted: Frozen<List<Path>> }
 
 pub fn pack(content: Content) -> Packed {
-  Packed { config: Frozen.of(tree_json.text(content.config)), deleted: content.deleted }
+  Packed { config: Frozen.of(tree_json.text(content.config)), deleted: Frozen.of(content.deleted) }
 }
 
 pub fn Packed.unpack(self) -> Content {
-  Content { config: tree_json.read_saved(@config.value), deleted: @deleted }
+  Content { config: tree_json.read_saved(@config.value), deleted: @deleted.value }
 }
 
 // `version` is the standard that the site is on. `revision` goes up with every change to the site.
