@@ -199,7 +199,17 @@ pub fn renames_made(renamings: [List<Rename>], skipped: [List<Rename>]) -> List<
   made
 }
 
+pub spec fn is_inverse(back: [Rename], renaming: [Rename]) -> Bool {
+  back.size == renaming.size and every i in 0..back.size {
+    back[i].from == renaming[i].to and back[i].to == renaming[i].from
+  }
+}
+
 pub fn backward(renamings: [List<Rename>]) -> List<List<Rename>> {
+  // `undo`'s claim rests on this: the last version comes first, and each rename leads back.
+  claim result.size == renamings.size
+    and every i in 0..renamings.size { is_inverse(result[i], renamings[renamings.size - 1 - i]) }
+
   renamings.reversed().map(renaming => renaming.map(rename => rename.inverse()))
 }
 
