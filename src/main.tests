@@ -38,6 +38,20 @@ test "only engineers add and disable people" with scenarios {
   })
 }
 
+test "of two engineers who disable each other at once, one is left" with scenarios {
+  with_server(() => {
+    eve = log_in("eve")
+    others = [add_member(eve, "ed", "engineer"), eve.get("/members").text_at("members.0.id")]
+    engineers = [eve, log_in("ed")]
+    statuses = simulate(only: [], () => {
+      tasks.map_index(2, i => engineers[i].delete("/members/{others[i]}").status())
+    })
+
+    expect statuses.sorted() == [204, 401]
+    expect engineers.count(engineer => engineer.get("/members").status() == 200) == 1
+  })
+}
+
 test "a lead replaces the password that an engineer gave them" with scenarios {
   with_server(() => {
     _ = add_member(log_in("eve"), "ann")
