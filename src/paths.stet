@@ -47,10 +47,6 @@ pub fn parse(text: Str) -> Path? {
   if not path.is_empty() and format(path) == text { path } else { none }
 }
 
-pub fn is_within(path: [Step], ancestor: [Step]) -> Bool {
-  ancestor.size <= path.size and path[..ancestor.size] == ancestor
-}
-
 // The shortest start of `path` that `is_wanted`, which may be all of it.
 pub fn first_around(path: [Step], is_wanted: fn([Step]) -> Bool) -> Path? {
   claim if result is some(start) { start.size > 0 and start.is_prefix_of(path) }

@@ -245,9 +245,13 @@ fn Versions.upgraded(self, decisions: Decisions = Map()) -> Outcome {
   upgrade(@base, @site, [@renaming], @standard, decisions)
 }
 
+fn is_within(place: [Step], ancestor: [Step]) -> Bool {
+  ancestor.size <= place.size and place[..ancestor.size] == ancestor
+}
+
 // Written apart from `renames.follow`, so that it can judge it.
 fn new_place(renaming: [Rename], place: [Step]) -> Path {
-  around = renaming.filter(rename => paths.is_within(place, rename.from))
+  around = renaming.filter(rename => is_within(place, rename.from))
   rename = around.max_by(rename => rename.from.size) else return place
   rename.to + place[rename.from.size..]
 }
@@ -275,7 +279,7 @@ test "every customized value is under its new name, unless its rename is in conf
     custom = versions.site.config.at(place)
     if custom is not some(:value(_)) or custom == versions.base.at(place) { continue }
     is_blocked = outcome.raised.any(raised => {
-      raised.conflict.renamed_from.any(from => paths.is_within(place, from))
+      raised.conflict.renamed_from.any(from => is_within(place, from))
     })
 
     expect is_blocked or outcome.content.config.at(new_place(versions.renaming, place)) == custom
@@ -357,7 +361,7 @@ fn holds_value(side: Node?, value: Str) -> Bool {
 fn Outcome.was_told_to_drop(self, value: Str, trail: [Path]) -> Bool {
   @raised.any(raised => {
     if raised.takes_standard() { return holds_value(raised.conflict.site, value) }
-    raised.conflict.renamed_from.any(from => trail.any(place => paths.is_within(place, from)))
+    raised.conflict.renamed_from.any(from => trail.any(place => is_within(place, from)))
   })
 }
 
@@ -406,7 +410,7 @@ test "in any history, what a client deleted is still missing unless someone chos
       // If its rename is blocked and not made, what's under the new name is the client's own.
       is_overruled = wave.outcome.raised.any(raised => {
         (raised.takes_standard() or raised.conflict.kind is :rename_blocked)
-          and trail.any(stop => paths.is_within(stop, raised.conflict.path))
+          and trail.any(stop => is_within(stop, raised.conflict.path))
       })
 
       expect is_overruled or wave.outcome.content.config.at(wave.destination(place)) is none
@@ -423,7 +427,7 @@ test "in any history, a client's list or group in a value's place isn't added to
       if own is :value(_) { continue }
       is_asked = wave.outcome.raised.any(raised => {
         around = raised.conflict.renamed_from + [raised.conflict.path]
-        wave.trail(place).any(stop => around.any(start => paths.is_within(stop, start)))
+        wave.trail(place).any(stop => around.any(start => is_within(stop, start)))
       })
 
       if is_asked { continue }
@@ -461,7 +465,7 @@ fn Wave.is_kept_at(self, place: [Step]) -> Bool {
     if raised.takes_standard() or raised.conflict.kind is :both_reordered { continue }
     for done in 0..=@renamings.size {
       kept = Wave { ..self, renamings: @renamings[done..] }.destination(raised.conflict.path)
-      if paths.is_within(place, kept) { return true }
+      if is_within(place, kept) { return true }
     }
   }
 
@@ -475,7 +479,7 @@ test "in any history, the standard's values arrive wherever the client has no sa
       .map(place => wave.destination(place))
     for value, place in value_paths(wave.standard) {
       expect wave.outcome.content.config.at(place) == :value(value)
-        or changed.any(around => paths.is_within(place, around))
+        or changed.any(around => is_within(place, around))
         or wave.is_kept_at(place)
     }
   }
@@ -623,7 +627,7 @@ test "in any history, a reversal gives back each value that no later edit touche
         not raised.takes_standard()
           and (raised.conflict.kind is :rename_blocked
             or (raised.conflict.kind is not :both_reordered
-              and paths.is_within(place, raised.conflict.path)))
+              and is_within(place, raised.conflict.path)))
       })
 
       expect is_edited or is_kept_over or outcome.content.config.at(place) == :value(value)
