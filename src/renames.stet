@@ -441,10 +441,7 @@ pub fn Pair.settle_kept(edit self, standard: Node) {
     // Making parents for nothing could wipe out a setting that the client deleted.
     if settled is some(node) { @base.put(place, node) } else { _ = @base.detach(place) }
     prove every steps: Path { is_old_or_standard(old @base, @base, standard, steps) } by {
-      if place.is_prefix_of(steps) {
-        tree.found_in_parts(standard, place, steps)
-        tree.found_in_parts(renamed, place, steps)
-      }
+      if place.is_prefix_of(steps) { tree.found_in_parts(standard, place, steps) }
     }
   }
 }

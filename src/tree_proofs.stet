@@ -54,11 +54,6 @@ proof fn first_step(node: Node?, steps: [Step]) {
   claim identical(found_at(node, steps), found_at(child_of(node, steps[0]), steps[1..]))
 }
 
-proof fn prefix_by_steps(path: [Step], steps: [Step]) {
-  require path.size > 0 and steps.size > 0
-  claim path.is_prefix_of(steps) == (path[0] == steps[0] and path[1..].is_prefix_of(steps[1..]))
-}
-
 proof fn empty_is_none(after: Node?, path: [Step], node: Node?, steps: [Step]) {
   claim every empty: Children {
     if empty.is_empty() and is_put(some(:group(empty)), after, path, node, steps) {
@@ -85,10 +80,7 @@ proof fn put_in_child(before: Node?, after: Node?, path: [Step], node: Node?, st
 
   claim is_put(before, after, path, node, steps)
 
-  if steps.size > 0 {
-    first_step(after, steps)
-    prefix_by_steps(path, steps)
-  }
+  if steps.size > 0 { first_step(after, steps) }
 }
 
 // A path has room for all of its start that it has room for.
