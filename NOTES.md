@@ -10,6 +10,18 @@
   If it conflicts with going back, the reversal waits for an engineer's decision.
 - **Is a value still a customization once the standard has adopted it?** Here it isn't, so it
   follows the standard from then on. A deleted item is different: that's remembered.
+- **Does "an item that a client deleted" cover a setting too?** Here it's only a list's item. A
+  deleted setting comes back with no conflict if the site has been on a standard without it, as when
+  its wave is reversed and committed again. The lead's preview shows it as added. Sites could
+  remember settings as they do items.
+- **Is the same id in another list the same item?** Here only once the standard has taken it out of
+  the first. So if a client deletes `blog` from the menu, and the standard adds it to the footer as
+  well, it arrives there. Asking instead would raise conflicts for unrelated items with one id.
+- **Should a rename reach the items that a client added?** Here it has no wildcards. If the standard
+  renames `label` to `title` in each of its menu items, the client's own item keeps `label`, with no
+  conflict. The alternative is a rename such as `menu[*].label`.
+- **What should happen when a site can't remember more deleted items?** Here the edit is refused
+  until it says to forget them. Forgetting the oldest would need no one, but one could then return.
 
 ## Rules that must always hold
 1. My client's customization is never lost unless someone explicitly decides to drop it.
@@ -35,13 +47,16 @@
 - A site may skip versions, and follows the renames of each. Its waves are reversed last to first.
 - A reversal takes back only the renames that its wave made in that site. A wave that was saved
   without that record is taken to have made them all.
+- A reversal's decisions have to fit in one request, which is about 20,000 of them. With more
+  conflicts than that, some of the sites have to be edited first.
 - A version's renames happen at once: `from` is a path in the previous standard, and `to` in the new.
-- A rename is of one setting or group, along with all that's inside it. It has no wildcards, so it
-  doesn't reach a field of an item that the client added.
+- A rename is of one setting or group, along with all that's inside it.
 - If both sides add a list or a group at one place, its contents are merged. If both put one in the
   place of another kind of thing, that's a conflict.
 - An item's id can't be renamed. A new id is a new item.
 - An item that only one side places stays behind the shared item that it followed, the client's first.
+- If the renames alone make a list's starting version equal to the site's or the standard's, the
+  other's order is taken whole.
 - An item counts as moved by the client if it has changed sides with any other.
 - A deleted item is remembered, and counts as a customization, until the site has it again in that
   list, or an edit says to forget it.

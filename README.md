@@ -41,8 +41,9 @@ api $eve POST /waves/1/reversal '{}'
 ## Configurations
 
 A configuration is a JSON object. An array of objects that each have a string `id` is a list of
-items, and is merged by those ids. Any other array is one value. A path is written as
-`menus.main[home].label`, with a backslash before any `.`, `[`, `]` or `\` in a name.
+items, and is merged by those ids. An array in which nothing has an `id` is one value, and any other
+is refused, as one with numbers for ids is. A path is written as `menus.main[home].label`, with a
+backslash before any `.`, `[`, `]` or `\` in a name.
 
 A conflict shows what the site's starting version (`base`), the `site` and the new `standard` have
 at its path. It's decided as `keep_site` or `take_standard`.
@@ -105,8 +106,9 @@ about 70,000 like `menus.main[home]`. An edit that needs more gets 409 `too_many
   which renames to take back is only tested.
 
 These are about configurations in memory, and about values: not the order of a list, or an empty
-list, group or item. Reading and writing JSON, giving the merge the right versions, and what a
-conflict shows are only tested.
+list, group or item. Reading and writing JSON, giving the merge the right versions, what a conflict
+shows, which conflicts share a decision, and that a customized site gets the standard's changes at
+all are only tested.
 
 **Proved, of who can do what**
 - A lead gets the same answers and refusals whatever other leads' sites there are, and whatever
@@ -124,17 +126,23 @@ conflict shows are only tested.
 **Checked on every change, before it's saved**
 - A site only gets a newer standard if its lead approved that exact result for its current revision.
 - A wave or a reversal is an engineer's, and changes the version of all of its sites.
+- An edit doesn't add to a site's deleted items beyond their limit.
 
 **Tested**
 - With generated histories of a site, which have edits, several standards, waves that skip versions
   or don't, reversals, and a random decision for each conflict:
   - Deletions follow renames, and a deleted item stays away, even from another list, until someone
     takes a side of a conflict that shows it.
-  - A client's value is only lost by a decision on a conflict that shows it.
+  - A client's value is only lost by a decision on a conflict that shows it. A list or a group that
+    they put in a value's place, even an empty one, isn't added to without a conflict.
+  - The standard's values arrive wherever the client has no say, and an old one only stays by a
+    decision that shows it.
   - A reversal gives back each value that no later edit touched, takes later edits back to their
     old names, and forgets no deletion.
-- With generated lists: items that a client reordered keep that order.
-- By examples: the standard's own changes arrive, and identical conflicts are grouped.
+- With generated lists: items that a client reordered keep that order, and renames into a list's
+  items don't change it.
+- By examples: identical conflicts are grouped.
 - On the whole server: races, crashes and disk faults in a wave, each route with another lead's
   sites, and that nothing done to those changes what a lead is told. test/largest.py runs the
-  largest sites, and slow/most_sites.sh runs 500 of them.
+  largest sites, and slow/most_sites.sh runs 500 of them. test/limits.py runs the most deletions
+  and the largest conflicts.
