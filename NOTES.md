@@ -1,15 +1,6 @@
 # Notes
 
 ## Open questions
-- **May a lead learn that another site had the same conflict?** Here they can. A decision is made
-  once for a group, so a lead whose new conflict is already decided can tell that some site had that
-  very value, though not whose. Hiding that would take a decision for each lead.
-- **Who decides a conflict?** SPEC.md doesn't say. Here an engineer does, once for the whole group,
-  and each lead then approves or doesn't.
-- **What if a client edits a site after its wave, and the wave is reversed?** Here the edit is kept.
-  If it conflicts with going back, the reversal waits for an engineer's decision.
-- **Is a value still a customization once the standard has adopted it?** Here it isn't, so it
-  follows the standard from then on. A deleted item is different: that's remembered.
 - **Does "an item that a client deleted" cover a setting too?** Here it's only a list's item. A
   deleted setting comes back with no conflict if the site has been on a standard without it, as when
   its wave is reversed and committed again. The lead's preview shows it as added. Sites could
@@ -17,11 +8,6 @@
 - **Is the same id in another list the same item?** Here only once the standard has taken it out of
   the first. So if a client deletes `blog` from the menu, and the standard adds it to the footer as
   well, it arrives there. Asking instead would raise conflicts for unrelated items with one id.
-- **Should a rename reach the items that a client added?** Here it has no wildcards. If the standard
-  renames `label` to `title` in each of its menu items, the client's own item keeps `label`, with no
-  conflict. The alternative is a rename such as `menu[*].label`.
-- **What should happen when a site can't remember more deleted items?** Here the edit is refused
-  until it says to forget them. Forgetting the oldest would need no one, but one could then return.
 
 ## Rules that must always hold
 1. My client's customization is never lost unless someone explicitly decides to drop it.
@@ -34,6 +20,13 @@
 7. No other lead can see or change my sites.
 
 ## Other rules
+- Engineers decide conflicts, once for the whole group. Each lead then approves or doesn't.
+- A lead may see that their own conflict is already decided, though not for whose site.
+- A reversal keeps the edits made since its wave. If one conflicts with going back, the reversal
+  waits for an engineer's decision.
+- A value that equals its standard's is no customization, and follows the standard from then on.
+- At the limit on deletions, the edit is refused. Nothing is forgotten unasked.
+- A rename of one item's field doesn't reach other items, such as the client's own.
 - Two conflicts are identical if their path, kind and all three sides are. A decision holds for any
   site that has that conflict in that rollout, now or later.
 - To treat one site in a group differently, commit the others and then change the decision.
