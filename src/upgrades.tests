@@ -139,6 +139,27 @@ test "a rename into a new item doesn't count as the standard reordering its list
     .gives(expected)
 }
 
+fn with_phone(items: Str) -> Text { menu(items).replace(`"m":`, `"phone":1,"m":`) }
+
+test "a rename into an item leaves its list's order alone, even if nothing else tells them apart" {
+  (own, standard, expected) = each(("a b n", "n=1 a b", "a b n=1"), ("b a", "a b n=1", "b n=1 a"))
+  base = with_phone("a b")
+  site = customized(base, with_phone(own))
+  expect upgrade(config(base), site, [renamed("phone>m[n].n")], config(menu(standard)), Map())
+    .gives(menu(expected))
+}
+
+test "a blocked rename into an item leaves its list's order alone" {
+  (start, own, choice, expected, found) = each(
+    ("n a b", "a b", Choice.take_standard, "n=1 a b", "rename_blocked m[n]"),
+    ("a b", "a b n=2", Choice.keep_site, "a b n=2", "rename_blocked m[n].n"),
+  )
+  (base, standard) = (with_phone(start), config(menu("n=1 a b")))
+  (site, renamings) = (customized(base, with_phone(own)), [renamed("phone>m[n].n")])
+  decisions = decide_all(upgrade(config(base), site, renamings, standard, Map()).raised, choice)
+  expect upgrade(config(base), site, renamings, standard, decisions).gives(menu(expected), found)
+}
+
 test "undoing keeps later edits, under their old names" {
   before = customized(`{"a":1,"m":[{"id":"i"}]}`, `{"a":1,"m":[{"id":"i"}],"own":1}`)
   after = Content { config: config(`{"b":1,"n":[{"id":"i"}],"new":1,"own":1}`) }
