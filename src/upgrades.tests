@@ -1,4 +1,5 @@
 import json
+import random
 import ./conflicts { Choice, Conflict }
 import ./histories { all_paths, Reversal, value_paths, Wave }
 import ./paths { Step }
@@ -363,6 +364,43 @@ test "renames into a list's items change neither its order nor the conflicts ove
   })
 
   expect orders[0] == orders[1]
+}
+
+// Lists of bare items, so that a rename can be all that sets two of them apart. The standard
+// renames a setting into some of its items, which the client may have deleted or given that field.
+fn draw_bare_lists(edit rng: random.Rng) -> Versions {
+  ids = List.filled_by(3, _ => rng.sample(["a", "b", "c", "d"], rng.below(5)))
+  configs = ids.map(order => config(menu(order.join(" "))))
+  var base = configs[0], site = configs[1], standard = configs[2], renaming = List<Rename>()
+  for id in ids[2] {
+    if rng.chance(0.5) { continue }
+    rename = Rename { from: path(id), to: path("m[{id}].moved") }
+    base.put(rename.from, :value("1"))
+    site.put(rename.from, :value("1"))
+    standard.put(rename.to, :value("1"))
+    if ids[1].has(id) and rng.chance(0.3) { site.put(rename.to, :value("2")) }
+    renaming.push(rename)
+  }
+
+  Versions { base, site: Content { config: base }.edited(site), renaming, standard }
+}
+
+// The order of `m`, and the conflicts over that, if every conflict is given `choice`.
+fn Versions.order(self, choice: Choice) -> (List<Step>?, List<Raised>) {
+  outcome = @upgraded(decide_all(@upgraded().raised, choice))
+  expect outcome.open_conflicts() == 0
+  reordered = outcome.raised.filter(raised => raised.conflict.kind is :both_reordered)
+  (outcome.content.config.at(path("m"))?.steps(), reordered)
+}
+
+test "however they're decided, renames into bare items don't change their order" (seed: Int) {
+  var rng = random.new(seed)
+  for _ in 0..50 {
+    versions = draw_bare_lists(edit rng)
+    for choice in Choice.all {
+      expect versions.order(choice) == Versions { ..versions, renaming: [] }.order(choice)
+    }
+  }
 }
 
 // Where `place` is before the wave, and after each of its versions.
