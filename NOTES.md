@@ -48,8 +48,7 @@
   place of another kind of thing, that's a conflict.
 - An item's id can't be renamed. A new id is a new item.
 - An item that only one side places stays behind the shared item that it followed, the client's first.
-- If the renames alone make a list's starting version equal to the site's or the standard's, the
-  other's order is taken whole.
+- A rename into an item never changes the order that its list would otherwise get.
 - An item counts as moved by the client if it has changed sides with any other.
 - A deleted item is remembered, and counts as a customization, until the site has it again in that
   list, or an edit says to forget it.

@@ -9,9 +9,6 @@ part merging_proofs
 
 pub data Merged { node: Node?, raised: List<Raised> = [] }
 
-// The items that renames put at the end of a list, to hold a setting. Nobody chose that place.
-pub data Appended { to_base: Set<Step> = Set(), to_site: Set<Step> = Set() }
-
 // The client has set a value there, deleted whatever was there, or made it another kind of thing.
 pub spec fn is_customized(base: Node?, site: Node?, steps: [Step]) -> Bool {
   match found_at(site, steps) {
@@ -47,15 +44,13 @@ pub spec fn agrees(site: Node?, standard: Node?, merged: Node?, steps: [Step]) -
 }
 
 // Merges what the three versions have at `path`. `was_moved` says that this is an item whose place
-// the client changed, which is a customization even if its fields are untouched. `appended` is by
-// the list's path.
+// the client changed, which is a customization even if its fields are untouched.
 pub fn merge(
   base: read Node?,
   site: read Node?,
   standard: read Node?,
   path: [Step],
   decisions: Decisions,
-  appended: Map<Path, Appended> = Map(),
   was_moved: Bool = false,
 ) -> Merged {
   claim if site == base and not was_moved {
@@ -82,7 +77,7 @@ pub fn merge(
   match (base, site, standard) {
     (none | some(:group(_)), some(:group(ours)), some(:group(theirs))) => {
       // allow(may-not-terminate): each call is one level further down the site and the standard.
-      (settings, raised) = merge_children(base, ours, theirs, Set(), path, decisions, appended)
+      (settings, raised) = merge_children(base, ours, theirs, Set(), path, decisions)
 
       // This step and the one below keep the proof quick.
       prove every steps: List<Step> {
@@ -98,11 +93,11 @@ pub fn merge(
       Merged { node: :group(settings), raised }
     }
     (none | some(:list(_, _)), some(:list(ours, site_order)), some(:list(theirs, their_order))) => {
-      unplaced = appended.get(path) else Appended {}
-      base_order = (base?.steps() else []).filter(step => not unplaced.to_base.has(step))
-      our_order = site_order.filter(step => not (unplaced.to_site.has(step) and theirs.has(step)))
+      // An unplaced item goes where the standard has it, as it would without its rename.
+      base_order: [Step] = if base is some(:list(_, placed)) { placed } else { [] }
+      our_order = site_order + tree.unplaced(ours, site_order).filter(step => not theirs.has(step))
       moved = ordering.moved_items(base_order, our_order)
-      (items, raised) = merge_children(base, ours, theirs, moved, path, decisions, appended)
+      (items, raised) = merge_children(base, ours, theirs, moved, path, decisions)
       (order, reordered) = merge_order(base_order, our_order, their_order, path, decisions)
       spec merged_items = items
       node = Node.list(items, order.filter(step => items.has(step)))
@@ -121,11 +116,19 @@ pub fn merge(
       Merged { node, raised: raised + reordered }
     }
     else => {
+      // As above, if all that the standard did was make items for its renames.
+      if standard == base.map(node => all_placed(node)) { return Merged { node: site } }
+
       kind = kind_of(base is not none, site is not none, standard is not none)
       raised = raise(Conflict { path, kind, base, site, standard }, decisions)
       Merged { node: if raised.takes_standard() { standard } else { site }, raised: [raised] }
     }
   }
+}
+
+fn all_placed(take node: Node) -> Node {
+  node.place_all()
+  node
 }
 
 table kind_of(in_base: Bool, in_site: Bool, in_standard: Bool) -> Kind {
@@ -142,7 +145,6 @@ fn merge_children(
   moved: Set<Step>,
   path: [Step],
   decisions: Decisions,
-  appended: Map<Path, Appended>,
 ) -> (Children, List<Raised>) {
   claim every step: Step {
     keeps_child(base, site, result.0, step, path, result.1, decisions)
@@ -168,7 +170,6 @@ fn merge_children(
       standard.get(step),
       path + [step],
       decisions,
-      appended,
       moved.has(step),
     )
     if merged.node is some(node) { children[step] = node }

@@ -344,8 +344,8 @@ fn Pair.attach(edit self, to: [Step], take base: Node?, take site: Node?) {
   }
 
   // A setting that the client deleted mustn't bring back a parent that they deleted too.
-  if @is_plain_at(@landing(to)) { @site.put(to, site) }
-  @base.put(to, base)
+  if @is_plain_at(@landing(to)) { @site.put(to, site, places_items: false) }
+  @base.put(to, base, places_items: false)
 
   prove every place: Path {
     if is_clear(old self, to) or (old site is none and found_at(old @site, to) is none) {
@@ -387,12 +387,13 @@ fn Pair.ask(edit self, blocked_at: [Step], waiting: [Moving], decisions: Decisio
   }
 
   // The decision only gives up what's there now. One of the settings may still be in another's way.
-  @site.put(place, @base.at(place))
+  @site.put(place, @base.at(place), places_items: false)
+  @base.unplace(place)  // The standard says where a deleted item goes, if it comes back.
   spec cleared = self
   prove goes_on(old self, self, decisions) by {
     prove every other: Path { is_still_settled(old self, self, other, decisions) } by {
       tree.room_for_start(old @site, blocked_at)
-      prove is_put(old @site, @site, place, found_at(@base, place), other)
+      prove is_put(old @site, @site, place, found_at(old @base, place), other)
       prove if place.is_prefix_of(other) { is_overruled(other, @raised, decisions) }
     }
   }
@@ -439,7 +440,12 @@ pub fn Pair.settle_kept(edit self, standard: Node) {
     settled = if mark.is_kept { standard.at(place) } else { renamed.at(place) }
 
     // Making parents for nothing could wipe out a setting that the client deleted.
-    if settled is some(node) { @base.put(place, node) } else { _ = @base.detach(place) }
+    if settled is some(node) {
+      @base.put(place, node, places_items: false)
+    } else {
+      _ = @base.detach(place)
+    }
+
     prove every steps: Path { is_old_or_standard(old @base, @base, standard, steps) } by {
       if place.is_prefix_of(steps) { tree.found_in_parts(standard, place, steps) }
     }

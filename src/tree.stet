@@ -5,10 +5,12 @@ part tree_proofs
 
 pub type Children = Map<Step, Node>
 
+// A list's `order` has each key of `items` once. During an upgrade it leaves out the items that a
+// rename has added, since nobody chose their place. Those are called unplaced.
 pub type Node =
-  | value(Text)                               // canonical JSON, which is only ever compared whole
-  | group(Children)                           // settings, or an item's fields other than its id
-  | list(items: Children, order: List<Step>)  // `order` has each key of `items` once
+  | value(Text)      // canonical JSON, which is only ever compared whole
+  | group(Children)  // settings, or an item's fields other than its id
+  | list(items: Children, order: List<Step>)
 
 // What's found by following `steps` down from `node`.
 pub spec fn found_at(node: Node?, steps: [Step]) -> Node? {
@@ -50,12 +52,47 @@ pub fn Node.at(self, path: [Step]) -> read Node? {
   (try @child(step)).at(path[1..])
 }
 
-// A list's items in their order, or a group's settings by name.
+// A list's items in their order, with any unplaced ones last, or a group's settings by name.
 pub fn Node.steps(self) -> List<Step> {
   match self {
     :value(_) => []
     :group(settings) => settings.keys().sorted_by(step => step.label())
-    :list(_, order) => order
+    :list(items, order) => order + unplaced(items, order)
+  }
+}
+
+pub fn unplaced(items: Children, order: [Step]) -> List<Step> {
+  if order.size == items.size { return [] }
+  placed = Set.of(order)
+  items.keys().filter(step => not placed.has(step))
+}
+
+// Nothing at `steps` was added, removed or given another value.
+pub spec fn is_reordered(before: Node?, after: Node?, steps: [Step]) -> Bool {
+  (found_at(after, steps) is none) == (found_at(before, steps) is none)
+    and value_at(after, steps) == value_at(before, steps)
+}
+
+// If there's an item at `path`, makes it unplaced.
+pub fn Node.unplace(edit self, path: [Step]) {
+  claim every steps: Path { is_reordered(old self, self, steps) }
+
+  [step, ..] = path else return
+  if path.size > 1 {
+    if edit @child(step) is some(child) { child.unplace(path[1..]) }
+  } else if edit self is :list(_, order) {
+    order.retain(other => other != step)
+  }
+}
+
+// Puts each unplaced item at the end of its list, at any depth.
+pub fn Node.place_all(edit self) {
+  claim every steps: Path { is_reordered(old self, self, steps) }
+
+  if edit self is :list(items, order) { order.append(unplaced(items, order)) }
+  if edit self is :group(children) | :list(children, _) {
+    // allow(may-not-terminate): each call is one level further down.
+    for _, edit child in children { child.place_all() }
   }
 }
 
@@ -123,8 +160,8 @@ pub spec fn is_put(before: Node?, after: Node?, path: [Step], node: Node?, steps
 }
 
 // Makes `node` what's at `path`, or leaves that place empty if it's none. A parent that's missing
-// or of the wrong kind starts out empty, and a new item goes at the end of its list.
-pub fn Node.put(edit self, path: [Step], take node: Node?) {
+// or of the wrong kind starts out empty, and a new item goes at the end of its list or is unplaced.
+pub fn Node.put(edit self, path: [Step], take node: Node?, places_items: Bool = true) {
   require not path.is_empty()
   claim every steps: Path { is_put(old self, self, path, old node, steps) }
 
@@ -136,11 +173,11 @@ pub fn Node.put(edit self, path: [Step], take node: Node?) {
   if path.size == 1 and node is none {
     _ = @remove_child(step)
   } else {
-    if @child(step) is none { @add_empty_child(step) }
+    if @child(step) is none { @add_empty_child(step, places_items) }
     edit child = @child(step) else panic("the child was just added")
     if path.size > 1 {
       // allow(may-not-terminate): each call takes one step off a path, which is in a standard.
-      child.put(path[1..], node)
+      child.put(path[1..], node, places_items)
       prove every rest: Path {
         is_put(child_to_edit(old self, step), child, path[1..], old node, rest)
       } by {
@@ -156,13 +193,13 @@ pub fn Node.put(edit self, path: [Step], take node: Node?) {
   }
 }
 
-fn Node.add_empty_child(edit self, step: Step) {
+fn Node.add_empty_child(edit self, step: Step, is_placed: Bool) {
   match edit self {
     :value(_) => panic("a value has no children")
     :group(settings) => settings[step] = :group(Map())
     :list(items, order) => {
       items[step] = :group(Map())
-      order.push(step)
+      if is_placed { order.push(step) }
     }
   }
 }

@@ -1,7 +1,7 @@
 // Takes a site to another version of the standard: renames, then the merge, then deleted items.
 import ./conflicts { Decisions, is_overruled, Raised }
 import ./deletions
-import ./merging { Appended }
+import ./merging
 import ./paths { Path, Step }
 import ./renames { is_left_behind, leads, own_value, Pair, Rename }
 import ./tree { found_at, Node, value_at }
@@ -132,8 +132,7 @@ pub fn upgrade(
 
   spec renamed = pair
   pair.settle_kept(standard)
-  appended = appended_items(base, site.config, renames_made(renamings, skipped))
-  merged = merging.merge(pair.base, pair.site, standard, [], decisions, appended)
+  merged = merging.merge(pair.base, pair.site, standard, [], decisions)
   spec (settled, three_way) = (pair.base, merged)
   var config = merged.node else panic("all three versions have a root")
 
@@ -141,6 +140,7 @@ pub fn upgrade(
     .filter(one => one.conflict.kind is not :both_reordered)
     .map(one => one.conflict.path)
   held_back = deletions.hold_back(edit config, pair.site, standard, deleted, disputed, decisions)
+  config.place_all()
   kept_out = pair.marks
       .filter(mark => mark.is_kept and mark.place.last() is some(:item(_)))
       .map(mark => mark.place)
@@ -161,31 +161,6 @@ pub fn upgrade(
   }
 
   Outcome { content: Content { config, deleted }, raised, skipped }
-}
-
-// The items that the renames lead into, and that weren't there before them.
-fn appended_items(base: Node, site: Node, made: [List<Rename>]) -> Map<Path, Appended> {
-  var items = List<Path>()
-  for renaming in made {
-    items = renames.follow(renaming, items)
-    for rename in renaming {
-      for at, step in rename.to {
-        if step is :item(_) { items.push(rename.to[..at + 1]) }
-      }
-    }
-  }
-
-  var origins = copy items, found = Map<Path, Appended>()
-  for renaming in backward(made) { origins = renames.follow(renaming, origins) }
-  for at, item in items {
-    if base.at(origins[at]) is not none { continue }
-    (list, id) = (item[..item.size - 1], item[item.size - 1])
-    edit appended = found.get_or_insert(list, Appended {})
-    appended.to_base.add(id)
-    if site.at(origins[at]) is none { appended.to_site.add(id) }
-  }
-
-  found
 }
 
 // Those of `renamings` that an upgrade made, given the ones that it `skipped`.

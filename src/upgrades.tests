@@ -161,6 +161,12 @@ test "a blocked rename into an item leaves its list's order alone" {
   expect upgrade(config(base), site, renamings, standard, decisions).gives(menu(expected), found)
 }
 
+test "a rename into a new item asks nothing of a client who deleted the group that it's all in" {
+  (base, standard) = (`{"g":{"a":1}}`, config(`{"g":` + menu("x=1") + `}`))
+  expect upgrade(config(base), customized(base, `{}`), [renamed("g.a>g.m[x].n")], standard, Map())
+    .gives(`{}`)
+}
+
 test "undoing keeps later edits, under their old names" {
   before = customized(`{"a":1,"m":[{"id":"i"}]}`, `{"a":1,"m":[{"id":"i"}],"own":1}`)
   after = Content { config: config(`{"b":1,"n":[{"id":"i"}],"new":1,"own":1}`) }
