@@ -584,6 +584,89 @@ test "a deletion outlasts a standard that drops the item, and a reversal" with s
   })
 }
 
+// Eve is the engineer, and Ann leads every site.
+data Office { eve: TestClient, ann: TestClient, ann_id: Text, version: Int = 1 }
+
+// Each of `sites` starts as a plain copy of `standard`.
+fn Office.new(standard: Str, sites: [Str]) -> Office {
+  eve = log_in("eve")
+  ann_id = add_member(eve, "ann")
+  expect eve.post("/standards", `{"config":` + standard + `}`).status() == 201
+  for site in sites { expect add_site(eve, site, ann_id).status() == 201 }
+  Office { eve, ann: log_in("ann"), ann_id }
+}
+
+fn Office.submit(edit self, config: Str, renames: Str = "") {
+  body = `{"config":` + config + `,"renames":[` + renames + `],"follows":` + "{@version}" + `}`
+  @version = @eve.post("/standards", body).int_at("version")
+}
+
+fn Office.set_config(self, site: Str, config: Str) {
+  customize(@ann, site, config_of(@ann, site), config)
+}
+
+// Each of the site's conflicts with the latest standard, as in "item_returns m[a]".
+fn Office.conflicts(self, site: Str) -> Text {
+  seen = preview(@ann, site, @version)
+  List
+    .filled_by(seen.int_at("conflicts.size"), i => {
+      "{seen.text_at("conflicts.{i}.kind")} {seen.text_at("conflicts.{i}.path")}"
+    })
+    .join(", ")
+}
+
+fn Office.decide_all(self, choice: Str) {
+  groups = @eve.get("/rollouts/{@version}/conflicts")
+  for i in 0..groups.int_at("conflicts.size") {
+    body = decisions_body(groups.text_at("conflicts.{i}.id"), choice)
+    expect @eve.post("/rollouts/{@version}/decisions", body).status() == 204
+  }
+}
+
+// Approves the sites, and commits them to the latest standard in one wave.
+fn Office.roll_out(self, sites: List<Text>) {
+  for site in sites { approve(@ann, site, @version) }
+  expect commit(@eve, sites, @version).status() == 201
+}
+
+// Each list is written as its items' ids.
+fn two_menus(main_menu: Str, footer: Str) -> Text {
+  lists = [footer, main_menu].map(ids => ids.words().map(id => `{"id":"` + id + `"}`).join(","))
+  `{"footer":[` + lists[0] + `],"main":[` + lists[1] + `]}`
+}
+
+test "a deleted item only arrives in another list by a decision" with scenarios {
+  (choice, footer) = each(("keep_site", "legal jobs"), ("take_standard", "legal blog jobs"))
+  with_server(() => {
+    var office = Office(two_menus("home blog", "legal"), ["p"])
+    office.set_config("p", two_menus("home", "legal"))
+    office.submit(two_menus("home blog", "legal blog jobs"))
+    expect office.conflicts("p") == "item_returns footer[blog]"
+
+    office.decide_all(choice)
+    office.roll_out(["p"])
+    expect config_of(office.ann, "p") == two_menus("home", footer)
+  })
+}
+
+test "an item that a site has is merged and given back, though one with its id was deleted"
+    with scenarios {
+  with_server(() => {
+    first = `{"footer":[{"id":"blog","url":"/b"}],"main":[{"id":"home"},{"id":"blog"}]}`
+    expected = `{"footer":[{"id":"blog","url":"/news"}],"main":[{"id":"home"}]}`
+    var office = Office(first, ["p"])
+    customize(office.ann, "p", `,{"id":"blog"}`, "")
+    office.submit(first.replace("/b", "/news"))
+    office.roll_out(["p"])
+    expect config_of(office.ann, "p") == expected
+
+    office.submit(two_menus("home blog", ""))
+    office.roll_out(["p"])
+    expect config_of(office.ann, "p") == two_menus("home", "")
+    expect reverse_wave(office.eve, 2).status() == 200 and config_of(office.ann, "p") == expected
+  })
+}
+
 // Every page of a lead's conflicts, one at a time.
 fn conflict_pages(lead: TestClient) -> List<Reply> {
   var pages = List<Reply>(), from = ""
