@@ -569,31 +569,42 @@ test "in any history, a deleted item is in no list until someone chooses to have
   for events in histories.draw(seed) {
     var gone = Set<Step>()
     for event in events {
-      (outcome, target) = match event {
+      outcome = match event {
         :edited(before, after) => {
           gone = gone.union(Set.of(ids_in(before))).difference(Set.of(ids_in(after)))
           continue
         }
-        :committed(wave) => (wave.outcome, wave.standard)
+        :committed(wave) => wave.outcome
         :reversed(Reversal { wave, outcome: undone, .. }) => {
           // What the wave itself removed is given back, whatever has had its id since.
           had = Set.of(ids_in(wave.before.config))
           gone = gone.difference(had.difference(Set.of(ids_in(wave.outcome.content.config))))
-          (undone, wave.before.config)
+          undone
         }
       }
 
       for id in ids_in(outcome.content.config) {
-        // If two lists have the id, one of them has a different item.
-        if gone.swap_remove(id) and ids_in(target).count(other => other == id) <= 1 {
-          expect outcome.was_told_to_add(id)
-        }
+        if gone.swap_remove(id) { expect outcome.was_told_to_add(id) }
       }
     }
   }
 }
 
-// The test above leaves out an id that's in two lists, and there only its path tells an item apart.
+// The test above leaves out an id that the site still has in some other list.
+test "in any history, no list gets an item with a deleted one's id unless someone chose that" (
+  seed: Int,
+) {
+  for wave in histories.waves(seed) {
+    had = all_paths(wave.before.config).map(place => wave.destination(place))
+    for place in all_paths(wave.outcome.content.config) {
+      id = place[place.size - 1]
+      if id is :item(_) and wave.before.deleted.any(deleted => deleted.last() == id) {
+        expect had.has(place) or wave.outcome.was_told_to_add(id)
+      }
+    }
+  }
+}
+
 test "in any history, a deleted item is remembered under its new name until the site has it" (
   seed: Int,
 ) {
