@@ -5,9 +5,6 @@
   deleted setting comes back with no conflict if the site has been on a standard without it, as when
   its wave is reversed and committed again. The lead's preview shows it as added. Sites could
   remember settings as they do items.
-- **Is the same id in another list the same item?** Here only once the standard has taken it out of
-  the first. So if a client deletes `blog` from the menu, and the standard adds it to the footer as
-  well, it arrives there. Asking instead would raise conflicts for unrelated items with one id.
 
 ## Rules that must always hold
 1. My client's customization is never lost unless someone explicitly decides to drop it.

@@ -54,7 +54,7 @@ at its path. It's decided as `keep_site` or `take_standard`.
 | `client_deleted` | The client deleted it, and the standard changed it |
 | `standard_removed` | The client changed or moved it, and the standard removed it |
 | `both_reordered` | They put a list in different orders |
-| `item_returns` | The standard adds an item that the client once deleted, or moves it to another list |
+| `item_returns` | The merge would add an item to a list, and the site remembers a deleted item with that id, from any list. So unrelated items that share an id are asked about too |
 | `rename_blocked` | The client customized the place that the settings in `renamed_from` move to, or it's a new item with an id that they once deleted. `keep_site` keeps that place and drops those settings. `take_standard` puts them there, with the client's values, as `standard` shows. If one moves into another, `altered` shows what the client had in that other |
 
 ## Routes

@@ -14,7 +14,7 @@ pub type Kind =
   | both_added
   | client_deleted  // The client deleted it, and the standard changed it.
   | standard_removed  // The client changed or moved it, and the standard removed it.
-  | item_returns  // The standard adds an item that the client once deleted.
+  | item_returns  // The standard adds an item with the id of one that the client deleted.
   | both_reordered  // The three sides are lists of ids, without those that were added.
   | rename_blocked  // The client customized where a setting moves to. `standard` is after the move.
 

@@ -73,14 +73,13 @@ pub spec fn spares(site: Node, before: Node, after: Node, place: [Step]) -> Bool
   value_at(site, place) is none or value_at(after, place) == value_at(before, place)
 }
 
-// Raises a conflict for each deleted item that has come back in `merged`, and takes it out again
+// Raises a conflict for each item in `merged` that has a deleted one's id, and takes it out again
 // unless it's decided otherwise. An item within one of the `disputed` places is left to the
 // conflict that's there already, which shows it. One that `site` has isn't coming back, even if a
 // rename has put it where a deleted one was.
 pub fn hold_back(
   edit merged: Node,
   site: Node,
-  standard: Node,
   deleted: [Path],
   disputed: [Path],
   decisions: Decisions,
@@ -89,12 +88,9 @@ pub fn hold_back(
 
   if deleted.is_empty() { return [] }
 
-  // An id is only an identity within its list, unless the standard has taken it out of that list.
-  displaced = Set.of(deleted.filter(path => standard.at(path) is none).map(path => path.last()))
-  deleted_paths = Set.of(deleted)
-  suspects = item_paths(merged, path => {
-    (deleted_paths.has(path) or displaced.has(path.last())) and site.at(path) is none
-  })
+  deleted_ids = ids(deleted)
+  suspects =
+    item_paths(merged, path => deleted_ids.has(path[path.size - 1]) and site.at(path) is none)
 
   var covered = Set.of(disputed), all_raised = List<Raised>()
   for path in suspects {

@@ -11,23 +11,21 @@ test "an edit records the items that it deletes, and forgets those that it puts 
 test "a deleted item only comes back by a decision" {
   (site, standard, deleted) = (config(menu("a")), config(menu("a b c")), [path("m[b]")])
   var held = copy standard, taken = copy standard
-  raised = hold_back(edit held, site, standard, deleted, [], Map())
+  raised = hold_back(edit held, site, deleted, [], Map())
   expect held == config(menu("a c")) and summary(raised) == "item_returns m[b]"
 
-  _ = hold_back(edit taken, site, standard, deleted, [], decide_all(raised, :take_standard))
+  _ = hold_back(edit taken, site, deleted, [], decide_all(raised, :take_standard))
   expect taken == standard
 }
 
-test "an item that moved to another list is held back, but one that only shares its id isn't" {
-  (in_menu, found) = each((`[]`, "item_returns footer[b]"), (`[{"id":"b"}]`, ""))
-  standard = config(`{"footer":[{"id":"b"}],"m":` + in_menu + `}`)
+test "an item with a deleted one's id is held back from any list that doesn't have it yet" {
+  (footer, found) = each((`[]`, "item_returns footer[b]"), (`[{"id":"b"}]`, ""))
+  site = config(`{"m":[],"footer":` + footer + `}`)
   var merged = config(`{"footer":[{"id":"b"}],"m":[]}`)
-  raised = hold_back(edit merged, config(menu("")), standard, [path("m[b]")], [], Map())
-  expect summary(raised) == found
+  expect summary(hold_back(edit merged, site, [path("m[b]")], [], Map())) == found
 }
 
 test "an item that's part of another conflict isn't asked about twice" {
-  standard = config(menu("b"))
-  var merged = copy standard
-  expect hold_back(edit merged, config(`{}`), standard, [path("m[b]")], [path("m")], Map()) == []
+  var merged = config(menu("b"))
+  expect hold_back(edit merged, config(`{}`), [path("m[b]")], [path("m")], Map()) == []
 }

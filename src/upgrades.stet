@@ -139,7 +139,7 @@ pub fn upgrade(
   disputed = merged.raised
     .filter(one => one.conflict.kind is not :both_reordered)
     .map(one => one.conflict.path)
-  held_back = deletions.hold_back(edit config, pair.site, standard, deleted, disputed, decisions)
+  held_back = deletions.hold_back(edit config, pair.site, deleted, disputed, decisions)
   config.place_all()
   kept_out = pair.marks
       .filter(mark => mark.is_kept and mark.place.last() is some(:item(_)))
