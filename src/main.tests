@@ -629,6 +629,102 @@ fn Office.roll_out(self, sites: List<Text>) {
   expect commit(@eve, sites, @version).status() == 201
 }
 
+// The site's configuration and its deleted settings.
+fn Office.content(self, site: Str) -> (Text, Text) {
+  shown = @ann.get("/sites/{site}")
+  (shown.json_at("config"), shown.json_at("deleted_settings"))
+}
+
+// A wave gave p and q a chat, which they deleted before the wave was reversed.
+fn set_up_deleted_chat() -> Office {
+  var office = Office(`{"x":1}`, ["p", "q"])
+  office.submit(`{"x":1,"chat":true}`)
+  office.roll_out(["p", "q"])
+  for site in ["p", "q"] { office.set_config(site, `{"x":1}`) }
+  expect reverse_wave(office.eve, 1).status() == 200
+  kill()
+  start([])
+  office
+}
+
+test "a deleted setting only comes back by a decision when its wave is tried again" with scenarios {
+  without = (`{"x":1}`, `["chat"]`)
+  (choice, expected) =
+    each(("keep_site", without), ("take_standard", (`{"chat":true,"x":1}`, "[]")))
+  with_server(() => {
+    office = set_up_deleted_chat()
+    groups = office.eve.get("/rollouts/2/conflicts")
+    expect groups.int_at("conflicts.size") == 1
+    expect groups.json_at("conflicts.0").replace(groups.text_at("conflicts.0.id"), "ID")
+      == `{"id":"ID","path":"chat","kind":"setting_returns","standard":true,"sites":["p","q"]}`
+    expect office.content("p") == without and office.content("q") == without
+    expect office.ann.get("/sites/p").json_at("deleted_items") == "[]"
+
+    office.decide_all(choice)
+    office.roll_out(["p", "q"])
+    expect office.content("p") == expected and office.content("q") == expected
+
+    expect reverse_wave(office.eve, 2).status() == 200
+    expect office.content("p") == without and office.content("q") == without
+  })
+}
+
+test "a deleted setting is remembered through a rename, unless the site was told to forget it"
+    with scenarios {
+  with_server(() => {
+    var office = set_up_deleted_chat()
+    forgetful = edit_body(4, `{"x":1},"forget_deleted":true`)
+    expect office.ann.put("/sites/p/config", forgetful).status() == 200
+    third = `{"help":{"chat":true,"hours":9},"x":1}`
+    office.submit(third, `{"from":"chat","to":"help.chat"}`)
+    expect office.conflicts("p") == "" and preview(office.ann, "p", 3).json_at("config") == third
+    expect office.conflicts("q") == "setting_returns help.chat"
+
+    office.decide_all("keep_site")
+    office.roll_out(["q"])
+    expect office.content("q") == (`{"help":{"hours":9},"x":1}`, `["help.chat"]`)
+  })
+}
+
+test "a setting that the standard drops and adds again is only asked about where it was deleted"
+    with scenarios {
+  with_server(() => {
+    (full, bare) = (`{"ads":{"slot":1},"m":[{"id":"a","icon":"i"}]}`, `{"m":[{"id":"a"}]}`)
+    var office = Office(full, ["p"])
+    new = `{"name":"q","version":1,"lead":"` + office.ann_id + `","config":` + bare + `}`
+    expect office.eve.post("/sites", new).status() == 201
+    expect office.content("q") == (bare, `["ads","m[a].icon"]`)
+    office.submit(bare)
+    office.roll_out(["p", "q"])
+
+    office.submit(full)
+    expect office.conflicts("p") == ""
+    expect office.conflicts("q") == "setting_returns ads, setting_returns m[a].icon"
+    office.decide_all("keep_site")
+    office.roll_out(["p", "q"])
+    expect office.content("p") == (full, "[]")
+
+    office.submit(full.replace(`"ads"`, `"y":1,"ads"`))
+    office.roll_out(["q"])
+    expect office.content("q") == (`{"m":[{"id":"a"}],"y":1}`, `["ads","m[a].icon"]`)
+  })
+}
+
+test "a deleted setting is asked about once, and its name elsewhere not at all" with scenarios {
+  second = `{"a":{"c":2},"b":{"c":1}}`
+  (choice, expected) = each(("keep_site", `{"a":{},"b":{"c":1}}`), ("take_standard", second))
+  with_server(() => {
+    var office = Office(`{"a":{"c":1},"b":{}}`, ["p"])
+    office.set_config("p", `{"a":{},"b":{}}`)
+    office.submit(second)
+    expect office.conflicts("p") == "client_deleted a.c"
+
+    office.decide_all(choice)
+    office.roll_out(["p"])
+    expect config_of(office.ann, "p") == expected
+  })
+}
+
 // Each list is written as its items' ids.
 fn two_menus(main_menu: Str, footer: Str) -> Text {
   lists = [footer, main_menu].map(ids => ids.words().map(id => `{"id":"` + id + `"}`).join(","))

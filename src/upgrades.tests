@@ -71,7 +71,8 @@ test "a client's own item isn't taken for one that they deleted from a renamed l
 }
 
 test "an item stays in its renamed list, though the list's new name once had a deleted one" {
-  site = Content { config: config(`{"n":[{"id":"x","n":1}]}`), deleted: [path("m[x]")] }
+  deleted: List<Path> = [path("m[x]"), path("m[x].n")]
+  site = Content { config: config(`{"n":[{"id":"x","n":1}]}`), deleted }
   outcome = upgrade(config(`{"n":[{"id":"x"}]}`), site, [renamed("n>m")], config(menu("x")), Map())
   expect outcome.gives(menu("x=1")) and outcome.content.deleted == []
 }
@@ -97,6 +98,32 @@ test "a setting that moves into an item that was deleted long ago is shown as th
 
   expect upgrade(base, site, renamings, config(standard), decide_all(open.raised, :take_standard))
     .gives(menu("b=2"), "rename_blocked m[b]")
+}
+
+test "a rename only brings back a deleted setting by one decision, which shows all of it" {
+  (renaming, standard, taken, kept, found) = each(
+    ("a>g", `{"g":{"n":1}}`, `{"g":{"n":2}}`, `{}`, "g"),
+    ("a>g.a", `{"g":{"a":{"n":1},"n":0}}`, `{"g":{"a":{"n":2},"n":0}}`, `{}`, "g"),
+    ("a.n>h.b g>h", `{"a":{},"h":{"b":1}}`, `{"a":{},"h":{"b":2}}`, `{"a":{}}`, "h"),
+  )
+  (base, renamings) = (config(`{"a":{"n":1}}`), [renamed(renaming)])
+  site = customized(`{"a":{"n":1},"g":{"n":0}}`, `{"a":{"n":2}}`)
+  open = upgrade(base, site, renamings, config(standard), Map())
+  expect open.gives(kept, "setting_returns {found}")
+  expect open.raised[0].conflict.standard == config(taken).at(path(found))
+  expect open.raised[0].conflict.renamed_from == renamings[0].map(rename => rename.from)
+
+  expect upgrade(base, site, renamings, config(standard), decide_all(open.raised, :take_standard))
+    .gives(taken, "setting_returns {found}")
+}
+
+test "a deleted setting that a blocked rename shows isn't asked about again" {
+  (base, standard) = (`{"a":1,"g":{"n":0}}`, `{"h":{"a":1,"n":0}}`)
+  (site, renamings) = (customized(base, `{"a":1}`), [renamed("a>g.a"), renamed("g>h")])
+  open = upgrade(config(base), site, renamings, config(standard), Map())
+  decisions = decide_all(open.raised, :take_standard)
+  expect upgrade(config(base), site, renamings, config(standard), decisions)
+    .gives(standard, "rename_blocked g")
 }
 
 test "a kept place that the standard has since dropped doesn't hide a deletion beside it" {
