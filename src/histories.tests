@@ -95,9 +95,10 @@ fn draw_late(seed: Int) -> List<List<Event>> {
   })
 }
 
+pub fn draw_all(seed: Int) -> List<List<Event>> { draw(seed) + draw_late(seed) }
+
 pub fn waves(seed: Int) -> List<Wave> {
-  (draw(seed) + draw_late(seed)).join([])
-    .filter_map(event => if event is :committed(wave) { wave } else { none })
+  draw_all(seed).join([]).filter_map(event => if event is :committed(wave) { wave } else { none })
 }
 
 pub fn reversals(seed: Int) -> List<Reversal> {

@@ -649,6 +649,76 @@ test "in any history, a deleted item is remembered under its new name until the 
   }
 }
 
+// Someone chose a side of a conflict that had the setting, under one of its names.
+fn Outcome.was_told_to_have(self, trail: [Path]) -> Bool {
+  @raised.any(raised => {
+    Conflict { path: around, site, standard, .. } = raised.conflict
+    chosen = if raised.takes_standard() { standard } else { site }
+    trail.any(stop => is_within(stop, around) and chosen?.at(stop[around.size..]) is not none)
+  })
+}
+
+// Checks that none of the `gone` settings is back unasked, and returns their new names.
+fn Wave.follow_gone(self, gone: [Path]) -> List<Path> {
+  had = all_paths(@before.config).map(place => @destination(place))
+  for place in settings_among(gone) {
+    new = @destination(place)
+    if @outcome.content.config.at(new) is none { continue }
+
+    // The client's own setting may have that name, or be in an item that has a deleted one's.
+    is_in_deleted_item =
+      gone.any(item => item.last() is some(:item(_)) and is_within(new, @destination(item)))
+    is_own = had.has(new) and (@before.config.at(new) is not none or is_in_deleted_item)
+    expect is_own or @outcome.was_told_to_have(@trail(place))
+  }
+
+  gone.map(place => @destination(place))
+}
+
+fn settings_among(all: [Path]) -> Set<Path> {
+  Set.of(all.filter(place => place.last() is some(:setting(_))))
+}
+
+// This keeps its own record of what the client has deleted.
+test "in any history, a site remembers just its deleted settings, and none is back unasked" (
+  seed: Int,
+) {
+  for events in histories.draw_all(seed) {
+    var gone = List<Path>(), around_waves = List<(List<Path>, List<Path>)>()
+    for event in events {
+      content = match event {
+        :edited(before, after) => {
+          gone = (gone + all_paths(before)).filter(place => after.at(place) is none)
+          continue
+        }
+        :committed(wave) => {
+          followed =
+            wave.follow_gone(gone).filter(place => wave.outcome.content.config.at(place) is none)
+          around_waves.push((gone, followed))
+          gone = followed
+          wave.outcome.content
+        }
+        :reversed(Reversal { wave, current, outcome }) => {
+          (before, after) = around_waves.pop() else panic("its wave came first")
+          back = Wave { ..wave.inverted(), before: current, outcome }
+          put_back = all_paths(current.config).map(place => back.destination(place))
+          for place in settings_among(before) {
+            expect outcome.content.config.at(place) is none
+              or put_back.has(place)
+              or outcome.was_told_to_have(wave.trail(place))
+          }
+
+          since = back.follow_gone(gone.filter(place => not after.has(place)))
+          gone = (before + since).filter(place => outcome.content.config.at(place) is none)
+          outcome.content
+        }
+      }
+
+      expect settings_among(content.deleted) == settings_among(gone)
+    }
+  }
+}
+
 test "in any history, a reversal forgets no deletion from before its wave or since" (seed: Int) {
   for reversal in histories.reversals(seed) {
     Reversal { wave, current, outcome } = reversal
@@ -712,12 +782,13 @@ test "in any history, a reversal keeps each later value unless someone chose to 
   }
 }
 
-// Where `place` is after the wave, and as each of its versions is undone.
-fn Wave.trail_back(self, place: [Step]) -> List<Path> {
+fn Wave.inverted(self) -> Wave {
   made = renames_made(@renamings, @outcome.skipped).reversed()
-  backward = made.map(renaming => renaming.map(rename => rename.inverse()))
-  Wave { ..self, renamings: backward }.trail(place)
+  Wave { ..self, renamings: made.map(renaming => renaming.map(rename => rename.inverse())) }
 }
+
+// Where `place` is after the wave, and as each of its versions is undone.
+fn Wave.trail_back(self, place: [Step]) -> List<Path> { @inverted().trail(place) }
 
 test "in any history, a reversal gives back each value that no later edit touched" (seed: Int) {
   for reversal in histories.reversals(seed) {
