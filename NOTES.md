@@ -1,19 +1,21 @@
 # Notes
 
 ## Open questions
-- **Does "an item that a client deleted" cover a setting too?** Here it's only a list's item. A
-  deleted setting comes back with no conflict if the site has been on a standard without it, as when
-  its wave is reversed and committed again. The lead's preview shows it as added. Sites could
-  remember settings as they do items.
+- **Is a deleted setting back if a rename gives its path to another one?** Here it is, since a
+  setting is known by its path. So if a client deleted `help`, and the standard later renames `phone`
+  to `help` or to `help.phone`, that's `setting_returns`, and `keep_site` drops the phone too. It
+  could instead arrive with no conflict.
 
 ## Rules that must always hold
 1. My client's customization is never lost unless someone explicitly decides to drop it.
 2. A customization follows its setting when the standard renames it.
-3. An item that my client deleted doesn't come back unless someone decides that it should.
+3. A setting or item that my client deleted doesn't come back unless someone decides that it should,
+   or tells the site to forget it.
 4. A site with no customizations ends up exactly equal to the new standard.
 5. No wave changes my site unless I, its lead, approved exactly that result.
 6. A wave is committed or reversed for all of its sites or for none, and reversing it gives back
-   what each site had, plus any edits made since.
+   what each site had, plus any edits made since. If nobody has edited its sites, that asks nothing,
+   and gives each one back what it remembered too.
 7. No other lead can see or change my sites.
 
 ## Other rules
@@ -47,8 +49,15 @@
 - An item that only one side places stays behind the shared item that it followed, the client's first.
 - A rename into an item never changes the order that its list would otherwise get.
 - An item counts as moved by the client if it has changed sides with any other.
-- A deleted item is remembered, and counts as a customization, until the site has it again in that
-  list, or an edit says to forget it.
+- A deleted setting or item is remembered, and counts as a customization, until the site has it again
+  at that path, or an edit says to forget it. That follows renames, and lasts through reversals.
+- What only the standard removed isn't a client's deletion. Nor is a setting that the site never had.
+- All that was inside a deleted setting or item is remembered too. So if a client puts back an item
+  without one of its fields, that field is still deleted.
+- A reversal only asks about what was deleted since its wave. It gives back all that the site
+  remembered before the wave, even if an edit has forgotten that since.
+- An item stays in its renamed list with all of its fields, even if the list's new name once had a
+  deleted item with that id.
 - The order of an object's names doesn't matter, and they come back sorted. Numbers are compared as
   written, so 1.0 isn't 1. A null is a value, and not a deletion.
 - A list in which only some items have an id, or two have the same one, is refused.

@@ -43,7 +43,8 @@ api $eve POST /waves/1/reversal '{}'
 A configuration is a JSON object. An array of objects that each have a string `id` is a list of
 items, and is merged by those ids. An array in which nothing has an `id` is one value, and any other
 is refused, as one with numbers for ids is. A path is written as `menus.main[home].label`, with a
-backslash before any `.`, `[`, `]` or `\` in a name.
+backslash before any `.`, `[`, `]` or `\` in a name. A setting is any name in an object: a value, a
+group, a whole list or an item's field. It's known by its whole path.
 
 A conflict shows what the site's starting version (`base`), the `site` and the new `standard` have
 at its path. It's decided as `keep_site` or `take_standard`.
@@ -55,6 +56,7 @@ at its path. It's decided as `keep_site` or `take_standard`.
 | `standard_removed` | The client changed or moved it, and the standard removed it |
 | `both_reordered` | They put a list in different orders |
 | `item_returns` | The merge would add an item to a list, and the site remembers a deleted item with that id, from any list. So unrelated items that share an id are asked about too |
+| `setting_returns` | The merge would bring back a setting that the client once deleted, and no conflict at or around it shows that. `keep_site` leaves out all that `standard` shows, including any settings in `renamed_from` that moved there |
 | `rename_blocked` | The client customized the place that the settings in `renamed_from` move to, or it's a new item with an id that they once deleted. `keep_site` keeps that place and drops those settings. `take_standard` puts them there, with the client's values, as `standard` shows. If one moves into another, `altered` shows what the client had in that other |
 
 ## Routes
@@ -73,8 +75,8 @@ Send the login's token as a bearer token. A lead only sees their own sites. An e
 | `GET /standards`, `GET /standards/:version` | everyone | |
 | `DELETE /standards/:version` | engineer | withdraws the latest, if no site is on it |
 | `POST /sites` | engineer | `name`, `lead`, its starting `version`, and `config` if it's already customized |
-| `GET /sites`, `GET /sites/:name` | everyone | the second has its config, customizations and deleted items |
-| `PUT /sites/:name/config` | everyone | the current `revision`, and the whole `config`. With `"forget_deleted": true`, the site forgets each deleted item that its standard doesn't have |
+| `GET /sites`, `GET /sites/:name` | everyone | the second has its `config`, `customizations` and `deleted_items`, and the `deleted_settings` that aren't inside a deleted setting or item |
+| `PUT /sites/:name/config` | everyone | the current `revision`, and the whole `config`. With `"forget_deleted": true`, the site forgets each deleted setting or item that its standard doesn't have |
 | `PUT /sites/:name/lead` | engineer | `lead` |
 | `GET /rollouts/:version` | everyone | each site's status: `needs_decisions`, `needs_approval`, `approved` or `done` |
 | `GET /rollouts/:version/conflicts` | everyone | the groups, with their sites. It takes `?limit=`, and `?from=` with a page's `next`. A page ends early at 16 MiB |

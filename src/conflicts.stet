@@ -15,6 +15,7 @@ pub type Kind =
   | client_deleted  // The client deleted it, and the standard changed it.
   | standard_removed  // The client changed or moved it, and the standard removed it.
   | item_returns  // The standard adds an item with the id of one that the client deleted.
+  | setting_returns  // The standard adds a setting that the client deleted, or renames one to it.
   | both_reordered  // The three sides are lists of ids, without those that were added.
   | rename_blocked  // The client customized where a setting moves to. `standard` is after the move.
 
@@ -89,10 +90,10 @@ pub fn Raised.view(self) -> ConflictView {
     id: @id,
     path: paths.format(path),
     kind,
-    renamed_from: if kind is :rename_blocked {
-      renamed_from.map(from => paths.format(from))
-    } else {
+    renamed_from: if renamed_from.is_empty() {
       none
+    } else {
+      renamed_from.map(from => paths.format(from))
     },
     altered: if originals.is_empty() { none } else { originals },
     base: base.map(node => tree_json.raw(node, path)),

@@ -1,20 +1,28 @@
-// The items that a client has deleted. A three-way merge only knows of a deletion while the item is
-// in the site's starting version, so it would bring back one that the standard drops and later adds
-// again, or moves to another list. Each site therefore remembers their paths.
+// The settings and items that a client has deleted. A three-way merge only knows of a deletion
+// while it's of something in the site's starting version, so it would bring back what the standard
+// drops and later adds again, or puts in another list. Each site therefore remembers their paths.
+// That includes all that was inside them, since a rename can take a setting out of its group.
 import error
 import ./conflicts { Conflict, Decisions, Raised, raise }
 import ./paths { Path, Step }
 import ./tree { found_at, Node, value_at }
 
-// The paths of the items that are wanted, with an item ahead of the ones inside it.
-fn item_paths(root: Node, is_wanted: fn([Step]) -> Bool) -> List<Path> {
+pub fn is_item(path: [Step]) -> Bool { path.last() is some(:item(_)) }
+
+fn is_within(path: [Step], places: Set<Path>) -> Bool {
+  paths.first_around(path, place => places.has(place)) is not none
+}
+
+// The wanted paths that `root` has and `other` lacks, with each ahead of the ones inside it.
+fn extra_paths(root: Node, other: read Node?, is_wanted: fn([Step]) -> Bool) -> List<Path> {
   var found = List<Path>(), path = Path()
-  add_item_paths(root, edit path, is_wanted, edit found)
+  add_extra_paths(root, other, edit path, is_wanted, edit found)
   found
 }
 
-fn add_item_paths(
+fn add_extra_paths(
   node: Node,
+  other: read Node?,
   edit path: Path,
   is_wanted: fn([Step]) -> Bool,
   edit found: List<Path>,
@@ -22,8 +30,9 @@ fn add_item_paths(
   (:group(children) | :list(children, _)) = node else return
   for step, child in children {
     path.push(step)
-    if step is :item(_) and is_wanted(path) { found.push(path) }
-    add_item_paths(child, edit path, is_wanted, edit found)
+    counterpart = other?.child(step)
+    if counterpart is none and is_wanted(path) { found.push(path) }
+    add_extra_paths(child, counterpart, edit path, is_wanted, edit found)
     _ = path.pop()
   }
 }
@@ -33,16 +42,24 @@ pub fn still_absent(deleted: [Path], config: Node) -> List<Path> {
   Set.of(deleted).keys().filter(path => config.at(path) is none)
 }
 
+// The `deleted` settings that aren't inside another deleted setting or item.
+pub fn outermost_settings(deleted: [Path]) -> List<Path> {
+  all = Set.of(deleted)
+  deleted.filter(path => not is_item(path) and not is_within(path[..path.size - 1], all))
+}
+
 // The ids of the `deleted` items.
-pub fn ids(deleted: [Path]) -> Set<Step> { Set.of(deleted.filter_map(path => path.last())) }
+pub fn ids(deleted: [Path]) -> Set<Step> {
+  Set.of(deleted.filter_map(path => if is_item(path) { path.last() } else { none }))
+}
 
 // Those of the `wanted` ids that no list in `config` has.
 pub fn missing_from(wanted: Set<Step>, config: Node) -> Set<Step> {
   if wanted.is_empty() { return Set() }
-  wanted.difference(ids(item_paths(config, path => wanted.has(path[path.size - 1]))))
+  wanted.difference(ids(extra_paths(config, none, path => wanted.has(path[path.size - 1]))))
 }
 
-// This is room for every item of the largest site, if their names are short.
+// This is for the deleted settings and items together.
 const max_bytes = 8 << 20
 
 // About how much memory the paths take.
@@ -50,21 +67,55 @@ fn bytes_in(deleted: [Path]) -> Int {
   deleted.sum(path => path.sum(step => 32 + step.label().size))
 }
 
-// What a site remembers once its client has edited it. Putting an item back forgets its deletion.
+// What a site remembers once its client has edited it. It forgets whatever they put back.
 pub fn after_edit(deleted: [Path], before: Node, after: Node) -> List<Path> {
   claim if succeeds { bytes_in(result) <= max(max_bytes, bytes_in(deleted)) }
 
-  remembered = still_absent(deleted + item_paths(before, path => after.at(path) is none), after)
+  remembered = still_absent(deleted + extra_paths(before, after, _ => true), after)
 
   // A rename may have taken the site over the limit already, and it can still be edited.
   if bytes_in(remembered) > max(max_bytes, bytes_in(deleted)) {
     fail error.conflict(
-      "The site can't remember so many deleted items. Send `forget_deleted` with the edit.",
+      "The site can't remember so many deletions. Send `forget_deleted` with the edit.",
       code: "too_many_deleted",
     )
   }
 
   remembered
+}
+
+// The places of the conflicts that show all that's there.
+fn disputed(raised: [Raised]) -> List<Path> {
+  raised.filter_map(one => if one.conflict.kind is :both_reordered {
+    none
+  } else {
+    one.conflict.path
+  })
+}
+
+// Those of `deleted` that renames have left `site` with, and that need no conflict of their own.
+// Either one of `raised` shows it, or it's part of an item that the site has kept under a new name.
+pub fn accounted_for(deleted: [Path], site: Node, raised: [Raised]) -> List<Path> {
+  present = deleted.filter(path => site.at(path) is not none)
+  places = Set.of(disputed(raised) + present.filter(path => is_item(path)))
+  present.filter(path => is_within(path, places))
+}
+
+// The deleted settings that renames have put back, each with the old names of what moved there.
+pub type Revived = Map<Path, List<Path>>
+
+// A conflict names the renames that revived a setting around `place`, and nobody has chosen them.
+pub spec fn is_refused(
+  place: [Step],
+  revived: Revived,
+  raised: [Raised],
+  decisions: Decisions,
+) -> Bool {
+  any one in raised {
+    decisions.get(one.id) is not some(:take_standard)
+      and one.conflict.path.is_prefix_of(place)
+      and revived.get(one.conflict.path) == one.conflict.renamed_from
+  }
 }
 
 // If `site` has a value at `place`, then `after` has the same there as `before`. It adds nothing.
@@ -73,45 +124,49 @@ pub spec fn spares(site: Node, before: Node, after: Node, place: [Step]) -> Bool
   value_at(site, place) is none or value_at(after, place) == value_at(before, place)
 }
 
-// Raises a conflict for each item in `merged` that has a deleted one's id, and takes it out again
-// unless it's decided otherwise. An item within one of the `disputed` places is left to the
-// conflict that's there already, which shows it. One that `site` has isn't coming back, even if a
-// rename has put it where a deleted one was.
+// Raises a conflict for each deleted setting that's back in `merged`, and for each new item that
+// has a deleted one's id, and takes it out again unless it's decided otherwise. One that came by a
+// decision on one of the merge's `earlier` conflicts is left alone, since that showed it.
 pub fn hold_back(
   edit merged: Node,
   site: Node,
   deleted: [Path],
-  disputed: [Path],
+  earlier: [Raised],
   decisions: Decisions,
+  revived: Revived = Map(),
 ) -> List<Raised> {
-  claim every place: Path { spares(site, old merged, merged, place) }
+  claim every place: Path {
+    spares(site, old merged, merged, place) or is_refused(place, revived, result, decisions)
+  }
 
   if deleted.is_empty() { return [] }
 
-  deleted_ids = ids(deleted)
-  suspects =
-    item_paths(merged, path => deleted_ids.has(path[path.size - 1]) and site.at(path) is none)
+  (deleted_ids, deleted_paths) = (ids(deleted), Set.of(deleted))
+  added = extra_paths(merged, site, path => {
+    deleted_ids.has(path[path.size - 1]) or deleted_paths.has(path)
+  })
 
-  var covered = Set.of(disputed), all_raised = List<Raised>()
-  for path in suspects {
-    if site.at(path) is not none { continue }  // It's no suspect, but the proof can't tell.
-    if paths.first_around(path, place => covered.has(place)) is not none { continue }
+  var chosen = Set.of(disputed(earlier.filter(one => one.takes_standard())))
+  var all_raised = List<Raised>()
+  for path in revived.keys().sorted_by(place => place.size) + added {
+    if merged.at(path) is none or is_within(path, chosen) { continue }
     conflict = Conflict {
       path,
-      kind: :item_returns,
+      kind: if is_item(path) { :item_returns } else { :setting_returns },
       base: none,
       site: none,
       standard: merged.at(path),
+      renamed_from: revived.get(path) else [],
     }
 
     raised = raise(conflict, decisions)
-    if not raised.takes_standard() { _ = merged.detach(path) }
-    prove every place: Path { spares(site, old merged, merged, place) } by {
+    if raised.takes_standard() { chosen.add(path) } else { _ = merged.detach(path) }
+    all_raised.push(raised)
+    prove every place: Path {
+      spares(site, old merged, merged, place) or is_refused(place, revived, all_raised, decisions)
+    } by {
       if path.is_prefix_of(place) { tree.found_in_parts(site, path, place) }
     }
-
-    covered.add(path)
-    all_raised.push(raised)
   }
 
   all_raised

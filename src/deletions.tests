@@ -1,11 +1,16 @@
 import ./samples { config, decide_all, menu, path, summary }
 
-test "an edit records the items that it deletes, and forgets those that it puts back" {
+fn written(deleted: [Path]) -> Text { deleted.map(place => paths.format(place)).join(" ") }
+
+test "an edit records what it deletes, and forgets what it puts back" {
   nested = config(`{"m":[{"id":"a","sub":[{"id":"b"}]},{"id":"c"}],"setting":1}`)
   deleted = after_edit([], nested, config(menu("c")))
-  expect deleted == [path("m[a]"), path("m[a].sub[b]")]
-  expect after_edit(deleted, config(menu("c")), config(menu("a")))
-    == [path("m[a].sub[b]"), path("m[c]")]
+  expect written(deleted) == "m[a] m[a].sub m[a].sub[b] setting"
+  expect written(outermost_settings(deleted)) == "setting"
+
+  later = after_edit(deleted, config(menu("c")), config(menu("a")))
+  expect written(later) == "m[a].sub m[a].sub[b] setting m[c]"
+  expect written(outermost_settings(later)) == "m[a].sub setting"
 }
 
 test "a deleted item only comes back by a decision" {
@@ -27,5 +32,9 @@ test "an item with a deleted one's id is held back from any list that doesn't ha
 
 test "an item that's part of another conflict isn't asked about twice" {
   var merged = config(menu("b"))
-  expect hold_back(edit merged, config(`{}`), [path("m[b]")], [path("m")], Map()) == []
+  (base, standard) = (config(menu("b=1")).at(path("m")), merged.at(path("m")))
+  conflict = Conflict { path: path("m"), kind: :client_deleted, base, site: none, standard }
+  decisions = decide_all([raise(conflict, Map())], :take_standard)
+  earlier = [raise(conflict, decisions)]
+  expect hold_back(edit merged, config(`{}`), [path("m[b]")], earlier, decisions) == []
 }

@@ -6,6 +6,7 @@ import server/http { Created, Reply, Request, Response, SignedIn, Staff }
 import server/private_rows { Private }
 import server/verbs { Verbs }
 import ./access { Found, Viewer }
+import ./deletions
 import ./differences { Difference }
 import ./paths
 import ./state { database, pack, Site, State }
@@ -66,7 +67,7 @@ fn create(caller: Staff<Text>, request: Request, new: NewSite) -> Response {
 }
 
 // `revision` is the one that the edit started from, so that it can't overwrite a later one.
-// `forget_deleted` has the site forget each deleted item that its standard doesn't have.
+// `forget_deleted` has the site forget each deleted setting or item that its standard doesn't have.
 data Edit is Json { revision: Int, config: json.Tree, forget_deleted: Bool = false }
 
 fn customize(caller: SignedIn<Text>, request: Request, name: Str, sent: Edit) -> Response {
@@ -128,6 +129,7 @@ pub data SiteView is Json {
   config: RawJson,
   customizations: List<Difference>,
   deleted_items: List<Text>,
+  deleted_settings: List<Text>,
 }
 
 fn show(caller: SignedIn<Text>, request: Request, name: Str) -> SiteView {
@@ -141,10 +143,13 @@ pub fn view(state: State, viewer: Viewer, name: Str) -> SiteView {
 
 fn view_of(found: Found, standard: Node) -> SiteView {
   content = found.site.content.unpack()
+  items = content.deleted.filter(path => deletions.is_item(path))
+  settings = deletions.outermost_settings(content.deleted)
   SiteView {
     summary: format.Flat(summary(found)),
     config: tree_json.raw(content.config),
     customizations: differences.between(standard, content.config),
-    deleted_items: content.deleted.map(path => paths.format(path)),
+    deleted_items: items.map(path => paths.format(path)),
+    deleted_settings: settings.map(path => paths.format(path)).sorted(),
   }
 }

@@ -1,6 +1,6 @@
-// Takes a site to another version of the standard: renames, then the merge, then deleted items.
+// Takes a site to another version of the standard: renames, then the merge, then deletions.
 import ./conflicts { Decisions, is_overruled, Raised }
-import ./deletions
+import ./deletions { Revived }
 import ./merging
 import ./paths { Path, Step }
 import ./renames { is_left_behind, leads, own_value, Pair, Rename }
@@ -8,7 +8,7 @@ import ./tree { found_at, Node, value_at }
 
 part upgrades_proofs
 
-// What a client has: its configuration, and the items that it has deleted.
+// What a client has: its configuration, and the settings and items that it has deleted.
 pub data Content { config: Node, deleted: List<Path> = [] }
 
 pub fn Content.edited(self, take config: Node) -> Content {
@@ -114,7 +114,7 @@ pub fn upgrade(
   }
 
   var pair = Pair { base, site: site.config }, deleted = site.deleted
-  var skipped = List<List<Rename>>()
+  var skipped = List<List<Rename>>(), accounted = List<Path>()
   deleted_ids = deletions.ids(deleted).union(unwanted)
   for at, renaming in renamings {
     invariant every names: List<Path> {
@@ -125,9 +125,12 @@ pub fn upgrade(
       renames.is_unchanged(Pair { base, site: site.config }, pair)
     }
 
+    asked = pair.raised.size
     pair.rename(renaming, deleted_ids, decisions)
     skipped.push(pair.skipped)
     deleted = renames.follow(renaming, deleted)
+    accounted = renames.follow(renaming, accounted)
+      + deletions.accounted_for(deleted, pair.site, pair.raised[asked..])
   }
 
   spec renamed = pair
@@ -136,10 +139,11 @@ pub fn upgrade(
   spec (settled, three_way) = (pair.base, merged)
   var config = merged.node else panic("all three versions have a root")
 
-  disputed = merged.raised
-    .filter(one => one.conflict.kind is not :both_reordered)
-    .map(one => one.conflict.path)
-  held_back = deletions.hold_back(edit config, pair.site, deleted, disputed, decisions)
+  excused = Set.of(accounted + deletions.accounted_for(deleted, pair.site, merged.raised))
+  present = deleted.filter(path => pair.site.at(path) is not none and not excused.has(path))
+  revived = revived_among(present, site.config, renamings)
+  held_back =
+    deletions.hold_back(edit config, pair.site, deleted, merged.raised, decisions, revived)
   config.place_all()
   kept_out = pair.marks
       .filter(mark => mark.is_kept and mark.place.last() is some(:item(_)))
@@ -161,6 +165,26 @@ pub fn upgrade(
   }
 
   Outcome { content: Content { config, deleted }, raised, skipped }
+}
+
+// Those of `places` that `site` only has by way of the renames.
+fn revived_among(places: [Path], site: Node, renamings: [List<Rename>]) -> Revived {
+  var revived = Revived()
+  for place in places {
+    var sources = List<Path>(), has_stayed = site.at(place) is not none
+    for renaming in renamings {
+      for rename in renaming {
+        if place.starts_with(rename.from) { has_stayed = false }
+        if place.starts_with(rename.to) or rename.to.starts_with(place) {
+          sources.push(rename.from)
+        }
+      }
+    }
+
+    if not has_stayed { revived[place] = sources }
+  }
+
+  revived
 }
 
 // Those of `renamings` that an upgrade made, given the ones that it `skipped`.

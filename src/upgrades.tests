@@ -83,7 +83,7 @@ test "a deleted item doesn't come back in another list by way of a rename of its
   (site, renamings) = (customized(base, menu("")), [renamed("m[b].n>foot[b].n")])
   open = upgrade(config(base), site, renamings, standard, Map())
   expect open.gives(`{"foot":[{"id":"c"}],"m":[]}`, "rename_blocked foot[b]")
-  expect open.content.deleted == [path("m[b]"), path("foot[b]")]
+  expect open.content.deleted == [path("m[b]"), path("foot[b].n"), path("foot[b]")]
 
   expect upgrade(config(base), site, renamings, standard, decide_all(open.raised, :take_standard))
     .gives(`{"foot":[{"id":"b","label":2},{"id":"c"}],"m":[]}`, "rename_blocked foot[b]")
@@ -344,7 +344,7 @@ test "every customized value is under its new name, unless its rename is in conf
 test "no deleted item is back while nothing is decided" (world: World) {
   versions = world.versions()
   outcome = versions.upgraded()
-  for place in versions.site.deleted {
+  for place in versions.site.deleted.filter(deleted => deletions.is_item(deleted)) {
     expect outcome.content.config.at(new_place(versions.renaming, place)) is none
   }
 }
@@ -642,7 +642,7 @@ test "in any history, a deleted item is remembered under its new name until the 
       place = wave.destination(deleted)
       if after.config.at(place) is none {
         expect after.deleted.has(place)
-      } else {
+      } else if deletions.is_item(place) {
         expect had.has(place) or wave.outcome.was_told_to_add(place[place.size - 1])
       }
     }
