@@ -535,6 +535,15 @@ test "in any history, an old standard's value only stays if someone chose to kee
     for value, place in value_paths(wave.outcome.content.config) {
       old_place = inherited.get(value) else continue
       if wave.before.config.at(old_place) != :value(value) { continue }
+
+      // A decision in a reversal can leave a second copy of a value, which is the client's own.
+      is_own_copy = all_paths(wave.before.config).any(other => {
+        other != old_place
+          and wave.before.config.at(other) == :value(value)
+          and wave.destination(other) == place
+      })
+
+      if is_own_copy { continue }
       expect wave.standard.at(place) == :value(value) or wave.outcome.raised.any(raised => {
         not raised.takes_standard() and holds_value(raised.conflict.site, value)
       })
