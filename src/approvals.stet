@@ -82,7 +82,7 @@ fn preview_of(found: Found, review: Review) -> Preview {
     status: review.status(),
     fingerprint: review.fingerprint,
     conflicts: review.outcome.raised.map(raised => raised.view()),
-    changes: differences.between(found.site.content.unpack().config, merged),
+    changes: differences.between(found.site.content.tree(), merged),
     config: tree_json.raw(merged),
   }
 }

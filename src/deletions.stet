@@ -37,6 +37,10 @@ fn add_extra_paths(
   }
 }
 
+pub fn settings_lacked(config: Node, standard: Node) -> List<Path> {
+  extra_paths(standard, config, path => not is_item(path))
+}
+
 // Those of `deleted` that `config` doesn't have, once each.
 pub fn still_absent(deleted: [Path], config: Node) -> List<Path> {
   Set.of(deleted).keys().filter(path => config.at(path) is none)

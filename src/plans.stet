@@ -35,7 +35,7 @@ pub fn Rollout.plan(self, standards: Standards, site: Site) -> Outcome? {
   base = standards.read(site.version, found => found.config) else panic("a site's standard exists")
   upgrades.upgrade(
     base.value,
-    site.content.unpack(),
+    site.content.unpack(base.value),
     renamings(standards, site.version, @version),
     @standard.value,
     @decisions,

@@ -74,9 +74,10 @@ fn customize(caller: SignedIn<Text>, request: Request, name: Str, sent: Edit) ->
   config = tree_json.read_config(sent.config)
   database.write(request, caller, (state, tx) => {
     var found = site_to_edit(state, access.writer_for(tx), name, sent.revision)
-    current = found.site.content.unpack()
+    standard = state.config_of(found.site.version)
+    current = found.site.content.unpack(standard.value)
     edited = if sent.forget_deleted {
-      Content { config: state.config_of(found.site.version).value }.edited(config)
+      Content { config: standard.value }.edited(config)
     } else {
       current.edited(config)
     }
@@ -142,7 +143,7 @@ pub fn view(state: State, viewer: Viewer, name: Str) -> SiteView {
 }
 
 fn view_of(found: Found, standard: Node) -> SiteView {
-  content = found.site.content.unpack()
+  content = found.site.content.unpack(standard)
   items = content.deleted.filter(path => deletions.is_item(path))
   settings = deletions.outermost_settings(content.deleted)
   SiteView {

@@ -5,6 +5,7 @@ import server/private_rows { Private }
 import server/saved_state { Tx }
 import server/store
 import ./conflicts { Choice, Decisions }
+import ./deletions
 import ./paths { Path }
 import ./renames { Rename }
 import ./tree { Node }
@@ -25,14 +26,27 @@ pub data Standard {
 // A site's Content as it's stored. As a tree it would take some twenty times the memory, in the
 // site and twice more for every wave. `config` is canonical JSON, so equal texts are equal trees.
 // Both parts are frozen, so that a wave's copies don't count toward one request's memory.
-pub data Packed { config: Frozen<Text>, deleted: Frozen<List<Path>> }
+// `lists_settings` is false for one that was saved when `deleted` only had items.
+pub data Packed { config: Frozen<Text>, deleted: Frozen<List<Path>>, lists_settings: Bool = false }
 
 pub fn pack(content: Content) -> Packed {
-  Packed { config: Frozen.of(tree_json.text(content.config)), deleted: Frozen.of(content.deleted) }
+  Packed {
+    config: Frozen.of(tree_json.text(content.config)),
+    deleted: Frozen.of(content.deleted),
+    lists_settings: true,
+  }
 }
 
-pub fn Packed.unpack(self) -> Content {
-  Content { config: tree_json.read_saved(@config.value), deleted: @deleted.value }
+pub fn Packed.tree(self) -> Node { tree_json.read_saved(@config.value) }
+
+// `standard` is the one that the site was on when this was saved.
+pub fn Packed.unpack(self, standard: Node) -> Content {
+  var content = Content { config: @tree(), deleted: @deleted.value }
+  if not @lists_settings {
+    content.deleted += deletions.settings_lacked(content.config, standard)
+  }
+
+  content
 }
 
 // `version` is the standard that the site is on. `revision` goes up with every change to the site.

@@ -1,6 +1,6 @@
 // These tests break each rule in `State.rules` on purpose. The routes never do, so nothing else
 // would notice if a rule were weakened or removed.
-import ./samples { config }
+import ./samples { config, path }
 
 fn standard(source: Str) -> Standard {
   Standard {
@@ -151,4 +151,12 @@ test "only the latest standard is withdrawn, and only if no site is on it" {
   var with_third = sample_state()
   with_third.standards.put(3, standard(`{}`))
   expect not is_allowed("eve", state => state.standards.remove(2), with_third)
+}
+
+test "a site that was saved without its deleted settings has deleted those that it lacks" {
+  version = config(`{"a":1,"g":{"b":1},"m":[{"id":"x","n":1}]}`)
+  content = Content { config: config(`{"a":2,"m":[]}`), deleted: [path("m[x]")] }
+  expect pack(content).unpack(version) == content
+  expect Packed { ..pack(content), lists_settings: false }.unpack(version).deleted
+    == [path("m[x]"), path("g"), path("g.b"), path("m[x].n")]
 }
