@@ -91,8 +91,9 @@ There can be 500 sites, and 100 in a wave. A standard's request may be 256 KiB a
 with 32 levels and 200 bytes in a name. A site of that size takes about 0.1 s to merge, and other
 writes wait while a wave is merged.
 
-A site remembers 8 MiB of deleted items' paths, counting 32 more bytes for each name or id. That's
-about 70,000 like `menus.main[home]`. An edit that needs more gets 409 `too_many_deleted`.
+A site remembers 8 MiB of paths, for its deleted settings and items and all that was inside them,
+counting 32 more bytes for each name or id. That's about 70,000 like `menus.main[home]`. An edit that
+needs more gets 409 `too_many_deleted`.
 
 ## How sure it is
 

@@ -66,26 +66,36 @@ pub fn missing_from(wanted: Set<Step>, config: Node) -> Set<Step> {
 // This is for the deleted settings and items together.
 const max_bytes = 8 << 20
 
-// About how much memory the paths take.
-fn bytes_in(deleted: [Path]) -> Int {
-  deleted.sum(path => path.sum(step => 32 + step.label().size))
-}
+// About how much memory a path takes.
+fn bytes_of(path: [Step]) -> Int { path.sum(step => 32 + step.label().size) }
+
+fn bytes_in(deleted: [Path]) -> Int { deleted.sum(path => bytes_of(path)) }
 
 // What a site remembers once its client has edited it. It forgets whatever they put back.
 pub fn after_edit(deleted: [Path], before: Node, after: Node) -> List<Path> {
   claim if succeeds { bytes_in(result) <= max(max_bytes, bytes_in(deleted)) }
 
-  remembered = still_absent(deleted + extra_paths(before, after, _ => true), after)
-
   // A rename may have taken the site over the limit already, and it can still be edited.
-  if bytes_in(remembered) > max(max_bytes, bytes_in(deleted)) {
-    fail error.conflict(
-      "The site can't remember so many deletions. Send `forget_deleted` with the edit.",
-      code: "too_many_deleted",
-    )
-  }
+  limit = max(max_bytes, bytes_in(deleted))
 
+  // The new paths are measured before any is kept, since they may not even fit in memory.
+  var new_bytes = 0
+  _ = extra_paths(before, after, path => {
+    new_bytes += bytes_of(path)
+    false
+  })
+
+  if new_bytes > limit { fail too_many() }
+  remembered = still_absent(deleted + extra_paths(before, after, _ => true), after)
+  if bytes_in(remembered) > limit { fail too_many() }
   remembered
+}
+
+fn too_many() -> error.Error {
+  error.conflict(
+    "The site can't remember so many deletions. Send `forget_deleted` with the edit.",
+    code: "too_many_deleted",
+  )
 }
 
 // The places of the conflicts that show all that's there.

@@ -56,6 +56,20 @@ def deletions_dont_pile_up():
     assert call(team.ann, "GET", "/sites/{}", name)["deleted_items"] == []
 
 
+def settings_share_the_limit():
+    team = Team({"color": "blue"}, 1)
+    [name] = team.names
+    team.edit(name, buried([{"id": f"{i}"} for i in range(1000)]))
+    team.edit(name, buried({f"{i}": 1 for i in range(1000)}))
+    assert team.edit(name, {}, status=409)["error"] == "too_many_deleted"
+
+    # The paths of these settings wouldn't fit in a request's memory.
+    team.edit(name, buried({f"{i:x}": 1 for i in range(57000)}), forget_deleted=True)
+    assert team.edit(name, {}, status=409)["error"] == "too_many_deleted"
+    team.edit(name, {}, forget_deleted=True)
+    assert call(team.ann, "GET", "/sites/{}", name)["deleted_settings"] == ["color"]
+
+
 def one_site_doesnt_break_a_rollout():
     team = Team({"color": "blue"}, 1)
     [name] = team.names
@@ -110,6 +124,7 @@ def the_largest_conflicts_dont_stop_a_reversal():
 
 for check in [
     deletions_dont_pile_up,
+    settings_share_the_limit,
     one_site_doesnt_break_a_rollout,
     a_wave_holds_many_deletions,
     the_largest_conflicts_can_be_listed,
