@@ -686,6 +686,16 @@ test "a deleted setting is remembered through a rename, unless the site was told
   })
 }
 
+test "an edit with nothing to forget leaves a site's revision alone" with scenarios {
+  with_server(() => {
+    office = Office(`{"a":1,"b":1}`, ["p"])
+    for config in [`{"a":1}`, `{}`] { office.set_config("p", config) }
+    forgetful = edit_body(3, `{},"forget_deleted":true`)
+    expect office.ann.put("/sites/p/config", forgetful).int_at("revision") == 3
+    expect office.content("p") == (`{}`, `["a","b"]`)
+  })
+}
+
 test "a setting that the standard drops and adds again is only asked about where it was deleted"
     with scenarios {
   with_server(() => {

@@ -74,16 +74,18 @@ fn customize(caller: SignedIn<Text>, request: Request, name: Str, sent: Edit) ->
   config = tree_json.read_config(sent.config)
   database.write(request, caller, (state, tx) => {
     var found = site_to_edit(state, access.writer_for(tx), name, sent.revision)
-    standard = state.config_of(found.site.version)
-    current = found.site.content.unpack(standard.value)
+    (standard, saved) = (state.config_of(found.site.version), found.site.content)
     edited = if sent.forget_deleted {
       Content { config: standard.value }.edited(config)
     } else {
-      current.edited(config)
+      saved.unpack(standard.value).edited(config)
     }
 
-    if edited != current {
-      found.site.content = pack(edited)
+    // Forgetting may just list the same deletions in another order, which is no change.
+    packed = pack(edited)
+    if packed.config != saved.config
+        or Set.of(edited.deleted) != Set.of(saved.unpack(standard.value).deleted) {
+      found.site.content = packed
       save(edit state, edit found)
     }
 
