@@ -3,18 +3,34 @@
 // drops and later adds again, or puts in another list. Each site therefore remembers their paths.
 // That includes all that was inside them, since a rename can take a setting out of its group.
 import error
-import ./conflicts { Conflict, Decisions, Raised, raise }
+import ./conflicts { Conflict, Decisions, is_overruled, Raised, raise }
 import ./paths { Path, Step }
 import ./tree { found_at, Node, value_at }
 
 pub fn is_item(path: [Step]) -> Bool { path.last() is some(:item(_)) }
 
 fn is_within(path: [Step], places: Set<Path>) -> Bool {
+  claim if result {
+    any place: Path { places.has(place) and place.is_prefix_of(path) }
+  }
+
   paths.first_around(path, place => places.has(place)) is not none
+}
+
+// `place` is inside `node`, which is at `path`, and not inside `other`.
+spec fn is_extra(node: Node?, other: Node?, path: [Step], place: [Step]) -> Bool {
+  path.size < place.size
+    and path.is_prefix_of(place)
+    and found_at(node, place[path.size..]) is not none
+    and found_at(other, place[path.size..]) is none
 }
 
 // The wanted paths that `root` has and `other` lacks, with each ahead of the ones inside it.
 fn extra_paths(root: Node, other: read Node?, is_wanted: fn([Step]) -> Bool) -> List<Path> {
+  claim every place: Path {
+    result.has(place) == (is_extra(root, other, [], place) and is_wanted(place))
+  }
+
   var found = List<Path>(), path = Path()
   add_extra_paths(root, other, edit path, is_wanted, edit found)
   found
@@ -27,8 +43,23 @@ fn add_extra_paths(
   is_wanted: fn([Step]) -> Bool,
   edit found: List<Path>,
 ) {
+  claim path == old path
+  claim every place: Path {
+    found.has(place)
+      == ((old found).has(place) or (is_extra(node, other, path, place) and is_wanted(place)))
+  }
+
   (:group(children) | :list(children, _)) = node else return
   for step, child in children {
+    invariant path == old path
+    invariant every place: Path {
+      found.has(place)
+        == ((old found).has(place)
+          or (is_extra(node, other, path, place)
+            and is_wanted(place)
+            and not _rest.has(place[path.size])))
+    }
+
     path.push(step)
     counterpart = other?.child(step)
     if counterpart is none and is_wanted(path) { found.push(path) }
@@ -74,6 +105,13 @@ fn bytes_in(deleted: [Path]) -> Int { deleted.sum(path => bytes_of(path)) }
 // What a site remembers once its client has edited it. It forgets whatever they put back.
 pub fn after_edit(deleted: [Path], before: Node, after: Node) -> List<Path> {
   claim if succeeds { bytes_in(result) <= max(max_bytes, bytes_in(deleted)) }
+  claim if succeeds {
+    every place: Path {
+      result.has(place)
+        == (is_extra(before, after, [], place)
+          or (deleted.has(place) and found_at(after, place) is none))
+    }
+  }
 
   // A rename may have taken the site over the limit already, and it can still be edited.
   limit = max(max_bytes, bytes_in(deleted))
@@ -132,10 +170,29 @@ pub spec fn is_refused(
   }
 }
 
-// If `site` has a value at `place`, then `after` has the same there as `before`. It adds nothing.
+// If `site` has a value at `place`, then `after` has the same there as `before`.
 pub spec fn spares(site: Node, before: Node, after: Node, place: [Step]) -> Bool {
-  if found_at(before, place) is none { return found_at(after, place) is none }
   value_at(site, place) is none or value_at(after, place) == value_at(before, place)
+}
+
+// `place` is that of one of `deleted`, or of an item with the same id as one.
+pub spec fn is_deleted(place: [Step], deleted: [Path]) -> Bool {
+  place.size > 0 and any path in deleted {
+    path == place or (place.last() is some(:item(_)) and path.last() == place.last())
+  }
+}
+
+// If the site has deleted what's at `place`, `after` has nothing there, or that was overruled.
+pub spec fn keeps_out(
+  site: Node,
+  deleted: [Path],
+  after: Node,
+  place: [Step],
+  raised: [Raised],
+  decisions: Decisions,
+) -> Bool {
+  if not is_deleted(place, deleted) or found_at(site, place) is not none { return true }
+  found_at(after, place) is none or is_overruled(place, raised, decisions)
 }
 
 // Raises a conflict for each deleted setting that's back in `merged`, and for each new item that
@@ -153,6 +210,14 @@ pub fn hold_back(
     spares(site, old merged, merged, place) or is_refused(place, revived, result, decisions)
   }
 
+  claim every place: Path {
+    if found_at(old merged, place) is none { found_at(merged, place) is none }
+  }
+
+  claim every place: Path {
+    keeps_out(site, deleted, merged, place, earlier + result, decisions)
+  }
+
   if deleted.is_empty() { return [] }
 
   (deleted_ids, deleted_paths) = (ids(deleted), Set.of(deleted))
@@ -160,9 +225,32 @@ pub fn hold_back(
     deleted_ids.has(path[path.size - 1]) or deleted_paths.has(path)
   })
 
-  var chosen = Set.of(disputed(earlier.filter(one => one.takes_standard())))
+  var chosen =
+    Set.of(disputed(earlier.filter(one => decisions.get(one.id) is some(:take_standard))))
   var all_raised = List<Raised>()
-  for path in revived.keys().sorted_by(place => place.size) + added {
+  suspects = revived.keys().sorted_by(place => place.size) + added
+  prove every path in suspects { revived.has(path) or found_at(site, path) is none }
+  prove every place: Path {
+    if is_deleted(place, deleted) and is_extra(merged, site, [], place) { suspects.has(place) }
+  }
+
+  for at, path in suspects {
+    invariant every place: Path {
+      spares(site, old merged, merged, place) or is_refused(place, revived, all_raised, decisions)
+    }
+
+    invariant every place: Path {
+      if found_at(old merged, place) is none { found_at(merged, place) is none }
+    }
+
+    invariant every place: Path {
+      if chosen.has(place) { is_overruled(place, earlier + all_raised, decisions) }
+    }
+
+    invariant every done in suspects[..at] {
+      found_at(merged, done) is none or is_overruled(done, earlier + all_raised, decisions)
+    }
+
     if merged.at(path) is none or is_within(path, chosen) { continue }
     conflict = Conflict {
       path,
@@ -175,7 +263,15 @@ pub fn hold_back(
 
     raised = raise(conflict, decisions)
     if raised.takes_standard() { chosen.add(path) } else { _ = merged.detach(path) }
+    spec so_far = all_raised
     all_raised.push(raised)
+    prove every place: Path {
+      if is_overruled(place, earlier + so_far, decisions) {
+        is_overruled(place, earlier + all_raised, decisions)
+      }
+    }
+
+    prove found_at(merged, path) is none or is_overruled(path, earlier + all_raised, decisions)
     prove every place: Path {
       spares(site, old merged, merged, place) or is_refused(place, revived, all_raised, decisions)
     } by {

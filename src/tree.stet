@@ -119,7 +119,7 @@ pub spec fn is_detached(before: Node?, after: Node?, path: [Step], steps: [Step]
 // Removes and returns what's at `path`.
 pub fn Node.detach(edit self, path: [Step]) -> Node? {
   require not path.is_empty()
-  claim identical(result, found_at(old self, path))
+  claim identical(result, found_at(old self, path)) and found_at(self, path) is none
   claim every steps: Path { is_detached(old self, self, path, steps) }
 
   step = path[0]

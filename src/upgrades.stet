@@ -1,6 +1,6 @@
 // Takes a site to another version of the standard: renames, then the merge, then deletions.
 import ./conflicts { Decisions, is_overruled, Raised }
-import ./deletions { Revived }
+import ./deletions { keeps_out, Revived }
 import ./merging
 import ./paths { Path, Step }
 import ./renames { is_left_behind, leads, own_value, Pair, Rename }
@@ -97,6 +97,20 @@ pub fn upgrade(
     }
   }
 
+  // So is whatever the site remembers them deleting, and any new item with a deleted one's id.
+  claim if renames_nothing(renamings) {
+    every place: Path {
+      keeps_out(site.config, site.deleted, result.content.config, place, result.raised, decisions)
+    }
+  }
+
+  // And it's remembered for as long as it's missing.
+  claim if renames_nothing(renamings) {
+    every place in site.deleted {
+      result.content.deleted.has(place) == (found_at(result.content.config, place) is none)
+    }
+  }
+
   if site.config == base and site.deleted.is_empty() {
     prove every place: Path {
       keeps_deletion(base, site.config, standard, place, [], decisions)
@@ -122,7 +136,7 @@ pub fn upgrade(
     }
 
     invariant if renames_nothing(renamings) {
-      renames.is_unchanged(Pair { base, site: site.config }, pair)
+      renames.is_unchanged(Pair { base, site: site.config }, pair) and deleted == site.deleted
     }
 
     asked = pair.raised.size
@@ -157,10 +171,14 @@ pub fn upgrade(
   } by {
     if is_one_setting(names, renamings) {
       place = names[renamings.size]
-      through_merge(
-        renamed, settled, standard, three_way.node, config, place, three_way.raised, last_raised,
-        decisions,
-      )
+      if deletions.is_refused(place, revived, last_raised, decisions) {
+        refusal_names_it(site.config, renamings, names, revived, last_raised, decisions)
+      } else {
+        through_merge(
+          renamed, settled, standard, three_way.node, config, place, three_way.raised, last_raised,
+          decisions,
+        )
+      }
     }
   }
 
@@ -169,22 +187,30 @@ pub fn upgrade(
 
 // Those of `places` that `site` only has by way of the renames.
 fn revived_among(places: [Path], site: Node, renamings: [List<Rename>]) -> Revived {
+  claim every place, sources in result { is_revived(place, sources, site, renamings) }
+
   var revived = Revived()
   for place in places {
-    var sources = List<Path>(), has_stayed = site.at(place) is not none
-    for renaming in renamings {
-      for rename in renaming {
-        if place.starts_with(rename.from) { has_stayed = false }
-        if place.starts_with(rename.to) or rename.to.starts_with(place) {
-          sources.push(rename.from)
-        }
-      }
-    }
-
-    if not has_stayed { revived[place] = sources }
+    is_vacated = renamings.any(renaming => renaming.any(rename => place.starts_with(rename.from)))
+    if site.at(place) is not none and not is_vacated { continue }
+    revived[place] = sources_of(place, renamings)
   }
 
   revived
+}
+
+// The old names of the settings that are renamed to `place`, into it, or to a group around it.
+fn sources_of(place: [Step], renamings: [List<Rename>]) -> List<Path> {
+  claim has_sources(place, result, renamings)
+
+  var sources = List<Path>()
+  for renaming in renamings {
+    for rename in renaming {
+      if place.starts_with(rename.to) or rename.to.starts_with(place) { sources.push(rename.from) }
+    }
+  }
+
+  sources
 }
 
 // Those of `renamings` that an upgrade made, given the ones that it `skipped`.
@@ -222,9 +248,9 @@ pub fn undo(
   renamings: [List<Rename>],
   decisions: Decisions,
 ) -> Outcome {
-  // A site that hasn't been edited gets back exactly the configuration that it had.
-  claim if old current.config == after.config and old current.deleted == after.deleted {
-    identical(result.content.config, before.config) and result.raised.is_empty()
+  // A site that hasn't been edited gets back exactly what it had and what it remembered.
+  claim if old current == after {
+    identical(result.content, before) and result.raised.is_empty()
   }
 
   // Every value that was set since ends up under its setting's old name, unless it's given up.
@@ -238,6 +264,24 @@ pub fn undo(
       result.raised,
       decisions,
     )
+  }
+
+  if current == after {
+    prove every names: List<Path> {
+      keeps_value(
+        after.config,
+        current.config,
+        before.config,
+        backward(renamings),
+        names,
+        [],
+        decisions,
+      )
+    } by {
+      if names.size > 0 { tree.equal_values(current.config, after.config, names[0]) }
+    }
+
+    return Outcome { content: before, raised: [] }
   }
 
   deleted_earlier = Set.of(after.deleted)

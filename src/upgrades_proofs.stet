@@ -38,3 +38,56 @@ proof fn through_merge(
       or is_overruled(place, renamed.raised + raised + held_back, decisions)
   }
 }
+
+spec fn has_sources(place: [Step], sources: [Path], renamings: [List<Rename>]) -> Bool {
+  every renaming in renamings {
+    every rename in renaming {
+      if rename.to.is_prefix_of(place) or place.is_prefix_of(rename.to) { sources.has(rename.from) }
+    }
+  }
+}
+
+// Nothing of the site's stays at `place`, and `sources` has every rename that can lead there.
+spec fn is_revived(place: [Step], sources: [Path], site: Node, renamings: [List<Rename>]) -> Bool {
+  has_sources(place, sources, renamings)
+    and (found_at(site, place) is none
+      or any renaming in renamings { not renames.is_untouched(renaming, place) })
+}
+
+// Either none of the first `versions` renames a setting, or its name starts with one's new name.
+proof fn last_rename(names: [Path], renamings: [List<Rename>], versions: Int) {
+  require is_one_setting(names, renamings) and 0 <= versions <= renamings.size
+  claim (names[versions] == names[0]
+      and every i in 0..versions { renames.is_untouched(renamings[i], names[0]) })
+    or any i in 0..versions {
+      any rename in renamings[i] {
+        rename.from.is_prefix_of(names[i]) and rename.to.is_prefix_of(names[versions])
+      }
+    }
+
+  if versions > 0 { last_rename(names, renamings, versions - 1) }
+}
+
+// A setting that's held back with a revived one came by a rename that the conflict names.
+proof fn refusal_names_it(
+  site: Node,
+  renamings: [List<Rename>],
+  names: [Path],
+  revived: Revived,
+  raised: [Raised],
+  decisions: Decisions,
+) {
+  require is_one_setting(names, renamings)
+  require every place, sources in revived { is_revived(place, sources, site, renamings) }
+  require deletions.is_refused(names[renamings.size], revived, raised, decisions)
+  claim found_at(site, names[0]) is none or is_given_up(names, raised, decisions)
+
+  last_rename(names, renamings, renamings.size)
+  prove every place: Path {
+    if place.is_prefix_of(names[0]) and found_at(site, place) is none {
+      found_at(site, names[0]) is none
+    }
+  } by {
+    tree.found_in_parts(site, place, names[0])
+  }
+}
