@@ -51,7 +51,6 @@ fn add_extra_paths(
 
   (:group(children) | :list(children, _)) = node else return
   for step, child in children {
-    invariant path == old path
     invariant every place: Path {
       found.has(place)
         == ((old found).has(place)
