@@ -29,7 +29,8 @@
 - Two conflicts are identical if their path, kind and all three sides are. A decision holds for any
   site that has that conflict in that rollout, now or later.
 - To treat one site in a group differently, commit the others and then change the decision.
-- Deciding a blocked rename can uncover another conflict.
+- Deciding a blocked rename can uncover another conflict. Deciding a conflict inside a setting that a
+  rename brings back can change what would come back, which is then asked about again.
 - A place that's kept from a rename gets none of that wave's changes, except to the settings that a
   later version's renames move into it or out of it.
 - An approval lapses if the site is edited or reassigned, its merged result changes, or its lead is

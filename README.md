@@ -101,17 +101,22 @@ needs more gets 409 `too_many_deleted`.
 - A site with no customizations becomes exactly the new standard, with nothing to decide.
 - Every value that a client set ends up under its setting's new name, through the renames of any
   number of versions. There are two exceptions: a conflict at or around one of its names was decided
-  for the standard, or a blocked rename of it wasn't.
+  for the standard, or a conflict that has it in `renamed_from` wasn't.
 - If nothing is renamed, whatever the client deleted from the starting version is still missing,
-  unless a conflict at or around it was decided for the standard.
-- Reversing a site that hasn't been edited gives back the configuration that it had. If it has been,
-  every value that was set since follows the renames back, with the same two exceptions. Working out
-  which renames to take back is only tested.
+  unless a conflict at or around it was decided for the standard. In an upgrade, so is each deleted
+  setting or item that the site remembers, and any new item with a deleted one's id. The site goes on
+  remembering a deletion for as long as it's missing.
+- Reversing a site that hasn't been edited asks nothing, and gives back the configuration that it had
+  and the deletions that it remembered. If it has been, every value that was set since follows the
+  renames back, with the same two exceptions. Working out which renames to take back is only tested.
 
-These are about configurations in memory, and about values: not the order of a list, or an empty
-list, group or item. Reading and writing JSON, giving the merge the right versions, what a conflict
-shows, which conflicts share a decision, and that a customized site gets the standard's changes at
-all are only tested.
+**Proved, of an edit** that isn't refused: the site then remembers just what it removed and what was
+deleted before, apart from what it put back.
+
+These are about configurations in memory. What a client set means a value: not the order of a list,
+or an empty list, group or item. Reading and writing JSON, giving the merge the right versions, what
+a conflict shows, which conflicts share a decision, deletions across renames, and that a customized
+site gets the standard's changes at all are only tested.
 
 **Proved, of who can do what**
 - A lead gets the same answers and refusals whatever other leads' sites there are, and whatever
@@ -129,13 +134,14 @@ all are only tested.
 **Checked on every change, before it's saved**
 - A site only gets a newer standard if its lead approved that exact result for its current revision.
 - A wave or a reversal is an engineer's, and changes the version of all of its sites.
-- An edit doesn't add to a site's deleted items beyond their limit.
+- An edit doesn't add to a site's deletions beyond their limit.
 
 **Tested**
 - With generated histories of a site, which have edits, several standards, waves that skip versions
   or don't, reversals, and a random decision for each conflict:
-  - Deletions follow renames, and a deleted item stays away, even from another list, until someone
-    takes a side of a conflict that shows it.
+  - Deletions follow renames. A deleted setting stays away, and a deleted item stays out of every
+    list, until someone takes a side of a conflict that shows it.
+  - A site remembers just the settings that its client deleted.
   - A client's value is only lost by a decision on a conflict that shows it. A list or a group that
     they put in a value's place, even an empty one, isn't added to without a conflict.
   - The standard's values arrive wherever the client has no say, and an old one only stays by a
@@ -143,8 +149,9 @@ all are only tested.
   - A reversal gives back each value that no later edit touched, takes later edits back to their
     old names, and forgets no deletion.
 - With generated lists: items that a client reordered keep that order, and renames into a list's
-  items don't change it.
-- By examples: identical conflicts are grouped.
+  items don't change it, even if they're blocked.
+- By examples: identical conflicts are grouped, and a site that was saved without its deleted
+  settings has deleted those that it lacks.
 - On the whole server: races, crashes and disk faults in a wave, each route with another lead's
   sites, and that nothing done to those changes what a lead is told. test/largest.py runs the
   largest sites, and slow/most_sites.sh runs 500 of them. test/limits.py runs the most deletions
