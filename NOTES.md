@@ -60,7 +60,7 @@
 - A reversal only asks about what was deleted since its wave. It gives back all that the site
   remembered before the wave, even if an edit has forgotten that since.
 - An item stays in its renamed list with all of its fields, even if the list's new name once had a
-  deleted item with that id.
+  deleted item with that id. If a rename also leads into it, that one's fields are asked about.
 - The order of an object's names doesn't matter, and they come back sorted. Numbers are compared as
   written, so 1.0 isn't 1. A null is a value, and not a deletion.
 - A list in which only some items have an id, or two have the same one, is refused.

@@ -5,6 +5,7 @@
 import error
 import ./conflicts { Conflict, Decisions, is_overruled, Raised, raise }
 import ./paths { Path, Step }
+import ./renames { Rename }
 import ./tree { found_at, Node, value_at }
 
 pub fn is_item(path: [Step]) -> Bool { path.last() is some(:item(_)) }
@@ -144,12 +145,25 @@ fn disputed(raised: [Raised]) -> List<Path> {
   })
 }
 
-// Those of `deleted` that renames have left `site` with, and that need no conflict of their own.
-// Either one of `raised` shows it, or it's part of an item that the site has kept under a new name.
-pub fn accounted_for(deleted: [Path], site: Node, raised: [Raised]) -> List<Path> {
-  present = deleted.filter(path => site.at(path) is not none)
-  places = Set.of(disputed(raised) + present.filter(path => is_item(path)))
-  present.filter(path => is_within(path, places))
+// Those of `deleted` that `site` has once `renaming` is made, and that need no conflict of their
+// own. Either one of `raised` shows it, or it was accounted for `earlier`, or it's part of an item
+// that came in a renamed list, with nothing renamed into it.
+pub fn accounted_for(
+  deleted: [Path],
+  site: Node,
+  raised: [Raised],
+  earlier: [Path],
+  renaming: [Rename] = [],
+) -> List<Path> {
+  (present, known) = (deleted.filter(path => site.at(path) is not none), Set.of(earlier))
+  carried = present.filter(path => {
+    is_item(path)
+      and not known.has(path)
+      and not renaming.any(rename => rename.to.starts_with(path))
+  })
+
+  places = Set.of(disputed(raised) + carried)
+  present.filter(path => is_item(path) or known.has(path) or is_within(path, places))
 }
 
 // The deleted settings that renames have put back, each with the old names of what moved there.

@@ -144,7 +144,8 @@ pub fn upgrade(
     skipped.push(pair.skipped)
     deleted = renames.follow(renaming, deleted)
     accounted = renames.follow(renaming, accounted)
-      + deletions.accounted_for(deleted, pair.site, pair.raised[asked..])
+    accounted =
+      deletions.accounted_for(deleted, pair.site, pair.raised[asked..], accounted, renaming)
   }
 
   spec renamed = pair
@@ -153,7 +154,7 @@ pub fn upgrade(
   spec (settled, three_way) = (pair.base, merged)
   var config = merged.node else panic("all three versions have a root")
 
-  excused = Set.of(accounted + deletions.accounted_for(deleted, pair.site, merged.raised))
+  excused = Set.of(deletions.accounted_for(deleted, pair.site, merged.raised, accounted))
   present = deleted.filter(path => pair.site.at(path) is not none and not excused.has(path))
   revived = revived_among(present, site.config, renamings)
   held_back =

@@ -77,6 +77,14 @@ test "an item stays in its renamed list, though the list's new name once had a d
   expect outcome.gives(menu("x=1")) and outcome.content.deleted == []
 }
 
+test "a rename into such an item doesn't bring back the deleted one's field unasked" {
+  base = config(`{"a":1,"n":[{"id":"x"}]}`)
+  site = Content { config: base, deleted: [path("m[x]"), path("m[x].n")] }
+  versions = each(["n>m a>m[x].n", ""], ["n>m", "a>m[x].n"])
+  expect upgrade(base, site, versions.map(written => renamed(written)), config(menu("x=1")), Map())
+    .gives(menu("x"), "setting_returns m[x].n")
+}
+
 test "a deleted item doesn't come back in another list by way of a rename of its field" {
   base = menu("b=1")
   standard = config(`{"foot":[{"id":"b","label":2,"n":1},{"id":"c"}],"m":[]}`)
