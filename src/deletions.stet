@@ -145,25 +145,32 @@ fn disputed(raised: [Raised]) -> List<Path> {
   })
 }
 
-// Those of `deleted` that `site` has once `renaming` is made, and that need no conflict of their
-// own. Either one of `raised` shows it, or it was accounted for `earlier`, or it's part of an item
-// that came in a renamed list, with nothing renamed into it.
-pub fn accounted_for(
+// The positions in `deleted` of those that `site` has, and that aren't `excused`.
+pub fn unexcused(deleted: [Path], site: Node, excused: Set<Int>) -> List<Int> {
+  var found = List<Int>()
+  for at, path in deleted {
+    if site.at(path) is not none and not excused.has(at) { found.push(at) }
+  }
+
+  found
+}
+
+// Adds those of `deleted` that `site` has once `renaming` is made, and that need no conflict of
+// their own. Either one of `raised` shows it, or it's part of an item that came in a renamed list,
+// with nothing renamed into it. They go by position, since a later rename can give two one path.
+pub fn excuse(
+  edit excused: Set<Int>,
   deleted: [Path],
   site: Node,
   raised: [Raised],
-  earlier: [Path],
   renaming: [Rename] = [],
-) -> List<Path> {
-  (present, known) = (deleted.filter(path => site.at(path) is not none), Set.of(earlier))
-  carried = present.filter(path => {
-    is_item(path)
-      and not known.has(path)
-      and not renaming.any(rename => rename.to.starts_with(path))
-  })
-
+) {
+  present = unexcused(deleted, site, excused)
+  carried = present
+    .map(at => deleted[at])
+    .filter(path => is_item(path) and not renaming.any(rename => rename.to.starts_with(path)))
   places = Set.of(disputed(raised) + carried)
-  present.filter(path => is_item(path) or known.has(path) or is_within(path, places))
+  excused.extend(present.filter(at => is_item(deleted[at]) or is_within(deleted[at], places)))
 }
 
 // The deleted settings that renames have put back, each with the old names of what moved there.

@@ -128,7 +128,7 @@ pub fn upgrade(
   }
 
   var pair = Pair { base, site: site.config }, deleted = site.deleted
-  var skipped = List<List<Rename>>(), accounted = List<Path>()
+  var skipped = List<List<Rename>>(), excused = Set<Int>()
   deleted_ids = deletions.ids(deleted).union(unwanted)
   for at, renaming in renamings {
     invariant every names: List<Path> {
@@ -143,9 +143,7 @@ pub fn upgrade(
     pair.rename(renaming, deleted_ids, decisions)
     skipped.push(pair.skipped)
     deleted = renames.follow(renaming, deleted)
-    accounted = renames.follow(renaming, accounted)
-    accounted =
-      deletions.accounted_for(deleted, pair.site, pair.raised[asked..], accounted, renaming)
+    deletions.excuse(edit excused, deleted, pair.site, pair.raised[asked..], renaming)
   }
 
   spec renamed = pair
@@ -154,8 +152,8 @@ pub fn upgrade(
   spec (settled, three_way) = (pair.base, merged)
   var config = merged.node else panic("all three versions have a root")
 
-  excused = Set.of(deletions.accounted_for(deleted, pair.site, merged.raised, accounted))
-  present = deleted.filter(path => pair.site.at(path) is not none and not excused.has(path))
+  deletions.excuse(edit excused, deleted, pair.site, merged.raised)
+  present = deletions.unexcused(deleted, pair.site, excused).map(at => deleted[at])
   revived = revived_among(present, site.config, renamings)
   held_back =
     deletions.hold_back(edit config, pair.site, deleted, merged.raised, decisions, revived)

@@ -134,6 +134,13 @@ test "a deleted setting that a blocked rename shows isn't asked about again" {
     .gives(standard, "rename_blocked g")
 }
 
+test "a kept place that a later version renames to a deleted setting is asked about there" {
+  base = config(`{"b":1}`)
+  site = customized(`{"a":1,"b":1}`, `{"g":2}`)
+  expect upgrade(base, site, [renamed("b>g"), renamed("g>a")], config(`{"a":1}`), Map())
+    .gives(`{}`, "rename_blocked g, setting_returns a")
+}
+
 test "a kept place that the standard has since dropped doesn't hide a deletion beside it" {
   base = `{"a":1,"b":1,"m":[]}`
   site = Content { config: config(`{"a":2,"m":[]}`), deleted: [path("m[x]")] }
