@@ -627,9 +627,11 @@ test "in any history, a deleted item is in no list until someone chooses to have
         }
         :committed(wave) => wave.outcome
         :reversed(Reversal { wave, outcome: undone, .. }) => {
-          // What the wave itself removed is given back, whatever has had its id since.
-          had = Set.of(ids_in(wave.before.config))
-          gone = gone.difference(had.difference(Set.of(ids_in(wave.outcome.content.config))))
+          // What the wave itself removed is given back, whatever has had its id since. If two lists
+          // had the id, that may be just one of their items.
+          (had, left) = (ids_in(wave.before.config), ids_in(wave.outcome.content.config))
+          removed = had.filter(id => not left.has(id) or had.count(other => other == id) > 1)
+          gone = gone.difference(Set.of(removed))
           undone
         }
       }
@@ -682,6 +684,33 @@ fn Outcome.was_told_to_have(self, trail: [Path]) -> Bool {
   })
 }
 
+// What the site has after `count` versions' renames, including what blocked ones were told to add.
+fn Wave.paths_after(self, count: Int) -> List<Path> {
+  var found = all_paths(@before.config).map(place => @trail(place)[count])
+  for raised in @outcome.raised {
+    if not (raised.takes_standard() and raised.conflict.kind is :rename_blocked) { continue }
+    for inside in all_paths(raised.conflict.standard else continue) {
+      for done in 1..count {
+        later = Wave { ..self, renamings: @renamings[done..count] }
+        found.push(later.destination(raised.conflict.path + inside))
+      }
+    }
+  }
+
+  found
+}
+
+// In some version, this field of a deleted item has the name of one that the site has.
+fn Wave.is_in_own_item(self, place: [Step]) -> Bool {
+  items = @before.deleted.filter(deleted => deleted.last() is some(:item(_)))
+  for count, name in @trail(place) {
+    is_in_item = items.any(item => is_within(name, @trail(item)[count]))
+    if is_in_item and @paths_after(count).has(name) { return true }
+  }
+
+  false
+}
+
 // Checks that none of the `gone` settings is back unasked, and returns their new names.
 fn Wave.follow_gone(self, gone: [Path]) -> List<Path> {
   had = all_paths(@before.config).map(place => @destination(place))
@@ -690,9 +719,7 @@ fn Wave.follow_gone(self, gone: [Path]) -> List<Path> {
     if @outcome.content.config.at(new) is none { continue }
 
     // The client's own setting may have that name, or be in an item that has a deleted one's.
-    is_in_deleted_item =
-      gone.any(item => item.last() is some(:item(_)) and is_within(new, @destination(item)))
-    is_own = had.has(new) and (@before.config.at(new) is not none or is_in_deleted_item)
+    is_own = (had.has(new) and @before.config.at(new) is not none) or @is_in_own_item(place)
     expect is_own or @outcome.was_told_to_have(@trail(place))
   }
 
