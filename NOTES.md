@@ -56,7 +56,8 @@
 - All that was inside a deleted setting or item is remembered too. So if a client puts back an item
   without one of its fields, that field is still deleted.
 - A site that was saved before settings were remembered counts as having deleted the settings of its
-  version that it lacks. So do the copies that its waves keep.
+  version that it lacks. So do the copies that its waves keep. If that puts it over the limit, an
+  edit can't add to its deletions, and one with `forget_deleted` has to bring it under.
 - A reversal only asks about what was deleted since its wave. It gives back all that the site
   remembered before the wave, even if an edit has forgotten that since.
 - An item stays in its renamed list with all of its fields, even if the list's new name once had a
