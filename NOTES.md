@@ -1,10 +1,13 @@
 # Notes
 
 ## Open questions
-- **Is a deleted setting back if a rename gives its path to another one?** Here it is, since a
-  setting is known by its path. So if a client deleted `help`, and the standard later renames `phone`
-  to `help` or to `help.phone`, that's `setting_returns`, and `keep_site` drops the phone too. It
-  could instead arrive with no conflict.
+- **Does "an item with the new id" mean the id that the deleted item has after the same version's
+  renames?** Here it does, since they happen at once. So if `blog` becomes `news` while `news` becomes
+  `press`, a client who deleted `news` has deleted `press`, and isn't asked. It could instead be
+  `rename_blocked`.
+- **What if a field's rename and a rename of one setting lead to the same field of an item?** Here
+  the standard is accepted, and the rename of one setting wins. If the client customized the other
+  field, that's `rename_blocked`. It could instead be refused, as two renames to one path.
 
 ## Rules that must always hold
 1. My client's customization is never lost unless someone explicitly decides to drop it.
@@ -17,6 +20,9 @@
    what each site had, plus any edits made since. If nobody has edited its sites, that asks nothing,
    and gives each one back what it remembered too.
 7. No other lead can see or change my sites.
+8. A renamed item stays one item, with all that my client did to it. It's never doubled, dropped or
+   brought back without a decision.
+9. A field's rename misses no item in its reach, unless a decision says so.
 
 ## Other rules
 - Engineers decide conflicts, once for the whole group. Each lead then approves or doesn't.
@@ -25,7 +31,8 @@
   waits for an engineer's decision.
 - A value that equals its standard's is no customization, and follows the standard from then on.
 - At the limit on deletions, the edit is refused. Nothing is forgotten unasked.
-- A rename of one item's field doesn't reach other items, such as the client's own.
+- A rename of one item's field doesn't reach other items, such as the client's own. A rename with
+  `in` does.
 - Two conflicts are identical if their path, kind and all three sides are. A decision holds for any
   site that has that conflict in that rollout, now or later.
 - To treat one site in a group differently, commit the others and then change the decision.
@@ -43,10 +50,20 @@
 - A reversal's decisions have to fit in one request, which is about 20,000 of them. With more
   conflicts than that, some of the sites have to be edited first.
 - A version's renames happen at once: `from` is a path in the previous standard, and `to` in the new.
-- A rename is of one setting or group, along with all that's inside it.
+- A rename is of one setting, group or item, along with all that's inside it, or of a field of every
+  item. Its `in` can't be an item or the whole configuration.
+- A deleted setting is back if a rename gives its path to another one. So if a client deleted `help`,
+  and the standard later renames `phone` to `help` or to `help.phone`, that's `setting_returns`, and
+  `keep_site` drops the phone too.
 - If both sides add a list or a group at one place, its contents are merged. If both put one in the
   place of another kind of thing, that's a conflict.
-- An item's id can't be renamed. A new id is a new item.
+- A new id, or an id in another list, is a new item unless a rename leads to it.
+- An item that's kept from its rename is the client's own, so it gets a field's rename, but not those
+  of its own fields or items that lead into its new path. What's renamed out of it still leaves.
+- A site that keeps an item from its rename, and has nothing at the new path, counts as having deleted
+  it there.
+- If `keep_site` drops a renamed list, the items that stay in that list go with it.
+- An item that a client has moved already is in a field rename's reach if its old path is.
 - An item that only one side places stays behind the shared item that it followed, the client's first.
 - A rename into an item never changes the order that its list would otherwise get.
 - An item counts as moved by the client if it has changed sides with any other.
