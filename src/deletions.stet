@@ -4,11 +4,9 @@
 // That includes all that was inside them, since a rename can take a setting out of its group.
 import error
 import ./conflicts { Conflict, Decisions, is_overruled, Raised, raise }
-import ./paths { Path, Step }
+import ./paths { is_item, Path, Step }
 import ./renames { Rename }
 import ./tree { found_at, Node, value_at }
-
-pub fn is_item(path: [Step]) -> Bool { path.last() is some(:item(_)) }
 
 fn is_within(path: [Step], places: Set<Path>) -> Bool {
   claim if result {

@@ -5,6 +5,8 @@ pub type Step = setting(Text) | item(Text)
 
 pub type Path = List<Step>
 
+pub fn is_item(path: [Step]) -> Bool { path.last() is some(:item(_)) }
+
 pub fn Step.label(self) -> Str {
   match self {
     :setting(name) | :item(name) => name

@@ -7,12 +7,14 @@ import ./tree { found_at, is_put, Node, room_for, value_at }
 
 part renames_proofs
 
-// `from` is a setting of one standard, and `to` is a setting of the next. A version's renames all
-// happen at once, so two settings can swap names, and a setting can be renamed along with its
-// group.
+// `from` is a setting of one standard, and `to` is a setting of the next, or else both are items. A
+// version's renames all happen at once, so two settings can swap names, and a setting can be
+// renamed along with its group.
 pub data Rename { from: Path, to: Path } where not from.is_empty() and not to.is_empty()
 
 pub fn Rename.inverse(self) -> Rename { Rename { from: @to, to: @from } }
+
+pub fn Rename.is_item(self) -> Bool { paths.is_item(@from) }
 
 pub spec fn is_one_to_one(renames: [Rename]) -> Bool {
   every j in 0..renames.size {
@@ -30,13 +32,17 @@ pub fn read_all(written: [(Text, Text)], previous: Node, next: Node) -> List<Ren
   for at, (from_text, to_text) in written {
     invariant every rename in renames { sources.has(rename.from) and targets.has(rename.to) }
 
-    from = setting_in(previous, from_text)
-      else fail invalid("renames[{at}].from", "isn't a setting of the previous standard")
-    to = setting_in(next, to_text)
-      else fail invalid("renames[{at}].to", "isn't a setting of the new standard")
+    from = path_in(previous, from_text)
+      else fail invalid("renames[{at}].from", "isn't a setting or item of the previous standard")
+    to = path_in(next, to_text)
+      else fail invalid("renames[{at}].to", "isn't a setting or item of the new standard")
+    if paths.is_item(from) != paths.is_item(to) {
+      fail invalid("renames[{at}].to", "must be an item if `from` is, and otherwise a setting")
+    }
+
     if sources.has(from) { fail invalid("renames[{at}].from", "is renamed twice") }
     if targets.has(to) {
-      fail invalid("renames[{at}].to", "is the new name of two settings")
+      fail invalid("renames[{at}].to", "is the new name of two settings or items")
     }
 
     sources.add(from)
@@ -47,9 +53,9 @@ pub fn read_all(written: [(Text, Text)], previous: Node, next: Node) -> List<Ren
   renames
 }
 
-fn setting_in(standard: Node, text: Str) -> Path? {
+fn path_in(standard: Node, text: Str) -> Path? {
   path = try paths.parse(text)
-  if path.last() is some(:setting(_)) and standard.at(path) is not none { path } else { none }
+  if standard.at(path) is not none { path } else { none }
 }
 
 fn invalid(field: Str, take reason: error.Sentence) -> error.Error {
@@ -313,10 +319,10 @@ fn Pair.obstacle(self, moving: Moving) -> Path? {
   if @is_plain_at(place) { none } else { place }
 }
 
-// An item that the move would make in the site, and whose id the client has deleted. The merge
-// couldn't hold it back, since by then the site would seem to have had it all along.
+// An item around `to` that the move would make in the site, and whose id the client has deleted.
+// The merge couldn't hold it back, since by then the site would seem to have had it all along.
 fn Pair.returning_item(self, to: [Step], deleted_ids: Set<Step>) -> Path? {
-  item = try paths.first_around(to, path => {
+  item = try paths.first_around(to[..to.size - 1], path => {
     deleted_ids.has(path[path.size - 1]) and @site.at(path) is none
   })
 

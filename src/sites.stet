@@ -146,7 +146,7 @@ pub fn view(state: State, viewer: Viewer, name: Str) -> SiteView {
 
 fn view_of(found: Found, standard: Node) -> SiteView {
   content = found.site.content.unpack(standard)
-  items = content.deleted.filter(path => deletions.is_item(path))
+  items = content.deleted.filter(path => paths.is_item(path))
   settings = deletions.outermost_settings(content.deleted)
   SiteView {
     summary: format.Flat(summary(found)),

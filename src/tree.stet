@@ -1,4 +1,5 @@
 // A configuration, as a tree of settings and list items.
+import ./ordering
 import ./paths { Path, Step }
 
 part tree_proofs
@@ -82,6 +83,33 @@ pub fn Node.unplace(edit self, path: [Step]) {
     if edit @child(step) is some(child) { child.unplace(path[1..]) }
   } else if edit self is :list(_, order) {
     order.retain(other => other != step)
+  }
+}
+
+// If there's a list at `path`, gives it `new_order`.
+pub fn Node.reorder(edit self, path: [Step], new_order: [Step]) {
+  claim every steps: Path { is_reordered(old self, self, steps) }
+
+  if path.size > 0 {
+    if edit @child(path[0]) is some(child) { child.reorder(path[1..], new_order) }
+  } else if edit self is :list(_, order) {
+    order = copy new_order
+  }
+}
+
+// In each list that `site` lacks, puts the unplaced items where `standard` has them.
+pub fn Node.place_deleted(edit self, site: read Node?, standard: Node) {
+  claim every steps: Path { is_reordered(old self, self, steps) }
+
+  if site is not some(:list(_, _)) and edit self is :list(items, order) {
+    order = ordering.weave(order, standard.steps().filter(step => items.has(step)), [])
+  }
+
+  if edit self is :group(children) | :list(children, _) {
+    for step, edit child in children {
+      // allow(may-not-terminate): each call is one level further down.
+      if standard.child(step) is some(theirs) { child.place_deleted(site?.child(step), theirs) }
+    }
   }
 }
 

@@ -1,6 +1,7 @@
 // Takes a site to another version of the standard: renames, then the merge, then deletions.
 import ./conflicts { Decisions, is_overruled, Raised }
 import ./deletions { keeps_out, Revived }
+import ./item_renames
 import ./merging
 import ./paths { Path, Step }
 import ./renames { is_left_behind, leads, own_value, Pair, Rename }
@@ -129,7 +130,6 @@ pub fn upgrade(
 
   var pair = Pair { base, site: site.config }, deleted = site.deleted
   var skipped = List<List<Rename>>(), excused = Set<Int>()
-  deleted_ids = deletions.ids(deleted).union(unwanted)
   for at, renaming in renamings {
     invariant every names: List<Path> {
       has_come(base, site.config, pair, renamings, at, names, decisions)
@@ -140,10 +140,15 @@ pub fn upgrade(
     }
 
     asked = pair.raised.size
-    pair.rename(renaming, deleted_ids, decisions)
-    skipped.push(pair.skipped)
     deleted = renames.follow(renaming, deleted)
+    item_renames.make(edit pair, renaming, deletions.ids(deleted).union(unwanted), decisions)
+    skipped.push(pair.skipped)
     deletions.excuse(edit excused, deleted, pair.site, pair.raised[asked..], renaming)
+  }
+
+  // Moving a deleted item into a deleted list isn't a change to that list.
+  if renamings.any(renaming => renaming.any(rename => rename.is_item())) {
+    pair.base.place_deleted(pair.site, standard)
   }
 
   spec renamed = pair

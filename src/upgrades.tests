@@ -359,7 +359,7 @@ test "every customized value is under its new name, unless its rename is in conf
 test "no deleted item is back while nothing is decided" (world: World) {
   versions = world.versions()
   outcome = versions.upgraded()
-  for place in versions.site.deleted.filter(deleted => deletions.is_item(deleted)) {
+  for place in versions.site.deleted.filter(deleted => paths.is_item(deleted)) {
     expect outcome.content.config.at(new_place(versions.renaming, place)) is none
   }
 }
@@ -668,7 +668,7 @@ test "in any history, a deleted item is remembered under its new name until the 
       place = wave.destination(deleted)
       if after.config.at(place) is none {
         expect after.deleted.has(place)
-      } else if deletions.is_item(place) {
+      } else if paths.is_item(place) {
         expect had.has(place) or wave.outcome.was_told_to_add(place[place.size - 1])
       }
     }
