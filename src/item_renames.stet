@@ -1,20 +1,126 @@
-// Renamed items. An item moves as a setting does, but it also has a place in its list.
-import ./conflicts { Decisions }
+// Renamed items. An item moves as a setting does, but it also has a place in its list, and it stays
+// there if its rename isn't made.
+import ./conflicts { Decisions, Raised }
+import ./deletions
 import ./ordering
 import ./paths { Path, Step }
-import ./renames { Pair, Rename }
+import ./renames { Doubts, Pair, Rename }
 import ./tree { Node }
 
-// Makes one version's renames.
-pub fn make(edit pair: Pair, all: [Rename], deleted_ids: Set<Step>, decisions: Decisions) {
-  if not all.any(rename => rename.is_item()) { return pair.rename(all, deleted_ids, decisions) }
-
-  before = copy pair
-  pair.rename(all, deleted_ids, decisions)
-  for (list, new_list), new_ids in within_lists(all, pair.skipped) {
-    keep_places(order_at(before.base, list), new_ids, edit pair.base, new_list)
-    keep_places(order_at(before.site, list), new_ids, edit pair.site, new_list)
+// Makes one version's renames, and takes the `deleted` paths through them. `unwanted` has the ids
+// of any other items that a rename mustn't bring back.
+pub fn make(
+  edit pair: Pair,
+  all: [Rename],
+  edit deleted: List<Path>,
+  unwanted: Set<Step>,
+  decisions: Decisions,
+) {
+  if not all.any(rename => rename.is_item()) {
+    pair.rename(all, Doubts { deleted_ids: deletions.ids(deleted).union(unwanted) }, decisions)
+    deleted = renames.follow(all, deleted)
+    return
   }
+
+  gone = renames.follow(all, deletions.still_absent(deleted, pair.site))
+  doubts = Doubts {
+    deleted_ids: deletions.ids(gone).union(unwanted),
+    items: doubtful(pair, all, gone),
+  }
+
+  // An item that stays in its old list may be in another rename's way, so they're all tried again.
+  var start = copy pair, tried = copy all, refused = List<Raised>(), staying = List<Rename>()
+  loop {
+    pair.rename(tried, doubts, decisions, refused)
+    (refusals, items) = refused_items(pair.raised[start.raised.size..], tried, start.site)
+    if items.is_empty() { break }
+
+    // Without a starting version, all of the item is the client's own.
+    for item in items { _ = start.base.detach(item.from) }
+    tried = without(tried, items)
+    refused += refusals
+    staying += items
+    pair = copy start
+  }
+
+  for (list, new_list), new_ids in within_lists(tried, pair.skipped) {
+    keep_places(order_at(start.base, list), new_ids, edit pair.base, new_list)
+    keep_places(order_at(start.site, list), new_ids, edit pair.site, new_list)
+  }
+
+  pair.skipped += Set.of(all).difference(Set.of(tried)).keys()
+  kept_out = deletions.still_absent(staying.map(item => item.to), pair.site)
+  deleted = renames.follow(tried, deleted) + kept_out
+}
+
+// The old paths of the items whose renames are blocked even if nothing's in their way. `gone` has
+// the new paths of what the client deleted.
+fn doubtful(pair: Pair, all: [Rename], gone: [Path]) -> Set<Path> {
+  items = all.filter(rename => rename.is_item())
+  old_lists = items.map(item => list_of(item.from))
+  (new_lists, replaced) = (renames.follow(all, old_lists), origins(all, items))
+  moved = moved_items(pair, old_lists + replaced.filter_map(place => place.map(at => list_of(at))))
+  (gone_ids, gone_paths) = (deletions.ids(gone), Set.of(gone))
+  var found = Set<Path>()
+  for at, Rename { from, to } in items {
+    was_deleted = gone_paths.has(to) or (id_of(from) != id_of(to) and gone_ids.has(id_of(to)))
+    loses_place = moved.has(from) and new_lists[at] != list_of(to)
+    replaces_moved = replaced[at] is some(other) and moved.has(other)
+    if replaces_moved or (pair.site.at(from) is not none and (was_deleted or loses_place)) {
+      found.add(from)
+    }
+  }
+
+  found
+}
+
+// For each of `items`, the old path of any other item that its list would bring to its new path.
+fn origins(all: [Rename], items: [Rename]) -> List<Path?> {
+  lists = renames.follow(all.map(rename => rename.inverse()), items.map(item => list_of(item.to)))
+  places = List.filled_by(items.size, at => lists[at] + [id_of(items[at].to)])
+  followed = renames.follow(all, places)
+  List.filled_by(items.size, at => {
+    if followed[at] == items[at].to and places[at] != items[at].from {
+      some(places[at])
+    } else {
+      none
+    }
+  })
+}
+
+// The items that the client has moved within any of `lists`.
+fn moved_items(pair: Pair, lists: [Path]) -> Set<Path> {
+  var moved = Set<Path>()
+  for list in Set.of(lists) {
+    for id in ordering.moved_items(order_at(pair.base, list), order_at(pair.site, list)) {
+      moved.add(list + [id])
+    }
+  }
+
+  moved
+}
+
+// Those of `raised` that keep one of `site`'s items from its rename, and those renames.
+fn refused_items(raised: [Raised], all: [Rename], site: Node) -> (List<Raised>, List<Rename>) {
+  items = all.filter(rename => rename.is_item() and site.at(rename.from) is not none)
+  sources = Set.of(items.map(item => item.from))
+  refusals = raised.filter(one => {
+    not one.takes_standard() and one.conflict.renamed_from.any(from => sources.has(from))
+  })
+
+  named = Set.of(refusals.flat_map(one => one.conflict.renamed_from))
+  (refusals, items.filter(item => named.has(item.from)))
+}
+
+// Leaves out the renames of `items`, and those that lead from inside one to inside its new path.
+fn without(all: [Rename], items: [Rename]) -> List<Rename> {
+  targets = Map.of(items, item => (item.from, item.to))
+  all.filter(rename => {
+    paths.first_around(
+      rename.from,
+      item => targets.get(item) is some(to) and rename.to.starts_with(to),
+    ) is none
+  })
 }
 
 fn list_of(item: [Step]) -> Path { item[..item.size - 1] }

@@ -73,3 +73,87 @@ test "a move between deleted lists asks nothing, wherever the item goes" {
   (base, standard) = (lists("a b", "c"), lists("a", each("x c", "c x")))
   expect upgraded(base, `{}`, ["m[b]>f[x]"], standard).gives(`{}`)
 }
+
+test "a blocked item stays as the client has it, or moves with the client's values" {
+  (site, taken, place) = each(
+    (lists("a b=2", "c x=3"), lists("a", "x=2 c"), "f[x]"),
+    (menu("a b=2"), lists("a", "x=2 c"), "f"),
+    (lists("b=2 a", "c"), lists("a", "x=2 c"), "f[x]"),
+  )
+  (base, standard, found) = (lists("a b=1", "c"), lists("a", "x=1 c"), "rename_blocked {place}")
+  kept = upgraded(base, site, ["m[b]>f[x]"], standard)
+  expect kept.gives(site, found) and kept.raised[0].conflict.renamed_from == [path("m[b]")]
+  expect kept.content.deleted.has(path("f[x]")) == (config(site).at(path("f[x]")) is none)
+  expect upgraded(base, site, ["m[b]>f[x]"], standard, :take_standard).gives(taken, found)
+}
+
+test "an item isn't given a deleted one's id or path unasked" {
+  (deleted, to, found) = each(
+    ("other[x]", "x", "rename_blocked f[x]"),
+    ("f[b]", "b", "rename_blocked f[b]"),
+    ("other[b]", "b", ""),
+  )
+  (base, standard) = (config(lists("b", "")), config(lists("", to)))
+  (site, renamings) =
+    (Content { config: base, deleted: [path(deleted)] }, [renamed("m[b]>f[{to}]")])
+  open = upgrades.upgrade(base, site, renamings, standard, Map())
+  expect open.gives(if found == "" { lists("", to) } else { lists("b", "") }, found)
+  expect upgrades.upgrade(base, site, renamings, standard, decide_all(open.raised, :take_standard))
+    .gives(lists("", to), found)
+}
+
+test "a deleted item that's renamed too isn't in the way" {
+  expect upgraded(menu("a b"), menu("a=1"), ["m[a]>m[b] m[b]>m[c]"], menu("b c")).gives(menu("b=1"))
+}
+
+test "a rename doesn't replace an item that the client moved, unasked" {
+  expect upgraded(menu("a b c"), menu("a c b"), ["m[a]>m[c]"], menu("c b"))
+    .gives(menu("a c b"), "rename_blocked m[c]")
+}
+
+test "an item that stays is in the way of one that's renamed to its old path" {
+  (site, renames, standard, found) = each(
+    (
+      lists("a=1 b=2 x=3", "c"),
+      "m[b]>m[x] m[a]>m[b]",
+      lists("b x", "c"),
+      "m[x], rename_blocked m[b]",
+    ),
+    (
+      lists("b=2 a=1", "c=3"),
+      "m[b]>f[c] f[c]>m[b]",
+      lists("a b", "c"),
+      "f[c], rename_blocked m[b]",
+    ),
+  )
+  expect upgraded(lists("a b", "c"), site, [renames], standard)
+    .gives(site, "rename_blocked {found}")
+}
+
+test "an item that stays keeps its fields, and its place in a renamed list" {
+  standard = `{"f":[{"id":"c"},{"id":"x","k":1}],"nav":[{"id":"a"}]}`
+  expect upgraded(menu("a b=1"), menu("b=2 a"), ["m>nav m[b]>f[x] m[b].n>f[x].k"], standard)
+    .gives(lists("b=2 a", "c").replace(`"m"`, `"nav"`), "rename_blocked f[x]")
+}
+
+test "one decision keeps an item, and drops a setting, that are both renamed into a deleted list" {
+  base = lists("b", "c").replace(`"m"`, `"a":1,"m"`)
+  site = menu("b").replace(`"m"`, `"a":2,"m"`)
+  expect upgraded(base, site, ["m[b]>f[x] a>f[c].n"], lists("", "c=1 x"))
+    .gives(menu("b"), "rename_blocked f")
+}
+
+test "a later version's rename doesn't double an item that stayed" {
+  (site, found) = each(
+    (lists("b a", "c"), "rename_blocked f[x]"),
+    (menu("a b"), "rename_blocked f, item_returns m[y]"),
+  )
+  expect upgraded(lists("a b", "c"), site, ["m[b]>f[x]", "f[x]>m[y]"], lists("a y", "c"))
+    .gives(site, found)
+}
+
+test "a deleted list comes back with its own items, and without another's deleted one" {
+  renames = "m[a]>f[y] m[b]>f[x] f[c]>f[z]"
+  expect upgraded(lists("a b", "c"), menu("b"), [renames], lists("", "x y z"), :take_standard)
+    .gives(lists("", "x z"), "rename_blocked f")
+}

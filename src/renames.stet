@@ -106,14 +106,16 @@ fn not_overridden(marks: [Mark]) -> List<Mark> {
 }
 
 // A kept place is still kept under its new name, unless something overwrites it. A setting that
-// moves into it, or out of it, is merged like any other.
-fn follow_marks(renames: [Rename], marks: [Mark]) -> List<Mark> {
+// moves into it, or out of it, is merged like any other. An item that's kept out is
+// among the `absent`, and it's kept out of its new place too.
+fn follow_marks(made: [Rename], absent: [Rename], marks: [Mark]) -> List<Mark> {
   if marks.is_empty() { return [] }
 
+  renames = made + absent.filter(rename => rename.is_item())
   current = not_overridden(marks)
   places = follow(renames, current.map(mark => mark.place))
   origins = follow(renames.map(rename => rename.inverse()), places)
-  var followed = renames.map(rename => Mark { place: rename.to, is_kept: false })
+  var followed = made.map(rename => Mark { place: rename.to, is_kept: false })
   for at, mark in current {
     if origins[at] == mark.place { followed.push(Mark { ..mark, place: places[at] }) }
   }
@@ -189,8 +191,18 @@ pub spec fn is_unchanged(before: Pair, after: Pair) -> Bool {
     and (after.marks.is_empty() or not before.marks.is_empty())
 }
 
-// `deleted_ids` has the last step of each item that the client has deleted.
-pub fn Pair.rename(edit self, renames: [Rename], deleted_ids: Set<Step>, decisions: Decisions) {
+// What blocks a rename even if nothing's in its way. `deleted_ids` has the last step of each item
+// that the client has deleted, and `items` has the old paths of items that have to be asked about.
+pub data Doubts { deleted_ids: Set<Step> = Set(), items: Set<Path> = Set() }
+
+// `refused` has conflicts from an earlier try, whose places the site keeps.
+pub fn Pair.rename(
+  edit self,
+  renames: [Rename],
+  doubts: Doubts,
+  decisions: Decisions,
+  refused: [Raised] = [],
+) {
   claim (old @raised).is_prefix_of(@raised)
   claim if renames.is_empty() { is_unchanged(old self, self) }
 
@@ -209,9 +221,13 @@ pub fn Pair.rename(edit self, renames: [Rename], deleted_ids: Set<Step>, decisio
   spec (emptied, lifted) = (self, all_moving)
   absent = all_moving.filter(moving => moving.is_absent()).map(moving => moving.rename)
   all_moving.retain(moving => not moving.is_absent())
-  all_moving.sort_by(moving => moving.rename.to.size)
-  @marks = follow_marks(all_moving.map(moving => moving.rename), @marks)
-  @land(all_moving, deleted_ids, decisions)
+  all_moving.sort_by(moving => (moving.rename.to.size, moving.turn()))
+  @marks = follow_marks(all_moving.map(moving => moving.rename), absent, @marks)
+  dropped = Set.of(refused.flat_map(one => one.conflict.renamed_from))
+  all_moving.retain(moving => not dropped.has(moving.rename.from))
+  @raised += refused
+  @land(all_moving, doubts, decisions)
+  for one in refused { @keep(one.conflict.path) }
   prove every place: Path {
     every new_place: Path {
       has_followed(old self, self, renames, place, new_place, decisions)
@@ -221,9 +237,27 @@ pub fn Pair.rename(edit self, renames: [Rename], deleted_ids: Set<Step>, decisio
   }
 
   @skipped += absent.filter(rename => @site.at(rename.to) is not none)
+  @skipped += renames.filter(rename => dropped.has(rename.from))
 }
 
 fn Moving.is_absent(self) -> Bool { @base is none and @site is none }
+
+// If a decision brings back a deleted list, its own items come with it, and no other deleted ones.
+fn Moving.turn(self) -> Int {
+  Rename { from, to } = @rename
+  if @site is not none or not @rename.is_item() { return 1 }
+  if from[..from.size - 1] == to[..to.size - 1] { 0 } else { 2 }
+}
+
+fn Pair.keep(edit self, place: Path) {
+  if paths.is_item(place) and @base.at(place) is none { @make_list_for(place) }
+  @marks.push(Mark { place, is_kept: true })
+}
+
+// An item's list is made before it's asked about, so that the decision is about that item alone.
+fn Pair.make_list_for(edit self, item: Path) {
+  if @site.at(item) is none { @attach(item, none, none) }
+}
 
 // Takes each setting out of its old place, in the order given.
 fn Pair.lift(edit self, renames: [Rename]) -> List<Moving> {
@@ -250,7 +284,7 @@ fn Pair.lift(edit self, renames: [Rename]) -> List<Moving> {
 }
 
 // Puts each setting in its new place, or asks if something of the client's is in the way.
-fn Pair.land(edit self, all_moving: [Moving], deleted_ids: Set<Step>, decisions: Decisions) {
+fn Pair.land(edit self, all_moving: [Moving], doubts: Doubts, decisions: Decisions) {
   claim goes_on(old self, self, decisions)
   claim if all_moving.is_empty() { is_unchanged(old self, self) }
   claim every moving in all_moving { has_landed(self, moving, decisions) }
@@ -267,9 +301,8 @@ fn Pair.land(edit self, all_moving: [Moving], deleted_ids: Set<Step>, decisions:
     place = paths.first_around(to, path => blocked.has(path)) else @obstacle(moving)
     if place is some(in_the_way) {
       wait(edit blocked, in_the_way, moving)
-    } else if @returning_item(to, deleted_ids) is some(item) {
-      // The item's list is made now, so that the decision is about that item alone.
-      @attach(item, none, none)
+    } else if @doubted_item(moving.rename, doubts) is some(item) {
+      @make_list_for(item)
       wait(edit blocked, item, moving)
     } else {
       @attach(to, moving.base, moving.site)
@@ -317,6 +350,11 @@ fn Pair.obstacle(self, moving: Moving) -> Path? {
   if moving.site is none and @site.at(to) is none { return none }
   place = @landing(to)
   if @is_plain_at(place) { none } else { place }
+}
+
+fn Pair.doubted_item(self, rename: Rename, doubts: Doubts) -> Path? {
+  @returning_item(rename.to, doubts.deleted_ids)
+    else if doubts.items.has(rename.from) { some(rename.to) } else { none }
 }
 
 // An item around `to` that the move would make in the site, and whose id the client has deleted.
@@ -406,7 +444,7 @@ fn Pair.ask(edit self, blocked_at: [Step], waiting: [Moving], decisions: Decisio
 
   // The conflict showed every item that they make, so none of those is asked about again.
   // allow(may-not-terminate): nothing is in the first one's way now, so fewer wait each time.
-  @land(waiting, Set(), decisions)
+  @land(waiting, Doubts {}, decisions)
   proof goes_on_twice(old self, cleared, self, decisions)
 }
 

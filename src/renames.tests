@@ -4,7 +4,7 @@ import ./tree_json
 
 fn renamed_pair(base: Str, site: Str, renames: Str, decisions: Decisions = Map()) -> Pair {
   var pair = Pair { base: config(base), site: config(site) }
-  pair.rename(renamed(renames), Set(), decisions)
+  pair.rename(renamed(renames), Doubts {}, decisions)
   pair
 }
 

@@ -140,8 +140,7 @@ pub fn upgrade(
     }
 
     asked = pair.raised.size
-    deleted = renames.follow(renaming, deleted)
-    item_renames.make(edit pair, renaming, deletions.ids(deleted).union(unwanted), decisions)
+    item_renames.make(edit pair, renaming, edit deleted, unwanted, decisions)
     skipped.push(pair.skipped)
     deletions.excuse(edit excused, deleted, pair.site, pair.raised[asked..], renaming)
   }
