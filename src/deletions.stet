@@ -4,17 +4,9 @@
 // That includes all that was inside them, since a rename can take a setting out of its group.
 import error
 import ./conflicts { Conflict, Decisions, is_overruled, Raised, raise }
-import ./paths { is_item, Path, Step }
+import ./paths { is_item, is_within, Path, Step }
 import ./renames { Rename }
 import ./tree { found_at, Node, value_at }
-
-fn is_within(path: [Step], places: Set<Path>) -> Bool {
-  claim if result {
-    any place: Path { places.has(place) and place.is_prefix_of(path) }
-  }
-
-  paths.first_around(path, place => places.has(place)) is not none
-}
 
 // `place` is inside `node`, which is at `path`, and not inside `other`.
 spec fn is_extra(node: Node?, other: Node?, path: [Step], place: [Step]) -> Bool {
@@ -169,6 +161,13 @@ pub fn excuse(
     .filter(path => is_item(path) and not renaming.any(rename => rename.to.starts_with(path)))
   places = Set.of(disputed(raised) + carried)
   excused.extend(present.filter(at => is_item(deleted[at]) or is_within(deleted[at], places)))
+}
+
+// Forgets those of `deleted` that are `excused`, as a wave to the last version would have.
+pub fn forget_excused(edit deleted: List<Path>, edit excused: Set<Int>) {
+  deleted =
+    List.filled_by(deleted.size, at => at).filter(at => not excused.has(at)).map(at => deleted[at])
+  excused = Set()
 }
 
 // The deleted settings that renames have put back, each with the old names of what moved there.

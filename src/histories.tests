@@ -25,7 +25,7 @@ pub data Reversal { wave: Wave, current: Content, outcome: Outcome }
 pub type Event = edited(before: Node, after: Node) | committed(Wave) | reversed(Reversal)
 
 pub fn Wave.undone(self, current: Content, decisions: Decisions = Map()) -> Outcome {
-  made = upgrades.renames_made(@renamings, @outcome.skipped)
+  made = upgrades.renames_made(@renamings, @outcome.skipped, @outcome.detours)
   upgrades.undo(@before, @outcome.content, current, made, decisions)
 }
 

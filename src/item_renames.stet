@@ -7,6 +7,54 @@ import ./paths { Path, Step }
 import ./renames { Doubts, Pair, Rename }
 import ./tree { Node }
 
+// Finds the items that the client has moved already, and moves them in the starting version too, so
+// that they're merged as the same items. Returns each one's old path and the path that it's at.
+pub fn catch_up(edit pair: Pair, all: [Rename], edit deleted: List<Path>) -> List<Rename> {
+  var ahead = List<Rename>()
+
+  // One that was inside another is only looked for once that one has been found.
+  loop {
+    found = moved_ahead(pair, renames.starting_from(ahead, all))
+    if found.is_empty() { return ahead }
+
+    moves = found.values()
+    for Rename { from, to } in moves {
+      pair.base.put(to, pair.base.detach(from), places_items: false)
+    }
+
+    for at, move in found { ahead.push(Rename { from: all[at].from, to: move.to }) }
+    sources = Set.of(moves.map(move => move.from))
+    pair.marks.retain(mark => not paths.is_within(mark.place, sources))
+
+    // The edit that moved an item was recorded as deleting all of it.
+    inside = deleted.filter(place => paths.is_within(place, sources))
+    deleted.retain(place => not paths.is_within(place, sources))
+    deleted += deletions.still_absent(renames.follow(moves, inside), pair.site)
+  }
+}
+
+// The outermost moves that the client has made, by the positions of their renames.
+fn moved_ahead(pair: Pair, all: [Rename]) -> Map<Int, Rename> {
+  lacked = List.filled_by(all.size, at => at).filter(at => {
+    all[at].is_item()
+      and pair.site.at(all[at].from) is none
+      and pair.base.at(all[at].from) is not none
+  })
+
+  var found = Map<Int, Rename>()
+  if lacked.is_empty() { return found }
+  for nth, origin in origins(all, lacked.map(at => all[at])) {
+    place = origin else continue
+    if pair.site.at(place) is not none and pair.base.at(place[..pair.base.room(place)]) is none {
+      found[lacked[nth]] = Rename { from: all[lacked[nth]].from, to: place }
+    }
+  }
+
+  sources = Set.of(found.values().map(move => move.from))
+  found.retain((_, move) => not paths.is_within(list_of(move.from), sources))
+  found
+}
+
 // Makes one version's renames, and takes the `deleted` paths through them. `unwanted` has the ids
 // of any other items that a rename mustn't bring back.
 pub fn make(

@@ -157,3 +157,36 @@ test "a deleted list comes back with its own items, and without another's delete
   expect upgraded(lists("a b", "c"), menu("b"), [renames], lists("", "x y z"), :take_standard)
     .gives(lists("", "x z"), "rename_blocked f")
 }
+
+test "an item that the client has moved already is merged as the same one, in their place" {
+  (site, expected, found) = each(
+    (lists("a", "x=1 c"), lists("a", "x=5 c"), ""),
+    (lists("a", "x=2 c"), lists("a", "x=2 c"), "both_changed f[x].n"),
+    (lists("a", "x c"), lists("a", "x c"), "client_deleted f[x].n"),
+  )
+  outcome = upgraded(lists("a b=1", "c"), site, ["m[b]>f[x]"], lists("a", "c x=5"))
+  expect outcome.gives(expected, found)
+  expect outcome.content.deleted == if found.starts_with("client") { [path("f[x].n")] } else { [] }
+}
+
+test "such an item follows the renames inside it, and later ones" {
+  base = `{"m":[{"id":"b","n":1,"sub":[{"id":"s"},{"id":"t"}]}]}`
+  site = `{"m":[{"id":"x","n":2,"sub":[{"id":"u"},{"id":"t"}]}]}`
+  versions = ["m[b]>m[x] m[b].n>m[x].k m[b].sub[s]>m[x].sub[u]", "m>nav m[x]>nav[y]"]
+  standard = `{"nav":[{"id":"y","k":1,"sub":[{"id":"u","new":0},{"id":"t"}]}]}`
+  outcome = upgraded(base, site, versions, standard)
+  expect outcome.gives(standard.replace("1", "2")) and outcome.content.deleted == []
+}
+
+test "an item that the standard always had at the new path isn't taken for the moved one" {
+  expect upgraded(menu("a=1 b=2"), menu("b=2"), ["m[a]>m[b]"], menu("b=1")).gives(menu(""))
+}
+
+test "a reversal leaves an item where the client had moved it, and takes back its field's rename" {
+  (base, site, renames) = (lists("b=1", ""), lists("", "x=2"), "m[b]>f[x] m[b].n>f[x].k")
+  wave = upgraded(base, site, [renames], lists("", "x=1").replace(`"n"`, `"k"`))
+  before = Content { config: config(base) }.edited(config(site))
+  current = wave.content.edited(config(lists("", "x=3").replace(`"n"`, `"k"`)))
+  made = upgrades.renames_made([renamed(renames)], wave.skipped, wave.detours)
+  expect upgrades.undo(before, wave.content, current, made, Map()).gives(lists("", "x=3"))
+}

@@ -915,3 +915,157 @@ test "no sequence of requests breaks a rule or panics" (seed: request_search.See
   set_time_limit(5m)
   request_search.run(with_standards, seed, set_up_lead_and_engineer)
 }
+
+// Eve is the engineer, and Ann leads every site.
+data Agency { eve: TestClient, ann: TestClient, ann_id: Text }
+
+fn set_up_versions(first: Str, second: Str, renames: Str) -> Agency {
+  eve = log_in("eve")
+  ann_id = add_member(eve, "ann")
+  expect eve.post("/standards", `{"config":` + first + `}`).status() == 201
+  expect submit_next(eve, 1, second, renames).status() == 201
+  Agency { eve, ann: log_in("ann"), ann_id }
+}
+
+fn submit_next(eve: TestClient, follows: Int, config: Str, renames: Str) -> Reply {
+  eve.post(
+    "/standards",
+    `{"follows":` + "{follows}" + `,"config":` + config + `,"renames":[` + renames + `]}`,
+  )
+}
+
+// Adds a site on version 1.
+fn Agency.add(self, site: Str, config: Str) {
+  expect add_site(@eve, site, @ann_id).status() == 201
+  expect @ann.put("/sites/{site}/config", edit_body(1, config)).status() == 200
+}
+
+// Each conflict's kind and path.
+fn Agency.asked(self, site: Str, version: Int = 2) -> Text {
+  seen = preview(@ann, site, version)
+  List
+    .filled_by(seen.int_at("conflicts.size"), at => {
+      seen.text_at("conflicts.{at}.kind") + " " + seen.text_at("conflicts.{at}.path")
+    })
+    .join(", ")
+}
+
+// Decides the site's first conflict, and returns what the site would become.
+fn Agency.decided(self, site: Str, choice: Str) -> Text {
+  id = preview(@ann, site).text_at("conflicts.0.id")
+  expect @eve.post("/rollouts/2/decisions", decisions_body(id, choice)).status() == 204
+  preview(@ann, site).json_at("config")
+}
+
+// Commits the site in a wave of its own, and returns it.
+fn Agency.committed(self, site: Str, version: Int = 2) -> Reply {
+  approve(@ann, site, version)
+  expect commit(@eve, [site], version).status() == 201
+  @ann.get("/sites/{site}")
+}
+
+const with_careers =
+  `{"footer":[{"id":"legal"}],"main":[{"id":"home"},{"id":"careers","label":"Careers","url":"/c"}]}`
+
+const with_jobs =
+  `{"footer":[{"id":"legal"},{"id":"jobs","label":"Careers","url":"/jobs"}],"main":[{"id":"home"}]}`
+
+fn set_up_careers() -> Agency {
+  set_up_versions(with_careers, with_jobs, `{"from":"main[careers]","to":"footer[jobs]"}`)
+}
+
+test "an item moves to another list with the client's changes, and back" with scenarios {
+  with_server(() => {
+    agency = set_up_careers()
+    agency.add("plain", with_careers)
+    agency.add("p", with_careers.replace("Careers", "Join us"))
+    agency.add("q", with_careers.replace("/c", "/work"))
+    expect agency.committed("p").json_at("config") == with_jobs.replace("Careers", "Join us")
+    expect agency.committed("plain").json_at("config") == with_jobs
+
+    expect agency.asked("q") == "both_changed footer[jobs].url"
+    seen = preview(agency.ann, "q")
+    expect ["base", "site", "standard"].map(side => seen.text_at("conflicts.0.{side}"))
+      == ["/c", "/work", "/jobs"]
+
+    customize(agency.ann, "p", "Join us", "Hiring")
+    expect reverse_wave(agency.eve, 1).status() == 200
+    expect config_of(agency.ann, "p") == with_careers.replace("Careers", "Hiring")
+  })
+}
+
+test "an item that the client moved, or whose new list they deleted, waits for a decision"
+    with scenarios {
+  with_server(() => {
+    agency = set_up_careers()
+    reordered = with_careers.replace(`{"id":"home"},`, "").replace(`"/c"}`, `"/c"},{"id":"home"}`)
+    agency.add("r", reordered)
+    expect agency.asked("r") == "rename_blocked footer[jobs]"
+    expect preview(agency.ann, "r").json_at("conflicts.0.renamed_from") == `["main[careers]"]`
+    expect agency.decided("r", "take_standard") == with_jobs
+    expect agency.decided("r", "keep_site") == reordered
+    expect agency.committed("r").json_at("deleted_items") == `["footer[jobs]"]`
+
+    no_footer = with_careers.replace(`"footer":[{"id":"legal"}],`, "")
+    agency.add("s", no_footer)
+    expect agency.asked("s") == "rename_blocked footer"
+    expect agency.decided("s", "keep_site") == no_footer
+  })
+}
+
+test "a client who has made the move already isn't asked" with scenarios {
+  with_server(() => {
+    agency = set_up_careers()
+    moved = `{"footer":[{"id":"jobs","label":"Join us","url":"/c"},{"id":"legal"}],"main":[{"id":"home"}]}`
+    agency.add("t", moved)
+    expect agency.asked("t") == ""
+    site = agency.committed("t")
+    expect site.json_at("config") == moved.replace("/c", "/jobs")
+      and site.json_at("deleted_items") == "[]"
+
+    customize(agency.ann, "t", "Join us", "Hiring")
+    kill()
+    start([])
+    expect reverse_wave(agency.eve, 1).status() == 200
+    expect config_of(agency.ann, "t") == moved.replace("Join us", "Hiring")
+  })
+}
+
+const with_blog = `{"m":[{"id":"home"},{"id":"blog","label":"Blog"},{"id":"contact"}]}`
+
+fn set_up_blog() -> Agency {
+  set_up_versions(with_blog, with_blog.replace("blog", "news"), `{"from":"m[blog]","to":"m[news]"}`)
+}
+
+test "an item with a new id keeps its place, or stays deleted" with scenarios {
+  with_server(() => {
+    agency = set_up_blog()
+    blog_first = `{"m":[{"id":"blog","label":"Blog"},{"id":"home"},{"id":"contact"}]}`
+    no_blog = `{"m":[{"id":"home"},{"id":"contact"}]}`
+    agency.add("first", blog_first)
+    agency.add("gone", no_blog)
+    expect agency.asked("first") == "" and agency.asked("gone") == ""
+    site = agency.committed("gone")
+    expect site.json_at("config") == no_blog and site.json_at("deleted_items") == `["m[news]"]`
+    expect agency.committed("first").json_at("config") == blog_first.replace("blog", "news")
+
+    third = with_blog.replace("blog", "news").replace("Blog", "News")
+    expect submit_next(agency.eve, 2, third, "").status() == 201
+    expect agency.asked("gone", version: 3) == "client_deleted m[news]"
+    expect reverse_wave(agency.eve, 1).status() == 200
+    expect agency.ann.get("/sites/gone").json_at("deleted_items") == `["m[blog]"]`
+    expect agency.asked("gone", version: 3) == "client_deleted m[news]"
+  })
+}
+
+test "a client's own item with the new id blocks the rename" with scenarios {
+  with_server(() => {
+    agency = set_up_blog()
+    journal = with_blog.replace("Blog", "Journal")
+    both = journal.replace("}]", `},{"id":"news","label":"Press"}]`)
+    agency.add("both", both)
+    expect agency.asked("both") == "rename_blocked m[news]"
+    expect agency.decided("both", "keep_site") == both
+    expect agency.decided("both", "take_standard") == journal.replace("blog", "news")
+  })
+}

@@ -59,3 +59,11 @@ pub fn first_around(path: [Step], is_wanted: fn([Step]) -> Bool) -> Path? {
 
   none
 }
+
+pub fn is_within(path: [Step], places: Set<Path>) -> Bool {
+  claim if result {
+    any place: Path { places.has(place) and place.is_prefix_of(path) }
+  }
+
+  first_around(path, place => places.has(place)) is not none
+}

@@ -81,6 +81,13 @@ pub fn follow(renames: [Rename], places: [Path]) -> List<Path> {
   moved
 }
 
+// The renames as they are for a site that has already made the moves in `ahead`.
+pub fn starting_from(ahead: [Rename], renames: [Rename]) -> List<Rename> {
+  if ahead.is_empty() { return renames }
+  sources = follow(ahead, renames.map(rename => rename.from))
+  List.filled_by(renames.size, at => Rename { from: sources[at], to: renames[at].to })
+}
+
 fn follow_one(targets: Map<Path, Path>, place: Path) -> Path {
   claim is_looked_up(targets, place, result)
 

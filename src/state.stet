@@ -10,7 +10,7 @@ import ./paths { Path }
 import ./renames { Rename }
 import ./tree { Node }
 import ./tree_json
-import ./upgrades { Content }
+import ./upgrades { Content, Detour }
 
 // A member with this role is an engineer. Every other member is an account lead.
 pub const engineer_role = 1
@@ -67,13 +67,14 @@ pub data Wave { version: Int, sites: List<Text>, by: Text, at: Moment, reversal:
 pub data Reversal { by: Text, at: Moment, decisions: Decisions }
 
 // What a wave did to one site. `skipped` has the renames that it didn't make there, which can't be
-// worked out later, since a decision may be changed.
+// worked out later, since a decision may be changed. Nor can its `detours`.
 pub data Move {
   from_version: Int,
   before: Packed,
   after: Packed,
   approved_by: Text,
   skipped: List<List<Rename>> = [],
+  detours: Frozen<List<Detour>> = Frozen.of([]),
 }
 
 pub type State {

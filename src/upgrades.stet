@@ -16,9 +16,19 @@ pub fn Content.edited(self, take config: Node) -> Content {
   Content { deleted: deletions.after_edit(@deleted, @config, config), config }
 }
 
+// How one version's renames went in a site. `ahead` has the items that its client had moved
+// already.
+pub data Detour { ahead: List<Rename> = [] }
+
 // `content` keeps the site's side of any conflict that's undecided.
-// `skipped` has the renames that weren't made in this site, for each version in turn.
-pub data Outcome { content: Content, raised: List<Raised>, skipped: List<List<Rename>> = [] }
+// `skipped` has the renames that weren't made in this site, for each version in turn, as `detours`
+// is.
+pub data Outcome {
+  content: Content,
+  raised: List<Raised>,
+  skipped: List<List<Rename>> = [],
+  detours: List<Detour> = [],
+}
 
 pub fn Outcome.open_conflicts(self) -> Int { @raised.count(raised => raised.choice is none) }
 
@@ -129,7 +139,7 @@ pub fn upgrade(
   }
 
   var pair = Pair { base, site: site.config }, deleted = site.deleted
-  var skipped = List<List<Rename>>(), excused = Set<Int>()
+  var skipped = List<List<Rename>>(), detours = List<Detour>(), excused = Set<Int>()
   for at, renaming in renamings {
     invariant every names: List<Path> {
       has_come(base, site.config, pair, renamings, at, names, decisions)
@@ -140,7 +150,19 @@ pub fn upgrade(
     }
 
     asked = pair.raised.size
-    item_renames.make(edit pair, renaming, edit deleted, unwanted, decisions)
+    if renaming.any(rename => rename.is_item()) {
+      deletions.forget_excused(edit deleted, edit excused)
+    }
+
+    ahead = item_renames.catch_up(edit pair, renaming, edit deleted)
+    item_renames.make(
+      edit pair,
+      renames.starting_from(ahead, renaming),
+      edit deleted,
+      unwanted,
+      decisions,
+    )
+    detours.push(Detour { ahead })
     skipped.push(pair.skipped)
     deletions.excuse(edit excused, deleted, pair.site, pair.raised[asked..], renaming)
   }
@@ -185,7 +207,7 @@ pub fn upgrade(
     }
   }
 
-  Outcome { content: Content { config, deleted }, raised, skipped }
+  Outcome { content: Content { config, deleted }, raised, skipped, detours }
 }
 
 // Those of `places` that `site` only has by way of the renames.
@@ -216,9 +238,14 @@ fn sources_of(place: [Step], renamings: [List<Rename>]) -> List<Path> {
   sources
 }
 
-// Those of `renamings` that an upgrade made, given the ones that it `skipped`.
-pub fn renames_made(renamings: [List<Rename>], skipped: [List<Rename>]) -> List<List<Rename>> {
+// The renames that an upgrade made, given its `detours` and the ones that it `skipped`.
+pub fn renames_made(
+  renamings: [List<Rename>],
+  skipped: [List<Rename>],
+  detours: [Detour] = [],
+) -> List<List<Rename>> {
   var made = copy renamings
+  for at, detour in detours { made[at] = renames.starting_from(detour.ahead, made[at]) }
   for at, unmade in skipped {
     sources = Set.of(unmade.map(rename => rename.from))
     made[at].retain(rename => not sources.has(rename.from))

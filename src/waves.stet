@@ -84,6 +84,7 @@ fn commit_site(edit state: State, tx: Tx, rollout: Rollout, wave: Int, name: Str
     after,
     approved_by: approval.by,
     skipped: review.outcome.skipped,
+    detours: Frozen.of(review.outcome.detours),
   })
 
   state.approvals.remove((rollout.version, name))
@@ -154,7 +155,7 @@ fn restore_site(
     move.before.unpack(earlier.value),
     move.after.unpack(later.value),
     found.site.content.unpack(later.value),
-    upgrades.renames_made(renamings, move.skipped),
+    upgrades.renames_made(renamings, move.skipped, move.detours.value),
     decisions,
   )
   found.site.version = move.from_version
