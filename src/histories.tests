@@ -5,7 +5,7 @@
 import random
 import ./conflicts { Choice, Decisions }
 import ./paths { Path, Step }
-import ./renames { Rename }
+import ./renames { Rename, Renaming }
 import ./samples { path }
 import ./tree { Node }
 import ./tree_json
@@ -15,7 +15,7 @@ import ./upgrades { Content, Outcome }
 pub data Wave {
   base: Node,
   before: Content,
-  renamings: List<List<Rename>>,
+  renamings: List<Renaming>,
   standard: Node,
   outcome: Outcome,
 }
@@ -196,7 +196,8 @@ fn History.commit(edit self) {
 
 fn History.commit_to(edit self, version: Int) {
   (base, before, standard) = (@versions[@site_version].config, @site, @versions[version].config)
-  renamings = @versions[@site_version + 1..version + 1].map(next => next.renaming)
+  renamings =
+    @versions[@site_version + 1..version + 1].map(next => Renaming { paths: next.renaming })
   outcome =
     decided(edit @rng, decisions => upgrades.upgrade(base, before, renamings, standard, decisions))
 

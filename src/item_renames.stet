@@ -4,17 +4,17 @@ import ./conflicts { Decisions, Raised }
 import ./deletions
 import ./ordering
 import ./paths { Path, Step }
-import ./renames { Doubts, Pair, Rename }
+import ./renames { Doubts, Pair, Rename, Renaming }
 import ./tree { Node }
 
 // Finds the items that the client has moved already, and moves them in the starting version too, so
 // that they're merged as the same items. Returns each one's old path and the path that it's at.
-pub fn catch_up(edit pair: Pair, all: [Rename], edit deleted: List<Path>) -> List<Rename> {
+pub fn catch_up(edit pair: Pair, all: Renaming, edit deleted: List<Path>) -> List<Rename> {
   var ahead = List<Rename>()
 
   // One that was inside another is only looked for once that one has been found.
   loop {
-    found = moved_ahead(pair, renames.starting_from(ahead, all))
+    found = moved_ahead(pair, all.starting_from(ahead))
     if found.is_empty() { return ahead }
 
     moves = found.values()
@@ -22,7 +22,7 @@ pub fn catch_up(edit pair: Pair, all: [Rename], edit deleted: List<Path>) -> Lis
       pair.base.put(to, pair.base.detach(from), places_items: false)
     }
 
-    for at, move in found { ahead.push(Rename { from: all[at].from, to: move.to }) }
+    for at, move in found { ahead.push(Rename { from: all.paths[at].from, to: move.to }) }
     sources = Set.of(moves.map(move => move.from))
     pair.marks.retain(mark => not paths.is_within(mark.place, sources))
 
@@ -34,19 +34,19 @@ pub fn catch_up(edit pair: Pair, all: [Rename], edit deleted: List<Path>) -> Lis
 }
 
 // The outermost moves that the client has made, by the positions of their renames.
-fn moved_ahead(pair: Pair, all: [Rename]) -> Map<Int, Rename> {
-  lacked = List.filled_by(all.size, at => at).filter(at => {
-    all[at].is_item()
-      and pair.site.at(all[at].from) is none
-      and pair.base.at(all[at].from) is not none
+fn moved_ahead(pair: Pair, all: Renaming) -> Map<Int, Rename> {
+  lacked = List.filled_by(all.paths.size, at => at).filter(at => {
+    all.paths[at].is_item()
+      and pair.site.at(all.paths[at].from) is none
+      and pair.base.at(all.paths[at].from) is not none
   })
 
   var found = Map<Int, Rename>()
   if lacked.is_empty() { return found }
-  for nth, origin in origins(all, lacked.map(at => all[at])) {
+  for nth, origin in origins(all, lacked.map(at => all.paths[at])) {
     place = origin else continue
     if pair.site.at(place) is not none and pair.base.at(place[..pair.base.room(place)]) is none {
-      found[lacked[nth]] = Rename { from: all[lacked[nth]].from, to: place }
+      found[lacked[nth]] = Rename { from: all.paths[lacked[nth]].from, to: place }
     }
   }
 
@@ -59,18 +59,18 @@ fn moved_ahead(pair: Pair, all: [Rename]) -> Map<Int, Rename> {
 // of any other items that a rename mustn't bring back.
 pub fn make(
   edit pair: Pair,
-  all: [Rename],
+  all: Renaming,
   edit deleted: List<Path>,
   unwanted: Set<Step>,
   decisions: Decisions,
 ) {
-  if not all.any(rename => rename.is_item()) {
+  if not all.moves_items() {
     pair.rename(all, Doubts { deleted_ids: deletions.ids(deleted).union(unwanted) }, decisions)
-    deleted = renames.follow(all, deleted)
+    deleted = all.follow(deleted)
     return
   }
 
-  gone = renames.follow(all, deletions.still_absent(deleted, pair.site))
+  gone = all.follow(deletions.still_absent(deleted, pair.site))
   doubts = Doubts {
     deleted_ids: deletions.ids(gone).union(unwanted),
     items: doubtful(pair, all, gone),
@@ -85,7 +85,7 @@ pub fn make(
 
     // Without a starting version, all of the item is the client's own.
     for item in items { _ = start.base.detach(item.from) }
-    tried = without(tried, items)
+    tried.paths = without(tried.paths, items)
     refused += refusals
     staying += items
     pair = copy start
@@ -96,17 +96,17 @@ pub fn make(
     keep_places(order_at(start.site, list), new_ids, edit pair.site, new_list)
   }
 
-  pair.skipped += Set.of(all).difference(Set.of(tried)).keys()
+  pair.skipped += Set.of(all.paths).difference(Set.of(tried.paths)).keys()
   kept_out = deletions.still_absent(staying.map(item => item.to), pair.site)
-  deleted = renames.follow(tried, deleted) + kept_out
+  deleted = tried.follow(deleted) + kept_out
 }
 
 // The old paths of the items whose renames are blocked even if nothing's in their way. `gone` has
 // the new paths of what the client deleted.
-fn doubtful(pair: Pair, all: [Rename], gone: [Path]) -> Set<Path> {
-  items = all.filter(rename => rename.is_item())
+fn doubtful(pair: Pair, all: Renaming, gone: [Path]) -> Set<Path> {
+  items = all.paths.filter(rename => rename.is_item())
   old_lists = items.map(item => list_of(item.from))
-  (new_lists, replaced) = (renames.follow(all, old_lists), origins(all, items))
+  (new_lists, replaced) = (all.follow(old_lists), origins(all, items))
   moved = moved_items(pair, old_lists + replaced.filter_map(place => place.map(at => list_of(at))))
   (gone_ids, gone_paths) = (deletions.ids(gone), Set.of(gone))
   var found = Set<Path>()
@@ -123,10 +123,10 @@ fn doubtful(pair: Pair, all: [Rename], gone: [Path]) -> Set<Path> {
 }
 
 // For each of `items`, the old path of any other item that its list would bring to its new path.
-fn origins(all: [Rename], items: [Rename]) -> List<Path?> {
-  lists = renames.follow(all.map(rename => rename.inverse()), items.map(item => list_of(item.to)))
+fn origins(all: Renaming, items: [Rename]) -> List<Path?> {
+  lists = all.inverse().follow(items.map(item => list_of(item.to)))
   places = List.filled_by(items.size, at => lists[at] + [id_of(items[at].to)])
-  followed = renames.follow(all, places)
+  followed = all.follow(places)
   List.filled_by(items.size, at => {
     if followed[at] == items[at].to and places[at] != items[at].from {
       some(places[at])
@@ -149,8 +149,8 @@ fn moved_items(pair: Pair, lists: [Path]) -> Set<Path> {
 }
 
 // Those of `raised` that keep one of `site`'s items from its rename, and those renames.
-fn refused_items(raised: [Raised], all: [Rename], site: Node) -> (List<Raised>, List<Rename>) {
-  items = all.filter(rename => rename.is_item() and site.at(rename.from) is not none)
+fn refused_items(raised: [Raised], all: Renaming, site: Node) -> (List<Raised>, List<Rename>) {
+  items = all.paths.filter(rename => rename.is_item() and site.at(rename.from) is not none)
   sources = Set.of(items.map(item => item.from))
   refusals = raised.filter(one => {
     not one.takes_standard() and one.conflict.renamed_from.any(from => sources.has(from))
@@ -180,11 +180,11 @@ fn order_at(root: Node, list: [Step]) -> List<Step> {
 }
 
 // The new ids of the items that were renamed within one list, by its old path and its new one.
-fn within_lists(all: [Rename], skipped: [Rename]) -> Map<(Path, Path), Map<Step, Step>> {
+fn within_lists(all: Renaming, skipped: [Rename]) -> Map<(Path, Path), Map<Step, Step>> {
   unmade = Set.of(skipped)
-  items = all.filter(rename => rename.is_item() and not unmade.has(rename))
+  items = all.paths.filter(rename => rename.is_item() and not unmade.has(rename))
   var found = Map<(Path, Path), Map<Step, Step>>()
-  for at, list in renames.follow(all, items.map(rename => list_of(rename.from))) {
+  for at, list in all.follow(items.map(rename => list_of(rename.from))) {
     Rename { from, to } = items[at]
     if list == list_of(to) {
       found.get_or_insert((list_of(from), list), Map())[id_of(from)] = id_of(to)

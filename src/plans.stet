@@ -4,7 +4,7 @@ import error
 import server/store
 import ./access { Found }
 import ./conflicts { Decisions }
-import ./renames { Rename }
+import ./renames { Renaming }
 import ./state { Approval, Decision, fingerprint, pack, Packed, Site, Standard }
 import ./tree { Node }
 import ./upgrades { Outcome }
@@ -25,8 +25,8 @@ pub fn rollout(standards: Standards, decided: DecisionRows, version: Int) -> Rol
 }
 
 // The renames of each version after `from`, up to and including `to`.
-pub fn renamings(standards: Standards, from: Int, to: Int) -> List<List<Rename>> {
-  standards.all().after(from).through(to).map(row => row.value().renames)
+pub fn renamings(standards: Standards, from: Int, to: Int) -> List<Renaming> {
+  standards.all().after(from).through(to).map(row => row.value().renaming())
 }
 
 // Returns none if the site is on this version already, or a later one.

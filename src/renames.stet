@@ -16,6 +16,27 @@ pub fn Rename.inverse(self) -> Rename { Rename { from: @to, to: @from } }
 
 pub fn Rename.is_item(self) -> Bool { paths.is_item(@from) }
 
+// All of one version's renames.
+pub data Renaming { paths: List<Rename> = [] }
+
+pub fn Renaming.inverse(self) -> Renaming {
+  Renaming { paths: @paths.map(rename => rename.inverse()) }
+}
+
+pub fn Renaming.moves_items(self) -> Bool { @paths.any(rename => rename.is_item()) }
+
+// Where each of `places` is once the renames are made.
+pub fn Renaming.follow(self, places: [Path]) -> List<Path> { follow(@paths, places) }
+
+// The renames as they are for a site that has already made the moves in `ahead`.
+pub fn Renaming.starting_from(self, ahead: [Rename]) -> Renaming {
+  if ahead.is_empty() { return self }
+  sources = follow(ahead, @paths.map(rename => rename.from))
+  Renaming {
+    paths: List.filled_by(@paths.size, at => Rename { from: sources[at], to: @paths[at].to }),
+  }
+}
+
 pub spec fn is_one_to_one(renames: [Rename]) -> Bool {
   every j in 0..renames.size {
     every i in 0..j {
@@ -79,13 +100,6 @@ pub fn follow(renames: [Rename], places: [Path]) -> List<Path> {
   }
 
   moved
-}
-
-// The renames as they are for a site that has already made the moves in `ahead`.
-pub fn starting_from(ahead: [Rename], renames: [Rename]) -> List<Rename> {
-  if ahead.is_empty() { return renames }
-  sources = follow(ahead, renames.map(rename => rename.from))
-  List.filled_by(renames.size, at => Rename { from: sources[at], to: renames[at].to })
 }
 
 fn follow_one(targets: Map<Path, Path>, place: Path) -> Path {
@@ -205,21 +219,22 @@ pub data Doubts { deleted_ids: Set<Step> = Set(), items: Set<Path> = Set() }
 // `refused` has conflicts from an earlier try, whose places the site keeps.
 pub fn Pair.rename(
   edit self,
-  renames: [Rename],
+  renaming: Renaming,
   doubts: Doubts,
   decisions: Decisions,
   refused: [Raised] = [],
 ) {
   claim (old @raised).is_prefix_of(@raised)
-  claim if renames.is_empty() { is_unchanged(old self, self) }
+  claim if renaming.paths.is_empty() { is_unchanged(old self, self) }
 
   // A value that the client set follows its setting, unless there's a conflict about that.
   claim every place: Path {
     every new_place: Path {
-      has_followed(old self, self, renames, place, new_place, decisions)
+      has_followed(old self, self, renaming.paths, place, new_place, decisions)
     }
   }
 
+  renames = renaming.paths
   @skipped = []
 
   // A setting leaves before the group around it does, and arrives after.
@@ -237,7 +252,7 @@ pub fn Pair.rename(
   for one in refused { @keep(one.conflict.path) }
   prove every place: Path {
     every new_place: Path {
-      has_followed(old self, self, renames, place, new_place, decisions)
+      has_followed(old self, self, renaming.paths, place, new_place, decisions)
     }
   } by {
     followed(old self, emptied, self, renames, innermost_first, lifted, place, new_place, decisions)

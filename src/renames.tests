@@ -68,7 +68,7 @@ test "blocked renames don't share a decision if it would drop different values" 
 }
 
 test "a path follows the innermost rename around it" {
-  expect follow(renamed("g>h g.a>b"), [path("g.a[i]"), path("g.c"), path("ga")])
+  expect renamed("g>h g.a>b").follow([path("g.a[i]"), path("g.c"), path("ga")])
     == [path("b[i]"), path("h.c"), path("ga")]
 }
 

@@ -2,7 +2,7 @@
 import json
 import ./conflicts { Choice, Decisions, Raised }
 import ./paths { Path }
-import ./renames { Rename }
+import ./renames { Rename, Renaming }
 import ./tree { Node }
 import ./tree_json
 
@@ -28,11 +28,13 @@ pub fn decide_all(raised: [Raised], choice: Choice) -> Decisions {
 }
 
 // Renames, written as in "a>b g.x>y".
-pub fn renamed(written: Str) -> List<Rename> {
-  written.words().map(word => {
+pub fn renamed(written: Str) -> Renaming {
+  all = written.words().map(word => {
     (from, to) = word.cut('>')
     Rename { from: path(from), to: path(to else panic("a rename has a >")) }
   })
+
+  Renaming { paths: all }
 }
 
 pub fn path(text: Str) -> Path { paths.parse(text) else panic("the path is well formed") }

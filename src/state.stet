@@ -7,7 +7,7 @@ import server/store
 import ./conflicts { Choice, Decisions }
 import ./deletions
 import ./paths { Path }
-import ./renames { Rename }
+import ./renames { Rename, Renaming }
 import ./tree { Node }
 import ./tree_json
 import ./upgrades { Content, Detour }
@@ -22,6 +22,8 @@ pub data Standard {
   submitted_by: Text,
   submitted_at: Moment,
 }
+
+pub fn Standard.renaming(self) -> Renaming { Renaming { paths: @renames } }
 
 // A site's Content as it's stored. As a tree it would take some twenty times the memory, in the
 // site and twice more for every wave. `config` is canonical JSON, so equal texts are equal trees.

@@ -4,7 +4,7 @@ import ./deletions { keeps_out, Revived }
 import ./item_renames
 import ./merging
 import ./paths { Path, Step }
-import ./renames { is_left_behind, leads, own_value, Pair, Rename }
+import ./renames { is_left_behind, leads, own_value, Pair, Rename, Renaming }
 import ./tree { found_at, Node, value_at }
 
 part upgrades_proofs
@@ -33,9 +33,9 @@ pub data Outcome {
 pub fn Outcome.open_conflicts(self) -> Int { @raised.count(raised => raised.choice is none) }
 
 // `names` has one setting's path in the starting version, and then in each later one.
-pub spec fn is_one_setting(names: [Path], renamings: [List<Rename>]) -> Bool {
+pub spec fn is_one_setting(names: [Path], renamings: [Renaming]) -> Bool {
   names.size == renamings.size + 1
-    and every i in 0..renamings.size { leads(renamings[i], names[i], names[i + 1]) }
+    and every i in 0..renamings.size { leads(renamings[i].paths, names[i], names[i + 1]) }
 }
 
 // A conflict over the setting went to the standard, or its rename is in conflict and wasn't made.
@@ -50,7 +50,7 @@ pub spec fn keeps_value(
   base: Node,
   site: Node,
   after: Node,
-  renamings: [List<Rename>],
+  renamings: [Renaming],
   names: [Path],
   raised: [Raised],
   decisions: Decisions,
@@ -73,8 +73,8 @@ pub spec fn keeps_deletion(
   found_at(after, place) is none or is_overruled(place, raised, decisions)
 }
 
-pub spec fn renames_nothing(renamings: [List<Rename>]) -> Bool {
-  every renaming in renamings { renaming.is_empty() }
+pub spec fn renames_nothing(renamings: [Renaming]) -> Bool {
+  every renaming in renamings { renaming.paths.is_empty() }
 }
 
 // `renamings` has the renames of each version after `base`, up to and including `standard`.
@@ -82,7 +82,7 @@ pub spec fn renames_nothing(renamings: [List<Rename>]) -> Bool {
 pub fn upgrade(
   base: Node,
   site: Content,
-  renamings: [List<Rename>],
+  renamings: [Renaming],
   standard: Node,
   decisions: Decisions,
   unwanted: Set<Step> = Set(),
@@ -138,37 +138,11 @@ pub fn upgrade(
     return Outcome { content: Content { config: standard }, raised: [] }
   }
 
-  var pair = Pair { base, site: site.config }, deleted = site.deleted
-  var skipped = List<List<Rename>>(), detours = List<Detour>(), excused = Set<Int>()
-  for at, renaming in renamings {
-    invariant every names: List<Path> {
-      has_come(base, site.config, pair, renamings, at, names, decisions)
-    }
-
-    invariant if renames_nothing(renamings) {
-      renames.is_unchanged(Pair { base, site: site.config }, pair) and deleted == site.deleted
-    }
-
-    asked = pair.raised.size
-    if renaming.any(rename => rename.is_item()) {
-      deletions.forget_excused(edit deleted, edit excused)
-    }
-
-    ahead = item_renames.catch_up(edit pair, renaming, edit deleted)
-    item_renames.make(
-      edit pair,
-      renames.starting_from(ahead, renaming),
-      edit deleted,
-      unwanted,
-      decisions,
-    )
-    detours.push(Detour { ahead })
-    skipped.push(pair.skipped)
-    deletions.excuse(edit excused, deleted, pair.site, pair.raised[asked..], renaming)
-  }
+  var carried = carry(base, site, renamings, unwanted, decisions)
+  var pair = take carried.pair, deleted = take carried.deleted, excused = take carried.excused
 
   // Moving a deleted item into a deleted list isn't a change to that list.
-  if renamings.any(renaming => renaming.any(rename => rename.is_item())) {
+  if renamings.any(renaming => renaming.moves_items()) {
     pair.base.place_deleted(pair.site, standard)
   }
 
@@ -207,16 +181,71 @@ pub fn upgrade(
     }
   }
 
-  Outcome { content: Content { config, deleted }, raised, skipped, detours }
+  Outcome {
+    content: Content { config, deleted },
+    raised,
+    skipped: carried.skipped,
+    detours: carried.detours,
+  }
+}
+
+// A site after every version's renames. `excused` has the positions in `deleted` of those that are
+// back, and need no conflict of their own.
+data Carried {
+  pair: Pair,
+  deleted: List<Path>,
+  excused: Set<Int>,
+  skipped: List<List<Rename>>,
+  detours: List<Detour>,
+}
+
+fn carry(
+  base: Node,
+  site: Content,
+  renamings: [Renaming],
+  unwanted: Set<Step>,
+  decisions: Decisions,
+) -> Carried {
+  claim every names: List<Path> {
+    has_come(base, site.config, result.pair, renamings, renamings.size, names, decisions)
+  }
+
+  claim if renames_nothing(renamings) {
+    renames.is_unchanged(Pair { base, site: site.config }, result.pair)
+      and result.deleted == site.deleted
+  }
+
+  var pair = Pair { base, site: site.config }, deleted = site.deleted
+  var skipped = List<List<Rename>>(), detours = List<Detour>(), excused = Set<Int>()
+  for at, renaming in renamings {
+    invariant every names: List<Path> {
+      has_come(base, site.config, pair, renamings, at, names, decisions)
+    }
+
+    invariant if renames_nothing(renamings) {
+      renames.is_unchanged(Pair { base, site: site.config }, pair) and deleted == site.deleted
+    }
+
+    asked = pair.raised.size
+    if renaming.moves_items() { deletions.forget_excused(edit deleted, edit excused) }
+    ahead = item_renames.catch_up(edit pair, renaming, edit deleted)
+    item_renames.make(edit pair, renaming.starting_from(ahead), edit deleted, unwanted, decisions)
+    detours.push(Detour { ahead })
+    skipped.push(pair.skipped)
+    deletions.excuse(edit excused, deleted, pair.site, pair.raised[asked..], renaming.paths)
+  }
+
+  Carried { pair, deleted, excused, skipped, detours }
 }
 
 // Those of `places` that `site` only has by way of the renames.
-fn revived_among(places: [Path], site: Node, renamings: [List<Rename>]) -> Revived {
+fn revived_among(places: [Path], site: Node, renamings: [Renaming]) -> Revived {
   claim every place, sources in result { is_revived(place, sources, site, renamings) }
 
   var revived = Revived()
   for place in places {
-    is_vacated = renamings.any(renaming => renaming.any(rename => place.starts_with(rename.from)))
+    is_vacated =
+      renamings.any(renaming => renaming.paths.any(rename => place.starts_with(rename.from)))
     if site.at(place) is not none and not is_vacated { continue }
     revived[place] = sources_of(place, renamings)
   }
@@ -225,12 +254,12 @@ fn revived_among(places: [Path], site: Node, renamings: [List<Rename>]) -> Reviv
 }
 
 // The old names of the settings that are renamed to `place`, into it, or to a group around it.
-fn sources_of(place: [Step], renamings: [List<Rename>]) -> List<Path> {
+fn sources_of(place: [Step], renamings: [Renaming]) -> List<Path> {
   claim has_sources(place, result, renamings)
 
   var sources = List<Path>()
   for renaming in renamings {
-    for rename in renaming {
+    for rename in renaming.paths {
       if place.starts_with(rename.to) or rename.to.starts_with(place) { sources.push(rename.from) }
     }
   }
@@ -240,15 +269,15 @@ fn sources_of(place: [Step], renamings: [List<Rename>]) -> List<Path> {
 
 // The renames that an upgrade made, given its `detours` and the ones that it `skipped`.
 pub fn renames_made(
-  renamings: [List<Rename>],
+  renamings: [Renaming],
   skipped: [List<Rename>],
   detours: [Detour] = [],
-) -> List<List<Rename>> {
+) -> List<Renaming> {
   var made = copy renamings
-  for at, detour in detours { made[at] = renames.starting_from(detour.ahead, made[at]) }
+  for at, detour in detours { made[at] = made[at].starting_from(detour.ahead) }
   for at, unmade in skipped {
     sources = Set.of(unmade.map(rename => rename.from))
-    made[at].retain(rename => not sources.has(rename.from))
+    made[at].paths.retain(rename => not sources.has(rename.from))
   }
 
   made
@@ -260,12 +289,13 @@ pub spec fn is_inverse(back: [Rename], renaming: [Rename]) -> Bool {
   }
 }
 
-pub fn backward(renamings: [List<Rename>]) -> List<List<Rename>> {
+pub fn backward(renamings: [Renaming]) -> List<Renaming> {
   // `undo`'s claim rests on this: the last version comes first, and each rename leads back.
-  claim result.size == renamings.size
-    and every i in 0..renamings.size { is_inverse(result[i], renamings[renamings.size - 1 - i]) }
+  claim result.size == renamings.size and every i in 0..renamings.size {
+    is_inverse(result[i].paths, renamings[renamings.size - 1 - i].paths)
+  }
 
-  renamings.reversed().map(renaming => renaming.map(rename => rename.inverse()))
+  renamings.reversed().map(renaming => renaming.inverse())
 }
 
 // Reverses the upgrade that turned `before` into `after`, for a site that now has `current`. It's
@@ -275,7 +305,7 @@ pub fn undo(
   before: Content,
   after: Content,
   take current: Content,
-  renamings: [List<Rename>],
+  renamings: [Renaming],
   decisions: Decisions,
 ) -> Outcome {
   // A site that hasn't been edited gets back exactly what it had and what it remembered.
@@ -320,7 +350,7 @@ pub fn undo(
 
   // A rename mustn't lead back into an item that was deleted before the wave. Few go through any
   // item, so the site seldom has to be searched.
-  steps = Set.of(renamings.flat_map(renaming => renaming.flat_map(rename => rename.from)))
+  steps = Set.of(renamings.flat_map(renaming => renaming.paths.flat_map(rename => rename.from)))
   unwanted =
     deletions.missing_from(deletions.ids(before.deleted).intersection(steps), before.config)
   var outcome =

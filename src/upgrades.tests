@@ -119,7 +119,7 @@ test "a rename only brings back a deleted setting by one decision, which shows a
   open = upgrade(base, site, renamings, config(standard), Map())
   expect open.gives(kept, "setting_returns {found}")
   expect open.raised[0].conflict.standard == config(taken).at(path(found))
-  expect open.raised[0].conflict.renamed_from == renamings[0].map(rename => rename.from)
+  expect open.raised[0].conflict.renamed_from == renamings[0].paths.map(rename => rename.from)
 
   expect upgrade(base, site, renamings, config(standard), decide_all(open.raised, :take_standard))
     .gives(taken, "setting_returns {found}")
@@ -312,7 +312,7 @@ fn World.versions(self) -> Versions {
 }
 
 fn Versions.upgraded(self, decisions: Decisions = Map()) -> Outcome {
-  upgrade(@base, @site, [@renaming], @standard, decisions)
+  upgrade(@base, @site, [Renaming { paths: @renaming }], @standard, decisions)
 }
 
 fn is_within(place: [Step], ancestor: [Step]) -> Bool {
@@ -372,13 +372,14 @@ test "however it's decided, an upgrade is well formed and can be undone exactly"
   after = versions.upgraded(decide_all(versions.upgraded().raised, choice)).content
   expect tree_json.read_saved(tree_json.text(after.config)) == after.config
 
-  undone = undo(versions.site, after, after, [versions.renaming], Map())
+  undone = undo(versions.site, after, after, [Renaming { paths: versions.renaming }], Map())
   expect undone.content == versions.site and undone.raised.is_empty()
 
   var edited = copy after, expected = copy versions.site
   edited.config.put(path("own"), :value("1"))
   expected.config.put(path("own"), :value("1"))
-  expect undo(versions.site, after, edited, [versions.renaming], Map()).content == expected
+  expect undo(versions.site, after, edited, [Renaming { paths: versions.renaming }], Map()).content
+    == expected
 }
 
 type Id = a | b | c | d | e
@@ -407,7 +408,13 @@ test "renames into a list's items change neither its order nor the conflicts ove
   // A later version renames the list.
   standard.put(path("n"), standard.detach(path("m")))
   orders = [renaming, []].map(first => {
-    outcome = upgrade(base, Content { config: site }, [first, renamed("m>n")], standard, Map())
+    outcome = upgrade(
+      base,
+      Content { config: site },
+      [Renaming { paths: first }, renamed("m>n")],
+      standard,
+      Map(),
+    )
     (outcome.content.config.at(path("n"))?.steps(), outcome.raised.map(raised => raised.id))
   })
 
@@ -454,7 +461,7 @@ test "however they're decided, renames into bare items don't change their order"
 // Where `place` is before the wave, and after each of its versions.
 fn Wave.trail(self, place: [Step]) -> List<Path> {
   var trail: List<Path> = [place]
-  for renaming in @renamings { trail.push(new_place(renaming, trail[trail.size - 1])) }
+  for renaming in @renamings { trail.push(new_place(renaming.paths, trail[trail.size - 1])) }
   trail
 }
 
@@ -835,7 +842,7 @@ test "in any history, a reversal keeps each later value unless someone chose to 
 
 fn Wave.inverted(self) -> Wave {
   made = renames_made(@renamings, @outcome.skipped).reversed()
-  Wave { ..self, renamings: made.map(renaming => renaming.map(rename => rename.inverse())) }
+  Wave { ..self, renamings: made.map(renaming => renaming.inverse()) }
 }
 
 // Where `place` is after the wave, and as each of its versions is undone.

@@ -6,7 +6,7 @@ spec fn has_come(
   base: Node,
   site: Node,
   pair: Pair,
-  renamings: [List<Rename>],
+  renamings: [Renaming],
   versions: Int,
   names: [Path],
   decisions: Decisions,
@@ -39,28 +39,28 @@ proof fn through_merge(
   }
 }
 
-spec fn has_sources(place: [Step], sources: [Path], renamings: [List<Rename>]) -> Bool {
+spec fn has_sources(place: [Step], sources: [Path], renamings: [Renaming]) -> Bool {
   every renaming in renamings {
-    every rename in renaming {
+    every rename in renaming.paths {
       if rename.to.is_prefix_of(place) or place.is_prefix_of(rename.to) { sources.has(rename.from) }
     }
   }
 }
 
 // Nothing of the site's stays at `place`, and `sources` has every rename that can lead there.
-spec fn is_revived(place: [Step], sources: [Path], site: Node, renamings: [List<Rename>]) -> Bool {
+spec fn is_revived(place: [Step], sources: [Path], site: Node, renamings: [Renaming]) -> Bool {
   has_sources(place, sources, renamings)
     and (found_at(site, place) is none
-      or any renaming in renamings { not renames.is_untouched(renaming, place) })
+      or any renaming in renamings { not renames.is_untouched(renaming.paths, place) })
 }
 
 // Either none of the first `versions` renames a setting, or its name starts with one's new name.
-proof fn last_rename(names: [Path], renamings: [List<Rename>], versions: Int) {
+proof fn last_rename(names: [Path], renamings: [Renaming], versions: Int) {
   require is_one_setting(names, renamings) and 0 <= versions <= renamings.size
   claim (names[versions] == names[0]
-      and every i in 0..versions { renames.is_untouched(renamings[i], names[0]) })
+      and every i in 0..versions { renames.is_untouched(renamings[i].paths, names[0]) })
     or any i in 0..versions {
-      any rename in renamings[i] {
+      any rename in renamings[i].paths {
         rename.from.is_prefix_of(names[i]) and rename.to.is_prefix_of(names[versions])
       }
     }
@@ -71,7 +71,7 @@ proof fn last_rename(names: [Path], renamings: [List<Rename>], versions: Int) {
 // A setting that's held back with a revived one came by a rename that the conflict names.
 proof fn refusal_names_it(
   site: Node,
-  renamings: [List<Rename>],
+  renamings: [Renaming],
   names: [Path],
   revived: Revived,
   raised: [Raised],
