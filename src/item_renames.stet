@@ -66,7 +66,7 @@ pub fn make(
 ) {
   if not all.moves_items() {
     pair.rename(all, Doubts { deleted_ids: deletions.ids(deleted).union(unwanted) }, decisions)
-    deleted = all.follow(deleted)
+    deleted = follow_deleted(pair, all, deleted)
     return
   }
 
@@ -98,7 +98,21 @@ pub fn make(
 
   pair.skipped += Set.of(all.paths).difference(Set.of(tried.paths)).keys()
   kept_out = deletions.still_absent(staying.map(item => item.to), pair.site)
-  deleted = tried.follow(deleted) + kept_out
+  deleted = follow_deleted(pair, tried, deleted) + kept_out
+}
+
+// A deleted field is forgotten if its item has kept a field of its own under the new name.
+fn follow_deleted(pair: Pair, made: Renaming, deleted: [Path]) -> List<Path> {
+  if pair.spared.is_empty() { return made.follow(deleted) }
+
+  var remembered = List<Path>()
+  for at, place in made.follow(deleted) {
+    if pair.site.at(place) is none or not made.fields.gave_way(deleted[at], pair.spared) {
+      remembered.push(place)
+    }
+  }
+
+  remembered
 }
 
 // The old paths of the items whose renames are blocked even if nothing's in their way. `gone` has

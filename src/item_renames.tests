@@ -1,28 +1,9 @@
-import ./conflicts { Choice }
-import ./samples { config, decide_all, menu, path, renamed, summary }
+import ./samples { config, decide_all, menu, path, renamed, summary, upgraded }
 import ./upgrades { Content, Outcome }
 
 // A configuration with the lists `m` and `f`, each written as for `menu`.
 fn lists(main: Str, footer: Str) -> Text {
   menu(footer).replace(`"m":`, `"f":`).replace(`]}`, "],") + menu(main)[1..]
-}
-
-// `versions` has the renames of each. Every conflict that comes up is given `choice`.
-fn upgraded(
-  base: Str,
-  site: Str,
-  versions: [Str],
-  standard: Str,
-  choice: Choice = :keep_site,
-) -> Outcome {
-  content = Content { config: config(base) }.edited(config(site))
-  renamings = versions.map(written => renamed(written))
-  var decisions = Decisions()
-  loop {
-    outcome = upgrades.upgrade(config(base), content, renamings, config(standard), decisions)
-    if outcome.open_conflicts() == 0 { return outcome }
-    for id, chosen in decide_all(outcome.raised, choice) { decisions[id] = chosen }
-  }
 }
 
 fn Outcome.gives(self, expected: Str, found: Str = "") -> Bool {

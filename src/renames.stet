@@ -2,6 +2,7 @@
 // new standard, so a customization is compared with the setting that it was made to.
 import error
 import ./conflicts { Conflict, Decisions, is_overruled, Raised, raise }
+import ./field_renames { Fields, Sweep }
 import ./paths { Path, Step }
 import ./tree { found_at, is_put, Node, room_for, value_at }
 
@@ -17,16 +18,35 @@ pub fn Rename.inverse(self) -> Rename { Rename { from: @to, to: @from } }
 pub fn Rename.is_item(self) -> Bool { paths.is_item(@from) }
 
 // All of one version's renames.
-pub data Renaming { paths: List<Rename> = [] }
+pub data Renaming { paths: List<Rename> = [], fields: Fields = Fields() }
 
 pub fn Renaming.inverse(self) -> Renaming {
-  Renaming { paths: @paths.map(rename => rename.inverse()) }
+  Renaming { paths: @paths.map(rename => rename.inverse()), fields: @fields.inverse() }
 }
 
 pub fn Renaming.moves_items(self) -> Bool { @paths.any(rename => rename.is_item()) }
 
-// Where each of `places` is once the renames are made.
-pub fn Renaming.follow(self, places: [Path]) -> List<Path> { follow(@paths, places) }
+// Where each of `places` is once the renames are made. A field's rename only applies inside the
+// innermost rename of a path.
+pub fn Renaming.follow(self, places: [Path]) -> List<Path> {
+  var moved = follow(@paths, places)
+  if @fields.is_empty() { return moved }
+
+  sources = Set.of(@paths.map(rename => rename.from))
+  for at, place in places {
+    var start = place.size
+    while start > 0 and not sources.has(place[..start]) { start -= 1 }
+    edit new_place = moved[at]
+    for depth in start..place.size {
+      new_depth = new_place.size - (place.size - depth)
+      if @fields.new_name(place[..depth], new_place[..new_depth], place[depth]) is some(name) {
+        new_place[new_depth] = name
+      }
+    }
+  }
+
+  moved
+}
 
 // The renames as they are for a site that has already made the moves in `ahead`.
 pub fn Renaming.starting_from(self, ahead: [Rename]) -> Renaming {
@@ -34,6 +54,7 @@ pub fn Renaming.starting_from(self, ahead: [Rename]) -> Renaming {
   sources = follow(ahead, @paths.map(rename => rename.from))
   Renaming {
     paths: List.filled_by(@paths.size, at => Rename { from: sources[at], to: @paths[at].to }),
+    fields: @fields.starting_from(ahead),
   }
 }
 
@@ -102,7 +123,7 @@ pub fn follow(renames: [Rename], places: [Path]) -> List<Path> {
   moved
 }
 
-fn follow_one(targets: Map<Path, Path>, place: Path) -> Path {
+pub fn follow_one(targets: Map<Path, Path>, place: [Step]) -> Path {
   claim is_looked_up(targets, place, result)
 
   for size in reverse 0..place.size + 1 {
@@ -129,13 +150,13 @@ fn not_overridden(marks: [Mark]) -> List<Mark> {
 // A kept place is still kept under its new name, unless something overwrites it. A setting that
 // moves into it, or out of it, is merged like any other. An item that's kept out is
 // among the `absent`, and it's kept out of its new place too.
-fn follow_marks(made: [Rename], absent: [Rename], marks: [Mark]) -> List<Mark> {
+fn follow_marks(made: [Rename], absent: [Rename], fields: Fields, marks: [Mark]) -> List<Mark> {
   if marks.is_empty() { return [] }
 
-  renames = made + absent.filter(rename => rename.is_item())
+  renaming = Renaming { paths: made + absent.filter(rename => rename.is_item()), fields }
   current = not_overridden(marks)
-  places = follow(renames, current.map(mark => mark.place))
-  origins = follow(renames.map(rename => rename.inverse()), places)
+  places = renaming.follow(current.map(mark => mark.place))
+  origins = renaming.inverse().follow(places)
   var followed = made.map(rename => Mark { place: rename.to, is_kept: false })
   for at, mark in current {
     if origins[at] == mark.place { followed.push(Mark { ..mark, place: places[at] }) }
@@ -145,12 +166,14 @@ fn follow_marks(made: [Rename], absent: [Rename], marks: [Mark]) -> List<Mark> {
 }
 
 // A site and its starting version, on their way through renames.
-// `skipped` has those of the latest renames whose new name holds something else in the site.
+// `skipped` has those of the latest renames whose new name holds something else in the site,
+// and `spared` says the same of their fields.
 pub data Pair {
   base: Node,
   site: Node,
   marks: List<Mark> = [],
   skipped: List<Rename> = [],
+  spared: Set<Text> = Set(),
   raised: List<Raised> = [],
 }
 
@@ -225,7 +248,7 @@ pub fn Pair.rename(
   refused: [Raised] = [],
 ) {
   claim (old @raised).is_prefix_of(@raised)
-  claim if renaming.paths.is_empty() { is_unchanged(old self, self) }
+  claim if renaming.paths.is_empty() and renaming.fields.is_empty() { is_unchanged(old self, self) }
 
   // A value that the client set follows its setting, unless there's a conflict about that.
   claim every place: Path {
@@ -236,6 +259,7 @@ pub fn Pair.rename(
 
   renames = renaming.paths
   @skipped = []
+  @spared = Set()
 
   // A setting leaves before the group around it does, and arrives after.
   innermost_first = renames.sorted_by(rename => -rename.from.size)
@@ -244,11 +268,13 @@ pub fn Pair.rename(
   absent = all_moving.filter(moving => moving.is_absent()).map(moving => moving.rename)
   all_moving.retain(moving => not moving.is_absent())
   all_moving.sort_by(moving => (moving.rename.to.size, moving.turn()))
-  @marks = follow_marks(all_moving.map(moving => moving.rename), absent, @marks)
+  @marks = follow_marks(all_moving.map(moving => moving.rename), absent, renaming.fields, @marks)
   dropped = Set.of(refused.flat_map(one => one.conflict.renamed_from))
   all_moving.retain(moving => not dropped.has(moving.rename.from))
   @raised += refused
+  carried_marks = @rename_fields(renaming.fields, edit all_moving, decisions)
   @land(all_moving, doubts, decisions)
+  @marks += carried_marks
   for one in refused { @keep(one.conflict.path) }
   prove every place: Path {
     every new_place: Path {
@@ -260,6 +286,33 @@ pub fn Pair.rename(
 
   @skipped += absent.filter(rename => @site.at(rename.to) is not none)
   @skipped += renames.filter(rename => dropped.has(rename.from))
+}
+
+// Renames the fields of what has stayed in place, and of what's moving. Returns the marks for the
+// second, which only hold once it has landed.
+fn Pair.rename_fields(
+  edit self,
+  fields: Fields,
+  edit all_moving: List<Moving>,
+  decisions: Decisions,
+) -> List<Mark> {
+  if fields.is_empty() { return [] }
+
+  var sweep = Sweep {}
+  fields.rename(edit @base, edit @site, [], [], decisions, edit sweep)
+  in_place = sweep.kept.size
+  for edit moving in all_moving {
+    var base = moving.base else Node.group(Map()), site = moving.site else Node.group(Map())
+    fields.rename(edit base, edit site, moving.rename.from, moving.rename.to, decisions, edit sweep)
+    if moving.base is not none { moving.base = base }
+    if moving.site is not none { moving.site = site }
+  }
+
+  marks = sweep.kept.map(place => Mark { place, is_kept: true })
+  @marks += marks[..in_place]
+  @raised += take sweep.raised
+  @spared = take sweep.spared
+  marks[in_place..]
 }
 
 fn Moving.is_absent(self) -> Bool { @base is none and @site is none }

@@ -1,10 +1,12 @@
 // Helpers that the tests share.
 import json
 import ./conflicts { Choice, Decisions, Raised }
+import ./field_renames { FieldRename, Fields }
 import ./paths { Path }
 import ./renames { Rename, Renaming }
 import ./tree { Node }
 import ./tree_json
+import ./upgrades { Content, Outcome }
 
 pub fn config(source: Str) -> Node { tree_json.read_config(json.parse(source).tree()) }
 
@@ -27,14 +29,37 @@ pub fn decide_all(raised: [Raised], choice: Choice) -> Decisions {
   Map.of(raised, one => (one.id, choice))
 }
 
-// Renames, written as in "a>b g.x>y".
+// Renames, written as in "a>b g.x>y". "m:a>b" renames the field `a` of every item in `m`.
 pub fn renamed(written: Str) -> Renaming {
-  all = written.words().map(word => {
-    (from, to) = word.cut('>')
-    Rename { from: path(from), to: path(to else panic("a rename has a >")) }
-  })
+  var all = List<Rename>(), fields = List<FieldRename>()
+  for word in written.words() {
+    (from, some(to)) = word.cut('>') else panic("a rename has a >")
+    if from.cut(':') is (within, some(name)) {
+      fields.push(FieldRename { within: path(within), from: :setting(name), to: :setting(to) })
+    } else {
+      all.push(Rename { from: path(from), to: path(to) })
+    }
+  }
 
-  Renaming { paths: all }
+  Renaming { paths: all, fields: Fields(fields) }
 }
 
 pub fn path(text: Str) -> Path { paths.parse(text) else panic("the path is well formed") }
+
+// `versions` has the renames of each. Every conflict that comes up is given `choice`.
+pub fn upgraded(
+  base: Str,
+  site: Str,
+  versions: [Str],
+  standard: Str,
+  choice: Choice = :keep_site,
+) -> Outcome {
+  content = Content { config: config(base) }.edited(config(site))
+  renamings = versions.map(written => renamed(written))
+  var decisions = Decisions()
+  loop {
+    outcome = upgrades.upgrade(config(base), content, renamings, config(standard), decisions)
+    if outcome.open_conflicts() == 0 { return outcome }
+    for id, chosen in decide_all(outcome.raised, choice) { decisions[id] = chosen }
+  }
+}

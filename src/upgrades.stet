@@ -74,7 +74,7 @@ pub spec fn keeps_deletion(
 }
 
 pub spec fn renames_nothing(renamings: [Renaming]) -> Bool {
-  every renaming in renamings { renaming.paths.is_empty() }
+  every renaming in renamings { renaming.paths.is_empty() and renaming.fields.is_empty() }
 }
 
 // `renamings` has the renames of each version after `base`, up to and including `standard`.
@@ -154,7 +154,7 @@ pub fn upgrade(
 
   deletions.excuse(edit excused, deleted, pair.site, merged.raised)
   present = deletions.unexcused(deleted, pair.site, excused).map(at => deleted[at])
-  revived = revived_among(present, site.config, renamings)
+  revived = revived_among(present, site.config, renamings, carried.by_field)
   held_back =
     deletions.hold_back(edit config, pair.site, deleted, merged.raised, decisions, revived)
   config.place_all()
@@ -190,11 +190,12 @@ pub fn upgrade(
 }
 
 // A site after every version's renames. `excused` has the positions in `deleted` of those that are
-// back, and need no conflict of their own.
+// back, and need no conflict of their own. `by_field` has the fields that brought any others back.
 data Carried {
   pair: Pair,
   deleted: List<Path>,
   excused: Set<Int>,
+  by_field: List<Rename>,
   skipped: List<List<Rename>>,
   detours: List<Detour>,
 }
@@ -216,7 +217,10 @@ fn carry(
   }
 
   var pair = Pair { base, site: site.config }, deleted = site.deleted
-  var skipped = List<List<Rename>>(), detours = List<Detour>(), excused = Set<Int>()
+  var skipped = List<List<Rename>>()
+  var detours = List<Detour>()
+  var excused = Set<Int>()
+  var by_field = List<Rename>()
   for at, renaming in renamings {
     invariant every names: List<Path> {
       has_come(base, site.config, pair, renamings, at, names, decisions)
@@ -227,23 +231,51 @@ fn carry(
     }
 
     asked = pair.raised.size
-    if renaming.moves_items() { deletions.forget_excused(edit deleted, edit excused) }
+    if renaming.moves_items() or not renaming.fields.is_empty() {
+      deletions.forget_excused(edit deleted, edit excused)
+    }
+
     ahead = item_renames.catch_up(edit pair, renaming, edit deleted)
-    item_renames.make(edit pair, renaming.starting_from(ahead), edit deleted, unwanted, decisions)
+    own = renaming.starting_from(ahead)
+    item_renames.make(edit pair, own, edit deleted, unwanted, decisions)
     detours.push(Detour { ahead })
     skipped.push(pair.skipped)
     deletions.excuse(edit excused, deleted, pair.site, pair.raised[asked..], renaming.paths)
+    if not own.fields.is_empty() {
+      by_field += field_moves(
+        own,
+        deletions.unexcused(deleted, pair.site, excused).map(nth => deleted[nth]),
+      )
+    }
   }
 
-  Carried { pair, deleted, excused, skipped, detours }
+  Carried { pair, deleted, excused, by_field, skipped, detours }
+}
+
+// How a field's rename has led to each of `places`, if it has.
+fn field_moves(renaming: Renaming, places: [Path]) -> List<Rename> {
+  back = renaming.inverse()
+  (origins, without_fields) = (back.follow(places), renames.follow(back.paths, places))
+  var moves = List<Rename>()
+  for at, to in places {
+    if origins[at] != without_fields[at] { moves.push(Rename { from: origins[at], to }) }
+  }
+
+  moves
 }
 
 // Those of `places` that `site` only has by way of the renames.
-fn revived_among(places: [Path], site: Node, renamings: [Renaming]) -> Revived {
+fn revived_among(places: [Path], site: Node, renamings: [Renaming], by_field: [Rename]) -> Revived {
   claim every place, sources in result { is_revived(place, sources, site, renamings) }
 
   var revived = Revived()
+  fields = by_field.group_by(rename => rename.to)
   for place in places {
+    if fields.get(place) is some(moves) {
+      revived[place] = sources_of(place, renamings) + moves.map(move => move.from)
+      continue
+    }
+
     is_vacated =
       renamings.any(renaming => renaming.paths.any(rename => place.starts_with(rename.from)))
     if site.at(place) is not none and not is_vacated { continue }

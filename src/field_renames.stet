@@ -1,0 +1,179 @@
+// Renames of a field of every item. They're made in one walk of the site, since a list of the paths
+// of all its items might not fit in memory.
+import codec
+import sha256
+import ./conflicts { Conflict, Decisions, Raised, raise }
+import ./paths { Path, Step }
+import ./renames { Rename }
+import ./tree { Node }
+
+// `within` is a group or a list of the previous standard.
+pub data FieldRename { within: Path, from: Step, to: Step }
+
+// A field's other name, by its name and then by the rename's `within`.
+type Names = Map<Step, Map<Path, Step>>
+
+// One version's field renames. Whichever way they go, an item's path in the older standard says
+// whether they reach it. `origins` has that path for the items that the client had moved already.
+pub type Fields {
+  new_names: Names = Map(),
+  old_names: Names = Map(),
+  is_backward: Bool = false,
+  origins: Map<Path, Path> = Map(),
+}
+
+pub fn Fields.new(all: [FieldRename] = []) -> Fields {
+  var fields = Fields {}
+  for FieldRename { within, from, to } in all {
+    fields.new_names.get_or_insert(from, Map())[within] = to
+    fields.old_names.get_or_insert(to, Map())[within] = from
+  }
+
+  fields
+}
+
+pub fn Fields.is_empty(self) -> Bool { @new_names.is_empty() }
+
+pub fn Fields.inverse(self) -> Fields {
+  Fields { ..self, new_names: @old_names, old_names: @new_names, is_backward: not @is_backward }
+}
+
+pub fn Fields.starting_from(self, ahead: [Rename]) -> Fields {
+  if @is_backward { return self }
+  Fields { ..self, origins: Map.of(ahead, move => (move.to, move.from)) }
+}
+
+// The name that `field` is given, if it's renamed, in what goes from `place` to `new_place`.
+pub fn Fields.new_name(self, place: [Step], new_place: [Step], field: Step) -> Step? {
+  @look_up(@new_names, place, new_place, field)
+}
+
+fn Fields.look_up(self, names: Names, place: [Step], new_place: [Step], field: Step) -> Step? {
+  if not paths.is_item(place) { return none }
+  by_reach = try names.get(field)
+  older: [Step] = if @is_backward { new_place } else { place }
+  item = if @origins.is_empty() { copy older } else { renames.follow_one(@origins, older) }
+  by_reach.get(try paths.first_around(item, within => by_reach.has(within)))
+}
+
+// Stands for a field's path, which may be far longer.
+fn digest(item: [Step], field: Step) -> Text {
+  codec.hex(sha256.sha256(paths.format(item + [field]))[..16])
+}
+
+// `place` is in a field that wasn't renamed, because its item has one of the `spared`.
+pub fn Fields.gave_way(self, place: [Step], spared: Set<Text>) -> Bool {
+  for at, field in place {
+    for _, to in @new_names.get(field) else continue {
+      if spared.has(digest(place[..at], to)) { return true }
+    }
+  }
+
+  false
+}
+
+// What a walk came across. `kept` has the places that the site keeps from a rename. `spared` has
+// the digests of the fields that had a new name already, and are still there.
+pub data Sweep { raised: List<Raised> = [], kept: List<Path> = [], spared: Set<Text> = Set() }
+
+// Renames the fields in what the two versions have at `from`, which is on its way to `to`.
+pub fn Fields.rename(
+  self,
+  edit base: Node,
+  edit site: Node,
+  from: [Step],
+  to: [Step],
+  decisions: Decisions,
+  edit sweep: Sweep,
+) {
+  var place = copy from, new_place = copy to
+  @walk(edit base, edit site, edit place, edit new_place, decisions, edit sweep)
+}
+
+fn Fields.walk(
+  self,
+  edit base: Node,
+  edit site: Node,
+  edit place: Path,
+  edit new_place: Path,
+  decisions: Decisions,
+  edit sweep: Sweep,
+) {
+  for step in steps_of(base, site) {
+    if base.child(step) is none | some(:value(_)) and site.child(step) is none | some(:value(_)) {
+      continue
+    }
+
+    new_step = @new_name(place, new_place, step) else step
+    place.push(step)
+    new_place.push(new_step)
+
+    // An empty group stands in for a side that has nothing here.
+    var no_base = Node.group(Map()), no_site = Node.group(Map())
+    edit base_child = base.child(step) else no_base
+    edit site_child = site.child(step) else no_site
+
+    // allow(may-not-terminate): each call is one level further down.
+    @walk(edit base_child, edit site_child, edit place, edit new_place, decisions, edit sweep)
+    _ = place.pop()
+    _ = new_place.pop()
+  }
+
+  if paths.is_item(place) {
+    @rename_in_item(edit base, edit site, place, new_place, decisions, edit sweep)
+  }
+}
+
+fn steps_of(base: Node, site: Node) -> List<Step> {
+  site.steps() + base.steps().filter(step => site.child(step) is none)
+}
+
+// A field that has left its old name in both versions.
+data Lifted { from: Step, base: Node?, site: Node? }
+
+fn Fields.rename_in_item(
+  self,
+  edit base: Node,
+  edit site: Node,
+  item: [Step],
+  new_item: [Step],
+  decisions: Decisions,
+  edit sweep: Sweep,
+) {
+  var lifted = Map<Step, Lifted>(), staying = List<Step>()
+  for from in steps_of(base, site) {
+    if @new_name(item, new_item, from) is some(to) {
+      lifted[to] = Lifted { from, base: base.detach([from]), site: site.detach([from]) }
+    } else if @look_up(@old_names, item, new_item, from) is not none {
+      staying.push(from)
+    }
+  }
+
+  for name in staying {
+    if not lifted.has(name) { sweep.spared.add(digest(item, name)) }
+  }
+
+  for to, field in take lifted {
+    if site.child(to) != base.child(to) and (site.child(to) is not none or field.site is not none) {
+      conflict = Conflict {
+        path: new_item + [to],
+        kind: :rename_blocked,
+        base: base.child(to),
+        site: site.child(to),
+        standard: field.site,
+        renamed_from: [item + [field.from]],
+      }
+
+      raised = raise(conflict, decisions)
+      sweep.raised.push(raised)
+      if not raised.takes_standard() {
+        sweep.kept.push(new_item + [to])
+        sweep.spared.add(digest(item, to))
+        continue
+      }
+    }
+
+    base.put([to], field.base)
+    site.put([to], field.site)
+  }
+}

@@ -1,0 +1,88 @@
+import ./conflicts { Choice }
+import ./samples { config, menu, path, renamed, summary, upgraded }
+import ./upgrades { Content, Outcome }
+
+// A list `m` whose items have `k` where `menu` gives them `n`.
+fn with_k(items: Str) -> Text { menu(items).replace(`"n"`, `"k"`) }
+
+fn Outcome.gives(self, expected: Str, found: Str = "") -> Bool {
+  @content.config == config(expected) and summary(@raised) == found
+}
+
+test "a field is renamed in every item inside a group, and nowhere else" {
+  base = `{"g":{"m":[{"id":"a","n":1}],"n":1},"out":[{"id":"a","n":1}]}`
+  own = `{"id":"b","g":{"n":2,"sub":[{"id":"c","n":3}]},"n":4},{"id":"d"}`
+  site = base.replace(`[{"id":"a","n":1}],`, `[{"id":"a","n":5},` + own + "],")
+  expect upgraded(base, site, ["g:n>k"], base.replace(`"n":1}],`, `"k":1}],`))
+    .gives(site.replace(`"n":3`, `"k":3`).replace(`"n":4`, `"k":4`).replace(`"n":5`, `"k":5`))
+}
+
+test "a field's rename happens at once with the version's others" {
+  (renames, standard, expected) = each(
+    ("m:n>k m:k>n", `{"m":[{"id":"a","k":1,"n":2}]}`, `{"m":[{"id":"a","k":3,"n":4}]}`),
+    (
+      "m:n>k m[a].k>m[a].old",
+      `{"m":[{"id":"a","k":1,"old":2}]}`,
+      `{"m":[{"id":"a","k":3,"old":4}]}`,
+    ),
+    (
+      "m:n>k m[a].n>m[a].own",
+      `{"m":[{"id":"a","k":2,"own":1}]}`,
+      `{"m":[{"id":"a","k":4,"own":3}]}`,
+    ),
+    ("m:n>u m[a]>f[x]", `{"f":[{"id":"x","k":2,"u":1}]}`, `{"f":[{"id":"x","k":4,"u":3}]}`),
+    ("m:n>u m>f", `{"f":[{"id":"a","k":2,"u":1}]}`, `{"f":[{"id":"a","k":4,"u":3}]}`),
+  )
+  (base, site) = (`{"m":[{"id":"a","k":2,"n":1}]}`, `{"m":[{"id":"a","k":4,"n":3}]}`)
+  expect upgraded(base, site, [renames], standard).gives(expected)
+}
+
+test "an item keeps its place in a submenu that's renamed as a field" {
+  base = `{"m":[{"id":"a","sub":[{"id":"b","n":1},{"id":"c"}]}]}`
+  site = `{"m":[{"id":"a","sub":[{"id":"c"},{"id":"b","n":2}]}]}`
+  (standard, expected) = (base.replace(`"b","n"`, `"x","k"`), site.replace(`"b","n"`, `"x","k"`))
+  expect upgraded(
+    base,
+    site,
+    ["m:sub>kids m:n>k m[a].sub[b]>m[a].kids[x]"],
+    standard.replace("sub", "kids"),
+  ).gives(expected.replace("sub", "kids"))
+}
+
+test "a client's own field in the way is asked about once, at the item's new path" {
+  (choice, value) = each((Choice.keep_site, "3"), (Choice.take_standard, "2"))
+  site = `{"m":[{"id":"a","k":3,"n":2}]}`
+  outcome = upgraded(menu("a=1"), site, ["m:n>k m[a]>m[x]"], with_k("x=1"), choice)
+  expect outcome.gives(with_k("x={value}"), "rename_blocked m[x].k")
+  expect outcome.raised[0].conflict.renamed_from == [path("m[a].n")]
+}
+
+test "items that are kept from a rename, or were moved already, have their fields renamed" {
+  expect upgraded(menu("a=1"), menu("a=2 x=3"), ["m:n>k m[a]>m[x]"], with_k("x=1"))
+    .gives(with_k("a=2 x=3"), "rename_blocked m[x]")
+
+  (site, standard) = (`{"f":[{"id":"x","n":2}]}`, `{"f":[{"id":"x","k":1}]}`)
+  expect upgraded(menu("a=1"), site, ["m:n>k m[a]>f[x]"], standard)
+    .gives(standard.replace("1", "2"))
+}
+
+test "remembered deletions follow a field's rename, unless the client has used the new name" {
+  (site, deleted) = each(
+    (menu("a=1 b"), "m[b].j"),
+    (menu("a=1"), "m[b] m[b].j"),
+    (`{"m":[{"id":"a","n":1},{"id":"b","k":2}]}`, ""),
+  )
+  (base, standard) = (config(menu("a=1")), config(with_k("a=1").replace("k", "j")))
+  content = Content { config: config(menu("a=1 b=2")) }.edited(config(site))
+  outcome = upgrades.upgrade(base, content, [renamed("m:n>k"), renamed("m:k>j")], standard, Map())
+  expect outcome.raised == []
+    and outcome.content.deleted.map(place => paths.format(place)).join(" ") == deleted
+}
+
+test "a field's rename doesn't bring back a deleted setting unasked" {
+  content = Content { config: config(menu("a=1 b=2")), deleted: [path("m[b].k")] }
+  outcome =
+    upgrades.upgrade(config(menu("a=1")), content, [renamed("m:n>k")], config(with_k("a=1")), Map())
+  expect outcome.gives(with_k("a=1 b"), "setting_returns m[b].k")
+  expect outcome.raised[0].conflict.renamed_from == [path("m[b].n")]
+}
