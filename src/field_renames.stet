@@ -15,11 +15,13 @@ type Names = Map<Step, Map<Path, Step>>
 
 // One version's field renames. Whichever way they go, an item's path in the older standard says
 // whether they reach it. `origins` has that path for the items that the client had moved already.
+// `spared` has the digests of the fields that aren't renamed back, since they never were renamed.
 pub type Fields {
   new_names: Names = Map(),
   old_names: Names = Map(),
   is_backward: Bool = false,
   origins: Map<Path, Path> = Map(),
+  spared: Set<Text> = Set(),
 }
 
 pub fn Fields.new(all: [FieldRename] = []) -> Fields {
@@ -43,9 +45,16 @@ pub fn Fields.starting_from(self, ahead: [Rename]) -> Fields {
   Fields { ..self, origins: Map.of(ahead, move => (move.to, move.from)) }
 }
 
+pub fn Fields.sparing(self, spared: Set<Text>) -> Fields { Fields { ..self, spared } }
+
 // The name that `field` is given, if it's renamed, in what goes from `place` to `new_place`.
 pub fn Fields.new_name(self, place: [Step], new_place: [Step], field: Step) -> Step? {
-  @look_up(@new_names, place, new_place, field)
+  name = try @look_up(@new_names, place, new_place, field)
+  if @is_backward and not @spared.is_empty() and @spared.has(digest(new_place, field)) {
+    none
+  } else {
+    name
+  }
 }
 
 fn Fields.look_up(self, names: Names, place: [Step], new_place: [Step], field: Step) -> Step? {

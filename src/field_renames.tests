@@ -86,3 +86,38 @@ test "a field's rename doesn't bring back a deleted setting unasked" {
   expect outcome.gives(with_k("a=1 b"), "setting_returns m[b].k")
   expect outcome.raised[0].conflict.renamed_from == [path("m[b].n")]
 }
+
+// Upgrades `site`, keeping its side of any conflict. It's then edited into `later`, and reversed.
+fn reversed(base: Str, site: Str, versions: [Str], standard: Str, later: Str) -> Outcome {
+  wave = upgraded(base, site, versions, standard)
+  before = Content { config: config(base) }.edited(config(site))
+  made =
+    upgrades.renames_made(versions.map(written => renamed(written)), wave.skipped, wave.detours)
+  upgrades.undo(before, wave.content, wave.content.edited(config(later)), made, Map())
+}
+
+test "a reversal takes a field back in new items too, unless it had that name before" {
+  base = `{"m":[{"id":"a","n":1},{"id":"b","k":1},{"id":"c"}]}`
+  site = each(base, base.replace(`"n":1`, `"n":2`), base.replace(`,"k":1`, ""))
+  (versions, name) = each((["m:n>k", ""], `"k"`), (["m:n>k", "m:k>j"], `"j"`))
+  (standard, later) = (with_k("a=1 b=1 c"), with_k("a=3 b=4 c=5 d=6"))
+  expect reversed(base, site, versions, standard.replace(`"k"`, name), later.replace(`"k"`, name))
+    .gives(menu("a=3 b=4 c=5 d=6").replace(`"n":4`, `"k":4`))
+}
+
+test "a reversal leaves the name of a field that was kept from a rename" {
+  site = `{"m":[{"id":"a","k":3,"n":1}]}`
+  expect reversed(menu("a=1"), site, ["m:n>k"], with_k("a=1"), with_k("a=4"))
+    .gives(site.replace("3", "4"))
+}
+
+test "a reversal reaches the items that left, and not the ones that they joined" {
+  base = `{"f":[{"id":"b","k":1}],"m":[{"id":"a","n":1}]}`
+  standard = `{"f":[{"id":"b","k":1},{"id":"x","k":1}],"m":[]}`
+  later = `{"f":[{"id":"b","k":2},{"id":"x","k":3},{"id":"c","k":4}],"m":[]}`
+  (site, expected) = each(
+    (base, `{"f":[{"id":"b","k":2},{"id":"c","k":4}],"m":[{"id":"a","n":3}]}`),
+    (standard.replace(`"x","k"`, `"x","n"`), later.replace(`"x","k"`, `"x","n"`)),
+  )
+  expect reversed(base, site, ["m:n>k m[a]>f[x]"], standard, later).gives(expected)
+}

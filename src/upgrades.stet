@@ -17,8 +17,8 @@ pub fn Content.edited(self, take config: Node) -> Content {
 }
 
 // How one version's renames went in a site. `ahead` has the items that its client had moved
-// already.
-pub data Detour { ahead: List<Rename> = [] }
+// already, and `spared` stands for the fields that already had the name that a rename gives.
+pub data Detour { ahead: List<Rename> = [], spared: Set<Text> = Set() }
 
 // `content` keeps the site's side of any conflict that's undecided.
 // `skipped` has the renames that weren't made in this site, for each version in turn, as `detours`
@@ -135,7 +135,14 @@ pub fn upgrade(
       if names.size > 0 { tree.equal_values(site.config, base, names[0]) }
     }
 
-    return Outcome { content: Content { config: standard }, raised: [] }
+    var outcome = Outcome { content: Content { config: standard }, raised: [] }
+
+    // A reversal has to know which of the standard's own fields weren't renamed.
+    if renamings.any(renaming => not renaming.fields.is_empty()) {
+      outcome.detours = carry(base, site, renamings, unwanted, decisions).detours
+    }
+
+    return outcome
   }
 
   var carried = carry(base, site, renamings, unwanted, decisions)
@@ -238,7 +245,7 @@ fn carry(
     ahead = item_renames.catch_up(edit pair, renaming, edit deleted)
     own = renaming.starting_from(ahead)
     item_renames.make(edit pair, own, edit deleted, unwanted, decisions)
-    detours.push(Detour { ahead })
+    detours.push(Detour { ahead, spared: pair.spared })
     skipped.push(pair.skipped)
     deletions.excuse(edit excused, deleted, pair.site, pair.raised[asked..], renaming.paths)
     if not own.fields.is_empty() {
@@ -306,7 +313,11 @@ pub fn renames_made(
   detours: [Detour] = [],
 ) -> List<Renaming> {
   var made = copy renamings
-  for at, detour in detours { made[at] = made[at].starting_from(detour.ahead) }
+  for at, detour in detours {
+    made[at] = made[at].starting_from(detour.ahead)
+    made[at].fields = made[at].fields.sparing(detour.spared)
+  }
+
   for at, unmade in skipped {
     sources = Set.of(unmade.map(rename => rename.from))
     made[at].paths.retain(rename => not sources.has(rename.from))
