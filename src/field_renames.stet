@@ -4,7 +4,7 @@ import codec
 import sha256
 import ./conflicts { Conflict, Decisions, Raised, raise }
 import ./paths { Path, Step }
-import ./renames { Rename }
+import ./renames { invalid, Rename, Written }
 import ./tree { Node }
 
 // `within` is a group or a list of the previous standard.
@@ -58,11 +58,16 @@ pub fn Fields.new_name(self, place: [Step], new_place: [Step], field: Step) -> S
 }
 
 fn Fields.look_up(self, names: Names, place: [Step], new_place: [Step], field: Step) -> Step? {
-  if not paths.is_item(place) { return none }
   by_reach = try names.get(field)
+  by_reach.get(try @reach(by_reach, place, new_place))
+}
+
+// The `within` that the item is in, of those in `by_reach`.
+fn Fields.reach(self, by_reach: Map<Path, Step>, place: [Step], new_place: [Step]) -> Path? {
+  if not paths.is_item(place) { return none }
   older: [Step] = if @is_backward { new_place } else { place }
   item = if @origins.is_empty() { copy older } else { renames.follow_one(@origins, older) }
-  by_reach.get(try paths.first_around(item, within => by_reach.has(within)))
+  paths.first_around(item, within => by_reach.has(within))
 }
 
 // Stands for a field's path, which may be far longer.
@@ -184,5 +189,94 @@ fn Fields.rename_in_item(
 
     base.put([to], field.base)
     site.put([to], field.site)
+  }
+}
+
+// Reads the renames of fields, by their positions in `written`. Fails with 400 unless each leads
+// from `previous` to `next` in some item, given the version's `others`.
+pub fn read_all(
+  written: [Written],
+  others: [Rename],
+  previous: Node,
+  next: Node,
+) -> Map<Int, FieldRename> {
+  var found = Map<Int, FieldRename>(), sources = Taken {}, targets = Taken {}
+  for at, sent in written {
+    within = collection_in(previous, sent.within else continue)
+      else fail invalid("renames[{at}].in", "isn't a group or list of the previous standard")
+    if sent.from == "id" { fail invalid("renames[{at}].from", "can't be `id`") }
+    if sent.to == "id" { fail invalid("renames[{at}].to", "can't be `id`") }
+    if sent.to == sent.from { fail invalid("renames[{at}].to", "is the same as `from`") }
+    if not sources.add(sent.from, within) {
+      fail invalid("renames[{at}].from", "is renamed twice in some items")
+    }
+
+    if not targets.add(sent.to, within) {
+      fail invalid("renames[{at}].to", "is the new name of two fields in some items")
+    }
+
+    found[at] = FieldRename { within, from: :setting(sent.from), to: :setting(sent.to) }
+  }
+
+  if found.is_empty() { return found }
+
+  var arrives = Map<(Path, Step), Bool>()
+  new_paths = Map.of(others, rename => (rename.from, rename.to))
+  Fields(found.values()).survey(previous, [], [], new_paths, next, edit arrives)
+  for at, rename in found {
+    has_arrived = arrives.get((rename.within, rename.from))
+      else fail invalid("renames[{at}].from", "isn't a field of any item in `in`")
+    if not has_arrived {
+      fail invalid("renames[{at}].to", "isn't a field of any of those items in the new standard")
+    }
+  }
+
+  found
+}
+
+fn collection_in(standard: Node, text: Str) -> Path? {
+  path = try paths.parse(text)
+  if paths.is_item(path) or standard.at(path) is none | some(:value(_)) { none } else { path }
+}
+
+// The names that are in use, with the places that each reaches, and those around them.
+type Taken { reached: Set<(Text, Path)> = Set(), around: Set<(Text, Path)> = Set() }
+
+// Returns false if `name` is already in use in some of `within`.
+fn Taken.add(edit self, name: Text, within: Path) -> Bool {
+  if @around.has((name, within)) { return false }
+  for size in 1..=within.size {
+    if @reached.has((name, copy within[..size])) { return false }
+    @around.add((name, copy within[..size]))
+  }
+
+  @reached.add((name, within))
+  true
+}
+
+// Records each rename that reaches a field in `node`, and whether `next` has any of those fields.
+fn Fields.survey(
+  self,
+  node: Node,
+  place: [Step],
+  new_place: [Step],
+  new_paths: Map<Path, Path>,
+  next: Node,
+  edit arrives: Map<(Path, Step), Bool>,
+) {
+  (:group(children) | :list(children, _)) = node else return
+  for step, child in children {
+    new_step = @new_name(place, new_place, step) else step
+    if @new_names.get(step) is some(by_reach)
+        and @reach(by_reach, place, new_place) is some(within) {
+      edit has_arrived = arrives.get_or_insert((within, step), false)
+      if next.at(new_place + [new_step]) is not none { has_arrived = true }
+    }
+
+    inner = place + [step]
+    new_inner = new_paths.get(inner) else (new_place + [new_step])
+
+    // allow(may-not-terminate): each call is one level further down.
+    @survey(child, inner, new_inner, new_paths, next, edit arrives)
   }
 }

@@ -1069,3 +1069,93 @@ test "a client's own item with the new id blocks the rename" with scenarios {
     expect agency.decided("both", "take_standard") == journal.replace("blog", "news")
   })
 }
+
+const with_urls = `{"menus":{"main":[{"id":"home","url":"/"}]},"social":[{"id":"x","url":"/x"}]}`
+const with_hrefs = `{"menus":{"main":[{"id":"home","href":"/"}]},"social":[{"id":"x","url":"/x"}]}`
+const url_to_href = `{"in":"menus","from":"url","to":"href"}`
+
+// `config` with more items after home.
+fn with_items(config: Str, items: Str) -> Text { config.replace(`"/"}]`, `"/"},` + items + "]") }
+
+test "a field is renamed in a client's own items and lists, and back in later ones" with scenarios {
+  with_server(() => {
+    agency = set_up_versions(with_urls, with_hrefs, url_to_href)
+    shop = `{"id":"shop","sub":[{"id":"sale","url":"/sale"}],"url":"/s"},{"id":"ext","href":"/e"}`
+    own = with_items(with_urls, shop + `],"side":[{"id":"faq","url":"/f"}`)
+    agency.add("a", own)
+    expect agency.asked("a") == ""
+    expect agency.committed("a").json_at("config") == with_items(
+      with_hrefs,
+      `{"id":"shop","href":"/s","sub":[{"id":"sale","href":"/sale"}]},{"id":"ext","href":"/e"}],`
+        + `"side":[{"id":"faq","href":"/f"}`,
+    )
+
+    customize(agency.ann, "a", `"/s"`, `"/shop"`)
+    customize(agency.ann, "a", `"/e"}`, `"/e"},{"id":"new","href":"/n"}`)
+    kill()
+    start([])
+    expect reverse_wave(agency.eve, 1).status() == 200
+    expect config_of(agency.ann, "a")
+      == own.replace(`"/s"`, `"/shop"`).replace(`"/e"}`, `"/e"},{"id":"new","url":"/n"}`)
+  })
+}
+
+test "a deleted field stays deleted, and a client's own field blocks the rename" with scenarios {
+  with_server(() => {
+    agency = set_up_versions(with_urls, with_hrefs, url_to_href)
+    agency.add("b", with_urls.replace(`,"url":"/"`, ""))
+    expect agency.asked("b") == ""
+    expect agency.committed("b").json_at("deleted_settings") == `["menus.main[home].href"]`
+
+    agency.add("c", with_items(with_urls, `{"id":"shop","url":"/s","href":"/t"}`))
+    expect agency.asked("c") == "rename_blocked menus.main[shop].href"
+    expect agency.decided("c", "keep_site") == with_items(with_hrefs, `{"id":"shop","href":"/t"}`)
+    expect agency.decided("c", "take_standard")
+      == with_items(with_hrefs, `{"id":"shop","href":"/s"}`)
+  })
+}
+
+test "a site that skips a version follows both forms, which read back as they were sent"
+    with scenarios {
+  with_server(() => {
+    agency = set_up_versions(with_urls, with_hrefs, url_to_href)
+    third = `{"menus":{"main":[]},"social":[{"id":"x","url":"/x"},{"id":"start","link":"/"}]}`
+    both = [
+      `{"from":"menus.main[home]","to":"social[start]"}`,
+      `{"in":"menus","from":"href","to":"link"}`,
+    ]
+    renames = each(both.join(","), both.reversed().join(","))
+    expect submit_next(agency.eve, 2, third, renames).status() == 201
+    agency.add("d", with_urls.replace(`"/"}`, `"/d"},{"id":"shop","url":"/s"}`))
+    kill()
+    start([])
+    expect agency.ann.get("/standards/3").json_at("renames") == "[{renames}]"
+    expect agency.asked("d", version: 3) == ""
+    expect agency.committed("d", version: 3).json_at("config")
+      == third.replace(`"/"`, `"/d"`).replace("[]", `[{"id":"shop","link":"/s"}]`)
+  })
+}
+
+test "a standard with a bad rename of an item or a field isn't stored" with scenarios {
+  with_server(() => {
+    eve = log_in("eve")
+    expect eve.post("/standards", `{"config":` + with_urls + `}`).status() == 201
+    refused: List<(Text, Text)> = [
+      (`{"from":"menus.main[home]","to":"menus.main[home].href"}`, "renames[0].to"),
+      (`{"from":"menus.main[shop]","to":"menus.main[home]"}`, "renames[0].from"),
+      (url_to_href.replace("url", "link"), "renames[0].from"),
+      (url_to_href.replace("href", "herf"), "renames[0].to"),
+      (url_to_href.replace("url", "id"), "renames[0].from"),
+      (url_to_href.replace("menus", "social"), "renames[0].to"),
+      (url_to_href + "," + url_to_href.replace("menus", "menus.main"), "renames[1].from"),
+    ]
+
+    for (renames, field) in refused {
+      reply = submit_next(eve, 1, with_hrefs, renames)
+      expect reply.status() == 400 and reply.text_at("error") == "bad_rename"
+      expect reply.text_at("field") == field
+    }
+
+    expect eve.get("/standards").int_at("standards.size") == 1
+  })
+}

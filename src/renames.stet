@@ -1,6 +1,7 @@
 // Renamed settings. A site and its starting version are both renamed before they're merged with the
 // new standard, so a customization is compared with the setting that it was made to.
 import error
+import json { Json }
 import ./conflicts { Conflict, Decisions, is_overruled, Raised, raise }
 import ./field_renames { Fields, Sweep }
 import ./paths { Path, Step }
@@ -66,17 +67,23 @@ pub spec fn is_one_to_one(renames: [Rename]) -> Bool {
   }
 }
 
-// Reads pairs of paths, and fails with 400 unless they lead from `previous` to `next`.
-pub fn read_all(written: [(Text, Text)], previous: Node, next: Node) -> List<Rename> {
+// A rename as it's sent. With `within`, it's of a field of every item, and the others are names.
+pub data Written { within: Text? = none, from: Text, to: Text }
+
+pub Written is Json { within as "in" }
+
+// Reads the renames of paths, and fails with 400 unless they lead from `previous` to `next`.
+pub fn read_all(written: [Written], previous: Node, next: Node) -> List<Rename> {
   claim if succeeds { is_one_to_one(result) }
 
   var renames = List<Rename>(), sources = Set<Path>(), targets = Set<Path>()
-  for at, (from_text, to_text) in written {
+  for at, sent in written {
     invariant every rename in renames { sources.has(rename.from) and targets.has(rename.to) }
 
-    from = path_in(previous, from_text)
+    if sent.within is not none { continue }
+    from = path_in(previous, sent.from)
       else fail invalid("renames[{at}].from", "isn't a setting or item of the previous standard")
-    to = path_in(next, to_text)
+    to = path_in(next, sent.to)
       else fail invalid("renames[{at}].to", "isn't a setting or item of the new standard")
     if paths.is_item(from) != paths.is_item(to) {
       fail invalid("renames[{at}].to", "must be an item if `from` is, and otherwise a setting")
@@ -100,7 +107,7 @@ fn path_in(standard: Node, text: Str) -> Path? {
   if standard.at(path) is not none { path } else { none }
 }
 
-fn invalid(field: Str, take reason: error.Sentence) -> error.Error {
+pub fn invalid(field: Str, take reason: error.Sentence) -> error.Error {
   error.with_field(error.bad_request(reason, code: "bad_rename"), field)
 }
 

@@ -75,7 +75,8 @@ test "a path follows the innermost rename around it" {
 fn refusal(written: [(Text, Text)]) -> Text {
   previous = config(`{"a":1,"b":1,"m":[{"id":"i"}]}`)
   next = config(`{"c":1,"d":1,"n":[{"id":"j"}]}`)
-  _ = read_all(written, previous, next) catch e { return e.public_message() }
+  sent = written.map(((from, to)) => Written { from, to })
+  _ = read_all(sent, previous, next) catch e { return e.public_message() }
   "accepted"
 }
 

@@ -4,8 +4,9 @@ import json { Json, RawJson }
 import server/http { Created, Reply, Request, Response, SignedIn, Staff }
 import server/verbs { Verbs }
 import ./access
+import ./field_renames
 import ./paths
-import ./renames
+import ./renames { Written }
 import ./state { database, Standard }
 import ./tree { Node }
 import ./tree_json
@@ -17,10 +18,8 @@ pub fn add_routes(edit router: http.Router<Text>) {
   router.with(http.Options { max_body: 256 << 10 }, group => group.write("POST /standards", submit))
 }
 
-data WrittenRename is Json { from: Text, to: Text }
-
 // `follows` is the version that the renames were written against, and is left out of the first.
-data Submission is Json { follows: Int?, config: json.Tree, renames: List<WrittenRename> = [] }
+data Submission is Json { follows: Int?, config: json.Tree, renames: List<Written> = [] }
 
 data Summary is Json { version: Int, submitted_by: Text, submitted_at: Moment }
 
@@ -30,7 +29,6 @@ fn summary(version: Int, standard: Standard) -> Summary {
 
 fn submit(caller: Staff<Text>, request: Request, submission: Submission) -> Response {
   config = Frozen.of(tree_json.read_config(submission.config))
-  written = submission.renames.map(rename => (rename.from, rename.to))
   database.write(request, caller, (state, tx) => {
     latest = state.latest_version()
     if submission.follows != latest {
@@ -38,8 +36,12 @@ fn submit(caller: Staff<Text>, request: Request, submission: Submission) -> Resp
     }
 
     previous = latest.map(version => state.config_of(version)) else Frozen.of(Node.group(Map()))
+    of_paths = renames.read_all(submission.renames, previous.value, config.value)
     standard = Standard {
-      renames: renames.read_all(written, previous.value, config.value),
+      field_renames: field_renames.read_all(
+        submission.renames, of_paths, previous.value, config.value,
+      ),
+      renames: of_paths,
       config,
       submitted_by: tx.user_id,
       submitted_at: tx.now,
@@ -79,14 +81,22 @@ fn list(_: SignedIn<Text>, request: Request) -> Summaries {
   })
 }
 
-data StandardView is Json { version: Int, config: RawJson, renames: List<WrittenRename> }
+data StandardView is Json { version: Int, config: RawJson, renames: List<Written> }
 
 fn show(_: SignedIn<Text>, request: Request, version: Int) -> StandardView {
   database.read(request, state => {
     standard = error.found(state.standards.get(version))
-    written = standard.renames.map(rename => {
-      WrittenRename { from: paths.format(rename.from), to: paths.format(rename.to) }
+    var written = standard.renames.map(rename => {
+      Written { from: paths.format(rename.from), to: paths.format(rename.to) }
     })
+
+    for at, field in standard.field_renames {
+      written.insert(at, Written {
+        within: paths.format(field.within),
+        from: field.from.label(),
+        to: field.to.label(),
+      })
+    }
 
     StandardView { version, config: tree_json.raw(standard.config.value), renames: written }
   })

@@ -6,6 +6,7 @@ import server/saved_state { Tx }
 import server/store
 import ./conflicts { Choice, Decisions }
 import ./deletions
+import ./field_renames { FieldRename, Fields }
 import ./paths { Path }
 import ./renames { Rename, Renaming }
 import ./tree { Node }
@@ -15,15 +16,19 @@ import ./upgrades { Content, Detour }
 // A member with this role is an engineer. Every other member is an account lead.
 pub const engineer_role = 1
 
-// `renames` lead here from the standard before this one.
+// `renames` lead here from the standard before this one, along with `field_renames`, which are in
+// the order of their positions among all that were submitted.
 pub data Standard {
   config: Frozen<Node>,
   renames: List<Rename>,
   submitted_by: Text,
   submitted_at: Moment,
+  field_renames: Map<Int, FieldRename> = Map(),
 }
 
-pub fn Standard.renaming(self) -> Renaming { Renaming { paths: @renames } }
+pub fn Standard.renaming(self) -> Renaming {
+  Renaming { paths: @renames, fields: Fields(@field_renames.values()) }
+}
 
 // A site's Content as it's stored. As a tree it would take some twenty times the memory, in the
 // site and twice more for every wave. `config` is canonical JSON, so equal texts are equal trees.
