@@ -60,8 +60,8 @@
 - A new id, or an id in another list, is a new item unless a rename leads to it.
 - An item that's kept from its rename is the client's own, so it gets a field's rename, but not those
   of its own fields or items that lead into its new path. What's renamed out of it still leaves.
-- A site that keeps an item from its rename, and has nothing at the new path, counts as having deleted
-  it there.
+- A site that keeps an item from its rename counts as having deleted it from the new list, if it has
+  that list and no item at the new path.
 - If `keep_site` drops a renamed list, the items that stay in that list go with it.
 - An item that a client has moved already is in a field rename's reach if its old path is.
 - An item that only one side places stays behind the shared item that it followed, the client's first.

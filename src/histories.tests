@@ -174,7 +174,7 @@ fn History.submit(edit self) {
 }
 
 // Deciding one conflict can uncover another, so this goes on until none is open.
-fn decided(edit rng: random.Rng, merge: fn(Decisions) -> Outcome) -> Outcome {
+pub fn decided(edit rng: random.Rng, merge: fn(Decisions) -> Outcome) -> Outcome {
   var decisions = Decisions()
   loop {
     outcome = merge(decisions)

@@ -70,21 +70,21 @@ pub fn make(
     return
   }
 
-  gone = all.follow(deletions.still_absent(deleted, pair.site))
-  doubts = Doubts {
-    deleted_ids: deletions.ids(gone).union(unwanted),
-    items: doubtful(pair, all, gone),
-  }
+  doubts = doubts_of(pair, all, deleted, unwanted)
 
   // An item that stays in its old list may be in another rename's way, so they're all tried again.
-  var start = copy pair, tried = copy all, refused = List<Raised>(), staying = List<Rename>()
+  start = copy pair
+  var tried = copy all, refused = List<Raised>(), staying = List<Rename>()
   loop {
-    pair.rename(tried, doubts, decisions, refused)
+    pair.rename(
+      Renaming { ..copy tried, paths: copy tried.paths + copy staying },
+      doubts,
+      decisions,
+      refused,
+    )
     (refusals, items) = refused_items(pair.raised[start.raised.size..], tried, start.site)
     if items.is_empty() { break }
 
-    // Without a starting version, all of the item is the client's own.
-    for item in items { _ = start.base.detach(item.from) }
     tried.paths = without(tried.paths, items)
     refused += refusals
     staying += items
@@ -96,9 +96,28 @@ pub fn make(
     keep_places(order_at(start.site, list), new_ids, edit pair.site, new_list)
   }
 
-  pair.skipped += Set.of(all.paths).difference(Set.of(tried.paths)).keys()
-  kept_out = deletions.still_absent(staying.map(item => item.to), pair.site)
-  deleted = follow_deleted(pair, tried, deleted) + kept_out
+  pair.skipped += Set.of(all.paths).difference(Set.of(tried.paths + staying)).keys()
+  deleted = follow_deleted(pair, tried, deleted)
+  if staying.is_empty() { return }
+
+  // A later version may move the standard's item again, or something in it, which mustn't double
+  // it.
+  var plain = Pair { base: start.base, site: start.base }
+  plain.rename(all, Doubts {}, Map())
+  for Rename { from, to } in staying {
+    item = plain.base.at(to) else start.site.at(from) else panic("the site has the item")
+    _ = pair.base.detach(to)
+    count_as_deleted(edit pair, to, item)
+  }
+}
+
+// Gives the starting version the lists and items of `node` that the site lacks at `place`.
+fn count_as_deleted(edit pair: Pair, place: [Step], node: Node) {
+  (:group(children) | :list(children, _)) = node else return
+  if pair.site.at(place) is none { return pair.base.put(place, node, places_items: false) }
+
+  // allow(may-not-terminate): each call is one level further down.
+  for step, child in children { count_as_deleted(edit pair, place + [step], child) }
 }
 
 // A deleted field is forgotten if its item has kept a field of its own under the new name.
@@ -115,25 +134,27 @@ fn follow_deleted(pair: Pair, made: Renaming, deleted: [Path]) -> List<Path> {
   remembered
 }
 
-// The old paths of the items whose renames are blocked even if nothing's in their way. `gone` has
-// the new paths of what the client deleted.
-fn doubtful(pair: Pair, all: Renaming, gone: [Path]) -> Set<Path> {
+// An item's rename is asked about if it would undo a deletion or a reordering. A deleted item
+// that's renamed too counts under its new name.
+fn doubts_of(pair: Pair, all: Renaming, deleted: [Path], unwanted: Set<Step>) -> Doubts {
   items = all.paths.filter(rename => rename.is_item())
   old_lists = items.map(item => list_of(item.from))
   (new_lists, replaced) = (all.follow(old_lists), origins(all, items))
   moved = moved_items(pair, old_lists + replaced.filter_map(place => place.map(at => list_of(at))))
+  gone = all.follow(deleted)
   (gone_ids, gone_paths) = (deletions.ids(gone), Set.of(gone))
-  var found = Set<Path>()
+  var asked = Set<Path>()
   for at, Rename { from, to } in items {
-    was_deleted = gone_paths.has(to) or (id_of(from) != id_of(to) and gone_ids.has(id_of(to)))
-    loses_place = moved.has(from) and new_lists[at] != list_of(to)
+    has_deleted_name = gone_paths.has(to) or (id_of(from) != id_of(to) and gone_ids.has(id_of(to)))
+    cannot_leave =
+      new_lists[at] != list_of(to) and (moved.has(from) or paths.is_within(to, gone_paths))
     replaces_moved = replaced[at] is some(other) and moved.has(other)
-    if replaces_moved or (pair.site.at(from) is not none and (was_deleted or loses_place)) {
-      found.add(from)
+    if replaces_moved or (pair.site.at(from) is not none and (has_deleted_name or cannot_leave)) {
+      asked.add(from)
     }
   }
 
-  found
+  Doubts { deleted_ids: gone_ids.union(unwanted), items: asked, deleted: gone_paths }
 }
 
 // For each of `items`, the old path of any other item that its list would bring to its new path.

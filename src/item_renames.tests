@@ -1,3 +1,8 @@
+import random
+import ./conflicts { Choice }
+import ./tree_json
+import ./histories { value_paths }
+import ./reorganizations { Story, tag, tagged }
 import ./samples { config, decide_all, menu, path, renamed, summary, upgraded }
 import ./upgrades { Content, Outcome }
 
@@ -64,7 +69,7 @@ test "a blocked item stays as the client has it, or moves with the client's valu
   (base, standard, found) = (lists("a b=1", "c"), lists("a", "x=1 c"), "rename_blocked {place}")
   kept = upgraded(base, site, ["m[b]>f[x]"], standard)
   expect kept.gives(site, found) and kept.raised[0].conflict.renamed_from == [path("m[b]")]
-  expect kept.content.deleted.has(path("f[x]")) == (config(site).at(path("f[x]")) is none)
+  expect kept.content.deleted.has(path("f[x]")) == (site == lists("b=2 a", "c"))
   expect upgraded(base, site, ["m[b]>f[x]"], standard, :take_standard).gives(taken, found)
 }
 
@@ -81,6 +86,15 @@ test "an item isn't given a deleted one's id or path unasked" {
   expect open.gives(if found == "" { lists("", to) } else { lists("b", "") }, found)
   expect upgrades.upgrade(base, site, renamings, standard, decide_all(open.raised, :take_standard))
     .gives(lists("", to), found)
+}
+
+test "an item isn't dropped with a list that the client deleted before the standard had it" {
+  (base, standard) = (config(menu("b=1")), config(lists("", "c x=1")))
+  (site, renamings) = (Content { config: base, deleted: [path("f")] }, [renamed("m[b]>f[x]")])
+  open = upgrades.upgrade(base, site, renamings, standard, Map())
+  expect open.gives(menu("b=1"), "rename_blocked f")
+  expect upgrades.upgrade(base, site, renamings, standard, decide_all(open.raised, :take_standard))
+    .gives(lists("", "c x=1"), "rename_blocked f")
 }
 
 test "a deleted item that's renamed too isn't in the way" {
@@ -117,6 +131,12 @@ test "an item that stays keeps its fields, and its place in a renamed list" {
     .gives(lists("b=2 a", "c").replace(`"m"`, `"nav"`), "rename_blocked f[x]")
 }
 
+test "what's renamed out of an item that stays is merged as usual" {
+  standard = lists("a", "x").replace(`"m"`, `"k":5,"m"`)
+  expect upgraded(menu("a b=1"), menu("b=1 a"), ["m[b]>f[x] m[b].n>k"], standard)
+    .gives(lists("b a", "").replace(`"m"`, `"k":5,"m"`), "rename_blocked f[x]")
+}
+
 test "one decision keeps an item, and drops a setting, that are both renamed into a deleted list" {
   base = lists("b", "c").replace(`"m"`, `"a":1,"m"`)
   site = menu("b").replace(`"m"`, `"a":2,"m"`)
@@ -125,12 +145,26 @@ test "one decision keeps an item, and drops a setting, that are both renamed int
 }
 
 test "a later version's rename doesn't double an item that stayed" {
-  (site, found) = each(
-    (lists("b a", "c"), "rename_blocked f[x]"),
-    (menu("a b"), "rename_blocked f, item_returns m[y]"),
-  )
+  (site, found) =
+    each((lists("b a", "c"), "rename_blocked f[x]"), (menu("a b"), "rename_blocked f"))
   expect upgraded(lists("a b", "c"), site, ["m[b]>f[x]", "f[x]>m[y]"], lists("a y", "c"))
     .gives(site, found)
+}
+
+test "nor does it double an item inside one that stayed" {
+  base = `{"m":[{"id":"b","sub":[{"id":"s"}]}]}`
+  site = base.replace(`]}]`, `]},{"id":"x"}]`)
+  expect upgraded(base, site, ["m[b]>m[x]", "m[x].sub[s]>m[s]"], menu("x s"))
+    .gives(site, "rename_blocked m[x]")
+}
+
+test "nor is the item that was in its way taken for it" {
+  expect upgraded(
+    lists("b=1", "x=2"),
+    lists("b=1", "x=2").replace(`"n":2`, `"k":0,"n":2`),
+    ["m[b]>f[x]", "f[x]>f[y]"],
+    lists("", "y=1"),
+  ).gives(lists("b=1", "y=2").replace(`"n":2`, `"k":0,"n":2`), "rename_blocked f[x]")
 }
 
 test "a deleted list comes back with its own items, and without another's deleted one" {
@@ -170,4 +204,164 @@ test "a reversal leaves an item where the client had moved it, and takes back it
   current = wave.content.edited(config(lists("", "x=3").replace(`"n"`, `"k"`)))
   made = upgrades.renames_made([renamed(renames)], wave.skipped, wave.detours)
   expect upgrades.undo(before, wave.content, current, made, Map()).gives(lists("", "x=3"))
+}
+
+// Each story, with a random decision for each conflict.
+fn decided_stories(seed: Int) -> List<(Story, Outcome)> {
+  var rng = random.new(seed)
+  reorganizations.draw(seed).map(story => {
+    (story, histories.decided(edit rng, decisions => story.upgraded(decisions)))
+  })
+}
+
+fn shows(side: Node?, value: Str) -> Bool {
+  side is some(node) and (node == :value(value) or value_paths(node).has(value))
+}
+
+fn Outcome.was_told_to_add(self, value: Str) -> Bool {
+  @raised.any(one => one.takes_standard() and shows(one.conflict.standard, value))
+}
+
+// `keep_site` only drops the settings that move, so that's no excuse for a renamed item.
+fn Outcome.was_told_to_drop(self, value: Str) -> Bool {
+  @raised.any(one => {
+    if one.takes_standard() { return shows(one.conflict.site, value) }
+    one.conflict.renamed_from.any(from => not paths.is_item(from))
+      and (shows(one.conflict.standard, value)
+        or one.conflict.altered.any(((_, node)) => shows(node, value)))
+  })
+}
+
+test "in any reorganization, a site with just a setting of its own gets the standard's menus" (
+  seed: Int,
+) {
+  for story in reorganizations.draw(seed) {
+    var own = story.base(), expected = story.latest()
+    own.put(path("own"), :value("0"))
+    expected.put(path("own"), :value("0"))
+    outcome = Story { ..story, site: Content { config: own } }.upgraded()
+    expect outcome.content == Content { config: expected } and outcome.raised == []
+  }
+}
+
+test "in any reorganization, no item is doubled, dropped or brought back unasked" (seed: Int) {
+  for (story, outcome) in decided_stories(seed) {
+    (base, had, has) =
+      (tagged(story.base()), tagged(story.site.config), tagged(outcome.content.config))
+    for value, places in has {
+      is_back = base.has(value) and not had.has(value)
+      if places.size > 1 or is_back { expect outcome.was_told_to_add(value) }
+    }
+
+    for value, _ in had {
+      is_removed = base.has(value) and not tagged(story.latest()).has(value)
+      expect has.has(value) or is_removed or outcome.was_told_to_drop(value)
+    }
+  }
+}
+
+test "in any reorganization, a client's value stays in its item unless someone chose to drop it" (
+  seed: Int,
+) {
+  for (story, outcome) in decided_stories(seed) {
+    (inherited, kept) = (value_paths(story.base()), value_paths(outcome.content.config))
+    for value, place in value_paths(story.site.config) {
+      if inherited.has(value) { continue }
+      new_place = kept.get(value) else {
+        expect outcome.was_told_to_drop(value)
+        continue
+      }
+
+      some(:value(item)) =
+        story.site.config.at(place[..place.size - 1] + [tag]) else panic("an item has a tag")
+
+      // If a skipped version removed the item, a later one may have put another at its path.
+      if inherited.has(item) and not value_paths(story.latest()).has(item) { continue }
+      expect outcome.content.config.at(new_place[..new_place.size - 1] + [tag]) == :value(item)
+        or outcome.was_told_to_drop(item)
+    }
+  }
+}
+
+test "in any reorganization, a field's rename reaches just the items inside its group" (seed: Int) {
+  for (story, outcome) in decided_stories(seed) {
+    [some(rename)] = story.fields else continue
+    (base, kept) = (value_paths(story.base()), value_paths(outcome.content.config))
+    for value, place in value_paths(story.site.config) {
+      if place.last() != rename.from or base.has(value) { continue }
+      new_place = kept.get(value) else continue
+
+      // An item that the client has moved already goes by its old path.
+      is_ahead = outcome.detours.any(detour => detour.ahead.any(move => place.starts_with(move.to)))
+      if is_ahead { continue }
+      expect new_place.last()
+        == if place.starts_with(rename.within) { rename.to } else { rename.from }
+    }
+  }
+}
+
+test "in any reorganization, a reversal takes an edit back to where its value was" (seed: Int) {
+  for (story, wave) in decided_stories(seed) {
+    made = upgrades.renames_made(story.renamings, wave.skipped, wave.detours)
+    old_places = value_paths(story.site.config)
+    for value, place in value_paths(wave.content.config) {
+      old_place = old_places.get(value) else continue
+      if place.last() == tag or wave.was_told_to_add(value) or wave.was_told_to_drop(value) {
+        continue
+      }
+
+      var edited = copy wave.content.config, expected = copy story.site.config
+      edited.put(place, :value("0"))
+      expected.put(old_place, :value("0"))
+      current = wave.content.edited(edited)
+      undone = upgrades.undo(story.site, wave.content, current, made, Map())
+
+      // It only asks before a rename leads back through an item with a deleted one's id.
+      blocked = undone.raised.filter(one => {
+        one.conflict.kind is :rename_blocked
+          and story.site.deleted.any(gone => gone.last() == one.conflict.path.last())
+      })
+
+      if not blocked.is_empty() { continue }
+      expect undone.content.config == expected and undone.raised == []
+    }
+  }
+}
+
+test "in any reorganization, skipping versions gives the same items and values as taking each" (
+  seed: Int,
+) {
+  for story in reorganizations.draw(seed) {
+    var site = copy story.site, raised = story.upgraded().raised
+    for at, renaming in story.renamings {
+      outcome =
+        upgrades.upgrade(story.standards[at], site, [renaming], story.standards[at + 1], Map())
+      site = outcome.content
+      raised += outcome.raised
+    }
+
+    if raised.is_empty() {
+      expect value_paths(story.upgraded().content.config) == value_paths(site.config)
+    }
+  }
+}
+
+test "new ids change neither a list's order nor what's asked" (seed: Int, choice: Choice) {
+  var rng = random.new(seed)
+  for _ in 0..50 {
+    ids = List.filled_by(3, _ => rng.sample(["p", "q", "r", "s"], rng.below(5)))
+    configs = ids.map(order => menu(order.join(" ")))
+    same = upgraded(configs[0], configs[1], [], configs[2], choice)
+    var standard = configs[2], expected = tree_json.text(same.content.config), renames = ""
+    for id in ids[0] {
+      if not ids[2].has(id) or rng.chance(0.5) { continue }
+      (standard, expected) = (standard.replace(id, "{id}2"), expected.replace(id, "{id}2"))
+      renames += " m[{id}]>m[{id}2]"
+    }
+
+    outcome = upgraded(configs[0], configs[1], [renames], standard, choice)
+    expect outcome.content.config == config(expected)
+    expect Set.of(outcome.raised.map(one => summary([one])))
+      == Set.of(same.raised.map(one => summary([one])))
+  }
 }

@@ -155,16 +155,14 @@ fn not_overridden(marks: [Mark]) -> List<Mark> {
 }
 
 // A kept place is still kept under its new name, unless something overwrites it. A setting that
-// moves into it, or out of it, is merged like any other. An item that's kept out is
-// among the `absent`, and it's kept out of its new place too.
-fn follow_marks(made: [Rename], absent: [Rename], fields: Fields, marks: [Mark]) -> List<Mark> {
+// moves into it, or out of it, is merged like any other.
+fn follow_marks(renaming: Renaming, marks: [Mark]) -> List<Mark> {
   if marks.is_empty() { return [] }
 
-  renaming = Renaming { paths: made + absent.filter(rename => rename.is_item()), fields }
   current = not_overridden(marks)
   places = renaming.follow(current.map(mark => mark.place))
   origins = renaming.inverse().follow(places)
-  var followed = made.map(rename => Mark { place: rename.to, is_kept: false })
+  var followed = renaming.paths.map(rename => Mark { place: rename.to, is_kept: false })
   for at, mark in current {
     if origins[at] == mark.place { followed.push(Mark { ..mark, place: places[at] }) }
   }
@@ -244,7 +242,12 @@ pub spec fn is_unchanged(before: Pair, after: Pair) -> Bool {
 
 // What blocks a rename even if nothing's in its way. `deleted_ids` has the last step of each item
 // that the client has deleted, and `items` has the old paths of items that have to be asked about.
-pub data Doubts { deleted_ids: Set<Step> = Set(), items: Set<Path> = Set() }
+// That's at the first of the `deleted` places that the item would bring back, or at its new path.
+pub data Doubts {
+  deleted_ids: Set<Step> = Set(),
+  items: Set<Path> = Set(),
+  deleted: Set<Path> = Set(),
+}
 
 // `refused` has conflicts from an earlier try, whose places the site keeps.
 pub fn Pair.rename(
@@ -270,13 +273,14 @@ pub fn Pair.rename(
 
   // A setting leaves before the group around it does, and arrives after.
   innermost_first = renames.sorted_by(rename => -rename.from.size)
-  var all_moving = @lift(innermost_first)
+  dropped = Set.of(refused.flat_map(one => one.conflict.renamed_from))
+  var all_moving = @lift(innermost_first, dropped)
   spec (emptied, lifted) = (self, all_moving)
   absent = all_moving.filter(moving => moving.is_absent()).map(moving => moving.rename)
   all_moving.retain(moving => not moving.is_absent())
   all_moving.sort_by(moving => (moving.rename.to.size, moving.turn()))
-  @marks = follow_marks(all_moving.map(moving => moving.rename), absent, renaming.fields, @marks)
-  dropped = Set.of(refused.flat_map(one => one.conflict.renamed_from))
+  @marks =
+    follow_marks(Renaming { ..renaming, paths: all_moving.map(moving => moving.rename) }, @marks)
   all_moving.retain(moving => not dropped.has(moving.rename.from))
   @raised += refused
   carried_marks = @rename_fields(renaming.fields, edit all_moving, decisions)
@@ -332,17 +336,18 @@ fn Moving.turn(self) -> Int {
 }
 
 fn Pair.keep(edit self, place: Path) {
-  if paths.is_item(place) and @base.at(place) is none { @make_list_for(place) }
+  if @base.at(place) is none { @make_parents(place) }
   @marks.push(Mark { place, is_kept: true })
 }
 
-// An item's list is made before it's asked about, so that the decision is about that item alone.
-fn Pair.make_list_for(edit self, item: Path) {
-  if @site.at(item) is none { @attach(item, none, none) }
+// A new place's parents are made before it's asked about, so that the decision is about it alone.
+fn Pair.make_parents(edit self, place: Path) {
+  if @site.at(place) is none { @attach(place, none, none) }
 }
 
-// Takes each setting out of its old place, in the order given.
-fn Pair.lift(edit self, renames: [Rename]) -> List<Moving> {
+// Takes each setting out of its old place, in the order given. An item whose rename is `refused`
+// only leaves the starting version, so that all of it is the client's own.
+fn Pair.lift(edit self, renames: [Rename], refused: Set<Path>) -> List<Moving> {
   claim identical(@raised, old @raised)
   claim result.size == renames.size
     and every i in 0..renames.size { result[i].rename == renames[i] }
@@ -355,7 +360,13 @@ fn Pair.lift(edit self, renames: [Rename]) -> List<Moving> {
     invariant every place: Path { is_lifted(old self, self, renames[..at], lifted, place) }
 
     spec (earlier, lifted_earlier) = (self, lifted)
-    moving = Moving { rename, base: @base.detach(rename.from), site: @site.detach(rename.from) }
+    site = if rename.is_item() and refused.has(rename.from) {
+      none
+    } else {
+      @site.detach(rename.from)
+    }
+
+    moving = Moving { rename, base: @base.detach(rename.from), site }
     lifted.push(moving)
     prove every place: Path { is_lifted(old self, self, renames[..at + 1], lifted, place) } by {
       lift_one(old self, earlier, self, renames[..at], lifted_earlier, lifted[at], place)
@@ -383,9 +394,9 @@ fn Pair.land(edit self, all_moving: [Moving], doubts: Doubts, decisions: Decisio
     place = paths.first_around(to, path => blocked.has(path)) else @obstacle(moving)
     if place is some(in_the_way) {
       wait(edit blocked, in_the_way, moving)
-    } else if @doubted_item(moving.rename, doubts) is some(item) {
-      @make_list_for(item)
-      wait(edit blocked, item, moving)
+    } else if @doubted_place(moving.rename, doubts) is some(doubted) {
+      @make_parents(doubted)
+      wait(edit blocked, doubted, moving)
     } else {
       @attach(to, moving.base, moving.site)
     }
@@ -434,9 +445,11 @@ fn Pair.obstacle(self, moving: Moving) -> Path? {
   if @is_plain_at(place) { none } else { place }
 }
 
-fn Pair.doubted_item(self, rename: Rename, doubts: Doubts) -> Path? {
-  @returning_item(rename.to, doubts.deleted_ids)
-    else if doubts.items.has(rename.from) { some(rename.to) } else { none }
+fn Pair.doubted_place(self, rename: Rename, doubts: Doubts) -> Path? {
+  if @returning_item(rename.to, doubts.deleted_ids) is some(item) { return item }
+  if not doubts.items.has(rename.from) { return none }
+  paths.first_around(rename.to, place => doubts.deleted.has(place) and @site.at(place) is none)
+    else rename.to
 }
 
 // An item around `to` that the move would make in the site, and whose id the client has deleted.
