@@ -1,0 +1,114 @@
+#!/usr/bin/env python3
+"""Takes the largest sites through the most renames of items and fields, and back, on the built server.
+
+SITES sets how many, up to 100. PROGRAM and PORT say what to run, and where.
+"""
+import os
+import tempfile
+import time
+
+from api import PASSWORD, call, log_in, serving
+
+SITES = int(os.environ.get("SITES", 1))
+
+
+def there_and_back(first, second, renames, site, expected, conflicts=0):
+    """Keeps the site's side of each conflict, and edits each site before its wave is reversed."""
+    eve, names = log_in("eve"), [f"site-{i:03}" for i in range(SITES)]
+    lead = call(eve, "POST", "/members", body={"name": "ann", "password": PASSWORD, "role": "lead"}, status=201)
+    ann = log_in("ann")
+    call(eve, "POST", "/standards", body={"config": first}, status=201)
+    for name in names:
+        call(eve, "POST", "/sites", body={"name": name, "lead": lead["id"], "version": 1, "config": site}, status=201)
+
+    call(eve, "POST", "/standards", body={"follows": 1, "config": second, "renames": renames}, status=201)
+    assert call(eve, "GET", "/standards/2")["renames"] == renames
+    page, decided = {"next": ""}, 0
+    while "next" in page:
+        page = call(eve, "GET", "/rollouts/2/conflicts?limit=1000&from={}", page["next"])
+        decisions = {group["id"]: "keep_site" for group in page["conflicts"]}
+        call(eve, "POST", "/rollouts/2/decisions", body={"decisions": decisions}, status=204)
+        decided += len(decisions)
+
+    assert decided == conflicts, decided
+    for name in names:
+        seen = {"fingerprint": call(ann, "GET", "/rollouts/2/sites/{}", name)["fingerprint"]}
+        call(ann, "PUT", "/rollouts/2/sites/{}/approval", name, body=seen, status=204)
+
+    call(eve, "POST", "/rollouts/2/waves", body={"sites": names}, status=201)
+    for name in names:
+        now = call(ann, "GET", "/sites/{}", name)
+        assert now["config"] == expected
+        call(ann, "PUT", "/sites/{}/config", name, body={"revision": now["revision"], "config": expected | {"later": 1}})
+
+    call(eve, "POST", "/waves/1/reversal", body={})
+    assert call(ann, "GET", "/sites/{}", names[0])["config"] == site | {"later": 1}
+
+
+def items(prefix, numbers, **fields):
+    return [{"id": f"{prefix}{i}", **fields} for i in numbers]
+
+
+def every_item_gets_a_new_id():
+    renames = [{"from": f"m[a{i}]", "to": f"m[b{i}]"} for i in range(5200)]
+    first, second, own = items("a", range(5200)), items("b", range(5200)), items("o", range(28000))
+    there_and_back({"m": first}, {"m": second}, renames, {"m": own + first[::-1]}, {"m": own + second[::-1]})
+
+
+def every_item_is_kept_from_another_list():
+    renames = [{"from": f"m[a{i}]", "to": f"f[b{i}]"} for i in range(5200)]
+    first, second = items("a", range(5200)), items("b", range(5200))
+    site = {"m": items("o", range(28000)) + first[::-1], "f": []}
+    there_and_back({"m": first, "f": []}, {"m": [], "f": second}, renames, site, site, conflicts=5200)
+
+
+def each_item_is_in_the_way_of_the_next():
+    """The renames are tried again for each of these, so the time grows with the square of `count`."""
+    count = 200
+    renames = [{"from": f"m[a{i}]", "to": f"m[a{i + 1}]"} for i in range(count)]
+    site = {"m": items("a", range(count + 1))}
+    there_and_back({"m": site["m"][:-1]}, {"m": site["m"][1:]}, renames, site, site, conflicts=count)
+
+
+def every_item_has_the_field():
+    def menu(field, own):
+        return {"m": items("a", range(11000), **{field: 1}) + items("o", range(own), **{field: 2})}
+
+    there_and_back(menu("u", 0), menu("h", 0), [{"in": "m", "from": "u", "to": "h"}], menu("u", 12500), menu("h", 12500))
+
+
+def the_items_have_the_longest_paths():
+    """Few are renamed, since a preview lists the whole path of each change."""
+
+    def standard(field):
+        return {"g": {"m": items("a", [0], **{field: 1})}}
+
+    def site(field):
+        own = items("o", range(2000), **{field: 1}) + items("p", range(22000), h=1)
+        for _ in range(28):
+            own = {"k" * 200: own}
+        return {"g": standard(field)["g"] | {"own": own}}
+
+    there_and_back(standard("u"), standard("h"), [{"in": "g", "from": "u", "to": "h"}], site("u"), site("h"))
+
+
+def every_list_has_its_own_rename():
+    def lists(field, count):
+        return {f"m{i}": items("a", range(count), **{field: 1}) for i in range(4000)}
+
+    renames = [{"in": f"m{i}", "from": "u", "to": "h"} for i in range(4000)]
+    there_and_back(lists("u", 1), lists("h", 1), renames, lists("u", 6), lists("h", 6))
+
+
+for check in [
+    every_item_gets_a_new_id,
+    every_item_is_kept_from_another_list,
+    each_item_is_in_the_way_of_the_next,
+    every_item_has_the_field,
+    the_items_have_the_longest_paths,
+    every_list_has_its_own_rename,
+]:
+    began = time.monotonic()
+    with tempfile.TemporaryDirectory() as data, serving(data):
+        check()
+    print(f"{time.monotonic() - began:7.2f} s  {check.__name__}")
