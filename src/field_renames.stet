@@ -5,7 +5,9 @@ import sha256
 import ./conflicts { Conflict, Decisions, Raised, raise }
 import ./paths { Path, Step }
 import ./renames { invalid, Rename, Written }
-import ./tree { Node }
+import ./tree { Children, Node, value_at }
+
+part field_renames_proofs
 
 // `within` is a group or a list of the previous standard.
 pub data FieldRename { within: Path, from: Step, to: Step }
@@ -41,14 +43,35 @@ pub fn Fields.inverse(self) -> Fields {
 }
 
 pub fn Fields.starting_from(self, ahead: [Rename]) -> Fields {
+  claim every name: Step { is_named(result, name) == is_named(self, name) }
+
   if @is_backward { return self }
   Fields { ..self, origins: Map.of(ahead, move => (move.to, move.from)) }
 }
 
 pub fn Fields.sparing(self, spared: Set<Text>) -> Fields { Fields { ..self, spared } }
 
+// One of the renames is from this name or to it.
+pub spec fn is_named(fields: Fields, name: Step) -> Bool {
+  any from, by_reach in fields.new_names {
+    from == name or any _, to in by_reach { to == name }
+  }
+}
+
+pub spec fn is_apart(fields: Fields, steps: [Step]) -> Bool {
+  every step in steps { not is_named(fields, step) }
+}
+
+pub fn Fields.may_rename(self, place: [Step]) -> Bool {
+  claim if result { not is_apart(self, place) }
+
+  place.any(step => @new_names.has(step))
+}
+
 // The name that `field` is given, if it's renamed, in what goes from `place` to `new_place`.
 pub fn Fields.new_name(self, place: [Step], new_place: [Step], field: Step) -> Step? {
+  claim if result is some(name) { is_named(self, field) and is_named(self, name) }
+
   name = try @look_up(@new_names, place, new_place, field)
   if @is_backward and not @spared.is_empty() and @spared.has(digest(new_place, field)) {
     none
@@ -100,6 +123,9 @@ pub fn Fields.rename(
   decisions: Decisions,
   edit sweep: Sweep,
 ) {
+  claim every steps: Path { is_undisturbed(self, old base, base, steps) }
+  claim every steps: Path { is_undisturbed(self, old site, site, steps) }
+
   var place = copy from, new_place = copy to
   @walk(edit base, edit site, edit place, edit new_place, decisions, edit sweep)
 }
@@ -113,7 +139,13 @@ fn Fields.walk(
   decisions: Decisions,
   edit sweep: Sweep,
 ) {
+  claim every steps: Path { is_undisturbed(self, old base, base, steps) }
+  claim every steps: Path { is_undisturbed(self, old site, site, steps) }
+
   for step in steps_of(base, site) {
+    invariant every steps: Path { is_undisturbed(self, old base, base, steps) }
+    invariant every steps: Path { is_undisturbed(self, old site, site, steps) }
+
     if base.child(step) is none | some(:value(_)) and site.child(step) is none | some(:value(_)) {
       continue
     }
@@ -122,20 +154,42 @@ fn Fields.walk(
     place.push(step)
     new_place.push(new_step)
 
-    // An empty group stands in for a side that has nothing here.
-    var no_base = Node.group(Map()), no_site = Node.group(Map())
-    edit base_child = base.child(step) else no_base
-    edit site_child = site.child(step) else no_site
-
     // allow(may-not-terminate): each call is one level further down.
-    @walk(edit base_child, edit site_child, edit place, edit new_place, decisions, edit sweep)
+    @walk_child(edit base, edit site, step, edit place, edit new_place, decisions, edit sweep)
     _ = place.pop()
     _ = new_place.pop()
   }
 
-  if paths.is_item(place) {
-    @rename_in_item(edit base, edit site, place, new_place, decisions, edit sweep)
+  if paths.is_item(place)
+      and edit base is :group(base_fields)
+      and edit site is :group(site_fields) {
+    @rename_in_item(edit base_fields, edit site_fields, place, new_place, decisions, edit sweep)
   }
+}
+
+fn Fields.walk_child(
+  self,
+  edit base: Node,
+  edit site: Node,
+  step: Step,
+  edit place: Path,
+  edit new_place: Path,
+  decisions: Decisions,
+  edit sweep: Sweep,
+) {
+  claim every steps: Path { is_undisturbed(self, old base, base, steps) } by {
+    undisturbed_in_child(self, old base, base, step, steps)
+  }
+
+  claim every steps: Path { is_undisturbed(self, old site, site, steps) } by {
+    undisturbed_in_child(self, old site, site, step, steps)
+  }
+
+  // An empty group stands in for a side that has nothing here.
+  var no_base = Node.group(Map()), no_site = Node.group(Map())
+  edit base_child = base.child(step) else no_base
+  edit site_child = site.child(step) else no_site
+  @walk(edit base_child, edit site_child, edit place, edit new_place, decisions, edit sweep)
 }
 
 fn steps_of(base: Node, site: Node) -> List<Step> {
@@ -147,17 +201,24 @@ data Lifted { from: Step, base: Node?, site: Node? }
 
 fn Fields.rename_in_item(
   self,
-  edit base: Node,
-  edit site: Node,
+  edit base: Children,
+  edit site: Children,
   item: [Step],
   new_item: [Step],
   decisions: Decisions,
   edit sweep: Sweep,
 ) {
+  claim keeps_unnamed(self, old base, base)
+  claim keeps_unnamed(self, old site, site)
+
   var lifted = Map<Step, Lifted>(), staying = List<Step>()
-  for from in steps_of(base, site) {
+  for from in site.keys() + base.keys().filter(name => not site.has(name)) {
+    invariant keeps_unnamed(self, old base, base)
+    invariant keeps_unnamed(self, old site, site)
+    invariant every to, _ in lifted { is_named(self, to) }
+
     if @new_name(item, new_item, from) is some(to) {
-      lifted[to] = Lifted { from, base: base.detach([from]), site: site.detach([from]) }
+      lifted[to] = Lifted { from, base: base.swap_remove(from), site: site.swap_remove(from) }
     } else if @look_up(@old_names, item, new_item, from) is not none {
       staying.push(from)
     }
@@ -167,13 +228,16 @@ fn Fields.rename_in_item(
     if not lifted.has(name) { sweep.spared.add(digest(item, name)) }
   }
 
-  for to, field in take lifted {
-    if site.child(to) != base.child(to) and (site.child(to) is not none or field.site is not none) {
+  for to, field in lifted {
+    invariant keeps_unnamed(self, old base, base)
+    invariant keeps_unnamed(self, old site, site)
+
+    if site.get(to) != base.get(to) and (site.get(to) is not none or field.site is not none) {
       conflict = Conflict {
         path: new_item + [to],
         kind: :rename_blocked,
-        base: base.child(to),
-        site: site.child(to),
+        base: base.get(to),
+        site: site.get(to),
         standard: field.site,
         renamed_from: [item + [field.from]],
       }
@@ -187,9 +251,13 @@ fn Fields.rename_in_item(
       }
     }
 
-    base.put([to], field.base)
-    site.put([to], field.site)
+    set(edit base, to, field.base)
+    set(edit site, to, field.site)
   }
+}
+
+fn set(edit fields: Children, name: Step, take field: Node?) {
+  if field is some(node) { fields[name] = node } else { _ = fields.swap_remove(name) }
 }
 
 // Reads the renames of fields, by their positions in `written`. Fails with 400 unless each leads

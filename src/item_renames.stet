@@ -4,25 +4,43 @@ import ./conflicts { Decisions, Raised }
 import ./deletions
 import ./ordering
 import ./paths { Path, Step }
-import ./renames { Doubts, Pair, Rename, Renaming }
-import ./tree { Node }
+import ./renames {
+  Doubts, has_followed, is_ahead, is_unchanged, loses_nothing, Pair, Rename, Renaming, stays,
+}
+import ./tree { is_reordered, Node }
+
+// Every other value of the client's is still theirs.
+pub spec fn is_caught_up(before: Pair, after: Pair, ahead: [Rename]) -> Bool {
+  identical(after.raised, before.raised)
+    and every place: Path { stays(before, after, place) or is_ahead(ahead, place) }
+}
 
 // Finds the items that the client has moved already, and moves them in the starting version too, so
 // that they're merged as the same items. Returns each one's old path and the path that it's at.
 pub fn catch_up(edit pair: Pair, all: Renaming, edit deleted: List<Path>) -> List<Rename> {
+  claim is_caught_up(old pair, pair, result)
+  claim if not all.moves_items() {
+    result.is_empty() and identical(pair, old pair) and deleted == old deleted
+  }
+
   var ahead = List<Rename>()
+  if not all.moves_items() { return ahead }
 
   // One that was inside another is only looked for once that one has been found.
   loop {
+    invariant is_caught_up(old pair, pair, ahead)
+
     found = moved_ahead(pair, all.starting_from(ahead))
     if found.is_empty() { return ahead }
 
-    moves = found.values()
-    for Rename { from, to } in moves {
+    for at, Rename { from, to } in found {
+      invariant is_caught_up(old pair, pair, ahead)
+
       pair.base.put(to, pair.base.detach(from), places_items: false)
+      ahead.push(Rename { from: all.paths[at].from, to })
     }
 
-    for at, move in found { ahead.push(Rename { from: all.paths[at].from, to: move.to }) }
+    moves = found.values()
     sources = Set.of(moves.map(move => move.from))
     pair.marks.retain(mark => not paths.is_within(mark.place, sources))
 
@@ -64,47 +82,69 @@ pub fn make(
   unwanted: Set<Step>,
   decisions: Decisions,
 ) {
+  claim (old pair.raised).is_prefix_of(pair.raised)
+  claim if renames.renames_nothing(all) { is_unchanged(old pair, pair) and deleted == old deleted }
+  claim every place: Path {
+    every new_place: Path {
+      has_followed(old pair, pair, all, place, new_place, decisions)
+    }
+  }
+
   if not all.moves_items() {
     pair.rename(all, Doubts { deleted_ids: deletions.ids(deleted).union(unwanted) }, decisions)
     deleted = follow_deleted(pair, all, deleted)
     return
   }
 
+  start = copy pair
   doubts = doubts_of(pair, all, deleted, unwanted)
 
   // An item that stays in its old list may be in another rename's way, so they're all tried again.
-  start = copy pair
-  var tried = copy all, refused = List<Raised>(), staying = List<Rename>()
+  var made = copy all, refused = List<Raised>(), kept = List<Rename>(), staying = Set<Path>()
   loop {
-    pair.rename(
-      Renaming { ..copy tried, paths: copy tried.paths + copy staying },
-      doubts,
-      decisions,
-      refused,
-    )
-    (refusals, items) = refused_items(pair.raised[start.raised.size..], tried, start.site)
+    invariant identical(pair, start)
+    invariant every one in refused { decisions.get(one.id) is not some(:take_standard) }
+
+    pair.rename(all, doubts, decisions, refused, staying)
+    (refusals, items) = refused_items(pair.raised[start.raised.size..], made, start.site, decisions)
     if items.is_empty() { break }
 
-    tried.paths = without(tried.paths, items)
+    staying.extend(moving_with(made.paths, items))
+    made.paths.retain(rename => not staying.has(rename.from))
     refused += refusals
-    staying += items
+    kept += items
     pair = copy start
   }
 
-  for (list, new_list), new_ids in within_lists(tried, pair.skipped) {
+  deleted = follow_deleted(pair, made, deleted)
+  restore_places(edit pair, start, made)
+  keep_out(edit pair, start, all, kept)
+}
+
+// Gives the items that were renamed within a list the places that they had at the `start`.
+fn restore_places(edit pair: Pair, start: Pair, made: Renaming) {
+  claim loses_nothing(old pair, pair)
+
+  for (list, new_list), new_ids in within_lists(made, pair.skipped) {
+    invariant loses_nothing(old pair, pair)
+
     keep_places(order_at(start.base, list), new_ids, edit pair.base, new_list)
     keep_places(order_at(start.site, list), new_ids, edit pair.site, new_list)
   }
+}
 
-  pair.skipped += Set.of(all.paths).difference(Set.of(tried.paths + staying)).keys()
-  deleted = follow_deleted(pair, tried, deleted)
-  if staying.is_empty() { return }
+// Counts the `kept` items as deleted at their new paths. A later version may move the standard's
+// item again, or something in it, and that mustn't double it.
+fn keep_out(edit pair: Pair, start: Pair, all: Renaming, kept: [Rename]) {
+  claim loses_nothing(old pair, pair)
 
-  // A later version may move the standard's item again, or something in it, which mustn't double
-  // it.
+  if kept.is_empty() { return }
+
   var plain = Pair { base: start.base, site: start.base }
   plain.rename(all, Doubts {}, Map())
-  for Rename { from, to } in staying {
+  for Rename { from, to } in kept {
+    invariant loses_nothing(old pair, pair)
+
     item = plain.base.at(to) else start.site.at(from) else panic("the site has the item")
     _ = pair.base.detach(to)
     count_as_deleted(edit pair, to, item)
@@ -113,16 +153,31 @@ pub fn make(
 
 // Gives the starting version the lists and items of `node` that the site lacks at `place`.
 fn count_as_deleted(edit pair: Pair, place: [Step], node: Node) {
-  (:group(children) | :list(children, _)) = node else return
-  if pair.site.at(place) is none { return pair.base.put(place, node, places_items: false) }
+  claim loses_nothing(old pair, pair)
 
-  // allow(may-not-terminate): each call is one level further down.
-  for step, child in children { count_as_deleted(edit pair, place + [step], child) }
+  (:group(children) | :list(children, _)) = node else return
+  if pair.site.at(place) is none {
+    pair.base.put(place, node, places_items: false)
+    prove every other: Path { stays(old pair, pair, other) } by {
+      if place.is_prefix_of(other) { tree.found_in_parts(pair.site, place, other) }
+    }
+
+    return
+  }
+
+  for step, child in children {
+    invariant loses_nothing(old pair, pair)
+
+    // allow(may-not-terminate): each call is one level further down.
+    count_as_deleted(edit pair, place + [step], child)
+  }
 }
 
 // A deleted field is forgotten if its item has kept a field of its own under the new name.
 fn follow_deleted(pair: Pair, made: Renaming, deleted: [Path]) -> List<Path> {
-  if pair.spared.is_empty() { return made.follow(deleted) }
+  claim if renames.renames_nothing(made) { result == deleted }
+
+  if made.fields.is_empty() { return made.follow(deleted) }
 
   var remembered = List<Path>()
   for at, place in made.follow(deleted) {
@@ -184,25 +239,34 @@ fn moved_items(pair: Pair, lists: [Path]) -> Set<Path> {
 }
 
 // Those of `raised` that keep one of `site`'s items from its rename, and those renames.
-fn refused_items(raised: [Raised], all: Renaming, site: Node) -> (List<Raised>, List<Rename>) {
+fn refused_items(
+  raised: [Raised],
+  all: Renaming,
+  site: Node,
+  decisions: Decisions,
+) -> (List<Raised>, List<Rename>) {
+  claim every one in result.0 { decisions.get(one.id) is not some(:take_standard) }
+
   items = all.paths.filter(rename => rename.is_item() and site.at(rename.from) is not none)
   sources = Set.of(items.map(item => item.from))
   refusals = raised.filter(one => {
-    not one.takes_standard() and one.conflict.renamed_from.any(from => sources.has(from))
+    decisions.get(one.id) is not some(:take_standard)
+      and one.conflict.renamed_from.any(from => sources.has(from))
   })
 
-  named = Set.of(refusals.flat_map(one => one.conflict.renamed_from))
+  named = renames.named_by(refusals)
   (refusals, items.filter(item => named.has(item.from)))
 }
 
-// Leaves out the renames of `items`, and those that lead from inside one to inside its new path.
-fn without(all: [Rename], items: [Rename]) -> List<Rename> {
+// The old paths of `items`, and of what's renamed from inside one to inside its new path.
+fn moving_with(all: [Rename], items: [Rename]) -> List<Path> {
   targets = Map.of(items, item => (item.from, item.to))
-  all.filter(rename => {
-    paths.first_around(
+  all.filter_map(rename => {
+    _ = try paths.first_around(
       rename.from,
       item => targets.get(item) is some(to) and rename.to.starts_with(to),
-    ) is none
+    )
+    rename.from
   })
 }
 
@@ -231,6 +295,8 @@ fn within_lists(all: Renaming, skipped: [Rename]) -> Map<(Path, Path), Map<Step,
 
 // Gives each of the renamed items in `list` the place that it had in `old_order`.
 fn keep_places(old_order: [Step], new_ids: Map<Step, Step>, edit root: Node, list: [Step]) {
+  claim every steps: Path { is_reordered(old root, root, steps) }
+
   some(:list(items, order)) = root.at(list) else return
   renamed = Set.of(old_order.filter_map(id => new_ids.get(id)))
   others = order.filter(id => not renamed.has(id))

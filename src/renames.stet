@@ -3,7 +3,7 @@
 import error
 import json { Json }
 import ./conflicts { Conflict, Decisions, is_overruled, Raised, raise }
-import ./field_renames { Fields, Sweep }
+import ./field_renames { Fields, is_apart, Sweep }
 import ./paths { Path, Step }
 import ./tree { found_at, is_put, Node, room_for, value_at }
 
@@ -51,6 +51,9 @@ pub fn Renaming.follow(self, places: [Path]) -> List<Path> {
 
 // The renames as they are for a site that has already made the moves in `ahead`.
 pub fn Renaming.starting_from(self, ahead: [Rename]) -> Renaming {
+  claim if ahead.is_empty() { identical(result, self) }
+  claim starts_from(result, self, ahead)
+
   if ahead.is_empty() { return self }
   sources = follow(ahead, @paths.map(rename => rename.from))
   Renaming {
@@ -114,6 +117,7 @@ pub fn invalid(field: Str, take reason: error.Sentence) -> error.Error {
 // Where each of `places` is once the renames are made. The innermost rename of a place applies.
 pub fn follow(renames: [Rename], places: [Path]) -> List<Path> {
   claim result.size == places.size
+  claim every i in 0..places.size { is_same_or_moved(renames, places[i], result[i]) }
 
   // This also shows that every place leads somewhere, so claims about `leads` leave none out.
   claim if is_one_to_one(renames) {
@@ -157,6 +161,8 @@ fn not_overridden(marks: [Mark]) -> List<Mark> {
 // A kept place is still kept under its new name, unless something overwrites it. A setting that
 // moves into it, or out of it, is merged like any other.
 fn follow_marks(renaming: Renaming, marks: [Mark]) -> List<Mark> {
+  claim if marks.is_empty() { result.is_empty() }
+
   if marks.is_empty() { return [] }
 
   current = not_overridden(marks)
@@ -223,15 +229,19 @@ pub spec fn is_settled(pair: Pair, place: [Step], value: Text, decisions: Decisi
 pub spec fn has_followed(
   before: Pair,
   after: Pair,
-  renames: [Rename],
+  renaming: Renaming,
   place: [Step],
   new_place: [Step],
   decisions: Decisions,
 ) -> Bool {
   value = own_value(before.base, before.site, place) else return true
-  not leads(renames, place, new_place)
+  not (leads(renaming.paths, place, new_place) and is_apart(renaming.fields, place))
     or is_settled(after, new_place, value, decisions)
     or is_left_behind(place, after.raised, decisions)
+}
+
+pub spec fn renames_nothing(renaming: Renaming) -> Bool {
+  renaming.paths.is_empty() and renaming.fields.is_empty()
 }
 
 pub spec fn is_unchanged(before: Pair, after: Pair) -> Bool {
@@ -249,81 +259,140 @@ pub data Doubts {
   deleted: Set<Path> = Set(),
 }
 
-// `refused` has conflicts from an earlier try, whose places the site keeps.
+// `refused` has conflicts from an earlier try, whose places the site keeps. What they name is
+// dropped, unless it's `staying`.
 pub fn Pair.rename(
   edit self,
   renaming: Renaming,
   doubts: Doubts,
   decisions: Decisions,
   refused: [Raised] = [],
+  staying: Set<Path> = Set(),
 ) {
+  proved require every one in refused { decisions.get(one.id) is not some(:take_standard) }
   claim (old @raised).is_prefix_of(@raised)
-  claim if renaming.paths.is_empty() and renaming.fields.is_empty() { is_unchanged(old self, self) }
+  claim if renames_nothing(renaming) and refused.is_empty() { is_unchanged(old self, self) }
 
   // A value that the client set follows its setting, unless there's a conflict about that.
   claim every place: Path {
     every new_place: Path {
-      has_followed(old self, self, renaming.paths, place, new_place, decisions)
+      has_followed(old self, self, renaming, place, new_place, decisions)
     }
   }
 
-  renames = renaming.paths
   @skipped = []
-  @spared = Set()
+  @raised += refused
+  dropped = named_by(refused)
 
   // A setting leaves before the group around it does, and arrives after.
-  innermost_first = renames.sorted_by(rename => -rename.from.size)
-  dropped = Set.of(refused.flat_map(one => one.conflict.renamed_from))
-  var all_moving = @lift(innermost_first, dropped)
+  innermost_first = renaming.paths.sorted_by(rename => -rename.from.size)
+  unlifted = staying.intersection(dropped)
+  var all_moving = @lift(innermost_first, unlifted)
+  spec (bare, unswept) = (self, all_moving)
+  (marks_in_place, marks_moving) =
+    @rename_fields(renaming.fields, edit all_moving, dropped, decisions)
   spec (emptied, lifted) = (self, all_moving)
   absent = all_moving.filter(moving => moving.is_absent()).map(moving => moving.rename)
   all_moving.retain(moving => not moving.is_absent())
   all_moving.sort_by(moving => (moving.rename.to.size, moving.turn()))
-  @marks =
-    follow_marks(Renaming { ..renaming, paths: all_moving.map(moving => moving.rename) }, @marks)
+  present = Renaming { ..renaming, paths: all_moving.map(moving => moving.rename) }
+  @marks = follow_marks(present, @marks) + marks_in_place
   all_moving.retain(moving => not dropped.has(moving.rename.from))
-  @raised += refused
-  carried_marks = @rename_fields(renaming.fields, edit all_moving, decisions)
   @land(all_moving, doubts, decisions)
-  @marks += carried_marks
-  for one in refused { @keep(one.conflict.path) }
+  @marks += marks_moving
+  prove every from in dropped { is_left_behind(from, @raised, decisions) }
   prove every place: Path {
     every new_place: Path {
-      has_followed(old self, self, renaming.paths, place, new_place, decisions)
+      has_followed(old self, self, renaming, place, new_place, decisions)
     }
   } by {
-    followed(old self, emptied, self, renames, innermost_first, lifted, place, new_place, decisions)
+    still_lifted(
+      old self,
+      bare,
+      emptied,
+      renaming.fields,
+      innermost_first,
+      unlifted,
+      unswept,
+      lifted,
+      place,
+    )
+    followed(
+      old self,
+      emptied,
+      self,
+      renaming,
+      innermost_first,
+      unlifted,
+      lifted,
+      place,
+      new_place,
+      decisions,
+    )
   }
 
+  @keep_places_of(refused)
   @skipped += absent.filter(rename => @site.at(rename.to) is not none)
-  @skipped += renames.filter(rename => dropped.has(rename.from))
+  @skipped += renaming.paths.filter(rename => dropped.has(rename.from) or staying.has(rename.from))
 }
 
-// Renames the fields of what has stayed in place, and of what's moving. Returns the marks for the
-// second, which only hold once it has landed.
+// The old paths of what `raised` ask about.
+pub fn named_by(raised: [Raised]) -> Set<Path> {
+  claim every from in result {
+    any one in raised { one.conflict.renamed_from.has(from) }
+  }
+
+  var named = Set<Path>()
+  for one in raised { named.extend(one.conflict.renamed_from) }
+  named
+}
+
+// Renames the fields of what's still in place, and of what's moving and won't be `dropped`. Returns
+// the marks for each of those, since the second only hold once it has landed.
 fn Pair.rename_fields(
   edit self,
   fields: Fields,
   edit all_moving: List<Moving>,
+  dropped: Set<Path>,
   decisions: Decisions,
-) -> List<Mark> {
-  if fields.is_empty() { return [] }
+) -> (List<Mark>, List<Mark>) {
+  claim (old @raised).is_prefix_of(@raised)
+  claim if fields.is_empty() {
+    is_unchanged(old self, self) and result.0.is_empty() and result.1.is_empty()
+  }
+
+  claim every place: Path {
+    if is_apart(fields, place) { stays(old self, self, place) }
+  }
+
+  claim all_moving.size == (old all_moving).size
+    and every i in 0..all_moving.size { is_swept(fields, (old all_moving)[i], all_moving[i]) }
+
+  @spared = Set()
+  if fields.is_empty() { return ([], []) }
 
   var sweep = Sweep {}
   fields.rename(edit @base, edit @site, [], [], decisions, edit sweep)
-  in_place = sweep.kept.size
+  in_place = replace(edit sweep.kept, [])
   for edit moving in all_moving {
-    var base = moving.base else Node.group(Map()), site = moving.site else Node.group(Map())
-    fields.rename(edit base, edit site, moving.rename.from, moving.rename.to, decisions, edit sweep)
-    if moving.base is not none { moving.base = base }
-    if moving.site is not none { moving.site = site }
+    if not dropped.has(moving.rename.from) { moving.rename_fields(fields, decisions, edit sweep) }
   }
 
-  marks = sweep.kept.map(place => Mark { place, is_kept: true })
-  @marks += marks[..in_place]
   @raised += take sweep.raised
   @spared = take sweep.spared
-  marks[in_place..]
+  (
+    in_place.map(place => Mark { place, is_kept: true }),
+    sweep.kept.map(place => Mark { place, is_kept: true }),
+  )
+}
+
+fn Moving.rename_fields(edit self, fields: Fields, decisions: Decisions, edit sweep: Sweep) {
+  claim is_swept(fields, old self, self)
+
+  var base = @base else Node.group(Map()), site = @site else Node.group(Map())
+  fields.rename(edit base, edit site, @rename.from, @rename.to, decisions, edit sweep)
+  if @base is not none { @base = base }
+  if @site is not none { @site = site }
 }
 
 fn Moving.is_absent(self) -> Bool { @base is none and @site is none }
@@ -335,9 +404,17 @@ fn Moving.turn(self) -> Int {
   if from[..from.size - 1] == to[..to.size - 1] { 0 } else { 2 }
 }
 
-fn Pair.keep(edit self, place: Path) {
-  if @base.at(place) is none { @make_parents(place) }
-  @marks.push(Mark { place, is_kept: true })
+fn Pair.keep_places_of(edit self, refused: [Raised]) {
+  claim loses_nothing(old self, self)
+  claim if refused.is_empty() { is_unchanged(old self, self) }
+
+  for one in refused {
+    invariant loses_nothing(old self, self)
+
+    place = one.conflict.path
+    if @base.at(place) is none { @make_parents(place) }
+    @marks.push(Mark { place, is_kept: true })
+  }
 }
 
 // A new place's parents are made before it's asked about, so that the decision is about it alone.
@@ -345,31 +422,31 @@ fn Pair.make_parents(edit self, place: Path) {
   if @site.at(place) is none { @attach(place, none, none) }
 }
 
-// Takes each setting out of its old place, in the order given. An item whose rename is `refused`
-// only leaves the starting version, so that all of it is the client's own.
-fn Pair.lift(edit self, renames: [Rename], refused: Set<Path>) -> List<Moving> {
+// Takes each setting out of its old place, in the order given. What's `staying` only leaves the
+// starting version, so that all of it is the client's own.
+fn Pair.lift(edit self, renames: [Rename], staying: Set<Path>) -> List<Moving> {
   claim identical(@raised, old @raised)
   claim result.size == renames.size
     and every i in 0..renames.size { result[i].rename == renames[i] }
   claim if renames.is_empty() { is_unchanged(old self, self) }
-  claim every place: Path { is_lifted(old self, self, renames, result, place) }
+  claim every place: Path { is_lifted(old self, self, renames, staying, result, place) }
 
   var lifted = List<Moving>()
   for at, rename in renames {
     // Each value of the client's is either still in place, or in the first setting around it.
-    invariant every place: Path { is_lifted(old self, self, renames[..at], lifted, place) }
+    invariant every place: Path {
+      is_lifted(old self, self, renames[..at], staying, lifted, place)
+    }
 
     spec (earlier, lifted_earlier) = (self, lifted)
-    site = if rename.is_item() and refused.has(rename.from) {
-      none
-    } else {
-      @site.detach(rename.from)
-    }
+    site = if staying.has(rename.from) { none } else { @site.detach(rename.from) }
 
     moving = Moving { rename, base: @base.detach(rename.from), site }
     lifted.push(moving)
-    prove every place: Path { is_lifted(old self, self, renames[..at + 1], lifted, place) } by {
-      lift_one(old self, earlier, self, renames[..at], lifted_earlier, lifted[at], place)
+    prove every place: Path {
+      is_lifted(old self, self, renames[..at + 1], staying, lifted, place)
+    } by {
+      lift_one(old self, earlier, self, renames[..at], staying, lifted_earlier, lifted[at], place)
     }
   }
 

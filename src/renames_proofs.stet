@@ -2,12 +2,16 @@
 part of renames
 
 // A value of the client's at `place` is still there.
-spec fn stays(before: Pair, after: Pair, place: [Step]) -> Bool {
+pub spec fn stays(before: Pair, after: Pair, place: [Step]) -> Bool {
   if own_value(before.base, before.site, place) is some(value) {
     own_value(after.base, after.site, place) == value
   } else {
     true
   }
+}
+
+pub spec fn loses_nothing(before: Pair, after: Pair) -> Bool {
+  identical(after.raised, before.raised) and every place: Path { stays(before, after, place) }
 }
 
 spec fn is_still_settled(before: Pair, after: Pair, place: [Step], decisions: Decisions) -> Bool {
@@ -48,12 +52,14 @@ spec fn is_lifted(
   before: Pair,
   after: Pair,
   renames: [Rename],
+  staying: Set<Path>,
   lifted: [Moving],
   place: [Step],
 ) -> Bool {
   value = own_value(before.base, before.site, place) else return true
   first = renames.find_where(rename => rename.from.is_prefix_of(place))
     else return stays(before, after, place)
+  if staying.has(renames[first].from) { return true }
   first < lifted.size
     and own_value(lifted[first].base, lifted[first].site, place[renames[first].from.size..])
       == value
@@ -64,19 +70,57 @@ proof fn lift_one(
   before: Pair,
   after: Pair,
   renames: [Rename],
+  staying: Set<Path>,
   lifted: [Moving],
   moving: Moving,
   place: Path,
 ) {
-  require lifted.size == renames.size and is_lifted(start, before, renames, lifted, place)
+  require lifted.size == renames.size and is_lifted(start, before, renames, staying, lifted, place)
   require identical(moving.base, found_at(before.base, moving.rename.from))
-  require identical(moving.site, found_at(before.site, moving.rename.from))
   require tree.is_detached(before.base, after.base, moving.rename.from, place)
-  require tree.is_detached(before.site, after.site, moving.rename.from, place)
-  claim is_lifted(start, after, renames + [moving.rename], lifted + [moving], place)
+  require if staying.has(moving.rename.from) {
+    identical(after.site, before.site)
+  } else {
+    identical(moving.site, found_at(before.site, moving.rename.from))
+      and tree.is_detached(before.site, after.site, moving.rename.from, place)
+  }
+
+  claim is_lifted(start, after, renames + [moving.rename], staying, lifted + [moving], place)
 
   if moving.rename.from.is_prefix_of(place) {
     tree.found_in_parts(before.base, moving.rename.from, place)
+  }
+}
+
+// Only what the field renames name has changed in it.
+spec fn is_swept(fields: Fields, before: Moving, after: Moving) -> Bool {
+  after.rename == before.rename and every steps: Path {
+    if is_apart(fields, steps) {
+      own_value(after.base, after.site, steps) == own_value(before.base, before.site, steps)
+    }
+  }
+}
+
+proof fn still_lifted(
+  start: Pair,
+  before: Pair,
+  after: Pair,
+  fields: Fields,
+  renames: [Rename],
+  staying: Set<Path>,
+  unswept: [Moving],
+  swept: [Moving],
+  place: Path,
+) {
+  require is_lifted(start, before, renames, staying, unswept, place)
+  require if is_apart(fields, place) { stays(before, after, place) }
+  require swept.size == unswept.size
+    and every i in 0..swept.size { is_swept(fields, unswept[i], swept[i]) }
+  claim if is_apart(fields, place) { is_lifted(start, after, renames, staying, swept, place) }
+
+  if is_apart(fields, place)
+      and renames.find_where(rename => rename.from.is_prefix_of(place)) is some(first) {
+    prove is_apart(fields, place[renames[first].from.size..])
   }
 }
 
@@ -124,31 +168,38 @@ proof fn followed(
   start: Pair,
   emptied: Pair,
   end: Pair,
-  renames: [Rename],
+  renaming: Renaming,
   sorted: [Rename],
+  staying: Set<Path>,
   lifted: [Moving],
   place: Path,
   new_place: Path,
   decisions: Decisions,
 ) {
-  require every rename in renames { sorted.has(rename) }
-  require every rename in sorted { renames.has(rename) }
+  require every rename in renaming.paths { sorted.has(rename) }
+  require every rename in sorted { renaming.paths.has(rename) }
   require every j in 0..sorted.size {
     every i in 0..j { sorted[i].from.size >= sorted[j].from.size }
   }
 
   require lifted.size == sorted.size and every i in 0..sorted.size { lifted[i].rename == sorted[i] }
-  require is_lifted(start, emptied, sorted, lifted, place) and goes_on(emptied, end, decisions)
+  require if is_apart(renaming.fields, place) {
+    is_lifted(start, emptied, sorted, staying, lifted, place)
+  }
+
+  require goes_on(emptied, end, decisions)
+  require every from in staying { is_left_behind(from, end.raised, decisions) }
   require every moving in lifted {
     (moving.base is none and moving.site is none) or has_landed(end, moving, decisions)
   }
 
-  claim has_followed(start, end, renames, place, new_place, decisions)
+  claim has_followed(start, end, renaming, place, new_place, decisions)
 
-  if own_value(start.base, start.site, place) is some(value) and leads(renames, place, new_place) {
+  if own_value(start.base, start.site, place) is some(value)
+      and leads(renaming.paths, place, new_place) {
     if sorted.find_where(rename => rename.from.is_prefix_of(place)) is some(first) {
       rename = sorted[first]
-      prove renames.has(rename) and rename.from.is_prefix_of(place)
+      prove renaming.paths.has(rename) and rename.from.is_prefix_of(place)
     }
   }
 }
@@ -189,6 +240,52 @@ proof fn found_innermost(
       rename => rename.from == place[..size] and rename.to == targets[place[..size]]
     ) is some(at) {
       prove is_innermost(renames[at], renames, place)
+    }
+  }
+}
+
+pub spec fn is_same_or_moved(moves: [Rename], place: [Step], new_place: [Step]) -> Bool {
+  new_place == place or any move in moves {
+    move.from.is_prefix_of(place) and move.to.is_prefix_of(new_place)
+  }
+}
+
+// `place` is in one of the items that the client had moved already, by its old path or its new one.
+pub spec fn is_ahead(ahead: [Rename], place: [Step]) -> Bool {
+  any move in ahead { move.from.is_prefix_of(place) or move.to.is_prefix_of(place) }
+}
+
+pub spec fn starts_from(own: Renaming, renaming: Renaming, ahead: [Rename]) -> Bool {
+  own.paths.size == renaming.paths.size
+    and (every i in 0..own.paths.size {
+      own.paths[i].to == renaming.paths[i].to
+        and is_same_or_moved(ahead, renaming.paths[i].from, own.paths[i].from)
+    })
+    and every name: Step {
+      field_renames.is_named(own.fields, name) == field_renames.is_named(renaming.fields, name)
+    }
+}
+
+// Outside the items that were moved already, a site's own renames lead where the version's do.
+pub proof fn leads_alike(
+  own: Renaming,
+  renaming: Renaming,
+  ahead: [Rename],
+  place: [Step],
+  new_place: [Step],
+) {
+  require starts_from(own, renaming, ahead)
+  claim if not is_ahead(ahead, place) and leads(renaming.paths, place, new_place) {
+    leads(own.paths, place, new_place)
+  }
+
+  claim if is_apart(renaming.fields, place) { is_apart(own.fields, place) }
+
+  if not is_ahead(ahead, place) {
+    prove every i in 0..own.paths.size {
+      if own.paths[i].from.is_prefix_of(place) or renaming.paths[i].from.is_prefix_of(place) {
+        identical(own.paths[i], renaming.paths[i])
+      }
     }
   }
 }

@@ -19,7 +19,7 @@ pub proof fn equal_values(a: Node?, b: Node?, steps: [Step]) {
   }
 }
 
-spec fn child_of(node: Node?, step: Step) -> Node? {
+pub spec fn child_of(node: Node?, step: Step) -> Node? {
   if node is some(:group(children)) | some(:list(children, _)) { children.get(step) } else { none }
 }
 
@@ -49,7 +49,7 @@ proof fn detached_in_child(before: Node?, after: Node?, path: [Step], steps: Pat
   if steps.size > 0 { first_step(before, steps) }
 }
 
-proof fn first_step(node: Node?, steps: [Step]) {
+pub proof fn first_step(node: Node?, steps: [Step]) {
   require steps.size > 0
   claim identical(found_at(node, steps), found_at(child_of(node, steps[0]), steps[1..]))
 }

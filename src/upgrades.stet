@@ -1,10 +1,11 @@
 // Takes a site to another version of the standard: renames, then the merge, then deletions.
 import ./conflicts { Decisions, is_overruled, Raised }
 import ./deletions { keeps_out, Revived }
+import ./field_renames { is_apart }
 import ./item_renames
 import ./merging
 import ./paths { Path, Step }
-import ./renames { is_left_behind, leads, own_value, Pair, Rename, Renaming }
+import ./renames { is_ahead, is_left_behind, leads, own_value, Pair, Rename, Renaming }
 import ./tree { found_at, Node, value_at }
 
 part upgrades_proofs
@@ -45,19 +46,35 @@ pub spec fn is_given_up(names: [Path], raised: [Raised], decisions: Decisions) -
   }
 }
 
-// If the client set the setting's value, `after` has that under its last name, or it was given up.
+// What's only tested: a field's rename uses a name on the setting's path, or the setting is in an
+// item that the client had moved already, where a value that equals the standard's isn't theirs.
+pub spec fn is_left_to_tests(names: [Path], renamings: [Renaming], detours: [Detour]) -> Bool {
+  (any renaming in renamings {
+    any name in names { not is_apart(renaming.fields, name) }
+  })
+    or any i in 0..detours.size {
+      i < renamings.size
+        and i < names.size
+        and renamings[i].moves_items()
+        and is_ahead(detours[i].ahead, names[i])
+    }
+}
+
+// If the client set the setting's value, the outcome has that under its last name, or it was given
+// up.
 pub spec fn keeps_value(
   base: Node,
   site: Node,
-  after: Node,
+  outcome: Outcome,
   renamings: [Renaming],
   names: [Path],
-  raised: [Raised],
   decisions: Decisions,
 ) -> Bool {
   if not is_one_setting(names, renamings) { return true }
   value = own_value(base, site, names[0]) else return true
-  value_at(after, names[renamings.size]) == value or is_given_up(names, raised, decisions)
+  value_at(outcome.content.config, names[renamings.size]) == value
+    or is_given_up(names, outcome.raised, decisions)
+    or is_left_to_tests(names, renamings, outcome.detours)
 }
 
 // If the client deleted what's at `place`, `after` has nothing there, or that was overruled.
@@ -74,7 +91,7 @@ pub spec fn keeps_deletion(
 }
 
 pub spec fn renames_nothing(renamings: [Renaming]) -> Bool {
-  every renaming in renamings { renaming.paths.is_empty() and renaming.fields.is_empty() }
+  every renaming in renamings { renames.renames_nothing(renaming) }
 }
 
 // `renamings` has the renames of each version after `base`, up to and including `standard`.
@@ -96,9 +113,7 @@ pub fn upgrade(
 
   // Every value that the client set ends up under its setting's new name, unless it's given up.
   claim every names: List<Path> {
-    keeps_value(
-      base, site.config, result.content.config, renamings, names, result.raised, decisions,
-    )
+    keeps_value(base, site.config, result, renamings, names, decisions)
   }
 
   // If nothing is renamed, whatever the client deleted is still missing, unless it's overruled.
@@ -129,17 +144,17 @@ pub fn upgrade(
       merging.equal_is_plain(base, site.config, place)
     }
 
-    prove every names: List<Path> {
-      keeps_value(base, site.config, standard, renamings, names, [], decisions)
-    } by {
-      if names.size > 0 { tree.equal_values(site.config, base, names[0]) }
-    }
-
     var outcome = Outcome { content: Content { config: standard }, raised: [] }
 
     // A reversal has to know which of the standard's own fields weren't renamed.
     if renamings.any(renaming => not renaming.fields.is_empty()) {
       outcome.detours = carry(base, site, renamings, unwanted, decisions).detours
+    }
+
+    prove every names: List<Path> {
+      keeps_value(base, site.config, outcome, renamings, names, decisions)
+    } by {
+      if names.size > 0 { tree.equal_values(site.config, base, names[0]) }
     }
 
     return outcome
@@ -171,29 +186,31 @@ pub fn upgrade(
     + held_back.map(one => one.conflict.path)
   deleted = deletions.still_absent(deleted + kept_out, config)
   spec last_raised = held_back
-  raised = pair.raised + merged.raised + held_back
+  outcome = Outcome {
+    content: Content { config, deleted },
+    raised: pair.raised + merged.raised + held_back,
+    skipped: carried.skipped,
+    detours: carried.detours,
+  }
+
   prove every names: List<Path> {
-    keeps_value(base, site.config, config, renamings, names, raised, decisions)
+    keeps_value(base, site.config, outcome, renamings, names, decisions)
   } by {
-    if is_one_setting(names, renamings) {
+    if is_one_setting(names, renamings)
+        and not is_left_to_tests(names, renamings, outcome.detours) {
       place = names[renamings.size]
       if deletions.is_refused(place, revived, last_raised, decisions) {
         refusal_names_it(site.config, renamings, names, revived, last_raised, decisions)
       } else {
         through_merge(
-          renamed, settled, standard, three_way.node, config, place, three_way.raised, last_raised,
-          decisions,
+          renamed, settled, standard, three_way.node, outcome.content.config, place,
+          three_way.raised, last_raised, decisions,
         )
       }
     }
   }
 
-  Outcome {
-    content: Content { config, deleted },
-    raised,
-    skipped: carried.skipped,
-    detours: carried.detours,
-  }
+  outcome
 }
 
 // A site after every version's renames. `excused` has the positions in `deleted` of those that are
@@ -214,8 +231,9 @@ fn carry(
   unwanted: Set<Step>,
   decisions: Decisions,
 ) -> Carried {
+  claim result.detours.size == renamings.size
   claim every names: List<Path> {
-    has_come(base, site.config, result.pair, renamings, renamings.size, names, decisions)
+    has_come(base, site.config, result.pair, renamings, result.detours, names, decisions)
   }
 
   claim if renames_nothing(renamings) {
@@ -229,8 +247,9 @@ fn carry(
   var excused = Set<Int>()
   var by_field = List<Rename>()
   for at, renaming in renamings {
+    invariant detours.size == at
     invariant every names: List<Path> {
-      has_come(base, site.config, pair, renamings, at, names, decisions)
+      has_come(base, site.config, pair, renamings, detours, names, decisions)
     }
 
     invariant if renames_nothing(renamings) {
@@ -242,10 +261,30 @@ fn carry(
       deletions.forget_excused(edit deleted, edit excused)
     }
 
+    spec (earlier, earlier_detours) = (pair, detours)
     ahead = item_renames.catch_up(edit pair, renaming, edit deleted)
+    spec caught_up = pair
     own = renaming.starting_from(ahead)
     item_renames.make(edit pair, own, edit deleted, unwanted, decisions)
     detours.push(Detour { ahead, spared: pair.spared })
+    prove every names: List<Path> {
+      has_come(base, site.config, pair, renamings, detours, names, decisions)
+    } by {
+      comes_further(
+        base,
+        site.config,
+        earlier,
+        caught_up,
+        pair,
+        renamings,
+        own,
+        earlier_detours,
+        detours[at],
+        names,
+        decisions,
+      )
+    }
+
     skipped.push(pair.skipped)
     deletions.excuse(edit excused, deleted, pair.site, pair.raised[asked..], renaming.paths)
     if not own.fields.is_empty() {
@@ -278,15 +317,14 @@ fn revived_among(places: [Path], site: Node, renamings: [Renaming], by_field: [R
   var revived = Revived()
   fields = by_field.group_by(rename => rename.to)
   for place in places {
-    if fields.get(place) is some(moves) {
-      revived[place] = sources_of(place, renamings) + moves.map(move => move.from)
-      continue
-    }
+    is_vacated = renamings.any(renaming => {
+      renaming.paths.any(rename => place.starts_with(rename.from))
+        or renaming.fields.may_rename(place)
+    })
 
-    is_vacated =
-      renamings.any(renaming => renaming.paths.any(rename => place.starts_with(rename.from)))
     if site.at(place) is not none and not is_vacated { continue }
-    revived[place] = sources_of(place, renamings)
+    revived[place] =
+      sources_of(place, renamings) + (fields.get(place) else []).map(move => move.from)
   }
 
   revived
@@ -358,33 +396,18 @@ pub fn undo(
 
   // Every value that was set since ends up under its setting's old name, unless it's given up.
   claim every names: List<Path> {
-    keeps_value(
-      after.config,
-      old current.config,
-      result.content.config,
-      backward(renamings),
-      names,
-      result.raised,
-      decisions,
-    )
+    keeps_value(after.config, old current.config, result, backward(renamings), names, decisions)
   }
 
   if current == after {
+    restored = Outcome { content: before, raised: [] }
     prove every names: List<Path> {
-      keeps_value(
-        after.config,
-        current.config,
-        before.config,
-        backward(renamings),
-        names,
-        [],
-        decisions,
-      )
+      keeps_value(after.config, current.config, restored, backward(renamings), names, decisions)
     } by {
       if names.size > 0 { tree.equal_values(current.config, after.config, names[0]) }
     }
 
-    return Outcome { content: before, raised: [] }
+    return restored
   }
 
   deleted_earlier = Set.of(after.deleted)

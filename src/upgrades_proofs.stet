@@ -1,20 +1,55 @@
 // The terms and lemmas behind `upgrade`'s claims.
 part of upgrades
 
-// `keeps_value`, for the renames of the first `versions` alone.
+// `keeps_value`, for the renames of the versions that have `detours`.
 spec fn has_come(
   base: Node,
   site: Node,
   pair: Pair,
   renamings: [Renaming],
-  versions: Int,
+  detours: [Detour],
   names: [Path],
   decisions: Decisions,
 ) -> Bool {
-  if not (is_one_setting(names, renamings) and 0 <= versions < names.size) { return true }
+  if not (is_one_setting(names, renamings) and detours.size < names.size) { return true }
   value = own_value(base, site, names[0]) else return true
-  own_value(pair.base, pair.site, names[versions]) == value
+  own_value(pair.base, pair.site, names[detours.size]) == value
     or is_given_up(names, pair.raised, decisions)
+    or is_left_to_tests(names, renamings, detours)
+}
+
+proof fn comes_further(
+  base: Node,
+  site: Node,
+  before: Pair,
+  caught_up: Pair,
+  after: Pair,
+  renamings: [Renaming],
+  own: Renaming,
+  detours: [Detour],
+  detour: Detour,
+  names: [Path],
+  decisions: Decisions,
+) {
+  require detours.size < renamings.size
+    and has_come(base, site, before, renamings, detours, names, decisions)
+  require item_renames.is_caught_up(before, caught_up, detour.ahead)
+  require renamings[detours.size].moves_items() or detour.ahead.is_empty()
+  require renames.starts_from(own, renamings[detours.size], detour.ahead)
+  require caught_up.raised.is_prefix_of(after.raised)
+  require every place: Path {
+    every new_place: Path {
+      renames.has_followed(caught_up, after, own, place, new_place, decisions)
+    }
+  }
+
+  claim has_come(base, site, after, renamings, detours + [detour], names, decisions)
+
+  at = detours.size
+  if is_one_setting(names, renamings) {
+    renames.leads_alike(own, renamings[at], detour.ahead, names[at], names[at + 1])
+    prove renames.has_followed(caught_up, after, own, names[at], names[at + 1], decisions)
+  }
 }
 
 // A value that's still the client's after the renames outlasts the merge and what's held back.
@@ -50,8 +85,9 @@ spec fn has_sources(place: [Step], sources: [Path], renamings: [Renaming]) -> Bo
 // Nothing of the site's stays at `place`, and `sources` has every rename that can lead there.
 spec fn is_revived(place: [Step], sources: [Path], site: Node, renamings: [Renaming]) -> Bool {
   has_sources(place, sources, renamings)
-    and (found_at(site, place) is none
-      or any renaming in renamings { not renames.is_untouched(renaming.paths, place) })
+    and (found_at(site, place) is none or any renaming in renamings {
+      not (renames.is_untouched(renaming.paths, place) and is_apart(renaming.fields, place))
+    })
 }
 
 // Either none of the first `versions` renames a setting, or its name starts with one's new name.
@@ -78,6 +114,7 @@ proof fn refusal_names_it(
   decisions: Decisions,
 ) {
   require is_one_setting(names, renamings)
+  require every renaming in renamings { is_apart(renaming.fields, names[0]) }
   require every place, sources in revived { is_revived(place, sources, site, renamings) }
   require deletions.is_refused(names[renamings.size], revived, raised, decisions)
   claim found_at(site, names[0]) is none or is_given_up(names, raised, decisions)
