@@ -143,9 +143,6 @@ fn Fields.walk(
   claim every steps: Path { is_undisturbed(self, old site, site, steps) }
 
   for step in steps_of(base, site) {
-    invariant every steps: Path { is_undisturbed(self, old base, base, steps) }
-    invariant every steps: Path { is_undisturbed(self, old site, site, steps) }
-
     if base.child(step) is none | some(:value(_)) and site.child(step) is none | some(:value(_)) {
       continue
     }

@@ -22,20 +22,4 @@ proof fn undisturbed_in_child(fields: Fields, before: Node, after: Node, step: S
   }
 
   claim is_undisturbed(fields, before, after, steps)
-
-  if steps.size == 0 {
-    prove steps == []
-  } else {
-    tree.first_step(before, steps)
-    tree.first_step(after, steps)
-    prove if is_apart(fields, steps) { is_apart(fields, steps[1..]) }
-    prove is_undisturbed(
-      fields,
-      tree.child_of(before, steps[0]),
-      tree.child_of(after, steps[0]),
-      steps[1..],
-    ) by {
-      cases steps[0] == step
-    }
-  }
 }

@@ -34,8 +34,6 @@ pub fn catch_up(edit pair: Pair, all: Renaming, edit deleted: List<Path>) -> Lis
     if found.is_empty() { return ahead }
 
     for at, Rename { from, to } in found {
-      invariant is_caught_up(old pair, pair, ahead)
-
       pair.base.put(to, pair.base.detach(from), places_items: false)
       ahead.push(Rename { from: all.paths[at].from, to })
     }
@@ -102,9 +100,6 @@ pub fn make(
   // An item that stays in its old list may be in another rename's way, so they're all tried again.
   var made = copy all, refused = List<Raised>(), kept = List<Rename>(), staying = Set<Path>()
   loop {
-    invariant identical(pair, start)
-    invariant every one in refused { decisions.get(one.id) is not some(:take_standard) }
-
     pair.rename(all, doubts, decisions, refused, staying)
     (refusals, items) = refused_items(pair.raised[start.raised.size..], made, start.site, decisions)
     if items.is_empty() { break }
@@ -126,8 +121,6 @@ fn restore_places(edit pair: Pair, start: Pair, made: Renaming) {
   claim loses_nothing(old pair, pair)
 
   for (list, new_list), new_ids in within_lists(made, pair.skipped) {
-    invariant loses_nothing(old pair, pair)
-
     keep_places(order_at(start.base, list), new_ids, edit pair.base, new_list)
     keep_places(order_at(start.site, list), new_ids, edit pair.site, new_list)
   }
@@ -166,8 +159,6 @@ fn count_as_deleted(edit pair: Pair, place: [Step], node: Node) {
   }
 
   for step, child in children {
-    invariant loses_nothing(old pair, pair)
-
     // allow(may-not-terminate): each call is one level further down.
     count_as_deleted(edit pair, place + [step], child)
   }

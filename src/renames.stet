@@ -409,8 +409,6 @@ fn Pair.keep_places_of(edit self, refused: [Raised]) {
   claim if refused.is_empty() { is_unchanged(old self, self) }
 
   for one in refused {
-    invariant loses_nothing(old self, self)
-
     place = one.conflict.path
     if @base.at(place) is none { @make_parents(place) }
     @marks.push(Mark { place, is_kept: true })
@@ -487,14 +485,7 @@ fn Pair.land(edit self, all_moving: [Moving], doubts: Doubts, decisions: Decisio
       has_landed(self, moving, decisions) or is_waiting(_rest, moving)
     }
 
-    spec earlier = self
     @ask(place, waiting, decisions)
-    proof goes_on_twice(old self, earlier, self, decisions)
-    prove every moving in all_moving {
-      if has_landed(earlier, moving, decisions) { has_landed(self, moving, decisions) }
-    } by {
-      stays_landed(earlier, self, moving, decisions)
-    }
   }
 }
 

@@ -117,11 +117,6 @@ proof fn still_lifted(
   require swept.size == unswept.size
     and every i in 0..swept.size { is_swept(fields, unswept[i], swept[i]) }
   claim if is_apart(fields, place) { is_lifted(start, after, renames, staying, swept, place) }
-
-  if is_apart(fields, place)
-      and renames.find_where(rename => rename.from.is_prefix_of(place)) is some(first) {
-    prove is_apart(fields, place[renames[first].from.size..])
-  }
 }
 
 proof fn attached_elsewhere(
@@ -156,11 +151,6 @@ proof fn attached_elsewhere(
 proof fn goes_on_twice(first: Pair, second: Pair, third: Pair, decisions: Decisions) {
   require goes_on(first, second, decisions) and goes_on(second, third, decisions)
   claim goes_on(first, third, decisions)
-}
-
-proof fn stays_landed(before: Pair, after: Pair, moving: Moving, decisions: Decisions) {
-  require goes_on(before, after, decisions)
-  claim if has_landed(before, moving, decisions) { has_landed(after, moving, decisions) }
 }
 
 // A value that's lifted and then lands has followed the innermost rename around it.
@@ -280,12 +270,4 @@ pub proof fn leads_alike(
   }
 
   claim if is_apart(renaming.fields, place) { is_apart(own.fields, place) }
-
-  if not is_ahead(ahead, place) {
-    prove every i in 0..own.paths.size {
-      if own.paths[i].from.is_prefix_of(place) or renaming.paths[i].from.is_prefix_of(place) {
-        identical(own.paths[i], renaming.paths[i])
-      }
-    }
-  }
 }

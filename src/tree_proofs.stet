@@ -49,7 +49,7 @@ proof fn detached_in_child(before: Node?, after: Node?, path: [Step], steps: Pat
   if steps.size > 0 { first_step(before, steps) }
 }
 
-pub proof fn first_step(node: Node?, steps: [Step]) {
+proof fn first_step(node: Node?, steps: [Step]) {
   require steps.size > 0
   claim identical(found_at(node, steps), found_at(child_of(node, steps[0]), steps[1..]))
 }

@@ -247,6 +247,7 @@ fn carry(
   var excused = Set<Int>()
   var by_field = List<Rename>()
   for at, renaming in renamings {
+    // Each value of the client's is under the name that it has after the versions so far.
     invariant detours.size == at
     invariant every names: List<Path> {
       has_come(base, site.config, pair, renamings, detours, names, decisions)

@@ -48,7 +48,6 @@ proof fn comes_further(
   at = detours.size
   if is_one_setting(names, renamings) {
     renames.leads_alike(own, renamings[at], detour.ahead, names[at], names[at + 1])
-    prove renames.has_followed(caught_up, after, own, names[at], names[at + 1], decisions)
   }
 }
 
