@@ -62,6 +62,8 @@
   of its own fields or items that lead into its new path. What's renamed out of it still leaves.
 - A site that keeps an item from its rename counts as having deleted it from the new list, if it has
   that list and no item at the new path.
+- An item's rename is also blocked if it would replace an item that the client moved, or take it into
+  a list or group that the site remembers them deleting.
 - If `keep_site` drops a renamed list, the items that stay in that list go with it.
 - An item that a client has moved already is in a field rename's reach if its old path is.
 - An item that only one side places stays behind the shared item that it followed, the client's first.

@@ -1,8 +1,9 @@
 # Client Site Template Rollout
 
 An HTTP service that merges a new standard configuration into customized client sites. An engineer
-submits the standard with its renamed settings, and decides each group of identical conflicts once.
-Account leads approve their own sites, and the engineer commits them in waves that can be reversed.
+submits the standard with its renamed settings and items, and decides each group of identical
+conflicts once. Account leads approve their own sites, and the engineer commits them in waves that
+can be reversed.
 
 ## Running it
 
@@ -46,6 +47,19 @@ is refused, as one with numbers for ids is. A path is written as `menus.main[hom
 backslash before any `.`, `[`, `]` or `\` in a name. A setting is any name in an object: a value, a
 group, a whole list or an item's field. It's known by its whole path.
 
+A standard's `renames` come in three forms, and all happen at once:
+
+| Form | What it renames |
+|-|-|
+| `{"from":"color","to":"brand.color"}` | A setting, with all that's inside it |
+| `{"from":"main[careers]","to":"footer[jobs]"}` | An item's id, its list or both. Within one list it keeps its place, and in another it's placed as a new item is. A deleted one stays deleted. If the client has made the move already, theirs is merged as the same item, in their place |
+| `{"in":"menus","from":"url","to":"href"}` | That field of every item at any depth in a group or list of the previous standard, including the client's own. These are plain names, with no backslashes. A rename of one item's field wins over it. A reversal takes it back in later items too, but not in a field that was called `href` before |
+
+A standard is refused with 400 `bad_rename` if a path isn't in its standard, an item is renamed to a
+setting or the reverse, or two renames are from one path or to one. So is one in which a field's
+rename uses `id` or one name twice, leads to the new standard in no item, or shares a `from` or a `to`
+with another that overlaps it.
+
 A conflict shows what the site's starting version (`base`), the `site` and the new `standard` have
 at its path. It's decided as `keep_site` or `take_standard`.
 
@@ -57,7 +71,7 @@ at its path. It's decided as `keep_site` or `take_standard`.
 | `both_reordered` | They put a list in different orders |
 | `item_returns` | The merge would add an item to a list, and the site remembers a deleted item with that id, from any list. So unrelated items that share an id are asked about too |
 | `setting_returns` | The merge would bring back a setting that the client once deleted, and no conflict at or around it shows that. `keep_site` leaves out all that `standard` shows, including any settings in `renamed_from` that moved there |
-| `rename_blocked` | The client customized the place that the settings in `renamed_from` move to, or it's a new item with an id that they once deleted. `keep_site` keeps that place and drops those settings. `take_standard` puts them there, with the client's values, as `standard` shows. If one moves into another, `altered` shows what the client had in that other |
+| `rename_blocked` | The client customized the place that the settings in `renamed_from` move to, or it's a new item with an id that they once deleted. `keep_site` keeps that place and drops those settings. `take_standard` puts them there, with the client's values, as `standard` shows. If one moves into another, `altered` shows what the client had in that other. An item's rename is also blocked if the client deleted an item with its new id or at its new path, or moved it within a list that it's leaving. `keep_site` doesn't drop an item, which stays in its old list as the client's own |
 
 ## Routes
 
@@ -89,7 +103,8 @@ Send the login's token as a bearer token. A lead only sees their own sites. An e
 
 There can be 500 sites, and 100 in a wave. A standard's request may be 256 KiB and a site's 512 KiB,
 with 32 levels and 200 bytes in a name. A site of that size takes about 0.1 s to merge, and other
-writes wait while a wave is merged.
+writes wait while a wave is merged. With 5,000 renamed items in its one list it takes up to 0.5 s, and
+a request has 60 s of CPU time for all of its sites.
 
 A site remembers 8 MiB of paths, for its deleted settings and items and all that was inside them,
 counting 32 more bytes for each name or id. That's about 70,000 like `menus.main[home]`. An edit that
@@ -100,23 +115,26 @@ needs more gets 409 `too_many_deleted`.
 **Proved, of a whole upgrade or reversal**
 - A site with no customizations becomes exactly the new standard, with nothing to decide.
 - Every value that a client set ends up under its setting's new name, through the renames of any
-  number of versions. There are two exceptions: a conflict at or around one of its names was decided
-  for the standard, or a conflict that has it in `renamed_from` wasn't.
+  number of versions, including those of items. There are two exceptions: a conflict at or around one
+  of its names was decided for the standard, or a conflict that has it in `renamed_from` wasn't. Two
+  kinds of value are only tested: one whose path has a name that a rename with `in` is from or to, and
+  one in an item that the client had moved already. So is finding those items.
 - If nothing is renamed, whatever the client deleted from the starting version is still missing,
   unless a conflict at or around it was decided for the standard. In an upgrade, so is each deleted
   setting or item that the site remembers, and any new item with a deleted one's id. The site goes on
   remembering a deletion for as long as it's missing.
 - Reversing a site that hasn't been edited asks nothing, and gives back the configuration that it had
   and the deletions that it remembered. If it has been, every value that was set since follows the
-  renames back, with the same two exceptions. Working out which renames to take back is only tested.
+  renames back, with the same exceptions. Working out which renames to take back is only tested.
 
 **Proved, of an edit** that isn't refused: the site then remembers just what it removed and what was
 deleted before, apart from what it put back.
 
 These are about configurations in memory. What a client set means a value: not the order of a list,
 or an empty list, group or item. Reading and writing JSON, giving the merge the right versions, what
-a conflict shows, which conflicts share a decision, deletions across renames, and that a customized
-site gets the standard's changes at all are only tested.
+a conflict shows, which conflicts share a decision, deletions across renames, that a renamed item
+isn't doubled or dropped, and that a customized site gets the standard's changes at all are only
+tested.
 
 **Proved, of who can do what**
 - A lead gets the same answers and refusals whatever other leads' sites there are, and whatever
@@ -148,11 +166,17 @@ site gets the standard's changes at all are only tested.
     decision that shows it.
   - A reversal gives back each value that no later edit touched, takes later edits back to their
     old names, and forgets no deletion.
-- With generated lists: items that a client reordered keep that order, and renames into a list's
-  items don't change it, even if they're blocked.
+- With generated reorganizations of menus, over up to three versions:
+  - No item is doubled, dropped or brought back without a decision that shows it, and a client's
+    values stay in their item.
+  - One version's rename of a field reaches the client's values in just the items that it should.
+  - Where nothing conflicts, skipping versions gives the same values as taking each.
+  - A reversal takes an edit back to where its value was.
+- With generated lists: items that a client reordered keep that order. Renames into a list's items
+  don't change it, even if they're blocked, and nor do new ids.
 - By examples: identical conflicts are grouped, and a site that was saved without its deleted
   settings has deleted those that it lacks.
 - On the whole server: races, crashes and disk faults in a wave, each route with another lead's
   sites, and that nothing done to those changes what a lead is told. test/largest.py runs the
   largest sites, and slow/most_sites.sh runs 500 of them. test/limits.py runs the most deletions
-  and the largest conflicts.
+  and the largest conflicts, and test/menus.py the most renames of items and fields.
