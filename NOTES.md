@@ -1,13 +1,13 @@
 # Notes
 
 ## Open questions
-- **Does "an item with the new id" mean the id that the deleted item has after the same version's
-  renames?** Here it does, since they happen at once. So if `blog` becomes `news` while `news` becomes
-  `press`, a client who deleted `news` has deleted `press`, and isn't asked. It could instead be
-  `rename_blocked`.
-- **What if a field's rename and a rename of one setting lead to the same field of an item?** Here
-  the standard is accepted, and the rename of one setting wins. If the client customized the other
-  field, that's `rename_blocked`. It could instead be refused, as two renames to one path.
+- **Should `client_owned` settle a conflict in which `keep_site` costs the client something?** Here it
+  doesn't, since rules 1, 3 and 8 ask for someone's decision. Say that a client set `theme.color` to
+  red and added their own `brand.color`, and `theme.color` is renamed to that. `keep_site` would drop
+  the red, so the conflict stays open. Listing the path could instead count as that decision.
+- **Which path counts for a rename that's blocked in a skipped version?** Its conflict shows that
+  version's path, which a later version may rename. Here it's only settled if `client_owned` covers
+  both names. It could instead go by the last one alone.
 
 ## Rules that must always hold
 1. My client's customization is never lost unless someone explicitly decides to drop it.
@@ -23,9 +23,20 @@
 8. A renamed item stays one item, with all that my client did to it. It's never doubled, dropped or
    brought back without a decision.
 9. A field's rename misses no item in its reach, unless a decision says so.
+10. My decision on a conflict always wins over `client_owned`.
+11. `client_owned` settles no conflict outside its paths, or outside its own rollout.
 
 ## Other rules
 - Engineers decide conflicts, once for the whole group. Each lead then approves or doesn't.
+- A conflict at or inside one of a standard's `client_owned` paths is settled as `keep_site` in that
+  standard's rollout, until an engineer decides it. That isn't a decision, so it stays open if
+  `keep_site` would:
+  - drop a value, an addition or an order of the client's that the kept place doesn't have too;
+  - drop an item that's being renamed, or what an engineer chose in another conflict;
+  - keep a setting that a rename has put where the client deleted one.
+- `client_owned` does settle a blocked rename that only drops the standard's values, whatever the
+  client deleted among them. That includes a field's rename, since no item is left with the old name.
+- If a conflict is settled for some of a group's sites and open for others, the group has no `choice`.
 - A lead may see that their own conflict is already decided, though not for whose site.
 - A reversal keeps the edits made since its wave. If one conflicts with going back, the reversal
   waits for an engineer's decision.
@@ -50,6 +61,10 @@
 - A reversal's decisions have to fit in one request, which is about 20,000 of them. With more
   conflicts than that, some of the sites have to be edited first.
 - A version's renames happen at once: `from` is a path in the previous standard, and `to` in the new.
+- A deleted item counts under the id that it has after a version's renames. So if `blog` becomes `news`
+  while `news` becomes `press`, a client who deleted `news` has deleted `press`, and isn't asked.
+- A field's rename and a rename of one setting may lead to the same field of an item, and the setting's
+  wins. If the client customized the other field, that's `rename_blocked`.
 - A rename is of one setting, group or item, along with all that's inside it, or of a field of every
   item. Its `in` can't be an item or the whole configuration.
 - A deleted setting is back if a rename gives its path to another one. So if a client deleted `help`,
