@@ -1159,3 +1159,47 @@ test "a standard with a bad rename of an item or a field isn't stored" with scen
     expect eve.get("/standards").int_at("standards.size") == 1
   })
 }
+
+const with_theme =
+  `{"menu":[{"id":"home"},{"id":"blog","url":"/b"}],"theme":{"color":"blue","font":"Arial"}}`
+
+const with_brand =
+  `{"brand":{"color":"navy","font":"Inter"},"menu":[{"id":"home"},{"id":"blog","url":"/blog"}]}`
+
+fn submit_brand(eve: TestClient, owned: Str) -> Reply {
+  renames = `"renames":[{"from":"theme","to":"brand"}]`
+  eve.post(
+    "/standards",
+    `{"follows":1,` + renames + `,"config":` + with_brand + `,"client_owned":` + owned + `}`,
+  )
+}
+
+test "the clients' own paths have to be in the new standard, and read back as they were sent"
+    with scenarios {
+  with_server(() => {
+    eve = log_in("eve")
+    expect eve.post("/standards", `{"config":` + with_theme + `}`).status() == 201
+    refused: List<(Text, Int)> = [
+      (`["theme.color"]`, 0),
+      (`["brand.col"]`, 0),
+      (`[""]`, 0),
+      (`["brand","menu[shop]"]`, 1),
+      (`["menu.blog"]`, 0),
+      (`["menu[blog].id"]`, 0),
+    ]
+
+    for (owned, at) in refused {
+      reply = submit_brand(eve, owned)
+      expect reply.status() == 400 and reply.text_at("error") == "bad_path"
+      expect reply.text_at("field") == "client_owned[{at}]"
+    }
+
+    expect eve.get("/standards").int_at("standards.size") == 1
+    accepted = each(`["brand","brand.color","menu[blog]"]`, `["menu","brand","menu"]`)
+    expect submit_brand(eve, accepted).int_at("version") == 2
+    kill()
+    start([])
+    expect eve.get("/standards/2").json_at("client_owned") == accepted
+    expect eve.get("/standards/1").json_at("client_owned") == "[]"
+  })
+}

@@ -105,7 +105,7 @@ pub fn read_all(written: [Written], previous: Node, next: Node) -> List<Rename> 
   renames
 }
 
-fn path_in(standard: Node, text: Str) -> Path? {
+pub fn path_in(standard: Node, text: Str) -> Path? {
   path = try paths.parse(text)
   if standard.at(path) is not none { path } else { none }
 }

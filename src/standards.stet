@@ -4,6 +4,7 @@ import json { Json, RawJson }
 import server/http { Created, Reply, Request, Response, SignedIn, Staff }
 import server/verbs { Verbs }
 import ./access
+import ./client_owned
 import ./field_renames
 import ./paths
 import ./renames { Written }
@@ -19,7 +20,12 @@ pub fn add_routes(edit router: http.Router<Text>) {
 }
 
 // `follows` is the version that the renames were written against, and is left out of the first.
-data Submission is Json { follows: Int?, config: json.Tree, renames: List<Written> = [] }
+data Submission is Json {
+  follows: Int?,
+  config: json.Tree,
+  renames: List<Written> = [],
+  client_owned: List<Text> = [],
+}
 
 data Summary is Json { version: Int, submitted_by: Text, submitted_at: Moment }
 
@@ -42,6 +48,7 @@ fn submit(caller: Staff<Text>, request: Request, submission: Submission) -> Resp
         submission.renames, of_paths, previous.value, config.value,
       ),
       renames: of_paths,
+      client_owned: client_owned.read_all(submission.client_owned, config.value),
       config,
       submitted_by: tx.user_id,
       submitted_at: tx.now,
@@ -81,7 +88,12 @@ fn list(_: SignedIn<Text>, request: Request) -> Summaries {
   })
 }
 
-data StandardView is Json { version: Int, config: RawJson, renames: List<Written> }
+data StandardView is Json {
+  version: Int,
+  config: RawJson,
+  renames: List<Written>,
+  client_owned: List<Text>,
+}
 
 fn show(_: SignedIn<Text>, request: Request, version: Int) -> StandardView {
   database.read(request, state => {
@@ -98,6 +110,11 @@ fn show(_: SignedIn<Text>, request: Request, version: Int) -> StandardView {
       })
     }
 
-    StandardView { version, config: tree_json.raw(standard.config.value), renames: written }
+    StandardView {
+      version,
+      config: tree_json.raw(standard.config.value),
+      renames: written,
+      client_owned: standard.client_owned.map(path => paths.format(path)),
+    }
   })
 }

@@ -17,13 +17,14 @@ import ./upgrades { Content, Detour }
 pub const engineer_role = 1
 
 // `renames` lead here from the standard before this one, along with `field_renames`, which are in
-// the order of their positions among all that were submitted.
+// the order of their positions among all that were submitted. `client_owned` is as submitted.
 pub data Standard {
   config: Frozen<Node>,
   renames: List<Rename>,
   submitted_by: Text,
   submitted_at: Moment,
   field_renames: Map<Int, FieldRename> = Map(),
+  client_owned: List<Path> = [],
 }
 
 pub fn Standard.renaming(self) -> Renaming {
