@@ -127,7 +127,7 @@ fn too_many() -> error.Error {
 }
 
 // The places of the conflicts that show all that's there.
-fn disputed(raised: [Raised]) -> List<Path> {
+pub fn disputed(raised: [Raised]) -> List<Path> {
   raised.filter_map(one => if one.conflict.kind is :both_reordered {
     none
   } else {

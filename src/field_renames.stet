@@ -3,6 +3,7 @@
 import codec
 import sha256
 import ./conflicts { Conflict, Decisions, Raised, raise }
+import ./costs
 import ./paths { Path, Step }
 import ./renames { invalid, Rename, Written }
 import ./tree { Children, Node, value_at }
@@ -110,8 +111,14 @@ pub fn Fields.gave_way(self, place: [Step], spared: Set<Text>) -> Bool {
 }
 
 // What a walk came across. `kept` has the places that the site keeps from a rename. `spared` has
-// the digests of the fields that had a new name already, and are still there.
-pub data Sweep { raised: List<Raised> = [], kept: List<Path> = [], spared: Set<Text> = Set() }
+// the digests of the fields that had a new name already, and are still there. `costly` has the ids
+// of the conflicts that drop a customization.
+pub data Sweep {
+  raised: List<Raised> = [],
+  kept: List<Path> = [],
+  spared: Set<Text> = Set(),
+  costly: List<Text> = [],
+}
 
 // Renames the fields in what the two versions have at `from`, which is on its way to `to`.
 pub fn Fields.rename(
@@ -244,6 +251,10 @@ fn Fields.rename_in_item(
       if not raised.takes_standard() {
         sweep.kept.push(new_item + [to])
         sweep.spared.add(digest(item, to))
+        if costs.loses_own(field.base, field.site, base.get(to), site.get(to)) {
+          sweep.costly.push(raised.id)
+        }
+
         continue
       }
     }

@@ -3,6 +3,7 @@
 import error
 import json { Json }
 import ./conflicts { Conflict, Decisions, is_overruled, Raised, raise }
+import ./costs
 import ./field_renames { Fields, is_apart, Sweep }
 import ./paths { Path, Step }
 import ./tree { found_at, is_put, Node, room_for, value_at }
@@ -178,7 +179,7 @@ fn follow_marks(renaming: Renaming, marks: [Mark]) -> List<Mark> {
 
 // A site and its starting version, on their way through renames.
 // `skipped` has those of the latest renames whose new name holds something else in the site,
-// and `spared` says the same of their fields.
+// and `spared` says the same of their fields. `costly` is as in an Outcome.
 pub data Pair {
   base: Node,
   site: Node,
@@ -186,6 +187,7 @@ pub data Pair {
   skipped: List<Rename> = [],
   spared: Set<Text> = Set(),
   raised: List<Raised> = [],
+  costly: Set<Text> = Set(),
 }
 
 // A setting that has left its old place in both versions.
@@ -297,6 +299,7 @@ pub fn Pair.rename(
   all_moving.sort_by(moving => (moving.rename.to.size, moving.turn()))
   present = Renaming { ..renaming, paths: all_moving.map(moving => moving.rename) }
   @marks = follow_marks(present, @marks) + marks_in_place
+  @costly.extend(@costly_among(refused, all_moving))
   all_moving.retain(moving => not dropped.has(moving.rename.from))
   @land(all_moving, doubts, decisions)
   @marks += marks_moving
@@ -334,6 +337,28 @@ pub fn Pair.rename(
   @keep_places_of(refused)
   @skipped += absent.filter(rename => @site.at(rename.to) is not none)
   @skipped += renaming.paths.filter(rename => dropped.has(rename.from) or staying.has(rename.from))
+}
+
+// The ids of those of `refused` that drop something of the client's with one of `all_moving`.
+fn Pair.costly_among(self, refused: [Raised], all_moving: [Moving]) -> List<Text> {
+  if refused.is_empty() { return [] }
+
+  lost = Set.of(all_moving.filter_map(moving => if @would_lose(moving) {
+    moving.rename.from
+  } else {
+    none
+  }))
+
+  refused.filter_map(one => if one.conflict.renamed_from.any(from => lost.has(from)) {
+    one.id
+  } else {
+    none
+  })
+}
+
+fn Pair.would_lose(self, moving: Moving) -> Bool {
+  to = moving.rename.to
+  costs.loses_own(moving.base, moving.site, @base.at(to), @site.at(to))
 }
 
 // The old paths of what `raised` ask about.
@@ -380,6 +405,7 @@ fn Pair.rename_fields(
 
   @raised += take sweep.raised
   @spared = take sweep.spared
+  @costly.extend(sweep.costly)
   (
     in_place.map(place => Mark { place, is_kept: true }),
     sweep.kept.map(place => Mark { place, is_kept: true }),
@@ -590,6 +616,7 @@ fn Pair.ask(edit self, blocked_at: [Step], waiting: [Moving], decisions: Decisio
   @marks.push(Mark { place, is_kept: not raised.takes_standard() })
   if not raised.takes_standard() {
     @skipped += waiting.map(moving => moving.rename)
+    if waiting.any(moving => @would_lose(moving)) { @costly.add(raised.id) }
     return
   }
 

@@ -1,5 +1,6 @@
 // Takes a site to another version of the standard: renames, then the merge, then deletions.
 import ./conflicts { Decisions, is_overruled, Raised }
+import ./costs
 import ./deletions { keeps_out, Revived }
 import ./field_renames { is_apart }
 import ./item_renames
@@ -23,12 +24,14 @@ pub data Detour { ahead: List<Rename> = [], spared: Set<Text> = Set() }
 
 // `content` keeps the site's side of any conflict that's undecided.
 // `skipped` has the renames that weren't made in this site, for each version in turn, as `detours`
-// is.
+// is. `costly` has the ids of the undecided conflicts in which `keep_site` drops a customization, a
+// renamed item or what another decision chose, or keeps a deleted setting that a rename put back.
 pub data Outcome {
   content: Content,
   raised: List<Raised>,
   skipped: List<List<Rename>> = [],
   detours: List<Detour> = [],
+  costly: Set<Text> = Set(),
 }
 
 pub fn Outcome.open_conflicts(self) -> Int { @raised.count(raised => raised.choice is none) }
@@ -168,17 +171,25 @@ pub fn upgrade(
     pair.base.place_deleted(pair.site, standard)
   }
 
+  // This has to come first, since the starting version is about to be changed at the kept places.
+  customized = deletions.unexcused(deleted, pair.site, excused)
+    .map(at => deleted[at])
+    .filter(place => costs.loses_own(pair.base.at(place), pair.site.at(place)))
+
   spec renamed = pair
   pair.settle_kept(standard)
   merged = merging.merge(pair.base, pair.site, standard, [], decisions)
   spec (settled, three_way) = (pair.base, merged)
   var config = merged.node else panic("all three versions have a root")
 
+  var costly = copy pair.costly
+  costly.extend(reviving(merged.raised, deleted, excused, pair.site, site.config, renamings))
   deletions.excuse(edit excused, deleted, pair.site, merged.raised)
   present = deletions.unexcused(deleted, pair.site, excused).map(at => deleted[at])
   revived = revived_among(present, site.config, renamings, carried.by_field)
   held_back =
     deletions.hold_back(edit config, pair.site, deleted, merged.raised, decisions, revived)
+  costly.extend(costs.among_held_back(held_back, customized, pair, merged.raised, renamings))
   config.place_all()
   kept_out = pair.marks
       .filter(mark => mark.is_kept and mark.place.last() is some(:item(_)))
@@ -191,6 +202,7 @@ pub fn upgrade(
     raised: pair.raised + merged.raised + held_back,
     skipped: carried.skipped,
     detours: carried.detours,
+    costly,
   }
 
   prove every names: List<Path> {
@@ -287,6 +299,9 @@ fn carry(
     }
 
     skipped.push(pair.skipped)
+    pair.costly.extend(
+      reviving(pair.raised[asked..], deleted, excused, pair.site, site.config, renamings[..at + 1])
+    )
     deletions.excuse(edit excused, deleted, pair.site, pair.raised[asked..], renaming.paths)
     if not own.fields.is_empty() {
       by_field += field_moves(
@@ -297,6 +312,25 @@ fn carry(
   }
 
   Carried { pair, deleted, excused, by_field, skipped, detours }
+}
+
+// The ids of those of `raised` that stand in for a `setting_returns`, since they show a deleted
+// setting that `renamings` put back on the way from `site` to `renamed`.
+fn reviving(
+  raised: [Raised],
+  deleted: [Path],
+  excused: Set<Int>,
+  renamed: Node,
+  site: Node,
+  renamings: [Renaming],
+) -> List<Text> {
+  if deleted.is_empty() or raised.all(one => one.choice is not none) { return [] }
+
+  disputed = Set.of(deletions.disputed(raised))
+  shown = deletions.unexcused(deleted, renamed, excused)
+    .map(at => deleted[at])
+    .filter(place => not paths.is_item(place) and paths.is_within(place, disputed))
+  costs.showing(raised, revived_among(shown, site, renamings, []).keys())
 }
 
 // How a field's rename has led to each of `places`, if it has.
