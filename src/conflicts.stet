@@ -50,7 +50,7 @@ pub fn Conflict.id(self) -> Text {
   codec.hex(sha256.sha256(whole)[..16])
 }
 
-// A conflict that a merge came across.
+// A conflict that a merge came across. Its `choice` is a decision, or comes from `client_owned`.
 pub data Raised { conflict: Conflict, id: Text, choice: Choice? }
 
 pub fn raise(take conflict: Conflict, decisions: Decisions) -> Raised {
@@ -141,6 +141,14 @@ pub fn Page.add(edit self, raised: Raised, site: Str) {
 
   edit group = @by_key.get(key) else panic("the group was just added")
   group.sites.push_unique(site)
+
+  // What's settled for one site may be open for another, and then the group needs a decision.
+  if raised.choice is none and group.conflict.value.choice is not none {
+    @bytes -= group.bytes()
+    group.conflict = format.Flat(raised.view())
+    @bytes += group.bytes()
+  }
+
   while @by_key.size > @limit or (@bytes > max_page_bytes and @by_key.size > 1) {
     last = @by_key.pop_last() else panic("the page has a group")
     @bytes -= last.value.bytes()

@@ -1203,3 +1203,156 @@ test "the clients' own paths have to be in the new standard, and read back as th
     expect eve.get("/standards/1").json_at("client_owned") == "[]"
   })
 }
+
+// Site a has made its color red and b has made it green, and p is plain.
+fn set_up_colors(owned: Str = `["brand.color"]`) -> Agency {
+  eve = log_in("eve")
+  ann_id = add_member(eve, "ann")
+  expect eve.post("/standards", `{"config":` + with_theme + `}`).status() == 201
+  agency = Agency { eve, ann: log_in("ann"), ann_id }
+  for (site, color) in [("a", "red"), ("b", "green"), ("p", "blue")] {
+    agency.add(site, with_theme.replace("blue", color))
+  }
+
+  expect submit_brand(eve, owned).status() == 201
+  agency
+}
+
+// The site's status and its count of open conflicts, as in "needs_decisions 1".
+fn Agency.progress(self, site: Str, version: Int = 2) -> Text {
+  all = @eve.get("/rollouts/{version}")
+  at = List.filled_by(all.int_at("sites.size"), i => all.text_at("sites.{i}.name")).find(site)
+    else panic("the site is listed")
+  "{all.text_at("sites.{at}.status")} {all.int_at("sites.{at}.open_conflicts")}"
+}
+
+test "a conflict over a client's own path is settled, and its lead still approves" with scenarios {
+  with_server(() => {
+    agency = set_up_colors()
+    groups = agency.eve.get("/rollouts/2/conflicts")
+    expect groups.int_at("conflicts.size") == 2 and not groups.contains("decided_by")
+    for at in 0..2 {
+      expect ["kind", "path", "choice"].map(field => groups.text_at("conflicts.{at}.{field}"))
+        == ["both_changed", "brand.color", "keep_site"]
+    }
+
+    expect preview(agency.ann, "a").text_at("conflicts.0.choice") == "keep_site"
+    refused = commit(agency.eve, ["a", "b", "p"])
+    expect refused.status() == 409 and refused.text_at("error") == "needs_approval"
+    for (site, color) in [("a", "red"), ("b", "green"), ("p", "navy")] {
+      expect agency.progress(site) == "needs_approval 0"
+      expect agency.committed(site).json_at("config") == with_brand.replace("navy", color)
+    }
+  })
+}
+
+test "a conflict beside a client's own path, or around it, isn't settled" with scenarios {
+  with_server(() => {
+    agency = set_up_colors()
+    agency.add("c", with_theme.replace("blue", "red").replace("Arial", "Lato"))
+    expect agency.progress("c") == "needs_decisions 1"
+    expect agency.asked("c") == "both_changed brand.color, both_changed brand.font"
+    expect not preview(agency.ann, "c").json_at("conflicts.1").contains("choice")
+
+    agency.add("d", with_theme.replace(`,"theme":{"color":"blue","font":"Arial"}`, ""))
+    expect agency.asked("d") == "client_deleted brand"
+      and agency.progress("d") == "needs_decisions 1"
+    expect not preview(agency.ann, "d").contains("choice")
+  })
+}
+
+test "an engineer's decision wins over a client's own path" with scenarios {
+  with_server(() => {
+    agency = set_up_colors()
+    for site in ["a", "b"] { approve(agency.ann, site) }
+    expect agency.decided("a", "take_standard") == with_brand
+    expect agency.progress("a") == "needs_approval 0" and agency.progress("b") == "approved 0"
+    groups = agency.eve.get("/rollouts/2/conflicts")
+    for at in 0..2 {
+      expect groups.json_at("conflicts.{at}").contains("decided_by")
+        == (groups.text_at("conflicts.{at}.site") == "red")
+    }
+
+    expect agency.decided("b", "keep_site") == with_brand.replace("navy", "green")
+    expect agency.progress("b") == "approved 0"
+    expect agency.eve.get("/rollouts/2/conflicts").body.count("decided_by") == 2
+  })
+}
+
+test "a conflict that turns up after a restart and an edit is settled too" with scenarios {
+  with_server(() => {
+    agency = set_up_colors()
+    kill()
+    start([])
+    customize(agency.ann, "p", "blue", "pink")
+    expect agency.progress("p") == "needs_approval 0"
+    expect preview(agency.ann, "p").json_at("config") == with_brand.replace("navy", "pink")
+  })
+}
+
+test "a conflict inside a client's own path is settled, but not in a reversal" with scenarios {
+  with_server(() => {
+    agency = set_up_colors(`["menu"]`)
+    _ = agency.committed("p")
+    customize(agency.ann, "p", "/blog", "/x")
+    refused = reverse_wave(agency.eve, 1)
+    expect refused.status() == 409 and refused.text_at("error") == "needs_decisions"
+    expect refused.int_at("conflicts.size") == 1
+      and refused.text_at("conflicts.0.kind") == "both_changed"
+      and refused.text_at("conflicts.0.path") == "menu[blog].url"
+
+    agency.add("e", with_theme.replace(`,{"id":"blog","url":"/b"}`, ""))
+    expect agency.asked("e") == "client_deleted menu[blog]"
+    site = agency.committed("e")
+    expect site.json_at("config.menu") == `[{"id":"home"}]`
+      and site.json_at("deleted_items") == `["menu[blog]"]`
+    expect agency.progress("a") == "needs_decisions 1"
+  })
+}
+
+test "the next standard doesn't inherit the clients' own paths" with scenarios {
+  with_server(() => {
+    agency = set_up_colors()
+    expect submit_next(agency.eve, 2, with_brand.replace("navy", "black"), "").status() == 201
+    expect agency.progress("a", version: 3) == "needs_decisions 1"
+    expect agency.progress("a") == "needs_approval 0"
+    expect agency.ann.get("/standards/2").json_at("client_owned") == `["brand.color"]`
+    expect agency.ann.get("/standards/3").json_at("client_owned") == "[]"
+  })
+}
+
+test "a blocked rename is only settled if that loses no customization" with scenarios {
+  with_server(() => {
+    agency = set_up_colors(`["brand"]`)
+    own = with_theme.replace(`{"menu"`, `{"brand":"Acme","menu"`)
+    agency.add("plain", own)
+    agency.add("red", own.replace("blue", "red"))
+    expect agency.asked("plain") == "rename_blocked brand"
+      and agency.asked("red") == "rename_blocked brand"
+    expect agency.progress("plain") == "needs_approval 0"
+    expect agency.progress("red") == "needs_decisions 1"
+    expect approve_seen(agency.ann, "red", preview(agency.ann, "red")).text_at("error")
+      == "needs_decisions"
+
+    _ = agency.decided("red", "keep_site")
+    expect agency.committed("red").json_at("config") == agency.committed("plain").json_at("config")
+  })
+}
+
+test "a group has no choice while it's open for one of its sites" with scenarios {
+  (plain, customized) = each(("a", "b"), ("b", "a"))
+  with_server(() => {
+    // The value 2 is the client's own on version 1, and the standard's on version 2.
+    agency = set_up_versions(`{"x":1}`, `{"x":2}`, "")
+    agency.add(customized, `{"x":2,"y":0}`)
+    expect add_site(agency.eve, plain, agency.ann_id, version: 2).status() == 201
+    customize(agency.ann, plain, "2", `2,"y":0`)
+    third = `{"follows":2,"config":{"y":3},"renames":[{"from":"x","to":"y"}],"client_owned":["y"]}`
+    expect agency.eve.post("/standards", third).status() == 201
+
+    expect agency.progress(plain, version: 3) == "needs_approval 0"
+    expect agency.progress(customized, version: 3) == "needs_decisions 1"
+    groups = agency.eve.get("/rollouts/3/conflicts")
+    expect groups.json_at("conflicts.0.sites") == `["a","b"]` and not groups.contains("choice")
+  })
+}

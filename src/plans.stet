@@ -3,7 +3,9 @@
 import error
 import server/store
 import ./access { Found }
+import ./client_owned
 import ./conflicts { Decisions }
+import ./paths { Path }
 import ./renames { Renaming }
 import ./state { Approval, Decision, fingerprint, pack, Packed, Site, Standard }
 import ./tree { Node }
@@ -14,14 +16,20 @@ pub type Standards = store.Table<Int, Standard>
 pub type DecisionRows = store.Table<(Int, Text), Decision>
 
 // A standard, and what has been decided about rolling it out.
-pub data Rollout { version: Int, standard: Frozen<Node>, decisions: Decisions }
+pub data Rollout {
+  version: Int,
+  standard: Frozen<Node>,
+  client_owned: Set<Path>,
+  decisions: Decisions,
+}
 
 // Fails with 404 if there's no such standard.
 pub fn rollout(standards: Standards, decided: DecisionRows, version: Int) -> Rollout {
-  standard = error.found(standards.read(version, found => found.config))
+  (standard, owned) =
+    error.found(standards.read(version, found => (found.config, Set.of(found.client_owned))))
   var decisions = Decisions()
   for row in decided.all().under(version) { decisions[row.key().1] = row.value().choice }
-  Rollout { version, standard, decisions }
+  Rollout { version, standard, client_owned: owned, decisions }
 }
 
 // The renames of each version after `from`, up to and including `to`.
@@ -33,13 +41,16 @@ pub fn renamings(standards: Standards, from: Int, to: Int) -> List<Renaming> {
 pub fn Rollout.plan(self, standards: Standards, site: Site) -> Outcome? {
   if site.version >= @version { return none }
   base = standards.read(site.version, found => found.config) else panic("a site's standard exists")
-  upgrades.upgrade(
+  since = renamings(standards, site.version, @version)
+  var outcome = upgrades.upgrade(
     base.value,
     site.content.unpack(base.value),
-    renamings(standards, site.version, @version),
+    since,
     @standard.value,
     @decisions,
   )
+  client_owned.settle(edit outcome, @client_owned, since)
+  outcome
 }
 
 // `:done` means that the site is on this version, or a later one.

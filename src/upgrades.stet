@@ -26,12 +26,14 @@ pub data Detour { ahead: List<Rename> = [], spared: Set<Text> = Set() }
 // `skipped` has the renames that weren't made in this site, for each version in turn, as `detours`
 // is. `costly` has the ids of the undecided conflicts in which `keep_site` drops a customization, a
 // renamed item or what another decision chose, or keeps a deleted setting that a rename put back.
+// `raised_before` says how many conflicts there were before each version's renames.
 pub data Outcome {
   content: Content,
   raised: List<Raised>,
   skipped: List<List<Rename>> = [],
   detours: List<Detour> = [],
   costly: Set<Text> = Set(),
+  raised_before: List<Size> = [],
 }
 
 pub fn Outcome.open_conflicts(self) -> Int { @raised.count(raised => raised.choice is none) }
@@ -203,6 +205,7 @@ pub fn upgrade(
     skipped: carried.skipped,
     detours: carried.detours,
     costly,
+    raised_before: carried.raised_before,
   }
 
   prove every names: List<Path> {
@@ -234,6 +237,7 @@ data Carried {
   by_field: List<Rename>,
   skipped: List<List<Rename>>,
   detours: List<Detour>,
+  raised_before: List<Size>,
 }
 
 fn carry(
@@ -256,6 +260,7 @@ fn carry(
   var pair = Pair { base, site: site.config }, deleted = site.deleted
   var skipped = List<List<Rename>>()
   var detours = List<Detour>()
+  var raised_before = List<Size>()
   var excused = Set<Int>()
   var by_field = List<Rename>()
   for at, renaming in renamings {
@@ -270,6 +275,7 @@ fn carry(
     }
 
     asked = pair.raised.size
+    raised_before.push(asked)
     if renaming.moves_items() or not renaming.fields.is_empty() {
       deletions.forget_excused(edit deleted, edit excused)
     }
@@ -311,7 +317,7 @@ fn carry(
     }
   }
 
-  Carried { pair, deleted, excused, by_field, skipped, detours }
+  Carried { pair, deleted, excused, by_field, skipped, detours, raised_before }
 }
 
 // The ids of those of `raised` that stand in for a `setting_returns`, since they show a deleted
