@@ -32,10 +32,11 @@
   standard's rollout, until an engineer decides it. That isn't a decision, so it stays open if
   `keep_site` would:
   - drop a value, an addition or an order of the client's that the kept place doesn't have too;
-  - drop an item that's being renamed, or what an engineer chose in another conflict;
+  - drop an item that one of the wave's versions renames, or what an engineer chose in another conflict;
   - keep a setting that a rename has put where the client deleted one.
 - `client_owned` does settle a blocked rename that only drops the standard's values, whatever the
-  client deleted among them. That includes a field's rename, since no item is left with the old name.
+  client deleted among them. That includes a list whose items have no renames of their own, and a
+  field's rename, since no item is left with the old name.
 - If a conflict is settled for some of a group's sites and open for others, the group has no `choice`.
 - A lead may see that their own conflict is already decided, though not for whose site.
 - A reversal keeps the edits made since its wave. If one conflicts with going back, the reversal

@@ -4,7 +4,7 @@ import ./conflicts { Raised }
 import ./deletions
 import ./ordering
 import ./paths { Path }
-import ./renames { Pair, Renaming }
+import ./renames { Renaming }
 import ./tree { Node }
 
 // Whether dropping `site` loses a value, an addition or an order of the client's. It doesn't if
@@ -39,24 +39,31 @@ fn adds_to(other: read Node?, node: Node) -> Bool {
   }
 }
 
-// The ids of those of `held_back` that would leave out a `customized` place, a renamed item, or
-// what was chosen in one of the pair's conflicts or the `merge`'s.
-pub fn among_held_back(
-  held_back: [Raised],
-  customized: [Path],
-  pair: Pair,
-  merge: [Raised],
-  renamings: [Renaming],
-) -> List<Text> {
-  if held_back.is_empty() { return [] }
-
-  items = renamings
-    .flat_map(renaming => renaming.paths.map(rename => rename.to))
-    .filter(to => paths.is_item(to) and pair.site.at(to) is not none)
-  showing(held_back, customized + items + chosen_places(pair.raised) + chosen_places(merge))
+// Takes the paths of the `items` that earlier versions renamed through `renaming`, and adds those
+// that it renames. Any that the `renamed` site lacks are left out.
+pub fn renamed_items(items: [Path], renaming: Renaming, renamed: Node) -> List<Path> {
+  newer: List<Path> =
+    renaming.paths.filter_map(rename => if rename.is_item() { rename.to } else { none })
+  (renaming.follow(items) + newer).filter(item => renamed.at(item) is not none)
 }
 
-fn chosen_places(raised: [Raised]) -> List<Path> {
+// The ids of those of `raised` that block the rename of a setting with any of `items` in it.
+pub fn dropping(raised: [Raised], items: [Path]) -> List<Text> {
+  if items.is_empty() { return [] }
+
+  settings = renames.named_by(raised).filter(from => not paths.is_item(from))
+  naming(raised, those_around(settings, items))
+}
+
+// The ids of those of `raised` that block a rename from any of `sources`.
+pub fn naming(raised: [Raised], sources: Set<Path>) -> List<Text> {
+  raised.filter_map(one => {
+    if one.conflict.renamed_from.any(from => sources.has(from)) { one.id } else { none }
+  })
+}
+
+// The places of those of `raised` that were decided for the standard.
+pub fn chosen_places(raised: [Raised]) -> List<Path> {
   raised.filter_map(one => if one.takes_standard() { one.conflict.path } else { none })
 }
 
@@ -64,13 +71,18 @@ fn chosen_places(raised: [Raised]) -> List<Path> {
 pub fn showing(raised: [Raised], places: [Path]) -> List<Text> {
   if places.is_empty() { return [] }
 
-  disputed = Set.of(deletions.disputed(raised))
+  found = those_around(Set.of(deletions.disputed(raised)), places)
+  raised.filter_map(one => if found.has(one.conflict.path) { one.id } else { none })
+}
+
+// Those of `starts` that are at or around any of `places`.
+fn those_around(starts: Set<Path>, places: [Path]) -> Set<Path> {
   var found = Set<Path>()
   for place in places {
     for size in 1..=place.size {
-      if disputed.has(place[..size]) { found.add(copy place[..size]) }
+      if starts.has(place[..size]) { found.add(copy place[..size]) }
     }
   }
 
-  raised.filter_map(one => if found.has(one.conflict.path) { one.id } else { none })
+  found
 }

@@ -55,8 +55,10 @@ test "an item's blocked rename costs nothing, unless the item goes with its list
   expect asked(base, base, menu("a=2 b c"), ["m[a]>m[c]"], menu("c b")) == "rename_blocked m[c]"
 
   site = base.replace(`{"m"`, `{"n":0,"m"`)
-  expect asked(base, base, site, ["m>n m[a]>n[c]"], menu("c b").replace(`"m"`, `"n"`))
-    == "rename_blocked n*"
+  standard = menu("c b").replace(`"m"`, `"n"`)
+  expect asked(base, base, site, ["m>n"], standard) == "rename_blocked n"
+  expect asked(base, base, site, ["m>n m[a]>n[c]"], standard) == "rename_blocked n*"
+  expect asked(base, base, site, ["m[a]>m[c]", "m>k", "k>n"], standard) == "rename_blocked n*"
 }
 
 test "a returning setting is costly to leave out if a customization or a renamed item is in it" {
@@ -71,6 +73,13 @@ test "a returning setting is costly to leave out if a customization or a renamed
   once = menu("a=1").replace(`{"m"`, `{"n":0,"m"`)
   expect asked(menu("a=1"), once, menu(site), [renames], menu(standard).replace(`"m"`, `"n"`))
     == "setting_returns n{star}"
+}
+
+test "a returning setting is costly to leave out if an earlier version renamed an item in it" {
+  base = menu("a")
+  once = base.replace(`{"m"`, `{"n":0,"m"`)
+  expect asked(base, once, base, ["m[a]>m[b]", "m>n"], menu("b").replace(`"m"`, `"n"`))
+    == "setting_returns n*"
 }
 
 test "a returning setting is costly to leave out if an engineer has chosen something in it" {

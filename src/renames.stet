@@ -343,17 +343,9 @@ pub fn Pair.rename(
 fn Pair.costly_among(self, refused: [Raised], all_moving: [Moving]) -> List<Text> {
   if refused.is_empty() { return [] }
 
-  lost = Set.of(all_moving.filter_map(moving => if @would_lose(moving) {
-    moving.rename.from
-  } else {
-    none
-  }))
-
-  refused.filter_map(one => if one.conflict.renamed_from.any(from => lost.has(from)) {
-    one.id
-  } else {
-    none
-  })
+  lost: List<Path> =
+    all_moving.filter_map(moving => if @would_lose(moving) { moving.rename.from } else { none })
+  costs.naming(refused, Set.of(lost))
 }
 
 fn Pair.would_lose(self, moving: Moving) -> Bool {

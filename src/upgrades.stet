@@ -191,7 +191,11 @@ pub fn upgrade(
   revived = revived_among(present, site.config, renamings, carried.by_field)
   held_back =
     deletions.hold_back(edit config, pair.site, deleted, merged.raised, decisions, revived)
-  costly.extend(costs.among_held_back(held_back, customized, pair, merged.raised, renamings))
+  if not held_back.is_empty() {
+    chosen = costs.chosen_places(pair.raised) + costs.chosen_places(merged.raised)
+    costly.extend(costs.showing(held_back, customized + carried.items + chosen))
+  }
+
   config.place_all()
   kept_out = pair.marks
       .filter(mark => mark.is_kept and mark.place.last() is some(:item(_)))
@@ -230,11 +234,13 @@ pub fn upgrade(
 
 // A site after every version's renames. `excused` has the positions in `deleted` of those that are
 // back, and need no conflict of their own. `by_field` has the fields that brought any others back.
+// `items` has the paths of the renamed items that it has.
 data Carried {
   pair: Pair,
   deleted: List<Path>,
   excused: Set<Int>,
   by_field: List<Rename>,
+  items: List<Path>,
   skipped: List<List<Rename>>,
   detours: List<Detour>,
   raised_before: List<Size>,
@@ -263,6 +269,7 @@ fn carry(
   var raised_before = List<Size>()
   var excused = Set<Int>()
   var by_field = List<Rename>()
+  var items = List<Path>()
   for at, renaming in renamings {
     // Each value of the client's is under the name that it has after the versions so far.
     invariant detours.size == at
@@ -305,6 +312,8 @@ fn carry(
     }
 
     skipped.push(pair.skipped)
+    pair.costly.extend(costs.dropping(pair.raised[asked..], items))
+    items = costs.renamed_items(items, own, pair.site)
     pair.costly.extend(
       reviving(pair.raised[asked..], deleted, excused, pair.site, site.config, renamings[..at + 1])
     )
@@ -317,7 +326,7 @@ fn carry(
     }
   }
 
-  Carried { pair, deleted, excused, by_field, skipped, detours, raised_before }
+  Carried { pair, deleted, excused, by_field, items, skipped, detours, raised_before }
 }
 
 // The ids of those of `raised` that stand in for a `setting_returns`, since they show a deleted
