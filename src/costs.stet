@@ -39,20 +39,32 @@ fn adds_to(other: read Node?, node: Node) -> Bool {
   }
 }
 
-// Takes the paths of the `items` that earlier versions renamed through `renaming`, and adds those
-// that it renames. Any that the `renamed` site lacks are left out.
-pub fn renamed_items(items: [Path], renaming: Renaming, renamed: Node) -> List<Path> {
-  newer: List<Path> =
-    renaming.paths.filter_map(rename => if rename.is_item() { rename.to } else { none })
-  (renaming.follow(items) + newer).filter(item => renamed.at(item) is not none)
+// The items that any of `renamings` renames, by their paths before the first.
+pub fn renamed_items(renamings: [Renaming]) -> List<Path> {
+  var items = List<Path>()
+  for renaming in reverse renamings {
+    if not items.is_empty() { items = renaming.inverse().follow(items) }
+    for rename in renaming.paths {
+      if rename.is_item() { items.push(rename.from) }
+    }
+  }
+
+  items
 }
 
-// The ids of those of `raised` that block the rename of a setting with any of `items` in it.
-pub fn dropping(raised: [Raised], items: [Path]) -> List<Text> {
-  if items.is_empty() { return [] }
+// The ids of those of `raised` that block the rename of a setting which any of `items` moves with.
+pub fn dropping(raised: [Raised], renaming: Renaming, items: [Path]) -> List<Text> {
+  if raised.is_empty() or items.is_empty() { return [] }
 
-  settings = renames.named_by(raised).filter(from => not paths.is_item(from))
-  naming(raised, those_around(settings, items))
+  sources = renames.named_by(raised).union(Set.of(renaming.paths.map(rename => rename.from)))
+  var settings = Set<Path>()
+  for item in items {
+    var size = item.size
+    while size > 0 and not sources.has(item[..size]) { size -= 1 }
+    if not paths.is_item(item[..size]) { settings.add(copy item[..size]) }
+  }
+
+  naming(raised, settings)
 }
 
 // The ids of those of `raised` that block a rename from any of `sources`.
@@ -71,18 +83,13 @@ pub fn chosen_places(raised: [Raised]) -> List<Path> {
 pub fn showing(raised: [Raised], places: [Path]) -> List<Text> {
   if places.is_empty() { return [] }
 
-  found = those_around(Set.of(deletions.disputed(raised)), places)
-  raised.filter_map(one => if found.has(one.conflict.path) { one.id } else { none })
-}
-
-// Those of `starts` that are at or around any of `places`.
-fn those_around(starts: Set<Path>, places: [Path]) -> Set<Path> {
+  disputed = Set.of(deletions.disputed(raised))
   var found = Set<Path>()
   for place in places {
     for size in 1..=place.size {
-      if starts.has(place[..size]) { found.add(copy place[..size]) }
+      if disputed.has(place[..size]) { found.add(copy place[..size]) }
     }
   }
 
-  found
+  raised.filter_map(one => if found.has(one.conflict.path) { one.id } else { none })
 }

@@ -59,6 +59,10 @@ test "an item's blocked rename costs nothing, unless the item goes with its list
   expect asked(base, base, site, ["m>n"], standard) == "rename_blocked n"
   expect asked(base, base, site, ["m>n m[a]>n[c]"], standard) == "rename_blocked n*"
   expect asked(base, base, site, ["m[a]>m[c]", "m>k", "k>n"], standard) == "rename_blocked n*"
+  expect asked(base, base, site, ["m>n", "n[a]>n[c]"], standard).starts_with("rename_blocked n*")
+
+  emptied = `{"f":[{"id":"a"}],"n":[{"id":"b"}]}`
+  expect asked(base, base, site, ["m>n m[a]>f[a]"], emptied) == "rename_blocked n"
 }
 
 test "a returning setting is costly to leave out if a customization or a renamed item is in it" {

@@ -269,7 +269,7 @@ fn carry(
   var raised_before = List<Size>()
   var excused = Set<Int>()
   var by_field = List<Rename>()
-  var items = List<Path>()
+  var items = costs.renamed_items(renamings)
   for at, renaming in renamings {
     // Each value of the client's is under the name that it has after the versions so far.
     invariant detours.size == at
@@ -291,6 +291,7 @@ fn carry(
     ahead = item_renames.catch_up(edit pair, renaming, edit deleted)
     spec caught_up = pair
     own = renaming.starting_from(ahead)
+    held = items.filter(item => pair.site.at(item) is not none)
     item_renames.make(edit pair, own, edit deleted, unwanted, decisions)
     detours.push(Detour { ahead, spared: pair.spared })
     prove every names: List<Path> {
@@ -312,8 +313,8 @@ fn carry(
     }
 
     skipped.push(pair.skipped)
-    pair.costly.extend(costs.dropping(pair.raised[asked..], items))
-    items = costs.renamed_items(items, own, pair.site)
+    pair.costly.extend(costs.dropping(pair.raised[asked..], own, held))
+    if not items.is_empty() { items = renaming.follow(items) }
     pair.costly.extend(
       reviving(pair.raised[asked..], deleted, excused, pair.site, site.config, renamings[..at + 1])
     )
@@ -326,6 +327,7 @@ fn carry(
     }
   }
 
+  items.retain(item => pair.site.at(item) is not none)
   Carried { pair, deleted, excused, by_field, items, skipped, detours, raised_before }
 }
 
