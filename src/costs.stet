@@ -52,19 +52,31 @@ pub fn renamed_items(renamings: [Renaming]) -> List<Path> {
   items
 }
 
-// The ids of those of `raised` that block the rename of a setting which any of `items` moves with.
+// The ids of those of `raised` that drop a setting with any of `items` in it, or that keep one of
+// them in a setting that's dropped.
 pub fn dropping(raised: [Raised], renaming: Renaming, items: [Path]) -> List<Text> {
   if raised.is_empty() or items.is_empty() { return [] }
 
-  sources = renames.named_by(raised).union(Set.of(renaming.paths.map(rename => rename.from)))
-  var settings = Set<Path>()
-  for item in items {
-    var size = item.size
-    while size > 0 and not sources.has(item[..size]) { size -= 1 }
-    if not paths.is_item(item[..size]) { settings.add(copy item[..size]) }
+  var blocked = Set<Path>(), lost = Set<Path>()
+  for one in raised {
+    if not one.takes_standard() { blocked.extend(one.conflict.renamed_from) }
   }
 
-  naming(raised, settings)
+  sources = Set.of(renaming.paths.map(rename => rename.from))
+  for item in items {
+    var unmoved = List<Path>()
+    for size in reverse 1..=item.size {
+      around = item[..size]
+      if blocked.has(around) {
+        unmoved.push(around)
+        if not paths.is_item(around) { lost.extend(unmoved) }
+      } else if sources.has(around) {
+        break
+      }
+    }
+  }
+
+  naming(raised, lost)
 }
 
 // The ids of those of `raised` that block a rename from any of `sources`.

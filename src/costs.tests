@@ -65,6 +65,13 @@ test "an item's blocked rename costs nothing, unless the item goes with its list
   expect asked(base, base, site, ["m>n m[a]>f[a]"], emptied) == "rename_blocked n"
 }
 
+test "keeping an item in a list that another conflict drops is costly too" {
+  base = `{"f":[],"m":[{"id":"a"}]}`
+  site = `{"f":[{"id":"a"}],"m":[{"id":"a"}],"n":0}`
+  expect asked(base, base, site, ["m>n m[a]>f[a]"], `{"f":[{"id":"a"}],"n":[]}`)
+    == "rename_blocked f[a]*, rename_blocked n*"
+}
+
 test "a returning setting is costly to leave out if a customization or a renamed item is in it" {
   (site, renames, standard, star) = each(
     ("a=1", "m>n", "a=1", ""),

@@ -291,7 +291,7 @@ fn carry(
     ahead = item_renames.catch_up(edit pair, renaming, edit deleted)
     spec caught_up = pair
     own = renaming.starting_from(ahead)
-    held = items.filter(item => pair.site.at(item) is not none)
+    held = renames.follow(ahead, items).filter(item => pair.site.at(item) is not none)
     item_renames.make(edit pair, own, edit deleted, unwanted, decisions)
     detours.push(Detour { ahead, spared: pair.spared })
     prove every names: List<Path> {
