@@ -153,3 +153,12 @@ test fault {
   ["g.m n k", "g n q"]        => "renames[1].from"
   ["g.m n k", "g p k"]        => "renames[1].to"
 }
+
+test "a kept place stays kept inside a field that already has a later rename's new name" {
+  base = `{"m":[{"id":"i","sub":[{"id":"c","n":1},{"id":"e","n":2}]}]}`
+  site = `{"m":[{"id":"i","sub":[{"id":"c","n":1,"own":0}]}]}`
+  standard = `{"m":[{"id":"i","sub":[{"id":"c","n":2}]}]}`
+  outcome = upgraded(base, site, ["m[i].sub[e]>m[i].sub[c]", "m:kids>sub"], standard)
+  expect summary(outcome.raised) == "rename_blocked m[i].sub[c]"
+  expect outcome.content.config == config(site)
+}

@@ -160,15 +160,16 @@ fn not_overridden(marks: [Mark]) -> List<Mark> {
 }
 
 // A kept place is still kept under its new name, unless something overwrites it. A setting that
-// moves into it, or out of it, is merged like any other.
-fn follow_marks(renaming: Renaming, marks: [Mark]) -> List<Mark> {
+// moves into it, or out of it, is merged like any other. Nothing overwrote the `spared` fields.
+fn follow_marks(renaming: Renaming, marks: [Mark], spared: Set<Text>) -> List<Mark> {
   claim if marks.is_empty() { result.is_empty() }
 
   if marks.is_empty() { return [] }
 
   current = not_overridden(marks)
   places = renaming.follow(current.map(mark => mark.place))
-  origins = renaming.inverse().follow(places)
+  origins =
+    Renaming { ..renaming, fields: renaming.fields.sparing(spared) }.inverse().follow(places)
   var followed = renaming.paths.map(rename => Mark { place: rename.to, is_kept: false })
   for at, mark in current {
     if origins[at] == mark.place { followed.push(Mark { ..mark, place: places[at] }) }
@@ -298,7 +299,7 @@ pub fn Pair.rename(
   all_moving.retain(moving => not moving.is_absent())
   all_moving.sort_by(moving => (moving.rename.to.size, moving.turn()))
   present = Renaming { ..renaming, paths: all_moving.map(moving => moving.rename) }
-  @marks = follow_marks(present, @marks) + marks_in_place
+  @marks = follow_marks(present, @marks, @spared) + marks_in_place
   @costly.extend(@costly_among(refused, all_moving))
   all_moving.retain(moving => not dropped.has(moving.rename.from))
   @land(all_moving, doubts, decisions)
