@@ -3,6 +3,7 @@
 //
 // No value is written twice, so a test can tell where one has gone without following any rename.
 import random
+import ./client_owned
 import ./conflicts { Choice, Decisions }
 import ./paths { Path, Step }
 import ./renames { Rename, Renaming }
@@ -187,6 +188,36 @@ pub fn decided(edit rng: random.Rng, merge: fn(Decisions) -> Outcome) -> Outcome
       if raised.choice is none { decisions[raised.id] = Choice.all[rng.below(2)] }
     }
   }
+}
+
+// As `decided`, where the clients own every path. The outcome leaves out the conflicts that this
+// settles, so that none of them can pass for someone's decision.
+pub fn settled(
+  edit rng: random.Rng,
+  renamings: [Renaming],
+  merge: fn(Decisions) -> Outcome,
+) -> Outcome {
+  owned = Set.of(["a", "b", "f", "g", "h", "m", "n"].map(name => path(name)))
+  decided(edit rng, decisions => {
+    var outcome = merge(decisions)
+    client_owned.settle(edit outcome, owned, renamings)
+    outcome.raised.retain(one => one.choice is none or decisions.has(one.id))
+    outcome
+  })
+}
+
+// Each of `waves`, as it would have gone if the clients owned every path.
+pub fn settled_waves(seed: Int) -> List<Wave> {
+  var rng = random.new(seed)
+  waves(seed).map(wave => {
+    Wave { base, before, renamings, standard, .. } = wave
+    outcome = settled(
+      edit rng,
+      renamings,
+      decisions => upgrades.upgrade(base, before, renamings, standard, decisions),
+    )
+    Wave { ..wave, outcome }
+  })
 }
 
 fn History.commit(edit self) {

@@ -214,6 +214,14 @@ fn decided_stories(seed: Int) -> List<(Story, Outcome)> {
   })
 }
 
+// The same, where the clients own every path.
+fn settled_stories(seed: Int) -> List<(Story, Outcome)> {
+  var rng = random.new(seed)
+  reorganizations.draw(seed).map(story => {
+    (story, histories.settled(edit rng, story.renamings, decisions => story.upgraded(decisions)))
+  })
+}
+
 fn shows(side: Node?, value: Str) -> Bool {
   side is some(node) and (node == :value(value) or value_paths(node).has(value))
 }
@@ -244,18 +252,36 @@ test "in any reorganization, a site with just a setting of its own gets the stan
   }
 }
 
-test "in any reorganization, no item is doubled, dropped or brought back unasked" (seed: Int) {
-  for (story, outcome) in decided_stories(seed) {
-    (base, had, has) =
-      (tagged(story.base()), tagged(story.site.config), tagged(outcome.content.config))
-    for value, places in has {
-      is_back = base.has(value) and not had.has(value)
-      if places.size > 1 or is_back { expect outcome.was_told_to_add(value) }
-    }
+// Checks that no item is doubled or brought back unasked, and returns the tags of those dropped.
+fn Story.dropped_unasked(self, outcome: Outcome) -> List<Text> {
+  (base, had, has) = (tagged(@base()), tagged(@site.config), tagged(outcome.content.config))
+  for value, places in has {
+    is_back = base.has(value) and not had.has(value)
+    if places.size > 1 or is_back { expect outcome.was_told_to_add(value) }
+  }
 
-    for value, _ in had {
-      is_removed = base.has(value) and not tagged(story.latest()).has(value)
-      expect has.has(value) or is_removed or outcome.was_told_to_drop(value)
+  had.keys().filter(value => {
+    is_removed = base.has(value) and not tagged(@latest()).has(value)
+    not (has.has(value) or is_removed or outcome.was_told_to_drop(value))
+  })
+}
+
+test "in any reorganization, no item is doubled, dropped or brought back unasked" (seed: Int) {
+  for (story, outcome) in decided_stories(seed) { expect story.dropped_unasked(outcome) == [] }
+}
+
+// A standard's item that has no rename of its own may go with a list whose rename is blocked.
+test "in any reorganization, `client_owned` drops no renamed item, and none of the client's" (
+  seed: Int,
+) {
+  for (story, outcome) in settled_stories(seed) {
+    for value in story.dropped_unasked(outcome) {
+      expect tagged(story.base()).has(value)
+      for at, renaming in story.renamings {
+        for rename in renaming.paths {
+          expect story.standards[at].at(rename.from + [tag]) != :value(value)
+        }
+      }
     }
   }
 }
@@ -263,7 +289,7 @@ test "in any reorganization, no item is doubled, dropped or brought back unasked
 test "in any reorganization, a client's value stays in its item unless someone chose to drop it" (
   seed: Int,
 ) {
-  for (story, outcome) in decided_stories(seed) {
+  for (story, outcome) in decided_stories(seed) + settled_stories(seed) {
     (inherited, kept) = (value_paths(story.base()), value_paths(outcome.content.config))
     for value, place in value_paths(story.site.config) {
       if inherited.has(value) { continue }

@@ -482,7 +482,7 @@ fn Outcome.was_told_to_drop(self, value: Str, trail: [Path]) -> Bool {
 test "in any history, a client's value is under its new name unless someone chose to drop it" (
   seed: Int,
 ) {
-  for wave in histories.waves(seed) {
+  for wave in histories.waves(seed) + histories.settled_waves(seed) {
     for value, place in value_paths(wave.before.config) {
       if wave.base.at(place) == :value(value) { continue }
       expect wave.outcome.content.config.at(wave.destination(place)) == :value(value)
@@ -497,7 +497,7 @@ fn values_shown(raised: Raised) -> List<Text> {
 }
 
 test "in any history, a client's value is only dropped if a conflict showed it" (seed: Int) {
-  for wave in histories.waves(seed) {
+  for wave in histories.waves(seed) + histories.settled_waves(seed) {
     kept = value_paths(wave.outcome.content.config)
     shown = wave.outcome.raised.flat_map(values_shown)
     for value, place in value_paths(wave.before.config) {
@@ -654,7 +654,7 @@ test "in any history, a deleted item is in no list until someone chooses to have
 test "in any history, no list gets an item with a deleted one's id unless someone chose that" (
   seed: Int,
 ) {
-  for wave in histories.waves(seed) {
+  for wave in histories.waves(seed) + histories.settled_waves(seed) {
     had = all_paths(wave.before.config).map(place => wave.destination(place))
     for place in all_paths(wave.outcome.content.config) {
       id = place[place.size - 1]
@@ -773,6 +773,33 @@ test "in any history, a site remembers just its deleted settings, and none is ba
       }
 
       expect settings_among(content.deleted) == settings_among(gone)
+    }
+  }
+}
+
+// Some version renames the deleted `place` to a setting that the site has had there all along.
+fn Wave.meets_own(self, place: [Step]) -> Bool {
+  for count, name in @trail(place) {
+    if @before.config.at(name) is not none and @trail(name)[..count + 1].all(was => was == name) {
+      return true
+    }
+  }
+
+  false
+}
+
+test "in any history, `client_owned` brings back no deleted setting" (seed: Int) {
+  for wave in histories.settled_waves(seed) {
+    _ = wave.follow_gone(wave.before.deleted.filter(place => not wave.meets_own(place)))
+  }
+}
+
+test "in any history, `client_owned` settles every conflict of a wave that renames nothing" (
+  seed: Int,
+) {
+  for wave in histories.settled_waves(seed) {
+    if wave.renamings.all(renaming => renaming.paths.is_empty()) {
+      expect wave.outcome.raised == []
     }
   }
 }
