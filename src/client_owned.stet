@@ -1,5 +1,6 @@
 // The settings and items that belong to the clients, for which a standard only has placeholders.
 import error
+import ./conflicts { Raised }
 import ./paths { Path }
 import ./renames { Renaming }
 import ./tree { Node }
@@ -20,9 +21,35 @@ pub fn read_all(written: [Text], standard: Node) -> List<Path> {
   owned
 }
 
+spec fn is_owned(one: Raised, owned: Set<Path>) -> Bool {
+  any place: Path {
+    owned.has(place) and place.size > 0 and place.is_prefix_of(one.conflict.path)
+  }
+}
+
 // Settles the undecided conflicts within `owned` as `keep_site`, unless that's costly. The merge
 // has kept the site's side of those already, so its result stands.
 pub fn settle(edit outcome: Outcome, owned: Set<Path>, renamings: [Renaming]) {
+  claim identical(outcome.content, old outcome.content)
+  claim outcome.raised.size == (old outcome.raised).size
+
+  // Nothing changes for a conflict that's decided, is outside `owned` or is costly.
+  claim every at, was in old outcome.raised {
+    if was.choice is not none or not is_owned(was, owned) or outcome.costly.has(was.id) {
+      identical(outcome.raised[at], was)
+    }
+  }
+
+  // Each of the others is kept, unless it came up in a skipped version.
+  claim every at, was in old outcome.raised {
+    if was.choice is none
+        and is_owned(was, owned)
+        and not outcome.costly.has(was.id)
+        and every count in outcome.raised_before { count <= at } {
+      identical(outcome.raised[at], Raised { ..was, choice: :keep_site })
+    }
+  }
+
   if owned.is_empty() { return }
 
   later_paths = followed(outcome, renamings)
@@ -39,6 +66,8 @@ pub fn settle(edit outcome: Outcome, owned: Set<Path>, renamings: [Renaming]) {
 // The first conflicts may be over the renames of skipped versions, and have those versions' paths.
 // This is where the later renames take each of those.
 fn followed(outcome: Outcome, renamings: [Renaming]) -> List<Path> {
+  claim result.is_empty() or outcome.raised_before.has(result.size)
+
   var places = List<Path>()
   for at, count in outcome.raised_before {
     newer = outcome.raised[places.size..count].map(one => one.conflict.path)

@@ -65,5 +65,9 @@ pub fn is_within(path: [Step], places: Set<Path>) -> Bool {
     any place: Path { places.has(place) and place.is_prefix_of(path) }
   }
 
+  claim every place in places {
+    if place.size > 0 and place.is_prefix_of(path) { result }
+  }
+
   first_around(path, place => places.has(place)) is not none
 }
