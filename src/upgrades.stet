@@ -347,7 +347,7 @@ fn reviving(
   shown = deletions.unexcused(deleted, renamed, excused)
     .map(at => deleted[at])
     .filter(place => not paths.is_item(place) and paths.is_within(place, disputed))
-  costs.showing(raised, revived_among(shown, site, renamings, []).keys())
+  costs.showing(raised, shown.filter(place => not stays_at(place, site, renamings)))
 }
 
 // How a field's rename has led to each of `places`, if it has.
@@ -369,17 +369,20 @@ fn revived_among(places: [Path], site: Node, renamings: [Renaming], by_field: [R
   var revived = Revived()
   fields = by_field.group_by(rename => rename.to)
   for place in places {
-    is_vacated = renamings.any(renaming => {
-      renaming.paths.any(rename => place.starts_with(rename.from))
-        or renaming.fields.may_rename(place)
-    })
-
-    if site.at(place) is not none and not is_vacated { continue }
+    if stays_at(place, site, renamings) { continue }
     revived[place] =
       sources_of(place, renamings) + (fields.get(place) else []).map(move => move.from)
   }
 
   revived
+}
+
+// Whether `site` has something at `place` that none of `renamings` takes away.
+fn stays_at(place: [Step], site: Node, renamings: [Renaming]) -> Bool {
+  site.at(place) is not none and not renamings.any(renaming => {
+    renaming.paths.any(rename => place.starts_with(rename.from))
+      or renaming.fields.may_rename(place)
+  })
 }
 
 // The old names of the settings that are renamed to `place`, into it, or to a group around it.

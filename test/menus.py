@@ -1,5 +1,5 @@
 #!/usr/bin/env python3
-"""Takes the largest sites through the most renames of items and fields, and back, on the built server.
+"""Takes the largest sites through the most renames and `client_owned` paths, and back, on the built server.
 
 SITES sets how many, up to 100. PROGRAM and PORT say what to run, and where.
 """
@@ -12,8 +12,8 @@ from api import PASSWORD, call, log_in, serving
 SITES = int(os.environ.get("SITES", 1))
 
 
-def there_and_back(first, second, renames, site, expected, conflicts=0):
-    """Keeps the site's side of each conflict, and edits each site before its wave is reversed."""
+def there_and_back(first, second, renames, site, expected, conflicts=0, owned=()):
+    """Keeps the site's side of each open conflict, and edits each site before its wave is reversed."""
     eve, names = log_in("eve"), [f"site-{i:03}" for i in range(SITES)]
     lead = call(eve, "POST", "/members", body={"name": "ann", "password": PASSWORD, "role": "lead"}, status=201)
     ann = log_in("ann")
@@ -21,12 +21,13 @@ def there_and_back(first, second, renames, site, expected, conflicts=0):
     for name in names:
         call(eve, "POST", "/sites", body={"name": name, "lead": lead["id"], "version": 1, "config": site}, status=201)
 
-    call(eve, "POST", "/standards", body={"follows": 1, "config": second, "renames": renames}, status=201)
-    assert call(eve, "GET", "/standards/2")["renames"] == renames
+    sent = {"config": second, "renames": renames, "client_owned": list(owned)}
+    call(eve, "POST", "/standards", body=sent | {"follows": 1}, status=201)
+    assert call(eve, "GET", "/standards/2") == sent | {"version": 2}
     page, decided = {"next": ""}, 0
     while "next" in page:
         page = call(eve, "GET", "/rollouts/2/conflicts?limit=1000&from={}", page["next"])
-        decisions = {group["id"]: "keep_site" for group in page["conflicts"]}
+        decisions = {group["id"]: "keep_site" for group in page["conflicts"] if "choice" not in group}
         call(eve, "POST", "/rollouts/2/decisions", body={"decisions": decisions}, status=204)
         decided += len(decisions)
 
@@ -60,6 +61,35 @@ def every_item_is_kept_from_another_list():
     first, second = items("a", range(5200)), items("b", range(5200))
     site = {"m": items("o", range(28000)) + first[::-1], "f": []}
     there_and_back({"m": first, "f": []}, {"m": [], "f": second}, renames, site, site, conflicts=5200)
+
+
+def every_kept_item_is_the_clients_own():
+    renames = [{"from": f"m[a{i}]", "to": f"f[b{i}]"} for i in range(5200)]
+    first, second = items("a", range(5200)), items("b", range(5200))
+    site = {"m": items("o", range(28000)) + first[::-1], "f": []}
+    there_and_back({"m": first, "f": []}, {"m": [], "f": second}, renames, site, site, owned=["f"])
+
+
+def every_setting_is_the_clients_own():
+    def settings(value):
+        return {f"{i:x}": value for i in range(15000)}
+
+    site = settings(3) | {"own": items("o", range(24000))}
+    there_and_back(settings(1), settings(2), [], site, site, owned=settings(2))
+
+
+def one_path_is_listed_the_most_times():
+    there_and_back({"c": 1}, {"c": 2}, [], {"c": 3}, {"c": 3}, owned=["c"] * 65000)
+
+
+def the_clients_own_settings_have_the_longest_paths():
+    def buried(value):
+        config = {f"{i}": value for i in range(2000)}
+        for _ in range(31):
+            config = {"k" * 200: config}
+        return config
+
+    there_and_back(buried(1), buried(2), [], buried(3), buried(3), owned=[".".join(["k" * 200] * 31)])
 
 
 def each_item_is_in_the_way_of_the_next():
@@ -103,6 +133,10 @@ def every_list_has_its_own_rename():
 for check in [
     every_item_gets_a_new_id,
     every_item_is_kept_from_another_list,
+    every_kept_item_is_the_clients_own,
+    every_setting_is_the_clients_own,
+    one_path_is_listed_the_most_times,
+    the_clients_own_settings_have_the_longest_paths,
     each_item_is_in_the_way_of_the_next,
     every_item_has_the_field,
     the_items_have_the_longest_paths,
