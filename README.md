@@ -73,6 +73,14 @@ at its path. It's decided as `keep_site` or `take_standard`.
 | `setting_returns` | The merge would bring back a setting that the client once deleted, and no conflict at or around it shows that. `keep_site` leaves out all that `standard` shows, including any settings in `renamed_from` that moved there |
 | `rename_blocked` | The client customized the place that the settings in `renamed_from` move to, or it's a new item with an id that they once deleted. `keep_site` keeps that place and drops those settings. `take_standard` puts them there, with the client's values, as `standard` shows. If one moves into another, `altered` shows what the client had in that other. An item's rename is also blocked if the client deleted an item with its new id or at its new path, or moved it within a list that it's leaving. `keep_site` doesn't drop an item, which stays in its old list as the client's own |
 
+A standard may list the settings and items that belong to the clients, as in
+`"client_owned":["brand.color"]`. In that version's rollout, a conflict at or inside one of them is
+settled as `keep_site`. It's listed with that `choice` and no `decided_by`, isn't open, and can still
+be decided either way. One at something that only contains such a path isn't settled. Nor is one in
+which `keep_site` would drop a customization or a renamed item, or bring back a deleted setting, since
+those need someone's decision (see NOTES.md). The next standard doesn't inherit the list, and a
+reversal doesn't use it. A path that isn't in the new standard gets 400 `bad_path`.
+
 ## Routes
 
 Send the login's token as a bearer token. A lead only sees their own sites. An error is
@@ -85,7 +93,7 @@ Send the login's token as a bearer token. A lead only sees their own sites. An e
 | `POST /logout`, `POST /password` | everyone | the second takes `password`, `new_password` |
 | `POST /members` | engineer | `name`, `password`, `role` (`lead` or `engineer`) |
 | `GET /members`, `DELETE /members/:id` | engineer | lists people, or disables one |
-| `POST /standards` | engineer | `config`, `renames`, and `follows`: the latest version, if there is one |
+| `POST /standards` | engineer | `config`, `renames`, `client_owned`, and `follows`: the latest version, if there is one |
 | `GET /standards`, `GET /standards/:version` | everyone | |
 | `DELETE /standards/:version` | engineer | withdraws the latest, if no site is on it |
 | `POST /sites` | engineer | `name`, `lead`, its starting `version`, and `config` if it's already customized |
@@ -136,6 +144,11 @@ a conflict shows, which conflicts share a decision, deletions across renames, th
 isn't doubled or dropped, and that a customized site gets the standard's changes at all are only
 tested.
 
+**Proved, of `client_owned`:** settling never changes the merged site, a conflict that already has a
+choice, or one whose path is outside the list. It settles each of the others as `keep_site`, unless the
+merge found that costly to the client or it came up in a skipped version. Finding the costly ones,
+what happens in a skipped version, and using the right version's list are only tested.
+
 **Proved, of who can do what**
 - A lead gets the same answers and refusals whatever other leads' sites there are, and whatever
   their approvals and the waves hold. That covers their sites, conflicts, cursors, statuses and
@@ -172,6 +185,8 @@ tested.
   - One version's rename of a field reaches the client's values in just the items that it should.
   - Where nothing conflicts, skipping versions gives the same values as taking each.
   - A reversal takes an edit back to where its value was.
+- With those histories and reorganizations, where the clients own every path: settling loses no
+  client's value, drops no item that's theirs or is renamed, and brings back nothing that they deleted.
 - With generated lists: items that a client reordered keep that order. Renames into a list's items
   don't change it, even if they're blocked, and nor do new ids.
 - By examples: identical conflicts are grouped, and a site that was saved without its deleted
@@ -179,4 +194,4 @@ tested.
 - On the whole server: races, crashes and disk faults in a wave, each route with another lead's
   sites, and that nothing done to those changes what a lead is told. test/largest.py runs the
   largest sites, and slow/most_sites.sh runs 500 of them. test/limits.py runs the most deletions
-  and the largest conflicts, and test/menus.py the most renames of items and fields.
+  and the largest conflicts, and test/menus.py the most renames and `client_owned` paths.
