@@ -32,7 +32,8 @@
   standard's rollout, until an engineer decides it. That isn't a decision, so it stays open if
   `keep_site` would:
   - drop a value, an addition or an order of the client's that the kept place doesn't have too;
-  - drop an item that one of the wave's versions renames, or what an engineer chose in another conflict;
+  - drop an item that one of the wave's versions renames;
+  - leave out a returning setting in which an engineer has chosen the standard's side of a conflict;
   - keep a setting that a rename has put where the client deleted one.
 - `client_owned` does settle a blocked rename that only drops the standard's values, whatever the
   client deleted among them. That includes a list whose items have no renames of their own, and a
