@@ -120,34 +120,47 @@ needs more gets 409 `too_many_deleted`.
 
 ## How sure it is
 
-**Proved, of a whole upgrade or reversal**
-- A site with no customizations becomes exactly the new standard, with nothing to decide.
+**Proved, of an upgrade**
+- A site with no customizations, and no deletions that it remembers, becomes exactly the new standard,
+  with nothing to decide.
 - Every value that a client set ends up under its setting's new name, through the renames of any
-  number of versions, including those of items. There are two exceptions: a conflict at or around one
-  of its names was decided for the standard, or a conflict that has it in `renamed_from` wasn't. Two
-  kinds of value are only tested: one whose path has a name that a rename with `in` is from or to, and
-  one in an item that the client had moved already. So is finding those items.
-- If nothing is renamed, whatever the client deleted from the starting version is still missing,
-  unless a conflict at or around it was decided for the standard. In an upgrade, so is each deleted
-  setting or item that the site remembers, and any new item with a deleted one's id. The site goes on
+  number of versions, including those of items. It can only be lost in two ways:
+  - A conflict at or around one of its names is decided as `take_standard`.
+  - A conflict has it, or something around it, in `renamed_from`, and isn't decided as `take_standard`.
+- If nothing is renamed, whatever the client deleted stays away, unless a conflict at or around it is
+  decided as `take_standard`. So does any new item with a deleted one's id. The site goes on
   remembering a deletion for as long as it's missing.
-- Reversing a site that hasn't been edited asks nothing, and gives back the configuration that it had
-  and the deletions that it remembered. If it has been, every value that was set since follows the
-  renames back, with the same exceptions. Working out which renames to take back is only tested.
 
-**Proved, of an edit** that isn't refused: the site then remembers just what it removed and what was
-deleted before, apart from what it put back.
+**Proved, of a reversal**
+- A site that hasn't been edited gets back the configuration that it had and the deletions that it
+  remembered, with nothing to decide.
+- In a site that has been edited, every value that was set since the wave follows the renames back,
+  or is lost in one of the two ways above. That the rest of the site is restored, and that its
+  deletions are kept, is only tested. So is working out which renames to take back.
 
-These are about configurations in memory. What a client set means a value: not the order of a list,
-or an empty list, group or item. Reading and writing JSON, giving the merge the right versions, what
-a conflict shows, which conflicts share a decision, deletions across renames, that a renamed item
-isn't doubled or dropped, and that a customized site gets the standard's changes at all are only
-tested.
+**Proved, of an edit** that isn't refused and doesn't have `forget_deleted`: the site then remembers
+just what it removed and what was deleted before, apart from what it put back.
 
-**Proved, of `client_owned`:** settling never changes the merged site, a conflict that already has a
-choice, or one whose path is outside the list. It settles each of the others as `keep_site`, unless the
-merge found that costly to the client or it came up in a skipped version. Finding the costly ones,
-what happens in a skipped version, and using the right version's list are only tested.
+**Proved, of `client_owned`**
+- Settling never changes the merged site, a conflict that's been decided, or one outside the list.
+- Each of the other conflicts is settled as `keep_site`, unless the merge marked it as needing
+  someone's decision or it came up in a skipped version.
+
+That the right conflicts are marked is only tested, and so it isn't proved that `client_owned` never
+drops a client's value. Nor is it proved that a decision keeps its effect when another conflict is
+settled, and REVIEWS.md has a case where it doesn't. Skipped versions, and using the right version's
+list, are only tested too.
+
+**Where those proofs stop.** They're about configurations in memory, and what a client set means a
+value that differs from the site's standard. These are only tested:
+- a client's order of a list, and their empty lists, groups and items;
+- a value whose path has a name that a rename with `in` is from or to;
+- a value in an item that the client had moved already, and finding those items;
+- deletions across renames, and that a renamed item isn't doubled or dropped;
+- that a customized site gets the standard's changes at all;
+- which conflicts share a decision, and that a conflict shows all that it would drop (REVIEWS.md has
+  a case where it doesn't);
+- reading and writing JSON, and giving the merge the right versions.
 
 **Proved, of who can do what**
 - A lead gets the same answers and refusals whatever other leads' sites there are, and whatever
