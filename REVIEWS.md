@@ -91,3 +91,85 @@ README.md or NOTES.md allows each of these. I tried them, and they could hurt so
   conflict shows the `decided_by` of the other site's decision.
 - **An engineer can approve any site.** They add a lead whose password they know, reassign the site,
   approve and commit it, and assign it back. `GET /waves` names that lead as the approver.
+
+## 2027-01-08, of 6d85f95
+
+The code is the same as in the review above, so its bugs are still there. I looked where it didn't, on
+the built server:
+- About 350,000 generated histories of a site, with waves on top of waves, edits between them, several
+  reversals, a reversed wave that's tried again, and `forget_deleted`.
+- Data saved by four earlier builds, with approvals and waves, and then opened by this one. Every site
+  was unchanged and every wave reversed properly. Two approvals lapsed, as they should, since their
+  merged results had changed.
+- 18 large kinds of rename, including 100 skipped versions. The only slow ones were more cases of bug 5
+  above: it also happens when ids are renumbered downward, and in a reversal.
+- A second server on the same data, data behind a link, and files that were damaged or cut short. Damaged
+  data is refused. A journal that's cut short opens without its later changes, and the log says so.
+
+### Bugs, worst first
+
+**1. What a client deleted comes back unasked when a reversed wave is tried again.**
+- Version 1 is `{"title":"T","popup":"Join us"}`, and the site is plain.
+- Version 2 is `{"title":"T","popup":{"text":"Join us","enabled":true}}`, and renames `popup` to
+  `popup.text`.
+- Commit the site, and delete its `popup`. Reverse the wave, and roll version 2 out again.
+
+The site should stay `{"title":"T"}`, or have a conflict at `popup` (rule 3, and NOTES.md's "lasts through
+reversals"). It has one if version 1 calls the setting `banner`. Instead there's no conflict in the
+reversal or the rollout, and the site ends as `{"title":"T","popup":{"enabled":true}}`. Its
+`deleted_settings` goes from `["popup"]` to `["popup.text"]`.
+
+It happens to items too, which SPEC.md rules out. Version 1 is `{"menu":[{"id":"blog","url":"/b"}]}`.
+Version 2 renames `menu[blog]` to `menu[news]`, and adds `{"id":"blog","url":"/new"}`. Commit, delete both
+items, reverse and commit again. The new blog is back, with no conflict. If only the new blog is deleted,
+the reversal asks, and it's back in the next wave whichever way that was decided.
+
+**2. An edit that a reversal was told to keep is moved to another setting by the next wave.**
+- Version 1 is `{"ads":{"top":true}}`, and the site is plain.
+- Version 2 is `{"ads":{"slots":{"top":true},"tracking":true}}`, and renames `ads` to `ads.slots`.
+- Commit the site, and set `ads.tracking` to false. Reverse the wave, with `keep_site` for its one
+  conflict, which gives `{"ads":{"tracking":false}}`. Roll version 2 out again.
+
+`ads.tracking` should still be false, or there should be a conflict (rules 1 and 2), since the only
+decision was to keep it. Instead there's none, and the site ends as
+`{"ads":{"slots":{"tracking":false},"tracking":true}}`, with tracking on again. Likewise, if version 2
+renames `phone` to `fax` and adds a new `phone`, the number that the client put in the new `phone` ends
+up as their `fax`, and `phone` is the standard's.
+
+**3. `forget_deleted` records deletions that nobody made, and a reversal then acts on them.**
+- Version 1 is `{"nav":[{"id":"shop","url":"/s"}]}`. The site changes that `url` to `/mine`, and adds
+  `"menu":[{"id":"own"}]`.
+- Version 2 only renames `nav` to `menu`. Commit with `keep_site`, which gives `{"menu":[{"id":"own"}]}`.
+- Send that same config with `"forget_deleted":true`, and reverse the wave.
+
+There was nothing to forget, so the reversal should ask nothing and give back `nav` with `/mine` (rule 6),
+as it does without the flag. Instead the edit takes a new revision, and `deleted_items` goes from `[]` to
+`["menu[shop]"]`. The reversal gets 409 with `item_returns` at `nav[shop]`, and `keep_site` gives
+`"nav":[]`. After `take_standard`, the site still lists `menu[shop]` as deleted.
+
+**4. An unrelated edit makes a reversal ask a question, which shows the wrong result.**
+- Version 1 is `{"menu":[{"id":"shop","items":[{"id":"sale","url":"/s"}]}]}`, and the site is
+  `{"menu":[]}`.
+- Version 2 is `{"menu":[{"id":"shop","items":[]},{"id":"sale","url":"/sale"}]}`, and renames
+  `menu[shop].items[sale]` to `menu[sale]`.
+- Commit with `take_standard`, which gives the site just sale. Add `"title":"T"`, and reverse the wave.
+
+That should give `{"menu":[],"title":"T"}` at once, since the edit conflicts with nothing (rule 6).
+Instead it gets 409 with `rename_blocked` at `menu[shop]`, whose `standard` shows the deleted shop coming
+back. An engineer who picks `keep_site` to prevent that leaves version 2's sale in the reversed site. It's
+`take_standard` that gives the right result, with no shop.
+
+### For the owner to decide
+
+README.md or NOTES.md allows each of these, or could be read to. I tried them, and they could hurt someone.
+- **A client who undoes a wave by hand loses that if the wave is reversed and tried again.** Version 2
+  turns blue to navy and removes jobs. The client sets blue again and puts jobs back. After a reversal and
+  a second wave, the site is navy and has no jobs, with no conflict.
+- **An old decision drops a newer edit.** The client's red is given up by `take_standard`, and they set
+  red again after the wave. The reversal keeps it, but the second wave drops it by the first decision.
+- **A lapsed approval can come back.** Change a decision, and the site shows `needs_approval`, so a lead
+  who has changed their mind sees nothing to withdraw. Change it back, and the site is `approved` and can
+  be committed.
+- **Skipping a version can bring a deleted item back under a new id.** The client deleted `main[blog]`.
+  Version 2 puts blog in `footer` without a rename, and version 3 renames it to `footer[news]`. A site that
+  takes each version is asked, and one that skips gets the item with no conflict.
