@@ -1356,3 +1356,26 @@ test "a group has no choice while it's open for one of its sites" with scenarios
     expect groups.json_at("conflicts.0.sites") == `["a","b"]` and not groups.contains("choice")
   })
 }
+
+test "a value is shown before it's dropped with a list that has a renamed item and field"
+    with scenarios {
+  with_server(() => {
+    first = `{"nav":[{"id":"blog","url":"/b"},{"id":"jobs","url":"/j"}]}`
+    agency = set_up_versions(
+      first,
+      `{"menu":[{"id":"blog","href":"/b"},{"id":"careers","href":"/j"}]}`,
+      `{"from":"nav","to":"menu"},{"from":"nav[jobs]","to":"menu[careers]"},`
+        + `{"in":"nav","from":"url","to":"href"}`,
+    )
+    site =
+      first.replace(`{"nav"`, `{"menu":[{"id":"own"}],"nav"`).replace(`"/b"`, `"/b","href":"/h"`)
+    agency.add("a", site.replace("/b", "/mine"))
+    agency.add("b", site)
+
+    groups = agency.eve.get("/rollouts/2/conflicts")
+    listed = List.filled_by(groups.int_at("conflicts.size"), at => groups.json_at("conflicts.{at}"))
+    showing = listed.filter(group => group.contains(`"/mine"`))
+    expect showing.size == 1
+    expect showing[0].contains(`"sites":["a"]`) and not showing[0].contains("choice")
+  })
+}
