@@ -309,6 +309,25 @@ test "in any reorganization, a client's value stays in its item unless someone c
   }
 }
 
+test "however many renames are blocked, a value is only dropped by a conflict that shows it" (
+  seed: Int,
+) {
+  var rng = random.new(seed)
+  for story in reorganizations.draw_crowded(seed) {
+    outcomes = [
+      histories.decided(edit rng, decisions => story.upgraded(decisions)),
+      histories.settled(edit rng, story.renamings, decisions => story.upgraded(decisions)),
+    ]
+    inherited = value_paths(story.base())
+    for outcome in outcomes {
+      kept = value_paths(outcome.content.config)
+      for value, _ in value_paths(story.site.config) {
+        expect inherited.has(value) or kept.has(value) or outcome.was_told_to_drop(value)
+      }
+    }
+  }
+}
+
 test "in any reorganization, a field's rename reaches just the items inside its group" (seed: Int) {
   for (story, outcome) in decided_stories(seed) {
     [some(rename)] = story.fields else continue

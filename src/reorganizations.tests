@@ -54,6 +54,35 @@ pub fn draw(seed: Int) -> List<Story> {
   })
 }
 
+// As `draw`, where the client also has things of their own at many of the places that renames lead
+// to, so that one blocked rename meets another.
+pub fn draw_crowded(seed: Int) -> List<Story> {
+  List.filled_by(40, index => {
+    var author = Author { rng: random.stream(seed, 40 + index) }, story = author.story()
+    var edited = copy story.site.config
+    for at, renaming in story.renamings { author.crowd(edit edited, renaming, story.fields[at]) }
+    story.site = story.site.edited(edited)
+    story
+  })
+}
+
+fn Author.crowd(edit self, edit node: Node, renaming: Renaming, field: FieldRename?) {
+  for rename in renaming.paths {
+    if rename.to.size > 3 or node.at(rename.to) is not none or @rng.chance(0.5) { continue }
+    item = if rename.is_item() { rename.to } else { rename.to + [Step.item("own")] }
+    if not paths.is_item(item) or paths.is_item(item[..item.size - 1]) { continue }
+    node.put(item + [tag], @new_value())
+  }
+
+  FieldRename { from, to, .. } = field else return
+  if from.label() is "sub" | "kids" { return }
+  for item in all_paths(node).filter(place => paths.is_item(place)) {
+    for name in [from, to] {
+      if @rng.chance(0.4) { node.put(item + [name], @new_value()) }
+    }
+  }
+}
+
 fn Author.story(edit self) -> Story {
   var base = config(`{"f":[],"g":{"m":[],"n":[]}}`)
   for _ in 0..8 { @add_item(edit base) }
