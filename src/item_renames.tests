@@ -144,6 +144,14 @@ test "one decision keeps an item, and drops a setting, that are both renamed int
     .gives(menu("b"), "rename_blocked f")
 }
 
+test "a list's conflict shows an item that another conflict leaves in it" {
+  site = `{"f":[{"id":"a","n":3}],"m":[{"id":"a","n":2},{"id":"b"}],"n":0}`
+  standard = `{"f":[{"id":"a"}],"n":[{"id":"c"}]}`
+  outcome = upgraded(lists("a b", ""), site, ["m>n m[a]>f[a] m[b]>n[c]"], standard)
+  expect outcome.gives(`{"f":[{"id":"a","n":3}],"n":0}`, "rename_blocked n, rename_blocked f[a]")
+  expect outcome.raised[0].conflict.altered[0].1 == config(site).at(path("m"))
+}
+
 test "a later version's rename doesn't double an item that stayed" {
   (site, found) =
     each((lists("b a", "c"), "rename_blocked f[x]"), (menu("a b"), "rename_blocked f"))
@@ -322,7 +330,12 @@ test "however many renames are blocked, a value is only dropped by a conflict th
     for outcome in outcomes {
       kept = value_paths(outcome.content.config)
       for value, _ in value_paths(story.site.config) {
-        expect inherited.has(value) or kept.has(value) or outcome.was_told_to_drop(value)
+        if inherited.has(value) or kept.has(value) { continue }
+        expect outcome.was_told_to_drop(value) or outcome.raised.any(one => {
+          one.conflict.kind is :setting_returns
+            and not one.takes_standard()
+            and shows(one.conflict.standard, value)
+        })
       }
     }
   }

@@ -191,8 +191,8 @@ pub data Pair {
   costly: Set<Text> = Set(),
 }
 
-// A setting that has left its old place in both versions.
-data Moving { rename: Rename, base: Node?, site: Node? }
+// A setting that has left its old place in both versions. `whole` is from `Pair.customized`.
+data Moving { rename: Rename, base: Node?, site: Node?, whole: Node? }
 
 // Of the renames of `place` and of the groups around it, this is the one that applies.
 pub spec fn is_innermost(rename: Rename, renames: [Rename], place: [Step]) -> Bool {
@@ -448,7 +448,7 @@ fn Pair.lift(edit self, renames: [Rename], staying: Set<Path>) -> List<Moving> {
   claim if renames.is_empty() { is_unchanged(old self, self) }
   claim every place: Path { is_lifted(old self, self, renames, staying, result, place) }
 
-  var lifted = List<Moving>()
+  var lifted = List<Moving>(), wholes = @customized(renames)
   for at, rename in renames {
     // Each value of the client's is either still in place, or in the first setting around it.
     invariant every place: Path {
@@ -458,7 +458,8 @@ fn Pair.lift(edit self, renames: [Rename], staying: Set<Path>) -> List<Moving> {
     spec (earlier, lifted_earlier) = (self, lifted)
     site = if staying.has(rename.from) { none } else { @site.detach(rename.from) }
 
-    moving = Moving { rename, base: @base.detach(rename.from), site }
+    whole = wholes.swap_remove(rename.from)
+    moving = Moving { rename, base: @base.detach(rename.from), site, whole }
     lifted.push(moving)
     prove every place: Path {
       is_lifted(old self, self, renames[..at + 1], staying, lifted, place)
@@ -468,6 +469,19 @@ fn Pair.lift(edit self, renames: [Rename], staying: Set<Path>) -> List<Moving> {
   }
 
   lifted
+}
+
+// If `renames` has any of items, the customized settings among the others, before anything in them
+// is renamed.
+fn Pair.customized(self, renames: [Rename]) -> Map<Path, Node> {
+  var found = Map<Path, Node>()
+  if not renames.any(rename => rename.is_item()) { return found }
+  for rename in renames {
+    if rename.is_item() or @is_plain_at(rename.from) { continue }
+    found[rename.from] = @site.at(rename.from) else continue
+  }
+
+  found
 }
 
 // Puts each setting in its new place, or asks if something of the client's is in the way.
@@ -594,6 +608,9 @@ fn Pair.ask(edit self, blocked_at: [Step], waiting: [Moving], decisions: Decisio
     put_inside(edit proposed, moving.rename.to[place.size..], moving.site)
   }
 
+  // If it keeps an item from its rename, the others are tried again and this isn't. It then drops
+  // its settings whole: with any items that stay in them, and no conflicts over their fields.
+  drops_whole = waiting.any(moving => moving.rename.is_item() and moving.site is not none)
   conflict = Conflict {
     path: place,
     kind: :rename_blocked,
@@ -601,7 +618,7 @@ fn Pair.ask(edit self, blocked_at: [Step], waiting: [Moving], decisions: Decisio
     site: @site.at(place),
     standard: proposed,
     renamed_from: waiting.map(moving => moving.rename.from),
-    altered: waiting.filter_map(moving => moving.if_altered(place, proposed)),
+    altered: waiting.filter_map(moving => moving.if_altered(place, proposed, drops_whole)),
   }
 
   raised = raise(conflict, decisions)
@@ -631,9 +648,11 @@ fn Pair.ask(edit self, blocked_at: [Step], waiting: [Moving], decisions: Decisio
   proof goes_on_twice(old self, cleared, self, decisions)
 }
 
-// A setting that the client customized, if another has moved into it in what's `proposed`.
-fn Moving.if_altered(self, place: [Step], proposed: Node?) -> (Path, Node)? {
-  if @site == @base or @site == proposed?.at(@rename.to[place.size..]) { return none }
+// A setting that the client customized, unless what's `proposed` has all that would be dropped.
+fn Moving.if_altered(self, place: [Step], proposed: Node?, drops_whole: Bool) -> (Path, Node)? {
+  shown = proposed?.at(@rename.to[place.size..])
+  if drops_whole and @whole is some(whole) and @whole != shown { return (@rename.from, whole) }
+  if @site == @base or @site == shown { return none }
   (@rename.from, try @site)
 }
 
