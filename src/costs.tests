@@ -1,3 +1,4 @@
+import ./conflicts { Choice }
 import ./samples { config, decide_all, menu, renamed, summary }
 import ./tree_json
 import ./upgrades { Content, Outcome }
@@ -117,4 +118,31 @@ test "a conflict is costly if the site's side has a setting that a rename brough
     ["a>g.help", "b>g"],
     `{"g":1}`,
   ) == "rename_blocked g*"
+}
+
+// The conflicts once the first has been given `choice`.
+fn after_first(base: Str, site: Str, versions: [Str], standard: Str, choice: Choice) -> Text {
+  content = Content { config: config(base) }.edited(config(site))
+  renamings = versions.map(written => renamed(written))
+  open = upgrades.upgrade(config(base), content, renamings, config(standard), Map())
+  decisions = decide_all(open.raised[..1], choice)
+  starred(upgrades.upgrade(config(base), content, renamings, config(standard), decisions))
+}
+
+test "a later version's blocked rename is costly if it drops what a decision chose" {
+  (base, site) = (`{"a":{"n":1},"b":{"k":2,"n":2},"x":0}`, `{"a":{"n":1},"b":{"n":2},"c":3,"x":0}`)
+  (later, standard, star) = each(
+    ("b>c", `{"c":{"n":1}}`, "*"),
+    ("b.n>c", `{"b":{},"c":1}`, "*"),
+    ("x>c", `{"b":{"n":1},"c":0}`, ""),
+  )
+  expect after_first(base, site, ["a>b", later], standard, each(Choice.all))
+    == "rename_blocked b, rename_blocked c{star}"
+}
+
+test "a list's blocked rename is costly if a decision chose a field in it" {
+  site = `{"m":[{"id":"a","k":3,"n":1}],"nav":0}`
+  standard = `{"nav":[{"id":"a","k":1}]}`
+  expect after_first(menu("a=1"), site, ["m>nav m:n>k"], standard, :take_standard)
+    == "rename_blocked nav[a].k, rename_blocked nav*"
 }

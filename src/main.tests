@@ -1379,3 +1379,29 @@ test "a value is shown before it's dropped with a list that has a renamed item a
     expect showing[0].contains(`"sites":["a"]`) and not showing[0].contains("choice")
   })
 }
+
+test "a conflict that a decision uncovers isn't settled against that decision" with scenarios {
+  with_server(() => {
+    eve = log_in("eve")
+    ann_id = add_member(eve, "ann")
+    agency = Agency { eve, ann: log_in("ann"), ann_id }
+    expect eve.post("/standards", `{"config":{"phone":"111","contact":{"email":"a@x"}}}`).status()
+      == 201
+    agency.add("a", `{"phone":"111","support":"Call us"}`)
+    second = `{"support":{"email":"a@x","phone":"111"}}`
+    renames = `[{"from":"contact","to":"support"},{"from":"phone","to":"support.phone"}]`
+    rest = `,"client_owned":["support"],"follows":1}`
+    expect eve.post("/standards", `{"config":` + second + `,"renames":` + renames + rest).status()
+      == 201
+    expect agency.progress("a") == "needs_approval 0"
+    expect preview(eve, "a").json_at("config") == `{"support":"Call us"}`
+
+    _ = agency.decided("a", "take_standard")
+    expect agency.progress("a") == "needs_decisions 1"
+    expect agency.asked("a") == "rename_blocked support, rename_blocked support"
+
+    body = decisions_body(preview(eve, "a").text_at("conflicts.1.id"), "take_standard")
+    expect eve.post("/rollouts/2/decisions", body).status() == 204
+    expect agency.committed("a").json_at("config") == second
+  })
+}
