@@ -1,3 +1,7 @@
+import random
+import ./conflicts { Choice, Conflict, Decisions }
+import ./histories { value_paths, Wave }
+import ./reorganizations
 import ./samples { config, path, renamed, summary }
 import ./upgrades { Content }
 
@@ -10,4 +14,72 @@ test "a skipped version's conflict is settled if both its path and its last name
   settle(edit outcome, Set.of(owned.words().map(word => path(word))), renamings)
   expect summary(outcome.raised) == "rename_blocked b"
   expect (outcome.open_conflicts() == 0) == is_settled
+}
+
+fn values_in(side: Node?) -> List<Text> {
+  match side {
+    none => []
+    some(:value(value)) => [value]
+    some(node) => value_paths(node).keys()
+  }
+}
+
+fn Raised.chosen(self, choice: Choice) -> List<Text> {
+  Conflict { kind, site, standard, .. } = @conflict
+  if kind is :both_reordered { return [] }
+  values_in(if choice is :take_standard { standard } else { site })
+}
+
+fn Raised.passed_over(self) -> List<Text> {
+  if @takes_standard() { return @chosen(:keep_site) }
+  @chosen(:take_standard) + @conflict.altered.flat_map(((_, node)) => values_in(node))
+}
+
+// For one that keeps the site's side.
+fn Raised.drops(self, value: Text) -> Bool {
+  (@conflict.kind is :setting_returns
+      or @conflict.renamed_from.any(from => not paths.is_item(from)))
+    and @passed_over().has(value)
+    and not values_in(@conflict.base).has(value)
+}
+
+fn Wave.settled(self, decisions: Decisions) -> Outcome {
+  var outcome = upgrades.upgrade(@base, @before, @renamings, @standard, decisions)
+  settle(edit outcome, histories.every_path(), @renamings)
+  outcome
+}
+
+// An engineer decides a few conflicts in turn, whether they're open or settled.
+test "what a decision chose is only missing if a conflict that isn't settled shows it" (seed: Int) {
+  var rng = random.new(seed)
+  for wave in histories.waves(seed)
+      + reorganizations.waves(seed, reorganizations.draw_crowded(seed)) {
+    // The standard may replace one of its own values, as may the rename of a later version.
+    var replaceable = Set.of(values_in(wave.base))
+    if wave.renamings.size == 1 {
+      replaceable = replaceable.difference(Set.of(values_in(wave.standard)))
+    }
+
+    var decisions = Decisions(), outcome = wave.settled(Map())
+    for _ in 0..3 {
+      latest = rng.choice(outcome.raised.filter(one => not decisions.has(one.id))) else break
+      decisions[latest.id] = Choice.all[rng.below(2)]
+      outcome = wave.settled(decisions)
+
+      kept = value_paths(outcome.content.config)
+      (unsettled, settled) = (
+        outcome.raised.filter(one => one.choice is none or decisions.has(one.id)),
+        outcome.raised.filter(one => one.choice is not none and not decisions.has(one.id)),
+      )
+
+      // A decision can change its own conflict into another, which mustn't be settled against it.
+      for decided in if outcome.open_conflicts() == 0 { unsettled + [latest] } else { unsettled } {
+        for value in decided.chosen(decisions.get(decided.id) else continue) {
+          expect kept.has(value)
+            or unsettled.any(one => one.id != decided.id and one.passed_over().has(value))
+            or (replaceable.has(value) and not settled.any(one => one.drops(value)))
+        }
+      }
+    }
+  }
 }

@@ -190,6 +190,10 @@ pub fn decided(edit rng: random.Rng, merge: fn(Decisions) -> Outcome) -> Outcome
   }
 }
 
+pub fn every_path() -> Set<Path> {
+  Set.of(["a", "b", "f", "g", "h", "m", "n"].map(name => path(name)))
+}
+
 // As `decided`, where the clients own every path. The outcome leaves out the conflicts that this
 // settles, so that none of them can pass for someone's decision.
 pub fn settled(
@@ -197,10 +201,9 @@ pub fn settled(
   renamings: [Renaming],
   merge: fn(Decisions) -> Outcome,
 ) -> Outcome {
-  owned = Set.of(["a", "b", "f", "g", "h", "m", "n"].map(name => path(name)))
   decided(edit rng, decisions => {
     var outcome = merge(decisions)
-    client_owned.settle(edit outcome, owned, renamings)
+    client_owned.settle(edit outcome, every_path(), renamings)
     outcome.raised.retain(one => one.choice is none or decisions.has(one.id))
     outcome
   })

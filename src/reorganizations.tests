@@ -5,7 +5,7 @@
 import random
 import ./conflicts { Decisions }
 import ./field_renames { FieldRename, Fields }
-import ./histories { all_paths, value_paths }
+import ./histories { all_paths, value_paths, Wave }
 import ./paths { Path, Step }
 import ./renames { Rename, Renaming }
 import ./samples { config, path }
@@ -33,6 +33,18 @@ pub fn Story.latest(self) -> Node { @standards[@renamings.size] }
 
 pub fn Story.upgraded(self, decisions: Decisions = Map()) -> Outcome {
   upgrades.upgrade(@base(), @site, @renamings, @latest(), decisions)
+}
+
+// Each of `stories` as a wave, with a random decision for each conflict.
+pub fn waves(seed: Int, stories: [Story]) -> List<Wave> {
+  var rng = random.new(seed)
+  stories.map(story => Wave {
+    base: story.base(),
+    before: story.site,
+    renamings: story.renamings,
+    standard: story.latest(),
+    outcome: histories.decided(edit rng, decisions => story.upgraded(decisions)),
+  })
 }
 
 // The paths of the items in `node`, by their tags.
