@@ -1,5 +1,5 @@
-// What `keep_site` can cost a client. It mostly leaves the site as it is, but it also drops the
-// settings of a rename that isn't made, and keeps those of one that is.
+// What `keep_site` can cost a client, or another decision. It mostly leaves the site as it is, but
+// it also drops the settings of a rename that isn't made, and keeps those of one that is.
 import ./conflicts { Raised }
 import ./deletions
 import ./ordering
@@ -86,9 +86,52 @@ pub fn naming(raised: [Raised], sources: Set<Path>) -> List<Text> {
   })
 }
 
-// The places of those of `raised` that were decided for the standard.
+// The places of those of `raised` that were decided for the standard, or for something of the
+// site's.
 pub fn chosen_places(raised: [Raised]) -> List<Path> {
-  raised.filter_map(one => if one.takes_standard() { one.conflict.path } else { none })
+  raised.filter_map(one => {
+    keeps = one.choice is not none and one.conflict.site is not none
+    if one.takes_standard() or keeps { one.conflict.path } else { none }
+  })
+}
+
+// The old paths of what was decided to move.
+pub fn taken_sources(raised: [Raised]) -> List<Path> {
+  raised.flat_map(one => if one.takes_standard() { one.conflict.renamed_from } else { [] })
+}
+
+// The ids of the undecided among `raised` that stop or drop any of the `taken` sources.
+pub fn stopping(raised: [Raised], renaming: Renaming, taken: [Path]) -> List<Text> {
+  if taken.is_empty() { return [] }
+  naming(raised.filter(one => one.choice is none), Set.of(taken))
+    + dropping(raised, renaming, taken)
+}
+
+// The ids of those of `raised` that drop any of what earlier versions' decisions have `chosen`.
+pub fn unchoosing(raised: [Raised], renaming: Renaming, chosen: [Path]) -> List<Text> {
+  if chosen.is_empty() { return [] }
+
+  places = Set.of(chosen)
+  parts = renames.named_by(raised).keys().filter(from => paths.is_within(from, places))
+  dropping(raised, renaming, chosen + parts)
+}
+
+// Where all that's within the `chosen` places is, once the renames are `made`.
+pub fn follow_chosen(made: Renaming, chosen: [Path]) -> List<Path> {
+  if chosen.is_empty() { return [] }
+
+  places = Set.of(chosen)
+  parts = made.paths.map(rename => rename.from).filter(from => paths.is_within(from, places))
+  Set.of(made.follow(chosen + parts)).keys()
+}
+
+// The ids of those of `held_back` that leave out any of what `site` has within the `chosen` places.
+pub fn leaving_out(held_back: [Raised], site: Node, chosen: [Path]) -> List<Text> {
+  places = Set.of(chosen)
+  parts = held_back
+    .map(one => one.conflict.path)
+    .filter(place => site.at(place) is not none and paths.is_within(place, places))
+  showing(held_back, chosen + parts)
 }
 
 // The ids of those of `raised` that show any of `places`, by being at it or around it.

@@ -1,6 +1,7 @@
 // Renamed items. An item moves as a setting does, but it also has a place in its list, and it stays
 // there if its rename isn't made.
 import ./conflicts { Decisions, Raised }
+import ./costs
 import ./deletions
 import ./ordering
 import ./paths { Path, Step }
@@ -88,8 +89,12 @@ pub fn make(
     }
   }
 
+  asked = pair.raised.size
   if not all.moves_items() {
     pair.rename(all, Doubts { deleted_ids: deletions.ids(deleted).union(unwanted) }, decisions)
+    pair.costly.extend(
+      costs.stopping(pair.raised[asked..], all, costs.taken_sources(pair.raised[asked..]))
+    )
     deleted = follow_deleted(pair, all, deleted)
     return
   }
@@ -99,9 +104,11 @@ pub fn make(
 
   // An item that stays in its old list may be in another rename's way, so they're all tried again.
   var made = copy all, refused = List<Raised>(), kept = List<Rename>(), staying = Set<Path>()
+  var taken = Set<Path>()  // A decision counts even if a later try doesn't raise its conflict.
   loop {
     pair.rename(all, doubts, decisions, refused, staying)
-    (refusals, items) = refused_items(pair.raised[start.raised.size..], made, start.site, decisions)
+    taken.extend(costs.taken_sources(pair.raised[asked..]))
+    (refusals, items) = refused_items(pair.raised[asked..], made, start.site, decisions)
     if items.is_empty() { break }
 
     staying.extend(moving_with(made.paths, items))
@@ -111,6 +118,7 @@ pub fn make(
     pair = copy start
   }
 
+  pair.costly.extend(costs.stopping(pair.raised[asked..], all, taken.keys()))
   deleted = follow_deleted(pair, made, deleted)
   restore_places(edit pair, start, made)
   keep_out(edit pair, start, all, kept)

@@ -26,6 +26,11 @@ pub fn Renaming.inverse(self) -> Renaming {
   Renaming { paths: @paths.map(rename => rename.inverse()), fields: @fields.inverse() }
 }
 
+pub fn Renaming.without(self, unmade: [Rename]) -> Renaming {
+  sources = Set.of(unmade.map(rename => rename.from))
+  Renaming { ..self, paths: @paths.filter(rename => not sources.has(rename.from)) }
+}
+
 pub fn Renaming.moves_items(self) -> Bool { @paths.any(rename => rename.is_item()) }
 
 // Where each of `places` is once the renames are made. A field's rename only applies inside the

@@ -192,8 +192,9 @@ pub fn upgrade(
   held_back =
     deletions.hold_back(edit config, pair.site, deleted, merged.raised, decisions, revived)
   if not held_back.is_empty() {
-    chosen = costs.chosen_places(pair.raised) + costs.chosen_places(merged.raised)
+    chosen = costs.chosen_places(merged.raised)
     costly.extend(costs.showing(held_back, customized + carried.items + chosen))
+    costly.extend(costs.leaving_out(held_back, pair.site, carried.chosen))
   }
 
   config.place_all()
@@ -234,13 +235,15 @@ pub fn upgrade(
 
 // A site after every version's renames. `excused` has the positions in `deleted` of those that are
 // back, and need no conflict of their own. `by_field` has the fields that brought any others back.
-// `items` has the paths of the renamed items that it has.
+// `items` has the paths of the renamed items that it has, and `chosen` those of what was decided
+// on.
 data Carried {
   pair: Pair,
   deleted: List<Path>,
   excused: Set<Int>,
   by_field: List<Rename>,
   items: List<Path>,
+  chosen: List<Path>,
   skipped: List<List<Rename>>,
   detours: List<Detour>,
   raised_before: List<Size>,
@@ -270,6 +273,7 @@ fn carry(
   var excused = Set<Int>()
   var by_field = List<Rename>()
   var items = costs.renamed_items(renamings)
+  var chosen = List<Path>()
   for at, renaming in renamings {
     // Each value of the client's is under the name that it has after the versions so far.
     invariant detours.size == at
@@ -315,6 +319,10 @@ fn carry(
     skipped.push(pair.skipped)
     pair.costly.extend(costs.dropping(pair.raised[asked..], own, held))
     if not items.is_empty() { items = renaming.follow(items) }
+    pair.costly.extend(costs.unchoosing(pair.raised[asked..], own, chosen))
+    chosen = costs.follow_chosen(own.without(pair.skipped), chosen)
+      + costs.chosen_places(pair.raised[asked..])
+    chosen.retain(place => pair.site.at(place) is not none)
     pair.costly.extend(
       reviving(pair.raised[asked..], deleted, excused, pair.site, site.config, renamings[..at + 1])
     )
@@ -328,7 +336,7 @@ fn carry(
   }
 
   items.retain(item => pair.site.at(item) is not none)
-  Carried { pair, deleted, excused, by_field, items, skipped, detours, raised_before }
+  Carried { pair, deleted, excused, by_field, items, chosen, skipped, detours, raised_before }
 }
 
 // The ids of those of `raised` that stand in for a `setting_returns`, since they show a deleted
@@ -411,10 +419,7 @@ pub fn renames_made(
     made[at].fields = made[at].fields.sparing(detour.spared)
   }
 
-  for at, unmade in skipped {
-    sources = Set.of(unmade.map(rename => rename.from))
-    made[at].paths.retain(rename => not sources.has(rename.from))
-  }
+  for at, unmade in skipped { made[at] = made[at].without(unmade) }
 
   made
 }
