@@ -1405,3 +1405,22 @@ test "a conflict that a decision uncovers isn't settled against that decision" w
     expect agency.committed("a").json_at("config") == second
   })
 }
+
+test "an unrelated edit doesn't make a reversal ask about an item that was deleted" with scenarios {
+  with_server(() => {
+    agency = set_up_versions(
+      `{"menu":[{"id":"shop","items":[{"id":"sale","url":"/s"}]}]}`,
+      `{"menu":[{"id":"shop","items":[]},{"id":"sale","url":"/sale"}]}`,
+      `{"from":"menu[shop].items[sale]","to":"menu[sale]"}`,
+    )
+    agency.add("a", `{"menu":[]}`)
+    _ = agency.decided("a", "take_standard")
+    expect agency.committed("a").json_at("config") == `{"menu":[{"id":"sale","url":"/sale"}]}`
+
+    customize(agency.ann, "a", `{"menu"`, `{"title":"T","menu"`)
+    expect reverse_wave(agency.eve, 1).status() == 200
+    site = agency.ann.get("/sites/a")
+    expect site.json_at("config") == `{"menu":[],"title":"T"}`
+    expect site.json_at("deleted_items").contains(`"menu[shop]"`)
+  })
+}

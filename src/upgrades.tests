@@ -228,7 +228,14 @@ test "undoing a rename doesn't slip in an item that was deleted before the wave"
   expect undo(before, after, after.edited(config(`{"b":2}`)), renamings, Map())
     .gives(`{}`, "rename_blocked m[x]")
   expect undo(before, after, after.edited(config(`{"b":1,"m":[{"id":"y"}]}`)), renamings, Map())
-    .gives(menu("y"), "rename_blocked m[x], standard_removed m")
+    .gives(menu("y"))
+}
+
+test "undoing asks nothing about an edit that only passes through a deleted item's id" {
+  before = Content { config: config(`{"a":1}`), deleted: [path("n[x]")] }
+  after = Content { ..before, config: config(`{"b":1}`) }
+  renamings = [renamed("a>m[x].n"), renamed("m[x].n>b")]
+  expect undo(before, after, after.edited(config(`{"b":2}`)), renamings, Map()).gives(`{"a":2}`)
 }
 
 test "undoing leaves the client's own setting alone where a rename wasn't made" {
