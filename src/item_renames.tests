@@ -373,14 +373,6 @@ test "in any reorganization, a reversal takes an edit back to where its value wa
       expected.put(old_place, :value("0"))
       current = wave.content.edited(edited)
       undone = upgrades.undo(story.site, wave.content, current, made, Map())
-
-      // It only asks before a rename leads back through an item with a deleted one's id.
-      blocked = undone.raised.filter(one => {
-        one.conflict.kind is :rename_blocked
-          and story.site.deleted.any(gone => gone.last() == one.conflict.path.last())
-      })
-
-      if not blocked.is_empty() { continue }
       expect undone.content.config == expected and undone.raised == []
     }
   }

@@ -3,6 +3,7 @@ import random
 import ./conflicts { Choice, Conflict }
 import ./histories { all_paths, Reversal, value_paths, Wave }
 import ./paths { Step }
+import ./reorganizations
 import ./samples { config, decide_all, menu, path, renamed, summary }
 import ./tree_json
 
@@ -852,6 +853,7 @@ test "in any history, a reversal takes an edit of a setting back to where that s
         // Going back by one version, it only asks about a rename, and one of the choices is right.
         if wave.renamings.size > 1 { continue }
         expect undone.raised.all(raised => raised.conflict.kind is :rename_blocked)
+        expect undone.raised.all(raised => is_within(place, raised.conflict.path))
         expect undone.raised.is_empty() or Choice.all.any(choice => {
           wave.undone(current, decide_all(undone.raised, choice)).content.config.at(old_place)
             == new
@@ -897,6 +899,26 @@ test "in any history, a reversal gives back each value that no later edit touche
       })
 
       expect is_edited or is_kept_over or outcome.content.config.at(place) == :value(value)
+    }
+  }
+}
+
+test "a reversal asks nothing about an addition where neither side of its wave has anything" (
+  seed: Int,
+) {
+  additions = [Node.value("0"), config(`{"own":0}`), :list(Map(), [])]
+  for wave in histories.waves(seed) + reorganizations.waves(seed, reorganizations.draw(seed)) {
+    (before, after) = (wave.before, wave.outcome.content)
+    for place in histories.every_path().keys() + [path("own")] {
+      if before.config.at(place) is not none or after.config.at(place) is not none { continue }
+      if wave.trail_back(place).any(name => name != place) { continue }
+      for addition in additions {
+        var edited = copy after.config, expected = copy before.config
+        edited.put(place, addition)
+        expected.put(place, addition)
+        undone = wave.undone(after.edited(edited))
+        expect undone.raised == [] and undone.content.config == expected
+      }
     }
   }
 }
