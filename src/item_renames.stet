@@ -72,13 +72,13 @@ fn moved_ahead(pair: Pair, all: Renaming) -> Map<Int, Rename> {
   found
 }
 
-// Makes one version's renames, and takes the `deleted` paths through them. `unwanted` has the ids
-// of any other items that a rename mustn't bring back.
+// Makes one version's renames, and takes the `deleted` paths through them. `given` has the doubts
+// that don't come from those.
 pub fn make(
   edit pair: Pair,
   all: Renaming,
   edit deleted: List<Path>,
-  unwanted: Set<Step>,
+  given: Doubts,
   decisions: Decisions,
 ) {
   claim (old pair.raised).is_prefix_of(pair.raised)
@@ -91,7 +91,8 @@ pub fn make(
 
   asked = pair.raised.size
   if not all.moves_items() {
-    pair.rename(all, Doubts { deleted_ids: deletions.ids(deleted).union(unwanted) }, decisions)
+    deleted_ids = deletions.ids(deleted).union(given.deleted_ids)
+    pair.rename(all, Doubts { ..given, deleted_ids }, decisions)
     pair.costly.extend(
       costs.stopping(pair.raised[asked..], all, costs.taken_sources(pair.raised[asked..]))
     )
@@ -100,7 +101,7 @@ pub fn make(
   }
 
   start = copy pair
-  doubts = doubts_of(pair, all, deleted, unwanted)
+  doubts = doubts_of(pair, all, deleted, given)
 
   // An item that stays in its old list may be in another rename's way, so they're all tried again.
   var made = copy all, refused = List<Raised>(), kept = List<Rename>(), staying = Set<Path>()
@@ -190,7 +191,7 @@ fn follow_deleted(pair: Pair, made: Renaming, deleted: [Path]) -> List<Path> {
 
 // An item's rename is asked about if it would undo a deletion or a reordering. A deleted item
 // that's renamed too counts under its new name.
-fn doubts_of(pair: Pair, all: Renaming, deleted: [Path], unwanted: Set<Step>) -> Doubts {
+fn doubts_of(pair: Pair, all: Renaming, deleted: [Path], given: Doubts) -> Doubts {
   items = all.paths.filter(rename => rename.is_item())
   old_lists = items.map(item => list_of(item.from))
   (new_lists, replaced) = (all.follow(old_lists), origins(all, items))
@@ -208,7 +209,12 @@ fn doubts_of(pair: Pair, all: Renaming, deleted: [Path], unwanted: Set<Step>) ->
     }
   }
 
-  Doubts { deleted_ids: gone_ids.union(unwanted), items: asked, deleted: gone_paths }
+  Doubts {
+    deleted_ids: gone_ids.union(given.deleted_ids),
+    items: asked,
+    deleted: gone_paths,
+    needless: given.needless.difference(moved),
+  }
 }
 
 // For each of `items`, the old path of any other item that its list would bring to its new path.

@@ -261,10 +261,12 @@ pub spec fn is_unchanged(before: Pair, after: Pair) -> Bool {
 // What blocks a rename even if nothing's in its way. `deleted_ids` has the last step of each item
 // that the client has deleted, and `items` has the old paths of items that have to be asked about.
 // That's at the first of the `deleted` places that the item would bring back, or at its new path.
+// `needless` has the old paths of what's dropped unasked, unless the client has customized it.
 pub data Doubts {
   deleted_ids: Set<Step> = Set(),
   items: Set<Path> = Set(),
   deleted: Set<Path> = Set(),
+  needless: Set<Path> = Set(),
 }
 
 // `refused` has conflicts from an earlier try, whose places the site keeps. What they name is
@@ -300,8 +302,8 @@ pub fn Pair.rename(
   (marks_in_place, marks_moving) =
     @rename_fields(renaming.fields, edit all_moving, dropped, decisions)
   spec (emptied, lifted) = (self, all_moving)
-  absent = all_moving.filter(moving => moving.is_absent()).map(moving => moving.rename)
-  all_moving.retain(moving => not moving.is_absent())
+  absent = all_moving.filter(moving => moving.is_absent(doubts)).map(moving => moving.rename)
+  all_moving.retain(moving => not moving.is_absent(doubts))
   all_moving.sort_by(moving => (moving.rename.to.size, moving.turn()))
   present = Renaming { ..renaming, paths: all_moving.map(moving => moving.rename) }
   @marks = follow_marks(present, @marks, @spared) + marks_in_place
@@ -419,7 +421,10 @@ fn Moving.rename_fields(edit self, fields: Fields, decisions: Decisions, edit sw
   if @site is not none { @site = site }
 }
 
-fn Moving.is_absent(self) -> Bool { @base is none and @site is none }
+// There's nothing to move, or nothing that's needed.
+fn Moving.is_absent(self, doubts: Doubts) -> Bool {
+  (@base is none or doubts.needless.has(@rename.from)) and @site == @base
+}
 
 // If a decision brings back a deleted list, its own items come with it, and no other deleted ones.
 fn Moving.turn(self) -> Int {

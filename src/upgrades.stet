@@ -6,7 +6,7 @@ import ./field_renames { is_apart }
 import ./item_renames
 import ./merging
 import ./paths { Path, Step }
-import ./renames { is_ahead, is_left_behind, leads, own_value, Pair, Rename, Renaming }
+import ./renames { Doubts, is_ahead, is_left_behind, leads, own_value, Pair, Rename, Renaming }
 import ./tree { found_at, Node, value_at }
 
 part upgrades_proofs
@@ -99,15 +99,28 @@ pub spec fn renames_nothing(renamings: [Renaming]) -> Bool {
   every renaming in renamings { renames.renames_nothing(renaming) }
 }
 
+// What a reversal's renames shouldn't make. `ids` are those of items that they have to ask about.
+// `places` has the new paths, in each version, that only a customization has any need to go to.
+pub data Unwanted { ids: Set<Step> = Set(), places: Set<(Int, Path)> = Set() }
+
+fn Unwanted.doubts(self, at: Int, renaming: Renaming) -> Doubts {
+  var doubts = Doubts { deleted_ids: @ids }
+  if @places.is_empty() { return doubts }
+  for Rename { from, to } in renaming.paths {
+    if @places.has((at, to)) { doubts.needless.add(from) }
+  }
+
+  doubts
+}
+
 // `renamings` has the renames of each version after `base`, up to and including `standard`.
-// `unwanted` has the ids of any other items that a rename mustn't bring back.
 pub fn upgrade(
   base: Node,
   site: Content,
   renamings: [Renaming],
   standard: Node,
   decisions: Decisions,
-  unwanted: Set<Step> = Set(),
+  unwanted: Unwanted = Unwanted {},
 ) -> Outcome {
   // A site with no customizations becomes exactly the new standard, with nothing to decide.
   claim if site.config == base and site.deleted.is_empty() {
@@ -253,7 +266,7 @@ fn carry(
   base: Node,
   site: Content,
   renamings: [Renaming],
-  unwanted: Set<Step>,
+  unwanted: Unwanted,
   decisions: Decisions,
 ) -> Carried {
   claim result.detours.size == renamings.size
@@ -296,7 +309,7 @@ fn carry(
     spec caught_up = pair
     own = renaming.starting_from(ahead)
     held = renames.follow(ahead, items).filter(item => pair.site.at(item) is not none)
-    item_renames.make(edit pair, own, edit deleted, unwanted, decisions)
+    item_renames.make(edit pair, own, edit deleted, unwanted.doubts(at, own), decisions)
     detours.push(Detour { ahead, spared: pair.spared })
     prove every names: List<Path> {
       has_come(base, site.config, pair, renamings, detours, names, decisions)
@@ -474,14 +487,67 @@ pub fn undo(
   var edits = current
   edits.deleted.retain(path => not deleted_earlier.has(path))
 
-  // A rename mustn't lead back into an item that was deleted before the wave. Few go through any
-  // item, so the site seldom has to be searched.
-  steps = Set.of(renamings.flat_map(renaming => renaming.paths.flat_map(rename => rename.from)))
-  unwanted =
-    deletions.missing_from(deletions.ids(before.deleted).intersection(steps), before.config)
-  var outcome =
-    upgrade(after.config, edits, backward(renamings), before.config, decisions, unwanted)
+  // If an edit would bring back an item that was deleted before the wave, its rename is asked
+  // about.
+  back = backward(renamings)
+  suspects = deleted_on_the_way(before, back)
+  var unwanted = Unwanted { places: dead_ends(back, before.config) }
+  var outcome = upgrade(after.config, edits, back, before.config, decisions, unwanted)
+  loop {
+    invariant every names: List<Path> {
+      keeps_value(after.config, edits.config, outcome, back, names, decisions)
+    }
+
+    returning = ids_kept(outcome, suspects.difference(unwanted.ids))
+    if returning.is_empty() { break }
+    unwanted.ids.add_all(returning)
+    outcome = upgrade(after.config, edits, back, before.config, decisions, unwanted)
+  }
+
   deleted = before.deleted + outcome.content.deleted
   outcome.content.deleted = deletions.still_absent(deleted, outcome.content.config)
   outcome
+}
+
+// The ids of the items that `before` has deleted, and that a rename leads `back` through. Few go
+// through any item, so the site seldom has to be searched.
+fn deleted_on_the_way(before: Content, back: [Renaming]) -> Set<Step> {
+  steps = Set.of(back.flat_map(renaming => renaming.paths.flat_map(rename => rename.to)))
+  deletions.missing_from(deletions.ids(before.deleted).intersection(steps), before.config)
+}
+
+// The new paths in each of `back` that are at or inside something that `config` turns out to lack.
+fn dead_ends(back: [Renaming], config: Node) -> Set<(Int, Path)> {
+  var found = Set<(Int, Path)>()
+  for at, renaming in back {
+    var starts = Set<Path>()
+    for rename in renaming.paths {
+      for size in 1..=rename.to.size { starts.add(copy rename.to[..size]) }
+    }
+
+    var ends = starts.keys(), lacked = Set<Path>()
+    for later in back[at + 1..] { ends = later.follow(ends) }
+    for nth, start in starts.keys() {
+      if config.at(ends[nth]) is none { lacked.add(start) }
+    }
+
+    for rename in renaming.paths {
+      if paths.is_within(rename.to, lacked) { found.add((at, rename.to)) }
+    }
+  }
+
+  found
+}
+
+// Those of the `wanted` ids that the site has, or that it could keep in one of the conflicts.
+fn ids_kept(outcome: Outcome, wanted: Set<Step>) -> Set<Step> {
+  if wanted.is_empty() { return Set() }
+
+  var missing = deletions.missing_from(wanted, outcome.content.config)
+  for one in outcome.raised {
+    missing = deletions.missing_from(missing, one.conflict.site else continue)
+    for step in one.conflict.path { _ = missing.swap_remove(step) }
+  }
+
+  wanted.difference(missing)
 }
