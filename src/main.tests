@@ -1424,3 +1424,93 @@ test "an unrelated edit doesn't make a reversal ask about an item that was delet
     expect site.json_at("deleted_items").contains(`"menu[shop]"`)
   })
 }
+
+// Site a has gone from `first` to `second` in a wave, and has then been edited into `edited`.
+fn set_up_edited(first: Str, second: Str, renames: Str, edited: Str) -> Office {
+  var office = Office(first, ["a"])
+  office.submit(second, renames)
+  office.roll_out(["a"])
+  office.set_config("a", edited)
+  office
+}
+
+// Reverses the wave, with `choice` for any conflict, and restarts. Returns how many there were.
+fn Office.go_back(self, wave: Int, choice: Str = "keep_site") -> Int {
+  var decisions = Map<Text, Text>()
+  loop {
+    reply = reverse_wave(@eve, wave, `{"decisions":` + json.encode(decisions) + `}`)
+    if reply.status() == 200 { break }
+    decisions[reply.text_at("conflicts.0.id")] = choice
+  }
+
+  kill()
+  start([])
+  decisions.size
+}
+
+// Commits site a with `keep_site` for any conflict, and returns its configuration.
+fn Office.try_again(self) -> Text {
+  @decide_all("keep_site")
+  @roll_out(["a"])
+  config_of(@ann, "a")
+}
+
+fn set_up_deleted_popup() -> Office {
+  office = set_up_edited(
+    `{"title":"T","popup":"Join us"}`,
+    `{"title":"T","popup":{"text":"Join us","enabled":true}}`,
+    `{"from":"popup","to":"popup.text"}`,
+    `{"title":"T"}`,
+  )
+  expect office.go_back(1) == 0
+  office
+}
+
+test "a deleted setting whose path is renamed and used again is asked about in a second wave"
+    with scenarios {
+  with_server(() => {
+    office = set_up_deleted_popup()
+    for wave in 2..=3 {
+      expect office.content("a") == (`{"title":"T"}`, `["popup"]`)
+      expect office.conflicts("a") == "setting_returns popup"
+      _ = office.try_again()
+      expect office.content("a") == (`{"title":"T"}`, `["popup"]`)
+      office.set_config("a", `{"title":"U"}`)
+      office.set_config("a", `{"title":"T"}`)
+      expect office.go_back(wave) == 0
+    }
+  })
+}
+
+const with_old_blog = `{"menu":[{"id":"blog","url":"/b"}]}`
+const with_news = `{"menu":[{"id":"news","url":"/b"}]}`
+const with_new_blog = `{"menu":[{"id":"news","url":"/b"},{"id":"blog","url":"/new"}]}`
+const blog_to_news = `{"from":"menu[blog]","to":"menu[news]"}`
+
+test "a deleted item whose path is renamed and used again is asked about in a second wave"
+    with scenarios {
+  (edited, choice) = (each(`{"menu":[]}`, with_news), each("keep_site", "take_standard"))
+  with_server(() => {
+    office = set_up_edited(with_old_blog, with_new_blog, blog_to_news, edited)
+    _ = office.go_back(1, choice)
+    expect office.conflicts("a") == "item_returns menu[blog]"
+    expect office.try_again() == edited
+  })
+}
+
+test "a client who only deleted the renamed item gets the new one in each wave, unasked"
+    with scenarios {
+  title = each("", `,"title":"T"`)
+  with_server(() => {
+    var office = Office(with_old_blog, ["a"])
+    office.set_config("a", `{"menu":[]}`)
+    office.submit(with_new_blog, blog_to_news)
+    office.roll_out(["a"])
+    expected = `{"menu":[{"id":"blog","url":"/new"}]`
+    expect config_of(office.ann, "a") == expected + `}`
+
+    office.set_config("a", expected + title + `}`)
+    expect office.go_back(1) == 0 and config_of(office.ann, "a") == `{"menu":[]` + title + `}`
+    expect office.conflicts("a") == "" and office.try_again() == expected + title + `}`
+  })
+}
