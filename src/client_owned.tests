@@ -1,6 +1,6 @@
 import random
 import ./conflicts { Choice, Conflict, Decisions }
-import ./histories { value_paths, Wave }
+import ./histories { value_paths, values_in, Wave }
 import ./reorganizations
 import ./samples { config, path, renamed, summary }
 import ./upgrades { Content }
@@ -14,14 +14,6 @@ test "a skipped version's conflict is settled if both its path and its last name
   settle(edit outcome, Set.of(owned.words().map(word => path(word))), renamings)
   expect summary(outcome.raised) == "rename_blocked b"
   expect (outcome.open_conflicts() == 0) == is_settled
-}
-
-fn values_in(side: Node?) -> List<Text> {
-  match side {
-    none => []
-    some(:value(value)) => [value]
-    some(node) => value_paths(node).keys()
-  }
 }
 
 fn Raised.chosen(self, choice: Choice) -> List<Text> {

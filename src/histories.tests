@@ -48,6 +48,14 @@ pub fn value_paths(node: Node) -> Map<Text, Path> {
   found
 }
 
+pub fn values_in(side: Node?) -> List<Text> {
+  match side {
+    none => []
+    some(:value(value)) => [value]
+    some(node) => value_paths(node).keys()
+  }
+}
+
 // There are few, so that edits and renames often meet.
 const places: List<Text> = [
   "a", "b", "g", "g.a", "g.b", "g.m[x].a", "h", "h.a", "h.b", "m", "m[x].a", "m[y].a", "m[z].b",
@@ -58,6 +66,7 @@ data Version { config: Node, renaming: List<Rename> }
 
 type History {
   rng: random.Rng,
+  reuses_paths: Bool = false,
   last_value: Int = 0,
   versions: List<Version> = [],
   site_version: Int = 0,
@@ -93,6 +102,17 @@ fn draw_late(seed: Int) -> List<List<Event>> {
     for _ in 0..4 { history.submit() }
     history.commit_to(4)
     history.events
+  })
+}
+
+// Waves whose standards often put something new at a path that they rename.
+pub fn reusing_waves(seed: Int) -> List<Wave> {
+  List.filled_by(20, index => {
+    var history = History { rng: random.stream(seed, 40 + index), reuses_paths: true }
+    history.start()
+    for _ in 0..history.rng.between(1, 3) { history.submit() }
+    history.commit_to(history.versions.size - 1)
+    history.waves[0]
   })
 }
 
@@ -169,6 +189,12 @@ fn History.submit(edit self) {
   }
 
   for (to, setting) in moving.sorted_by(((to, _)) => to.size) { config.put(to, setting) }
+  for Rename { from, to: _ } in renaming {
+    if not @reuses_paths or @rng.chance(0.3) { continue }
+    place = from + if @rng.chance(0.5) { path("a") } else { [] }
+    if config.at(place[..config.room(place)]) is none { config.put(place, @new_value()) }
+  }
+
   for _ in 0..@rng.below(4) { @change(edit config) }
   renaming.retain(rename => config.at(rename.to) is not none)
   @versions.push(Version { config, renaming })

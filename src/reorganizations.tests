@@ -57,13 +57,38 @@ pub fn tagged(node: Node) -> Map<Text, List<Path>> {
   found
 }
 
-type Author { rng: random.Rng, last_value: Int = 0 }
+type Author { rng: random.Rng, reuses_paths: Bool = false, last_value: Int = 0 }
 
 pub fn draw(seed: Int) -> List<Story> {
   List.filled_by(40, index => {
     var author = Author { rng: random.stream(seed, index) }
     author.story()
   })
+}
+
+// As `draw`, where a standard often has a new item or field at a path that it renames.
+pub fn draw_reusing(seed: Int) -> List<Story> {
+  List.filled_by(20, index => {
+    var author = Author { rng: random.stream(seed, 80 + index), reuses_paths: true }
+    author.story()
+  })
+}
+
+fn Author.reuse(edit self, edit node: Node, renaming: Renaming, field: FieldRename?) {
+  for rename in renaming.paths {
+    if @rng.chance(0.4) or node.at(rename.from) is not none { continue }
+    if not rename.is_item() {
+      node.put(rename.from + [Step.item(@pick(ids)), tag], @new_value())
+    } else if node.at(rename.from[..rename.from.size - 1]) is not none {
+      for name in [tag, :setting("label")] { node.put(rename.from + [name], @new_value()) }
+    }
+  }
+
+  FieldRename { within, from, .. } = field else return
+  if from.label() is "sub" | "kids" { return }
+  for item in all_paths(node).filter(place => paths.is_item(place) and place.starts_with(within)) {
+    if @rng.chance(0.5) and node.at(item + [from]) is none { node.put(item + [from], @new_value()) }
+  }
 }
 
 // As `draw`, where the client also has things of their own at many of the places that renames lead
@@ -220,6 +245,7 @@ fn Author.submit(edit self, edit story: Story) {
     }
   }
 
+  if @reuses_paths { @reuse(edit next, renaming, field) }
   story.standards.push(next)
   story.renamings.push(renaming)
   story.fields.push(field)
