@@ -26,8 +26,8 @@ pub data Reversal { wave: Wave, current: Content, outcome: Outcome }
 pub type Event = edited(before: Node, after: Node) | committed(Wave) | reversed(Reversal)
 
 pub fn Wave.undone(self, current: Content, decisions: Decisions = Map()) -> Outcome {
-  made = upgrades.renames_made(@renamings, @outcome.skipped, @outcome.detours)
-  upgrades.undo(@before, @outcome.content, current, made, decisions)
+  Outcome { content: after, skipped, detours, .. } = @outcome
+  upgrades.undo(@before, after, current, @renamings, decisions, skipped, detours)
 }
 
 // The path of everything inside `node`.

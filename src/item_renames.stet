@@ -196,7 +196,7 @@ fn doubts_of(pair: Pair, all: Renaming, deleted: [Path], given: Doubts) -> Doubt
   old_lists = items.map(item => list_of(item.from))
   (new_lists, replaced) = (all.follow(old_lists), origins(all, items))
   moved = moved_items(pair, old_lists + replaced.filter_map(place => place.map(at => list_of(at))))
-  gone = all.follow(deleted)
+  gone = all.follow(deleted) + given.deleted.keys()
   (gone_ids, gone_paths) = (deletions.ids(gone), Set.of(gone))
   var asked = Set<Path>()
   for at, Rename { from, to } in items {

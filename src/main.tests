@@ -1514,3 +1514,17 @@ test "a client who only deleted the renamed item gets the new one in each wave, 
     expect office.conflicts("a") == "" and office.try_again() == expected + title + `}`
   })
 }
+
+test "such a deletion holds for a standard that replaces its own, unless the site forgets it"
+    with scenarios {
+  (forgets, asked) = each((false, "setting_returns popup"), (true, ""))
+  with_server(() => {
+    var office = set_up_deleted_popup()
+    expect office.eve.delete("/standards/2").status() == 204
+    office.version = 1
+    office.submit(`{"title":"T","popup":{"body":"Join us"}}`, `{"from":"popup","to":"popup.body"}`)
+    body = edit_body(4, `{"title":"T"},"forget_deleted":` + "{forgets}")
+    expect office.ann.put("/sites/a/config", body).status() == 200
+    expect office.conflicts("a") == asked
+  })
+}

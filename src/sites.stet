@@ -84,6 +84,7 @@ fn customize(caller: SignedIn<Text>, request: Request, name: Str, sent: Edit) ->
     // Forgetting may just list the same deletions in another order, which is no change.
     packed = pack(edited)
     if packed.config != saved.config
+        or packed.retries != saved.retries
         or Set.of(edited.deleted) != Set.of(saved.unpack(standard.value).deleted) {
       found.site.content = packed
       save(edit state, edit found)
@@ -146,8 +147,9 @@ pub fn view(state: State, viewer: Viewer, name: Str) -> SiteView {
 
 fn view_of(found: Found, standard: Node) -> SiteView {
   content = found.site.content.unpack(standard)
-  items = content.deleted.filter(path => paths.is_item(path))
-  settings = deletions.outermost_settings(content.deleted)
+  deleted = content.all_deleted()
+  items = deleted.filter(path => paths.is_item(path))
+  settings = deletions.outermost_settings(deleted)
   SiteView {
     summary: format.Flat(summary(found)),
     config: tree_json.raw(content.config),

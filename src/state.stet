@@ -9,6 +9,7 @@ import ./deletions
 import ./field_renames { FieldRename, Fields }
 import ./paths { Path }
 import ./renames { Rename, Renaming }
+import ./retries { Retry }
 import ./tree { Node }
 import ./tree_json
 import ./upgrades { Content, Detour }
@@ -33,15 +34,16 @@ pub fn Standard.renaming(self) -> Renaming {
 
 // A site's Content as it's stored. As a tree it would take some twenty times the memory, in the
 // site and twice more for every wave. `config` is canonical JSON, so equal texts are equal trees.
-// Both parts are frozen, so that a wave's copies don't count toward one request's memory.
+// Its parts are frozen, so that a wave's copies don't count toward one request's memory.
 // `lists_settings` is false for one that was saved when `deleted` only had items.
-pub data Packed { config: Frozen<Text>, deleted: Frozen<List<Path>>, lists_settings: Bool = false }
+pub data Packed { config: Frozen<Text>, deleted: Frozen<List<Path>>, lists_settings: Bool = false, retries: Frozen<List<Retry>> = Frozen.of([]) }
 
 pub fn pack(content: Content) -> Packed {
   Packed {
     config: Frozen.of(tree_json.text(content.config)),
     deleted: Frozen.of(content.deleted),
     lists_settings: true,
+    retries: Frozen.of(content.retries),
   }
 }
 
@@ -49,7 +51,7 @@ pub fn Packed.tree(self) -> Node { tree_json.read_saved(@config.value) }
 
 // `standard` is the one that the site was on when this was saved.
 pub fn Packed.unpack(self, standard: Node) -> Content {
-  var content = Content { config: @tree(), deleted: @deleted.value }
+  var content = Content { config: @tree(), deleted: @deleted.value, retries: @retries.value }
   if not @lists_settings {
     content.deleted += deletions.settings_lacked(content.config, standard)
   }

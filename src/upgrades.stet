@@ -7,15 +7,27 @@ import ./item_renames
 import ./merging
 import ./paths { Path, Step }
 import ./renames { Doubts, is_ahead, is_left_behind, leads, own_value, Pair, Rename, Renaming }
+import ./retries { Retry }
 import ./tree { found_at, Node, value_at }
 
 part upgrades_proofs
 
-// What a client has: its configuration, and the settings and items that it has deleted.
-pub data Content { config: Node, deleted: List<Path> = [] }
+// What a client has: its configuration, the settings and items that it has deleted, and what
+// reversals have left for each of the versions after its own.
+pub data Content { config: Node, deleted: List<Path> = [], retries: List<Retry> = [] }
+
+// It has no customizations, and remembers no deletions.
+pub fn Content.is_plain(self, standard: Node) -> Bool {
+  @config == standard and @deleted.is_empty() and @retries.all(retry => retry.deleted.is_empty())
+}
+
+// With those that only a later version has a path for, unless the site has something else there.
+pub fn Content.all_deleted(self) -> List<Path> {
+  deletions.still_absent(@deleted + retries.deleted(@retries), @config)
+}
 
 pub fn Content.edited(self, take config: Node) -> Content {
-  Content { deleted: deletions.after_edit(@deleted, @config, config), config }
+  Content { deleted: deletions.after_edit(@deleted, @config, config), config, retries: @retries }
 }
 
 // How one version's renames went in a site. `ahead` has the items that its client had moved
@@ -123,7 +135,7 @@ pub fn upgrade(
   unwanted: Unwanted = Unwanted {},
 ) -> Outcome {
   // A site with no customizations becomes exactly the new standard, with nothing to decide.
-  claim if site.config == base and site.deleted.is_empty() {
+  claim if site.is_plain(base) {
     identical(result.content.config, standard)
       and result.content.deleted.is_empty()
       and result.raised.is_empty()
@@ -155,7 +167,7 @@ pub fn upgrade(
     }
   }
 
-  if site.config == base and site.deleted.is_empty() {
+  if site.is_plain(base) {
     prove every place: Path {
       keeps_deletion(base, site.config, standard, place, [], decisions)
     } by {
@@ -202,8 +214,10 @@ pub fn upgrade(
   deletions.excuse(edit excused, deleted, pair.site, merged.raised)
   present = deletions.unexcused(deleted, pair.site, excused).map(at => deleted[at])
   revived = revived_among(present, site.config, renamings, carried.by_field)
+  later = retries.after(site.retries, renamings.size)
+  watched = deleted + retries.deleted_items(later)
   held_back =
-    deletions.hold_back(edit config, pair.site, deleted, merged.raised, decisions, revived)
+    deletions.hold_back(edit config, pair.site, watched, merged.raised, decisions, revived)
   if not held_back.is_empty() {
     chosen = costs.chosen_places(merged.raised)
     costly.extend(costs.showing(held_back, customized + carried.items + chosen))
@@ -218,7 +232,7 @@ pub fn upgrade(
   deleted = deletions.still_absent(deleted + kept_out, config)
   spec last_raised = held_back
   outcome = Outcome {
-    content: Content { config, deleted },
+    content: Content { config, deleted, retries: later },
     raised: pair.raised + merged.raised + held_back,
     skipped: carried.skipped,
     detours: carried.detours,
@@ -276,7 +290,7 @@ fn carry(
 
   claim if renames_nothing(renamings) {
     renames.is_unchanged(Pair { base, site: site.config }, result.pair)
-      and result.deleted == site.deleted
+      and site.deleted.is_prefix_of(result.deleted)
   }
 
   var pair = Pair { base, site: site.config }, deleted = site.deleted
@@ -295,7 +309,8 @@ fn carry(
     }
 
     invariant if renames_nothing(renamings) {
-      renames.is_unchanged(Pair { base, site: site.config }, pair) and deleted == site.deleted
+      renames.is_unchanged(Pair { base, site: site.config }, pair)
+        and site.deleted.is_prefix_of(deleted)
     }
 
     asked = pair.raised.size
@@ -309,7 +324,12 @@ fn carry(
     spec caught_up = pair
     own = renaming.starting_from(ahead)
     held = renames.follow(ahead, items).filter(item => pair.site.at(item) is not none)
-    item_renames.make(edit pair, own, edit deleted, unwanted.doubts(at, own), decisions)
+    retry = retries.of_version(site.retries, at)
+    var doubts = unwanted.doubts(at, own)
+    doubts.deleted.extend(retry.deleted)
+    doubts.deleted_ids.add_all(deletions.ids(retries.deleted(retries.after(site.retries, at))))
+    item_renames.make(edit pair, own, edit deleted, doubts, decisions)
+    deleted += retry.deleted
     detours.push(Detour { ahead, spared: pair.spared })
     prove every names: List<Path> {
       has_come(base, site.config, pair, renamings, detours, names, decisions)
@@ -453,29 +473,40 @@ pub fn backward(renamings: [Renaming]) -> List<Renaming> {
 }
 
 // Reverses the upgrade that turned `before` into `after`, for a site that now has `current`. It's
-// an upgrade in the other direction, whose customizations are the edits that were made since.
-// `renamings` has just the renames that it made, or a client's own setting would be renamed too.
+// an upgrade in the other direction, whose customizations are the edits that were made since. It
+// takes back just the renames that were made, or a client's own setting would be renamed too.
 pub fn undo(
   before: Content,
   after: Content,
-  take current: Content,
+  current: Content,
   renamings: [Renaming],
   decisions: Decisions,
+  skipped: [List<Rename>] = [],
+  detours: [Detour] = [],
 ) -> Outcome {
   // A site that hasn't been edited gets back exactly what it had and what it remembered.
-  claim if old current == after {
+  claim if current == after {
     identical(result.content, before) and result.raised.is_empty()
   }
 
   // Every value that was set since ends up under its setting's old name, unless it's given up.
   claim every names: List<Path> {
-    keeps_value(after.config, old current.config, result, backward(renamings), names, decisions)
+    keeps_value(
+      after.config,
+      current.config,
+      result,
+      backward(renames_made(renamings, skipped, detours)),
+      names,
+      decisions,
+    )
   }
 
+  made = renames_made(renamings, skipped, detours)
+  back = backward(made)
   if current == after {
     restored = Outcome { content: before, raised: [] }
     prove every names: List<Path> {
-      keeps_value(after.config, current.config, restored, backward(renamings), names, decisions)
+      keeps_value(after.config, current.config, restored, back, names, decisions)
     } by {
       if names.size > 0 { tree.equal_values(current.config, after.config, names[0]) }
     }
@@ -483,30 +514,58 @@ pub fn undo(
     return restored
   }
 
-  deleted_earlier = Set.of(after.deleted)
-  var edits = current
-  edits.deleted.retain(path => not deleted_earlier.has(path))
+  edits = current.since(after, back.size)
+  var outcome = go_back(after.config, edits, back, before, decisions)
 
-  // If an edit would bring back an item that was deleted before the wave, its rename is asked
-  // about.
-  back = backward(renamings)
-  suspects = deleted_on_the_way(before, back)
-  var unwanted = Unwanted { places: dead_ends(back, before.config) }
-  var outcome = upgrade(after.config, edits, back, before.config, decisions, unwanted)
-  loop {
-    invariant every names: List<Path> {
-      keeps_value(after.config, edits.config, outcome, back, names, decisions)
-    }
+  // The next wave may also make the renames that this one didn't.
+  var all = copy made
+  for at, unmade in skipped { all[at].paths += unmade }
+  for at, detour in detours { all[at].paths += detour.ahead }
+  sorted = retries.sort_out(edits.deleted, before.retries, current.retries, made, all)
+  since = outcome.content.deleted.filter(path => not sorted.misnamed.has(path)) + sorted.deleted
+  outcome.content.deleted = deletions.still_absent(before.deleted + since, outcome.content.config)
+  outcome.content.retries = sorted.retries
+  outcome
+}
 
-    returning = ids_kept(outcome, suspects.difference(unwanted.ids))
-    if returning.is_empty() { break }
-    unwanted.ids.add_all(returning)
-    outcome = upgrade(after.config, edits, back, before.config, decisions, unwanted)
+// With just what was deleted since `earlier`, for a site that's to go back by so many `versions`.
+fn Content.since(self, earlier: Content, versions: Size) -> Content {
+  claim identical(result.config, @config)
+
+  items = retries.deleted_items(@retries)
+  awaited = Retry { deleted: newer(items, retries.deleted_items(earlier.retries)) }
+  Content {
+    config: @config,
+    deleted: newer(@deleted, earlier.deleted),
+    retries: List.filled(versions, Retry {}) + [awaited],
+  }
+}
+
+fn newer(places: [Path], earlier: [Path]) -> List<Path> {
+  known = Set.of(earlier)
+  places.filter(place => not known.has(place))
+}
+
+// If an edit would bring back an item that was deleted before the wave, its rename is asked about.
+fn go_back(
+  after: Node,
+  edits: Content,
+  back: [Renaming],
+  before: Content,
+  decisions: Decisions,
+) -> Outcome {
+  claim every names: List<Path> {
+    keeps_value(after, edits.config, result, back, names, decisions)
   }
 
-  deleted = before.deleted + outcome.content.deleted
-  outcome.content.deleted = deletions.still_absent(deleted, outcome.content.config)
-  outcome
+  suspects = deleted_on_the_way(before, back)
+  var unwanted = Unwanted { places: dead_ends(back, before.config) }
+  loop {
+    outcome = upgrade(after, edits, back, before.config, decisions, unwanted)
+    returning = ids_kept(outcome, suspects.difference(unwanted.ids))
+    if returning.is_empty() { return outcome }
+    unwanted.ids.add_all(returning)
+  }
 }
 
 // The ids of the items that `before` has deleted, and that a rename leads `back` through. Few go

@@ -745,7 +745,31 @@ fn settings_among(all: [Path]) -> Set<Path> {
   Set.of(all.filter(place => place.last() is some(:setting(_))))
 }
 
-// This keeps its own record of what the client has deleted.
+// The last names of the deletions that a reversal had left for one of the wave's versions.
+fn Wave.awaited(self) -> List<Path> {
+  var found = List<Path>()
+  for at, retry in @before.retries.first_items(@renamings.size) {
+    rest = Wave { ..self, renamings: @renamings[at + 1..] }
+    found += retry.deleted.map(place => rest.destination(place))
+  }
+
+  found
+}
+
+// The path before the wave of what's at `place` after `count` of its versions, if it has one.
+fn Wave.first_name(self, place: [Step], count: Int) -> Path? {
+  var name = copy place
+  for renaming in reverse renames_made(@renamings, @outcome.skipped)[..count] {
+    older = new_place(renaming.inverse().paths, name)
+    if new_place(renaming.paths, older) != name { return none }
+    name = older
+  }
+
+  name
+}
+
+// This keeps its own record of what the client has deleted. src/retries.tests checks those that a
+// reversal leaves for a later version.
 test "in any history, a site remembers just its deleted settings, and none is back unasked" (
   seed: Int,
 ) {
@@ -758,8 +782,9 @@ test "in any history, a site remembers just its deleted settings, and none is ba
           continue
         }
         :committed(wave) => {
-          followed =
-            wave.follow_gone(gone).filter(place => wave.outcome.content.config.at(place) is none)
+          followed = (wave.follow_gone(gone) + wave.awaited()).filter(
+            place => wave.outcome.content.config.at(place) is none
+          )
           around_waves.push((gone, followed))
           gone = followed
           wave.outcome.content
@@ -774,7 +799,13 @@ test "in any history, a site remembers just its deleted settings, and none is ba
               or outcome.was_told_to_have(wave.trail(place))
           }
 
-          since = back.follow_gone(gone.filter(place => not after.has(place)))
+          recent = gone.filter(place => not after.has(place))
+          _ = back.follow_gone(recent)
+          var since = recent.filter_map(place => wave.first_name(place, wave.renamings.size))
+          for at, retry in wave.before.retries.first_items(wave.renamings.size) {
+            since += retry.deleted.filter_map(place => wave.first_name(place, at + 1))
+          }
+
           gone = (before + since).filter(place => outcome.content.config.at(place) is none)
           outcome.content
         }
@@ -817,8 +848,13 @@ test "in any history, a reversal forgets no deletion from before its wave or sin
     Reversal { wave, current, outcome } = reversal
     since = current.deleted.filter(place => not wave.outcome.content.deleted.has(place))
     for place in wave.before.deleted
-        + since.map(later => wave.trail_back(later)[wave.renamings.size]) {
+        + since.filter_map(later => wave.first_name(later, wave.renamings.size)) {
       expect outcome.content.deleted.has(place) == (outcome.content.config.at(place) is none)
+    }
+
+    awaited = retries.deleted(outcome.content.retries)
+    for place in since.filter(later => wave.first_name(later, wave.renamings.size) is none) {
+      expect wave.trail_back(place).any(name => awaited.has(name))
     }
   }
 }

@@ -155,8 +155,10 @@ fn restore_site(
     move.before.unpack(earlier.value),
     move.after.unpack(later.value),
     found.site.content.unpack(later.value),
-    upgrades.renames_made(renamings, move.skipped, move.detours.value),
+    renamings,
     decisions,
+    move.skipped,
+    move.detours.value,
   )
   found.site.version = move.from_version
   found.site.content = pack(outcome.content)
