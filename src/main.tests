@@ -1528,3 +1528,82 @@ test "such a deletion holds for a standard that replaces its own, unless the sit
     expect office.conflicts("a") == asked
   })
 }
+
+fn set_up_phone(edited: Str) -> Office {
+  renames = `{"from":"phone","to":"fax"}`
+  set_up_edited(`{"phone":"111"}`, `{"fax":"111","phone":"222"}`, renames, edited)
+}
+
+test "an edit that a reversal keeps isn't moved to another setting by the next wave"
+    with scenarios {
+  with_server(() => {
+    office = set_up_phone(`{"fax":"111","phone":"999"}`)
+    expect office.go_back(1) == 1 and config_of(office.ann, "a") == `{"phone":"999"}`
+    expect office.try_again() == `{"fax":"111","phone":"999"}`
+
+    // That holds for a third wave too, and the fax is no longer taken for the phone.
+    office.set_config("a", `{"fax":"555","phone":"999"}`)
+    _ = office.go_back(2)
+    expect office.try_again() == `{"fax":"555","phone":"999"}`
+  })
+}
+
+test "nor is one in a group, an item or a field, or a client's own setting" with scenarios {
+  (first, second, renames, edited) = each(
+    (
+      `{"ads":{"top":true}}`,
+      `{"ads":{"slots":{"top":true},"tracking":true}}`,
+      `{"from":"ads","to":"ads.slots"}`,
+      `{"ads":{"slots":{"top":true},"tracking":false}}`,
+    ),
+    (with_old_blog, with_new_blog, blog_to_news, with_new_blog.replace("/new", "/mine")),
+    (
+      with_old_blog,
+      `{"menu":[{"id":"blog","href":"/b","url":"/new"}]}`,
+      `{"in":"menu","from":"url","to":"href"}`,
+      `{"menu":[{"id":"blog","href":"/b","url":"/mine"}]}`,
+    ),
+    (`{"a":1}`, `{"b":1}`, `{"from":"a","to":"b"}`, `{"a":2,"b":1}`),
+    // The client's value happens to be the one that the old setting had.
+    (`{"a":1}`, `{"a":2,"b":1}`, `{"from":"a","to":"b"}`, `{"a":1,"b":1,"own":0}`),
+  )
+  with_server(() => {
+    office = set_up_edited(first, second, renames, edited)
+    expect office.go_back(1) == 1 and office.try_again() == edited
+  })
+}
+
+test "an edit of a kept place, between a reversal and the next wave, stays there too"
+    with scenarios {
+  (edited, forgets) = (each(`{"phone":"777"}`, `{}`), each(false, true))
+  with_server(() => {
+    office = set_up_phone(`{"fax":"111","phone":"999"}`)
+    _ = office.go_back(1)
+    body = edit_body(4, edited + `,"forget_deleted":` + "{forgets}")
+    expect office.ann.put("/sites/a/config", body).status() == 200
+    expect office.try_again()
+      == edited.replace(`{"`, `{"fax":"111","`).replace("\{}", `{"fax":"111"}`)
+  })
+}
+
+test "a kept edit stays if its wave skipped a version, and the site then takes each"
+    with scenarios {
+  with_server(() => {
+    var office = Office(`{"tel":"111"}`, ["a"])
+    office.submit(`{"phone":"111"}`, `{"from":"tel","to":"phone"}`)
+    office.submit(`{"fax":"111","phone":"222"}`, `{"from":"phone","to":"fax"}`)
+    office.roll_out(["a"])
+    office.set_config("a", `{"fax":"111","phone":"999"}`)
+    _ = office.go_back(1)
+    expect Office { ..office, version: 2 }.try_again() == `{"phone":"999"}`
+    expect office.try_again() == `{"fax":"111","phone":"999"}`
+  })
+}
+
+test "an edit of a renamed setting goes back and forward again, unasked" with scenarios {
+  with_server(() => {
+    office = set_up_phone(`{"fax":"555","phone":"222"}`)
+    expect office.go_back(1) == 0 and config_of(office.ann, "a") == `{"phone":"555"}`
+    expect office.conflicts("a") == "" and office.try_again() == `{"fax":"555","phone":"222"}`
+  })
+}
