@@ -1,7 +1,7 @@
 // Draws waves that are edited, reversed and tried again.
 import random
 import ./conflicts { Decisions, Raised }
-import ./histories { all_paths, values_in, Wave }
+import ./histories { all_paths, value_paths, values_in, Wave }
 import ./paths { Path, Step }
 import ./renames { Renaming }
 import ./reorganizations
@@ -33,14 +33,28 @@ fn attempts(seed: Int) -> List<Attempt> {
   found
 }
 
-// They're mostly at the paths that the wave renames.
+// They're mostly at the paths that the wave renames. The new values are negative.
 fn Wave.edits(self, edit rng: random.Rng) -> Node {
   var config = copy @outcome.content.config
-  for _ in 0..rng.between(1, 3) {
+  vacated = @renamings.flat_map(renaming => renaming.paths.map(rename => rename.from))
+  for nth in 1..=rng.between(1, 3) {
     existing = all_paths(config)
     reused = existing.filter(place => @returns_to(place) != place)
-    place = rng.choice(if rng.chance(0.6) { reused } else { existing }) else continue
-    _ = config.detach(place)
+    places = match rng.below(6) {
+      0 => vacated.filter(place => config.room(place) == place.size)
+      1..=3 => reused
+      else => existing
+    }
+
+    var place = rng.choice(places) else continue
+    if config.at(place) is not none and rng.chance(0.4) {
+      _ = config.detach(place)
+      continue
+    }
+
+    if config.at(place) is some(:list(_, _)) { place.push(:item("own")) }
+    if paths.is_item(place) or config.at(place) is some(:group(_)) { place.push(:setting("own")) }
+    config.put(place, :value("-{nth}"))
   }
 
   config
@@ -79,9 +93,6 @@ test "reversing a wave and trying it again brings back nothing that's deleted, u
   seed: Int,
 ) {
   for Attempt { wave, current, undone, again } in attempts(seed) {
-    // The second wave can still move what a reversal has kept, even to a deleted path.
-    if wave.renamings.size > 1 and undone.skipped.any(unmade => not unmade.is_empty()) { continue }
-
     restored = undone.raised.flat_map(one => values_in(one.chosen_side()))
     earlier = wave.before.deleted.map(place => trail(wave.renamings, place)[wave.renamings.size])
     for place in current.deleted {
@@ -101,6 +112,26 @@ test "reversing a wave and trying it again brings back nothing that's deleted, u
       is_same = wave.returns_to(place) == place
         or values_in(wave.outcome.content.config.at(place)).any(value => restored.has(value))
       expect again.was_told_to_have(names) or (is_same and undone.was_told_to_have(names))
+    }
+  }
+}
+
+test "what a reversal was told to keep is at the same path after the next wave" (seed: Int) {
+  for Attempt { wave, current, undone, again } in attempts(seed) {
+    chosen = undone.raised.flat_map(one => values_in(one.chosen_side()))
+    kept = value_paths(undone.content.config)
+    for value, place in value_paths(current.config) {
+      if not (value.starts_with("-") and chosen.has(value) and kept.has(value)) { continue }
+
+      // A conflict may be holding up one of the renames that lead it back there.
+      names = wave.trail_back(place)
+      expect again.content.config.at(place) == :value(value) or again.raised.any(one => {
+        shown = values_in(one.conflict.standard)
+          + one.conflict.altered.flat_map(((_, node)) => values_in(node))
+        not one.takes_standard()
+          and shown.has(value)
+          and names.any(name => name.starts_with(one.conflict.path))
+      })
     }
   }
 }
