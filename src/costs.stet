@@ -116,15 +116,6 @@ pub fn unchoosing(raised: [Raised], renaming: Renaming, chosen: [Path]) -> List<
   dropping(raised, renaming, chosen + parts)
 }
 
-// Where all that's within the `chosen` places is, once the renames are `made`.
-pub fn follow_chosen(made: Renaming, chosen: [Path]) -> List<Path> {
-  if chosen.is_empty() { return [] }
-
-  places = Set.of(chosen)
-  parts = made.paths.map(rename => rename.from).filter(from => paths.is_within(from, places))
-  Set.of(made.follow(chosen + parts)).keys()
-}
-
 // The ids of those of `held_back` that leave out any of what `site` has within the `chosen` places.
 pub fn leaving_out(held_back: [Raised], site: Node, chosen: [Path]) -> List<Text> {
   places = Set.of(chosen)

@@ -16,6 +16,14 @@ pub data FieldRename { within: Path, from: Step, to: Step }
 // A field's other name, by its name and then by the rename's `within`.
 type Names = Map<Step, Map<Path, Step>>
 
+// The fields that keep their old names, since a reversal left something else under those. They're
+// those of the `digests` that are within one of the `places`.
+pub data Held { places: Set<Path> = Set(), digests: Set<Text> = Set() }
+
+pub fn Held.union(self, other: Held) -> Held {
+  Held { places: @places.union(other.places), digests: @digests.union(other.digests) }
+}
+
 // One version's field renames. Whichever way they go, an item's path in the older standard says
 // whether they reach it. `origins` has that path for the items that the client had moved already.
 // `spared` has the digests of the fields that aren't renamed back, since they never were renamed.
@@ -25,6 +33,7 @@ pub type Fields {
   is_backward: Bool = false,
   origins: Map<Path, Path> = Map(),
   spared: Set<Text> = Set(),
+  held: Held = Held {},
 }
 
 pub fn Fields.new(all: [FieldRename] = []) -> Fields {
@@ -52,6 +61,43 @@ pub fn Fields.starting_from(self, ahead: [Rename]) -> Fields {
 
 pub fn Fields.sparing(self, spared: Set<Text>) -> Fields { Fields { ..self, spared } }
 
+pub fn Fields.holding(self, held: Held) -> Fields { Fields { ..self, held: @held.union(held) } }
+
+// The fields in the `kept` places, or around one, that a reversal `spared` or kept from a `blocked`
+// rename. Those go by their items' new paths and their old ones, in turn.
+pub fn Fields.held_in(self, kept: [Path], spared: Set<Text>, blocked: [Path]) -> Held {
+  if kept.is_empty() or spared.is_empty() { return Held {} }
+
+  places = kept.map(place => paths.first_around(place, start => @may_rename(start)) else place)
+  var digests = copy spared
+  digests.extend(blocked.map(place => digest(place[..place.size - 1], place[place.size - 1])))
+  Held { places: Set.of(places), digests }
+}
+
+// The digests of the fields in `node` that have an old name, though no rename reaches its `place`.
+pub fn Fields.unreached(self, node: read Node?, place: [Step]) -> List<Text> {
+  var found = List<Text>()
+  if @is_empty() { return found }
+
+  for step in node?.steps() else [] {
+    if @new_names.has(step) and @look_up(@new_names, place, place, step) is none {
+      found.push(digest(place, step))
+    }
+
+    // allow(may-not-terminate): each call is one level further down.
+    found += @unreached(node?.child(step), place + [step])
+  }
+
+  found
+}
+
+fn Fields.holds(self, place: [Step], new_place: [Step], field: Step) -> Bool {
+  not @is_backward
+    and not @held.digests.is_empty()
+    and (@held.digests.has(digest(new_place, field)) or @held.digests.has(digest(place, field)))
+    and paths.is_within(place + [field], @held.places)
+}
+
 // One of the renames is from this name or to it.
 pub spec fn is_named(fields: Fields, name: Step) -> Bool {
   any from, by_reach in fields.new_names {
@@ -74,6 +120,7 @@ pub fn Fields.new_name(self, place: [Step], new_place: [Step], field: Step) -> S
   claim if result is some(name) { is_named(self, field) and is_named(self, name) }
 
   name = try @look_up(@new_names, place, new_place, field)
+  if @holds(place, new_place, field) { return none }
   if @is_backward and not @spared.is_empty() and @spared.has(digest(new_place, field)) {
     none
   } else {
@@ -223,6 +270,11 @@ fn Fields.rename_in_item(
 
     if @new_name(item, new_item, from) is some(to) {
       lifted[to] = Lifted { from, base: base.swap_remove(from), site: site.swap_remove(from) }
+    } else if @holds(item, new_item, from)
+        and @look_up(@new_names, item, new_item, from) is some(to) {
+      // The starting version has another field under that name, so all of this one is the client's.
+      _ = base.swap_remove(from)
+      staying.push(to)
     } else if @look_up(@old_names, item, new_item, from) is not none {
       staying.push(from)
     }

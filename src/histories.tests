@@ -256,8 +256,10 @@ fn History.commit(edit self) {
 
 fn History.commit_to(edit self, version: Int) {
   (base, before, standard) = (@versions[@site_version].config, @site, @versions[version].config)
-  renamings =
-    @versions[@site_version + 1..version + 1].map(next => Renaming { paths: next.renaming })
+  renamings = before.renamings(@versions[@site_version + 1..version + 1].map(next => Renaming {
+    paths: next.renaming,
+  }))
+
   outcome =
     decided(edit @rng, decisions => upgrades.upgrade(base, before, renamings, standard, decisions))
 

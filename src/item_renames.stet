@@ -17,8 +17,14 @@ pub spec fn is_caught_up(before: Pair, after: Pair, ahead: [Rename]) -> Bool {
 }
 
 // Finds the items that the client has moved already, and moves them in the starting version too, so
-// that they're merged as the same items. Returns each one's old path and the path that it's at.
-pub fn catch_up(edit pair: Pair, all: Renaming, edit deleted: List<Path>) -> List<Rename> {
+// that they're merged as the same items. Returns each one's old path and the path that it's at. The
+// site has other items at the `vacated` paths.
+pub fn catch_up(
+  edit pair: Pair,
+  all: Renaming,
+  edit deleted: List<Path>,
+  vacated: Set<Path>,
+) -> List<Rename> {
   claim is_caught_up(old pair, pair, result)
   claim if not all.moves_items() {
     result.is_empty() and identical(pair, old pair) and deleted == old deleted
@@ -31,7 +37,7 @@ pub fn catch_up(edit pair: Pair, all: Renaming, edit deleted: List<Path>) -> Lis
   loop {
     invariant is_caught_up(old pair, pair, ahead)
 
-    found = moved_ahead(pair, all.starting_from(ahead))
+    found = moved_ahead(pair, all.starting_from(ahead), vacated)
     if found.is_empty() { return ahead }
 
     for at, Rename { from, to } in found {
@@ -51,10 +57,10 @@ pub fn catch_up(edit pair: Pair, all: Renaming, edit deleted: List<Path>) -> Lis
 }
 
 // The outermost moves that the client has made, by the positions of their renames.
-fn moved_ahead(pair: Pair, all: Renaming) -> Map<Int, Rename> {
+fn moved_ahead(pair: Pair, all: Renaming, vacated: Set<Path>) -> Map<Int, Rename> {
   lacked = List.filled_by(all.paths.size, at => at).filter(at => {
     all.paths[at].is_item()
-      and pair.site.at(all.paths[at].from) is none
+      and (pair.site.at(all.paths[at].from) is none or vacated.has(all.paths[at].from))
       and pair.base.at(all.paths[at].from) is not none
   })
 

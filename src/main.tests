@@ -1586,6 +1586,37 @@ test "an edit of a kept place, between a reversal and the next wave, stays there
   })
 }
 
+test "the next wave renames no field of an item that a reversal kept from going back"
+    with scenarios {
+  start_with = each(`"id":"e","v":1`, `"id":"e"`)
+  with_server(() => {
+    var office = Office(`{"f":[{"id":"e","v":1}],"g":[]}`, ["a"])
+    office.set_config("a", `{"f":[{` + start_with + `}],"g":[]}`)
+    office.submit(
+      `{"f":[{"id":"e","x":0}],"g":[{"id":"b","u":1,"v":2}]}`,
+      `{"from":"f[e]","to":"g[b]"},{"in":"f","from":"v","to":"u"}`,
+    )
+    office.roll_out(["a"])
+    edited = `{"f":[{"id":"e","x":9}],"g":[{"id":"b","v":3}]}`
+    office.set_config("a", edited)
+    _ = office.go_back(1)
+    expect office.try_again() == edited
+  })
+}
+
+test "a site that has only forgotten its deletions since its wave can be reversed" with scenarios {
+  with_server(() => {
+    var office = Office(`{"phone":"111"}`, ["a"])
+    office.set_config("a", `{"own":1,"phone":"111"}`)
+    office.set_config("a", `{"phone":"111"}`)
+    office.submit(`{"fax":"111"}`, `{"from":"phone","to":"fax"}`)
+    office.roll_out(["a"])
+    body = edit_body(4, `{"fax":"111"},"forget_deleted":true`)
+    expect office.ann.put("/sites/a/config", body).status() == 200
+    expect office.go_back(1) == 0 and config_of(office.ann, "a") == `{"phone":"111"}`
+  })
+}
+
 test "a kept edit stays if its wave skipped a version, and the site then takes each"
     with scenarios {
   with_server(() => {

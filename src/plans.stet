@@ -41,14 +41,9 @@ pub fn renamings(standards: Standards, from: Int, to: Int) -> List<Renaming> {
 pub fn Rollout.plan(self, standards: Standards, site: Site) -> Outcome? {
   if site.version >= @version { return none }
   base = standards.read(site.version, found => found.config) else panic("a site's standard exists")
-  since = renamings(standards, site.version, @version)
-  var outcome = upgrades.upgrade(
-    base.value,
-    site.content.unpack(base.value),
-    since,
-    @standard.value,
-    @decisions,
-  )
+  content = site.content.unpack(base.value)
+  since = content.renamings(renamings(standards, site.version, @version))
+  var outcome = upgrades.upgrade(base.value, content, since, @standard.value, @decisions)
   client_owned.settle(edit outcome, @client_owned, since)
   outcome
 }

@@ -55,6 +55,15 @@ pub fn Renaming.follow(self, places: [Path]) -> List<Path> {
   moved
 }
 
+// The same, with the new paths of what's renamed out of `places`.
+pub fn Renaming.follow_all_within(self, places: [Path]) -> List<Path> {
+  if places.is_empty() { return [] }
+
+  around = Set.of(places)
+  parts = @paths.map(rename => rename.from).filter(from => paths.is_within(from, around))
+  Set.of(@follow(places + parts)).keys()
+}
+
 // The renames as they are for a site that has already made the moves in `ahead`.
 pub fn Renaming.starting_from(self, ahead: [Rename]) -> Renaming {
   claim if ahead.is_empty() { identical(result, self) }

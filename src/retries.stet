@@ -1,12 +1,29 @@
 // What a reversed site has to remember for when its wave is tried again. A version can rename a
 // path and also use the old one, and then the version before it has no name for what's there. Taken
 // back and forward again, that path would follow the rename to another setting.
-import ./paths { Path }
-import ./renames { Renaming }
+import ./conflicts { Raised }
+import ./deletions
+import ./field_renames { Held }
+import ./paths { Path, Step }
+import ./renames { loses_nothing, Pair, Rename, Renaming }
+import ./tree { Node }
+import ./upgrades { Content, Outcome }
 
-// For one of the versions after the site's. `deleted` has the deletions that only it has a path
-// for. They go by position, so that they also hold for a standard that replaces a withdrawn one.
-pub data Retry { deleted: List<Path> = [] }
+// For one of the versions after the site's. They go by position, so that they also hold for a
+// standard that replaces a withdrawn one.
+pub data Retry {
+  deleted: List<Path> = [],    // The deletions that only this version has a path for.
+  unmade: Set<Path> = Set(),   // The old paths of renames that aren't to be made.
+  vacated: Set<Path> = Set(),  // Those of items that the client has moved already.
+  fields: Held = Held {},
+}
+
+pub fn Retry.apply_to(self, renaming: Renaming) -> Renaming {
+  Renaming {
+    paths: renaming.paths.filter(rename => not @unmade.has(rename.from)),
+    fields: renaming.fields.holding(@fields),
+  }
+}
 
 pub fn deleted(retries: [Retry]) -> List<Path> { retries.flat_map(retry => retry.deleted) }
 
@@ -22,41 +39,289 @@ pub fn after(retries: [Retry], versions: Size) -> List<Retry> {
   retries[min(versions, retries.size)..]
 }
 
-// The deletions of a reversed site. `deleted` has those with a path in its own version. `misnamed`
-// has where the reversal took the others, which is some other setting's path.
-pub data Sorted { retries: List<Retry>, deleted: List<Path>, misnamed: Set<Path> }
+pub fn without_deleted(retries: [Retry]) -> List<Retry> {
+  trimmed(retries.map(retry => Retry { ..retry, deleted: [] }))
+}
 
-// `gone` was deleted since a wave that `made` some of `all` its renames, in a site that had
-// `earlier` retries before it, and has `later` ones now.
-pub fn sort_out(
-  gone: [Path],
-  earlier: [Retry],
-  later: [Retry],
-  made: [Renaming],
-  all: [Renaming],
-) -> Sorted {
-  var retries = List.filled(made.size, Retry {}) + later
-  for at, retry in earlier {
-    if at >= retries.size { retries.push(Retry {}) }
-    edit joined = retries[at]
-    if at >= made.size { joined.deleted = once_each(retry.deleted + joined.deleted) }
+fn trimmed(take retries: List<Retry>) -> List<Retry> {
+  while retries.last() == Retry {} { _ = retries.pop() }
+  retries
+}
+
+fn joined(first: [Retry], second: [Retry]) -> List<Retry> {
+  List.filled_by(max(first.size, second.size), at => {
+    (one, other) = (of_version(first, at), of_version(second, at))
+    Retry {
+      deleted: once_each(one.deleted + other.deleted),
+      unmade: one.unmade.union(other.unmade),
+      vacated: one.vacated.union(other.vacated),
+      fields: one.fields.union(other.fields),
+    }
+  })
+}
+
+fn once_each(places: [Path]) -> List<Path> { Set.of(places).keys() }
+
+fn followed(renamings: [Renaming], take places: List<Path>) -> List<Path> {
+  for renaming in renamings {
+    if not places.is_empty() { places = renaming.follow(places) }
   }
 
-  var named = copy gone, misnamed = List<Path>()
-  for at, renaming in reverse made {
-    places = once_each(of_version(earlier, at).deleted + named)
-    older = renaming.inverse().follow(places)
-    (by_made, by_all) = (renaming.follow(older), all[at].follow(older))
-    named = []
-    misnamed = renaming.inverse().follow(misnamed)
+  places
+}
+
+// Where a rename isn't made, the starting version has another setting than the `standard` does. So
+// a value there is the client's even if it equals that one's. `renamings` start with this
+// version's.
+pub fn Retry.disown(self, edit pair: Pair, renamings: [Renaming], standard: Node) {
+  claim loses_nothing(old pair, pair)
+  claim if @unmade.is_empty() { identical(pair, old pair) }
+
+  if @unmade.is_empty() { return }
+
+  var reused = List<Path>()
+  firsts = @unmade.keys()
+  for nth, last in followed(renamings, firsts) {
+    first = firsts[nth]
+    reused += in_all(pair.base.at(first), pair.site.at(first), standard.at(last), first)
+  }
+
+  for place in reused {
+    invariant loses_nothing(old pair, pair)
+
+    _ = pair.base.detach(place)
+  }
+}
+
+// Once the renames are made, takes out what the site has at a deleted path only because an older
+// standard had it. The merge then adds the new standard's, and that's asked about.
+pub fn Retry.clear_deleted(self, edit pair: Pair) {
+  claim loses_nothing(old pair, pair)
+  claim if @deleted.is_empty() { identical(pair, old pair) }
+
+  for place in @deleted {
+    invariant loses_nothing(old pair, pair)
+
+    if pair.site.at(place) != pair.base.at(place) { continue }
+    _ = pair.site.detach(place)
+    _ = pair.base.detach(place)
+  }
+}
+
+// The old paths that `renaming` takes to any of `places` without a rename of their own.
+fn namesakes(renaming: Renaming, places: [Path]) -> List<Path> {
+  parents = renaming.inverse().follow(places.map(place => copy place[..place.size - 1]))
+  older = List.filled_by(places.size, nth => parents[nth] + places[nth].last_items(1))
+  var found = List<Path>()
+  for nth, newer in renaming.follow(older) {
+    if newer == places[nth] { found.push(older[nth]) }
+  }
+
+  found
+}
+
+// The paths of `base`'s values where the other two also have something. Each is at `place`.
+fn in_all(base: read Node?, site: read Node?, standard: read Node?, place: [Step]) -> List<Path> {
+  (some(was), some(own), some(theirs)) = (base, site, standard) else return []
+  if was is :value(_) { return [place] }
+
+  var found = List<Path>()
+  for step in was.steps() {
+    // allow(may-not-terminate): each call is one level further down.
+    found += in_all(was.child(step), own.child(step), theirs.child(step), place + [step])
+  }
+
+  found
+}
+
+// One version of a wave, in one site. `all` has its renames, and `own` has the same as they were
+// for that site. The wave `made` some of those and `skipped` the others, and `ahead` had been made.
+pub data Leg {
+  all: Renaming,
+  own: Renaming,
+  made: Renaming,
+  skipped: List<Rename>,
+  ahead: List<Rename>,
+}
+
+// Gives a reversal's `outcome` all that its site has to remember. That's what it did `before` the
+// wave, what has `gone` since, and what it now has for the versions after the wave's.
+pub fn remember(edit outcome: Outcome, legs: [Leg], before: Content, gone: [Path], later: [Retry]) {
+  claim identical(outcome.content.config, old outcome.content.config)
+  claim identical(outcome.raised, old outcome.raised)
+    and identical(outcome.detours, old outcome.detours)
+
+  var retries = held_back(outcome, legs, before)
+  again = List.filled_by(legs.size, at => retries[at].apply_to(legs[at].made))
+  config = outcome.content.config
+
+  // Each deletion goes back as far as it has a path. The reversal took the others to wrong ones.
+  var named = gone + displaced(retries, legs, before), misnamed = List<Path>()
+  for at, leg in reverse legs {
+    edit retry = retries[at]
+    places = once_each(of_version(before.retries, at).deleted + named)
+    older = leg.made.inverse().follow(places)
+    by_made = again[at].follow(older)
+
+    // The reversal has given back whatever a deleted setting's rename had replaced.
+    rivals = Set.of(namesakes(again[at], places)).difference(Set.of(older)).keys()
+    contested = Set.of(again[at].follow(held_by(config, again[..at], rivals).keys()))
+
+    // The next wave may also make the renames that this one didn't.
+    every_rename = Renaming { paths: leg.own.paths + leg.ahead, fields: copy leg.own.fields }
+    by_all = retry.apply_to(every_rename).follow(older)
+
+    // Nor will it see that the client made a move, if it doesn't make that one.
+    is_blind = leg.ahead.any(move => retry.unmade.has(move.from))
+    by_written = retry.apply_to(if is_blind { copy leg.all } else { every_rename }).follow(older)
+    (named, misnamed) = ([], leg.made.inverse().follow(misnamed))
     for nth, place in places {
-      if by_all[nth] != place { retries[at].deleted.push(place) }
+      strays = by_all[nth] != place or by_written[nth] != place
+      is_held = paths.is_within(place, retry.fields.places)
+      if strays or is_held or contested.has(place) { retry.deleted.push(place) }
       if by_made[nth] == place { named.push(older[nth]) } else { misnamed.push(older[nth]) }
     }
   }
 
-  while retries.last() == Retry {} { _ = retries.pop() }
-  Sorted { retries, misnamed: Set.of(misnamed), deleted: named }
+  wrong = Set.of(misnamed)
+  since = outcome.content.deleted.filter(place => not wrong.has(place)) + named
+  outcome.content.deleted = deletions.still_absent(before.deleted + since, outcome.content.config)
+  earlier = without_deleted(before.retries.first_items(legs.size))
+  beyond = joined(after(before.retries, legs.size), later)
+  outcome.content.retries = trimmed(joined(earlier, retries) + beyond)
 }
 
-fn once_each(places: [Path]) -> List<Path> { Set.of(places).keys() }
+// The last paths of what was deleted `before` the wave, if it needs a rename that `retries` stop.
+fn displaced(retries: [Retry], legs: [Leg], before: Content) -> List<Path> {
+  if retries.all(retry => retry == Retry {}) { return [] }
+
+  var by_wave = copy before.deleted, by_retry = copy before.deleted, in_held = Set<Int>()
+  for at, leg in legs {
+    awaited = of_version(before.retries, at).deleted
+    by_wave = leg.all.follow(by_wave) + awaited
+    by_retry = retries[at].apply_to(leg.all).follow(by_retry) + awaited
+    for nth, place in by_wave {
+      if paths.is_within(place, retries[at].fields.places) { in_held.add(nth) }
+    }
+  }
+
+  List
+    .filled_by(by_wave.size, nth => nth)
+    .filter(nth => by_wave[nth] != by_retry[nth] or in_held.has(nth))
+    .map(nth => by_wave[nth])
+}
+
+// For each version, the renames that would take what a reversal kept for the setting that was
+// there. That's what a decision kept, and what the client added where they'd had nothing.
+fn held_back(outcome: Outcome, legs: [Leg], before: Content) -> List<Retry> {
+  (config, made) = (outcome.content.config, legs.map(leg => leg.made))
+  put_back = before.deleted.filter(place => paths.is_item(place[..place.size - 1]))
+  var kept = (kept_places(outcome, made) + put_back).filter(place => config.at(place) is not none)
+  var retries = List<Retry>(), undone = List<Renaming>()
+  for at, leg in legs {
+    turn = legs.size - 1 - at
+    stopped = outcome.skipped.get(turn) else []
+    refused = stopped.map(rename => rename.to)
+    unmade = refused + (leg.skipped + leg.ahead).map(rename => rename.from)
+    had = held_by(before.config, made[..at], unmade)
+    has = held_by(config, undone, unmade + leg.ahead.map(move => move.to))
+    var retry = leg.retry(refused, kept, had, has)
+
+    // An item that's kept from going back stays as the wave left it.
+    var spared = outcome.detours.get(turn)?.spared else Set()
+    for Rename { from, .. } in stopped {
+      if not paths.is_item(from) { continue }
+      spared.extend(leg.all.fields.unreached(config.at(from), from))
+      kept.push(from)
+    }
+
+    start = outcome.raised_before.get(turn) else outcome.raised.size
+    end = outcome.raised_before.get(turn + 1) else outcome.raised.size
+    blocked = outcome.raised[start..end].filter(one => one.conflict.kind is :rename_blocked)
+    retry.fields = leg.all.fields.held_in(kept, spared, kept_among(blocked))
+
+    undone.push(Retry { ..retry, unmade: Set.of(refused) }.apply_to(leg.made))
+    kept = undone[at].follow_all_within(kept)
+    retries.push(retry)
+  }
+
+  retries
+}
+
+// `refused` has the old paths of the renames that the reversal didn't take back. The site `had`
+// something at some of the old paths before the wave, and `has` something at some now.
+fn Leg.retry(self, refused: [Path], kept: [Path], had: Set<Path>, has: Set<Path>) -> Retry {
+  // An item that the wave kept from its rename is still there, unless it went with its list.
+  skipped = @skipped.map(rename => rename.from)
+  dropped = Set.of(skipped.filter(from => not paths.is_item(from)))
+  staying = Set.of(skipped.filter(from => had.has(from) and not paths.is_within(from, dropped)))
+  suspects = refused
+    + skipped.filter(from => not paths.is_within(from, staying))
+    + @ahead.map(move => move.from)
+
+  around = Set.of(kept)
+  taken =
+    suspects.filter(from => has.has(from) and (not had.has(from) or paths.is_within(from, around)))
+  var moving = moving_any(Set.of(suspects), @own, kept + taken)
+  vacated =
+    Set.of(@ahead.filter(move => moving.has(move.from) and has.has(move.to)).map(move => move.from))
+  moving = moving.difference(vacated)
+
+  // Those inside one aren't made either. Each is listed as the site has it, and as the standard
+  // does.
+  not_undone = Set.of(refused + skipped)
+  var unmade = Set<Path>()
+  for nth, Rename { from, .. } in @own.paths {
+    written = @all.paths[nth].from
+    is_inside = not_undone.has(from) and paths.is_within(from, moving)
+    if is_inside or (written != from and paths.is_within(written, moving)) {
+      unmade.extend([from, written])
+    }
+  }
+
+  Retry { unmade, vacated }
+}
+
+// Those of `places` that `renamings` take something in `config` to.
+fn held_by(config: Node, renamings: [Renaming], places: [Path]) -> Set<Path> {
+  if places.is_empty() { return Set() }
+
+  firsts = followed(upgrades.backward(renamings), places)
+  lasts = followed(renamings, firsts.filter(first => config.at(first) is not none))
+  Set.of(lasts).intersection(Set.of(places))
+}
+
+// Where the reversed site has what was kept in each conflict, after a wave that `made` these.
+fn kept_places(outcome: Outcome, made: [Renaming]) -> List<Path> {
+  back = upgrades.backward(made)
+  var places = List<Path>(), seen = 0
+  for turn, count in outcome.raised_before {
+    undone = back[turn].starting_from(outcome.detours[turn].ahead).without(outcome.skipped[turn])
+    places = undone.follow_all_within(places + kept_among(outcome.raised[seen..count]))
+    seen = count
+  }
+
+  places + kept_among(outcome.raised[seen..])
+}
+
+fn kept_among(raised: [Raised]) -> List<Path> {
+  deletions.disputed(
+    raised.filter(one => not one.takes_standard() and one.conflict.site is not none)
+  )
+}
+
+// Those of the `suspects` among `renaming`'s old paths that would move any of `places`.
+fn moving_any(suspects: Set<Path>, renaming: Renaming, places: [Path]) -> Set<Path> {
+  var found = Set<Path>()
+  if suspects.is_empty() { return found }
+
+  sources = Set.of(renaming.paths.map(rename => rename.from))
+  for place in places {
+    for size in reverse 1..=place.size {
+      around = place[..size]
+      if suspects.has(around) { found.add(copy around) } else if sources.has(around) { break }
+    }
+  }
+
+  found
+}

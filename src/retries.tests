@@ -15,7 +15,8 @@ data Attempt { wave: Wave, current: Content, undone: Outcome, again: Outcome }
 fn Wave.attempt(self, current: Content, undone: Outcome) -> Attempt {
   var decisions = Decisions()
   for one in @outcome.raised { decisions[one.id] = one.choice else continue }
-  again = upgrades.upgrade(@base, undone.content, @renamings, @standard, decisions)
+  renamings = undone.content.renamings(@renamings)
+  again = upgrades.upgrade(@base, undone.content, renamings, @standard, decisions)
   Attempt { wave: self, current, undone, again }
 }
 
@@ -26,7 +27,11 @@ fn attempts(seed: Int) -> List<Attempt> {
     for _ in 0..3 {
       current = wave.outcome.content.edited(wave.edits(edit rng))
       undone = histories.decided(edit rng, decisions => wave.undone(current, decisions))
-      found.push(wave.attempt(current, undone))
+
+      // A client who moves an item back by hand has undone that part of the wave, and loses that.
+      if undone.detours.all(detour => detour.ahead.is_empty()) {
+        found.push(wave.attempt(current, undone))
+      }
     }
   }
 
@@ -77,8 +82,39 @@ fn Wave.returns_to(self, place: [Step]) -> Path {
   trail(@renamings, @trail_back(place)[@renamings.size])[@renamings.size]
 }
 
+// The last names of what was deleted before the wave, and not just moved as it would have been.
+fn Wave.deleted_earlier(self) -> List<Path> {
+  moved = Set.of(@outcome.detours.flat_map(detour => detour.ahead.map(move => move.from)))
+  @before.deleted.filter_map(place => {
+    names = trail(@renamings, place)
+    if names.any(name => paths.is_within(name, moved)) { none } else { names[@renamings.size] }
+  })
+}
+
+// The last paths of what the wave's renames had replaced, and a reversal has given back in
+// `config`. Those are other settings than the deleted ones, and stay if the client or a rename
+// changes them.
+fn Wave.given_back(self, config: Node, renamings: [Renaming]) -> Set<Path> {
+  var found = Set<Path>()
+  for place in all_paths(config) {
+    last = trail(renamings, place)[renamings.size]
+    if @before.config.at(place) is none or @trail_back(last)[renamings.size] == place { continue }
+    if config.at(place) is not some(:value(_)) or config.at(place) != @base.at(place) {
+      found.add(last)
+    }
+  }
+
+  found
+}
+
 fn Raised.chosen_side(self) -> Node? {
   if @takes_standard() { @conflict.standard } else { @conflict.site }
+}
+
+// An item around one of `names` was kept from its rename.
+fn Outcome.keeps_item(self, names: [Path]) -> Bool {
+  @skipped.join([])
+    .any(rename => rename.is_item() and names.any(name => name.starts_with(rename.from)))
 }
 
 // Someone chose a side of a conflict that had one of `names`.
@@ -93,40 +129,64 @@ test "reversing a wave and trying it again brings back nothing that's deleted, u
   seed: Int,
 ) {
   for Attempt { wave, current, undone, again } in attempts(seed) {
+    (earlier, renamings) = (wave.deleted_earlier(), undone.content.renamings(wave.renamings))
+    replaced = wave.given_back(undone.content.config, renamings)
     restored = undone.raised.flat_map(one => values_in(one.chosen_side()))
-    earlier = wave.before.deleted.map(place => trail(wave.renamings, place)[wave.renamings.size])
     for place in current.deleted {
       // The wave also records what a decision kept out, which the client never had.
       if wave.outcome.content.deleted.has(place) and not earlier.has(place) { continue }
       back = again.content.config.at(place) else continue
       names = wave.trail_back(place)
 
-      // An old item is at that path if it's kept from its rename.
-      stays = again.skipped.join([]).any(rename => {
-        rename.is_item() and names.any(name => name.starts_with(rename.from))
-      })
+      if paths.is_within(place, replaced) { continue }
 
+      // So is the site's own setting, if a conflict now stops the rename that had replaced it.
+      is_stopped = again.skipped.join([]).any(rename => place.starts_with(rename.to))
+      if is_stopped
+          and wave.before.config.at(place) is not none
+          and undone.content.config.at(place) == wave.before.config.at(place) {
+        continue
+      }
+
+      // The reversal was told to keep an item there, in a conflict that has it as `renamed_from`.
+      if undone.content.config.at(place) is not none
+          and undone.keeps_item([place])
+          and undone.raised.any(one => not one.takes_standard()) {
+        continue
+      }
+
+      // An old item is at that path if it's kept from its rename.
+      stays = again.keeps_item(names)
       if stays and (back is not :value(_) or wave.standard.at(place) != back) { continue }
 
       // A decision in the reversal only counts if it's about the same setting or item.
-      is_same = wave.returns_to(place) == place
+      is_same = trail(renamings, names[renamings.size]).last() == place
+        or wave.outcome.detours.any(detour => not detour.ahead.is_empty())
         or values_in(wave.outcome.content.config.at(place)).any(value => restored.has(value))
       expect again.was_told_to_have(names) or (is_same and undone.was_told_to_have(names))
     }
   }
 }
 
-test "what a reversal was told to keep is at the same path after the next wave" (seed: Int) {
+test "what a reversal was told to keep stays there, or goes back to where it was" (seed: Int) {
   for Attempt { wave, current, undone, again } in attempts(seed) {
-    chosen = undone.raised.flat_map(one => values_in(one.chosen_side()))
+    chosen = undone.raised
+      .filter(one => not one.takes_standard())
+      .flat_map(one => values_in(one.conflict.site))
     kept = value_paths(undone.content.config)
     for value, place in value_paths(current.config) {
-      if not (value.starts_with("-") and chosen.has(value) and kept.has(value)) { continue }
+      if not (value.starts_with("-") and chosen.has(value)) { continue }
+      kept_at = kept.get(value) else continue
+      if again.content.config.at(kept_at) == :value(value) { continue }
+
+      // The second wave may move an item that the first kept from its rename.
+      names = wave.trail_back(place) + trail(undone.content.renamings(wave.renamings), kept_at)
+      if wave.outcome.keeps_item(names) and not again.keeps_item(names) { continue }
 
       // A conflict may be holding up one of the renames that lead it back there.
-      names = wave.trail_back(place)
       expect again.content.config.at(place) == :value(value) or again.raised.any(one => {
-        shown = values_in(one.conflict.standard)
+        shown = values_in(one.conflict.site)
+          + values_in(one.conflict.standard)
           + one.conflict.altered.flat_map(((_, node)) => values_in(node))
         not one.takes_standard()
           and shown.has(value)

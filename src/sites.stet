@@ -9,6 +9,7 @@ import ./access { Found, Viewer }
 import ./deletions
 import ./differences { Difference }
 import ./paths
+import ./retries
 import ./state { database, pack, Site, State }
 import ./tree { Node }
 import ./tree_json
@@ -76,7 +77,10 @@ fn customize(caller: SignedIn<Text>, request: Request, name: Str, sent: Edit) ->
     var found = site_to_edit(state, access.writer_for(tx), name, sent.revision)
     (standard, saved) = (state.config_of(found.site.version), found.site.content)
     edited = if sent.forget_deleted {
-      Content { config: standard.value }.edited(config)
+      Content {
+        config: standard.value,
+        retries: retries.without_deleted(saved.retries.value),
+      }.edited(config)
     } else {
       saved.unpack(standard.value).edited(config)
     }

@@ -36,7 +36,12 @@ pub fn Standard.renaming(self) -> Renaming {
 // site and twice more for every wave. `config` is canonical JSON, so equal texts are equal trees.
 // Its parts are frozen, so that a wave's copies don't count toward one request's memory.
 // `lists_settings` is false for one that was saved when `deleted` only had items.
-pub data Packed { config: Frozen<Text>, deleted: Frozen<List<Path>>, lists_settings: Bool = false, retries: Frozen<List<Retry>> = Frozen.of([]) }
+pub data Packed {
+  config: Frozen<Text>,
+  deleted: Frozen<List<Path>>,
+  lists_settings: Bool = false,
+  retries: Frozen<List<Retry>> = Frozen.of([]),
+}
 
 pub fn pack(content: Content) -> Packed {
   Packed {

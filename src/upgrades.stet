@@ -7,7 +7,7 @@ import ./item_renames
 import ./merging
 import ./paths { Path, Step }
 import ./renames { Doubts, is_ahead, is_left_behind, leads, own_value, Pair, Rename, Renaming }
-import ./retries { Retry }
+import ./retries { Leg, Retry }
 import ./tree { found_at, Node, value_at }
 
 part upgrades_proofs
@@ -28,6 +28,11 @@ pub fn Content.all_deleted(self) -> List<Path> {
 
 pub fn Content.edited(self, take config: Node) -> Content {
   Content { deleted: deletions.after_edit(@deleted, @config, config), config, retries: @retries }
+}
+
+// Those of the renames of each later version that are to be made in this site.
+pub fn Content.renamings(self, all: [Renaming]) -> List<Renaming> {
+  List.filled_by(all.size, at => @retries.get(at)?.apply_to(all[at]) else all[at])
 }
 
 // How one version's renames went in a site. `ahead` has the items that its client had moved
@@ -107,25 +112,33 @@ pub spec fn keeps_deletion(
   found_at(after, place) is none or is_overruled(place, raised, decisions)
 }
 
-pub spec fn renames_nothing(renamings: [Renaming]) -> Bool {
-  every renaming in renamings { renames.renames_nothing(renaming) }
+// No version renames anything, and no reversal has left the site anything to do with a rename.
+pub spec fn renames_nothing(renamings: [Renaming], site: Content) -> Bool {
+  site.retries.is_empty() and every renaming in renamings { renames.renames_nothing(renaming) }
 }
 
 // What a reversal's renames shouldn't make. `ids` are those of items that they have to ask about.
-// `places` has the new paths, in each version, that only a customization has any need to go to.
-pub data Unwanted { ids: Set<Step> = Set(), places: Set<(Int, Path)> = Set() }
+// `places` has the new paths, by version, that only a customization has any need to go to.
+pub data Unwanted { ids: Set<Step> = Set(), places: Map<(Int, Path), Lacked> = Map() }
 
-fn Unwanted.doubts(self, at: Int, renaming: Renaming) -> Doubts {
+// What the site didn't have before the wave: the setting itself, or a parent that it passes
+// through.
+pub type Lacked = itself | parent
+
+fn Unwanted.doubts(self, at: Int, renaming: Renaming, site: Node) -> Doubts {
   var doubts = Doubts { deleted_ids: @ids }
   if @places.is_empty() { return doubts }
   for Rename { from, to } in renaming.paths {
-    if @places.has((at, to)) { doubts.needless.add(from) }
+    // Whatever is in the way of one that passes through would go on in its stead.
+    lacked = @places.get((at, to)) else continue
+    if lacked is :itself or site.at(to) is none { doubts.needless.add(from) }
   }
 
   doubts
 }
 
-// `renamings` has the renames of each version after `base`, up to and including `standard`.
+// `renamings` has the renames of each version after `base`, up to and including `standard`, as
+// `Content.renamings` gives them.
 pub fn upgrade(
   base: Node,
   site: Content,
@@ -147,21 +160,21 @@ pub fn upgrade(
   }
 
   // If nothing is renamed, whatever the client deleted is still missing, unless it's overruled.
-  claim if renames_nothing(renamings) {
+  claim if renames_nothing(renamings, site) {
     every place: Path {
       keeps_deletion(base, site.config, result.content.config, place, result.raised, decisions)
     }
   }
 
   // So is whatever the site remembers them deleting, and any new item with a deleted one's id.
-  claim if renames_nothing(renamings) {
+  claim if renames_nothing(renamings, site) {
     every place: Path {
       keeps_out(site.config, site.deleted, result.content.config, place, result.raised, decisions)
     }
   }
 
   // And it's remembered for as long as it's missing.
-  claim if renames_nothing(renamings) {
+  claim if renames_nothing(renamings, site) {
     every place in site.deleted {
       result.content.deleted.has(place) == (found_at(result.content.config, place) is none)
     }
@@ -178,7 +191,7 @@ pub fn upgrade(
 
     // A reversal has to know which of the standard's own fields weren't renamed.
     if renamings.any(renaming => not renaming.fields.is_empty()) {
-      outcome.detours = carry(base, site, renamings, unwanted, decisions).detours
+      outcome.detours = carry(base, site, renamings, standard, unwanted, decisions).detours
     }
 
     prove every names: List<Path> {
@@ -190,7 +203,7 @@ pub fn upgrade(
     return outcome
   }
 
-  var carried = carry(base, site, renamings, unwanted, decisions)
+  var carried = carry(base, site, renamings, standard, unwanted, decisions)
   var pair = take carried.pair, deleted = take carried.deleted, excused = take carried.excused
 
   // Moving a deleted item into a deleted list isn't a change to that list.
@@ -280,6 +293,7 @@ fn carry(
   base: Node,
   site: Content,
   renamings: [Renaming],
+  standard: Node,
   unwanted: Unwanted,
   decisions: Decisions,
 ) -> Carried {
@@ -288,9 +302,9 @@ fn carry(
     has_come(base, site.config, result.pair, renamings, result.detours, names, decisions)
   }
 
-  claim if renames_nothing(renamings) {
+  claim if renames_nothing(renamings, site) {
     renames.is_unchanged(Pair { base, site: site.config }, result.pair)
-      and site.deleted.is_prefix_of(result.deleted)
+      and result.deleted == site.deleted
   }
 
   var pair = Pair { base, site: site.config }, deleted = site.deleted
@@ -308,9 +322,8 @@ fn carry(
       has_come(base, site.config, pair, renamings, detours, names, decisions)
     }
 
-    invariant if renames_nothing(renamings) {
-      renames.is_unchanged(Pair { base, site: site.config }, pair)
-        and site.deleted.is_prefix_of(deleted)
+    invariant if renames_nothing(renamings, site) {
+      renames.is_unchanged(Pair { base, site: site.config }, pair) and deleted == site.deleted
     }
 
     asked = pair.raised.size
@@ -319,17 +332,17 @@ fn carry(
       deletions.forget_excused(edit deleted, edit excused)
     }
 
+    retry = retries.of_version(site.retries, at)
+    retry.disown(edit pair, renamings[at..], standard)
     spec (earlier, earlier_detours) = (pair, detours)
-    ahead = item_renames.catch_up(edit pair, renaming, edit deleted)
+    ahead = item_renames.catch_up(edit pair, renaming, edit deleted, retry.vacated)
     spec caught_up = pair
     own = renaming.starting_from(ahead)
     held = renames.follow(ahead, items).filter(item => pair.site.at(item) is not none)
-    retry = retries.of_version(site.retries, at)
-    var doubts = unwanted.doubts(at, own)
+    var doubts = unwanted.doubts(at, own, pair.site)
     doubts.deleted.extend(retry.deleted)
     doubts.deleted_ids.add_all(deletions.ids(retries.deleted(retries.after(site.retries, at))))
     item_renames.make(edit pair, own, edit deleted, doubts, decisions)
-    deleted += retry.deleted
     detours.push(Detour { ahead, spared: pair.spared })
     prove every names: List<Path> {
       has_come(base, site.config, pair, renamings, detours, names, decisions)
@@ -349,11 +362,13 @@ fn carry(
       )
     }
 
+    retry.clear_deleted(edit pair)
+    deleted += retry.deleted
     skipped.push(pair.skipped)
     pair.costly.extend(costs.dropping(pair.raised[asked..], own, held))
     if not items.is_empty() { items = renaming.follow(items) }
     pair.costly.extend(costs.unchoosing(pair.raised[asked..], own, chosen))
-    chosen = costs.follow_chosen(own.without(pair.skipped), chosen)
+    chosen = own.without(pair.skipped).follow_all_within(chosen)
       + costs.chosen_places(pair.raised[asked..])
     chosen.retain(place => pair.site.at(place) is not none)
     pair.costly.extend(
@@ -517,14 +532,13 @@ pub fn undo(
   edits = current.since(after, back.size)
   var outcome = go_back(after.config, edits, back, before, decisions)
 
-  // The next wave may also make the renames that this one didn't.
-  var all = copy made
-  for at, unmade in skipped { all[at].paths += unmade }
-  for at, detour in detours { all[at].paths += detour.ahead }
-  sorted = retries.sort_out(edits.deleted, before.retries, current.retries, made, all)
-  since = outcome.content.deleted.filter(path => not sorted.misnamed.has(path)) + sorted.deleted
-  outcome.content.deleted = deletions.still_absent(before.deleted + since, outcome.content.config)
-  outcome.content.retries = sorted.retries
+  legs = List.filled_by(made.size, at => {
+    ahead = detours.get(at)?.ahead else []
+    (all, unmade) = (renamings[at], skipped.get(at) else [])
+    Leg { all, own: all.starting_from(ahead), made: made[at], skipped: unmade, ahead }
+  })
+
+  retries.remember(edit outcome, legs, before, edits.deleted, current.retries)
   outcome
 }
 
@@ -576,8 +590,8 @@ fn deleted_on_the_way(before: Content, back: [Renaming]) -> Set<Step> {
 }
 
 // The new paths in each of `back` that are at or inside something that `config` turns out to lack.
-fn dead_ends(back: [Renaming], config: Node) -> Set<(Int, Path)> {
-  var found = Set<(Int, Path)>()
+fn dead_ends(back: [Renaming], config: Node) -> Map<(Int, Path), Lacked> {
+  var found = Map<(Int, Path), Lacked>()
   for at, renaming in back {
     var starts = Set<Path>()
     for rename in renaming.paths {
@@ -591,7 +605,8 @@ fn dead_ends(back: [Renaming], config: Node) -> Set<(Int, Path)> {
     }
 
     for rename in renaming.paths {
-      if paths.is_within(rename.to, lacked) { found.add((at, rename.to)) }
+      if not paths.is_within(rename.to, lacked) { continue }
+      found[(at, rename.to)] = if lacked.has(rename.to) { :itself } else { :parent }
     }
   }
 

@@ -756,16 +756,31 @@ fn Wave.awaited(self) -> List<Path> {
   found
 }
 
-// The path before the wave of what's at `place` after `count` of its versions, if it has one.
-fn Wave.first_name(self, place: [Step], count: Int) -> Path? {
+// The reversed site's path for what was at `place` after `count` of the wave's versions. It has
+// none if the next wave would take that path somewhere else.
+fn Reversal.first_name(self, place: [Step], count: Int) -> Path? {
+  made = renames_made(@wave.renamings, @wave.outcome.skipped)
+  again = @outcome.content.renamings(made)
   var name = copy place
-  for renaming in reverse renames_made(@renamings, @outcome.skipped)[..count] {
-    older = new_place(renaming.inverse().paths, name)
-    if new_place(renaming.paths, older) != name { return none }
+  for at in reverse 0..count {
+    older = new_place(made[at].inverse().paths, name)
+    if new_place(again[at].paths, older) != name { return none }
     name = older
   }
 
   name
+}
+
+// Where the wave took those of its `gone` and awaited deletions that the next one takes elsewhere.
+fn Reversal.left_behind(self, gone: [Path]) -> List<Path> {
+  again = Wave { ..@wave, renamings: @outcome.content.renamings(@wave.renamings) }
+  by_retry = gone.map(place => again.destination(place)) + again.awaited()
+  var found = List<Path>()
+  for nth, place in gone.map(first => @wave.destination(first)) + @wave.awaited() {
+    if place != by_retry[nth] { found.push(place) }
+  }
+
+  found
 }
 
 // This keeps its own record of what the client has deleted. src/retries.tests checks those that a
@@ -789,7 +804,8 @@ test "in any history, a site remembers just its deleted settings, and none is ba
           gone = followed
           wave.outcome.content
         }
-        :reversed(Reversal { wave, current, outcome }) => {
+        :reversed(reversal) => {
+          Reversal { wave, current, outcome } = reversal
           (before, after) = around_waves.pop() else panic("its wave came first")
           back = Wave { ..wave.inverted(), before: current, outcome }
           put_back = all_paths(current.config).map(place => back.destination(place))
@@ -801,11 +817,14 @@ test "in any history, a site remembers just its deleted settings, and none is ba
 
           recent = gone.filter(place => not after.has(place))
           _ = back.follow_gone(recent)
-          var since = recent.filter_map(place => wave.first_name(place, wave.renamings.size))
+          var since = (recent + reversal.left_behind(before)).filter_map(
+            place => reversal.first_name(place, wave.renamings.size)
+          )
           for at, retry in wave.before.retries.first_items(wave.renamings.size) {
-            since += retry.deleted.filter_map(place => wave.first_name(place, at + 1))
+            since += retry.deleted.filter_map(place => reversal.first_name(place, at + 1))
           }
 
+          if current == wave.outcome.content { since = [] }
           gone = (before + since).filter(place => outcome.content.config.at(place) is none)
           outcome.content
         }
@@ -848,12 +867,12 @@ test "in any history, a reversal forgets no deletion from before its wave or sin
     Reversal { wave, current, outcome } = reversal
     since = current.deleted.filter(place => not wave.outcome.content.deleted.has(place))
     for place in wave.before.deleted
-        + since.filter_map(later => wave.first_name(later, wave.renamings.size)) {
+        + since.filter_map(later => reversal.first_name(later, wave.renamings.size)) {
       expect outcome.content.deleted.has(place) == (outcome.content.config.at(place) is none)
     }
 
     awaited = retries.deleted(outcome.content.retries)
-    for place in since.filter(later => wave.first_name(later, wave.renamings.size) is none) {
+    for place in since.filter(later => reversal.first_name(later, wave.renamings.size) is none) {
       expect wave.trail_back(place).any(name => awaited.has(name))
     }
   }

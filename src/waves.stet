@@ -149,10 +149,11 @@ fn restore_site(
   }
 
   move = state.moves.get((wave, name)) else panic("a wave has a move for each of its sites")
-  renamings = plans.renamings(state.standards, move.from_version, version)
   (earlier, later) = (state.config_of(move.from_version), state.config_of(version))
+  before = move.before.unpack(earlier.value)
+  renamings = before.renamings(plans.renamings(state.standards, move.from_version, version))
   outcome = upgrades.undo(
-    move.before.unpack(earlier.value),
+    before,
     move.after.unpack(later.value),
     found.site.content.unpack(later.value),
     renamings,
