@@ -453,6 +453,22 @@ fn Pair.keep_places_of(edit self, refused: [Raised]) {
   }
 }
 
+// Takes `place` out of both sides, unless the client has customized it.
+pub fn Pair.drop_plain(edit self, place: [Step]) {
+  claim loses_nothing(old self, self)
+
+  if @site.at(place) != @base.at(place) { return }
+  _ = @site.detach(place)
+  _ = @base.detach(place)
+  prove every inner: Path { stays(old self, self, inner) } by {
+    if place.is_prefix_of(inner) {
+      tree.found_in_parts(old @site, place, inner)
+      tree.found_in_parts(old @base, place, inner)
+      tree.equal_values(found_at(old @site, place), found_at(old @base, place), inner[place.size..])
+    }
+  }
+}
+
 // A new place's parents are made before it's asked about, so that the decision is about it alone.
 fn Pair.make_parents(edit self, place: Path) {
   if @site.at(place) is none { @attach(place, none, none) }

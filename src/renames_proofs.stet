@@ -180,7 +180,7 @@ proof fn followed(
   require goes_on(emptied, end, decisions)
   require every from in staying { is_left_behind(from, end.raised, decisions) }
   require every moving in lifted {
-    (moving.base is none and moving.site is none) or has_landed(end, moving, decisions)
+    moving.site == moving.base or has_landed(end, moving, decisions)
   }
 
   claim has_followed(start, end, renaming, place, new_place, decisions)
@@ -190,6 +190,7 @@ proof fn followed(
     if sorted.find_where(rename => rename.from.is_prefix_of(place)) is some(first) {
       rename = sorted[first]
       prove renaming.paths.has(rename) and rename.from.is_prefix_of(place)
+      tree.equal_values(lifted[first].site, lifted[first].base, place[rename.from.size..])
     }
   }
 }

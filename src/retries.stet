@@ -102,9 +102,7 @@ pub fn Retry.clear_deleted(self, edit pair: Pair) {
   for place in @deleted {
     invariant loses_nothing(old pair, pair)
 
-    if pair.site.at(place) != pair.base.at(place) { continue }
-    _ = pair.site.detach(place)
-    _ = pair.base.detach(place)
+    pair.drop_plain(place)
   }
 }
 
