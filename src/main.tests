@@ -1515,6 +1515,19 @@ test "a client who only deleted the renamed item gets the new one in each wave, 
   })
 }
 
+test "a deleted group isn't back as an empty one, if it had replaced another setting"
+    with scenarios {
+  with_server(() => {
+    var office = Office(`{"g":1,"h":{"a":2}}`, ["a"])
+    office.submit(`{"g":1,"h":{"old":{"a":2}}}`, `{"from":"h","to":"h.old"}`)
+    office.submit(`{"g":{"old":{"a":2}}}`, `{"from":"h","to":"g"}`)
+    office.roll_out(["a"])
+    office.set_config("a", `{}`)
+    _ = office.go_back(1)
+    expect office.try_again() == `{}`
+  })
+}
+
 test "such a deletion holds for a standard that replaces its own, unless the site forgets it"
     with scenarios {
   (forgets, asked) = each((false, "setting_returns popup"), (true, ""))

@@ -226,7 +226,7 @@ pub fn upgrade(
   costly.extend(reviving(merged.raised, deleted, excused, pair.site, site.config, renamings))
   deletions.excuse(edit excused, deleted, pair.site, merged.raised)
   present = deletions.unexcused(deleted, pair.site, excused).map(at => deleted[at])
-  revived = revived_among(present, site.config, renamings, carried.by_field)
+  revived = revived_among(present, base, site, renamings, carried.by_field)
   later = retries.after(site.retries, renamings.size)
   watched = deleted + retries.deleted_items(later)
   held_back =
@@ -260,7 +260,7 @@ pub fn upgrade(
         and not is_left_to_tests(names, renamings, outcome.detours) {
       place = names[renamings.size]
       if deletions.is_refused(place, revived, last_raised, decisions) {
-        refusal_names_it(site.config, renamings, names, revived, last_raised, decisions)
+        refusal_names_it(base, site.config, renamings, names, revived, last_raised, decisions)
       } else {
         through_merge(
           renamed, settled, standard, three_way.node, outcome.content.config, place,
@@ -419,13 +419,22 @@ fn field_moves(renaming: Renaming, places: [Path]) -> List<Rename> {
 }
 
 // Those of `places` that `site` only has by way of the renames.
-fn revived_among(places: [Path], site: Node, renamings: [Renaming], by_field: [Rename]) -> Revived {
-  claim every place, sources in result { is_revived(place, sources, site, renamings) }
+fn revived_among(
+  places: [Path],
+  base: Node,
+  site: Content,
+  renamings: [Renaming],
+  by_field: [Rename],
+) -> Revived {
+  claim every place, sources in result { is_revived(place, sources, base, site.config, renamings) }
 
   var revived = Revived()
   fields = by_field.group_by(rename => rename.to)
+  awaited = Set.of(retries.deleted(site.retries))
   for place in places {
-    if stays_at(place, site, renamings) { continue }
+    // What a reversal gave back at a deleted path has been cleared away.
+    is_cleared = awaited.has(place) and site.config.at(place) == base.at(place)
+    if not is_cleared and stays_at(place, site.config, renamings) { continue }
     revived[place] =
       sources_of(place, renamings) + (fields.get(place) else []).map(move => move.from)
   }

@@ -81,12 +81,20 @@ spec fn has_sources(place: [Step], sources: [Path], renamings: [Renaming]) -> Bo
   }
 }
 
-// Nothing of the site's stays at `place`, and `sources` has every rename that can lead there.
-spec fn is_revived(place: [Step], sources: [Path], site: Node, renamings: [Renaming]) -> Bool {
+// Nothing of the client's stays at `place`, and `sources` has every rename that can lead there.
+spec fn is_revived(
+  place: [Step],
+  sources: [Path],
+  base: Node,
+  site: Node,
+  renamings: [Renaming],
+) -> Bool {
   has_sources(place, sources, renamings)
-    and (found_at(site, place) is none or any renaming in renamings {
-      not (renames.is_untouched(renaming.paths, place) and is_apart(renaming.fields, place))
-    })
+    and (found_at(site, place) is none
+      or found_at(site, place) == found_at(base, place)
+      or any renaming in renamings {
+        not (renames.is_untouched(renaming.paths, place) and is_apart(renaming.fields, place))
+      })
 }
 
 // Either none of the first `versions` renames a setting, or its name starts with one's new name.
@@ -105,6 +113,7 @@ proof fn last_rename(names: [Path], renamings: [Renaming], versions: Int) {
 
 // A setting that's held back with a revived one came by a rename that the conflict names.
 proof fn refusal_names_it(
+  base: Node,
   site: Node,
   renamings: [Renaming],
   names: [Path],
@@ -114,16 +123,19 @@ proof fn refusal_names_it(
 ) {
   require is_one_setting(names, renamings)
   require every renaming in renamings { is_apart(renaming.fields, names[0]) }
-  require every place, sources in revived { is_revived(place, sources, site, renamings) }
+  require every place, sources in revived { is_revived(place, sources, base, site, renamings) }
   require deletions.is_refused(names[renamings.size], revived, raised, decisions)
-  claim found_at(site, names[0]) is none or is_given_up(names, raised, decisions)
+  claim own_value(base, site, names[0]) is none or is_given_up(names, raised, decisions)
 
   last_rename(names, renamings, renamings.size)
   prove every place: Path {
-    if place.is_prefix_of(names[0]) and found_at(site, place) is none {
-      found_at(site, names[0]) is none
+    if place.is_prefix_of(names[0])
+        and (found_at(site, place) is none or found_at(site, place) == found_at(base, place)) {
+      own_value(base, site, names[0]) is none
     }
   } by {
     tree.found_in_parts(site, place, names[0])
+    tree.found_in_parts(base, place, names[0])
+    tree.equal_values(found_at(site, place), found_at(base, place), names[0][place.size..])
   }
 }
