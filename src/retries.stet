@@ -181,12 +181,29 @@ pub fn remember(edit outcome: Outcome, legs: [Leg], before: Content, gone: [Path
     }
   }
 
+  if legs.size > 1 and not outcome.raised.is_empty() {
+    edit last = retries[legs.size - 1]
+    last.deleted = once_each(last.deleted + in_renamed_items(gone, legs))
+  }
+
   wrong = Set.of(misnamed)
   since = outcome.content.deleted.filter(place => not wrong.has(place)) + named
   outcome.content.deleted = deletions.still_absent(before.deleted + since, outcome.content.config)
   earlier = without_deleted(before.retries.first_items(legs.size))
   beyond = joined(after(before.retries, legs.size), later)
   outcome.content.retries = trimmed(joined(earlier, retries) + beyond)
+}
+
+// Those of `places` that are in items, and were renamed. After a conflict about an item, one
+// version's renames may not take it to where the next one's would find it.
+fn in_renamed_items(places: [Path], legs: [Leg]) -> List<Path> {
+  firsts = followed(upgrades.backward(legs.map(leg => leg.made)), places)
+  var found = List<Path>()
+  for nth, place in places {
+    if firsts[nth] != place and place.any(step => step is :item(_)) { found.push(place) }
+  }
+
+  found
 }
 
 // The last paths of what was deleted `before` the wave, if it needs a rename that `retries` stop.

@@ -125,9 +125,7 @@ fn Outcome.was_told_to_have(self, names: [Path]) -> Bool {
   })
 }
 
-test "reversing a wave and trying it again brings back nothing that's deleted, unasked" (
-  seed: Int,
-) {
+fn expect_nothing_back(seed: Int) {
   for Attempt { wave, current, undone, again } in attempts(seed) {
     (earlier, renamings) = (wave.deleted_earlier(), undone.content.renamings(wave.renamings))
     replaced = wave.given_back(undone.content.config, renamings)
@@ -140,7 +138,7 @@ test "reversing a wave and trying it again brings back nothing that's deleted, u
 
       if paths.is_within(place, replaced) { continue }
 
-      // So is the site's own setting, if a conflict now stops the rename that had replaced it.
+      // The site's own setting is there, if a conflict now stops the rename that had replaced it.
       is_stopped = again.skipped.join([]).any(rename => place.starts_with(rename.to))
       if is_stopped
           and wave.before.config.at(place) is not none
@@ -166,6 +164,16 @@ test "reversing a wave and trying it again brings back nothing that's deleted, u
       expect again.was_told_to_have(names) or (is_same and undone.was_told_to_have(names))
     }
   }
+}
+
+test "reversing a wave and trying it again brings back nothing that's deleted, unasked" (
+  seed: Int,
+) {
+  expect_nothing_back(seed)
+}
+
+test "nor does it in these seeds, where an item is kept from going back" {
+  expect_nothing_back(each(203, 593, 653, 922, 1130, 1285, 2189, 2886))
 }
 
 test "what a reversal was told to keep stays there, or goes back to where it was" (seed: Int) {
