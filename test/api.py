@@ -34,7 +34,7 @@ def call(token, method, route, *params, body=None, status=200):
     text = response.read()
     key = f"{method} {route}"
     slowest[key] = max(slowest.get(key, (0, 0)), (time.monotonic() - began, len(sent or "")))
-    assert response.status == status, (key, response.status, text[:300])
+    assert response.status in (status if isinstance(status, tuple) else [status]), (key, response.status, text[:300])
     return json.loads(text) if text else None
 
 

@@ -10,20 +10,24 @@ import time
 from api import PASSWORD, call, log_in, serving
 
 SITES = int(os.environ.get("SITES", 1))
+NAMES = [f"site-{i:03}" for i in range(SITES)]
 
 
-def there_and_back(first, second, renames, site, expected, conflicts=0, owned=()):
-    """Keeps the site's side of each open conflict, and edits each site before its wave is reversed."""
-    eve, names = log_in("eve"), [f"site-{i:03}" for i in range(SITES)]
+def set_up(first, second, renames, site, owned=()):
+    eve = log_in("eve")
     lead = call(eve, "POST", "/members", body={"name": "ann", "password": PASSWORD, "role": "lead"}, status=201)
-    ann = log_in("ann")
     call(eve, "POST", "/standards", body={"config": first}, status=201)
-    for name in names:
+    for name in NAMES:
         call(eve, "POST", "/sites", body={"name": name, "lead": lead["id"], "version": 1, "config": site}, status=201)
 
     sent = {"config": second, "renames": renames, "client_owned": list(owned)}
     call(eve, "POST", "/standards", body=sent | {"follows": 1}, status=201)
     assert call(eve, "GET", "/standards/2") == sent | {"version": 2}
+    return eve, log_in("ann")
+
+
+def commit(eve, ann):
+    """Keeps the site's side of each open conflict, and returns how many there were."""
     page, decided = {"next": ""}, 0
     while "next" in page:
         page = call(eve, "GET", "/rollouts/2/conflicts?limit=1000&from={}", page["next"])
@@ -31,19 +35,46 @@ def there_and_back(first, second, renames, site, expected, conflicts=0, owned=()
         call(eve, "POST", "/rollouts/2/decisions", body={"decisions": decisions}, status=204)
         decided += len(decisions)
 
-    assert decided == conflicts, decided
-    for name in names:
+    for name in NAMES:
         seen = {"fingerprint": call(ann, "GET", "/rollouts/2/sites/{}", name)["fingerprint"]}
         call(ann, "PUT", "/rollouts/2/sites/{}/approval", name, body=seen, status=204)
 
-    call(eve, "POST", "/rollouts/2/waves", body={"sites": names}, status=201)
-    for name in names:
+    call(eve, "POST", "/rollouts/2/waves", body={"sites": NAMES}, status=201)
+    return decided
+
+
+def edit(ann, expected, edited):
+    for name in NAMES:
         now = call(ann, "GET", "/sites/{}", name)
         assert now["config"] == expected
-        call(ann, "PUT", "/sites/{}/config", name, body={"revision": now["revision"], "config": expected | {"later": 1}})
+        call(ann, "PUT", "/sites/{}/config", name, body={"revision": now["revision"], "config": edited})
 
+
+def there_and_back(first, second, renames, site, expected, conflicts=0, owned=()):
+    """Edits each site before its wave is reversed."""
+    eve, ann = set_up(first, second, renames, site, owned)
+    assert commit(eve, ann) == conflicts
+    edit(ann, expected, expected | {"later": 1})
     call(eve, "POST", "/waves/1/reversal", body={})
-    assert call(ann, "GET", "/sites/{}", names[0])["config"] == site | {"later": 1}
+    assert call(ann, "GET", "/sites/{}", NAMES[0])["config"] == site | {"later": 1}
+
+
+def there_and_back_and_there_again(first, second, renames, edited):
+    """Each site also has the most items of its own. It has to end up as it was `edited`."""
+    own = {"own": items("o", range(20000))}
+    eve, ann = set_up(first, second, renames, first | own)
+    assert commit(eve, ann) == 0
+    edit(ann, second | own, edited | own)
+    decisions = {}
+    while asked := call(eve, "POST", "/waves/1/reversal", body={"decisions": decisions}, status=(200, 409)).get("conflicts"):
+        decisions |= {group["id"]: "keep_site" for group in asked}
+
+    commit(eve, ann)
+    assert by_id(call(ann, "GET", "/sites/{}", NAMES[0])["config"]) == by_id(edited | own)
+
+
+def by_id(config):
+    return {name: {item["id"]: item for item in v} if isinstance(v, list) else v for name, v in config.items()}
 
 
 def items(prefix, numbers, **fields):
@@ -130,6 +161,30 @@ def every_list_has_its_own_rename():
     there_and_back(lists("u", 1), lists("h", 1), renames, lists("u", 6), lists("h", 6))
 
 
+def every_old_name_is_used_again():
+    def settings(prefix, value, start=0):
+        return {f"{prefix}{i}": value for i in range(start, 4500)}
+
+    renames = [{"from": name, "to": "b" + name[1:]} for name in settings("a", 1)]
+
+    # The client deletes both of the first 2,000.
+    second, edited = settings("a", 2) | settings("b", 1), settings("a", 3, 2000) | settings("b", 1, 2000)
+    there_and_back_and_there_again(settings("a", 1), second, renames, edited)
+
+
+def every_old_id_is_used_again():
+    renames = [{"from": f"m[a{i}]", "to": f"m[b{i}]"} for i in range(3200)]
+    first, renamed = items("a", range(3200), u=1), items("b", range(3200), u=1)
+    second, edited = renamed + items("a", range(3200), u=2), renamed + items("a", range(0, 3200, 2), u=3)
+    there_and_back_and_there_again({"m": first}, {"m": second}, renames, {"m": edited})
+
+
+def every_old_field_is_used_again():
+    first, second = items("a", range(8000), u=1), items("a", range(8000), h=1, u=2)
+    edited = items("a", range(4000), h=1, u=3) + items("a", range(4000, 8000))
+    there_and_back_and_there_again({"m": first}, {"m": second}, [{"in": "m", "from": "u", "to": "h"}], {"m": edited})
+
+
 for check in [
     every_item_gets_a_new_id,
     every_item_is_kept_from_another_list,
@@ -141,6 +196,9 @@ for check in [
     every_item_has_the_field,
     the_items_have_the_longest_paths,
     every_list_has_its_own_rename,
+    every_old_name_is_used_again,
+    every_old_id_is_used_again,
+    every_old_field_is_used_again,
 ]:
     began = time.monotonic()
     with tempfile.TemporaryDirectory() as data, serving(data):
