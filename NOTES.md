@@ -1,16 +1,7 @@
 # Notes
 
-## Open questions
-- **Should `client_owned` settle a conflict in which `keep_site` costs the client something?** Here it
-  doesn't, since rules 1, 3 and 8 ask for someone's decision. Say that a client set `theme.color` to
-  red and added their own `brand.color`, and `theme.color` is renamed to that. `keep_site` would drop
-  the red, so the conflict stays open. Listing the path could instead count as that decision.
-- **Which path counts for a rename that's blocked in a skipped version?** Its conflict shows that
-  version's path, which a later version may rename. Here it's only settled if `client_owned` covers
-  both names. It could instead go by the last one alone.
-
 ## Rules that must always hold
-1. My client's customization is never lost unless someone explicitly decides to drop it.
+1. My client's customization is only dropped by a decision on a conflict that shows it.
 2. A customization follows its setting when the standard renames it.
 3. A setting or item that my client deleted doesn't come back unless someone decides that it should,
    or tells the site to forget it.
@@ -23,8 +14,10 @@
 8. A renamed item stays one item, with all that my client did to it. It's never doubled, dropped or
    brought back without a decision.
 9. A field's rename misses no item in its reach, unless a decision says so.
-10. My decision on a conflict always wins over `client_owned`.
+10. My decision on a conflict always wins over `client_owned`, which never takes away what I chose.
 11. `client_owned` settles no conflict outside its paths, or outside its own rollout.
+12. Reversing a wave and trying it again never brings back what my client deleted, or moves what I
+    chose to keep, without a decision.
 
 ## Other rules
 - Engineers decide conflicts, once for the whole group. Each lead then approves or doesn't.
@@ -33,31 +26,48 @@
   `keep_site` would:
   - drop a value, an addition or an order of the client's that the kept place doesn't have too;
   - drop an item that one of the wave's versions renames;
-  - leave out a returning setting in which an engineer has chosen the standard's side of a conflict;
+  - take away anything that a decision on another conflict chose, on either side and in any of the
+    wave's versions, or stop a rename that one chose to make;
   - keep a setting that a rename has put where the client deleted one.
+- A rename that's blocked in a skipped version is only settled if `client_owned` covers both that
+  version's path and the last one.
 - `client_owned` does settle a blocked rename that only drops the standard's values, whatever the
   client deleted among them. That includes a list whose items have no renames of their own, and a
-  field's rename, since no item is left with the old name.
+  field's rename, since no item is left with the old name. It may be a whole group.
 - If a conflict is settled for some of a group's sites and open for others, the group has no `choice`.
-- A lead may see that their own conflict is already decided, though not for whose site.
+- A lead may see that their own conflict is already decided, and by whom, though not for whose site.
 - A reversal keeps the edits made since its wave. If one conflicts with going back, the reversal
   waits for an engineer's decision.
-- A value that equals its standard's is no customization, and follows the standard from then on.
+- A reversal takes nothing back into a place that the site lacked before the wave, unless it's been
+  edited since. Only then does it ask about a deleted item that would come back with it.
+- A reversed site also remembers the deletions that only a later version has a path for. They wait
+  for that version, or for one that replaces it. An edit with `forget_deleted` forgets them.
+- If a rename had replaced a setting, a reversal gives that one back, even if the client has deleted
+  what replaced it. Unless it's customized, the next wave asks before anything is put there.
+- A reversal's `keep_site` at a deleted setting drops what was to be renamed back to it. That's then
+  deleted too, so the next wave doesn't bring it.
+- What a client undid by hand after a wave is no customization once that's reversed, so the next
+  wave changes it again.
+- A value that equals its standard's is no customization, and follows the standard from then on,
+  even at a `client_owned` path.
 - At the limit on deletions, the edit is refused. Nothing is forgotten unasked.
 - A rename of one item's field doesn't reach other items, such as the client's own. A rename with
   `in` does.
 - Two conflicts are identical if their path, kind and all three sides are. A decision holds for any
-  site that has that conflict in that rollout, now or later.
+  site that has that conflict in that rollout, now or later, and even after a reversal.
 - To treat one site in a group differently, commit the others and then change the decision.
 - Deciding a blocked rename can uncover another conflict. Deciding a conflict inside a setting that a
   rename brings back can change what would come back, which is then asked about again.
 - A place that's kept from a rename gets none of that wave's changes, except to the settings that a
   later version's renames move into it or out of it.
 - An approval lapses if the site is edited or reassigned, its merged result changes, or its lead is
-  disabled. A reversal needs no approval, and its sites have to be approved again.
+  disabled. If only a decision had changed the result, changing it back restores the approval. A
+  reversal needs no approval, and its sites have to be approved again.
 - Engineers can't be leads. They can edit any site directly, on a client's behalf.
-- An engineer chooses a new member's first password, so the member should change it.
+- An engineer chooses a new member's first password, so the member should change it. Engineers are
+  trusted not to act as a lead whom they've added.
 - A site may skip versions, and follows the renames of each. Its waves are reversed last to first.
+  A new item of a skipped version is only asked about under the id that it ends up with.
 - A reversal takes back only the renames that its wave made in that site. A wave that was saved
   without that record is taken to have made them all.
 - A reversal's decisions have to fit in one request, which is about 20,000 of them. With more
@@ -102,4 +112,7 @@
   written, so 1.0 isn't 1. A null is a value, and not a deletion.
 - A list in which only some items have an id, or two have the same one, is refused.
 - Sites can't be deleted, and every wave's copies of its sites are kept.
-- A merge can leave a site over the size of a request. Its next edit then has to bring it under.
+- A merge can leave a site over the size or the depth of a request. Its next edit then has to bring
+  it under.
+- A rollout's statuses and conflicts are worked out for all of its sites on each request, which fails
+  if that takes too long.

@@ -71,15 +71,31 @@ at its path. It's decided as `keep_site` or `take_standard`.
 | `both_reordered` | They put a list in different orders |
 | `item_returns` | The merge would add an item to a list, and the site remembers a deleted item with that id, from any list. So unrelated items that share an id are asked about too |
 | `setting_returns` | The merge would bring back a setting that the client once deleted, and no conflict at or around it shows that. `keep_site` leaves out all that `standard` shows, including any settings in `renamed_from` that moved there |
-| `rename_blocked` | The client customized the place that the settings in `renamed_from` move to, or it's a new item with an id that they once deleted. `keep_site` keeps that place and drops those settings. `take_standard` puts them there, with the client's values, as `standard` shows. If one moves into another, `altered` shows what the client had in that other. An item's rename is also blocked if the client deleted an item with its new id or at its new path, or moved it within a list that it's leaving. `keep_site` doesn't drop an item, which stays in its old list as the client's own |
+| `rename_blocked` | The client customized the place that the settings in `renamed_from` move to, or it's a new item with an id that they once deleted. `keep_site` keeps that place and drops those settings. `take_standard` puts them there, with the client's values, as `standard` shows. `altered` shows what the client had in any of them that `standard` doesn't show whole, as when one moves into another. An item's rename is also blocked if the client deleted an item with its new id or at its new path, or moved it within a list that it's leaving. `keep_site` doesn't drop an item, which stays in its old list as the client's own |
+
+**If a client has already made a setting's rename themselves, answer `keep_site`.** That's a
+`rename_blocked` with no `standard`. They deleted the old setting, so `take_standard` moves that
+deletion to the new name, and the setting is gone.
 
 A standard may list the settings and items that belong to the clients, as in
 `"client_owned":["brand.color"]`. In that version's rollout, a conflict at or inside one of them is
 settled as `keep_site`. It's listed with that `choice` and no `decided_by`, isn't open, and can still
 be decided either way. One at something that only contains such a path isn't settled. Nor is one in
-which `keep_site` would drop a customization or a renamed item, or bring back a deleted setting, since
-those need someone's decision (see NOTES.md). The next standard doesn't inherit the list, and a
-reversal doesn't use it. A path that isn't in the new standard gets 400 `bad_path`.
+which `keep_site` would drop a customization or a renamed item, bring back a deleted setting, or take
+away what a decision on another conflict chose (see NOTES.md). The next standard doesn't inherit the
+list, and a reversal doesn't use it. A path that isn't in the new standard gets 400 `bad_path`.
+
+## Trying a reversed wave again
+
+A version can rename a path and also use the old one, as when `phone` becomes `fax` and there's a new
+`phone`. The version before it has just one name for the two, so a reversed site remembers which it has.
+- If the client deleted the new `phone`, the next wave asks before that's back.
+- If the reversal kept their new `phone`, that rename isn't made in that site. `phone` stays where it
+  is, and `fax` arrives from the standard as a new setting. Items and their fields go the same way.
+
+**What's at a kept place stays at that place, however it's edited before the next wave.** An edit
+there always counts as one of the new setting. Only a site that's edited until it has no
+customizations at all simply becomes the new standard.
 
 ## Routes
 
@@ -98,7 +114,7 @@ Send the login's token as a bearer token. A lead only sees their own sites. An e
 | `DELETE /standards/:version` | engineer | withdraws the latest, if no site is on it |
 | `POST /sites` | engineer | `name`, `lead`, its starting `version`, and `config` if it's already customized |
 | `GET /sites`, `GET /sites/:name` | everyone | the second has its `config`, `customizations` and `deleted_items`, and the `deleted_settings` that aren't inside a deleted setting or item |
-| `PUT /sites/:name/config` | everyone | the current `revision`, and the whole `config`. With `"forget_deleted": true`, the site forgets each deleted setting or item that its standard doesn't have |
+| `PUT /sites/:name/config` | everyone | the current `revision`, and the whole `config`. With `"forget_deleted": true`, the site's deletions become just what it lacks of its standard |
 | `PUT /sites/:name/lead` | engineer | `lead` |
 | `GET /rollouts/:version` | everyone | each site's status: `needs_decisions`, `needs_approval`, `approved` or `done` |
 | `GET /rollouts/:version/conflicts` | everyone | the groups, with their sites. It takes `?limit=`, and `?from=` with a page's `next`. A page ends early at 16 MiB |
@@ -110,13 +126,52 @@ Send the login's token as a bearer token. A lead only sees their own sites. An e
 | `POST /waves/:wave/reversal` | engineer | `{}`. If later edits conflict, a 409 lists a page of those that are undecided, and you send all the `decisions` so far |
 
 There can be 500 sites, and 100 in a wave. A standard's request may be 256 KiB and a site's 512 KiB,
-with 32 levels and 200 bytes in a name. A site of that size takes about 0.1 s to merge, and other
-writes wait while a wave is merged. With 5,000 renamed items in its one list it takes up to 0.5 s, and
-a request has 60 s of CPU time for all of its sites.
+with 32 levels and 200 bytes in a name. A site of that size takes about 0.1 s to merge if nothing is
+renamed, and renamed items can take far longer (see below). Other writes wait while a wave is merged.
 
 A site remembers 8 MiB of paths, for its deleted settings and items and all that was inside them,
 counting 32 more bytes for each name or id. That's about 70,000 like `menus.main[home]`. An edit that
 needs more gets 409 `too_many_deleted`.
+
+## Known limits
+
+These are bugs. REVIEWS.md has the inputs of the first four.
+- **Reversing a wave that skipped a version can cost a client's setting or their later edit.** If a
+  setting passed through a place that the site kept as its own, and was edited afterwards, the
+  reversal's conflict at that place can only keep one of the two.
+- **A dropped item can come back as a stub, if the site skips a version.** If `keep_site` drops a renamed
+  list, and a later version renames a setting into one of its items, that item arrives unasked with
+  just that setting.
+- **Renumbering a list can take minutes.** If each item gets its neighbor's id, up or down, and the
+  client has an item in the way of the last, one site takes seconds with 800 items and over a minute
+  with 2,500. So can a reversal.
+- **`forget_deleted` can record deletions that nobody made.** It counts whatever the site lacks of its
+  standard, including what `keep_site` dropped, and a reversal then asks before giving that back.
+- **An item that a client moves by hand can confuse a second try.** If the first wave or its reversal
+  and the next wave don't agree that it's the same item, what was deleted or kept in it can be back or
+  moved, unasked.
+
+These are by design, and can cost you something.
+- **`client_owned` can drop a whole group of the standard's settings.** If `theme` is renamed to a
+  listed `brand`, and a client has their own `brand.logo`, their site gets nothing of `theme`.
+- **A client's value is lost once a standard happens to equal it.** It then follows the next standard
+  with no conflict, even at a `client_owned` path.
+- **A wave can leave a site too large or too deep to edit.** Every edit gets 413 or 400 until one brings
+  it under 512 KiB and 32 levels.
+- **The largest rollouts can't be listed.** With 500 of the largest sites and 5,000 renamed items,
+  `GET /rollouts/:version` gives 504 after five minutes.
+- **A lead can test a guess at another client's value.** If they give their own site that value, its
+  conflict shows the `decided_by` of the other site's decision.
+- **An engineer can approve any site,** by adding a lead whose password they know and assigning the
+  site to them. `GET /waves` names that lead as the approver.
+- **A client who undoes a wave by hand loses that** if the wave is reversed and tried again, with no
+  conflict.
+- **An old decision can drop a newer edit.** If `take_standard` gave up a value and the client sets it
+  again, a reversal keeps it, and the next wave drops it by that same decision.
+- **A lapsed approval can come back.** Change a decision and change it back, and the site is `approved`
+  again, though its lead saw nothing to withdraw in between.
+- **Skipping a version can bring a deleted item back under a new id,** with no conflict. That's if one
+  version puts it in another list without a rename, and the next renames it there.
 
 ## How sure it is
 
@@ -124,12 +179,14 @@ needs more gets 409 `too_many_deleted`.
 - A site with no customizations, and no deletions that it remembers, becomes exactly the new standard,
   with nothing to decide.
 - Every value that a client set ends up under its setting's new name, through the renames of any
-  number of versions, including those of items. It can only be lost in two ways:
+  number of versions, including those of items, and apart from any that a reversal has stopped in
+  that site. It can only be lost in two ways:
   - A conflict at or around one of its names is decided as `take_standard`.
   - A conflict has it, or something around it, in `renamed_from`, and isn't decided as `take_standard`.
-- If nothing is renamed, whatever the client deleted stays away, unless a conflict at or around it is
-  decided as `take_standard`. So does any new item with a deleted one's id. The site goes on
-  remembering a deletion for as long as it's missing.
+- If nothing is renamed, and no reversal has left the site anything for a later version, whatever the
+  client deleted stays away, unless a conflict at or around it is decided as `take_standard`. So does
+  any new item with a deleted one's id. The site goes on remembering a deletion for as long as it's
+  missing.
 
 **Proved, of a reversal**
 - A site that hasn't been edited gets back the configuration that it had and the deletions that it
@@ -147,9 +204,8 @@ just what it removed and what was deleted before, apart from what it put back.
   someone's decision or it came up in a skipped version.
 
 That the right conflicts are marked is only tested, and so it isn't proved that `client_owned` never
-drops a client's value. Nor is it proved that a decision keeps its effect when another conflict is
-settled, and REVIEWS.md has a case where it doesn't. Skipped versions, and using the right version's
-list, are only tested too.
+drops a client's value, or never takes away what a decision chose. Skipped versions, and using the right
+version's list, are only tested too.
 
 **Where those proofs stop.** They're about configurations in memory, and what a client set means a
 value that differs from the site's standard. These are only tested:
@@ -157,9 +213,9 @@ value that differs from the site's standard. These are only tested:
 - a value whose path has a name that a rename with `in` is from or to;
 - a value in an item that the client had moved already, and finding those items;
 - deletions across renames, and that a renamed item isn't doubled or dropped;
+- all that a reversed site remembers for its next wave, including which renames are stopped;
 - that a customized site gets the standard's changes at all;
-- which conflicts share a decision, and that a conflict shows all that it would drop (REVIEWS.md has
-  a case where it doesn't);
+- which conflicts share a decision, and that a conflict shows all that it would drop;
 - reading and writing JSON, and giving the merge the right versions.
 
 **Proved, of who can do what**
@@ -180,7 +236,7 @@ value that differs from the site's standard. These are only tested:
 - A wave or a reversal is an engineer's, and changes the version of all of its sites.
 - An edit doesn't add to a site's deletions beyond their limit.
 
-**Tested**
+**Tested,** with cases that don't reach the bugs under "Known limits"
 - With generated histories of a site, which have edits, several standards, waves that skip versions
   or don't, reversals, and a random decision for each conflict:
   - Deletions follow renames. A deleted setting stays away, and a deleted item stays out of every
@@ -197,9 +253,14 @@ value that differs from the site's standard. These are only tested:
     values stay in their item.
   - One version's rename of a field reaches the client's values in just the items that it should.
   - Where nothing conflicts, skipping versions gives the same values as taking each.
-  - A reversal takes an edit back to where its value was.
+  - A reversal takes an edit back to where its value was, and asks nothing about an addition where
+    neither side of its wave has anything.
+  - However many renames a client is in the way of, a value is only dropped by a conflict that shows it.
+- With generated waves that use renamed paths again, and are edited, reversed and tried again: nothing
+  that's deleted is back unasked, and what the reversal kept isn't moved to another setting.
 - With those histories and reorganizations, where the clients own every path: settling loses no
   client's value, drops no item that's theirs or is renamed, and brings back nothing that they deleted.
+  What a decision chose is only missing if a conflict that isn't settled shows it.
 - With generated lists: items that a client reordered keep that order. Renames into a list's items
   don't change it, even if they're blocked, and nor do new ids.
 - By examples: identical conflicts are grouped, and a site that was saved without its deleted
@@ -207,4 +268,4 @@ value that differs from the site's standard. These are only tested:
 - On the whole server: races, crashes and disk faults in a wave, each route with another lead's
   sites, and that nothing done to those changes what a lead is told. test/largest.py runs the
   largest sites, and slow/most_sites.sh runs 500 of them. test/limits.py runs the most deletions
-  and the largest conflicts, and test/menus.py the most renames and `client_owned` paths.
+  and the largest conflicts, and test/menus.py the most renames, second tries and `client_owned` paths.

@@ -1,5 +1,8 @@
 # Reviews
 
+Of the bugs below, the first review's 2, 4 and 5 and the second's 3 remain, as README.md's known limits.
+The others are fixed. The owner has settled all ten questions as built, and NOTES.md has their rules.
+
 ## 2027-01-08, of 46cd076
 
 I read the code, and tried the built server:
