@@ -151,8 +151,6 @@ fn keep_out(edit pair: Pair, start: Pair, all: Renaming, kept: [Rename]) {
   var plain = Pair { base: start.base, site: start.base }
   plain.rename(all, Doubts {}, Map())
   for Rename { from, to } in kept {
-    invariant loses_nothing(old pair, pair)
-
     item = plain.base.at(to) else start.site.at(from) else panic("the site has the item")
     _ = pair.base.detach(to)
     count_as_deleted(edit pair, to, item)

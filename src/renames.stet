@@ -463,7 +463,6 @@ pub fn Pair.drop_plain(edit self, place: [Step]) {
   prove every inner: Path { stays(old self, self, inner) } by {
     if place.is_prefix_of(inner) {
       tree.found_in_parts(old @site, place, inner)
-      tree.found_in_parts(old @base, place, inner)
       tree.equal_values(found_at(old @site, place), found_at(old @base, place), inner[place.size..])
     }
   }
@@ -527,7 +526,6 @@ fn Pair.land(edit self, all_moving: [Moving], doubts: Doubts, decisions: Decisio
 
   var blocked = Map<Path, List<Moving>>()
   for at, moving in all_moving {
-    invariant goes_on(old self, self, decisions)
     invariant every done in all_moving[..at] {
       has_landed(self, done, decisions) or is_waiting(SpecMap.of(blocked), done)
     }

@@ -86,11 +86,7 @@ pub fn Retry.disown(self, edit pair: Pair, renamings: [Renaming], standard: Node
     reused += in_all(pair.base.at(first), pair.site.at(first), standard.at(last), first)
   }
 
-  for place in reused {
-    invariant loses_nothing(old pair, pair)
-
-    _ = pair.base.detach(place)
-  }
+  for place in reused { _ = pair.base.detach(place) }
 }
 
 // Once the renames are made, takes out what the site has at a deleted path only because an older
@@ -99,11 +95,7 @@ pub fn Retry.clear_deleted(self, edit pair: Pair) {
   claim loses_nothing(old pair, pair)
   claim if @deleted.is_empty() { identical(pair, old pair) }
 
-  for place in @deleted {
-    invariant loses_nothing(old pair, pair)
-
-    pair.drop_plain(place)
-  }
+  for place in @deleted { pair.drop_plain(place) }
 }
 
 // The old paths that `renaming` takes to any of `places` without a rename of their own.
