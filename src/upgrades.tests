@@ -540,13 +540,22 @@ test "in any history, what a client deleted is still missing unless someone chos
   }
 }
 
+// A reversal kept another setting at `place`, so the starting version's isn't the one that's there.
+fn Wave.is_kept_place(self, place: [Step]) -> Bool {
+  for at, name in @trail(place)[..@renamings.size] {
+    if paths.is_within(name, retries.of_version(@before.retries, at).unmade) { return true }
+  }
+
+  false
+}
+
 test "in any history, a client's list or group in a value's place isn't added to unasked" (
   seed: Int,
 ) {
   for wave in histories.waves(seed) {
     for _, place in value_paths(wave.base) {
       own = wave.before.config.at(place) else continue
-      if own is :value(_) { continue }
+      if own is :value(_) or wave.is_kept_place(place) { continue }
       is_asked = wave.outcome.raised.any(raised => {
         around = raised.conflict.renamed_from + [raised.conflict.path]
         wave.trail(place).any(stop => around.any(start => is_within(stop, start)))
