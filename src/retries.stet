@@ -146,7 +146,7 @@ pub fn remember(edit outcome: Outcome, legs: [Leg], before: Content, gone: [Path
   config = outcome.content.config
 
   // Each deletion goes back as far as it has a path. The reversal took the others to wrong ones.
-  var named = gone + displaced(retries, legs, before), misnamed = List<Path>()
+  var named = gone + displaced(retries, legs, before, config), misnamed = List<Path>()
   for at, leg in reverse legs {
     edit retry = retries[at]
     places = once_each(of_version(before.retries, at).deleted + named)
@@ -175,7 +175,7 @@ pub fn remember(edit outcome: Outcome, legs: [Leg], before: Content, gone: [Path
 
   if legs.size > 1 and not outcome.raised.is_empty() {
     edit last = retries[legs.size - 1]
-    last.deleted = once_each(last.deleted + in_renamed_items(gone, legs))
+    last.deleted = once_each(last.deleted + in_renamed_items(gone, legs, config))
   }
 
   wrong = Set.of(misnamed)
@@ -186,20 +186,24 @@ pub fn remember(edit outcome: Outcome, legs: [Leg], before: Content, gone: [Path
   outcome.content.retries = trimmed(joined(earlier, retries) + beyond)
 }
 
-// Those of `places` that are in items, and were renamed. After a conflict about an item, one
-// version's renames may not take it to where the next one's would find it.
-fn in_renamed_items(places: [Path], legs: [Leg]) -> List<Path> {
-  firsts = followed(upgrades.backward(legs.map(leg => leg.made)), places)
+// Those of `places` that are in items, were renamed, and aren't back in `config`. After a conflict
+// about an item, one version's renames may not take it to where the next one's would find it.
+fn in_renamed_items(places: [Path], legs: [Leg], config: Node) -> List<Path> {
+  made = legs.map(leg => leg.made)
+  firsts = followed(upgrades.backward(made), places)
+  lasts = followed(made, firsts)
   var found = List<Path>()
   for nth, place in places {
+    if lasts[nth] == place and config.at(firsts[nth]) is not none { continue }
     if firsts[nth] != place and place.any(step => step is :item(_)) { found.push(place) }
   }
 
   found
 }
 
-// The last paths of what was deleted `before` the wave, if it needs a rename that `retries` stop.
-fn displaced(retries: [Retry], legs: [Leg], before: Content) -> List<Path> {
+// The last paths of what was deleted `before` the wave, if it needs a rename that `retries` stop,
+// or is among the held fields and isn't back in `config`.
+fn displaced(retries: [Retry], legs: [Leg], before: Content, config: Node) -> List<Path> {
   if retries.all(retry => retry == Retry {}) { return [] }
 
   var by_wave = copy before.deleted, by_retry = copy before.deleted, in_held = Set<Int>()
@@ -208,7 +212,8 @@ fn displaced(retries: [Retry], legs: [Leg], before: Content) -> List<Path> {
     by_wave = leg.all.follow(by_wave) + awaited
     by_retry = retries[at].apply_to(leg.all).follow(by_retry) + awaited
     for nth, place in by_wave {
-      if paths.is_within(place, retries[at].fields.places) { in_held.add(nth) }
+      is_back = nth < before.deleted.size and config.at(before.deleted[nth]) is not none
+      if not is_back and paths.is_within(place, retries[at].fields.places) { in_held.add(nth) }
     }
   }
 
@@ -236,10 +241,9 @@ fn held_back(outcome: Outcome, legs: [Leg], before: Content) -> List<Retry> {
 
     // An item that's kept from going back stays as the wave left it.
     var spared = outcome.detours.get(turn)?.spared else Set()
-    for Rename { from, .. } in stopped {
-      if not paths.is_item(from) { continue }
-      spared.extend(leg.all.fields.unreached(config.at(from), from))
-      kept.push(from)
+    for item in staying_items(stopped) {
+      spared.extend(leg.all.fields.unreached(config.at(item), item))
+      kept.push(item)
     }
 
     start = outcome.raised_before.get(turn) else outcome.raised.size
@@ -305,10 +309,15 @@ fn kept_places(outcome: Outcome, made: [Renaming]) -> List<Path> {
   for turn, count in outcome.raised_before {
     undone = back[turn].starting_from(outcome.detours[turn].ahead).without(outcome.skipped[turn])
     places = undone.follow_all_within(places + kept_among(outcome.raised[seen..count]))
+      + staying_items(outcome.skipped[turn])
     seen = count
   }
 
   places + kept_among(outcome.raised[seen..])
+}
+
+fn staying_items(stopped: [Rename]) -> List<Path> {
+  stopped.map(back => back.from).filter(from => paths.is_item(from))
 }
 
 fn kept_among(raised: [Raised]) -> List<Path> {

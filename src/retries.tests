@@ -173,7 +173,7 @@ test "reversing a wave and trying it again brings back nothing that's deleted, u
 }
 
 test "nor does it in these seeds, where an item is kept from going back" {
-  expect_nothing_back(each(203, 593, 653, 922, 1130, 1285, 2189, 2886))
+  expect_nothing_back(each(203, 593, 653, 713, 922, 1130, 1285, 2189, 2886, 3032, 4520))
 }
 
 test "what a reversal was told to keep stays there, or goes back to where it was" (seed: Int) {
