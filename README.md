@@ -147,9 +147,9 @@ These are bugs. REVIEWS.md has the inputs of the first four.
   with 2,500. So can a reversal.
 - **`forget_deleted` can record deletions that nobody made.** It counts whatever the site lacks of its
   standard, including what `keep_site` dropped, and a reversal then asks before giving that back.
-- **An item that a client moves by hand can confuse a second try.** If the first wave or its reversal
-  and the next wave don't agree that it's the same item, what was deleted or kept in it can be back or
-  moved, unasked.
+- **A second try can mistake one item for another.** That takes an item that the client moved by hand, or
+  a wave that skips versions and keeps an item where a later one renames another. What was deleted at
+  that item's path can then be back unasked.
 
 These are by design, and can cost you something.
 - **`client_owned` can drop a whole group of the standard's settings.** If `theme` is renamed to a
