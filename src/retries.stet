@@ -156,19 +156,10 @@ pub fn remember(edit outcome: Outcome, legs: [Leg], before: Content, gone: [Path
     // The reversal has given back whatever a deleted setting's rename had replaced.
     rivals = Set.of(namesakes(again[at], places)).difference(Set.of(older)).keys()
     contested = Set.of(again[at].follow(held_by(config, again[..at], rivals).keys()))
-
-    // The next wave may also make the renames that this one didn't.
-    every_rename = Renaming { paths: leg.own.paths + leg.ahead, fields: copy leg.own.fields }
-    by_all = retry.apply_to(every_rename).follow(older)
-
-    // Nor will it see that the client made a move, if it doesn't make that one.
-    is_blind = leg.ahead.any(move => retry.unmade.has(move.from))
-    by_written = retry.apply_to(if is_blind { copy leg.all } else { every_rename }).follow(older)
+    missed = leg.missed(retry, older, places)
     (named, misnamed) = ([], leg.made.inverse().follow(misnamed))
     for nth, place in places {
-      strays = by_all[nth] != place or by_written[nth] != place
-      is_held = paths.is_within(place, retry.fields.places)
-      if strays or is_held or contested.has(place) { retry.deleted.push(place) }
+      if missed.has(place) or contested.has(place) { retry.deleted.push(place) }
       if by_made[nth] == place { named.push(older[nth]) } else { misnamed.push(older[nth]) }
     }
   }
@@ -184,6 +175,24 @@ pub fn remember(edit outcome: Outcome, legs: [Leg], before: Content, gone: [Path
   earlier = without_deleted(before.retries.first_items(legs.size))
   beyond = joined(after(before.retries, legs.size), later)
   outcome.content.retries = trimmed(joined(earlier, retries) + beyond)
+}
+
+// Those of `places` that the next wave may not reach from their `older` paths, given `retry`.
+fn Leg.missed(self, retry: Retry, older: [Path], places: [Path]) -> Set<Path> {
+  // It may also make the renames that this wave didn't.
+  var ways: List<Renaming> = [Renaming { paths: @own.paths + @ahead, fields: copy @own.fields }]
+
+  // If it leaves out a move that the client had made, it won't see that they have.
+  if @ahead.any(move => retry.unmade.has(move.from)) { ways.push(@all) }
+
+  var found = Set.of(places.filter(place => paths.is_within(place, retry.fields.places)))
+  for way in ways {
+    for nth, newer in retry.apply_to(way).follow(older) {
+      if newer != places[nth] { found.add(places[nth]) }
+    }
+  }
+
+  found
 }
 
 // Those of `places` that are in items, were renamed, and aren't back in `config`. After a conflict
