@@ -3,21 +3,14 @@ import json
 import tasks
 import server/access_test { Customer }
 import server/request_search
-import server/scenarios { Reply, TestClient, anonymous, as_user, kill, start }
+import server/scenarios { Reply, TestClient, anonymous }
+import ./scenes/requests {
+  add_member, add_site, approve, approve_seen, commit, config_of, customize, decide, decisions_body,
+  edit_body, log_in, preview, reassign, restart, reverse_wave, submit,
+}
 
 fn with_server(scene: fn()) {
   scenarios.run(main, settings: ["ENGINEER_NAME=eve", "ENGINEER_PASSWORD=eve password"], scene)
-}
-
-fn log_in(name: Str) -> TestClient {
-  as_user(name)
-    .with_login(anonymous().post("/login", "name={name}&password={name}+password", :form))
-}
-
-// Returns the new member's id.
-fn add_member(eve: TestClient, name: Str, role: Str = "lead") -> Text {
-  member = json.object().put("name", name).put("password", "{name} password").put("role", role)
-  eve.post("/members", member.finish()).text_at("id")
 }
 
 test "only engineers add and disable people" with scenarios {
@@ -67,8 +60,7 @@ test "an engineer's standards are numbered, even across a crash" with scenarios 
     eve = log_in("eve")
     expect anonymous().post("/standards", `{"config":{}}`).status() == 401
     expect eve.post("/standards", `{"config":{}}`).int_at("version") == 1
-    kill()
-    start([])
+    restart()
     expect eve.post("/standards", `{"follows":1,"config":{}}`).int_at("version") == 2
   })
 }
@@ -80,8 +72,7 @@ test "a standard is checked, and reads back after a crash" with scenarios {
     expect refused.status() == 400 and refused.text_at("field") == "config.menu[a]"
 
     expect eve.post("/standards", `{"config":{"menu":[{"id":"b"},{"id":"a"}]}}`).status() == 201
-    kill()
-    start([])
+    restart()
     expect eve.get("/standards/1").json_at("config") == `{"menu":[{"id":"b"},{"id":"a"}]}`
     expect eve.get("/standards/2").status() == 404
   })
@@ -115,33 +106,6 @@ fn set_up_team() -> Team {
   }
 
   Team { eve, ann: log_in("ann"), bo: log_in("bo"), ann_id, bo_id }
-}
-
-fn add_site(eve: TestClient, name: Str, lead: Str, version: Int = 1) -> Reply {
-  eve.post(
-    "/sites",
-    json.object().put("name", name).put("lead", lead).put("version", version).finish(),
-  )
-}
-
-fn edit_body(revision: Int, config: Str) -> Text {
-  `{"revision":` + "{revision}," + `"config":` + config + `}`
-}
-
-fn config_of(client: TestClient, site: Str) -> Text {
-  client.get("/sites/{site}").json_at("config")
-}
-
-// Edits a site by replacing some of its JSON.
-fn customize(client: TestClient, site: Str, text: Str, replacement: Str) {
-  current = client.get("/sites/{site}")
-  config = current.json_at("config").replace(text, replacement)
-  expect client.put("/sites/{site}/config", edit_body(current.int_at("revision"), config)).status()
-    == 200
-}
-
-fn reassign(eve: TestClient, site: Str, lead: Str) -> Reply {
-  eve.put("/sites/{site}/lead", json.object().put("lead", lead).finish())
 }
 
 test "a site starts as its standard, and its lead customizes it" with scenarios {
@@ -222,13 +186,9 @@ fn set_up_rollout() -> Team {
   team
 }
 
-fn decisions_body(id: Str, choice: Str) -> Text {
-  json.object().object("decisions", json.object().put(id, choice)).finish()
-}
-
 fn decide_first(eve: TestClient, choice: Str) {
   id = eve.get("/rollouts/2/conflicts").text_at("conflicts.0.id")
-  expect eve.post("/rollouts/2/decisions", decisions_body(id, choice)).status() == 204
+  expect decide(eve, id, choice).status() == 204
 }
 
 test "identical conflicts are grouped, and an engineer decides them once" with scenarios {
@@ -241,9 +201,9 @@ test "identical conflicts are grouped, and an engineer decides them once" with s
         + `"kind":"both_changed","base":"blue","site":"red","standard":"navy","sites":["acme","bolt"]}]}`
     expect ann.get("/rollouts/2/conflicts").json_at("conflicts.0.sites") == `["acme"]`
 
-    expect ann.post("/rollouts/2/decisions", decisions_body(id, "keep_site")).status() == 403
-    expect eve.post("/rollouts/2/decisions", decisions_body("x", "keep_site")).status() == 409
-    expect eve.post("/rollouts/3/decisions", decisions_body(id, "keep_site")).status() == 404
+    expect decide(ann, id, "keep_site").status() == 403
+    expect decide(eve, "x", "keep_site").status() == 409
+    expect decide(eve, id, "keep_site", version: 3).status() == 404
     decide_first(eve, "take_standard")
     expect ann.get("/rollouts/2/conflicts").text_at("conflicts.0.choice") == "take_standard"
 
@@ -277,19 +237,6 @@ test "pages of conflicts have every group once, with all of its sites" with scen
     expect shades.sorted() == List.filled_by(5, i => "shade {i}")
     expect eve.get("/rollouts/2/conflicts?from=zz").status() == 400
   })
-}
-
-fn preview(client: TestClient, site: Str, version: Int = 2) -> Reply {
-  client.get("/rollouts/{version}/sites/{site}")
-}
-
-fn approve_seen(client: TestClient, site: Str, seen: Reply, version: Int = 2) -> Reply {
-  body = json.object().put("fingerprint", seen.text_at("fingerprint")).finish()
-  client.put("/rollouts/{version}/sites/{site}/approval", body)
-}
-
-fn approve(lead: TestClient, site: Str, version: Int = 2) {
-  expect approve_seen(lead, site, preview(lead, site, version), version).status() == 204
 }
 
 // Of acme, apex and bolt.
@@ -343,10 +290,6 @@ test "an approval lapses when what it was given for changes" with scenarios {
       expect approve_seen(ann, "acme", seen).text_at("error") == "stale"
     }
   })
-}
-
-fn commit(client: TestClient, sites: List<Text>, version: Int = 2) -> Reply {
-  client.post("/rollouts/{version}/waves", json.object().put("sites", sites).finish())
 }
 
 fn set_up_approved(choice: Str = "keep_site") -> Team {
@@ -423,10 +366,6 @@ test "whatever fails, a wave is all or nothing, and a retry doesn't repeat it" w
     expect commit(eve, ["acme", "apex", "bolt"]).int_at("wave") == 1
     expect statuses(eve) == "done done done" and eve.get("/waves").int_at("waves.size") == 1
   })
-}
-
-fn reverse_wave(client: TestClient, wave: Int, body: Str = `{}`) -> Reply {
-  client.post("/waves/{wave}/reversal", body)
 }
 
 test "reversing a wave gives back what its sites had, even what was decided away" with scenarios {
@@ -541,15 +480,14 @@ test "a reversal only takes back the renames that its wave made" with scenarios 
     customize(ann, "acme", `"color"`, `"brand":{"color":"own"},"color"`)
     submit_second(eve)
     id = preview(ann, "acme").text_at("conflicts.0.id")
-    expect eve.post("/rollouts/2/decisions", decisions_body(id, choice)).status() == 204
+    expect decide(eve, id, choice).status() == 204
     approve(ann, "acme")
     expect commit(eve, ["acme"]).status() == 201
 
     // What counts is the decision that the wave was committed under.
-    expect eve.post("/rollouts/2/decisions", decisions_body(id, later_choice)).status() == 204
+    expect decide(eve, id, later_choice).status() == 204
     customize(ann, "acme", ann.get("/sites/acme").text_at("config.brand.color"), "teal")
-    kill()
-    start([])
+    restart()
     refused = reverse_wave(eve, 1)
     if choice == "take_standard" {
       body = decisions_body(refused.text_at("conflicts.0.id"), "keep_site")
@@ -572,7 +510,7 @@ test "a deletion outlasts a standard that drops the item, and a reversal" with s
     expect preview(ann, "acme", version: 3).text_at("conflicts.0.kind") == "item_returns"
 
     id = preview(ann, "acme", version: 3).text_at("conflicts.0.id")
-    expect eve.post("/rollouts/3/decisions", decisions_body(id, "take_standard")).status() == 204
+    expect decide(eve, id, "take_standard", version: 3).status() == 204
     approve(ann, "acme", version: 3)
     expect commit(eve, ["acme"], version: 3).status() == 201
     expect config_of(ann, "acme") == first_standard
@@ -642,8 +580,7 @@ fn set_up_deleted_chat() -> Office {
   office.roll_out(["p", "q"])
   for site in ["p", "q"] { office.set_config(site, `{"x":1}`) }
   expect reverse_wave(office.eve, 1).status() == 200
-  kill()
-  start([])
+  restart()
   office
 }
 
@@ -826,7 +763,7 @@ test "nothing that happens to Ann's sites changes what Bo is told" with scenario
         2 => customize(ann, "acme", `"blog"`, `"blog","n":2`)  // This falls among his.
         3 => {
           id = preview(ann, "acme").text_at("conflicts.0.id")
-          expect eve.post("/rollouts/2/decisions", decisions_body(id, "keep_site")).status() == 204
+          expect decide(eve, id, "keep_site").status() == 204
         }
         4 => approve(ann, "acme")
         5 => expect commit(eve, ["acme"]).status() == 201
@@ -923,15 +860,8 @@ fn set_up_versions(first: Str, second: Str, renames: Str) -> Agency {
   eve = log_in("eve")
   ann_id = add_member(eve, "ann")
   expect eve.post("/standards", `{"config":` + first + `}`).status() == 201
-  expect submit_next(eve, 1, second, renames).status() == 201
+  expect submit(eve, 1, second, renames).status() == 201
   Agency { eve, ann: log_in("ann"), ann_id }
-}
-
-fn submit_next(eve: TestClient, follows: Int, config: Str, renames: Str) -> Reply {
-  eve.post(
-    "/standards",
-    `{"follows":` + "{follows}" + `,"config":` + config + `,"renames":[` + renames + `]}`,
-  )
 }
 
 // Adds a site on version 1.
@@ -953,7 +883,7 @@ fn Agency.asked(self, site: Str, version: Int = 2) -> Text {
 // Decides the site's first conflict, and returns what the site would become.
 fn Agency.decided(self, site: Str, choice: Str) -> Text {
   id = preview(@ann, site).text_at("conflicts.0.id")
-  expect @eve.post("/rollouts/2/decisions", decisions_body(id, choice)).status() == 204
+  expect decide(@eve, id, choice).status() == 204
   preview(@ann, site).json_at("config")
 }
 
@@ -1024,8 +954,7 @@ test "a client who has made the move already isn't asked" with scenarios {
       and site.json_at("deleted_items") == "[]"
 
     customize(agency.ann, "t", "Join us", "Hiring")
-    kill()
-    start([])
+    restart()
     expect reverse_wave(agency.eve, 1).status() == 200
     expect config_of(agency.ann, "t") == moved.replace("Join us", "Hiring")
   })
@@ -1050,7 +979,7 @@ test "an item with a new id keeps its place, or stays deleted" with scenarios {
     expect agency.committed("first").json_at("config") == blog_first.replace("blog", "news")
 
     third = with_blog.replace("blog", "news").replace("Blog", "News")
-    expect submit_next(agency.eve, 2, third, "").status() == 201
+    expect submit(agency.eve, 2, third, "").status() == 201
     expect agency.asked("gone", version: 3) == "client_deleted m[news]"
     expect reverse_wave(agency.eve, 1).status() == 200
     expect agency.ann.get("/sites/gone").json_at("deleted_items") == `["m[blog]"]`
@@ -1092,8 +1021,7 @@ test "a field is renamed in a client's own items and lists, and back in later on
 
     customize(agency.ann, "a", `"/s"`, `"/shop"`)
     customize(agency.ann, "a", `"/e"}`, `"/e"},{"id":"new","href":"/n"}`)
-    kill()
-    start([])
+    restart()
     expect reverse_wave(agency.eve, 1).status() == 200
     expect config_of(agency.ann, "a")
       == own.replace(`"/s"`, `"/shop"`).replace(`"/e"}`, `"/e"},{"id":"new","url":"/n"}`)
@@ -1125,10 +1053,9 @@ test "a site that skips a version follows both forms, which read back as they we
       `{"in":"menus","from":"href","to":"link"}`,
     ]
     renames = each(both.join(","), both.reversed().join(","))
-    expect submit_next(agency.eve, 2, third, renames).status() == 201
+    expect submit(agency.eve, 2, third, renames).status() == 201
     agency.add("d", with_urls.replace(`"/"}`, `"/d"},{"id":"shop","url":"/s"}`))
-    kill()
-    start([])
+    restart()
     expect agency.ann.get("/standards/3").json_at("renames") == "[{renames}]"
     expect agency.asked("d", version: 3) == ""
     expect agency.committed("d", version: 3).json_at("config")
@@ -1151,7 +1078,7 @@ test "a standard with a bad rename of an item or a field isn't stored" with scen
     ]
 
     for (renames, field) in refused {
-      reply = submit_next(eve, 1, with_hrefs, renames)
+      reply = submit(eve, 1, with_hrefs, renames)
       expect reply.status() == 400 and reply.text_at("error") == "bad_rename"
       expect reply.text_at("field") == field
     }
@@ -1197,8 +1124,7 @@ test "the clients' own paths have to be in the new standard, and read back as th
     expect eve.get("/standards").int_at("standards.size") == 1
     accepted = each(`["brand","brand.color","menu[blog]"]`, `["menu","brand","menu"]`)
     expect submit_brand(eve, accepted).int_at("version") == 2
-    kill()
-    start([])
+    restart()
     expect eve.get("/standards/2").json_at("client_owned") == accepted
     expect eve.get("/standards/1").json_at("client_owned") == "[]"
   })
@@ -1282,8 +1208,7 @@ test "an engineer's decision wins over a client's own path" with scenarios {
 test "a conflict that turns up after a restart and an edit is settled too" with scenarios {
   with_server(() => {
     agency = set_up_colors()
-    kill()
-    start([])
+    restart()
     customize(agency.ann, "p", "blue", "pink")
     expect agency.progress("p") == "needs_approval 0"
     expect preview(agency.ann, "p").json_at("config") == with_brand.replace("navy", "pink")
@@ -1313,7 +1238,7 @@ test "a conflict inside a client's own path is settled, but not in a reversal" w
 test "the next standard doesn't inherit the clients' own paths" with scenarios {
   with_server(() => {
     agency = set_up_colors()
-    expect submit_next(agency.eve, 2, with_brand.replace("navy", "black"), "").status() == 201
+    expect submit(agency.eve, 2, with_brand.replace("navy", "black"), "").status() == 201
     expect agency.progress("a", version: 3) == "needs_decisions 1"
     expect agency.progress("a") == "needs_approval 0"
     expect agency.ann.get("/standards/2").json_at("client_owned") == `["brand.color"]`
@@ -1443,8 +1368,7 @@ fn Office.go_back(self, wave: Int, choice: Str = "keep_site") -> Int {
     decisions[reply.text_at("conflicts.0.id")] = choice
   }
 
-  kill()
-  start([])
+  restart()
   decisions.size
 }
 
