@@ -4,6 +4,10 @@ import tasks
 import server/access_test { Customer }
 import server/request_search
 import server/scenarios { Reply, TestClient, anonymous }
+import ./scenes/office {
+  color_to_brand, first_standard, Office, second_standard, set_up_approved, set_up_rollout,
+  set_up_sites, with_versions,
+}
 import ./scenes/requests {
   add_member, add_site, approve, approve_seen, commit, config_of, customize, decide, decisions_body,
   edit_body, log_in, preview, reassign, restart, reverse_wave, submit,
@@ -92,25 +96,9 @@ test "a standard's renames have to lead from the latest standard" with scenarios
   })
 }
 
-const first_standard = `{"color":"blue","menu":[{"id":"home"},{"id":"blog"}]}`
-
-data Team { eve: TestClient, ann: TestClient, bo: TestClient, ann_id: Text, bo_id: Text }
-
-// Eve is the engineer. Ann leads acme and apex, and Bo leads bolt. None is customized yet.
-fn set_up_team() -> Team {
-  eve = log_in("eve")
-  (ann_id, bo_id) = (add_member(eve, "ann"), add_member(eve, "bo"))
-  expect eve.post("/standards", `{"config":` + first_standard + `}`).status() == 201
-  for (name, lead) in [("acme", ann_id), ("apex", ann_id), ("bolt", bo_id)] {
-    expect add_site(eve, name, lead).status() == 201
-  }
-
-  Team { eve, ann: log_in("ann"), bo: log_in("bo"), ann_id, bo_id }
-}
-
 test "a site starts as its standard, and its lead customizes it" with scenarios {
   with_server(() => {
-    Team { eve, ann, ann_id, .. } = set_up_team()
+    Office { eve, ann, ann_id, .. } = set_up_sites()
     expect config_of(ann, "acme") == first_standard
     customize(ann, "acme", `,{"id":"blog"}`, "")
     expect ann.get("/sites/acme").json_at("deleted_items") == `["menu[blog]"]`
@@ -128,7 +116,7 @@ test "a site starts as its standard, and its lead customizes it" with scenarios 
 test "a site only forgets its deleted items when it's told to, and never its standard's"
     with scenarios {
   with_server(() => {
-    ann = set_up_team().ann
+    ann = set_up_sites().ann
     customize(ann, "acme", "blog", "sale")
     customize(ann, "acme", "sale", "news")
     expect ann.get("/sites/acme").json_at("deleted_items") == `["menu[blog]","menu[sale]"]`
@@ -141,7 +129,7 @@ test "a site only forgets its deleted items when it's told to, and never its sta
 
 test "a lead has a site only while it's theirs" with scenarios {
   with_server(() => {
-    Team { eve, ann, bo, bo_id, .. } = set_up_team()
+    Office { eve, ann, bo, bo_id, .. } = set_up_sites()
     expect bo.get("/sites").int_at("sites.size") == 1
       and eve.get("/sites").int_at("sites.size") == 3
     expect bo.get("/sites/acme").status() == 404
@@ -155,7 +143,7 @@ test "a lead has a site only while it's theirs" with scenarios {
 
 test "of two edits to the same revision, only one is saved" with scenarios {
   with_server(() => {
-    ann = set_up_team().ann
+    ann = set_up_sites().ann
     configs = [`{"a":1}`, `{"a":2}`]
     statuses = simulate(only: [], () => {
       tasks.map_index(2, i => ann.put("/sites/acme/config", edit_body(1, configs[i])).status())
@@ -166,34 +154,10 @@ test "of two edits to the same revision, only one is saved" with scenarios {
   })
 }
 
-const second_standard =
-  `{"brand":{"color":"navy"},"menu":[{"id":"home"},{"id":"blog"},{"id":"help"}]}`
-
-fn submit_second(eve: TestClient) {
-  renames = `"renames":[{"from":"color","to":"brand.color"}]`
-  expect eve.post("/standards", `{"follows":1,` + renames + `,"config":` + second_standard + `}`)
-      .status()
-    == 201
-}
-
-// Acme and bolt have the same conflict over their color. Apex has no customizations.
-fn set_up_rollout() -> Team {
-  team = set_up_team()
-  customize(team.ann, "acme", "blue", "red")
-  customize(team.bo, "bolt", "blue", "red")
-  customize(team.bo, "bolt", `,{"id":"blog"}`, "")
-  submit_second(team.eve)
-  team
-}
-
-fn decide_first(eve: TestClient, choice: Str) {
-  id = eve.get("/rollouts/2/conflicts").text_at("conflicts.0.id")
-  expect decide(eve, id, choice).status() == 204
-}
-
 test "identical conflicts are grouped, and an engineer decides them once" with scenarios {
   with_server(() => {
-    Team { eve, ann, .. } = set_up_rollout()
+    office = set_up_rollout()
+    Office { eve, ann, .. } = office
     groups = eve.get("/rollouts/2/conflicts")
     id = groups.text_at("conflicts.0.id")
     expect groups.body.replace(id, "ID")
@@ -204,7 +168,7 @@ test "identical conflicts are grouped, and an engineer decides them once" with s
     expect decide(ann, id, "keep_site").status() == 403
     expect decide(eve, "x", "keep_site").status() == 409
     expect decide(eve, id, "keep_site", version: 3).status() == 404
-    decide_first(eve, "take_standard")
+    office.decide_all("take_standard")
     expect ann.get("/rollouts/2/conflicts").text_at("conflicts.0.choice") == "take_standard"
 
     // The decision was about red, so it doesn't cover a color that's chosen later.
@@ -215,13 +179,14 @@ test "identical conflicts are grouped, and an engineer decides them once" with s
 
 test "pages of conflicts have every group once, with all of its sites" with scenarios {
   with_server(() => {
-    Team { eve, ann_id, .. } = set_up_team()
+    var office = set_up_sites()
+    Office { eve, ann_id, .. } = copy office
     for i in 0..10 {
       expect add_site(eve, "s{i}", ann_id).status() == 201
       customize(eve, "s{i}", "blue", "shade {i % 5}")
     }
 
-    submit_second(eve)
+    office.submit(second_standard, color_to_brand)
     var from = "", shades = List<Text>()
     for size in [2, 2, 1] {
       page = eve.get("/rollouts/2/conflicts?limit=2&from={from}")
@@ -239,27 +204,22 @@ test "pages of conflicts have every group once, with all of its sites" with scen
   })
 }
 
-// Of acme, apex and bolt.
-fn statuses(eve: TestClient) -> Text {
-  progress = eve.get("/rollouts/2")
-  List.filled_by(3, i => progress.text_at("sites.{i}.status")).join(" ")
-}
-
 test "only a site's own lead approves it, once its conflicts are decided" with scenarios {
   with_server(() => {
-    Team { eve, ann, bo, .. } = set_up_rollout()
-    expect statuses(eve) == "needs_decisions needs_approval needs_decisions"
+    office = set_up_rollout()
+    Office { eve, ann, bo, .. } = office
+    expect office.statuses() == "needs_decisions needs_approval needs_decisions"
     expect bo.get("/rollouts/2").int_at("sites.size") == 1 and preview(bo, "acme").status() == 404
     expect approve_seen(ann, "acme", preview(ann, "acme")).text_at("error") == "needs_decisions"
 
-    decide_first(eve, "keep_site")
+    office.decide_all("keep_site")
     seen = preview(ann, "acme")
     expect seen.json_at("config") == second_standard.replace("navy", "red")
     expect seen.text_at("conflicts.0.choice") == "keep_site" and seen.int_at("changes.size") == 3
     expect approve_seen(eve, "acme", seen).status() == 403
     expect approve_seen(bo, "acme", seen).status() == 404
     expect approve_seen(ann, "acme", seen).status() == 204
-    expect statuses(eve) == "approved needs_approval needs_approval"
+    expect office.statuses() == "approved needs_approval needs_approval"
   })
 }
 
@@ -268,8 +228,9 @@ type Upset = edited | redecided | reassigned | lead_disabled | withdrawn
 test "an approval lapses when what it was given for changes" with scenarios {
   upset = each(Upset.all)
   with_server(() => {
-    Team { eve, ann, ann_id, bo_id, .. } = set_up_rollout()
-    decide_first(eve, "keep_site")
+    office = set_up_rollout()
+    Office { eve, ann, ann_id, bo_id, .. } = office
+    office.decide_all("keep_site")
     seen = preview(ann, "acme")
     approve(ann, "acme")
     customize(ann, "acme", "red", "red")
@@ -277,7 +238,7 @@ test "an approval lapses when what it was given for changes" with scenarios {
 
     match upset {
       :edited => customize(ann, "acme", "blog", "news")
-      :redecided => decide_first(eve, "take_standard")
+      :redecided => office.decide_all("take_standard")
       :reassigned => for lead in [bo_id, ann_id] {
         expect reassign(eve, "acme", lead).status() == 200
       }
@@ -292,20 +253,13 @@ test "an approval lapses when what it was given for changes" with scenarios {
   })
 }
 
-fn set_up_approved(choice: Str = "keep_site") -> Team {
-  team = set_up_rollout()
-  decide_first(team.eve, choice)
-  for site in ["acme", "apex"] { approve(team.ann, site) }
-  approve(team.bo, "bolt")
-  team
-}
-
 test "approved sites are committed in waves" with scenarios {
   with_server(() => {
-    Team { eve, ann, bo_id, .. } = set_up_approved()
+    office = set_up_approved()
+    Office { eve, ann, bo_id, .. } = office
     expect commit(ann, ["acme"]).status() == 403
     expect commit(eve, ["acme", "apex"]).int_at("wave") == 1
-    expect statuses(eve) == "done done approved"
+    expect office.statuses() == "done done approved"
     expect config_of(ann, "acme") == second_standard.replace("navy", "red")
     expect config_of(ann, "apex") == second_standard
     expect eve.get("/rollouts/2/conflicts").json_at("conflicts.0.sites") == `["bolt"]`
@@ -319,7 +273,7 @@ test "approved sites are committed in waves" with scenarios {
 
 test "a wave with one site that isn't ready changes none" with scenarios {
   with_server(() => {
-    Team { eve, bo, .. } = set_up_approved()
+    Office { eve, bo, .. } = set_up_approved()
     customize(bo, "bolt", "home", "start")
     refused = commit(eve, ["apex", "bolt"])
     expect refused.text_at("error") == "needs_approval" and refused.text_at("field") == "sites.bolt"
@@ -333,10 +287,9 @@ test "a wave with one site that isn't ready changes none" with scenarios {
 
 test "a site that skipped a version follows the renames of both" with scenarios {
   with_server(() => {
-    Team { eve, ann, .. } = set_up_rollout()
-    third =
-      `{"follows":2,"config":{"look":{"color":"blue"}},"renames":[{"from":"brand","to":"look"}]}`
-    expect eve.post("/standards", third).status() == 201
+    var office = set_up_rollout()
+    Office { eve, ann, .. } = copy office
+    office.submit(`{"look":{"color":"blue"}}`, `{"from":"brand","to":"look"}`)
     approve(ann, "acme", version: 3)
     expect commit(eve, ["acme"], version: 3).int_at("sites.0.from_version") == 1
     expect config_of(ann, "acme") == `{"look":{"color":"red"}}`
@@ -345,7 +298,7 @@ test "a site that skipped a version follows the renames of both" with scenarios 
 
 test "of an edit and two waves that race for a site, exactly one happens" with scenarios {
   with_server(() => {
-    Team { eve, ann, .. } = set_up_approved()
+    Office { eve, ann, .. } = set_up_approved()
     replies = simulate(only: [], () => tasks.map_index(3, i => {
       if i == 0 { ann.put("/sites/apex/config", edit_body(1, `{}`)) } else { commit(eve, ["apex"]) }
     }))
@@ -357,20 +310,22 @@ test "of an edit and two waves that race for a site, exactly one happens" with s
 
 test "whatever fails, a wave is all or nothing, and a retry doesn't repeat it" with scenarios {
   with_server(() => {
-    eve = set_up_approved().eve.with_header("idempotency-key", "wave")
+    office = set_up_approved()
+    eve = office.eve.with_header("idempotency-key", "wave")
     reply = simulate(() => commit(eve, ["acme", "apex", "bolt"]))
-    after = statuses(eve)
+    after = office.statuses()
     expect after == "done done done"
       or (after == "approved approved approved" and reply.end is not :status(201))
 
     expect commit(eve, ["acme", "apex", "bolt"]).int_at("wave") == 1
-    expect statuses(eve) == "done done done" and eve.get("/waves").int_at("waves.size") == 1
+    expect office.statuses() == "done done done" and eve.get("/waves").int_at("waves.size") == 1
   })
 }
 
 test "reversing a wave gives back what its sites had, even what was decided away" with scenarios {
   with_server(() => {
-    Team { eve, ann, .. } = set_up_approved("take_standard")
+    office = set_up_approved("take_standard")
+    Office { eve, ann, .. } = office
     before = ["acme", "bolt"].map(site => config_of(eve, site))
     expect commit(eve, ["acme", "bolt"]).status() == 201 and commit(eve, ["apex"]).status() == 201
     expect config_of(eve, "acme") == second_standard
@@ -378,7 +333,7 @@ test "reversing a wave gives back what its sites had, even what was decided away
     expect reverse_wave(ann, 1).status() == 403 and reverse_wave(eve, 3).status() == 404
     expect reverse_wave(eve, 1).status() == 200
     expect ["acme", "bolt"].map(site => config_of(eve, site)) == before
-    expect statuses(eve) == "needs_approval done needs_approval"
+    expect office.statuses() == "needs_approval done needs_approval"
 
     approve(ann, "acme")
     expect commit(eve, ["acme"]).int_at("wave") == 3
@@ -390,7 +345,8 @@ test "a reversal keeps later edits, and waits for a decision on those that confl
     with scenarios {
   (choice, help) = each(("keep_site", `,{"id":"help","url":"/faq"}`), ("take_standard", ""))
   with_server(() => {
-    Team { eve, ann, .. } = set_up_approved()
+    office = set_up_approved()
+    Office { eve, ann, .. } = office
     expect commit(eve, ["bolt", "acme", "apex"]).status() == 201
     customize(ann, "apex", "navy", "teal")
     for site in ["acme", "apex"] { customize(ann, site, `"help"`, `"help","url":"/faq"`) }
@@ -402,7 +358,7 @@ test "a reversal keeps later edits, and waits for a decision on those that confl
 
     (over_color, over_help) = (refused.text_at("conflicts.0.id"), refused.text_at("conflicts.1.id"))
     expect reverse_wave(eve, 1, decisions_body(over_help, choice)).int_at("conflicts.size") == 1
-    expect statuses(eve) == "done done done"
+    expect office.statuses() == "done done done"
 
     both = json.object().put(over_help, choice).put(over_color, "keep_site")
     reversed = reverse_wave(eve, 1, json.object().object("decisions", both).finish())
@@ -414,9 +370,9 @@ test "a reversal keeps later edits, and waits for a decision on those that confl
 
 test "a site's waves are reversed from the last to the first" with scenarios {
   with_server(() => {
-    Team { eve, ann, .. } = set_up_approved()
+    Office { eve, ann, .. } = set_up_approved()
     expect commit(eve, ["acme", "apex"]).status() == 201
-    expect eve.post("/standards", `{"follows":2,"config":{}}`).status() == 201
+    expect submit(eve, 2, `{}`).status() == 201
     approve(ann, "apex", version: 3)
     expect commit(eve, ["apex"], version: 3).status() == 201
 
@@ -429,10 +385,11 @@ test "a site's waves are reversed from the last to the first" with scenarios {
 
 test "whatever fails, a reversal is all or nothing" with scenarios {
   with_server(() => {
-    eve = set_up_approved().eve
+    office = set_up_approved()
+    eve = office.eve
     expect commit(eve, ["acme", "apex", "bolt"]).status() == 201
     reply = simulate(() => reverse_wave(eve, 1))
-    after = statuses(eve)
+    after = office.statuses()
     expect after == "needs_approval needs_approval needs_approval"
       or (after == "done done done" and reply.end is not :status(200))
   })
@@ -440,9 +397,10 @@ test "whatever fails, a reversal is all or nothing" with scenarios {
 
 test "a standard that forgot a rename is withdrawn and submitted again" with scenarios {
   with_server(() => {
-    Team { eve, ann, .. } = set_up_team()
+    var office = set_up_sites()
+    Office { eve, ann, .. } = copy office
     customize(ann, "acme", "blue", "red")
-    expect eve.post("/standards", `{"follows":1,"config":` + second_standard + `}`).status() == 201
+    expect submit(eve, 1, second_standard).status() == 201
     expect preview(ann, "acme").text_at("conflicts.0.kind") == "standard_removed"
     approve(ann, "apex")
     expect commit(eve, ["apex"]).status() == 201
@@ -453,16 +411,17 @@ test "a standard that forgot a rename is withdrawn and submitted again" with sce
     expect ann.delete("/standards/2").status() == 403 and eve.delete("/standards/2").status() == 204
     expect eve.get("/rollouts/2").status() == 404
 
-    submit_second(eve)
+    office.submit(second_standard, color_to_brand)
     expect preview(ann, "acme", version: 3).text_at("config.brand.color") == "red"
   })
 }
 
 test "a blocked rename shows what it would put in the client's place" with scenarios {
   with_server(() => {
-    Team { eve, ann, .. } = set_up_team()
+    var office = set_up_sites()
+    Office { eve, ann, .. } = copy office
     customize(ann, "acme", `"blue"`, `"red","brand":"Acme"`)
-    submit_second(eve)
+    office.submit(second_standard, color_to_brand)
     shown = preview(ann, "acme")
     expect shown.json_at("conflicts").replace(shown.text_at("conflicts.0.id"), "ID")
       == `[{"id":"ID","path":"brand","kind":"rename_blocked","renamed_from":["color"],`
@@ -476,9 +435,10 @@ test "a reversal only takes back the renames that its wave made" with scenarios 
     ("take_standard", "keep_site", `"brand":{"color":"own"},"color":"teal"`),
   )
   with_server(() => {
-    Team { eve, ann, .. } = set_up_team()
+    var office = set_up_sites()
+    Office { eve, ann, .. } = copy office
     customize(ann, "acme", `"color"`, `"brand":{"color":"own"},"color"`)
-    submit_second(eve)
+    office.submit(second_standard, color_to_brand)
     id = preview(ann, "acme").text_at("conflicts.0.id")
     expect decide(eve, id, choice).status() == 204
     approve(ann, "acme")
@@ -500,11 +460,11 @@ test "a reversal only takes back the renames that its wave made" with scenarios 
 
 test "a deletion outlasts a standard that drops the item, and a reversal" with scenarios {
   with_server(() => {
-    Team { eve, ann, .. } = set_up_team()
+    Office { eve, ann, .. } = set_up_sites()
     customize(ann, "acme", `,{"id":"blog"}`, "")
     without = first_standard.replace(`,{"id":"blog"}`, "")
-    expect eve.post("/standards", `{"follows":1,"config":` + without + `}`).status() == 201
-    expect eve.post("/standards", `{"follows":2,"config":` + first_standard + `}`).status() == 201
+    expect submit(eve, 1, without).status() == 201
+    expect submit(eve, 2, first_standard).status() == 201
     approve(ann, "acme")
     expect commit(eve, ["acme"]).status() == 201
     expect preview(ann, "acme", version: 3).text_at("conflicts.0.kind") == "item_returns"
@@ -520,57 +480,6 @@ test "a deletion outlasts a standard that drops the item, and a reversal" with s
     expect config_of(ann, "acme") == without
       and ann.get("/sites/acme").json_at("deleted_items") == `["menu[blog]"]`
   })
-}
-
-// Eve is the engineer, and Ann leads every site.
-data Office { eve: TestClient, ann: TestClient, ann_id: Text, version: Int = 1 }
-
-// Each of `sites` starts as a plain copy of `standard`.
-fn Office.new(standard: Str, sites: [Str]) -> Office {
-  eve = log_in("eve")
-  ann_id = add_member(eve, "ann")
-  expect eve.post("/standards", `{"config":` + standard + `}`).status() == 201
-  for site in sites { expect add_site(eve, site, ann_id).status() == 201 }
-  Office { eve, ann: log_in("ann"), ann_id }
-}
-
-fn Office.submit(edit self, config: Str, renames: Str = "") {
-  body = `{"config":` + config + `,"renames":[` + renames + `],"follows":` + "{@version}" + `}`
-  @version = @eve.post("/standards", body).int_at("version")
-}
-
-fn Office.set_config(self, site: Str, config: Str) {
-  customize(@ann, site, config_of(@ann, site), config)
-}
-
-// Each of the site's conflicts with the latest standard, as in "item_returns m[a]".
-fn Office.conflicts(self, site: Str) -> Text {
-  seen = preview(@ann, site, @version)
-  List
-    .filled_by(seen.int_at("conflicts.size"), i => {
-      "{seen.text_at("conflicts.{i}.kind")} {seen.text_at("conflicts.{i}.path")}"
-    })
-    .join(", ")
-}
-
-fn Office.decide_all(self, choice: Str) {
-  groups = @eve.get("/rollouts/{@version}/conflicts")
-  for i in 0..groups.int_at("conflicts.size") {
-    body = decisions_body(groups.text_at("conflicts.{i}.id"), choice)
-    expect @eve.post("/rollouts/{@version}/decisions", body).status() == 204
-  }
-}
-
-// Approves the sites, and commits them to the latest standard in one wave.
-fn Office.roll_out(self, sites: List<Text>) {
-  for site in sites { approve(@ann, site, @version) }
-  expect commit(@eve, sites, @version).status() == 201
-}
-
-// The site's configuration and its deleted settings.
-fn Office.content(self, site: Str) -> (Text, Text) {
-  shown = @ann.get("/sites/{site}")
-  (shown.json_at("config"), shown.json_at("deleted_settings"))
 }
 
 // A wave gave p and q a chat, which they deleted before the wave was reversed.
@@ -748,11 +657,10 @@ fn all_that_bo_is_told(bo: TestClient) -> List<Text> {
 // is over 100,000 requests.
 test "nothing that happens to Ann's sites changes what Bo is told" with scenarios {
   with_server(() => {
-    Team { eve, ann, bo, ann_id, .. } = set_up_team()
+    Office { eve, ann, bo, ann_id, .. } = set_up_sites()
     customize(bo, "bolt", "blue", "red")
     customize(bo, "bolt", `"}`, `","n":1}`)
-    expect eve.post("/standards", `{"follows":1,"config":{"color":"navy","menu":[]}}`).status()
-      == 201
+    expect submit(eve, 1, `{"color":"navy","menu":[]}`).status() == 201
     expect conflict_pages(bo).size == 3
     told = all_that_bo_is_told(bo)
 
@@ -779,8 +687,8 @@ test "nothing that happens to Ann's sites changes what Bo is told" with scenario
 fn with_standards(scene: fn()) {
   with_server(() => {
     eve = log_in("eve")
-    expect eve.post("/standards", `{"config":` + first_standard + `}`).status() == 201
-    submit_second(eve)
+    expect submit(eve, none, first_standard).status() == 201
+    expect submit(eve, 1, second_standard, color_to_brand).status() == 201
     scene()
   })
 }
@@ -853,149 +761,108 @@ test "no sequence of requests breaks a rule or panics" (seed: request_search.See
   request_search.run(with_standards, seed, set_up_lead_and_engineer)
 }
 
-// Eve is the engineer, and Ann leads every site.
-data Agency { eve: TestClient, ann: TestClient, ann_id: Text }
-
-fn set_up_versions(first: Str, second: Str, renames: Str) -> Agency {
-  eve = log_in("eve")
-  ann_id = add_member(eve, "ann")
-  expect eve.post("/standards", `{"config":` + first + `}`).status() == 201
-  expect submit(eve, 1, second, renames).status() == 201
-  Agency { eve, ann: log_in("ann"), ann_id }
-}
-
-// Adds a site on version 1.
-fn Agency.add(self, site: Str, config: Str) {
-  expect add_site(@eve, site, @ann_id).status() == 201
-  expect @ann.put("/sites/{site}/config", edit_body(1, config)).status() == 200
-}
-
-// Each conflict's kind and path.
-fn Agency.asked(self, site: Str, version: Int = 2) -> Text {
-  seen = preview(@ann, site, version)
-  List
-    .filled_by(seen.int_at("conflicts.size"), at => {
-      seen.text_at("conflicts.{at}.kind") + " " + seen.text_at("conflicts.{at}.path")
-    })
-    .join(", ")
-}
-
-// Decides the site's first conflict, and returns what the site would become.
-fn Agency.decided(self, site: Str, choice: Str) -> Text {
-  id = preview(@ann, site).text_at("conflicts.0.id")
-  expect decide(@eve, id, choice).status() == 204
-  preview(@ann, site).json_at("config")
-}
-
-// Commits the site in a wave of its own, and returns it.
-fn Agency.committed(self, site: Str, version: Int = 2) -> Reply {
-  approve(@ann, site, version)
-  expect commit(@eve, [site], version).status() == 201
-  @ann.get("/sites/{site}")
-}
-
 const with_careers =
   `{"footer":[{"id":"legal"}],"main":[{"id":"home"},{"id":"careers","label":"Careers","url":"/c"}]}`
 
 const with_jobs =
   `{"footer":[{"id":"legal"},{"id":"jobs","label":"Careers","url":"/jobs"}],"main":[{"id":"home"}]}`
 
-fn set_up_careers() -> Agency {
-  set_up_versions(with_careers, with_jobs, `{"from":"main[careers]","to":"footer[jobs]"}`)
+fn set_up_careers() -> Office {
+  with_versions(with_careers, with_jobs, `{"from":"main[careers]","to":"footer[jobs]"}`)
 }
 
 test "an item moves to another list with the client's changes, and back" with scenarios {
   with_server(() => {
-    agency = set_up_careers()
-    agency.add("plain", with_careers)
-    agency.add("p", with_careers.replace("Careers", "Join us"))
-    agency.add("q", with_careers.replace("/c", "/work"))
-    expect agency.committed("p").json_at("config") == with_jobs.replace("Careers", "Join us")
-    expect agency.committed("plain").json_at("config") == with_jobs
+    office = set_up_careers()
+    office.add("plain", with_careers)
+    office.add("p", with_careers.replace("Careers", "Join us"))
+    office.add("q", with_careers.replace("/c", "/work"))
+    expect office.committed("p").json_at("config") == with_jobs.replace("Careers", "Join us")
+    expect office.committed("plain").json_at("config") == with_jobs
 
-    expect agency.asked("q") == "both_changed footer[jobs].url"
-    seen = preview(agency.ann, "q")
+    expect office.conflicts("q") == "both_changed footer[jobs].url"
+    seen = preview(office.ann, "q")
     expect ["base", "site", "standard"].map(side => seen.text_at("conflicts.0.{side}"))
       == ["/c", "/work", "/jobs"]
 
-    customize(agency.ann, "p", "Join us", "Hiring")
-    expect reverse_wave(agency.eve, 1).status() == 200
-    expect config_of(agency.ann, "p") == with_careers.replace("Careers", "Hiring")
+    customize(office.ann, "p", "Join us", "Hiring")
+    expect reverse_wave(office.eve, 1).status() == 200
+    expect config_of(office.ann, "p") == with_careers.replace("Careers", "Hiring")
   })
 }
 
 test "an item that the client moved, or whose new list they deleted, waits for a decision"
     with scenarios {
   with_server(() => {
-    agency = set_up_careers()
+    office = set_up_careers()
     reordered = with_careers.replace(`{"id":"home"},`, "").replace(`"/c"}`, `"/c"},{"id":"home"}`)
-    agency.add("r", reordered)
-    expect agency.asked("r") == "rename_blocked footer[jobs]"
-    expect preview(agency.ann, "r").json_at("conflicts.0.renamed_from") == `["main[careers]"]`
-    expect agency.decided("r", "take_standard") == with_jobs
-    expect agency.decided("r", "keep_site") == reordered
-    expect agency.committed("r").json_at("deleted_items") == `["footer[jobs]"]`
+    office.add("r", reordered)
+    expect office.conflicts("r") == "rename_blocked footer[jobs]"
+    expect preview(office.ann, "r").json_at("conflicts.0.renamed_from") == `["main[careers]"]`
+    expect office.decide_first("r", "take_standard") == with_jobs
+    expect office.decide_first("r", "keep_site") == reordered
+    expect office.committed("r").json_at("deleted_items") == `["footer[jobs]"]`
 
     no_footer = with_careers.replace(`"footer":[{"id":"legal"}],`, "")
-    agency.add("s", no_footer)
-    expect agency.asked("s") == "rename_blocked footer"
-    expect agency.decided("s", "keep_site") == no_footer
+    office.add("s", no_footer)
+    expect office.conflicts("s") == "rename_blocked footer"
+    expect office.decide_first("s", "keep_site") == no_footer
   })
 }
 
 test "a client who has made the move already isn't asked" with scenarios {
   with_server(() => {
-    agency = set_up_careers()
+    office = set_up_careers()
     moved = `{"footer":[{"id":"jobs","label":"Join us","url":"/c"},{"id":"legal"}],"main":[{"id":"home"}]}`
-    agency.add("t", moved)
-    expect agency.asked("t") == ""
-    site = agency.committed("t")
+    office.add("t", moved)
+    expect office.conflicts("t") == ""
+    site = office.committed("t")
     expect site.json_at("config") == moved.replace("/c", "/jobs")
       and site.json_at("deleted_items") == "[]"
 
-    customize(agency.ann, "t", "Join us", "Hiring")
+    customize(office.ann, "t", "Join us", "Hiring")
     restart()
-    expect reverse_wave(agency.eve, 1).status() == 200
-    expect config_of(agency.ann, "t") == moved.replace("Join us", "Hiring")
+    expect reverse_wave(office.eve, 1).status() == 200
+    expect config_of(office.ann, "t") == moved.replace("Join us", "Hiring")
   })
 }
 
 const with_blog = `{"m":[{"id":"home"},{"id":"blog","label":"Blog"},{"id":"contact"}]}`
 
-fn set_up_blog() -> Agency {
-  set_up_versions(with_blog, with_blog.replace("blog", "news"), `{"from":"m[blog]","to":"m[news]"}`)
+fn set_up_blog() -> Office {
+  with_versions(with_blog, with_blog.replace("blog", "news"), `{"from":"m[blog]","to":"m[news]"}`)
 }
 
 test "an item with a new id keeps its place, or stays deleted" with scenarios {
   with_server(() => {
-    agency = set_up_blog()
+    var office = set_up_blog()
     blog_first = `{"m":[{"id":"blog","label":"Blog"},{"id":"home"},{"id":"contact"}]}`
     no_blog = `{"m":[{"id":"home"},{"id":"contact"}]}`
-    agency.add("first", blog_first)
-    agency.add("gone", no_blog)
-    expect agency.asked("first") == "" and agency.asked("gone") == ""
-    site = agency.committed("gone")
+    office.add("first", blog_first)
+    office.add("gone", no_blog)
+    expect office.conflicts("first") == "" and office.conflicts("gone") == ""
+    site = office.committed("gone")
     expect site.json_at("config") == no_blog and site.json_at("deleted_items") == `["m[news]"]`
-    expect agency.committed("first").json_at("config") == blog_first.replace("blog", "news")
+    expect office.committed("first").json_at("config") == blog_first.replace("blog", "news")
 
     third = with_blog.replace("blog", "news").replace("Blog", "News")
-    expect submit(agency.eve, 2, third, "").status() == 201
-    expect agency.asked("gone", version: 3) == "client_deleted m[news]"
-    expect reverse_wave(agency.eve, 1).status() == 200
-    expect agency.ann.get("/sites/gone").json_at("deleted_items") == `["m[blog]"]`
-    expect agency.asked("gone", version: 3) == "client_deleted m[news]"
+    office.submit(third)
+    expect office.conflicts("gone") == "client_deleted m[news]"
+    expect reverse_wave(office.eve, 1).status() == 200
+    expect office.ann.get("/sites/gone").json_at("deleted_items") == `["m[blog]"]`
+    expect office.conflicts("gone") == "client_deleted m[news]"
   })
 }
 
 test "a client's own item with the new id blocks the rename" with scenarios {
   with_server(() => {
-    agency = set_up_blog()
+    office = set_up_blog()
     journal = with_blog.replace("Blog", "Journal")
     both = journal.replace("}]", `},{"id":"news","label":"Press"}]`)
-    agency.add("both", both)
-    expect agency.asked("both") == "rename_blocked m[news]"
-    expect agency.decided("both", "keep_site") == both
-    expect agency.decided("both", "take_standard") == journal.replace("blog", "news")
+    office.add("both", both)
+    expect office.conflicts("both") == "rename_blocked m[news]"
+    expect office.decide_first("both", "keep_site") == both
+    expect office.decide_first("both", "take_standard") == journal.replace("blog", "news")
   })
 }
 
@@ -1008,37 +875,38 @@ fn with_items(config: Str, items: Str) -> Text { config.replace(`"/"}]`, `"/"},`
 
 test "a field is renamed in a client's own items and lists, and back in later ones" with scenarios {
   with_server(() => {
-    agency = set_up_versions(with_urls, with_hrefs, url_to_href)
+    office = with_versions(with_urls, with_hrefs, url_to_href)
     shop = `{"id":"shop","sub":[{"id":"sale","url":"/sale"}],"url":"/s"},{"id":"ext","href":"/e"}`
     own = with_items(with_urls, shop + `],"side":[{"id":"faq","url":"/f"}`)
-    agency.add("a", own)
-    expect agency.asked("a") == ""
-    expect agency.committed("a").json_at("config") == with_items(
+    office.add("a", own)
+    expect office.conflicts("a") == ""
+    expect office.committed("a").json_at("config") == with_items(
       with_hrefs,
       `{"id":"shop","href":"/s","sub":[{"id":"sale","href":"/sale"}]},{"id":"ext","href":"/e"}],`
         + `"side":[{"id":"faq","href":"/f"}`,
     )
 
-    customize(agency.ann, "a", `"/s"`, `"/shop"`)
-    customize(agency.ann, "a", `"/e"}`, `"/e"},{"id":"new","href":"/n"}`)
+    customize(office.ann, "a", `"/s"`, `"/shop"`)
+    customize(office.ann, "a", `"/e"}`, `"/e"},{"id":"new","href":"/n"}`)
     restart()
-    expect reverse_wave(agency.eve, 1).status() == 200
-    expect config_of(agency.ann, "a")
+    expect reverse_wave(office.eve, 1).status() == 200
+    expect config_of(office.ann, "a")
       == own.replace(`"/s"`, `"/shop"`).replace(`"/e"}`, `"/e"},{"id":"new","url":"/n"}`)
   })
 }
 
 test "a deleted field stays deleted, and a client's own field blocks the rename" with scenarios {
   with_server(() => {
-    agency = set_up_versions(with_urls, with_hrefs, url_to_href)
-    agency.add("b", with_urls.replace(`,"url":"/"`, ""))
-    expect agency.asked("b") == ""
-    expect agency.committed("b").json_at("deleted_settings") == `["menus.main[home].href"]`
+    office = with_versions(with_urls, with_hrefs, url_to_href)
+    office.add("b", with_urls.replace(`,"url":"/"`, ""))
+    expect office.conflicts("b") == ""
+    expect office.committed("b").json_at("deleted_settings") == `["menus.main[home].href"]`
 
-    agency.add("c", with_items(with_urls, `{"id":"shop","url":"/s","href":"/t"}`))
-    expect agency.asked("c") == "rename_blocked menus.main[shop].href"
-    expect agency.decided("c", "keep_site") == with_items(with_hrefs, `{"id":"shop","href":"/t"}`)
-    expect agency.decided("c", "take_standard")
+    office.add("c", with_items(with_urls, `{"id":"shop","url":"/s","href":"/t"}`))
+    expect office.conflicts("c") == "rename_blocked menus.main[shop].href"
+    expect office.decide_first("c", "keep_site")
+      == with_items(with_hrefs, `{"id":"shop","href":"/t"}`)
+    expect office.decide_first("c", "take_standard")
       == with_items(with_hrefs, `{"id":"shop","href":"/s"}`)
   })
 }
@@ -1046,27 +914,26 @@ test "a deleted field stays deleted, and a client's own field blocks the rename"
 test "a site that skips a version follows both forms, which read back as they were sent"
     with scenarios {
   with_server(() => {
-    agency = set_up_versions(with_urls, with_hrefs, url_to_href)
+    var office = with_versions(with_urls, with_hrefs, url_to_href)
     third = `{"menus":{"main":[]},"social":[{"id":"x","url":"/x"},{"id":"start","link":"/"}]}`
     both = [
       `{"from":"menus.main[home]","to":"social[start]"}`,
       `{"in":"menus","from":"href","to":"link"}`,
     ]
     renames = each(both.join(","), both.reversed().join(","))
-    expect submit(agency.eve, 2, third, renames).status() == 201
-    agency.add("d", with_urls.replace(`"/"}`, `"/d"},{"id":"shop","url":"/s"}`))
+    office.submit(third, renames)
+    office.add("d", with_urls.replace(`"/"}`, `"/d"},{"id":"shop","url":"/s"}`))
     restart()
-    expect agency.ann.get("/standards/3").json_at("renames") == "[{renames}]"
-    expect agency.asked("d", version: 3) == ""
-    expect agency.committed("d", version: 3).json_at("config")
+    expect office.ann.get("/standards/3").json_at("renames") == "[{renames}]"
+    expect office.conflicts("d") == ""
+    expect office.committed("d").json_at("config")
       == third.replace(`"/"`, `"/d"`).replace("[]", `[{"id":"shop","link":"/s"}]`)
   })
 }
 
 test "a standard with a bad rename of an item or a field isn't stored" with scenarios {
   with_server(() => {
-    eve = log_in("eve")
-    expect eve.post("/standards", `{"config":` + with_urls + `}`).status() == 201
+    eve = Office(with_urls).eve
     refused: List<(Text, Text)> = [
       (`{"from":"menus.main[home]","to":"menus.main[home].href"}`, "renames[0].to"),
       (`{"from":"menus.main[shop]","to":"menus.main[home]"}`, "renames[0].from"),
@@ -1093,174 +960,156 @@ const with_theme =
 const with_brand =
   `{"brand":{"color":"navy","font":"Inter"},"menu":[{"id":"home"},{"id":"blog","url":"/blog"}]}`
 
-fn submit_brand(eve: TestClient, owned: Str) -> Reply {
-  renames = `"renames":[{"from":"theme","to":"brand"}]`
-  eve.post(
-    "/standards",
-    `{"follows":1,` + renames + `,"config":` + with_brand + `,"client_owned":` + owned + `}`,
-  )
-}
+const theme_to_brand = `{"from":"theme","to":"brand"}`
 
 test "the clients' own paths have to be in the new standard, and read back as they were sent"
     with scenarios {
   with_server(() => {
-    eve = log_in("eve")
-    expect eve.post("/standards", `{"config":` + with_theme + `}`).status() == 201
+    eve = Office(with_theme).eve
     refused: List<(Text, Int)> = [
-      (`["theme.color"]`, 0),
-      (`["brand.col"]`, 0),
-      (`[""]`, 0),
-      (`["brand","menu[shop]"]`, 1),
-      (`["menu.blog"]`, 0),
-      (`["menu[blog].id"]`, 0),
+      (`"theme.color"`, 0),
+      (`"brand.col"`, 0),
+      (`""`, 0),
+      (`"brand","menu[shop]"`, 1),
+      (`"menu.blog"`, 0),
+      (`"menu[blog].id"`, 0),
     ]
 
     for (owned, at) in refused {
-      reply = submit_brand(eve, owned)
+      reply = submit(eve, 1, with_brand, theme_to_brand, owned)
       expect reply.status() == 400 and reply.text_at("error") == "bad_path"
       expect reply.text_at("field") == "client_owned[{at}]"
     }
 
     expect eve.get("/standards").int_at("standards.size") == 1
-    accepted = each(`["brand","brand.color","menu[blog]"]`, `["menu","brand","menu"]`)
-    expect submit_brand(eve, accepted).int_at("version") == 2
+    accepted = each(`"brand","brand.color","menu[blog]"`, `"menu","brand","menu"`)
+    expect submit(eve, 1, with_brand, theme_to_brand, accepted).int_at("version") == 2
     restart()
-    expect eve.get("/standards/2").json_at("client_owned") == accepted
+    expect eve.get("/standards/2").json_at("client_owned") == "[{accepted}]"
     expect eve.get("/standards/1").json_at("client_owned") == "[]"
   })
 }
 
 // Site a has made its color red and b has made it green, and p is plain.
-fn set_up_colors(owned: Str = `["brand.color"]`) -> Agency {
-  eve = log_in("eve")
-  ann_id = add_member(eve, "ann")
-  expect eve.post("/standards", `{"config":` + with_theme + `}`).status() == 201
-  agency = Agency { eve, ann: log_in("ann"), ann_id }
+fn set_up_colors(owned: Str = `"brand.color"`) -> Office {
+  var office = Office(with_theme)
   for (site, color) in [("a", "red"), ("b", "green"), ("p", "blue")] {
-    agency.add(site, with_theme.replace("blue", color))
+    office.add(site, with_theme.replace("blue", color))
   }
 
-  expect submit_brand(eve, owned).status() == 201
-  agency
-}
-
-// The site's status and its count of open conflicts, as in "needs_decisions 1".
-fn Agency.progress(self, site: Str, version: Int = 2) -> Text {
-  all = @eve.get("/rollouts/{version}")
-  at = List.filled_by(all.int_at("sites.size"), i => all.text_at("sites.{i}.name")).find(site)
-    else panic("the site is listed")
-  "{all.text_at("sites.{at}.status")} {all.int_at("sites.{at}.open_conflicts")}"
+  office.submit(with_brand, theme_to_brand, owned)
+  office
 }
 
 test "a conflict over a client's own path is settled, and its lead still approves" with scenarios {
   with_server(() => {
-    agency = set_up_colors()
-    groups = agency.eve.get("/rollouts/2/conflicts")
+    office = set_up_colors()
+    groups = office.eve.get("/rollouts/2/conflicts")
     expect groups.int_at("conflicts.size") == 2 and not groups.contains("decided_by")
     for at in 0..2 {
       expect ["kind", "path", "choice"].map(field => groups.text_at("conflicts.{at}.{field}"))
         == ["both_changed", "brand.color", "keep_site"]
     }
 
-    expect preview(agency.ann, "a").text_at("conflicts.0.choice") == "keep_site"
-    refused = commit(agency.eve, ["a", "b", "p"])
+    expect preview(office.ann, "a").text_at("conflicts.0.choice") == "keep_site"
+    refused = commit(office.eve, ["a", "b", "p"])
     expect refused.status() == 409 and refused.text_at("error") == "needs_approval"
     for (site, color) in [("a", "red"), ("b", "green"), ("p", "navy")] {
-      expect agency.progress(site) == "needs_approval 0"
-      expect agency.committed(site).json_at("config") == with_brand.replace("navy", color)
+      expect office.progress(site) == "needs_approval 0"
+      expect office.committed(site).json_at("config") == with_brand.replace("navy", color)
     }
   })
 }
 
 test "a conflict beside a client's own path, or around it, isn't settled" with scenarios {
   with_server(() => {
-    agency = set_up_colors()
-    agency.add("c", with_theme.replace("blue", "red").replace("Arial", "Lato"))
-    expect agency.progress("c") == "needs_decisions 1"
-    expect agency.asked("c") == "both_changed brand.color, both_changed brand.font"
-    expect not preview(agency.ann, "c").json_at("conflicts.1").contains("choice")
+    office = set_up_colors()
+    office.add("c", with_theme.replace("blue", "red").replace("Arial", "Lato"))
+    expect office.progress("c") == "needs_decisions 1"
+    expect office.conflicts("c") == "both_changed brand.color, both_changed brand.font"
+    expect not preview(office.ann, "c").json_at("conflicts.1").contains("choice")
 
-    agency.add("d", with_theme.replace(`,"theme":{"color":"blue","font":"Arial"}`, ""))
-    expect agency.asked("d") == "client_deleted brand"
-      and agency.progress("d") == "needs_decisions 1"
-    expect not preview(agency.ann, "d").contains("choice")
+    office.add("d", with_theme.replace(`,"theme":{"color":"blue","font":"Arial"}`, ""))
+    expect office.conflicts("d") == "client_deleted brand"
+      and office.progress("d") == "needs_decisions 1"
+    expect not preview(office.ann, "d").contains("choice")
   })
 }
 
 test "an engineer's decision wins over a client's own path" with scenarios {
   with_server(() => {
-    agency = set_up_colors()
-    for site in ["a", "b"] { approve(agency.ann, site) }
-    expect agency.decided("a", "take_standard") == with_brand
-    expect agency.progress("a") == "needs_approval 0" and agency.progress("b") == "approved 0"
-    groups = agency.eve.get("/rollouts/2/conflicts")
+    office = set_up_colors()
+    for site in ["a", "b"] { approve(office.ann, site) }
+    expect office.decide_first("a", "take_standard") == with_brand
+    expect office.progress("a") == "needs_approval 0" and office.progress("b") == "approved 0"
+    groups = office.eve.get("/rollouts/2/conflicts")
     for at in 0..2 {
       expect groups.json_at("conflicts.{at}").contains("decided_by")
         == (groups.text_at("conflicts.{at}.site") == "red")
     }
 
-    expect agency.decided("b", "keep_site") == with_brand.replace("navy", "green")
-    expect agency.progress("b") == "approved 0"
-    expect agency.eve.get("/rollouts/2/conflicts").body.count("decided_by") == 2
+    expect office.decide_first("b", "keep_site") == with_brand.replace("navy", "green")
+    expect office.progress("b") == "approved 0"
+    expect office.eve.get("/rollouts/2/conflicts").body.count("decided_by") == 2
   })
 }
 
 test "a conflict that turns up after a restart and an edit is settled too" with scenarios {
   with_server(() => {
-    agency = set_up_colors()
+    office = set_up_colors()
     restart()
-    customize(agency.ann, "p", "blue", "pink")
-    expect agency.progress("p") == "needs_approval 0"
-    expect preview(agency.ann, "p").json_at("config") == with_brand.replace("navy", "pink")
+    customize(office.ann, "p", "blue", "pink")
+    expect office.progress("p") == "needs_approval 0"
+    expect preview(office.ann, "p").json_at("config") == with_brand.replace("navy", "pink")
   })
 }
 
 test "a conflict inside a client's own path is settled, but not in a reversal" with scenarios {
   with_server(() => {
-    agency = set_up_colors(`["menu"]`)
-    _ = agency.committed("p")
-    customize(agency.ann, "p", "/blog", "/x")
-    refused = reverse_wave(agency.eve, 1)
+    office = set_up_colors(`"menu"`)
+    _ = office.committed("p")
+    customize(office.ann, "p", "/blog", "/x")
+    refused = reverse_wave(office.eve, 1)
     expect refused.status() == 409 and refused.text_at("error") == "needs_decisions"
     expect refused.int_at("conflicts.size") == 1
       and refused.text_at("conflicts.0.kind") == "both_changed"
       and refused.text_at("conflicts.0.path") == "menu[blog].url"
 
-    agency.add("e", with_theme.replace(`,{"id":"blog","url":"/b"}`, ""))
-    expect agency.asked("e") == "client_deleted menu[blog]"
-    site = agency.committed("e")
+    office.add("e", with_theme.replace(`,{"id":"blog","url":"/b"}`, ""))
+    expect office.conflicts("e") == "client_deleted menu[blog]"
+    site = office.committed("e")
     expect site.json_at("config.menu") == `[{"id":"home"}]`
       and site.json_at("deleted_items") == `["menu[blog]"]`
-    expect agency.progress("a") == "needs_decisions 1"
+    expect office.progress("a") == "needs_decisions 1"
   })
 }
 
 test "the next standard doesn't inherit the clients' own paths" with scenarios {
   with_server(() => {
-    agency = set_up_colors()
-    expect submit(agency.eve, 2, with_brand.replace("navy", "black"), "").status() == 201
-    expect agency.progress("a", version: 3) == "needs_decisions 1"
-    expect agency.progress("a") == "needs_approval 0"
-    expect agency.ann.get("/standards/2").json_at("client_owned") == `["brand.color"]`
-    expect agency.ann.get("/standards/3").json_at("client_owned") == "[]"
+    var office = set_up_colors()
+    office.submit(with_brand.replace("navy", "black"))
+    expect office.progress("a") == "needs_decisions 1"
+    expect office.for_version(2).progress("a") == "needs_approval 0"
+    expect office.ann.get("/standards/2").json_at("client_owned") == `["brand.color"]`
+    expect office.ann.get("/standards/3").json_at("client_owned") == "[]"
   })
 }
 
 test "a blocked rename is only settled if that loses no customization" with scenarios {
   with_server(() => {
-    agency = set_up_colors(`["brand"]`)
+    office = set_up_colors(`"brand"`)
     own = with_theme.replace(`{"menu"`, `{"brand":"Acme","menu"`)
-    agency.add("plain", own)
-    agency.add("red", own.replace("blue", "red"))
-    expect agency.asked("plain") == "rename_blocked brand"
-      and agency.asked("red") == "rename_blocked brand"
-    expect agency.progress("plain") == "needs_approval 0"
-    expect agency.progress("red") == "needs_decisions 1"
-    expect approve_seen(agency.ann, "red", preview(agency.ann, "red")).text_at("error")
+    office.add("plain", own)
+    office.add("red", own.replace("blue", "red"))
+    expect office.conflicts("plain") == "rename_blocked brand"
+      and office.conflicts("red") == "rename_blocked brand"
+    expect office.progress("plain") == "needs_approval 0"
+    expect office.progress("red") == "needs_decisions 1"
+    expect approve_seen(office.ann, "red", preview(office.ann, "red")).text_at("error")
       == "needs_decisions"
 
-    _ = agency.decided("red", "keep_site")
-    expect agency.committed("red").json_at("config") == agency.committed("plain").json_at("config")
+    _ = office.decide_first("red", "keep_site")
+    expect office.committed("red").json_at("config") == office.committed("plain").json_at("config")
   })
 }
 
@@ -1268,16 +1117,15 @@ test "a group has no choice while it's open for one of its sites" with scenarios
   (plain, customized) = each(("a", "b"), ("b", "a"))
   with_server(() => {
     // The value 2 is the client's own on version 1, and the standard's on version 2.
-    agency = set_up_versions(`{"x":1}`, `{"x":2}`, "")
-    agency.add(customized, `{"x":2,"y":0}`)
-    expect add_site(agency.eve, plain, agency.ann_id, version: 2).status() == 201
-    customize(agency.ann, plain, "2", `2,"y":0`)
-    third = `{"follows":2,"config":{"y":3},"renames":[{"from":"x","to":"y"}],"client_owned":["y"]}`
-    expect agency.eve.post("/standards", third).status() == 201
+    var office = with_versions(`{"x":1}`, `{"x":2}`)
+    office.add(customized, `{"x":2,"y":0}`)
+    expect add_site(office.eve, plain, office.ann_id, version: 2).status() == 201
+    customize(office.ann, plain, "2", `2,"y":0`)
+    office.submit(`{"y":3}`, `{"from":"x","to":"y"}`, owned: `"y"`)
 
-    expect agency.progress(plain, version: 3) == "needs_approval 0"
-    expect agency.progress(customized, version: 3) == "needs_decisions 1"
-    groups = agency.eve.get("/rollouts/3/conflicts")
+    expect office.progress(plain) == "needs_approval 0"
+    expect office.progress(customized) == "needs_decisions 1"
+    groups = office.eve.get("/rollouts/3/conflicts")
     expect groups.json_at("conflicts.0.sites") == `["a","b"]` and not groups.contains("choice")
   })
 }
@@ -1286,7 +1134,7 @@ test "a value is shown before it's dropped with a list that has a renamed item a
     with scenarios {
   with_server(() => {
     first = `{"nav":[{"id":"blog","url":"/b"},{"id":"jobs","url":"/j"}]}`
-    agency = set_up_versions(
+    office = with_versions(
       first,
       `{"menu":[{"id":"blog","href":"/b"},{"id":"careers","href":"/j"}]}`,
       `{"from":"nav","to":"menu"},{"from":"nav[jobs]","to":"menu[careers]"},`
@@ -1294,10 +1142,10 @@ test "a value is shown before it's dropped with a list that has a renamed item a
     )
     site =
       first.replace(`{"nav"`, `{"menu":[{"id":"own"}],"nav"`).replace(`"/b"`, `"/b","href":"/h"`)
-    agency.add("a", site.replace("/b", "/mine"))
-    agency.add("b", site)
+    office.add("a", site.replace("/b", "/mine"))
+    office.add("b", site)
 
-    groups = agency.eve.get("/rollouts/2/conflicts")
+    groups = office.eve.get("/rollouts/2/conflicts")
     listed = List.filled_by(groups.int_at("conflicts.size"), at => groups.json_at("conflicts.{at}"))
     showing = listed.filter(group => group.contains(`"/mine"`))
     expect showing.size == 1
@@ -1307,44 +1155,38 @@ test "a value is shown before it's dropped with a list that has a renamed item a
 
 test "a conflict that a decision uncovers isn't settled against that decision" with scenarios {
   with_server(() => {
-    eve = log_in("eve")
-    ann_id = add_member(eve, "ann")
-    agency = Agency { eve, ann: log_in("ann"), ann_id }
-    expect eve.post("/standards", `{"config":{"phone":"111","contact":{"email":"a@x"}}}`).status()
-      == 201
-    agency.add("a", `{"phone":"111","support":"Call us"}`)
+    var office = Office(`{"phone":"111","contact":{"email":"a@x"}}`)
+    eve = office.eve
+    office.add("a", `{"phone":"111","support":"Call us"}`)
     second = `{"support":{"email":"a@x","phone":"111"}}`
-    renames = `[{"from":"contact","to":"support"},{"from":"phone","to":"support.phone"}]`
-    rest = `,"client_owned":["support"],"follows":1}`
-    expect eve.post("/standards", `{"config":` + second + `,"renames":` + renames + rest).status()
-      == 201
-    expect agency.progress("a") == "needs_approval 0"
+    renames = `{"from":"contact","to":"support"},{"from":"phone","to":"support.phone"}`
+    office.submit(second, renames, owned: `"support"`)
+    expect office.progress("a") == "needs_approval 0"
     expect preview(eve, "a").json_at("config") == `{"support":"Call us"}`
 
-    _ = agency.decided("a", "take_standard")
-    expect agency.progress("a") == "needs_decisions 1"
-    expect agency.asked("a") == "rename_blocked support, rename_blocked support"
+    _ = office.decide_first("a", "take_standard")
+    expect office.progress("a") == "needs_decisions 1"
+    expect office.conflicts("a") == "rename_blocked support, rename_blocked support"
 
-    body = decisions_body(preview(eve, "a").text_at("conflicts.1.id"), "take_standard")
-    expect eve.post("/rollouts/2/decisions", body).status() == 204
-    expect agency.committed("a").json_at("config") == second
+    expect decide(eve, preview(eve, "a").text_at("conflicts.1.id"), "take_standard").status() == 204
+    expect office.committed("a").json_at("config") == second
   })
 }
 
 test "an unrelated edit doesn't make a reversal ask about an item that was deleted" with scenarios {
   with_server(() => {
-    agency = set_up_versions(
+    office = with_versions(
       `{"menu":[{"id":"shop","items":[{"id":"sale","url":"/s"}]}]}`,
       `{"menu":[{"id":"shop","items":[]},{"id":"sale","url":"/sale"}]}`,
       `{"from":"menu[shop].items[sale]","to":"menu[sale]"}`,
     )
-    agency.add("a", `{"menu":[]}`)
-    _ = agency.decided("a", "take_standard")
-    expect agency.committed("a").json_at("config") == `{"menu":[{"id":"sale","url":"/sale"}]}`
+    office.add("a", `{"menu":[]}`)
+    _ = office.decide_first("a", "take_standard")
+    expect office.committed("a").json_at("config") == `{"menu":[{"id":"sale","url":"/sale"}]}`
 
-    customize(agency.ann, "a", `{"menu"`, `{"title":"T","menu"`)
-    expect reverse_wave(agency.eve, 1).status() == 200
-    site = agency.ann.get("/sites/a")
+    customize(office.ann, "a", `{"menu"`, `{"title":"T","menu"`)
+    expect reverse_wave(office.eve, 1).status() == 200
+    site = office.ann.get("/sites/a")
     expect site.json_at("config") == `{"menu":[],"title":"T"}`
     expect site.json_at("deleted_items").contains(`"menu[shop]"`)
   })
@@ -1357,19 +1199,6 @@ fn set_up_edited(first: Str, second: Str, renames: Str, edited: Str) -> Office {
   office.roll_out(["a"])
   office.set_config("a", edited)
   office
-}
-
-// Reverses the wave, with `choice` for any conflict, and restarts. Returns how many there were.
-fn Office.go_back(self, wave: Int, choice: Str = "keep_site") -> Int {
-  var decisions = Map<Text, Text>()
-  loop {
-    reply = reverse_wave(@eve, wave, `{"decisions":` + json.encode(decisions) + `}`)
-    if reply.status() == 200 { break }
-    decisions[reply.text_at("conflicts.0.id")] = choice
-  }
-
-  restart()
-  decisions.size
 }
 
 // Commits site a with `keep_site` for any conflict, and returns its configuration.
@@ -1563,7 +1392,7 @@ test "a kept edit stays if its wave skipped a version, and the site then takes e
     office.roll_out(["a"])
     office.set_config("a", `{"fax":"111","phone":"999"}`)
     _ = office.go_back(1)
-    expect Office { ..office, version: 2 }.try_again() == `{"phone":"999"}`
+    expect office.for_version(2).try_again() == `{"phone":"999"}`
     expect office.try_again() == `{"fax":"111","phone":"999"}`
   })
 }
