@@ -3,114 +3,18 @@ import json
 import tasks
 import server/access_test { Customer }
 import server/request_search
-import server/scenarios { Reply, TestClient, anonymous }
+import server/scenarios { Reply, TestClient }
 import ./scenes/office {
   color_to_brand, first_standard, Office, second_standard, set_up_approved, set_up_rollout,
   set_up_sites, with_versions,
 }
 import ./scenes/requests {
   add_member, add_site, approve, approve_seen, commit, config_of, customize, decide, decisions_body,
-  edit_body, log_in, preview, reassign, restart, reverse_wave, submit,
+  edit_body, log_in, preview, restart, reverse_wave, submit,
 }
 
-fn with_server(scene: fn()) {
+pub fn with_server(scene: fn()) {
   scenarios.run(main, settings: ["ENGINEER_NAME=eve", "ENGINEER_PASSWORD=eve password"], scene)
-}
-
-test "only engineers add and disable people" with scenarios {
-  with_server(() => {
-    eve = log_in("eve")
-    (ann_id, ed_id) = (add_member(eve, "ann"), add_member(eve, "ed", "engineer"))
-    (ann, ed) = (log_in("ann"), log_in("ed"))
-    expect ann.post("/members", `{"name":"x","password":"x password","role":"lead"}`).status()
-      == 403
-    expect ann.delete("/members/{ed_id}").status() == 403
-    expect ann.post("/standards", `{"config":{}}`).status() == 403
-    expect ed.get("/members").int_at("members.size") == 3
-
-    expect ed.delete("/members/{ed_id}").status() == 409
-    expect ed.delete("/members/{ann_id}").status() == 204
-    expect eve.delete("/members/{ed_id}").status() == 204
-    expect each(ann, ed).get("/standards/1").status() == 401
-  })
-}
-
-test "of two engineers who disable each other at once, one is left" with scenarios {
-  with_server(() => {
-    eve = log_in("eve")
-    others = [add_member(eve, "ed", "engineer"), eve.get("/members").text_at("members.0.id")]
-    engineers = [eve, log_in("ed")]
-    statuses = simulate(only: [], () => {
-      tasks.map_index(2, i => engineers[i].delete("/members/{others[i]}").status())
-    })
-
-    expect statuses.sorted() == [204, 401]
-    expect engineers.count(engineer => engineer.get("/members").status() == 200) == 1
-  })
-}
-
-test "a lead replaces the password that an engineer gave them" with scenarios {
-  with_server(() => {
-    _ = add_member(log_in("eve"), "ann")
-    change = `{"password":"ann password","new_password":"known only to me"}`
-    expect log_in("ann").post("/password", change).status() == 200
-    expect anonymous().post("/login", "name=ann&password=ann+password", :form).status() == 401
-    expect anonymous().post("/login", "name=ann&password=known+only+to+me", :form).status() == 200
-  })
-}
-
-test "an engineer's standards are numbered, even across a crash" with scenarios {
-  with_server(() => {
-    eve = log_in("eve")
-    expect anonymous().post("/standards", `{"config":{}}`).status() == 401
-    expect eve.post("/standards", `{"config":{}}`).int_at("version") == 1
-    restart()
-    expect eve.post("/standards", `{"follows":1,"config":{}}`).int_at("version") == 2
-  })
-}
-
-test "a standard is checked, and reads back after a crash" with scenarios {
-  with_server(() => {
-    eve = log_in("eve")
-    refused = eve.post("/standards", `{"config":{"menu":[{"id":"a"},{"id":"a"}]}}`)
-    expect refused.status() == 400 and refused.text_at("field") == "config.menu[a]"
-
-    expect eve.post("/standards", `{"config":{"menu":[{"id":"b"},{"id":"a"}]}}`).status() == 201
-    restart()
-    expect eve.get("/standards/1").json_at("config") == `{"menu":[{"id":"b"},{"id":"a"}]}`
-    expect eve.get("/standards/2").status() == 404
-  })
-}
-
-test "a standard's renames have to lead from the latest standard" with scenarios {
-  with_server(() => {
-    eve = log_in("eve")
-    expect eve.post("/standards", `{"config":{"a":1}}`).status() == 201
-    expect eve.post("/standards", `{"config":{"b":1}}`).text_at("error") == "not_latest"
-
-    misspelled = `{"follows":1,"config":{"b":1},"renames":[{"from":"A","to":"b"}]}`
-    expect eve.post("/standards", misspelled).text_at("field") == "renames[0].from"
-    expect eve.post("/standards", misspelled.replace("A", "a")).status() == 201
-    expect eve.get("/standards/2").json_at("renames") == `[{"from":"a","to":"b"}]`
-    expect eve.get("/standards").int_at("standards.size") == 2
-  })
-}
-
-test "a site starts as its standard, and its lead customizes it" with scenarios {
-  with_server(() => {
-    Office { eve, ann, ann_id, .. } = set_up_sites()
-    expect config_of(ann, "acme") == first_standard
-    customize(ann, "acme", `,{"id":"blog"}`, "")
-    expect ann.get("/sites/acme").json_at("deleted_items") == `["menu[blog]"]`
-    expect ann.get("/sites/acme").json_at("customizations")
-      == `[{"path":"menu[blog]","kind":"removed","from":{"id":"blog"}}]`
-    expect ann.put("/sites/acme/config", edit_body(1, `{}`)).text_at("error") == "stale"
-
-    expect add_site(eve, "acme", ann_id).text_at("error") == "taken"
-    expect add_site(eve, "Not a name", ann_id).text_at("field") == "name"
-    expect add_site(eve, "new", ann_id, version: 9).text_at("field") == "version"
-    expect add_site(eve, "new", add_member(eve, "ed", "engineer")).text_at("field") == "lead"
-  })
 }
 
 test "a site only forgets its deleted items when it's told to, and never its standard's"
@@ -124,132 +28,6 @@ test "a site only forgets its deleted items when it's told to, and never its sta
     forgetful = edit_body(3, config_of(ann, "acme") + `,"forget_deleted":true`)
     expect ann.put("/sites/acme/config", forgetful).int_at("revision") == 4
     expect ann.get("/sites/acme").json_at("deleted_items") == `["menu[blog]"]`
-  })
-}
-
-test "a lead has a site only while it's theirs" with scenarios {
-  with_server(() => {
-    Office { eve, ann, bo, bo_id, .. } = set_up_sites()
-    expect bo.get("/sites").int_at("sites.size") == 1
-      and eve.get("/sites").int_at("sites.size") == 3
-    expect bo.get("/sites/acme").status() == 404
-    expect bo.put("/sites/acme/config", edit_body(1, `{}`)).status() == 404
-    expect reassign(bo, "acme", bo_id).status() == 403
-
-    expect reassign(eve, "acme", bo_id).status() == 200
-    expect bo.get("/sites/acme").status() == 200 and ann.get("/sites/acme").status() == 404
-  })
-}
-
-test "of two edits to the same revision, only one is saved" with scenarios {
-  with_server(() => {
-    ann = set_up_sites().ann
-    configs = [`{"a":1}`, `{"a":2}`]
-    statuses = simulate(only: [], () => {
-      tasks.map_index(2, i => ann.put("/sites/acme/config", edit_body(1, configs[i])).status())
-    })
-
-    expect statuses.sorted() == [200, 409]
-    expect config_of(ann, "acme") == configs[if statuses[0] == 200 { 0 } else { 1 }]
-  })
-}
-
-test "identical conflicts are grouped, and an engineer decides them once" with scenarios {
-  with_server(() => {
-    office = set_up_rollout()
-    Office { eve, ann, .. } = office
-    groups = eve.get("/rollouts/2/conflicts")
-    id = groups.text_at("conflicts.0.id")
-    expect groups.body.replace(id, "ID")
-      == `{"conflicts":[{"id":"ID","path":"brand.color",`
-        + `"kind":"both_changed","base":"blue","site":"red","standard":"navy","sites":["acme","bolt"]}]}`
-    expect ann.get("/rollouts/2/conflicts").json_at("conflicts.0.sites") == `["acme"]`
-
-    expect decide(ann, id, "keep_site").status() == 403
-    expect decide(eve, "x", "keep_site").status() == 409
-    expect decide(eve, id, "keep_site", version: 3).status() == 404
-    office.decide_all("take_standard")
-    expect ann.get("/rollouts/2/conflicts").text_at("conflicts.0.choice") == "take_standard"
-
-    // The decision was about red, so it doesn't cover a color that's chosen later.
-    customize(ann, "acme", "red", "green")
-    expect not ann.get("/rollouts/2/conflicts").contains("take_standard")
-  })
-}
-
-test "pages of conflicts have every group once, with all of its sites" with scenarios {
-  with_server(() => {
-    var office = set_up_sites()
-    Office { eve, ann_id, .. } = copy office
-    for i in 0..10 {
-      expect add_site(eve, "s{i}", ann_id).status() == 201
-      customize(eve, "s{i}", "blue", "shade {i % 5}")
-    }
-
-    office.submit(second_standard, color_to_brand)
-    var from = "", shades = List<Text>()
-    for size in [2, 2, 1] {
-      page = eve.get("/rollouts/2/conflicts?limit=2&from={from}")
-      expect page.int_at("conflicts.size") == size and page.contains("next") == (size == 2)
-      for i in 0..size {
-        expect page.int_at("conflicts.{i}.sites.size") == 2
-        shades.push(page.text_at("conflicts.{i}.site"))
-      }
-
-      if size == 2 { from = page.text_at("next") }
-    }
-
-    expect shades.sorted() == List.filled_by(5, i => "shade {i}")
-    expect eve.get("/rollouts/2/conflicts?from=zz").status() == 400
-  })
-}
-
-test "only a site's own lead approves it, once its conflicts are decided" with scenarios {
-  with_server(() => {
-    office = set_up_rollout()
-    Office { eve, ann, bo, .. } = office
-    expect office.statuses() == "needs_decisions needs_approval needs_decisions"
-    expect bo.get("/rollouts/2").int_at("sites.size") == 1 and preview(bo, "acme").status() == 404
-    expect approve_seen(ann, "acme", preview(ann, "acme")).text_at("error") == "needs_decisions"
-
-    office.decide_all("keep_site")
-    seen = preview(ann, "acme")
-    expect seen.json_at("config") == second_standard.replace("navy", "red")
-    expect seen.text_at("conflicts.0.choice") == "keep_site" and seen.int_at("changes.size") == 3
-    expect approve_seen(eve, "acme", seen).status() == 403
-    expect approve_seen(bo, "acme", seen).status() == 404
-    expect approve_seen(ann, "acme", seen).status() == 204
-    expect office.statuses() == "approved needs_approval needs_approval"
-  })
-}
-
-type Upset = edited | redecided | reassigned | lead_disabled | withdrawn
-
-test "an approval lapses when what it was given for changes" with scenarios {
-  upset = each(Upset.all)
-  with_server(() => {
-    office = set_up_rollout()
-    Office { eve, ann, ann_id, bo_id, .. } = office
-    office.decide_all("keep_site")
-    seen = preview(ann, "acme")
-    approve(ann, "acme")
-    customize(ann, "acme", "red", "red")
-    expect preview(eve, "acme").text_at("status") == "approved"
-
-    match upset {
-      :edited => customize(ann, "acme", "blog", "news")
-      :redecided => office.decide_all("take_standard")
-      :reassigned => for lead in [bo_id, ann_id] {
-        expect reassign(eve, "acme", lead).status() == 200
-      }
-      :lead_disabled => expect eve.delete("/members/{ann_id}").status() == 204
-      :withdrawn => expect ann.delete("/rollouts/2/sites/acme/approval").status() == 204
-    }
-
-    expect preview(eve, "acme").text_at("status") == "needs_approval"
-    if upset is :edited | :redecided {
-      expect approve_seen(ann, "acme", seen).text_at("error") == "stale"
-    }
   })
 }
 
@@ -392,40 +170,6 @@ test "whatever fails, a reversal is all or nothing" with scenarios {
     after = office.statuses()
     expect after == "needs_approval needs_approval needs_approval"
       or (after == "done done done" and reply.end is not :status(200))
-  })
-}
-
-test "a standard that forgot a rename is withdrawn and submitted again" with scenarios {
-  with_server(() => {
-    var office = set_up_sites()
-    Office { eve, ann, .. } = copy office
-    customize(ann, "acme", "blue", "red")
-    expect submit(eve, 1, second_standard).status() == 201
-    expect preview(ann, "acme").text_at("conflicts.0.kind") == "standard_removed"
-    approve(ann, "apex")
-    expect commit(eve, ["apex"]).status() == 201
-
-    expect eve.delete("/standards/1").text_at("error") == "not_latest"
-    expect eve.delete("/standards/2").text_at("error") == "in_use"
-    expect reverse_wave(eve, 1).status() == 200
-    expect ann.delete("/standards/2").status() == 403 and eve.delete("/standards/2").status() == 204
-    expect eve.get("/rollouts/2").status() == 404
-
-    office.submit(second_standard, color_to_brand)
-    expect preview(ann, "acme", version: 3).text_at("config.brand.color") == "red"
-  })
-}
-
-test "a blocked rename shows what it would put in the client's place" with scenarios {
-  with_server(() => {
-    var office = set_up_sites()
-    Office { eve, ann, .. } = copy office
-    customize(ann, "acme", `"blue"`, `"red","brand":"Acme"`)
-    office.submit(second_standard, color_to_brand)
-    shown = preview(ann, "acme")
-    expect shown.json_at("conflicts").replace(shown.text_at("conflicts.0.id"), "ID")
-      == `[{"id":"ID","path":"brand","kind":"rename_blocked","renamed_from":["color"],`
-        + `"site":"Acme","standard":{"color":"red"}}]`
   })
 }
 
@@ -1127,29 +871,6 @@ test "a group has no choice while it's open for one of its sites" with scenarios
     expect office.progress(customized) == "needs_decisions 1"
     groups = office.eve.get("/rollouts/3/conflicts")
     expect groups.json_at("conflicts.0.sites") == `["a","b"]` and not groups.contains("choice")
-  })
-}
-
-test "a value is shown before it's dropped with a list that has a renamed item and field"
-    with scenarios {
-  with_server(() => {
-    first = `{"nav":[{"id":"blog","url":"/b"},{"id":"jobs","url":"/j"}]}`
-    office = with_versions(
-      first,
-      `{"menu":[{"id":"blog","href":"/b"},{"id":"careers","href":"/j"}]}`,
-      `{"from":"nav","to":"menu"},{"from":"nav[jobs]","to":"menu[careers]"},`
-        + `{"in":"nav","from":"url","to":"href"}`,
-    )
-    site =
-      first.replace(`{"nav"`, `{"menu":[{"id":"own"}],"nav"`).replace(`"/b"`, `"/b","href":"/h"`)
-    office.add("a", site.replace("/b", "/mine"))
-    office.add("b", site)
-
-    groups = office.eve.get("/rollouts/2/conflicts")
-    listed = List.filled_by(groups.int_at("conflicts.size"), at => groups.json_at("conflicts.{at}"))
-    showing = listed.filter(group => group.contains(`"/mine"`))
-    expect showing.size == 1
-    expect showing[0].contains(`"sites":["a"]`) and not showing[0].contains("choice")
   })
 }
 
