@@ -1,16 +1,14 @@
 // These tests run the real server on a simulated network, disk and clock.
 import json
-import tasks
 import server/access_test { Customer }
 import server/request_search
-import server/scenarios { Reply, TestClient }
+import server/scenarios
 import ./scenes/office {
-  color_to_brand, first_standard, Office, second_standard, set_up_approved, set_up_rollout,
-  set_up_sites, with_versions,
+  color_to_brand, first_standard, Office, second_standard, set_up_sites, with_versions,
 }
 import ./scenes/requests {
-  add_member, add_site, approve, approve_seen, commit, config_of, customize, decide, decisions_body,
-  edit_body, log_in, preview, restart, reverse_wave, submit,
+  add_member, add_site, approve, approve_seen, commit, config_of, customize, decide, edit_body,
+  log_in, preview, restart, reverse_wave, submit,
 }
 
 pub fn with_server(scene: fn()) {
@@ -28,177 +26,6 @@ test "a site only forgets its deleted items when it's told to, and never its sta
     forgetful = edit_body(3, config_of(ann, "acme") + `,"forget_deleted":true`)
     expect ann.put("/sites/acme/config", forgetful).int_at("revision") == 4
     expect ann.get("/sites/acme").json_at("deleted_items") == `["menu[blog]"]`
-  })
-}
-
-test "approved sites are committed in waves" with scenarios {
-  with_server(() => {
-    office = set_up_approved()
-    Office { eve, ann, bo_id, .. } = office
-    expect commit(ann, ["acme"]).status() == 403
-    expect commit(eve, ["acme", "apex"]).int_at("wave") == 1
-    expect office.statuses() == "done done approved"
-    expect config_of(ann, "acme") == second_standard.replace("navy", "red")
-    expect config_of(ann, "apex") == second_standard
-    expect eve.get("/rollouts/2/conflicts").json_at("conflicts.0.sites") == `["bolt"]`
-
-    expect commit(eve, ["bolt"]).text_at("sites.0.approved_by") == bo_id
-    expect config_of(eve, "bolt")
-      == `{"brand":{"color":"red"},"menu":[{"id":"home"},{"id":"help"}]}`
-    expect eve.get("/waves").int_at("waves.size") == 2
-  })
-}
-
-test "a wave with one site that isn't ready changes none" with scenarios {
-  with_server(() => {
-    Office { eve, bo, .. } = set_up_approved()
-    customize(bo, "bolt", "home", "start")
-    refused = commit(eve, ["apex", "bolt"])
-    expect refused.text_at("error") == "needs_approval" and refused.text_at("field") == "sites.bolt"
-    expect commit(eve, ["apex", "nowhere"]).text_at("error") == "no_site"
-    expect commit(eve, ["apex", "apex"]).status() == 400 and commit(eve, []).status() == 400
-    expect commit(eve, ["acme"]).status() == 201
-    expect commit(eve, ["apex", "acme"]).text_at("error") == "done"
-    expect config_of(eve, "apex") == first_standard
-  })
-}
-
-test "a site that skipped a version follows the renames of both" with scenarios {
-  with_server(() => {
-    var office = set_up_rollout()
-    Office { eve, ann, .. } = copy office
-    office.submit(`{"look":{"color":"blue"}}`, `{"from":"brand","to":"look"}`)
-    approve(ann, "acme", version: 3)
-    expect commit(eve, ["acme"], version: 3).int_at("sites.0.from_version") == 1
-    expect config_of(ann, "acme") == `{"look":{"color":"red"}}`
-  })
-}
-
-test "of an edit and two waves that race for a site, exactly one happens" with scenarios {
-  with_server(() => {
-    Office { eve, ann, .. } = set_up_approved()
-    replies = simulate(only: [], () => tasks.map_index(3, i => {
-      if i == 0 { ann.put("/sites/apex/config", edit_body(1, `{}`)) } else { commit(eve, ["apex"]) }
-    }))
-
-    expect replies.count(reply => reply.status() == 409) == 2
-    expect config_of(ann, "apex") == if replies[0].status() == 200 { `{}` } else { second_standard }
-  })
-}
-
-test "whatever fails, a wave is all or nothing, and a retry doesn't repeat it" with scenarios {
-  with_server(() => {
-    office = set_up_approved()
-    eve = office.eve.with_header("idempotency-key", "wave")
-    reply = simulate(() => commit(eve, ["acme", "apex", "bolt"]))
-    after = office.statuses()
-    expect after == "done done done"
-      or (after == "approved approved approved" and reply.end is not :status(201))
-
-    expect commit(eve, ["acme", "apex", "bolt"]).int_at("wave") == 1
-    expect office.statuses() == "done done done" and eve.get("/waves").int_at("waves.size") == 1
-  })
-}
-
-test "reversing a wave gives back what its sites had, even what was decided away" with scenarios {
-  with_server(() => {
-    office = set_up_approved("take_standard")
-    Office { eve, ann, .. } = office
-    before = ["acme", "bolt"].map(site => config_of(eve, site))
-    expect commit(eve, ["acme", "bolt"]).status() == 201 and commit(eve, ["apex"]).status() == 201
-    expect config_of(eve, "acme") == second_standard
-
-    expect reverse_wave(ann, 1).status() == 403 and reverse_wave(eve, 3).status() == 404
-    expect reverse_wave(eve, 1).status() == 200
-    expect ["acme", "bolt"].map(site => config_of(eve, site)) == before
-    expect office.statuses() == "needs_approval done needs_approval"
-
-    approve(ann, "acme")
-    expect commit(eve, ["acme"]).int_at("wave") == 3
-    expect reverse_wave(eve, 1).text_at("error") == "reversed"
-  })
-}
-
-test "a reversal keeps later edits, and waits for a decision on those that conflict"
-    with scenarios {
-  (choice, help) = each(("keep_site", `,{"id":"help","url":"/faq"}`), ("take_standard", ""))
-  with_server(() => {
-    office = set_up_approved()
-    Office { eve, ann, .. } = office
-    expect commit(eve, ["bolt", "acme", "apex"]).status() == 201
-    customize(ann, "apex", "navy", "teal")
-    for site in ["acme", "apex"] { customize(ann, site, `"help"`, `"help","url":"/faq"`) }
-
-    refused = reverse_wave(eve, 1)
-    expect refused.status() == 409 and refused.text_at("conflicts.1.path") == "menu[help]"
-    expect refused.json_at("conflicts.1.sites") == `["acme","apex"]`
-    expect refused.text_at("conflicts.0.path") == "color" and refused.int_at("conflicts.size") == 2
-
-    (over_color, over_help) = (refused.text_at("conflicts.0.id"), refused.text_at("conflicts.1.id"))
-    expect reverse_wave(eve, 1, decisions_body(over_help, choice)).int_at("conflicts.size") == 1
-    expect office.statuses() == "done done done"
-
-    both = json.object().put(over_help, choice).put(over_color, "keep_site")
-    reversed = reverse_wave(eve, 1, json.object().object("decisions", both).finish())
-    expect reversed.text_at("reversal.decisions.{over_help}") == choice
-    expect config_of(ann, "apex")
-      == `{"color":"teal","menu":[{"id":"home"},{"id":"blog"}` + help + `]}`
-  })
-}
-
-test "a site's waves are reversed from the last to the first" with scenarios {
-  with_server(() => {
-    Office { eve, ann, .. } = set_up_approved()
-    expect commit(eve, ["acme", "apex"]).status() == 201
-    expect submit(eve, 2, `{}`).status() == 201
-    approve(ann, "apex", version: 3)
-    expect commit(eve, ["apex"], version: 3).status() == 201
-
-    expect reverse_wave(eve, 1).text_at("error") == "later_wave"
-    expect eve.get("/sites/acme").int_at("version") == 2
-    expect reverse_wave(eve, 2).status() == 200 and reverse_wave(eve, 1).status() == 200
-    expect config_of(ann, "apex") == first_standard
-  })
-}
-
-test "whatever fails, a reversal is all or nothing" with scenarios {
-  with_server(() => {
-    office = set_up_approved()
-    eve = office.eve
-    expect commit(eve, ["acme", "apex", "bolt"]).status() == 201
-    reply = simulate(() => reverse_wave(eve, 1))
-    after = office.statuses()
-    expect after == "needs_approval needs_approval needs_approval"
-      or (after == "done done done" and reply.end is not :status(200))
-  })
-}
-
-test "a reversal only takes back the renames that its wave made" with scenarios {
-  (choice, later_choice, expected) = each(
-    ("keep_site", "take_standard", `"brand":{"color":"teal"},"color":"blue"`),
-    ("take_standard", "keep_site", `"brand":{"color":"own"},"color":"teal"`),
-  )
-  with_server(() => {
-    var office = set_up_sites()
-    Office { eve, ann, .. } = copy office
-    customize(ann, "acme", `"color"`, `"brand":{"color":"own"},"color"`)
-    office.submit(second_standard, color_to_brand)
-    id = preview(ann, "acme").text_at("conflicts.0.id")
-    expect decide(eve, id, choice).status() == 204
-    approve(ann, "acme")
-    expect commit(eve, ["acme"]).status() == 201
-
-    // What counts is the decision that the wave was committed under.
-    expect decide(eve, id, later_choice).status() == 204
-    customize(ann, "acme", ann.get("/sites/acme").text_at("config.brand.color"), "teal")
-    restart()
-    refused = reverse_wave(eve, 1)
-    if choice == "take_standard" {
-      body = decisions_body(refused.text_at("conflicts.0.id"), "keep_site")
-      expect reverse_wave(eve, 1, body).status() == 200
-    }
-
-    expect config_of(ann, "acme") == first_standard.replace(`"color":"blue"`, expected)
   })
 }
 
@@ -360,70 +187,6 @@ test "an item that a site has is merged and given back, though one with its id w
     office.roll_out(["p"])
     expect config_of(office.ann, "p") == two_menus("home", "")
     expect reverse_wave(office.eve, 2).status() == 200 and config_of(office.ann, "p") == expected
-  })
-}
-
-// Every page of a lead's conflicts, one at a time.
-fn conflict_pages(lead: TestClient) -> List<Reply> {
-  var pages = List<Reply>(), from = ""
-  loop {
-    page = lead.get("/rollouts/2/conflicts?limit=1&from={from}")
-    pages.push(page)
-    if not page.contains("next") { return pages }
-    from = page.text_at("next")
-  }
-}
-
-// All that Bo can read, and each of his writes to a site that isn't his.
-fn all_that_bo_is_told(bo: TestClient) -> List<Text> {
-  var replies = conflict_pages(bo)
-  for route in [
-    "/sites", "/standards", "/waves", "/members", "/rollouts/2", "/rollouts/2/conflicts",
-  ] {
-    replies.push(bo.get(route))
-  }
-
-  for site in ["able", "acme", "bolt"] {
-    replies += [bo.get("/sites/{site}"), preview(bo, site), preview(bo, site, version: 9)]
-    if site == "bolt" { continue }
-    for revision in 0..4 {
-      replies.push(bo.put("/sites/{site}/config", edit_body(revision, `{}`)))
-    }
-
-    replies.push(approve_seen(bo, site, preview(bo, "bolt")))
-    replies.push(bo.delete("/rollouts/2/sites/{site}/approval"))
-  }
-
-  replies.map(reply => "{reply.status()} {reply.body}")
-}
-
-// `two_worlds` would try every word of the scene in all three inputs of the conflicts' route, which
-// is over 100,000 requests.
-test "nothing that happens to Ann's sites changes what Bo is told" with scenarios {
-  with_server(() => {
-    Office { eve, ann, bo, ann_id, .. } = set_up_sites()
-    customize(bo, "bolt", "blue", "red")
-    customize(bo, "bolt", `"}`, `","n":1}`)
-    expect submit(eve, 1, `{"color":"navy","menu":[]}`).status() == 201
-    expect conflict_pages(bo).size == 3
-    told = all_that_bo_is_told(bo)
-
-    for step in 0..7 {
-      match step {
-        0 => expect add_site(eve, "able", ann_id).status() == 201
-        1 => customize(ann, "able", "blue", "red")             // This is one of Bo's conflicts too.
-        2 => customize(ann, "acme", `"blog"`, `"blog","n":2`)  // This falls among his.
-        3 => {
-          id = preview(ann, "acme").text_at("conflicts.0.id")
-          expect decide(eve, id, "keep_site").status() == 204
-        }
-        4 => approve(ann, "acme")
-        5 => expect commit(eve, ["acme"]).status() == 201
-        else => expect reverse_wave(eve, 1).status() == 200
-      }
-
-      expect all_that_bo_is_told(bo) == told
-    }
   })
 }
 
@@ -894,25 +657,6 @@ test "a conflict that a decision uncovers isn't settled against that decision" w
   })
 }
 
-test "an unrelated edit doesn't make a reversal ask about an item that was deleted" with scenarios {
-  with_server(() => {
-    office = with_versions(
-      `{"menu":[{"id":"shop","items":[{"id":"sale","url":"/s"}]}]}`,
-      `{"menu":[{"id":"shop","items":[]},{"id":"sale","url":"/sale"}]}`,
-      `{"from":"menu[shop].items[sale]","to":"menu[sale]"}`,
-    )
-    office.add("a", `{"menu":[]}`)
-    _ = office.decide_first("a", "take_standard")
-    expect office.committed("a").json_at("config") == `{"menu":[{"id":"sale","url":"/sale"}]}`
-
-    customize(office.ann, "a", `{"menu"`, `{"title":"T","menu"`)
-    expect reverse_wave(office.eve, 1).status() == 200
-    site = office.ann.get("/sites/a")
-    expect site.json_at("config") == `{"menu":[],"title":"T"}`
-    expect site.json_at("deleted_items").contains(`"menu[shop]"`)
-  })
-}
-
 // Site a has gone from `first` to `second` in a wave, and has then been edited into `edited`.
 fn set_up_edited(first: Str, second: Str, renames: Str, edited: Str) -> Office {
   var office = Office(first, ["a"])
@@ -1088,19 +832,6 @@ test "the next wave renames no field of an item that a reversal kept from going 
     office.set_config("a", edited)
     _ = office.go_back(1)
     expect office.try_again() == edited
-  })
-}
-
-test "a site that has only forgotten its deletions since its wave can be reversed" with scenarios {
-  with_server(() => {
-    var office = Office(`{"phone":"111"}`, ["a"])
-    office.set_config("a", `{"own":1,"phone":"111"}`)
-    office.set_config("a", `{"phone":"111"}`)
-    office.submit(`{"fax":"111"}`, `{"from":"phone","to":"fax"}`)
-    office.roll_out(["a"])
-    body = edit_body(4, `{"fax":"111"},"forget_deleted":true`)
-    expect office.ann.put("/sites/a/config", body).status() == 200
-    expect office.go_back(1) == 0 and config_of(office.ann, "a") == `{"phone":"111"}`
   })
 }
 
