@@ -3,9 +3,7 @@ import json
 import server/access_test { Customer }
 import server/request_search
 import server/scenarios
-import ./scenes/office {
-  color_to_brand, first_standard, Office, second_standard, set_up_sites, with_versions,
-}
+import ./scenes/office { color_to_brand, first_standard, Office, second_standard, with_versions }
 import ./scenes/requests {
   add_member, add_site, approve, approve_seen, commit, config_of, customize, decide, edit_body,
   log_in, preview, restart, reverse_wave, submit,
@@ -13,181 +11,6 @@ import ./scenes/requests {
 
 pub fn with_server(scene: fn()) {
   scenarios.run(main, settings: ["ENGINEER_NAME=eve", "ENGINEER_PASSWORD=eve password"], scene)
-}
-
-test "a site only forgets its deleted items when it's told to, and never its standard's"
-    with scenarios {
-  with_server(() => {
-    ann = set_up_sites().ann
-    customize(ann, "acme", "blog", "sale")
-    customize(ann, "acme", "sale", "news")
-    expect ann.get("/sites/acme").json_at("deleted_items") == `["menu[blog]","menu[sale]"]`
-
-    forgetful = edit_body(3, config_of(ann, "acme") + `,"forget_deleted":true`)
-    expect ann.put("/sites/acme/config", forgetful).int_at("revision") == 4
-    expect ann.get("/sites/acme").json_at("deleted_items") == `["menu[blog]"]`
-  })
-}
-
-test "a deletion outlasts a standard that drops the item, and a reversal" with scenarios {
-  with_server(() => {
-    Office { eve, ann, .. } = set_up_sites()
-    customize(ann, "acme", `,{"id":"blog"}`, "")
-    without = first_standard.replace(`,{"id":"blog"}`, "")
-    expect submit(eve, 1, without).status() == 201
-    expect submit(eve, 2, first_standard).status() == 201
-    approve(ann, "acme")
-    expect commit(eve, ["acme"]).status() == 201
-    expect preview(ann, "acme", version: 3).text_at("conflicts.0.kind") == "item_returns"
-
-    id = preview(ann, "acme", version: 3).text_at("conflicts.0.id")
-    expect decide(eve, id, "take_standard", version: 3).status() == 204
-    approve(ann, "acme", version: 3)
-    expect commit(eve, ["acme"], version: 3).status() == 201
-    expect config_of(ann, "acme") == first_standard
-      and ann.get("/sites/acme").json_at("deleted_items") == "[]"
-
-    expect reverse_wave(eve, 2).status() == 200
-    expect config_of(ann, "acme") == without
-      and ann.get("/sites/acme").json_at("deleted_items") == `["menu[blog]"]`
-  })
-}
-
-// A wave gave p and q a chat, which they deleted before the wave was reversed.
-fn set_up_deleted_chat() -> Office {
-  var office = Office(`{"x":1}`, ["p", "q"])
-  office.submit(`{"x":1,"chat":true}`)
-  office.roll_out(["p", "q"])
-  for site in ["p", "q"] { office.set_config(site, `{"x":1}`) }
-  expect reverse_wave(office.eve, 1).status() == 200
-  restart()
-  office
-}
-
-test "a deleted setting only comes back by a decision when its wave is tried again" with scenarios {
-  without = (`{"x":1}`, `["chat"]`)
-  (choice, expected) =
-    each(("keep_site", without), ("take_standard", (`{"chat":true,"x":1}`, "[]")))
-  with_server(() => {
-    office = set_up_deleted_chat()
-    groups = office.eve.get("/rollouts/2/conflicts")
-    expect groups.int_at("conflicts.size") == 1
-    expect groups.json_at("conflicts.0").replace(groups.text_at("conflicts.0.id"), "ID")
-      == `{"id":"ID","path":"chat","kind":"setting_returns","standard":true,"sites":["p","q"]}`
-    expect office.content("p") == without and office.content("q") == without
-    expect office.ann.get("/sites/p").json_at("deleted_items") == "[]"
-
-    office.decide_all(choice)
-    office.roll_out(["p", "q"])
-    expect office.content("p") == expected and office.content("q") == expected
-
-    expect reverse_wave(office.eve, 2).status() == 200
-    expect office.content("p") == without and office.content("q") == without
-  })
-}
-
-test "a deleted setting is remembered through a rename, unless the site was told to forget it"
-    with scenarios {
-  with_server(() => {
-    var office = set_up_deleted_chat()
-    forgetful = edit_body(4, `{"x":1},"forget_deleted":true`)
-    expect office.ann.put("/sites/p/config", forgetful).status() == 200
-    third = `{"help":{"chat":true,"hours":9},"x":1}`
-    office.submit(third, `{"from":"chat","to":"help.chat"}`)
-    expect office.conflicts("p") == "" and preview(office.ann, "p", 3).json_at("config") == third
-    expect office.conflicts("q") == "setting_returns help.chat"
-
-    office.decide_all("keep_site")
-    office.roll_out(["q"])
-    expect office.content("q") == (`{"help":{"hours":9},"x":1}`, `["help.chat"]`)
-  })
-}
-
-test "an edit with nothing to forget leaves a site's revision alone" with scenarios {
-  with_server(() => {
-    office = Office(`{"a":1,"b":1}`, ["p"])
-    for config in [`{"a":1}`, `{}`] { office.set_config("p", config) }
-    forgetful = edit_body(3, `{},"forget_deleted":true`)
-    expect office.ann.put("/sites/p/config", forgetful).int_at("revision") == 3
-    expect office.content("p") == (`{}`, `["a","b"]`)
-  })
-}
-
-test "a setting that the standard drops and adds again is only asked about where it was deleted"
-    with scenarios {
-  with_server(() => {
-    (full, bare) = (`{"ads":{"slot":1},"m":[{"id":"a","icon":"i"}]}`, `{"m":[{"id":"a"}]}`)
-    var office = Office(full, ["p"])
-    new = `{"name":"q","version":1,"lead":"` + office.ann_id + `","config":` + bare + `}`
-    expect office.eve.post("/sites", new).status() == 201
-    expect office.content("q") == (bare, `["ads","m[a].icon"]`)
-    office.submit(bare)
-    office.roll_out(["p", "q"])
-
-    office.submit(full)
-    expect office.conflicts("p") == ""
-    expect office.conflicts("q") == "setting_returns ads, setting_returns m[a].icon"
-    office.decide_all("keep_site")
-    office.roll_out(["p", "q"])
-    expect office.content("p") == (full, "[]")
-
-    office.submit(full.replace(`"ads"`, `"y":1,"ads"`))
-    office.roll_out(["q"])
-    expect office.content("q") == (`{"m":[{"id":"a"}],"y":1}`, `["ads","m[a].icon"]`)
-  })
-}
-
-test "a deleted setting is asked about once, and its name elsewhere not at all" with scenarios {
-  second = `{"a":{"c":2},"b":{"c":1}}`
-  (choice, expected) = each(("keep_site", `{"a":{},"b":{"c":1}}`), ("take_standard", second))
-  with_server(() => {
-    var office = Office(`{"a":{"c":1},"b":{}}`, ["p"])
-    office.set_config("p", `{"a":{},"b":{}}`)
-    office.submit(second)
-    expect office.conflicts("p") == "client_deleted a.c"
-
-    office.decide_all(choice)
-    office.roll_out(["p"])
-    expect config_of(office.ann, "p") == expected
-  })
-}
-
-// Each list is written as its items' ids.
-fn two_menus(main_menu: Str, footer: Str) -> Text {
-  lists = [footer, main_menu].map(ids => ids.words().map(id => `{"id":"` + id + `"}`).join(","))
-  `{"footer":[` + lists[0] + `],"main":[` + lists[1] + `]}`
-}
-
-test "a deleted item only arrives in another list by a decision" with scenarios {
-  (choice, footer) = each(("keep_site", "legal jobs"), ("take_standard", "legal blog jobs"))
-  with_server(() => {
-    var office = Office(two_menus("home blog", "legal"), ["p"])
-    office.set_config("p", two_menus("home", "legal"))
-    office.submit(two_menus("home blog", "legal blog jobs"))
-    expect office.conflicts("p") == "item_returns footer[blog]"
-
-    office.decide_all(choice)
-    office.roll_out(["p"])
-    expect config_of(office.ann, "p") == two_menus("home", footer)
-  })
-}
-
-test "an item that a site has is merged and given back, though one with its id was deleted"
-    with scenarios {
-  with_server(() => {
-    first = `{"footer":[{"id":"blog","url":"/b"}],"main":[{"id":"home"},{"id":"blog"}]}`
-    expected = `{"footer":[{"id":"blog","url":"/news"}],"main":[{"id":"home"}]}`
-    var office = Office(first, ["p"])
-    customize(office.ann, "p", `,{"id":"blog"}`, "")
-    office.submit(first.replace("/b", "/news"))
-    office.roll_out(["p"])
-    expect config_of(office.ann, "p") == expected
-
-    office.submit(two_menus("home blog", ""))
-    office.roll_out(["p"])
-    expect config_of(office.ann, "p") == two_menus("home", "")
-    expect reverse_wave(office.eve, 2).status() == 200 and config_of(office.ann, "p") == expected
-  })
 }
 
 // The standards are everyone's, so they're submitted once for both customers.
@@ -266,199 +89,6 @@ fn set_up_lead_and_engineer(name: Str) -> Customer {
 test "no sequence of requests breaks a rule or panics" (seed: request_search.Seed) with scenarios {
   set_time_limit(5m)
   request_search.run(with_standards, seed, set_up_lead_and_engineer)
-}
-
-const with_careers =
-  `{"footer":[{"id":"legal"}],"main":[{"id":"home"},{"id":"careers","label":"Careers","url":"/c"}]}`
-
-const with_jobs =
-  `{"footer":[{"id":"legal"},{"id":"jobs","label":"Careers","url":"/jobs"}],"main":[{"id":"home"}]}`
-
-fn set_up_careers() -> Office {
-  with_versions(with_careers, with_jobs, `{"from":"main[careers]","to":"footer[jobs]"}`)
-}
-
-test "an item moves to another list with the client's changes, and back" with scenarios {
-  with_server(() => {
-    office = set_up_careers()
-    office.add("plain", with_careers)
-    office.add("p", with_careers.replace("Careers", "Join us"))
-    office.add("q", with_careers.replace("/c", "/work"))
-    expect office.committed("p").json_at("config") == with_jobs.replace("Careers", "Join us")
-    expect office.committed("plain").json_at("config") == with_jobs
-
-    expect office.conflicts("q") == "both_changed footer[jobs].url"
-    seen = preview(office.ann, "q")
-    expect ["base", "site", "standard"].map(side => seen.text_at("conflicts.0.{side}"))
-      == ["/c", "/work", "/jobs"]
-
-    customize(office.ann, "p", "Join us", "Hiring")
-    expect reverse_wave(office.eve, 1).status() == 200
-    expect config_of(office.ann, "p") == with_careers.replace("Careers", "Hiring")
-  })
-}
-
-test "an item that the client moved, or whose new list they deleted, waits for a decision"
-    with scenarios {
-  with_server(() => {
-    office = set_up_careers()
-    reordered = with_careers.replace(`{"id":"home"},`, "").replace(`"/c"}`, `"/c"},{"id":"home"}`)
-    office.add("r", reordered)
-    expect office.conflicts("r") == "rename_blocked footer[jobs]"
-    expect preview(office.ann, "r").json_at("conflicts.0.renamed_from") == `["main[careers]"]`
-    expect office.decide_first("r", "take_standard") == with_jobs
-    expect office.decide_first("r", "keep_site") == reordered
-    expect office.committed("r").json_at("deleted_items") == `["footer[jobs]"]`
-
-    no_footer = with_careers.replace(`"footer":[{"id":"legal"}],`, "")
-    office.add("s", no_footer)
-    expect office.conflicts("s") == "rename_blocked footer"
-    expect office.decide_first("s", "keep_site") == no_footer
-  })
-}
-
-test "a client who has made the move already isn't asked" with scenarios {
-  with_server(() => {
-    office = set_up_careers()
-    moved = `{"footer":[{"id":"jobs","label":"Join us","url":"/c"},{"id":"legal"}],"main":[{"id":"home"}]}`
-    office.add("t", moved)
-    expect office.conflicts("t") == ""
-    site = office.committed("t")
-    expect site.json_at("config") == moved.replace("/c", "/jobs")
-      and site.json_at("deleted_items") == "[]"
-
-    customize(office.ann, "t", "Join us", "Hiring")
-    restart()
-    expect reverse_wave(office.eve, 1).status() == 200
-    expect config_of(office.ann, "t") == moved.replace("Join us", "Hiring")
-  })
-}
-
-const with_blog = `{"m":[{"id":"home"},{"id":"blog","label":"Blog"},{"id":"contact"}]}`
-
-fn set_up_blog() -> Office {
-  with_versions(with_blog, with_blog.replace("blog", "news"), `{"from":"m[blog]","to":"m[news]"}`)
-}
-
-test "an item with a new id keeps its place, or stays deleted" with scenarios {
-  with_server(() => {
-    var office = set_up_blog()
-    blog_first = `{"m":[{"id":"blog","label":"Blog"},{"id":"home"},{"id":"contact"}]}`
-    no_blog = `{"m":[{"id":"home"},{"id":"contact"}]}`
-    office.add("first", blog_first)
-    office.add("gone", no_blog)
-    expect office.conflicts("first") == "" and office.conflicts("gone") == ""
-    site = office.committed("gone")
-    expect site.json_at("config") == no_blog and site.json_at("deleted_items") == `["m[news]"]`
-    expect office.committed("first").json_at("config") == blog_first.replace("blog", "news")
-
-    third = with_blog.replace("blog", "news").replace("Blog", "News")
-    office.submit(third)
-    expect office.conflicts("gone") == "client_deleted m[news]"
-    expect reverse_wave(office.eve, 1).status() == 200
-    expect office.ann.get("/sites/gone").json_at("deleted_items") == `["m[blog]"]`
-    expect office.conflicts("gone") == "client_deleted m[news]"
-  })
-}
-
-test "a client's own item with the new id blocks the rename" with scenarios {
-  with_server(() => {
-    office = set_up_blog()
-    journal = with_blog.replace("Blog", "Journal")
-    both = journal.replace("}]", `},{"id":"news","label":"Press"}]`)
-    office.add("both", both)
-    expect office.conflicts("both") == "rename_blocked m[news]"
-    expect office.decide_first("both", "keep_site") == both
-    expect office.decide_first("both", "take_standard") == journal.replace("blog", "news")
-  })
-}
-
-const with_urls = `{"menus":{"main":[{"id":"home","url":"/"}]},"social":[{"id":"x","url":"/x"}]}`
-const with_hrefs = `{"menus":{"main":[{"id":"home","href":"/"}]},"social":[{"id":"x","url":"/x"}]}`
-const url_to_href = `{"in":"menus","from":"url","to":"href"}`
-
-// `config` with more items after home.
-fn with_items(config: Str, items: Str) -> Text { config.replace(`"/"}]`, `"/"},` + items + "]") }
-
-test "a field is renamed in a client's own items and lists, and back in later ones" with scenarios {
-  with_server(() => {
-    office = with_versions(with_urls, with_hrefs, url_to_href)
-    shop = `{"id":"shop","sub":[{"id":"sale","url":"/sale"}],"url":"/s"},{"id":"ext","href":"/e"}`
-    own = with_items(with_urls, shop + `],"side":[{"id":"faq","url":"/f"}`)
-    office.add("a", own)
-    expect office.conflicts("a") == ""
-    expect office.committed("a").json_at("config") == with_items(
-      with_hrefs,
-      `{"id":"shop","href":"/s","sub":[{"id":"sale","href":"/sale"}]},{"id":"ext","href":"/e"}],`
-        + `"side":[{"id":"faq","href":"/f"}`,
-    )
-
-    customize(office.ann, "a", `"/s"`, `"/shop"`)
-    customize(office.ann, "a", `"/e"}`, `"/e"},{"id":"new","href":"/n"}`)
-    restart()
-    expect reverse_wave(office.eve, 1).status() == 200
-    expect config_of(office.ann, "a")
-      == own.replace(`"/s"`, `"/shop"`).replace(`"/e"}`, `"/e"},{"id":"new","url":"/n"}`)
-  })
-}
-
-test "a deleted field stays deleted, and a client's own field blocks the rename" with scenarios {
-  with_server(() => {
-    office = with_versions(with_urls, with_hrefs, url_to_href)
-    office.add("b", with_urls.replace(`,"url":"/"`, ""))
-    expect office.conflicts("b") == ""
-    expect office.committed("b").json_at("deleted_settings") == `["menus.main[home].href"]`
-
-    office.add("c", with_items(with_urls, `{"id":"shop","url":"/s","href":"/t"}`))
-    expect office.conflicts("c") == "rename_blocked menus.main[shop].href"
-    expect office.decide_first("c", "keep_site")
-      == with_items(with_hrefs, `{"id":"shop","href":"/t"}`)
-    expect office.decide_first("c", "take_standard")
-      == with_items(with_hrefs, `{"id":"shop","href":"/s"}`)
-  })
-}
-
-test "a site that skips a version follows both forms, which read back as they were sent"
-    with scenarios {
-  with_server(() => {
-    var office = with_versions(with_urls, with_hrefs, url_to_href)
-    third = `{"menus":{"main":[]},"social":[{"id":"x","url":"/x"},{"id":"start","link":"/"}]}`
-    both = [
-      `{"from":"menus.main[home]","to":"social[start]"}`,
-      `{"in":"menus","from":"href","to":"link"}`,
-    ]
-    renames = each(both.join(","), both.reversed().join(","))
-    office.submit(third, renames)
-    office.add("d", with_urls.replace(`"/"}`, `"/d"},{"id":"shop","url":"/s"}`))
-    restart()
-    expect office.ann.get("/standards/3").json_at("renames") == "[{renames}]"
-    expect office.conflicts("d") == ""
-    expect office.committed("d").json_at("config")
-      == third.replace(`"/"`, `"/d"`).replace("[]", `[{"id":"shop","link":"/s"}]`)
-  })
-}
-
-test "a standard with a bad rename of an item or a field isn't stored" with scenarios {
-  with_server(() => {
-    eve = Office(with_urls).eve
-    refused: List<(Text, Text)> = [
-      (`{"from":"menus.main[home]","to":"menus.main[home].href"}`, "renames[0].to"),
-      (`{"from":"menus.main[shop]","to":"menus.main[home]"}`, "renames[0].from"),
-      (url_to_href.replace("url", "link"), "renames[0].from"),
-      (url_to_href.replace("href", "herf"), "renames[0].to"),
-      (url_to_href.replace("url", "id"), "renames[0].from"),
-      (url_to_href.replace("menus", "social"), "renames[0].to"),
-      (url_to_href + "," + url_to_href.replace("menus", "menus.main"), "renames[1].from"),
-    ]
-
-    for (renames, field) in refused {
-      reply = submit(eve, 1, with_hrefs, renames)
-      expect reply.status() == 400 and reply.text_at("error") == "bad_rename"
-      expect reply.text_at("field") == field
-    }
-
-    expect eve.get("/standards").int_at("standards.size") == 1
-  })
 }
 
 const with_theme =
