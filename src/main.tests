@@ -1,9 +1,9 @@
-// These tests run the real server on a simulated network, disk and clock. The ones here try every
-// route at once, and src/scenes/ has the others, by subject.
+// These tests run the real server on a simulated network, disk and clock. The ones here are about
+// the server as a whole, and src/scenes/ has the others, by subject.
 import json
 import server/access_test { Customer }
 import server/request_search
-import server/scenarios
+import server/scenarios { anonymous }
 import ./scenes/office { color_to_brand, first_standard, second_standard }
 import ./scenes/requests {
   add_member, approve, commit, customize, edit_body, log_in, preview, reverse_wave, submit,
@@ -11,6 +11,10 @@ import ./scenes/requests {
 
 pub fn with_server(scene: fn()) {
   scenarios.run(main, settings: ["ENGINEER_NAME=eve", "ENGINEER_PASSWORD=eve password"], scene)
+}
+
+test "the health check answers without a token" with scenarios {
+  with_server(() => expect anonymous().get("/healthz").status() == 200)
 }
 
 // The standards are everyone's, so they're submitted once for both customers.

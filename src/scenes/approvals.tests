@@ -1,8 +1,8 @@
 // Previews, and the leads' approvals of them.
 import server/scenarios
 import ../main { with_server }
-import ./office { Office, second_standard, set_up_rollout }
-import ./requests { approve, approve_seen, customize, preview, reassign }
+import ./office { Office, second_standard, set_up_rollout, with_versions }
+import ./requests { approve, approve_seen, commit, customize, preview, reassign }
 
 test "only a site's own lead approves it, once its conflicts are decided" with scenarios {
   with_server(() => {
@@ -50,5 +50,25 @@ test "an approval lapses when what it was given for changes" with scenarios {
     if upset is :edited | :redecided {
       expect approve_seen(ann, "acme", seen).text_at("error") == "stale"
     }
+  })
+}
+
+test "an approval comes back with the decision that it was given under, and ends with its wave"
+    with scenarios {
+  with_server(() => {
+    office = with_versions(`{"color":"blue"}`, `{"color":"navy"}`)
+    office.add("a", `{"color":"red"}`)
+    office.decide_all("keep_site")
+    expect office.ann.delete("/rollouts/2/sites/a/approval").status() == 404
+    approve(office.ann, "a")
+
+    office.decide_all("take_standard")
+    expect office.statuses() == "needs_approval"
+    office.decide_all("keep_site")
+    expect office.statuses() == "approved"
+
+    expect commit(office.eve, ["a"]).status() == 201
+    refused = preview(office.ann, "a")
+    expect refused.status() == 409 and refused.text_at("error") == "done"
   })
 }

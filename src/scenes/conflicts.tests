@@ -4,7 +4,7 @@ import ../main { with_server }
 import ./office {
   color_to_brand, Office, second_standard, set_up_rollout, set_up_sites, with_versions,
 }
-import ./requests { add_site, customize, decide, preview }
+import ./requests { add_site, config_of, customize, decide, preview }
 
 test "identical conflicts are grouped, and an engineer decides them once" with scenarios {
   with_server(() => {
@@ -89,5 +89,48 @@ test "a value is shown before it's dropped with a list that has a renamed item a
     showing = listed.filter(group => group.contains(`"/mine"`))
     expect showing.size == 1
     expect showing[0].contains(`"sites":["a"]`) and not showing[0].contains("choice")
+  })
+}
+
+test "a path has a backslash before each reserved character, in a rename and in a conflict"
+    with scenarios {
+  with_server(() => {
+    office = with_versions(
+      `{"logo.png":"a","m":[{"id":"x]","n":1}]}`,
+      `{"logo":"a","m":[{"id":"x]","n":3}]}`,
+      `{"from":"logo\\.png","to":"logo"}`,
+    )
+    office.add("a", `{"logo.png":"mine","m":[{"id":"x]","n":2}]}`)
+    expect office.conflicts("a") == `both_changed m[x\]].n`
+    office.decide_all("keep_site")
+    expect office.committed("a").json_at("config") == `{"logo":"mine","m":[{"id":"x]","n":2}]}`
+  })
+}
+
+test "a number is compared and kept as it's written, and a null isn't a deletion" with scenarios {
+  with_server(() => {
+    office = with_versions(`{"n":1,"x":1}`, `{"n":2,"x":1}`)
+    office.add("a", `{"n":1.0,"x":null}`)
+    expect office.conflicts("a") == "both_changed n"
+    expect preview(office.ann, "a").body.contains(`"site":1.0,`)
+    office.decide_all("keep_site")
+    expect office.committed("a").body.contains(`"config":{"n":1.0,"x":null}`)
+    expect office.content("a").1 == "[]"
+  })
+}
+
+test "a decision holds for a site that's added later, and changing it leaves a committed site alone"
+    with scenarios {
+  with_server(() => {
+    office = with_versions(`{"color":"blue"}`, `{"color":"navy"}`)
+    office.add("a", `{"color":"red"}`)
+    office.decide_all("keep_site")
+    office.roll_out(["a"])
+
+    office.add("b", `{"color":"red"}`)
+    expect office.progress("b") == "needs_approval 0"
+    office.decide_all("take_standard")
+    expect office.committed("b").json_at("config") == `{"color":"navy"}`
+    expect config_of(office.ann, "a") == `{"color":"red"}`
   })
 }

@@ -21,11 +21,11 @@ pub fn submit(
   renames: Str = "",
   owned: Str = "",
 ) -> Reply {
-  var body = `{"config":` + config
-  if follows is some(version) { body += `,"follows":` + "{version}" }
-  if renames != "" { body += `,"renames":[` + renames + "]" }
-  if owned != "" { body += `,"client_owned":[` + owned + "]" }
-  client.post("/standards", body + `}`)
+  var body = `{`
+  if follows is some(version) { body += `"follows":` + "{version}," }
+  if renames != "" { body += `"renames":[` + renames + "]," }
+  if owned != "" { body += `"client_owned":[` + owned + "]," }
+  client.post("/standards", body + `"config":` + config + `}`)
 }
 
 pub fn add_site(eve: TestClient, name: Str, lead: Str, version: Int = 1) -> Reply {

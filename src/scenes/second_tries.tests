@@ -1,8 +1,8 @@
 // Trying a reversed wave again, where its standard renames a path and also uses the old one.
 import server/scenarios
 import ../main { with_server }
-import ./office { Office }
-import ./requests { config_of, edit_body }
+import ./office { conflicts_in, Office }
+import ./requests { config_of, edit_body, reverse_wave }
 
 // Site a has gone from `first` to `second` in a wave, and has then been edited into `edited`.
 fn set_up_edited(first: Str, second: Str, renames: Str, edited: Str) -> Office {
@@ -202,5 +202,29 @@ test "an edit of a renamed setting goes back and forward again, unasked" with sc
     office = set_up_phone(`{"fax":"555","phone":"222"}`)
     expect office.go_back(1) == 0 and config_of(office.ann, "a") == `{"phone":"555"}`
     expect office.conflicts("a") == "" and office.try_again() == `{"fax":"555","phone":"222"}`
+  })
+}
+
+test "a client who deleted just the new setting at a reused path is asked, both back and forward"
+    with scenarios {
+  (choice, reversed, retried) =
+    each(("take_standard", `{"phone":"111"}`, `{"fax":"111"}`), ("keep_site", `{}`, `{}`))
+  with_server(() => {
+    office = set_up_phone(`{"fax":"111"}`)
+    expect conflicts_in(reverse_wave(office.eve, 1)) == "rename_blocked phone"
+    expect office.go_back(1, choice) == 1 and config_of(office.ann, "a") == reversed
+    expect office.conflicts("a") == "setting_returns phone"
+    expect office.try_again() == retried
+  })
+}
+
+test "a site with a kept place becomes the new standard, once it has no customizations"
+    with scenarios {
+  with_server(() => {
+    office = set_up_phone(`{"fax":"111","phone":"999"}`)
+    expect office.go_back(1) == 1 and config_of(office.ann, "a") == `{"phone":"999"}`
+    office.set_config("a", `{"phone":"111"}`)
+    expect office.ann.get("/sites/a").json_at("customizations") == "[]"
+    expect office.conflicts("a") == "" and office.try_again() == `{"fax":"111","phone":"222"}`
   })
 }

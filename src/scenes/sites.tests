@@ -48,3 +48,14 @@ test "of two edits to the same revision, only one is saved" with scenarios {
     expect config_of(ann, "acme") == configs[if statuses[0] == 200 { 0 } else { 1 }]
   })
 }
+
+test "a site can't be assigned to a lead who's disabled" with scenarios {
+  with_server(() => {
+    Office { eve, ann_id, bo_id, .. } = Office(`{}`, ["a"])
+    expect eve.delete("/members/{bo_id}").status() == 204
+    refused = reassign(eve, "a", bo_id)
+    expect refused.status() == 400 and refused.text_at("field") == "lead"
+    site = eve.get("/sites/a")
+    expect site.text_at("lead") == ann_id and site.int_at("revision") == 1
+  })
+}
