@@ -2,6 +2,7 @@
 import error
 import ./conflicts { Raised }
 import ./paths { Path }
+import ./rename_checks
 import ./renames { Renaming }
 import ./tree { Node }
 import ./upgrades { Outcome }
@@ -11,7 +12,7 @@ pub fn read_all(written: [Text], standard: Node) -> List<Path> {
   var owned = List<Path>()
   for at, text in written {
     owned.push(
-      renames.path_in(standard, text) else fail error.with_field(
+      rename_checks.path_in(standard, text) else fail error.with_field(
         error.bad_request("isn't a setting or item of the new standard", code: "bad_path"),
         "client_owned[{at}]",
       )

@@ -2,10 +2,10 @@
 // of all its items might not fit in memory.
 import codec
 import sha256
-import ./conflicts { Conflict, Decisions, Raised, raise }
+import ./conflicts { Conflict, Decisions, raise, Raised }
 import ./costs
 import ./paths { Path, Step }
-import ./renames { invalid, Rename, Written }
+import ./renames { Rename }
 import ./tree { Children, Node, value_at }
 
 part field_renames_proofs
@@ -126,6 +126,11 @@ pub fn Fields.new_name(self, place: [Step], new_place: [Step], field: Step) -> S
   } else {
     name
   }
+}
+
+// The `within` of the rename that reaches `field` in the older standard's `item`, if one does.
+pub fn Fields.within_of(self, item: [Step], field: Step) -> Path? {
+  @reach(try @new_names.get(field), item, item)
 }
 
 fn Fields.look_up(self, names: Names, place: [Step], new_place: [Step], field: Step) -> Step? {
@@ -318,93 +323,4 @@ fn Fields.rename_in_item(
 
 fn set(edit fields: Children, name: Step, take field: Node?) {
   if field is some(node) { fields[name] = node } else { _ = fields.swap_remove(name) }
-}
-
-// Reads the renames of fields, by their positions in `written`. Fails with 400 unless each leads
-// from `previous` to `next` in some item, given the version's `others`.
-pub fn read_all(
-  written: [Written],
-  others: [Rename],
-  previous: Node,
-  next: Node,
-) -> Map<Int, FieldRename> {
-  var found = Map<Int, FieldRename>(), sources = Taken {}, targets = Taken {}
-  for at, sent in written {
-    within = collection_in(previous, sent.within else continue)
-      else fail invalid("renames[{at}].in", "isn't a group or list of the previous standard")
-    if sent.from == "id" { fail invalid("renames[{at}].from", "can't be `id`") }
-    if sent.to == "id" { fail invalid("renames[{at}].to", "can't be `id`") }
-    if sent.to == sent.from { fail invalid("renames[{at}].to", "is the same as `from`") }
-    if not sources.add(sent.from, within) {
-      fail invalid("renames[{at}].from", "is renamed twice in some items")
-    }
-
-    if not targets.add(sent.to, within) {
-      fail invalid("renames[{at}].to", "is the new name of two fields in some items")
-    }
-
-    found[at] = FieldRename { within, from: :setting(sent.from), to: :setting(sent.to) }
-  }
-
-  if found.is_empty() { return found }
-
-  var arrives = Map<(Path, Step), Bool>()
-  new_paths = Map.of(others, rename => (rename.from, rename.to))
-  Fields(found.values()).survey(previous, [], [], new_paths, next, edit arrives)
-  for at, rename in found {
-    has_arrived = arrives.get((rename.within, rename.from))
-      else fail invalid("renames[{at}].from", "isn't a field of any item in `in`")
-    if not has_arrived {
-      fail invalid("renames[{at}].to", "isn't a field of any of those items in the new standard")
-    }
-  }
-
-  found
-}
-
-fn collection_in(standard: Node, text: Str) -> Path? {
-  path = try paths.parse(text)
-  if paths.is_item(path) or standard.at(path) is none | some(:value(_)) { none } else { path }
-}
-
-// The names that are in use, with the places that each reaches, and those around them.
-type Taken { reached: Set<(Text, Path)> = Set(), around: Set<(Text, Path)> = Set() }
-
-// Returns false if `name` is already in use in some of `within`.
-fn Taken.add(edit self, name: Text, within: Path) -> Bool {
-  if @around.has((name, within)) { return false }
-  for size in 1..=within.size {
-    if @reached.has((name, copy within[..size])) { return false }
-    @around.add((name, copy within[..size]))
-  }
-
-  @reached.add((name, within))
-  true
-}
-
-// Records each rename that reaches a field in `node`, and whether `next` has any of those fields.
-fn Fields.survey(
-  self,
-  node: Node,
-  place: [Step],
-  new_place: [Step],
-  new_paths: Map<Path, Path>,
-  next: Node,
-  edit arrives: Map<(Path, Step), Bool>,
-) {
-  (:group(children) | :list(children, _)) = node else return
-  for step, child in children {
-    new_step = @new_name(place, new_place, step) else step
-    if @new_names.get(step) is some(by_reach)
-        and @reach(by_reach, place, new_place) is some(within) {
-      edit has_arrived = arrives.get_or_insert((within, step), false)
-      if next.at(new_place + [new_step]) is not none { has_arrived = true }
-    }
-
-    inner = place + [step]
-    new_inner = new_paths.get(inner) else (new_place + [new_step])
-
-    // allow(may-not-terminate): each call is one level further down.
-    @survey(child, inner, new_inner, new_paths, next, edit arrives)
-  }
 }

@@ -122,38 +122,6 @@ test "a reversal reaches the items that left, and not the ones that they joined"
   expect reversed(base, site, ["m:n>k m[a]>f[x]"], standard, later).gives(expected)
 }
 
-// Returns the field at fault. Each rename is written as "in from to".
-fn fault(written: [Text]) -> Text {
-  previous = config(`{"g":{"m":[{"id":"a","n":1,"p":1}],"n":1},"m":[{"id":"b","n":1}],"v":1}`)
-  next = config(`{"f":[{"id":"x","k":1,"q":1}],"g":{"k":1},"m":[{"id":"b","j":1,"k":1}]}`)
-  sent = written.map(text => {
-    [within, from, to] = text.words().list() else panic("a rename has three words")
-    Written { within, from, to }
-  })
-
-  _ = read_all(sent, renamed("g.m[a]>f[x]").paths, previous, next) catch e {
-    return e.public_message().cut(':').0
-  }
-
-  "accepted"
-}
-
-test fault {
-  ["g n k", "g p q", "m n k"] => "accepted"
-  ["none n k"]                => "renames[0].in"
-  ["v n k"]                   => "renames[0].in"
-  ["m[b] n k"]                => "renames[0].in"
-  ["m p k"]                   => "renames[0].from"
-  ["g n j"]                   => "renames[0].to"
-  ["m id k"]                  => "renames[0].from"
-  ["m n id"]                  => "renames[0].to"
-  ["m n n"]                   => "renames[0].to"
-  ["m n k", "m n j"]          => "renames[1].from"
-  ["g n k", "g.m n q"]        => "renames[1].from"
-  ["g.m n k", "g n q"]        => "renames[1].from"
-  ["g.m n k", "g p k"]        => "renames[1].to"
-}
-
 test "a kept place stays kept inside a field that already has a later rename's new name" {
   base = `{"m":[{"id":"i","sub":[{"id":"c","n":1},{"id":"e","n":2}]}]}`
   site = `{"m":[{"id":"i","sub":[{"id":"c","n":1,"own":0}]}]}`

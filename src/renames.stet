@@ -1,8 +1,6 @@
 // Renamed settings. A site and its starting version are both renamed before they're merged with the
 // new standard, so a customization is compared with the setting that it was made to.
-import error
-import json { Json }
-import ./conflicts { Conflict, Decisions, is_overruled, Raised, raise }
+import ./conflicts { Conflict, Decisions, is_overruled, raise, Raised }
 import ./costs
 import ./field_renames { Fields, is_apart, Sweep }
 import ./paths { Path, Step }
@@ -83,50 +81,6 @@ pub spec fn is_one_to_one(renames: [Rename]) -> Bool {
       renames[i].from != renames[j].from and renames[i].to != renames[j].to
     }
   }
-}
-
-// A rename as it's sent. With `within`, it's of a field of every item, and the others are names.
-pub data Written { within: Text? = none, from: Text, to: Text }
-
-pub Written is Json { within as "in" }
-
-// Reads the renames of paths, and fails with 400 unless they lead from `previous` to `next`.
-pub fn read_all(written: [Written], previous: Node, next: Node) -> List<Rename> {
-  claim if succeeds { is_one_to_one(result) }
-
-  var renames = List<Rename>(), sources = Set<Path>(), targets = Set<Path>()
-  for at, sent in written {
-    invariant every rename in renames { sources.has(rename.from) and targets.has(rename.to) }
-
-    if sent.within is not none { continue }
-    from = path_in(previous, sent.from)
-      else fail invalid("renames[{at}].from", "isn't a setting or item of the previous standard")
-    to = path_in(next, sent.to)
-      else fail invalid("renames[{at}].to", "isn't a setting or item of the new standard")
-    if paths.is_item(from) != paths.is_item(to) {
-      fail invalid("renames[{at}].to", "must be an item if `from` is, and otherwise a setting")
-    }
-
-    if sources.has(from) { fail invalid("renames[{at}].from", "is renamed twice") }
-    if targets.has(to) {
-      fail invalid("renames[{at}].to", "is the new name of two settings or items")
-    }
-
-    sources.add(from)
-    targets.add(to)
-    renames.push(Rename { from, to })
-  }
-
-  renames
-}
-
-pub fn path_in(standard: Node, text: Str) -> Path? {
-  path = try paths.parse(text)
-  if standard.at(path) is not none { path } else { none }
-}
-
-pub fn invalid(field: Str, take reason: error.Sentence) -> error.Error {
-  error.with_field(error.bad_request(reason, code: "bad_rename"), field)
 }
 
 // Where each of `places` is once the renames are made. The innermost rename of a place applies.

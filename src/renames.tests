@@ -71,25 +71,3 @@ test "a path follows the innermost rename around it" {
   expect renamed("g>h g.a>b").follow([path("g.a[i]"), path("g.c"), path("ga")])
     == [path("b[i]"), path("h.c"), path("ga")]
 }
-
-fn refusal(written: [(Text, Text)]) -> Text {
-  previous = config(`{"a":1,"b":1,"m":[{"id":"i"}]}`)
-  next = config(`{"c":1,"d":1,"n":[{"id":"j"}]}`)
-  sent = written.map(((from, to)) => Written { from, to })
-  _ = read_all(sent, previous, next) catch e { return e.public_message() }
-  "accepted"
-}
-
-test refusal {
-  [("a", "c"), ("b", "d")] => "accepted"
-  [("m[i]", "n[j]")]       => "accepted"
-  [("c", "c")]             => "renames[0].from: isn't a setting or item of the previous standard"
-  [("m[j]", "n[j]")]       => "renames[0].from: isn't a setting or item of the previous standard"
-  [("m[i]", "c")]          => "renames[0].to: must be an item if `from` is, and otherwise a setting"
-  [("a", "n[j]")]          => "renames[0].to: must be an item if `from` is, and otherwise a setting"
-  [("a", "")]              => "renames[0].to: isn't a setting or item of the new standard"
-  [("a", "b")]             => "renames[0].to: isn't a setting or item of the new standard"
-  [("m[i]", "n[i]")]       => "renames[0].to: isn't a setting or item of the new standard"
-  [("a", "c"), ("a", "d")] => "renames[1].from: is renamed twice"
-  [("a", "c"), ("b", "c")] => "renames[1].to: is the new name of two settings or items"
-}

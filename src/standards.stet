@@ -5,9 +5,8 @@ import server/http { Created, Reply, Request, Response, SignedIn, Staff }
 import server/verbs { Verbs }
 import ./access
 import ./client_owned
-import ./field_renames
 import ./paths
-import ./renames { Written }
+import ./rename_checks { Written }
 import ./state { database, Standard }
 import ./tree { Node }
 import ./tree_json
@@ -42,9 +41,9 @@ fn submit(caller: Staff<Text>, request: Request, submission: Submission) -> Resp
     }
 
     previous = latest.map(version => state.config_of(version)) else Frozen.of(Node.group(Map()))
-    of_paths = renames.read_all(submission.renames, previous.value, config.value)
+    of_paths = rename_checks.read_paths(submission.renames, previous.value, config.value)
     standard = Standard {
-      field_renames: field_renames.read_all(
+      field_renames: rename_checks.read_fields(
         submission.renames, of_paths, previous.value, config.value,
       ),
       renames: of_paths,
