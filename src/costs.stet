@@ -3,6 +3,7 @@
 import ./conflicts { Raised }
 import ./deletions
 import ./ordering
+import ./pairs
 import ./paths { Path }
 import ./renames { Renaming }
 import ./tree { Node }
@@ -112,7 +113,7 @@ pub fn unchoosing(raised: [Raised], renaming: Renaming, chosen: [Path]) -> List<
   if chosen.is_empty() { return [] }
 
   places = Set.of(chosen)
-  parts = renames.named_by(raised).keys().filter(from => paths.is_within(from, places))
+  parts = pairs.named_by(raised).keys().filter(from => paths.is_within(from, places))
   dropping(raised, renaming, chosen + parts)
 }
 

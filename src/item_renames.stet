@@ -4,10 +4,9 @@ import ./conflicts { Decisions, Raised }
 import ./costs
 import ./deletions
 import ./ordering
+import ./pairs { Doubts, has_followed, is_unchanged, loses_nothing, Pair, stays }
 import ./paths { Path, Step }
-import ./renames {
-  Doubts, has_followed, is_ahead, is_unchanged, loses_nothing, Pair, Rename, Renaming, stays,
-}
+import ./renames { is_ahead, Rename, Renaming }
 import ./tree { is_reordered, Node }
 
 // Every other value of the client's is still theirs.
@@ -263,7 +262,7 @@ fn refused_items(
       and one.conflict.renamed_from.any(from => sources.has(from))
   })
 
-  named = renames.named_by(refusals)
+  named = pairs.named_by(refusals)
   (refusals, items.filter(item => named.has(item.from)))
 }
 

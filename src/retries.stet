@@ -4,8 +4,9 @@
 import ./conflicts { Raised }
 import ./deletions
 import ./field_renames { Held }
+import ./pairs { loses_nothing, Pair }
 import ./paths { Path, Step }
-import ./renames { loses_nothing, Pair, Rename, Renaming }
+import ./renames { Rename, Renaming }
 import ./tree { Node }
 import ./upgrades { Content, Outcome }
 

@@ -5,8 +5,9 @@ import ./deletions { keeps_out, Revived }
 import ./field_renames { is_apart }
 import ./item_renames
 import ./merging
+import ./pairs { Doubts, is_left_behind, own_value, Pair }
 import ./paths { Path, Step }
-import ./renames { Doubts, is_ahead, is_left_behind, leads, own_value, Pair, Rename, Renaming }
+import ./renames { is_ahead, leads, Rename, Renaming }
 import ./retries { Leg, Retry }
 import ./tree { found_at, Node, value_at }
 
@@ -303,7 +304,7 @@ fn carry(
   }
 
   claim if renames_nothing(renamings, site) {
-    renames.is_unchanged(Pair { base, site: site.config }, result.pair)
+    pairs.is_unchanged(Pair { base, site: site.config }, result.pair)
       and result.deleted == site.deleted
   }
 
@@ -323,7 +324,7 @@ fn carry(
     }
 
     invariant if renames_nothing(renamings, site) {
-      renames.is_unchanged(Pair { base, site: site.config }, pair) and deleted == site.deleted
+      pairs.is_unchanged(Pair { base, site: site.config }, pair) and deleted == site.deleted
     }
 
     asked = pair.raised.size

@@ -39,7 +39,7 @@ proof fn comes_further(
   require caught_up.raised.is_prefix_of(after.raised)
   require every place: Path {
     every new_place: Path {
-      renames.has_followed(caught_up, after, own, place, new_place, decisions)
+      pairs.has_followed(caught_up, after, own, place, new_place, decisions)
     }
   }
 
@@ -63,7 +63,7 @@ proof fn through_merge(
   held_back: [Raised],
   decisions: Decisions,
 ) {
-  require renames.is_old_or_standard(renamed.base, settled, standard, place)
+  require pairs.is_old_or_standard(renamed.base, settled, standard, place)
   require merging.keeps(settled, renamed.site, merged, [], place, raised, decisions)
   require merging.agrees(renamed.site, standard, merged, place)
   require merged is some(root) and deletions.spares(renamed.site, root, config, place)
