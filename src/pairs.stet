@@ -1,5 +1,6 @@
 // Makes renames in a site. A site and its starting version are both renamed before they're merged
 // with the new standard, so a customization is compared with the setting that it was made to.
+import ./altered { Originals }
 import ./conflicts { Conflict, Decisions, is_overruled, raise, Raised }
 import ./costs
 import ./field_renames { Fields, is_apart, Sweep }
@@ -55,8 +56,8 @@ pub data Pair {
   costly: Set<Text> = Set(),
 }
 
-// A setting that has left its old place in both versions. `whole` is from `Pair.customized`.
-data Moving { rename: Rename, base: Node?, site: Node?, whole: Node? }
+// A setting that has left its old place in both versions.
+pub data Moving { rename: Rename, base: Node?, site: Node? }
 
 // The value at `place`, if the client set it.
 pub spec fn own_value(base: Node?, site: Node?, place: [Step]) -> Text? {
@@ -134,6 +135,7 @@ pub fn Pair.rename(
   // A setting leaves before the group around it does, and arrives after.
   innermost_first = renaming.paths.sorted_by(rename => -rename.from.size)
   unlifted = staying.intersection(dropped)
+  originals = Originals(self, renaming.paths)
   var all_moving = @lift(innermost_first, unlifted)
   spec (bare, unswept) = (self, all_moving)
   (marks_in_place, marks_moving) =
@@ -141,12 +143,12 @@ pub fn Pair.rename(
   spec (emptied, lifted) = (self, all_moving)
   absent = all_moving.filter(moving => moving.is_absent(doubts)).map(moving => moving.rename)
   all_moving.retain(moving => not moving.is_absent(doubts))
-  all_moving.sort_by(moving => (moving.rename.to.size, moving.turn()))
+  all_moving.sort_by(moving => (moving.rename.to.size, Int(moving.turn())))
   present = Renaming { ..renaming, paths: all_moving.map(moving => moving.rename) }
   @marks = follow_marks(present, @marks, @spared) + marks_in_place
   @costly.extend(@costly_among(refused, all_moving))
   all_moving.retain(moving => not dropped.has(moving.rename.from))
-  @land(all_moving, doubts, decisions)
+  @land(all_moving, doubts, originals, decisions)
   @marks += marks_moving
   prove every from in dropped { is_left_behind(from, @raised, decisions) }
   prove every place: Path {
@@ -263,11 +265,16 @@ fn Moving.is_absent(self, doubts: Doubts) -> Bool {
   (@base is none or doubts.needless.has(@rename.from)) and @site == @base
 }
 
-// If a decision brings back a deleted list, its own items come with it, and no other deleted ones.
-fn Moving.turn(self) -> Int {
+// The order in which those at one depth land. If a decision brings back a deleted list, the items
+// that were renamed within it come with it, so they have to be there when it's asked about. A
+// deleted item from another list stays deleted, so it mustn't be.
+type Turn = deleted_item_in_its_list | ordinary | deleted_item_from_elsewhere
+
+fn Moving.turn(self) -> Turn {
   Rename { from, to } = @rename
-  if @site is not none or not @rename.is_item() { return 1 }
-  if from[..from.size - 1] == to[..to.size - 1] { 0 } else { 2 }
+  if @site is not none or not @rename.is_item() { return :ordinary }
+  stays_in_list = from[..from.size - 1] == to[..to.size - 1]
+  if stays_in_list { :deleted_item_in_its_list } else { :deleted_item_from_elsewhere }
 }
 
 fn Pair.keep_places_of(edit self, refused: [Raised]) {
@@ -310,7 +317,7 @@ fn Pair.lift(edit self, renames: [Rename], staying: Set<Path>) -> List<Moving> {
   claim if renames.is_empty() { is_unchanged(old self, self) }
   claim every place: Path { is_lifted(old self, self, renames, staying, result, place) }
 
-  var lifted = List<Moving>(), wholes = @customized(renames)
+  var lifted = List<Moving>()
   for at, rename in renames {
     // Each value of the client's is either still in place, or in the first setting around it.
     invariant every place: Path {
@@ -319,10 +326,7 @@ fn Pair.lift(edit self, renames: [Rename], staying: Set<Path>) -> List<Moving> {
 
     spec (earlier, lifted_earlier) = (self, lifted)
     site = if staying.has(rename.from) { none } else { @site.detach(rename.from) }
-
-    whole = wholes.swap_remove(rename.from)
-    moving = Moving { rename, base: @base.detach(rename.from), site, whole }
-    lifted.push(moving)
+    lifted.push(Moving { rename, base: @base.detach(rename.from), site })
     prove every place: Path {
       is_lifted(old self, self, renames[..at + 1], staying, lifted, place)
     } by {
@@ -333,21 +337,14 @@ fn Pair.lift(edit self, renames: [Rename], staying: Set<Path>) -> List<Moving> {
   lifted
 }
 
-// If `renames` has any of items, the customized settings among the others, before anything in them
-// is renamed.
-fn Pair.customized(self, renames: [Rename]) -> Map<Path, Node> {
-  var found = Map<Path, Node>()
-  if not renames.any(rename => rename.is_item()) { return found }
-  for rename in renames {
-    if rename.is_item() or @is_plain_at(rename.from) { continue }
-    found[rename.from] = @site.at(rename.from) else continue
-  }
-
-  found
-}
-
 // Puts each setting in its new place, or asks if something of the client's is in the way.
-fn Pair.land(edit self, all_moving: [Moving], doubts: Doubts, decisions: Decisions) {
+fn Pair.land(
+  edit self,
+  all_moving: [Moving],
+  doubts: Doubts,
+  originals: Originals,
+  decisions: Decisions,
+) {
   claim goes_on(old self, self, decisions)
   claim if all_moving.is_empty() { is_unchanged(old self, self) }
   claim every moving in all_moving { has_landed(self, moving, decisions) }
@@ -379,7 +376,7 @@ fn Pair.land(edit self, all_moving: [Moving], doubts: Doubts, decisions: Decisio
       has_landed(self, moving, decisions) or is_waiting(_rest, moving)
     }
 
-    @ask(place, waiting, decisions)
+    @ask(place, waiting, originals, decisions)
   }
 }
 
@@ -424,7 +421,7 @@ fn Pair.returning_item(self, to: [Step], deleted_ids: Set<Step>) -> Path? {
   if @is_plain_at(@landing(to)) { item } else { none }
 }
 
-fn Pair.is_plain_at(self, place: [Step]) -> Bool { @site.at(place) == @base.at(place) }
+pub fn Pair.is_plain_at(self, place: [Step]) -> Bool { @site.at(place) == @base.at(place) }
 
 // The start of `to`, up to its end or the first parent that the site lacks or has something else
 // at.
@@ -458,7 +455,13 @@ fn Pair.attach(edit self, to: [Step], take base: Node?, take site: Node?) {
 }
 
 // Raises one conflict for all of the settings that are waiting to move to `place` or into it.
-fn Pair.ask(edit self, blocked_at: [Step], waiting: [Moving], decisions: Decisions) {
+fn Pair.ask(
+  edit self,
+  blocked_at: [Step],
+  waiting: [Moving],
+  originals: Originals,
+  decisions: Decisions,
+) {
   claim goes_on(old self, self, decisions)
   claim every moving in waiting { has_landed(self, moving, decisions) }
 
@@ -469,9 +472,6 @@ fn Pair.ask(edit self, blocked_at: [Step], waiting: [Moving], decisions: Decisio
     put_inside(edit proposed, moving.rename.to[place.size..], moving.site)
   }
 
-  // If it keeps an item from its rename, the others are tried again and this isn't. It then drops
-  // its settings whole: with any items that stay in them, and no conflicts over their fields.
-  drops_whole = waiting.any(moving => moving.rename.is_item() and moving.site is not none)
   conflict = Conflict {
     path: place,
     kind: :rename_blocked,
@@ -479,7 +479,7 @@ fn Pair.ask(edit self, blocked_at: [Step], waiting: [Moving], decisions: Decisio
     site: @site.at(place),
     standard: proposed,
     renamed_from: waiting.map(moving => moving.rename.from),
-    altered: waiting.filter_map(moving => moving.if_altered(place, proposed, drops_whole)),
+    altered: altered.among(waiting, place, proposed, originals),
   }
 
   raised = raise(conflict, decisions)
@@ -505,16 +505,8 @@ fn Pair.ask(edit self, blocked_at: [Step], waiting: [Moving], decisions: Decisio
 
   // The conflict showed every item that they make, so none of those is asked about again.
   // allow(may-not-terminate): nothing is in the first one's way now, so fewer wait each time.
-  @land(waiting, Doubts {}, decisions)
+  @land(waiting, Doubts {}, originals, decisions)
   proof goes_on_twice(old self, cleared, self, decisions)
-}
-
-// A setting that the client customized, unless what's `proposed` has all that would be dropped.
-fn Moving.if_altered(self, place: [Step], proposed: Node?, drops_whole: Bool) -> (Path, Node)? {
-  shown = proposed?.at(@rename.to[place.size..])
-  if drops_whole and @whole is some(whole) and @whole != shown { return (@rename.from, whole) }
-  if @site == @base or @site == shown { return none }
-  (@rename.from, try @site)
 }
 
 fn put_inside(edit parent: Node?, rest: [Step], take setting: Node?) {
