@@ -1,7 +1,8 @@
 import ./conflicts { Choice }
-import ./samples { config, decide_all, menu, renamed, summary }
+import ./contents { Content }
+import ./samples { config, customized, decide_all, menu, renamed, summary }
 import ./tree_json
-import ./upgrades { Content, Outcome }
+import ./upgrades { Outcome }
 
 // Each conflict, with a star after those in which `keep_site` is costly.
 fn starred(outcome: Outcome) -> Text {
@@ -12,7 +13,7 @@ fn starred(outcome: Outcome) -> Text {
 
 // The conflicts that are open at first, for a site that started as `once` and was then `site`.
 fn asked(base: Str, once: Str, site: Str, versions: [Str], standard: Str) -> Text {
-  content = Content { config: config(once) }.edited(config(site))
+  content = customized(once, site)
   renamings = versions.map(written => renamed(written))
   starred(upgrades.upgrade(config(base), content, renamings, config(standard), Map()))
 }
@@ -122,7 +123,7 @@ test "a conflict is costly if the site's side has a setting that a rename brough
 
 // The conflicts once the first has been given `choice`.
 fn after_first(base: Str, site: Str, versions: [Str], standard: Str, choice: Choice) -> Text {
-  content = Content { config: config(base) }.edited(config(site))
+  content = customized(base, site)
   renamings = versions.map(written => renamed(written))
   open = upgrades.upgrade(config(base), content, renamings, config(standard), Map())
   decisions = decide_all(open.raised[..1], choice)

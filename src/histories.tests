@@ -5,12 +5,14 @@
 import random
 import ./client_owned
 import ./conflicts { Choice, Decisions }
-import ./paths { Path, Step }
+import ./contents { Content }
+import ./paths { Path }
 import ./renames { Rename, Renaming }
+import ./reversals
 import ./samples { path }
 import ./tree { Node }
 import ./tree_json
-import ./upgrades { Content, Outcome }
+import ./upgrades { Outcome }
 
 // An upgrade of `before` from `base` to `standard`, with every conflict decided.
 pub data Wave {
@@ -27,7 +29,7 @@ pub type Event = edited(before: Node, after: Node) | committed(Wave) | reversed(
 
 pub fn Wave.undone(self, current: Content, decisions: Decisions = Map()) -> Outcome {
   Outcome { content: after, skipped, detours, .. } = @outcome
-  upgrades.undo(@before, after, current, @renamings, decisions, skipped, detours)
+  reversals.undo(@before, after, current, @renamings, decisions, skipped, detours)
 }
 
 // The path of everything inside `node`.

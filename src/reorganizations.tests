@@ -4,13 +4,14 @@
 // an item or a value has gone without following any rename.
 import random
 import ./conflicts { Decisions }
+import ./contents { Content }
 import ./field_renames { FieldRename, Fields }
-import ./histories { all_paths, value_paths, Wave }
+import ./histories { all_paths, Wave }
 import ./paths { Path, Step }
 import ./renames { Rename, Renaming }
 import ./samples { config, path }
 import ./tree { Node }
-import ./upgrades { Content, Outcome }
+import ./upgrades { Outcome }
 
 pub const tag = Step.setting("tag")
 

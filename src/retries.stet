@@ -2,13 +2,15 @@
 // path and also use the old one, and then the version before it has no name for what's there. Taken
 // back and forward again, that path would follow the rename to another setting.
 import ./conflicts { Raised }
+import ./contents { Content }
 import ./deletions
 import ./field_renames { Held }
 import ./pairs { loses_nothing, Pair }
 import ./paths { Path, Step }
 import ./renames { Rename, Renaming }
+import ./reversals
 import ./tree { Node }
-import ./upgrades { Content, Outcome }
+import ./upgrades { Outcome }
 
 // For one of the versions after the site's. They go by position, so that they also hold for a
 // standard that replaces a withdrawn one.
@@ -38,6 +40,12 @@ pub fn of_version(retries: [Retry], at: Int) -> Retry { retries.get(at) else Ret
 // Those that are left once a site has taken so many `versions`.
 pub fn after(retries: [Retry], versions: Size) -> List<Retry> {
   retries[min(versions, retries.size)..]
+}
+
+// Retries in which `places` wait for the version after so many `versions`. They go by position, so
+// each of those needs an empty one.
+pub fn waiting_past(versions: Size, places: [Path]) -> List<Retry> {
+  List.filled(versions, Retry {}) + [Retry { deleted: places }]
 }
 
 pub fn without_deleted(retries: [Retry]) -> List<Retry> {
@@ -200,7 +208,7 @@ fn Leg.missed(self, retry: Retry, older: [Path], places: [Path]) -> Set<Path> {
 // about an item, one version's renames may not take it to where the next one's would find it.
 fn in_renamed_items(places: [Path], legs: [Leg], config: Node) -> List<Path> {
   made = legs.map(leg => leg.made)
-  firsts = followed(upgrades.backward(made), places)
+  firsts = followed(reversals.backward(made), places)
   lasts = followed(made, firsts)
   var found = List<Path>()
   for nth, place in places {
@@ -307,14 +315,14 @@ fn Leg.retry(self, refused: [Path], kept: [Path], had: Set<Path>, has: Set<Path>
 fn held_by(config: Node, renamings: [Renaming], places: [Path]) -> Set<Path> {
   if places.is_empty() { return Set() }
 
-  firsts = followed(upgrades.backward(renamings), places)
+  firsts = followed(reversals.backward(renamings), places)
   lasts = followed(renamings, firsts.filter(first => config.at(first) is not none))
   Set.of(lasts).intersection(Set.of(places))
 }
 
 // Where the reversed site has what was kept in each conflict, after a wave that `made` these.
 fn kept_places(outcome: Outcome, made: [Renaming]) -> List<Path> {
-  back = upgrades.backward(made)
+  back = reversals.backward(made)
   var places = List<Path>(), seen = 0
   for turn, count in outcome.raised_before {
     undone = back[turn].starting_from(outcome.detours[turn].ahead).without(outcome.skipped[turn])

@@ -1,12 +1,9 @@
 // Draws waves that are edited, reversed and tried again.
 import random
-import ./conflicts { Decisions, Raised }
+import ./conflicts { Decisions }
 import ./histories { all_paths, value_paths, values_in, Wave }
-import ./paths { Path, Step }
-import ./renames { Renaming }
 import ./reorganizations
-import ./tree { Node }
-import ./upgrades { Content, Outcome }
+import ./reversals
 
 // `again` is `wave` once more, with `keep_site` for each conflict that wasn't decided the first
 // time.
@@ -74,7 +71,7 @@ fn trail(renamings: [Renaming], place: [Step]) -> List<Path> {
 // Where `place` is after the wave, and as each of its versions is undone.
 fn Wave.trail_back(self, place: [Step]) -> List<Path> {
   made = upgrades.renames_made(@renamings, @outcome.skipped, @outcome.detours)
-  trail(upgrades.backward(made), place)
+  trail(reversals.backward(made), place)
 }
 
 // Where the renames alone would take `place`, back and then forward again.

@@ -1,12 +1,13 @@
 // Helpers that the tests share.
 import json
 import ./conflicts { Choice, Decisions, Raised }
+import ./contents { Content }
 import ./field_renames { FieldRename, Fields }
 import ./paths { Path }
 import ./renames { Rename, Renaming }
 import ./tree { Node }
 import ./tree_json
-import ./upgrades { Content, Outcome }
+import ./upgrades { Outcome }
 
 pub fn config(source: Str) -> Node { tree_json.read_config(json.parse(source).tree()) }
 
@@ -23,6 +24,11 @@ pub fn menu(items: Str) -> Text {
 // Each conflict's kind and path, as in "both_changed m[a].n".
 pub fn summary(raised: [Raised]) -> Text {
   raised.map(one => "{one.conflict.kind} {paths.format(one.conflict.path)}").join(", ")
+}
+
+// The outcome has the `expected` configuration, and the conflicts that `found` is the summary of.
+pub fn gives(outcome: Outcome, expected: Str, found: Str = "") -> Bool {
+  outcome.content.config == config(expected) and summary(outcome.raised) == found
 }
 
 pub fn decide_all(raised: [Raised], choice: Choice) -> Decisions {
@@ -46,6 +52,11 @@ pub fn renamed(written: Str) -> Renaming {
 
 pub fn path(text: Str) -> Path { paths.parse(text) else panic("the path is well formed") }
 
+// A site that its client has edited from `standard` into `site`.
+pub fn customized(standard: Str, site: Str) -> Content {
+  Content { config: config(standard) }.edited(config(site))
+}
+
 // `versions` has the renames of each. Every conflict that comes up is given `choice`.
 pub fn upgraded(
   base: Str,
@@ -54,7 +65,7 @@ pub fn upgraded(
   standard: Str,
   choice: Choice = :keep_site,
 ) -> Outcome {
-  content = Content { config: config(base) }.edited(config(site))
+  content = customized(base, site)
   renamings = versions.map(written => renamed(written))
   var decisions = Decisions()
   loop {

@@ -6,6 +6,7 @@ import server/http { Created, Reply, Request, Response, SignedIn, Staff }
 import server/private_rows { Private }
 import server/verbs { Verbs }
 import ./access { Found, Viewer }
+import ./contents { Content }
 import ./deletions
 import ./differences { Difference }
 import ./paths
@@ -13,7 +14,6 @@ import ./retries
 import ./state { database, pack, Site, State }
 import ./tree { Node }
 import ./tree_json
-import ./upgrades { Content }
 
 pub fn add_routes(edit router: http.Router<Text>) {
   router.read("GET /sites", list)

@@ -5,6 +5,7 @@ import server/private_rows { Private }
 import server/saved_state { Tx }
 import server/store
 import ./conflicts { Choice, Decisions }
+import ./contents { Content }
 import ./deletions
 import ./field_renames { FieldRename, Fields }
 import ./paths { Path }
@@ -12,7 +13,7 @@ import ./renames { Rename, Renaming }
 import ./retries { Retry }
 import ./tree { Node }
 import ./tree_json
-import ./upgrades { Content, Detour }
+import ./upgrades { Detour }
 
 // A member with this role is an engineer. Every other member is an account lead.
 pub const engineer_role = 1

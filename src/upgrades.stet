@@ -1,5 +1,6 @@
 // Takes a site to another version of the standard: renames, then the merge, then deletions.
 import ./conflicts { Decisions, is_overruled, Raised }
+import ./contents { Content }
 import ./costs
 import ./deletions { keeps_out, Revived }
 import ./field_renames { is_apart }
@@ -8,33 +9,10 @@ import ./merging
 import ./pairs { Doubts, is_left_behind, own_value, Pair }
 import ./paths { Path, Step }
 import ./renames { is_ahead, leads, Rename, Renaming }
-import ./retries { Leg, Retry }
+import ./retries
 import ./tree { found_at, Node, value_at }
 
 part upgrades_proofs
-
-// What a client has: its configuration, the settings and items that it has deleted, and what
-// reversals have left for each of the versions after its own.
-pub data Content { config: Node, deleted: List<Path> = [], retries: List<Retry> = [] }
-
-// It has no customizations, and remembers no deletions.
-pub fn Content.is_plain(self, standard: Node) -> Bool {
-  @config == standard and @deleted.is_empty() and @retries.all(retry => retry.deleted.is_empty())
-}
-
-// With those that only a later version has a path for, unless the site has something else there.
-pub fn Content.all_deleted(self) -> List<Path> {
-  deletions.still_absent(@deleted + retries.deleted(@retries), @config)
-}
-
-pub fn Content.edited(self, take config: Node) -> Content {
-  Content { deleted: deletions.after_edit(@deleted, @config, config), config, retries: @retries }
-}
-
-// Those of the renames of each later version that are to be made in this site.
-pub fn Content.renamings(self, all: [Renaming]) -> List<Renaming> {
-  List.filled_by(all.size, at => @retries.get(at)?.apply_to(all[at]) else all[at])
-}
 
 // How one version's renames went in a site. `ahead` has the items that its client had moved
 // already, and `spared` stands for the fields that already had the name that a rename gives.
@@ -480,158 +458,4 @@ pub fn renames_made(
   for at, unmade in skipped { made[at] = made[at].without(unmade) }
 
   made
-}
-
-pub spec fn is_inverse(back: [Rename], renaming: [Rename]) -> Bool {
-  back.size == renaming.size and every i in 0..back.size {
-    back[i].from == renaming[i].to and back[i].to == renaming[i].from
-  }
-}
-
-pub fn backward(renamings: [Renaming]) -> List<Renaming> {
-  // `undo`'s claim rests on this: the last version comes first, and each rename leads back.
-  claim result.size == renamings.size and every i in 0..renamings.size {
-    is_inverse(result[i].paths, renamings[renamings.size - 1 - i].paths)
-  }
-
-  renamings.reversed().map(renaming => renaming.inverse())
-}
-
-// Reverses the upgrade that turned `before` into `after`, for a site that now has `current`. It's
-// an upgrade in the other direction, whose customizations are the edits that were made since. It
-// takes back just the renames that were made, or a client's own setting would be renamed too.
-pub fn undo(
-  before: Content,
-  after: Content,
-  current: Content,
-  renamings: [Renaming],
-  decisions: Decisions,
-  skipped: [List<Rename>] = [],
-  detours: [Detour] = [],
-) -> Outcome {
-  // A site that hasn't been edited gets back exactly what it had and what it remembered.
-  claim if current == after {
-    identical(result.content, before) and result.raised.is_empty()
-  }
-
-  // Every value that was set since ends up under its setting's old name, unless it's given up.
-  claim every names: List<Path> {
-    keeps_value(
-      after.config,
-      current.config,
-      result,
-      backward(renames_made(renamings, skipped, detours)),
-      names,
-      decisions,
-    )
-  }
-
-  made = renames_made(renamings, skipped, detours)
-  back = backward(made)
-  if current == after {
-    restored = Outcome { content: before, raised: [] }
-    prove every names: List<Path> {
-      keeps_value(after.config, current.config, restored, back, names, decisions)
-    } by {
-      if names.size > 0 { tree.equal_values(current.config, after.config, names[0]) }
-    }
-
-    return restored
-  }
-
-  edits = current.since(after, back.size)
-  var outcome = go_back(after.config, edits, back, before, decisions)
-
-  legs = List.filled_by(made.size, at => {
-    ahead = detours.get(at)?.ahead else []
-    (all, unmade) = (renamings[at], skipped.get(at) else [])
-    Leg { all, own: all.starting_from(ahead), made: made[at], skipped: unmade, ahead }
-  })
-
-  retries.remember(edit outcome, legs, before, edits.deleted, current.retries)
-  outcome
-}
-
-// With just what was deleted since `earlier`, for a site that's to go back by so many `versions`.
-fn Content.since(self, earlier: Content, versions: Size) -> Content {
-  claim identical(result.config, @config)
-
-  items = retries.deleted_items(@retries)
-  awaited = Retry { deleted: newer(items, retries.deleted_items(earlier.retries)) }
-  Content {
-    config: @config,
-    deleted: newer(@deleted, earlier.deleted),
-    retries: List.filled(versions, Retry {}) + [awaited],
-  }
-}
-
-fn newer(places: [Path], earlier: [Path]) -> List<Path> {
-  known = Set.of(earlier)
-  places.filter(place => not known.has(place))
-}
-
-// If an edit would bring back an item that was deleted before the wave, its rename is asked about.
-fn go_back(
-  after: Node,
-  edits: Content,
-  back: [Renaming],
-  before: Content,
-  decisions: Decisions,
-) -> Outcome {
-  claim every names: List<Path> {
-    keeps_value(after, edits.config, result, back, names, decisions)
-  }
-
-  suspects = deleted_on_the_way(before, back)
-  var unwanted = Unwanted { places: dead_ends(back, before.config) }
-  loop {
-    outcome = upgrade(after, edits, back, before.config, decisions, unwanted)
-    returning = ids_kept(outcome, suspects.difference(unwanted.ids))
-    if returning.is_empty() { return outcome }
-    unwanted.ids.add_all(returning)
-  }
-}
-
-// The ids of the items that `before` has deleted, and that a rename leads `back` through. Few go
-// through any item, so the site seldom has to be searched.
-fn deleted_on_the_way(before: Content, back: [Renaming]) -> Set<Step> {
-  steps = Set.of(back.flat_map(renaming => renaming.paths.flat_map(rename => rename.to)))
-  deletions.missing_from(deletions.ids(before.deleted).intersection(steps), before.config)
-}
-
-// The new paths in each of `back` that are at or inside something that `config` turns out to lack.
-fn dead_ends(back: [Renaming], config: Node) -> Map<(Int, Path), Lacked> {
-  var found = Map<(Int, Path), Lacked>()
-  for at, renaming in back {
-    var starts = Set<Path>()
-    for rename in renaming.paths {
-      for size in 1..=rename.to.size { starts.add(copy rename.to[..size]) }
-    }
-
-    var ends = starts.keys(), lacked = Set<Path>()
-    for later in back[at + 1..] { ends = later.follow(ends) }
-    for nth, start in starts.keys() {
-      if config.at(ends[nth]) is none { lacked.add(start) }
-    }
-
-    for rename in renaming.paths {
-      if not paths.is_within(rename.to, lacked) { continue }
-      found[(at, rename.to)] = if lacked.has(rename.to) { :itself } else { :parent }
-    }
-  }
-
-  found
-}
-
-// Those of the `wanted` ids that the site has, or that it could keep in one of the conflicts.
-fn ids_kept(outcome: Outcome, wanted: Set<Step>) -> Set<Step> {
-  if wanted.is_empty() { return Set() }
-
-  var missing = deletions.missing_from(wanted, outcome.content.config)
-  for one in outcome.raised {
-    missing = deletions.missing_from(missing, one.conflict.site else continue)
-    for step in one.conflict.path { _ = missing.swap_remove(step) }
-  }
-
-  wanted.difference(missing)
 }

@@ -2,24 +2,16 @@ import json
 import random
 import ./conflicts { Choice, Conflict }
 import ./histories { all_paths, Reversal, value_paths, Wave }
-import ./paths { Step }
 import ./reorganizations
-import ./samples { config, decide_all, menu, path, renamed, summary }
+import ./reversals
+import ./samples { config, customized, decide_all, gives, menu, path, renamed }
 import ./tree_json
-
-fn customized(standard: Str, site: Str) -> Content {
-  Content { config: config(standard) }.edited(config(site))
-}
-
-fn Outcome.gives(self, expected: Str, found: Str = "") -> Bool {
-  @content.config == config(expected) and summary(@raised) == found
-}
 
 test "a customization follows its setting through several versions" {
   site = customized(`{"a":1,"x":1}`, `{"a":2,"x":1}`)
   renamings = [renamed("a>b x>y"), renamed("b>g.c")]
   outcome = upgrade(config(`{"a":1,"x":1}`), site, renamings, config(`{"g":{"c":1},"y":5}`), Map())
-  expect outcome.gives(`{"g":{"c":2},"y":5}`)
+  expect gives(outcome, `{"g":{"c":2},"y":5}`)
 }
 
 test "one decision keeps a client's own setting, even if it has the renamed one's value" {
@@ -28,7 +20,7 @@ test "one decision keeps a client's own setting, even if it has the renamed one'
   open = upgrade(base, site, [renamed("a>b")], standard, Map())
   (choice, expected) = each((Choice.keep_site, `{"b":1}`), (Choice.take_standard, `{"b":9}`))
   decided = upgrade(base, site, [renamed("a>b")], standard, decide_all(open.raised, choice))
-  expect decided.gives(expected, "rename_blocked b") and decided.open_conflicts() == 0
+  expect gives(decided, expected, "rename_blocked b") and decided.open_conflicts() == 0
 }
 
 test "a place that was kept from one rename can be given up to a later one" {
@@ -38,8 +30,11 @@ test "a place that was kept from one rename can be given up to a later one" {
   [first, second] =
     upgrade(base, site, renamings, standard, Map()).raised else panic("both are blocked")
   decisions = Map.of_pairs([(first.id, Choice.keep_site), (second.id, Choice.take_standard)])
-  expect upgrade(base, site, renamings, standard, decisions)
-    .gives(`{"b":9}`, "rename_blocked b, rename_blocked b")
+  expect gives(
+    upgrade(base, site, renamings, standard, decisions),
+    `{"b":9}`,
+    "rename_blocked b, rename_blocked b",
+  )
 }
 
 test "a setting that a later version moves into a kept place is still merged" {
@@ -49,41 +44,50 @@ test "a setting that a later version moves into a kept place is still merged" {
     ("3", `{"g":{"c":3,"x":0}}`, "rename_blocked g, both_changed g.c"),
   )
   site = customized(base, `{"a":{"y":0},"g":{"x":0},"c":` + value + `}`)
-  expect upgrade(config(base), site, [renamed("a>g"), renamed("c>g.c")], standard, Map())
-    .gives(expected, found)
+  expect gives(
+    upgrade(config(base), site, [renamed("a>g"), renamed("c>g.c")], standard, Map()),
+    expected,
+    found,
+  )
 }
 
 test "a deleted item is held back after the standard drops it, renames its list and adds it again" {
   (v1, v2, v3) = (config(menu("a b")), config(menu("a")), config(`{"nav":[{"id":"a"},{"id":"b"}]}`))
   at_v2 = upgrade(v1, customized(menu("a b"), menu("a")), [], v2, Map())
-  expect at_v2.gives(menu("a"))
+  expect gives(at_v2, menu("a"))
 
   at_v3 = upgrade(v2, at_v2.content, [renamed("m>nav")], v3, Map())
-  expect at_v3.gives(`{"nav":[{"id":"a"}]}`, "item_returns nav[b]")
+  expect gives(at_v3, `{"nav":[{"id":"a"}]}`, "item_returns nav[b]")
   expect at_v3.content.deleted == [path("nav[b]")]
-  expect upgrade(v3, at_v3.content, [], v3, Map()).gives(`{"nav":[{"id":"a"}]}`)
+  expect gives(upgrade(v3, at_v3.content, [], v3, Map()), `{"nav":[{"id":"a"}]}`)
 }
 
 test "a client's own item isn't taken for one that they deleted from a renamed list" {
   (base, standard) = (`{"n":[{"id":"x"}]}`, config(menu("x")))
   site = customized(base, `{"m":[{"id":"x","n":1}],"n":[]}`)
-  expect upgrade(config(base), site, [renamed("n>m")], standard, Map())
-    .gives(menu("x=1"), "rename_blocked m")
+  expect gives(
+    upgrade(config(base), site, [renamed("n>m")], standard, Map()),
+    menu("x=1"),
+    "rename_blocked m",
+  )
 }
 
 test "an item stays in its renamed list, though the list's new name once had a deleted one" {
   deleted: List<Path> = [path("m[x]"), path("m[x].n")]
   site = Content { config: config(`{"n":[{"id":"x","n":1}]}`), deleted }
   outcome = upgrade(config(`{"n":[{"id":"x"}]}`), site, [renamed("n>m")], config(menu("x")), Map())
-  expect outcome.gives(menu("x=1")) and outcome.content.deleted == []
+  expect gives(outcome, menu("x=1")) and outcome.content.deleted == []
 }
 
 test "a rename into such an item doesn't bring back the deleted one's field unasked" {
   base = config(`{"a":1,"n":[{"id":"x"}]}`)
   site = Content { config: base, deleted: [path("m[x]"), path("m[x].n")] }
   versions = each(["n>m a>m[x].n", ""], ["n>m", "a>m[x].n"])
-  expect upgrade(base, site, versions.map(written => renamed(written)), config(menu("x=1")), Map())
-    .gives(menu("x"), "setting_returns m[x].n")
+  expect gives(
+    upgrade(base, site, versions.map(written => renamed(written)), config(menu("x=1")), Map()),
+    menu("x"),
+    "setting_returns m[x].n",
+  )
 }
 
 test "a deleted item doesn't come back in another list by way of a rename of its field" {
@@ -91,22 +95,28 @@ test "a deleted item doesn't come back in another list by way of a rename of its
   standard = config(`{"foot":[{"id":"b","label":2,"n":1},{"id":"c"}],"m":[]}`)
   (site, renamings) = (customized(base, menu("")), [renamed("m[b].n>foot[b].n")])
   open = upgrade(config(base), site, renamings, standard, Map())
-  expect open.gives(`{"foot":[{"id":"c"}],"m":[]}`, "rename_blocked foot[b]")
+  expect gives(open, `{"foot":[{"id":"c"}],"m":[]}`, "rename_blocked foot[b]")
   expect open.content.deleted == [path("m[b]"), path("foot[b].n"), path("foot[b]")]
 
-  expect upgrade(config(base), site, renamings, standard, decide_all(open.raised, :take_standard))
-    .gives(`{"foot":[{"id":"b","label":2},{"id":"c"}],"m":[]}`, "rename_blocked foot[b]")
+  expect gives(
+    upgrade(config(base), site, renamings, standard, decide_all(open.raised, :take_standard)),
+    `{"foot":[{"id":"b","label":2},{"id":"c"}],"m":[]}`,
+    "rename_blocked foot[b]",
+  )
 }
 
 test "a setting that moves into an item that was deleted long ago is shown as the client's" {
   site = Content { config: config(`{"a":2,"m":[]}`), deleted: [path("m[b]")] }
   (base, renamings, standard) = (config(`{"a":1,"m":[]}`), [renamed("a>m[b].n")], menu("b=1"))
   open = upgrade(base, site, renamings, config(standard), Map())
-  expect open.gives(menu(""), "rename_blocked m[b]")
+  expect gives(open, menu(""), "rename_blocked m[b]")
   expect open.raised[0].conflict.renamed_from == [path("a")]
 
-  expect upgrade(base, site, renamings, config(standard), decide_all(open.raised, :take_standard))
-    .gives(menu("b=2"), "rename_blocked m[b]")
+  expect gives(
+    upgrade(base, site, renamings, config(standard), decide_all(open.raised, :take_standard)),
+    menu("b=2"),
+    "rename_blocked m[b]",
+  )
 }
 
 test "a rename only brings back a deleted setting by one decision, which shows all of it" {
@@ -118,12 +128,15 @@ test "a rename only brings back a deleted setting by one decision, which shows a
   (base, renamings) = (config(`{"a":{"n":1}}`), [renamed(renaming)])
   site = customized(`{"a":{"n":1},"g":{"n":0}}`, `{"a":{"n":2}}`)
   open = upgrade(base, site, renamings, config(standard), Map())
-  expect open.gives(kept, "setting_returns {found}")
+  expect gives(open, kept, "setting_returns {found}")
   expect open.raised[0].conflict.standard == config(taken).at(path(found))
   expect open.raised[0].conflict.renamed_from == renamings[0].paths.map(rename => rename.from)
 
-  expect upgrade(base, site, renamings, config(standard), decide_all(open.raised, :take_standard))
-    .gives(taken, "setting_returns {found}")
+  expect gives(
+    upgrade(base, site, renamings, config(standard), decide_all(open.raised, :take_standard)),
+    taken,
+    "setting_returns {found}",
+  )
 }
 
 test "a deleted setting that a blocked rename shows isn't asked about again" {
@@ -131,23 +144,32 @@ test "a deleted setting that a blocked rename shows isn't asked about again" {
   (site, renamings) = (customized(base, `{"a":1}`), [renamed("a>g.a"), renamed("g>h")])
   open = upgrade(config(base), site, renamings, config(standard), Map())
   decisions = decide_all(open.raised, :take_standard)
-  expect upgrade(config(base), site, renamings, config(standard), decisions)
-    .gives(standard, "rename_blocked g")
+  expect gives(
+    upgrade(config(base), site, renamings, config(standard), decisions),
+    standard,
+    "rename_blocked g",
+  )
 }
 
 test "a kept place that a later version renames to a deleted setting is asked about there" {
   base = config(`{"b":1}`)
   site = customized(`{"a":1,"b":1}`, `{"g":2}`)
-  expect upgrade(base, site, [renamed("b>g"), renamed("g>a")], config(`{"a":1}`), Map())
-    .gives(`{}`, "rename_blocked g, setting_returns a")
+  expect gives(
+    upgrade(base, site, [renamed("b>g"), renamed("g>a")], config(`{"a":1}`), Map()),
+    `{}`,
+    "rename_blocked g, setting_returns a",
+  )
 }
 
 test "a kept place that the standard has since dropped doesn't hide a deletion beside it" {
   base = `{"a":1,"b":1,"m":[]}`
   site = Content { config: config(`{"a":2,"m":[]}`), deleted: [path("m[x]")] }
   renamings = [renamed("a>m[x].n"), renamed("m>g b>g.b")]
-  expect upgrade(config(base), site, renamings, config(`{"g":{"b":1}}`), Map())
-    .gives(`{"g":{}}`, "rename_blocked m[x]")
+  expect gives(
+    upgrade(config(base), site, renamings, config(`{"g":{"b":1}}`), Map()),
+    `{"g":{}}`,
+    "rename_blocked m[x]",
+  )
 }
 
 test "a list that the client emptied isn't filled again when the standard gives its entries ids" {
@@ -156,17 +178,20 @@ test "a list that the client emptied isn't filled again when the standard gives 
   (renaming, found) = each(("", "both_changed m"), ("n>m[a].n", "rename_blocked m"))
   renamings = [renamed(renaming)]
   open = upgrade(config(base), site, renamings, config(standard), Map())
-  expect open.gives(menu(""), found)
+  expect gives(open, menu(""), found)
 
   decisions = decide_all(open.raised, :take_standard)
-  expect upgrade(config(base), site, renamings, config(standard), decisions).gives(standard, found)
+  expect gives(upgrade(config(base), site, renamings, config(standard), decisions), standard, found)
 }
 
 test "a deleted setting's rename doesn't hide that both sides changed its new parent" {
   base = `{"a":1,"g":5}`
   site = customized(base, `{"g":6}`)
-  expect upgrade(config(base), site, [renamed("a>g.a")], config(`{"g":{"a":1}}`), Map())
-    .gives(`{"g":6}`, "rename_blocked g")
+  expect gives(
+    upgrade(config(base), site, [renamed("a>g.a")], config(`{"g":{"a":1}}`), Map()),
+    `{"g":6}`,
+    "rename_blocked g",
+  )
 }
 
 test "a rename into a new item doesn't count as the standard reordering its list" {
@@ -179,8 +204,10 @@ test "a rename into a new item doesn't count as the standard reordering its list
     ),
   )
   site = customized(base, `{"x":1,"m":[` + items + `]}`)
-  expect upgrade(config(base), site, [renamed("x>m[new].n")], config(menu("new=1 a b")), Map())
-    .gives(expected)
+  expect gives(
+    upgrade(config(base), site, [renamed("x>m[new].n")], config(menu("new=1 a b")), Map()),
+    expected,
+  )
 }
 
 fn with_phone(items: Str) -> Text { menu(items).replace(`"m":`, `"phone":1,"m":`) }
@@ -189,8 +216,10 @@ test "a rename into an item leaves its list's order alone, even if nothing else 
   (own, standard, expected) = each(("a b n", "n=1 a b", "a b n=1"), ("b a", "a b n=1", "b n=1 a"))
   base = with_phone("a b")
   site = customized(base, with_phone(own))
-  expect upgrade(config(base), site, [renamed("phone>m[n].n")], config(menu(standard)), Map())
-    .gives(menu(expected))
+  expect gives(
+    upgrade(config(base), site, [renamed("phone>m[n].n")], config(menu(standard)), Map()),
+    menu(expected),
+  )
 }
 
 test "a blocked rename into an item leaves its list's order alone" {
@@ -201,66 +230,15 @@ test "a blocked rename into an item leaves its list's order alone" {
   (base, standard) = (with_phone(start), config(menu("n=1 a b")))
   (site, renamings) = (customized(base, with_phone(own)), [renamed("phone>m[n].n")])
   decisions = decide_all(upgrade(config(base), site, renamings, standard, Map()).raised, choice)
-  expect upgrade(config(base), site, renamings, standard, decisions).gives(menu(expected), found)
+  expect gives(upgrade(config(base), site, renamings, standard, decisions), menu(expected), found)
 }
 
 test "a rename into a new item asks nothing of a client who deleted the group that it's all in" {
   (base, standard) = (`{"g":{"a":1}}`, config(`{"g":` + menu("x=1") + `}`))
-  expect upgrade(config(base), customized(base, `{}`), [renamed("g.a>g.m[x].n")], standard, Map())
-    .gives(`{}`)
-}
-
-test "undoing keeps later edits, under their old names" {
-  before = customized(`{"a":1,"m":[{"id":"i"}]}`, `{"a":1,"m":[{"id":"i"}],"own":1}`)
-  after = Content { config: config(`{"b":1,"n":[{"id":"i"}],"new":1,"own":1}`) }
-  renamings = [renamed("a>b m>n")]
-  current = after.edited(config(`{"b":2,"n":[],"new":1,"own":1}`))
-  undone = undo(before, after, current, renamings, Map())
-  expect undone.gives(`{"a":2,"m":[],"own":1}`) and undone.content.deleted == [path("m[i]")]
-
-  clashing = after.edited(config(`{"b":1,"n":[{"id":"i"}],"new":2,"own":1}`))
-  expect summary(undo(before, after, clashing, renamings, Map()).raised) == "standard_removed new"
-}
-
-test "undoing a rename doesn't slip in an item that was deleted before the wave" {
-  before = customized(menu("x=1"), `{}`)
-  after = Content { ..before, config: config(`{"b":1}`) }
-  renamings = [renamed("m[x].n>b")]
-  expect undo(before, after, after.edited(config(`{"b":2}`)), renamings, Map())
-    .gives(`{}`, "rename_blocked m[x]")
-  expect undo(before, after, after.edited(config(`{"b":1,"m":[{"id":"y"}]}`)), renamings, Map())
-    .gives(menu("y"))
-}
-
-test "undoing asks nothing about an edit that only passes through a deleted item's id" {
-  before = Content { config: config(`{"a":1}`), deleted: [path("n[x]")] }
-  after = Content { ..before, config: config(`{"b":1}`) }
-  renamings = [renamed("a>m[x].n"), renamed("m[x].n>b")]
-  expect undo(before, after, after.edited(config(`{"b":2}`)), renamings, Map()).gives(`{"a":2}`)
-}
-
-test "undoing leaves the client's own setting alone where a rename wasn't made" {
-  // In the second case, the site skips the version that had the setting.
-  (base, site) = each((`{"a":1}`, `{"a":1,"b":1}`), (`{}`, `{"b":1}`))
-  (before, renamings) = (customized(base, site), [renamed("a>b")])
-  wave = upgrade(config(base), before, renamings, config(`{"b":1}`), Map())
-  current = wave.content.edited(config(`{"b":4}`))
-  undone = undo(before, wave.content, current, renames_made(renamings, wave.skipped), Map())
-  expect undone.gives(site.replace(`"b":1`, `"b":4`))
-}
-
-test "undoing keeps a deletion whose setting passed through an item with a deleted id" {
-  base = config(`{"g":{"b":1},"h":1}`)
-  before = Content { config: base, deleted: [path("n[w]")] }
-  renamings = [renamed("g>m[w].a"), renamed("m[w].a>h")]
-  standard = config(`{"h":{"b":1}}`)
-  asked = upgrade(base, before, renamings, standard, Map()).raised
-  wave = upgrade(base, before, renamings, standard, decide_all(asked, :take_standard))
-
-  (current, made) = (wave.content.edited(config(`{"h":{}}`)), renames_made(renamings, wave.skipped))
-  decisions = decide_all(undo(before, wave.content, current, made, Map()).raised, :take_standard)
-  expect undo(before, wave.content, current, made, decisions).content.config
-    == config(`{"g":{},"h":1}`)
+  expect gives(
+    upgrade(config(base), customized(base, `{}`), [renamed("g.a>g.m[x].n")], standard, Map()),
+    `{}`,
+  )
 }
 
 // The generated tests use a few places, so that edits and renames often meet.
@@ -380,14 +358,20 @@ test "however it's decided, an upgrade is well formed and can be undone exactly"
   after = versions.upgraded(decide_all(versions.upgraded().raised, choice)).content
   expect tree_json.read_saved(tree_json.text(after.config)) == after.config
 
-  undone = undo(versions.site, after, after, [Renaming { paths: versions.renaming }], Map())
+  undone =
+    reversals.undo(versions.site, after, after, [Renaming { paths: versions.renaming }], Map())
   expect undone.content == versions.site and undone.raised.is_empty()
 
   var edited = copy after, expected = copy versions.site
   edited.config.put(path("own"), :value("1"))
   expected.config.put(path("own"), :value("1"))
-  expect undo(versions.site, after, edited, [Renaming { paths: versions.renaming }], Map()).content
-    == expected
+  expect reversals.undo(
+    versions.site,
+    after,
+    edited,
+    [Renaming { paths: versions.renaming }],
+    Map(),
+  ).content == expected
 }
 
 type Id = a | b | c | d | e

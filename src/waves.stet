@@ -7,8 +7,8 @@ import server/verbs { Verbs }
 import ./access
 import ./conflicts { Decisions, Group, Page, Raised }
 import ./plans { Rollout }
+import ./reversals
 import ./sites
-import ./upgrades
 import ./state { database, Move, pack, Reversal, State, Wave }
 
 pub fn add_routes(edit router: http.Router<Text>) {
@@ -152,7 +152,7 @@ fn restore_site(
   (earlier, later) = (state.config_of(move.from_version), state.config_of(version))
   before = move.before.unpack(earlier.value)
   renamings = before.renamings(plans.renamings(state.standards, move.from_version, version))
-  outcome = upgrades.undo(
+  outcome = reversals.undo(
     before,
     move.after.unpack(later.value),
     found.site.content.unpack(later.value),
