@@ -3,7 +3,6 @@ import error
 import ./conflicts { Raised }
 import ./paths { Path }
 import ./rename_checks
-import ./renames { Renaming }
 import ./tree { Node }
 import ./upgrades { Outcome }
 
@@ -30,7 +29,7 @@ spec fn is_owned(one: Raised, owned: Set<Path>) -> Bool {
 
 // Settles the undecided conflicts within `owned` as `keep_site`, unless that's costly. The merge
 // has kept the site's side of those already, so its result stands.
-pub fn settle(edit outcome: Outcome, owned: Set<Path>, renamings: [Renaming]) {
+pub fn settle(edit outcome: Outcome, owned: Set<Path>) {
   claim identical(outcome.content, old outcome.content)
   claim outcome.raised.size == (old outcome.raised).size
 
@@ -46,14 +45,14 @@ pub fn settle(edit outcome: Outcome, owned: Set<Path>, renamings: [Renaming]) {
     if was.choice is none
         and is_owned(was, owned)
         and not outcome.costly.has(was.id)
-        and every count in outcome.raised_before { count <= at } {
+        and every leg in outcome.legs { leg.raised_before <= at } {
       identical(outcome.raised[at], Raised { ..was, choice: :keep_site })
     }
   }
 
   if owned.is_empty() { return }
 
-  later_paths = followed(outcome, renamings)
+  later_paths = followed(outcome)
   for at, edit one in outcome.raised {
     if one.choice is none
         and not outcome.costly.has(one.id)
@@ -66,13 +65,14 @@ pub fn settle(edit outcome: Outcome, owned: Set<Path>, renamings: [Renaming]) {
 
 // The first conflicts may be over the renames of skipped versions, and have those versions' paths.
 // This is where the later renames take each of those.
-fn followed(outcome: Outcome, renamings: [Renaming]) -> List<Path> {
-  claim result.is_empty() or outcome.raised_before.has(result.size)
+fn followed(outcome: Outcome) -> List<Path> {
+  claim result.is_empty() or any leg in outcome.legs { leg.raised_before == result.size }
 
   var places = List<Path>()
-  for at, count in outcome.raised_before {
-    newer = outcome.raised[places.size..count].map(one => one.conflict.path)
-    places = renamings[at].follow(places + newer)
+  for leg in outcome.legs {
+    if leg.raised_before == 0 { continue }
+    newer = outcome.raised[places.size..leg.raised_before].map(one => one.conflict.path)
+    places = leg.renaming.follow(places + newer)
   }
 
   places

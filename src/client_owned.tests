@@ -11,7 +11,7 @@ test "a skipped version's conflict is settled if both its path and its last name
   renamings = ["", "a>b", "", "b>c x>b"].map(written => renamed(written))
   var outcome =
     upgrades.upgrade(config(`{"a":1,"x":1}`), site, renamings, config(`{"b":1,"c":1}`), Map())
-  settle(edit outcome, Set.of(owned.words().map(word => path(word))), renamings)
+  settle(edit outcome, Set.of(owned.words().map(word => path(word))))
   expect summary(outcome.raised) == "rename_blocked b"
   expect (outcome.open_conflicts() == 0) == is_settled
 }
@@ -37,7 +37,7 @@ fn Raised.drops(self, value: Text) -> Bool {
 
 fn Wave.settled(self, decisions: Decisions) -> Outcome {
   var outcome = upgrades.upgrade(@base, @before, @renamings, @standard, decisions)
-  settle(edit outcome, histories.every_path(), @renamings)
+  settle(edit outcome, histories.every_path())
   outcome
 }
 

@@ -24,6 +24,7 @@ pub fn Content.edited(self, take config: Node) -> Content {
 }
 
 // Those of the renames of each later version that are to be made in this site.
-pub fn Content.renamings(self, all: [Renaming]) -> List<Renaming> {
-  List.filled_by(all.size, at => @retries.get(at)?.apply_to(all[at]) else all[at])
+pub fn Content.renamings(self, take all: List<Renaming>) -> List<Renaming> {
+  for at, retry in @retries.first_items(all.size) { all[at] = retry.apply_to(all[at]) }
+  all
 }

@@ -59,7 +59,10 @@ pub fn Fields.starting_from(self, ahead: [Rename]) -> Fields {
   Fields { ..self, origins: Map.of(ahead, move => (move.to, move.from)) }
 }
 
-pub fn Fields.sparing(self, spared: Set<Text>) -> Fields { Fields { ..self, spared } }
+// Only the inverse of a wave's renames has to leave these out, and not the inverse of a reversal's.
+pub fn Fields.sparing(self, spared: Set<Text>) -> Fields {
+  if @is_backward { self } else { Fields { ..self, spared } }
+}
 
 pub fn Fields.holding(self, held: Held) -> Fields { Fields { ..self, held: @held.union(held) } }
 

@@ -99,9 +99,7 @@ test "a field's rename doesn't bring back a deleted setting unasked" {
 fn reversed(base: Str, site: Str, versions: [Str], standard: Str, later: Str) -> Outcome {
   wave = upgraded(base, site, versions, standard)
   before = customized(base, site)
-  made =
-    upgrades.renames_made(versions.map(written => renamed(written)), wave.skipped, wave.detours)
-  reversals.undo(before, wave.content, wave.content.edited(config(later)), made, Map())
+  reversals.undo(before, wave.content, wave.content.edited(config(later)), wave.legs, Map())
 }
 
 test "a reversal takes a field back in new items too, unless it had that name before" {

@@ -28,8 +28,7 @@ pub data Reversal { wave: Wave, current: Content, outcome: Outcome }
 pub type Event = edited(before: Node, after: Node) | committed(Wave) | reversed(Reversal)
 
 pub fn Wave.undone(self, current: Content, decisions: Decisions = Map()) -> Outcome {
-  Outcome { content: after, skipped, detours, .. } = @outcome
-  reversals.undo(@before, after, current, @renamings, decisions, skipped, detours)
+  reversals.undo(@before, @outcome.content, current, @outcome.legs, decisions)
 }
 
 // The path of everything inside `node`.
@@ -224,14 +223,10 @@ pub fn every_path() -> Set<Path> {
 
 // As `decided`, where the clients own every path. The outcome leaves out the conflicts that this
 // settles, so that none of them can pass for someone's decision.
-pub fn settled(
-  edit rng: random.Rng,
-  renamings: [Renaming],
-  merge: fn(Decisions) -> Outcome,
-) -> Outcome {
+pub fn settled(edit rng: random.Rng, merge: fn(Decisions) -> Outcome) -> Outcome {
   decided(edit rng, decisions => {
     var outcome = merge(decisions)
-    client_owned.settle(edit outcome, every_path(), renamings)
+    client_owned.settle(edit outcome, every_path())
     outcome.raised.retain(one => one.choice is none or decisions.has(one.id))
     outcome
   })
@@ -242,11 +237,8 @@ pub fn settled_waves(seed: Int) -> List<Wave> {
   var rng = random.new(seed)
   waves(seed).map(wave => {
     Wave { base, before, renamings, standard, .. } = wave
-    outcome = settled(
-      edit rng,
-      renamings,
-      decisions => upgrades.upgrade(base, before, renamings, standard, decisions),
-    )
+    outcome =
+      settled(edit rng, decisions => upgrades.upgrade(base, before, renamings, standard, decisions))
     Wave { ..wave, outcome }
   })
 }

@@ -245,8 +245,7 @@ test "a reversal leaves an item where the client had moved it, and takes back it
   wave = upgraded(base, site, [renames], lists("", "x=1").replace(`"n"`, `"k"`))
   before = customized(base, site)
   current = wave.content.edited(config(lists("", "x=3").replace(`"n"`, `"k"`)))
-  made = upgrades.renames_made([renamed(renames)], wave.skipped, wave.detours)
-  expect gives(reversals.undo(before, wave.content, current, made, Map()), lists("", "x=3"))
+  expect gives(reversals.undo(before, wave.content, current, wave.legs, Map()), lists("", "x=3"))
 }
 
 // Each story, with a random decision for each conflict.
@@ -261,7 +260,7 @@ fn decided_stories(seed: Int) -> List<(Story, Outcome)> {
 fn settled_stories(seed: Int) -> List<(Story, Outcome)> {
   var rng = random.new(seed)
   reorganizations.draw(seed).map(story => {
-    (story, histories.settled(edit rng, story.renamings, decisions => story.upgraded(decisions)))
+    (story, histories.settled(edit rng, decisions => story.upgraded(decisions)))
   })
 }
 
@@ -359,7 +358,7 @@ test "however many renames are blocked, a value is only dropped by a conflict th
   for story in reorganizations.draw_crowded(seed) {
     outcomes = [
       histories.decided(edit rng, decisions => story.upgraded(decisions)),
-      histories.settled(edit rng, story.renamings, decisions => story.upgraded(decisions)),
+      histories.settled(edit rng, decisions => story.upgraded(decisions)),
     ]
     inherited = value_paths(story.base())
     for outcome in outcomes {
@@ -385,7 +384,7 @@ test "in any reorganization, a field's rename reaches just the items inside its 
       new_place = kept.get(value) else continue
 
       // An item that the client has moved already goes by its old path.
-      is_ahead = outcome.detours.any(detour => detour.ahead.any(move => place.starts_with(move.to)))
+      is_ahead = outcome.legs.any(leg => leg.ahead.any(move => place.starts_with(move.to)))
       if is_ahead { continue }
       expect new_place.last()
         == if place.starts_with(rename.within) { rename.to } else { rename.from }
@@ -395,7 +394,6 @@ test "in any reorganization, a field's rename reaches just the items inside its 
 
 test "in any reorganization, a reversal takes an edit back to where its value was" (seed: Int) {
   for (story, wave) in decided_stories(seed) {
-    made = upgrades.renames_made(story.renamings, wave.skipped, wave.detours)
     old_places = value_paths(story.site.config)
     for value, place in value_paths(wave.content.config) {
       old_place = old_places.get(value) else continue
@@ -407,7 +405,7 @@ test "in any reorganization, a reversal takes an edit back to where its value wa
       edited.put(place, :value("0"))
       expected.put(old_place, :value("0"))
       current = wave.content.edited(edited)
-      undone = reversals.undo(story.site, wave.content, current, made, Map())
+      undone = reversals.undo(story.site, wave.content, current, wave.legs, Map())
       expect undone.content.config == expected and undone.raised == []
     }
   }

@@ -44,7 +44,7 @@ pub fn Rollout.plan(self, standards: Standards, site: Site) -> Outcome? {
   content = site.content.unpack(base.value)
   since = content.renamings(renamings(standards, site.version, @version))
   var outcome = upgrades.upgrade(base.value, content, since, @standard.value, @decisions)
-  client_owned.settle(edit outcome, @client_owned, since)
+  client_owned.settle(edit outcome, @client_owned)
   outcome
 }
 

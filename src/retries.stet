@@ -5,6 +5,7 @@ import ./conflicts { Raised }
 import ./contents { Content }
 import ./deletions
 import ./field_renames { Held }
+import ./legs { Leg, renames_made }
 import ./pairs { loses_nothing, Pair }
 import ./paths { Path, Step }
 import ./renames { Rename, Renaming }
@@ -133,25 +134,14 @@ fn in_all(base: read Node?, site: read Node?, standard: read Node?, place: [Step
   found
 }
 
-// One version of a wave, in one site. `all` has its renames, and `own` has the same as they were
-// for that site. The wave `made` some of those and `skipped` the others, and `ahead` had been made.
-pub data Leg {
-  all: Renaming,
-  own: Renaming,
-  made: Renaming,
-  skipped: List<Rename>,
-  ahead: List<Rename>,
-}
-
 // Gives a reversal's `outcome` all that its site has to remember. That's what it did `before` the
 // wave, what has `gone` since, and what it now has for the versions after the wave's.
 pub fn remember(edit outcome: Outcome, legs: [Leg], before: Content, gone: [Path], later: [Retry]) {
   claim identical(outcome.content.config, old outcome.content.config)
-  claim identical(outcome.raised, old outcome.raised)
-    and identical(outcome.detours, old outcome.detours)
+  claim identical(outcome.raised, old outcome.raised) and identical(outcome.legs, old outcome.legs)
 
   var retries = held_back(outcome, legs, before)
-  again = List.filled_by(legs.size, at => retries[at].apply_to(legs[at].made))
+  again = List.filled_by(legs.size, at => retries[at].apply_to(legs[at].made()))
   config = outcome.content.config
 
   // Each deletion goes back as far as it has a path. The reversal took the others to wrong ones.
@@ -159,14 +149,14 @@ pub fn remember(edit outcome: Outcome, legs: [Leg], before: Content, gone: [Path
   for at, leg in reverse legs {
     edit retry = retries[at]
     places = once_each(of_version(before.retries, at).deleted + named)
-    older = leg.made.inverse().follow(places)
+    older = leg.made().inverse().follow(places)
     by_made = again[at].follow(older)
 
     // The reversal has given back whatever a deleted setting's rename had replaced.
     rivals = Set.of(namesakes(again[at], places)).difference(Set.of(older)).keys()
     contested = Set.of(again[at].follow(held_by(config, again[..at], rivals).keys()))
-    missed = leg.missed(retry, older, places)
-    (named, misnamed) = ([], leg.made.inverse().follow(misnamed))
+    missed = missed_by(leg, retry, older, places)
+    (named, misnamed) = ([], leg.made().inverse().follow(misnamed))
     for nth, place in places {
       if missed.has(place) or contested.has(place) { retry.deleted.push(place) }
       if by_made[nth] == place { named.push(older[nth]) } else { misnamed.push(older[nth]) }
@@ -187,12 +177,14 @@ pub fn remember(edit outcome: Outcome, legs: [Leg], before: Content, gone: [Path
 }
 
 // Those of `places` that the next wave may not reach from their `older` paths, given `retry`.
-fn Leg.missed(self, retry: Retry, older: [Path], places: [Path]) -> Set<Path> {
+fn missed_by(leg: Leg, retry: Retry, older: [Path], places: [Path]) -> Set<Path> {
   // It may also make the renames that this wave didn't.
-  var ways: List<Renaming> = [Renaming { paths: @own.paths + @ahead, fields: copy @own.fields }]
+  var ways: List<Renaming> = [
+    Renaming { paths: leg.own().paths + leg.ahead, fields: copy leg.own().fields },
+  ]
 
   // If it leaves out a move that the client had made, it won't see that they have.
-  if @ahead.any(move => retry.unmade.has(move.from)) { ways.push(@all) }
+  if leg.ahead.any(move => retry.unmade.has(move.from)) { ways.push(leg.renaming) }
 
   var found = Set.of(places.filter(place => paths.is_within(place, retry.fields.places)))
   for way in ways {
@@ -207,7 +199,7 @@ fn Leg.missed(self, retry: Retry, older: [Path], places: [Path]) -> Set<Path> {
 // Those of `places` that are in items, were renamed, and aren't back in `config`. After a conflict
 // about an item, one version's renames may not take it to where the next one's would find it.
 fn in_renamed_items(places: [Path], legs: [Leg], config: Node) -> List<Path> {
-  made = legs.map(leg => leg.made)
+  made = renames_made(legs)
   firsts = followed(reversals.backward(made), places)
   lasts = followed(made, firsts)
   var found = List<Path>()
@@ -227,8 +219,8 @@ fn displaced(retries: [Retry], legs: [Leg], before: Content, config: Node) -> Li
   var by_wave = copy before.deleted, by_retry = copy before.deleted, in_held = Set<Int>()
   for at, leg in legs {
     awaited = of_version(before.retries, at).deleted
-    by_wave = leg.all.follow(by_wave) + awaited
-    by_retry = retries[at].apply_to(leg.all).follow(by_retry) + awaited
+    by_wave = leg.renaming.follow(by_wave) + awaited
+    by_retry = retries[at].apply_to(leg.renaming).follow(by_retry) + awaited
     for nth, place in by_wave {
       is_back = nth < before.deleted.size and config.at(before.deleted[nth]) is not none
       if not is_back and paths.is_within(place, retries[at].fields.places) { in_held.add(nth) }
@@ -244,32 +236,30 @@ fn displaced(retries: [Retry], legs: [Leg], before: Content, config: Node) -> Li
 // For each version, the renames that would take what a reversal kept for the setting that was
 // there. That's what a decision kept, and what the client added where they'd had nothing.
 fn held_back(outcome: Outcome, legs: [Leg], before: Content) -> List<Retry> {
-  (config, made) = (outcome.content.config, legs.map(leg => leg.made))
+  (config, made) = (outcome.content.config, renames_made(legs))
   put_back = before.deleted.filter(place => paths.is_item(place[..place.size - 1]))
-  var kept = (kept_places(outcome, made) + put_back).filter(place => config.at(place) is not none)
+  var kept = (kept_places(outcome) + put_back).filter(place => config.at(place) is not none)
   var retries = List<Retry>(), undone = List<Renaming>()
   for at, leg in legs {
     turn = legs.size - 1 - at
-    stopped = outcome.skipped.get(turn) else []
+    stopped = outcome.legs[turn].skipped
     refused = stopped.map(rename => rename.to)
     unmade = refused + (leg.skipped + leg.ahead).map(rename => rename.from)
     had = held_by(before.config, made[..at], unmade)
     has = held_by(config, undone, unmade + leg.ahead.map(move => move.to))
-    var retry = leg.retry(refused, kept, had, has)
+    var retry = retry_of(leg, refused, kept, had, has)
 
     // An item that's kept from going back stays as the wave left it.
-    var spared = outcome.detours.get(turn)?.spared else Set()
+    var spared = copy outcome.legs[turn].spared
     for item in staying_items(stopped) {
-      spared.extend(leg.all.fields.unreached(config.at(item), item))
+      spared.extend(leg.renaming.fields.unreached(config.at(item), item))
       kept.push(item)
     }
 
-    start = outcome.raised_before.get(turn) else outcome.raised.size
-    end = outcome.raised_before.get(turn + 1) else outcome.raised.size
-    blocked = outcome.raised[start..end].filter(one => one.conflict.kind is :rename_blocked)
-    retry.fields = leg.all.fields.held_in(kept, spared, kept_among(blocked))
+    blocked = outcome.raised_in(turn).filter(one => one.conflict.kind is :rename_blocked)
+    retry.fields = leg.renaming.fields.held_in(kept, spared, kept_among(blocked))
 
-    undone.push(Retry { ..retry, unmade: Set.of(refused) }.apply_to(leg.made))
+    undone.push(Retry { ..retry, unmade: Set.of(refused) }.apply_to(made[at]))
     kept = undone[at].follow_all_within(kept)
     retries.push(retry)
   }
@@ -279,29 +269,30 @@ fn held_back(outcome: Outcome, legs: [Leg], before: Content) -> List<Retry> {
 
 // `refused` has the old paths of the renames that the reversal didn't take back. The site `had`
 // something at some of the old paths before the wave, and `has` something at some now.
-fn Leg.retry(self, refused: [Path], kept: [Path], had: Set<Path>, has: Set<Path>) -> Retry {
+fn retry_of(leg: Leg, refused: [Path], kept: [Path], had: Set<Path>, has: Set<Path>) -> Retry {
   // An item that the wave kept from its rename is still there, unless it went with its list.
-  skipped = @skipped.map(rename => rename.from)
+  skipped = leg.skipped.map(rename => rename.from)
   dropped = Set.of(skipped.filter(from => not paths.is_item(from)))
   staying = Set.of(skipped.filter(from => had.has(from) and not paths.is_within(from, dropped)))
   suspects = refused
     + skipped.filter(from => not paths.is_within(from, staying))
-    + @ahead.map(move => move.from)
+    + leg.ahead.map(move => move.from)
 
   around = Set.of(kept)
   taken =
     suspects.filter(from => has.has(from) and (not had.has(from) or paths.is_within(from, around)))
-  var moving = moving_any(Set.of(suspects), @own, kept + taken)
-  vacated =
-    Set.of(@ahead.filter(move => moving.has(move.from) and has.has(move.to)).map(move => move.from))
+  var moving = moving_any(Set.of(suspects), leg.own(), kept + taken)
+  vacated = Set.of(
+    leg.ahead.filter(move => moving.has(move.from) and has.has(move.to)).map(move => move.from)
+  )
   moving = moving.difference(vacated)
 
   // Those inside one aren't made either. Each is listed as the site has it, and as the standard
   // does.
   not_undone = Set.of(refused + skipped)
   var unmade = Set<Path>()
-  for nth, Rename { from, .. } in @own.paths {
-    written = @all.paths[nth].from
+  for nth, Rename { from, .. } in leg.own().paths {
+    written = leg.renaming.paths[nth].from
     is_inside = not_undone.has(from) and paths.is_within(from, moving)
     if is_inside or (written != from and paths.is_within(written, moving)) {
       unmade.extend([from, written])
@@ -320,18 +311,15 @@ fn held_by(config: Node, renamings: [Renaming], places: [Path]) -> Set<Path> {
   Set.of(lasts).intersection(Set.of(places))
 }
 
-// Where the reversed site has what was kept in each conflict, after a wave that `made` these.
-fn kept_places(outcome: Outcome, made: [Renaming]) -> List<Path> {
-  back = reversals.backward(made)
-  var places = List<Path>(), seen = 0
-  for turn, count in outcome.raised_before {
-    undone = back[turn].starting_from(outcome.detours[turn].ahead).without(outcome.skipped[turn])
-    places = undone.follow_all_within(places + kept_among(outcome.raised[seen..count]))
-      + staying_items(outcome.skipped[turn])
-    seen = count
+// Where the reversed site has what was kept in each conflict.
+fn kept_places(outcome: Outcome) -> List<Path> {
+  var places = List<Path>()
+  for turn, leg in outcome.legs {
+    if not places.is_empty() { places = leg.made().follow_all_within(places) }
+    places += staying_items(leg.skipped) + kept_among(outcome.raised_in(turn))
   }
 
-  places + kept_among(outcome.raised[seen..])
+  places
 }
 
 fn staying_items(stopped: [Rename]) -> List<Path> {

@@ -3,7 +3,6 @@ import random
 import ./conflicts { Decisions }
 import ./histories { all_paths, value_paths, values_in, Wave }
 import ./reorganizations
-import ./reversals
 
 // `again` is `wave` once more, with `keep_site` for each conflict that wasn't decided the first
 // time.
@@ -26,9 +25,7 @@ fn attempts(seed: Int) -> List<Attempt> {
       undone = histories.decided(edit rng, decisions => wave.undone(current, decisions))
 
       // A client who moves an item back by hand has undone that part of the wave, and loses that.
-      if undone.detours.all(detour => detour.ahead.is_empty()) {
-        found.push(wave.attempt(current, undone))
-      }
+      if undone.legs.all(leg => leg.ahead.is_empty()) { found.push(wave.attempt(current, undone)) }
     }
   }
 
@@ -70,7 +67,7 @@ fn trail(renamings: [Renaming], place: [Step]) -> List<Path> {
 
 // Where `place` is after the wave, and as each of its versions is undone.
 fn Wave.trail_back(self, place: [Step]) -> List<Path> {
-  made = upgrades.renames_made(@renamings, @outcome.skipped, @outcome.detours)
+  made = renames_made(@outcome.legs)
   trail(reversals.backward(made), place)
 }
 
@@ -81,7 +78,7 @@ fn Wave.returns_to(self, place: [Step]) -> Path {
 
 // The last names of what was deleted before the wave, and not just moved as it would have been.
 fn Wave.deleted_earlier(self) -> List<Path> {
-  moved = Set.of(@outcome.detours.flat_map(detour => detour.ahead.map(move => move.from)))
+  moved = Set.of(@outcome.legs.flat_map(leg => leg.ahead.map(move => move.from)))
   @before.deleted.filter_map(place => {
     names = trail(@renamings, place)
     if names.any(name => paths.is_within(name, moved)) { none } else { names[@renamings.size] }
@@ -110,7 +107,8 @@ fn Raised.chosen_side(self) -> Node? {
 
 // An item around one of `names` was kept from its rename.
 fn Outcome.keeps_item(self, names: [Path]) -> Bool {
-  @skipped.join([])
+  @legs
+    .flat_map(leg => leg.skipped)
     .any(rename => rename.is_item() and names.any(name => name.starts_with(rename.from)))
 }
 
@@ -136,7 +134,8 @@ fn expect_nothing_back(seed: Int) {
       if paths.is_within(place, replaced) { continue }
 
       // The site's own setting is there, if a conflict now stops the rename that had replaced it.
-      is_stopped = again.skipped.join([]).any(rename => place.starts_with(rename.to))
+      is_stopped =
+        again.legs.flat_map(leg => leg.skipped).any(rename => place.starts_with(rename.to))
       if is_stopped
           and wave.before.config.at(place) is not none
           and undone.content.config.at(place) == wave.before.config.at(place) {
@@ -156,7 +155,7 @@ fn expect_nothing_back(seed: Int) {
 
       // A decision in the reversal only counts if it's about the same setting or item.
       is_same = trail(renamings, names[renamings.size]).last() == place
-        or wave.outcome.detours.any(detour => not detour.ahead.is_empty())
+        or wave.outcome.legs.any(leg => not leg.ahead.is_empty())
         or values_in(wave.outcome.content.config.at(place)).any(value => restored.has(value))
       expect again.was_told_to_have(names) or (is_same and undone.was_told_to_have(names))
     }

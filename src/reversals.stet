@@ -2,11 +2,12 @@
 import ./conflicts { Decisions }
 import ./contents { Content }
 import ./deletions
+import ./legs { Leg, renames_made }
 import ./paths { Path, Step }
 import ./renames { Rename, Renaming }
-import ./retries { Leg }
+import ./retries
 import ./tree { Node }
-import ./upgrades { Detour, keeps_value, Lacked, Outcome, Unwanted, upgrade }
+import ./upgrades { keeps_value, Lacked, Outcome, Unwanted, upgrade }
 
 pub spec fn is_inverse(back: [Rename], renaming: [Rename]) -> Bool {
   back.size == renaming.size and every i in 0..back.size {
@@ -23,17 +24,15 @@ pub fn backward(renamings: [Renaming]) -> List<Renaming> {
   renamings.reversed().map(renaming => renaming.inverse())
 }
 
-// Reverses the upgrade that turned `before` into `after`, for a site that now has `current`. It's
+// Reverses the `wave` that turned `before` into `after`, for a site that now has `current`. It's
 // an upgrade in the other direction, whose customizations are the edits that were made since. It
 // takes back just the renames that were made, or a client's own setting would be renamed too.
 pub fn undo(
   before: Content,
   after: Content,
   current: Content,
-  renamings: [Renaming],
+  wave: [Leg],
   decisions: Decisions,
-  skipped: [List<Rename>] = [],
-  detours: [Detour] = [],
 ) -> Outcome {
   // A site that hasn't been edited gets back exactly what it had and what it remembered.
   claim if current == after {
@@ -46,14 +45,13 @@ pub fn undo(
       after.config,
       current.config,
       result,
-      backward(upgrades.renames_made(renamings, skipped, detours)),
+      backward(renames_made(wave)),
       names,
       decisions,
     )
   }
 
-  made = upgrades.renames_made(renamings, skipped, detours)
-  back = backward(made)
+  back = backward(renames_made(wave))
   if current == after {
     restored = Outcome { content: before, raised: [] }
     prove every names: List<Path> {
@@ -67,14 +65,7 @@ pub fn undo(
 
   edits = edits_since(after, current, back.size)
   var outcome = go_back(after.config, edits, back, before, decisions)
-
-  legs = List.filled_by(made.size, at => {
-    ahead = detours.get(at)?.ahead else []
-    (all, unmade) = (renamings[at], skipped.get(at) else [])
-    Leg { all, own: all.starting_from(ahead), made: made[at], skipped: unmade, ahead }
-  })
-
-  retries.remember(edit outcome, legs, before, edits.deleted, current.retries)
+  retries.remember(edit outcome, wave, before, edits.deleted, current.retries)
   outcome
 }
 

@@ -8,12 +8,12 @@ import ./conflicts { Choice, Decisions }
 import ./contents { Content }
 import ./deletions
 import ./field_renames { FieldRename, Fields }
+import ./legs { Leg }
 import ./paths { Path }
 import ./renames { Rename, Renaming }
 import ./retries { Retry }
 import ./tree { Node }
 import ./tree_json
-import ./upgrades { Detour }
 
 // A member with this role is an engineer. Every other member is an account lead.
 pub const engineer_role = 1
@@ -82,8 +82,8 @@ pub data Wave { version: Int, sites: List<Text>, by: Text, at: Moment, reversal:
 // `decisions` settled the conflicts between going back and the edits made since the wave.
 pub data Reversal { by: Text, at: Moment, decisions: Decisions }
 
-// What a wave did to one site. `skipped` has the renames that it didn't make there, which can't be
-// worked out later, since a decision may be changed. Nor can its `detours`.
+// What a wave did to one site. `skipped` and `detours` are how its legs are stored, by version.
+// Those can't be worked out later, since a decision may be changed. Use `Move.legs` to read them.
 pub data Move {
   from_version: Int,
   before: Packed,
@@ -91,6 +91,32 @@ pub data Move {
   approved_by: Text,
   skipped: List<List<Rename>> = [],
   detours: Frozen<List<Detour>> = Frozen.of([]),
+}
+
+pub data Detour { ahead: List<Rename> = [], spared: Set<Text> = Set() }
+
+pub fn Move.new(
+  from_version: Int,
+  before: Packed,
+  after: Packed,
+  approved_by: Text,
+  legs: [Leg],
+) -> Move {
+  detours = legs.map(leg => Detour { ahead: leg.ahead, spared: leg.spared })
+  skipped = legs.map(leg => leg.skipped)
+  Move { from_version, before, after, approved_by, skipped, detours: Frozen.of(detours) }
+}
+
+// The wave's legs, given its `renamings`. An older release may have saved either list empty, and
+// then the wave is taken to have made every rename as it's written.
+pub fn Move.legs(self, take renamings: List<Renaming>) -> List<Leg> {
+  var legs = List<Leg>()
+  for at, renaming in take renamings {
+    (skipped, detour) = (@skipped.get(at) else [], @detours.value.get(at) else Detour {})
+    legs.push(Leg { renaming, ahead: detour.ahead, skipped, spared: detour.spared })
+  }
+
+  legs
 }
 
 pub type State {

@@ -1,6 +1,6 @@
 // These tests break each rule in `State.rules` on purpose. The routes never do, so nothing else
 // would notice if a rule were weakened or removed.
-import ./samples { config, path }
+import ./samples { config, path, renamed }
 
 fn standard(source: Str) -> Standard {
   Standard {
@@ -159,4 +159,17 @@ test "a site that was saved without its deleted settings has deleted those that 
   expect pack(content).unpack(version) == content
   expect Packed { ..pack(content), lists_settings: false }.unpack(version).deleted
     == [path("m[x]"), path("g"), path("g.b"), path("m[x].n")]
+}
+
+test "a wave's legs read back, and one that was saved without them made every rename" {
+  (renamings, content) = ([renamed("a>b"), renamed("m[x]>m[y] m:u>v")], site(1).content)
+  legs = [
+    Leg { renaming: renamings[0], skipped: renamings[0].paths },
+    Leg { renaming: renamings[1], ahead: renamings[1].paths, spared: Set.of(["digest"]) },
+  ]
+  move = Move(1, content, content, "ann", legs)
+  expect move.legs(renamings) == legs
+
+  older = Move { ..move, skipped: [], detours: Frozen.of([]) }
+  expect older.legs(renamings) == renamings.map(renaming => Leg { renaming })
 }

@@ -5,6 +5,7 @@ import ./costs
 import ./deletions { keeps_out, Revived }
 import ./field_renames { is_apart }
 import ./item_renames
+import ./legs { Leg }
 import ./merging
 import ./pairs { Doubts, is_left_behind, own_value, Pair }
 import ./paths { Path, Step }
@@ -14,25 +15,22 @@ import ./tree { found_at, Node, value_at }
 
 part upgrades_proofs
 
-// How one version's renames went in a site. `ahead` has the items that its client had moved
-// already, and `spared` stands for the fields that already had the name that a rename gives.
-pub data Detour { ahead: List<Rename> = [], spared: Set<Text> = Set() }
-
-// `content` keeps the site's side of any conflict that's undecided.
-// `skipped` has the renames that weren't made in this site, for each version in turn, as `detours`
-// is. `costly` has the ids of the undecided conflicts in which `keep_site` drops a customization, a
-// renamed item or what another decision chose, or keeps a deleted setting that a rename put back.
-// `raised_before` says how many conflicts there were before each version's renames.
+// `content` keeps the site's side of any conflict that's undecided. `costly` has the ids of the
+// undecided conflicts in which `keep_site` drops a customization, a renamed item or what another
+// decision chose, or keeps a deleted setting that a rename put back.
 pub data Outcome {
   content: Content,
   raised: List<Raised>,
-  skipped: List<List<Rename>> = [],
-  detours: List<Detour> = [],
+  legs: List<Leg> = [],
   costly: Set<Text> = Set(),
-  raised_before: List<Size> = [],
 }
 
 pub fn Outcome.open_conflicts(self) -> Int { @raised.count(raised => raised.choice is none) }
+
+// The conflicts that came up in one leg. The last one's include those of the merge.
+pub fn Outcome.raised_in(self, at: Int) -> [Raised] {
+  @raised[@legs[at].raised_before..(@legs.get(at + 1)?.raised_before else @raised.size)]
+}
 
 // `names` has one setting's path in the starting version, and then in each later one.
 pub spec fn is_one_setting(names: [Path], renamings: [Renaming]) -> Bool {
@@ -49,15 +47,15 @@ pub spec fn is_given_up(names: [Path], raised: [Raised], decisions: Decisions) -
 
 // What's only tested: a field's rename uses a name on the setting's path, or the setting is in an
 // item that the client had moved already, where a value that equals the standard's isn't theirs.
-pub spec fn is_left_to_tests(names: [Path], renamings: [Renaming], detours: [Detour]) -> Bool {
+pub spec fn is_left_to_tests(names: [Path], renamings: [Renaming], legs: [Leg]) -> Bool {
   (any renaming in renamings {
     any name in names { not is_apart(renaming.fields, name) }
   })
-    or any i in 0..detours.size {
+    or any i in 0..legs.size {
       i < renamings.size
         and i < names.size
         and renamings[i].moves_items()
-        and is_ahead(detours[i].ahead, names[i])
+        and is_ahead(legs[i].ahead, names[i])
     }
 }
 
@@ -75,7 +73,7 @@ pub spec fn keeps_value(
   value = own_value(base, site, names[0]) else return true
   value_at(outcome.content.config, names[renamings.size]) == value
     or is_given_up(names, outcome.raised, decisions)
-    or is_left_to_tests(names, renamings, outcome.detours)
+    or is_left_to_tests(names, renamings, outcome.legs)
 }
 
 // If the client deleted what's at `place`, `after` has nothing there, or that was overruled.
@@ -166,13 +164,8 @@ pub fn upgrade(
       merging.equal_is_plain(base, site.config, place)
     }
 
-    var outcome = Outcome { content: Content { config: standard }, raised: [] }
-
-    // A reversal has to know which of the standard's own fields weren't renamed.
-    if renamings.any(renaming => not renaming.fields.is_empty()) {
-      outcome.detours = carry(base, site, renamings, standard, unwanted, decisions).detours
-    }
-
+    legs = plain_legs(base, site, renamings, standard, unwanted, decisions)
+    outcome = Outcome { content: Content { config: standard }, raised: [], legs }
     prove every names: List<Path> {
       keeps_value(base, site.config, outcome, renamings, names, decisions)
     } by {
@@ -226,17 +219,14 @@ pub fn upgrade(
   outcome = Outcome {
     content: Content { config, deleted, retries: later },
     raised: pair.raised + merged.raised + held_back,
-    skipped: carried.skipped,
-    detours: carried.detours,
+    legs: take carried.legs,
     costly,
-    raised_before: carried.raised_before,
   }
 
   prove every names: List<Path> {
     keeps_value(base, site.config, outcome, renamings, names, decisions)
   } by {
-    if is_one_setting(names, renamings)
-        and not is_left_to_tests(names, renamings, outcome.detours) {
+    if is_one_setting(names, renamings) and not is_left_to_tests(names, renamings, outcome.legs) {
       place = names[renamings.size]
       if deletions.is_refused(place, revived, last_raised, decisions) {
         refusal_names_it(base, site.config, renamings, names, revived, last_raised, decisions)
@@ -252,6 +242,25 @@ pub fn upgrade(
   outcome
 }
 
+// A plain site becomes the standard whatever its renames would have run into, so none is skipped.
+fn plain_legs(
+  base: Node,
+  site: Content,
+  renamings: [Renaming],
+  standard: Node,
+  unwanted: Unwanted,
+  decisions: Decisions,
+) -> List<Leg> {
+  if renamings.all(renaming => renaming.fields.is_empty()) {
+    return renamings.map(renaming => Leg { renaming })
+  }
+
+  // A reversal has to know which of the standard's own fields weren't renamed.
+  var legs = carry(base, site, renamings, standard, unwanted, decisions).legs
+  for edit leg in legs { (leg.skipped, leg.raised_before) = ([], 0) }
+  legs
+}
+
 // A site after every version's renames. `excused` has the positions in `deleted` of those that are
 // back, and need no conflict of their own. `by_field` has the fields that brought any others back.
 // `items` has the paths of the renamed items that it has, and `chosen` those of what was decided
@@ -263,9 +272,7 @@ data Carried {
   by_field: List<Rename>,
   items: List<Path>,
   chosen: List<Path>,
-  skipped: List<List<Rename>>,
-  detours: List<Detour>,
-  raised_before: List<Size>,
+  legs: List<Leg>,
 }
 
 fn carry(
@@ -276,9 +283,9 @@ fn carry(
   unwanted: Unwanted,
   decisions: Decisions,
 ) -> Carried {
-  claim result.detours.size == renamings.size
+  claim result.legs.size == renamings.size
   claim every names: List<Path> {
-    has_come(base, site.config, result.pair, renamings, result.detours, names, decisions)
+    has_come(base, site.config, result.pair, renamings, result.legs, names, decisions)
   }
 
   claim if renames_nothing(renamings, site) {
@@ -287,18 +294,16 @@ fn carry(
   }
 
   var pair = Pair { base, site: site.config }, deleted = site.deleted
-  var skipped = List<List<Rename>>()
-  var detours = List<Detour>()
-  var raised_before = List<Size>()
+  var legs = List<Leg>()
   var excused = Set<Int>()
   var by_field = List<Rename>()
   var items = costs.renamed_items(renamings)
   var chosen = List<Path>()
   for at, renaming in renamings {
     // Each value of the client's is under the name that it has after the versions so far.
-    invariant detours.size == at
+    invariant legs.size == at
     invariant every names: List<Path> {
-      has_come(base, site.config, pair, renamings, detours, names, decisions)
+      has_come(base, site.config, pair, renamings, legs, names, decisions)
     }
 
     invariant if renames_nothing(renamings, site) {
@@ -306,14 +311,13 @@ fn carry(
     }
 
     asked = pair.raised.size
-    raised_before.push(asked)
     if renaming.moves_items() or not renaming.fields.is_empty() {
       deletions.forget_excused(edit deleted, edit excused)
     }
 
     retry = retries.of_version(site.retries, at)
     retry.disown(edit pair, renamings[at..], standard)
-    spec (earlier, earlier_detours) = (pair, detours)
+    spec (earlier, earlier_legs) = (pair, legs)
     ahead = item_renames.catch_up(edit pair, renaming, edit deleted, retry.vacated)
     spec caught_up = pair
     own = renaming.starting_from(ahead)
@@ -322,9 +326,16 @@ fn carry(
     doubts.deleted.extend(retry.deleted)
     doubts.deleted_ids.add_all(deletions.ids(retries.deleted(retries.after(site.retries, at))))
     item_renames.make(edit pair, own, edit deleted, doubts, decisions)
-    detours.push(Detour { ahead, spared: pair.spared })
+    legs.push(Leg {
+      renaming,
+      ahead,
+      skipped: pair.skipped,
+      spared: pair.spared,
+      raised_before: asked,
+    })
+
     prove every names: List<Path> {
-      has_come(base, site.config, pair, renamings, detours, names, decisions)
+      has_come(base, site.config, pair, renamings, legs, names, decisions)
     } by {
       comes_further(
         base,
@@ -334,8 +345,8 @@ fn carry(
         pair,
         renamings,
         own,
-        earlier_detours,
-        detours[at],
+        earlier_legs,
+        legs[at],
         names,
         decisions,
       )
@@ -343,7 +354,6 @@ fn carry(
 
     retry.clear_deleted(edit pair)
     deleted += retry.deleted
-    skipped.push(pair.skipped)
     pair.costly.extend(costs.dropping(pair.raised[asked..], own, held))
     if not items.is_empty() { items = renaming.follow(items) }
     pair.costly.extend(costs.unchoosing(pair.raised[asked..], own, chosen))
@@ -363,7 +373,7 @@ fn carry(
   }
 
   items.retain(item => pair.site.at(item) is not none)
-  Carried { pair, deleted, excused, by_field, items, chosen, skipped, detours, raised_before }
+  Carried { pair, deleted, excused, by_field, items, chosen, legs }
 }
 
 // The ids of those of `raised` that stand in for a `setting_returns`, since they show a deleted
@@ -441,21 +451,4 @@ fn sources_of(place: [Step], renamings: [Renaming]) -> List<Path> {
   }
 
   sources
-}
-
-// The renames that an upgrade made, given its `detours` and the ones that it `skipped`.
-pub fn renames_made(
-  renamings: [Renaming],
-  skipped: [List<Rename>],
-  detours: [Detour] = [],
-) -> List<Renaming> {
-  var made = copy renamings
-  for at, detour in detours {
-    made[at] = made[at].starting_from(detour.ahead)
-    made[at].fields = made[at].fields.sparing(detour.spared)
-  }
-
-  for at, unmade in skipped { made[at] = made[at].without(unmade) }
-
-  made
 }

@@ -2,6 +2,7 @@ import json
 import random
 import ./conflicts { Choice, Conflict }
 import ./histories { all_paths, Reversal, value_paths, Wave }
+import ./legs { renames_made }
 import ./reorganizations
 import ./reversals
 import ./samples { config, customized, decide_all, gives, menu, path, renamed }
@@ -355,23 +356,17 @@ test "however it's decided, an upgrade is well formed and can be undone exactly"
   choice: Choice,
 ) {
   versions = world.versions()
-  after = versions.upgraded(decide_all(versions.upgraded().raised, choice)).content
+  wave = versions.upgraded(decide_all(versions.upgraded().raised, choice))
+  after = wave.content
   expect tree_json.read_saved(tree_json.text(after.config)) == after.config
 
-  undone =
-    reversals.undo(versions.site, after, after, [Renaming { paths: versions.renaming }], Map())
+  undone = reversals.undo(versions.site, after, after, wave.legs, Map())
   expect undone.content == versions.site and undone.raised.is_empty()
 
   var edited = copy after, expected = copy versions.site
   edited.config.put(path("own"), :value("1"))
   expected.config.put(path("own"), :value("1"))
-  expect reversals.undo(
-    versions.site,
-    after,
-    edited,
-    [Renaming { paths: versions.renaming }],
-    Map(),
-  ).content == expected
+  expect reversals.undo(versions.site, after, edited, wave.legs, Map()).content == expected
 }
 
 type Id = a | b | c | d | e
@@ -752,7 +747,7 @@ fn Wave.awaited(self) -> List<Path> {
 // The reversed site's path for what was at `place` after `count` of the wave's versions. It has
 // none if the next wave would take that path somewhere else.
 fn Reversal.first_name(self, place: [Step], count: Int) -> Path? {
-  made = renames_made(@wave.renamings, @wave.outcome.skipped)
+  made = renames_made(@wave.outcome.legs)
   again = @outcome.content.renamings(made)
   var name = copy place
   for at in reverse 0..count {
@@ -925,7 +920,7 @@ test "in any history, a reversal keeps each later value unless someone chose to 
 }
 
 fn Wave.inverted(self) -> Wave {
-  made = renames_made(@renamings, @outcome.skipped).reversed()
+  made = renames_made(@outcome.legs).reversed()
   Wave { ..self, renamings: made.map(renaming => renaming.inverse()) }
 }
 

@@ -1,21 +1,21 @@
 // The terms and lemmas behind `upgrade`'s claims.
 part of upgrades
 
-// `keeps_value`, for the renames of the versions that have `detours`.
+// `keeps_value`, for the renames of the versions that have `legs`.
 spec fn has_come(
   base: Node,
   site: Node,
   pair: Pair,
   renamings: [Renaming],
-  detours: [Detour],
+  legs: [Leg],
   names: [Path],
   decisions: Decisions,
 ) -> Bool {
-  if not (is_one_setting(names, renamings) and detours.size < names.size) { return true }
+  if not (is_one_setting(names, renamings) and legs.size < names.size) { return true }
   value = own_value(base, site, names[0]) else return true
-  own_value(pair.base, pair.site, names[detours.size]) == value
+  own_value(pair.base, pair.site, names[legs.size]) == value
     or is_given_up(names, pair.raised, decisions)
-    or is_left_to_tests(names, renamings, detours)
+    or is_left_to_tests(names, renamings, legs)
 }
 
 proof fn comes_further(
@@ -26,16 +26,16 @@ proof fn comes_further(
   after: Pair,
   renamings: [Renaming],
   own: Renaming,
-  detours: [Detour],
-  detour: Detour,
+  legs: [Leg],
+  leg: Leg,
   names: [Path],
   decisions: Decisions,
 ) {
-  require detours.size < renamings.size
-    and has_come(base, site, before, renamings, detours, names, decisions)
-  require item_renames.is_caught_up(before, caught_up, detour.ahead)
-  require renamings[detours.size].moves_items() or detour.ahead.is_empty()
-  require renames.starts_from(own, renamings[detours.size], detour.ahead)
+  require legs.size < renamings.size
+    and has_come(base, site, before, renamings, legs, names, decisions)
+  require item_renames.is_caught_up(before, caught_up, leg.ahead)
+  require renamings[legs.size].moves_items() or leg.ahead.is_empty()
+  require renames.starts_from(own, renamings[legs.size], leg.ahead)
   require caught_up.raised.is_prefix_of(after.raised)
   require every place: Path {
     every new_place: Path {
@@ -43,11 +43,11 @@ proof fn comes_further(
     }
   }
 
-  claim has_come(base, site, after, renamings, detours + [detour], names, decisions)
+  claim has_come(base, site, after, renamings, legs + [leg], names, decisions)
 
-  at = detours.size
+  at = legs.size
   if is_one_setting(names, renamings) {
-    renames.leads_alike(own, renamings[at], detour.ahead, names[at], names[at + 1])
+    renames.leads_alike(own, renamings[at], leg.ahead, names[at], names[at + 1])
   }
 }
 

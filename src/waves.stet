@@ -78,15 +78,8 @@ fn commit_site(edit state: State, tx: Tx, rollout: Rollout, wave: Int, name: Str
 
   approval = review.approval else panic("an approved site has an approval")
   after = review.packed
-  state.moves.insert((wave, name), Move {
-    from_version: found.site.version,
-    before: found.site.content,
-    after,
-    approved_by: approval.by,
-    skipped: review.outcome.skipped,
-    detours: Frozen.of(review.outcome.detours),
-  })
-
+  move = Move(found.site.version, found.site.content, after, approval.by, review.outcome.legs)
+  state.moves.insert((wave, name), move)
   state.approvals.remove((rollout.version, name))
   found.site.version = rollout.version
   found.site.content = after
@@ -156,10 +149,8 @@ fn restore_site(
     before,
     move.after.unpack(later.value),
     found.site.content.unpack(later.value),
-    renamings,
+    move.legs(renamings),
     decisions,
-    move.skipped,
-    move.detours.value,
   )
   found.site.version = move.from_version
   found.site.content = pack(outcome.content)
