@@ -3,9 +3,8 @@
 // drops and later adds again, or puts in another list. Each site therefore remembers their paths.
 // That includes all that was inside them, since a rename can take a setting out of its group.
 import error
-import ./conflicts { Conflict, Decisions, is_overruled, Raised, raise }
+import ./conflicts { Conflict, Decisions, is_overruled, raise, Raised }
 import ./paths { is_item, is_within, Path, Step }
-import ./renames { Rename }
 import ./tree { found_at, Node, value_at }
 
 // `place` is inside `node`, which is at `path`, and not inside `other`.
@@ -133,41 +132,6 @@ pub fn disputed(raised: [Raised]) -> List<Path> {
   } else {
     one.conflict.path
   })
-}
-
-// The positions in `deleted` of those that `site` has, and that aren't `excused`.
-pub fn unexcused(deleted: [Path], site: Node, excused: Set<Int>) -> List<Int> {
-  var found = List<Int>()
-  for at, path in deleted {
-    if site.at(path) is not none and not excused.has(at) { found.push(at) }
-  }
-
-  found
-}
-
-// Adds those of `deleted` that `site` has once `renaming` is made, and that need no conflict of
-// their own. Either one of `raised` shows it, or it's part of an item that came in a renamed list,
-// with nothing renamed into it. They go by position, since a later rename can give two one path.
-pub fn excuse(
-  edit excused: Set<Int>,
-  deleted: [Path],
-  site: Node,
-  raised: [Raised],
-  renaming: [Rename] = [],
-) {
-  present = unexcused(deleted, site, excused)
-  carried = present
-    .map(at => deleted[at])
-    .filter(path => is_item(path) and not renaming.any(rename => rename.to.starts_with(path)))
-  places = Set.of(disputed(raised) + carried)
-  excused.extend(present.filter(at => is_item(deleted[at]) or is_within(deleted[at], places)))
-}
-
-// Forgets those of `deleted` that are `excused`, as a wave to the last version would have.
-pub fn forget_excused(edit deleted: List<Path>, edit excused: Set<Int>) {
-  deleted =
-    List.filled_by(deleted.size, at => at).filter(at => not excused.has(at)).map(at => deleted[at])
-  excused = Set()
 }
 
 // The deleted settings that renames have put back, each with the old names of what moved there.

@@ -60,8 +60,9 @@ pub fn Fields.starting_from(self, ahead: [Rename]) -> Fields {
 }
 
 // Only the inverse of a wave's renames has to leave these out, and not the inverse of a reversal's.
-pub fn Fields.sparing(self, spared: Set<Text>) -> Fields {
-  if @is_backward { self } else { Fields { ..self, spared } }
+pub fn Fields.sparing(take self, spared: Set<Text>) -> Fields {
+  if not @is_backward { @spared = spared }
+  self
 }
 
 pub fn Fields.holding(self, held: Held) -> Fields { Fields { ..self, held: @held.union(held) } }

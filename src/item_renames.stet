@@ -7,6 +7,7 @@ import ./ordering
 import ./pairs { Doubts, has_followed, is_unchanged, loses_nothing, Pair, stays }
 import ./paths { Path, Step }
 import ./renames { is_ahead, Rename, Renaming }
+import ./tracked_deletions { Tracked }
 import ./tree { is_reordered, Node }
 
 // Every other value of the client's is still theirs.
@@ -21,12 +22,12 @@ pub spec fn is_caught_up(before: Pair, after: Pair, ahead: [Rename]) -> Bool {
 pub fn catch_up(
   edit pair: Pair,
   all: Renaming,
-  edit deleted: List<Path>,
+  edit deleted: Tracked,
   vacated: Set<Path>,
 ) -> List<Rename> {
   claim is_caught_up(old pair, pair, result)
   claim if not all.moves_items() {
-    result.is_empty() and identical(pair, old pair) and deleted == old deleted
+    result.is_empty() and identical(pair, old pair) and deleted.paths == (old deleted).paths
   }
 
   var ahead = List<Rename>()
@@ -47,11 +48,7 @@ pub fn catch_up(
     moves = found.values()
     sources = Set.of(moves.map(move => move.from))
     pair.marks.retain(mark => not paths.is_within(mark.place, sources))
-
-    // The edit that moved an item was recorded as deleting all of it.
-    inside = deleted.filter(place => paths.is_within(place, sources))
-    deleted.retain(place => not paths.is_within(place, sources))
-    deleted += deletions.still_absent(renames.follow(moves, inside), pair.site)
+    deleted.follow_client(moves, pair.site)
   }
 }
 
@@ -82,12 +79,15 @@ fn moved_ahead(pair: Pair, all: Renaming, vacated: Set<Path>) -> Map<Int, Rename
 pub fn make(
   edit pair: Pair,
   all: Renaming,
-  edit deleted: List<Path>,
+  edit deleted: Tracked,
   given: Doubts,
   decisions: Decisions,
 ) {
   claim (old pair.raised).is_prefix_of(pair.raised)
-  claim if renames.renames_nothing(all) { is_unchanged(old pair, pair) and deleted == old deleted }
+  claim if renames.renames_nothing(all) {
+    is_unchanged(old pair, pair) and deleted.paths == (old deleted).paths
+  }
+
   claim every place: Path {
     every new_place: Path {
       has_followed(old pair, pair, all, place, new_place, decisions)
@@ -96,17 +96,17 @@ pub fn make(
 
   asked = pair.raised.size
   if not all.moves_items() {
-    deleted_ids = deletions.ids(deleted).union(given.deleted_ids)
+    deleted_ids = deletions.ids(deleted.paths).union(given.deleted_ids)
     pair.rename(all, Doubts { ..given, deleted_ids }, decisions)
     pair.costly.extend(
       costs.stopping(pair.raised[asked..], all, costs.taken_sources(pair.raised[asked..]))
     )
-    deleted = follow_deleted(pair, all, deleted)
+    deleted.follow(all, pair)
     return
   }
 
   start = copy pair
-  doubts = doubts_of(pair, all, deleted, given)
+  doubts = doubts_of(pair, all, deleted.paths, given)
 
   // An item that stays in its old list may be in another rename's way, so they're all tried again.
   var made = copy all, refused = List<Raised>(), kept = List<Rename>(), staying = Set<Path>()
@@ -125,7 +125,7 @@ pub fn make(
   }
 
   pair.costly.extend(costs.stopping(pair.raised[asked..], all, taken.keys()))
-  deleted = follow_deleted(pair, made, deleted)
+  deleted.follow(made, pair)
   restore_places(edit pair, start, made)
   keep_out(edit pair, start, all, kept)
 }
@@ -174,22 +174,6 @@ fn count_as_deleted(edit pair: Pair, place: [Step], node: Node) {
     // allow(may-not-terminate): each call is one level further down.
     count_as_deleted(edit pair, place + [step], child)
   }
-}
-
-// A deleted field is forgotten if its item has kept a field of its own under the new name.
-fn follow_deleted(pair: Pair, made: Renaming, deleted: [Path]) -> List<Path> {
-  claim if renames.renames_nothing(made) { result == deleted }
-
-  if made.fields.is_empty() { return made.follow(deleted) }
-
-  var remembered = List<Path>()
-  for at, place in made.follow(deleted) {
-    if pair.site.at(place) is none or not made.fields.gave_way(deleted[at], pair.spared) {
-      remembered.push(place)
-    }
-  }
-
-  remembered
 }
 
 // An item's rename is asked about if it would undo a deletion or a reordering. A deleted item

@@ -11,6 +11,7 @@ import ./pairs { Doubts, is_left_behind, own_value, Pair }
 import ./paths { Path, Step }
 import ./renames { is_ahead, leads, Rename, Renaming }
 import ./retries
+import ./tracked_deletions { Tracked }
 import ./tree { found_at, Node, value_at }
 
 part upgrades_proofs
@@ -176,7 +177,7 @@ pub fn upgrade(
   }
 
   var carried = carry(base, site, renamings, standard, unwanted, decisions)
-  var pair = take carried.pair, deleted = take carried.deleted, excused = take carried.excused
+  var pair = take carried.pair, deleted = take carried.deleted
 
   // Moving a deleted item into a deleted list isn't a change to that list.
   if renamings.any(renaming => renaming.moves_items()) {
@@ -184,8 +185,7 @@ pub fn upgrade(
   }
 
   // This has to come first, since the starting version is about to be changed at the kept places.
-  customized = deletions.unexcused(deleted, pair.site, excused)
-    .map(at => deleted[at])
+  customized = deleted.back_in(pair.site)
     .filter(place => costs.loses_own(pair.base.at(place), pair.site.at(place)))
 
   spec renamed = pair
@@ -195,12 +195,11 @@ pub fn upgrade(
   var config = merged.node else panic("all three versions have a root")
 
   var costly = copy pair.costly
-  costly.extend(reviving(merged.raised, deleted, excused, pair.site, site.config, renamings))
-  deletions.excuse(edit excused, deleted, pair.site, merged.raised)
-  present = deletions.unexcused(deleted, pair.site, excused).map(at => deleted[at])
-  revived = revived_among(present, base, site, renamings, carried.by_field)
+  costly.extend(reviving(merged.raised, deleted, pair.site, site.config, renamings))
+  deleted.excuse(pair.site, merged.raised)
+  revived = deleted.revived(pair.site, base, site, renamings)
   later = retries.after(site.retries, renamings.size)
-  watched = deleted + retries.deleted_items(later)
+  watched = deleted.paths + retries.deleted_items(later)
   held_back =
     deletions.hold_back(edit config, pair.site, watched, merged.raised, decisions, revived)
   if not held_back.is_empty() {
@@ -214,10 +213,10 @@ pub fn upgrade(
       .filter(mark => mark.is_kept and mark.place.last() is some(:item(_)))
       .map(mark => mark.place)
     + held_back.map(one => one.conflict.path)
-  deleted = deletions.still_absent(deleted + kept_out, config)
+  remembered = deletions.still_absent(deleted.paths + kept_out, config)
   spec last_raised = held_back
   outcome = Outcome {
-    content: Content { config, deleted, retries: later },
+    content: Content { config, deleted: remembered, retries: later },
     raised: pair.raised + merged.raised + held_back,
     legs: take carried.legs,
     costly,
@@ -261,15 +260,12 @@ fn plain_legs(
   legs
 }
 
-// A site after every version's renames. `excused` has the positions in `deleted` of those that are
-// back, and need no conflict of their own. `by_field` has the fields that brought any others back.
+// A site after every version's renames.
 // `items` has the paths of the renamed items that it has, and `chosen` those of what was decided
 // on.
 data Carried {
   pair: Pair,
-  deleted: List<Path>,
-  excused: Set<Int>,
-  by_field: List<Rename>,
+  deleted: Tracked,
   items: List<Path>,
   chosen: List<Path>,
   legs: List<Leg>,
@@ -290,13 +286,11 @@ fn carry(
 
   claim if renames_nothing(renamings, site) {
     pairs.is_unchanged(Pair { base, site: site.config }, result.pair)
-      and result.deleted == site.deleted
+      and result.deleted.paths == site.deleted
   }
 
-  var pair = Pair { base, site: site.config }, deleted = site.deleted
+  var pair = Pair { base, site: site.config }, deleted = Tracked(site.deleted)
   var legs = List<Leg>()
-  var excused = Set<Int>()
-  var by_field = List<Rename>()
   var items = costs.renamed_items(renamings)
   var chosen = List<Path>()
   for at, renaming in renamings {
@@ -307,14 +301,11 @@ fn carry(
     }
 
     invariant if renames_nothing(renamings, site) {
-      pairs.is_unchanged(Pair { base, site: site.config }, pair) and deleted == site.deleted
+      pairs.is_unchanged(Pair { base, site: site.config }, pair) and deleted.paths == site.deleted
     }
 
     asked = pair.raised.size
-    if renaming.moves_items() or not renaming.fields.is_empty() {
-      deletions.forget_excused(edit deleted, edit excused)
-    }
-
+    deleted.start_version(renaming)
     retry = retries.of_version(site.retries, at)
     retry.disown(edit pair, renamings[at..], standard)
     spec (earlier, earlier_legs) = (pair, legs)
@@ -353,7 +344,7 @@ fn carry(
     }
 
     retry.clear_deleted(edit pair)
-    deleted += retry.deleted
+    deleted.add(retry.deleted)
     pair.costly.extend(costs.dropping(pair.raised[asked..], own, held))
     if not items.is_empty() { items = renaming.follow(items) }
     pair.costly.extend(costs.unchoosing(pair.raised[asked..], own, chosen))
@@ -361,94 +352,31 @@ fn carry(
       + costs.chosen_places(pair.raised[asked..])
     chosen.retain(place => pair.site.at(place) is not none)
     pair.costly.extend(
-      reviving(pair.raised[asked..], deleted, excused, pair.site, site.config, renamings[..at + 1])
+      reviving(pair.raised[asked..], deleted, pair.site, site.config, renamings[..at + 1])
     )
-    deletions.excuse(edit excused, deleted, pair.site, pair.raised[asked..], renaming.paths)
-    if not own.fields.is_empty() {
-      by_field += field_moves(
-        own,
-        deletions.unexcused(deleted, pair.site, excused).map(nth => deleted[nth]),
-      )
-    }
+    deleted.finish_version(own, pair.site, pair.raised[asked..])
   }
 
   items.retain(item => pair.site.at(item) is not none)
-  Carried { pair, deleted, excused, by_field, items, chosen, legs }
+  Carried { pair, deleted, items, chosen, legs }
 }
 
 // The ids of those of `raised` that stand in for a `setting_returns`, since they show a deleted
 // setting that `renamings` put back on the way from `site` to `renamed`.
 fn reviving(
   raised: [Raised],
-  deleted: [Path],
-  excused: Set<Int>,
+  deleted: Tracked,
   renamed: Node,
   site: Node,
   renamings: [Renaming],
 ) -> List<Text> {
-  if deleted.is_empty() or raised.all(one => one.choice is not none) { return [] }
+  if deleted.paths.is_empty() or raised.all(one => one.choice is not none) { return [] }
 
   disputed = Set.of(deletions.disputed(raised))
-  shown = deletions.unexcused(deleted, renamed, excused)
-    .map(at => deleted[at])
+  shown = deleted.back_in(renamed)
     .filter(place => not paths.is_item(place) and paths.is_within(place, disputed))
-  costs.showing(raised, shown.filter(place => not stays_at(place, site, renamings)))
-}
-
-// How a field's rename has led to each of `places`, if it has.
-fn field_moves(renaming: Renaming, places: [Path]) -> List<Rename> {
-  back = renaming.inverse()
-  (origins, without_fields) = (back.follow(places), renames.follow(back.paths, places))
-  var moves = List<Rename>()
-  for at, to in places {
-    if origins[at] != without_fields[at] { moves.push(Rename { from: origins[at], to }) }
-  }
-
-  moves
-}
-
-// Those of `places` that `site` only has by way of the renames.
-fn revived_among(
-  places: [Path],
-  base: Node,
-  site: Content,
-  renamings: [Renaming],
-  by_field: [Rename],
-) -> Revived {
-  claim every place, sources in result { is_revived(place, sources, base, site.config, renamings) }
-
-  var revived = Revived()
-  fields = by_field.group_by(rename => rename.to)
-  awaited = Set.of(retries.deleted(site.retries))
-  for place in places {
-    // What a reversal gave back at a deleted path has been cleared away.
-    is_cleared = awaited.has(place) and site.config.at(place) == base.at(place)
-    if not is_cleared and stays_at(place, site.config, renamings) { continue }
-    revived[place] =
-      sources_of(place, renamings) + (fields.get(place) else []).map(move => move.from)
-  }
-
-  revived
-}
-
-// Whether `site` has something at `place` that none of `renamings` takes away.
-fn stays_at(place: [Step], site: Node, renamings: [Renaming]) -> Bool {
-  site.at(place) is not none and not renamings.any(renaming => {
-    renaming.paths.any(rename => place.starts_with(rename.from))
-      or renaming.fields.may_rename(place)
-  })
-}
-
-// The old names of the settings that are renamed to `place`, into it, or to a group around it.
-fn sources_of(place: [Step], renamings: [Renaming]) -> List<Path> {
-  claim has_sources(place, result, renamings)
-
-  var sources = List<Path>()
-  for renaming in renamings {
-    for rename in renaming.paths {
-      if place.starts_with(rename.to) or rename.to.starts_with(place) { sources.push(rename.from) }
-    }
-  }
-
-  sources
+  costs.showing(
+    raised,
+    shown.filter(place => not tracked_deletions.stays_at(place, site, renamings)),
+  )
 }

@@ -73,30 +73,6 @@ proof fn through_merge(
   }
 }
 
-spec fn has_sources(place: [Step], sources: [Path], renamings: [Renaming]) -> Bool {
-  every renaming in renamings {
-    every rename in renaming.paths {
-      if rename.to.is_prefix_of(place) or place.is_prefix_of(rename.to) { sources.has(rename.from) }
-    }
-  }
-}
-
-// Nothing of the client's stays at `place`, and `sources` has every rename that can lead there.
-spec fn is_revived(
-  place: [Step],
-  sources: [Path],
-  base: Node,
-  site: Node,
-  renamings: [Renaming],
-) -> Bool {
-  has_sources(place, sources, renamings)
-    and (found_at(site, place) is none
-      or found_at(site, place) == found_at(base, place)
-      or any renaming in renamings {
-        not (renames.is_untouched(renaming.paths, place) and is_apart(renaming.fields, place))
-      })
-}
-
 // Either none of the first `versions` renames a setting, or its name starts with one's new name.
 proof fn last_rename(names: [Path], renamings: [Renaming], versions: Int) {
   require is_one_setting(names, renamings) and 0 <= versions <= renamings.size
@@ -123,7 +99,10 @@ proof fn refusal_names_it(
 ) {
   require is_one_setting(names, renamings)
   require every renaming in renamings { is_apart(renaming.fields, names[0]) }
-  require every place, sources in revived { is_revived(place, sources, base, site, renamings) }
+  require every place, sources in revived {
+    tracked_deletions.is_revived(place, sources, base, site, renamings)
+  }
+
   require deletions.is_refused(names[renamings.size], revived, raised, decisions)
   claim own_value(base, site, names[0]) is none or is_given_up(names, raised, decisions)
 
