@@ -61,6 +61,11 @@ pub fn raise(take conflict: Conflict, decisions: Decisions) -> Raised {
 // An undecided conflict leaves the site as it is.
 pub fn Raised.takes_standard(self) -> Bool { @choice is some(:take_standard) }
 
+// The old paths of what was decided to move.
+pub fn taken_sources(raised: [Raised]) -> List<Path> {
+  raised.flat_map(one => if one.takes_standard() { one.conflict.renamed_from } else { [] })
+}
+
 // Someone decided for the standard in a conflict at `place`, or at something around it.
 pub spec fn is_overruled(place: [Step], raised: [Raised], decisions: Decisions) -> Bool {
   any one in raised {

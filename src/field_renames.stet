@@ -3,7 +3,7 @@
 import codec
 import sha256
 import ./conflicts { Conflict, Decisions, raise, Raised }
-import ./costs
+import ./pairs { Loss }
 import ./paths { Path, Step }
 import ./renames { Rename }
 import ./tree { Children, Node, value_at }
@@ -167,13 +167,12 @@ pub fn Fields.gave_way(self, place: [Step], spared: Set<Text>) -> Bool {
 }
 
 // What a walk came across. `kept` has the places that the site keeps from a rename. `spared` has
-// the digests of the fields that had a new name already, and are still there. `costly` has the ids
-// of the conflicts that drop a customization.
+// the digests of the fields that had a new name already, and are still there.
 pub data Sweep {
   raised: List<Raised> = [],
   kept: List<Path> = [],
   spared: Set<Text> = Set(),
-  costly: List<Text> = [],
+  losses: List<Loss> = [],
 }
 
 // Renames the fields in what the two versions have at `from`, which is on its way to `to`.
@@ -312,8 +311,15 @@ fn Fields.rename_in_item(
       if not raised.takes_standard() {
         sweep.kept.push(new_item + [to])
         sweep.spared.add(digest(item, to))
-        if costs.loses_own(field.base, field.site, base.get(to), site.get(to)) {
-          sweep.costly.push(raised.id)
+        if field.site != field.base {
+          (kept_base, kept) = (base.get(to), site.get(to))
+          sweep.losses.push(Loss {
+            id: raised.id,
+            base: field.base,
+            site: field.site,
+            kept_base,
+            kept,
+          })
         }
 
         continue

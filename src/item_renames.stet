@@ -1,7 +1,6 @@
 // Renamed items. An item moves as a setting does, but it also has a place in its list, and it stays
 // there if its rename isn't made.
 import ./conflicts { Decisions, Raised }
-import ./costs
 import ./deletions
 import ./ordering
 import ./pairs { Doubts, has_followed, is_unchanged, loses_nothing, Pair, stays }
@@ -75,14 +74,14 @@ fn moved_ahead(pair: Pair, all: Renaming, vacated: Set<Path>) -> Map<Int, Rename
 }
 
 // Makes one version's renames, and takes the `deleted` paths through them. `given` has the doubts
-// that don't come from those.
+// that don't come from those. Returns the old paths of what was decided to move.
 pub fn make(
   edit pair: Pair,
   all: Renaming,
   edit deleted: Tracked,
   given: Doubts,
   decisions: Decisions,
-) {
+) -> List<Path> {
   claim (old pair.raised).is_prefix_of(pair.raised)
   claim if renames.renames_nothing(all) {
     is_unchanged(old pair, pair) and deleted.paths == (old deleted).paths
@@ -98,11 +97,8 @@ pub fn make(
   if not all.moves_items() {
     deleted_ids = deletions.ids(deleted.paths).union(given.deleted_ids)
     pair.rename(all, Doubts { ..given, deleted_ids }, decisions)
-    pair.costly.extend(
-      costs.stopping(pair.raised[asked..], all, costs.taken_sources(pair.raised[asked..]))
-    )
     deleted.follow(all, pair)
-    return
+    return conflicts.taken_sources(pair.raised[asked..])
   }
 
   start = copy pair
@@ -113,7 +109,7 @@ pub fn make(
   var taken = Set<Path>()  // A decision counts even if a later try doesn't raise its conflict.
   loop {
     pair.rename(all, doubts, decisions, refused, staying)
-    taken.extend(costs.taken_sources(pair.raised[asked..]))
+    taken.extend(conflicts.taken_sources(pair.raised[asked..]))
     (refusals, items) = refused_items(pair.raised[asked..], made, start.site, decisions)
     if items.is_empty() { break }
 
@@ -124,10 +120,10 @@ pub fn make(
     pair = copy start
   }
 
-  pair.costly.extend(costs.stopping(pair.raised[asked..], all, taken.keys()))
   deleted.follow(made, pair)
   restore_places(edit pair, start, made)
   keep_out(edit pair, start, all, kept)
+  taken.keys()
 }
 
 // Gives the items that were renamed within a list the places that they had at the `start`.

@@ -1,7 +1,7 @@
 // Takes a site to another version of the standard: renames, then the merge, then deletions.
 import ./conflicts { Decisions, is_overruled, Raised }
 import ./contents { Content }
-import ./costs
+import ./costs { Ledger }
 import ./deletions { keeps_out, Revived }
 import ./field_renames { is_apart }
 import ./item_renames
@@ -16,9 +16,8 @@ import ./tree { found_at, Node, value_at }
 
 part upgrades_proofs
 
-// `content` keeps the site's side of any conflict that's undecided. `costly` has the ids of the
-// undecided conflicts in which `keep_site` drops a customization, a renamed item or what another
-// decision chose, or keeps a deleted setting that a rename put back.
+// `content` keeps the site's side of any conflict that's undecided. `costly` has the ids of those
+// that `client_owned` mustn't settle, for the reasons in costs.stet.
 pub data Outcome {
   content: Content,
   raised: List<Raised>,
@@ -177,36 +176,27 @@ pub fn upgrade(
   }
 
   var carried = carry(base, site, renamings, standard, unwanted, decisions)
-  var pair = take carried.pair, deleted = take carried.deleted
+  var pair = take carried.pair, deleted = take carried.deleted, ledger = take carried.ledger
 
   // Moving a deleted item into a deleted list isn't a change to that list.
   if renamings.any(renaming => renaming.moves_items()) {
     pair.base.place_deleted(pair.site, standard)
   }
 
-  // This has to come first, since the starting version is about to be changed at the kept places.
-  customized = deleted.back_in(pair.site)
-    .filter(place => costs.loses_own(pair.base.at(place), pair.site.at(place)))
-
+  ledger.before_merge(pair, deleted)
   spec renamed = pair
   pair.settle_kept(standard)
   merged = merging.merge(pair.base, pair.site, standard, [], decisions)
   spec (settled, three_way) = (pair.base, merged)
   var config = merged.node else panic("all three versions have a root")
 
-  var costly = copy pair.costly
-  costly.extend(reviving(merged.raised, deleted, pair.site, site.config, renamings))
   deleted.excuse(pair.site, merged.raised)
   revived = deleted.revived(pair.site, base, site, renamings)
   later = retries.after(site.retries, renamings.size)
   watched = deleted.paths + retries.deleted_items(later)
   held_back =
     deletions.hold_back(edit config, pair.site, watched, merged.raised, decisions, revived)
-  if not held_back.is_empty() {
-    chosen = costs.chosen_places(merged.raised)
-    costly.extend(costs.showing(held_back, customized + carried.items + chosen))
-    costly.extend(costs.leaving_out(held_back, pair.site, carried.chosen))
-  }
+  ledger.after_merge(pair.site, merged.raised, held_back)
 
   config.place_all()
   kept_out = pair.marks
@@ -219,7 +209,7 @@ pub fn upgrade(
     content: Content { config, deleted: remembered, retries: later },
     raised: pair.raised + merged.raised + held_back,
     legs: take carried.legs,
-    costly,
+    costly: ledger.costly,
   }
 
   prove every names: List<Path> {
@@ -261,15 +251,7 @@ fn plain_legs(
 }
 
 // A site after every version's renames.
-// `items` has the paths of the renamed items that it has, and `chosen` those of what was decided
-// on.
-data Carried {
-  pair: Pair,
-  deleted: Tracked,
-  items: List<Path>,
-  chosen: List<Path>,
-  legs: List<Leg>,
-}
+data Carried { pair: Pair, deleted: Tracked, legs: List<Leg>, ledger: Ledger }
 
 fn carry(
   base: Node,
@@ -290,9 +272,7 @@ fn carry(
   }
 
   var pair = Pair { base, site: site.config }, deleted = Tracked(site.deleted)
-  var legs = List<Leg>()
-  var items = costs.renamed_items(renamings)
-  var chosen = List<Path>()
+  var legs = List<Leg>(), ledger = Ledger(site.config, renamings)
   for at, renaming in renamings {
     // Each value of the client's is under the name that it has after the versions so far.
     invariant legs.size == at
@@ -312,11 +292,11 @@ fn carry(
     ahead = item_renames.catch_up(edit pair, renaming, edit deleted, retry.vacated)
     spec caught_up = pair
     own = renaming.starting_from(ahead)
-    held = renames.follow(ahead, items).filter(item => pair.site.at(item) is not none)
     var doubts = unwanted.doubts(at, own, pair.site)
     doubts.deleted.extend(retry.deleted)
     doubts.deleted_ids.add_all(deletions.ids(retries.deleted(retries.after(site.retries, at))))
-    item_renames.make(edit pair, own, edit deleted, doubts, decisions)
+    ledger.before_renames(pair.site, ahead)
+    taken = item_renames.make(edit pair, own, edit deleted, doubts, decisions)
     legs.push(Leg {
       renaming,
       ahead,
@@ -345,38 +325,9 @@ fn carry(
 
     retry.clear_deleted(edit pair)
     deleted.add(retry.deleted)
-    pair.costly.extend(costs.dropping(pair.raised[asked..], own, held))
-    if not items.is_empty() { items = renaming.follow(items) }
-    pair.costly.extend(costs.unchoosing(pair.raised[asked..], own, chosen))
-    chosen = own.without(pair.skipped).follow_all_within(chosen)
-      + costs.chosen_places(pair.raised[asked..])
-    chosen.retain(place => pair.site.at(place) is not none)
-    pair.costly.extend(
-      reviving(pair.raised[asked..], deleted, pair.site, site.config, renamings[..at + 1])
-    )
+    ledger.after_renames(own, pair.raised[asked..], taken, pair, deleted)
     deleted.finish_version(own, pair.site, pair.raised[asked..])
   }
 
-  items.retain(item => pair.site.at(item) is not none)
-  Carried { pair, deleted, items, chosen, legs }
-}
-
-// The ids of those of `raised` that stand in for a `setting_returns`, since they show a deleted
-// setting that `renamings` put back on the way from `site` to `renamed`.
-fn reviving(
-  raised: [Raised],
-  deleted: Tracked,
-  renamed: Node,
-  site: Node,
-  renamings: [Renaming],
-) -> List<Text> {
-  if deleted.paths.is_empty() or raised.all(one => one.choice is not none) { return [] }
-
-  disputed = Set.of(deletions.disputed(raised))
-  shown = deleted.back_in(renamed)
-    .filter(place => not paths.is_item(place) and paths.is_within(place, disputed))
-  costs.showing(
-    raised,
-    shown.filter(place => not tracked_deletions.stays_at(place, site, renamings)),
-  )
+  Carried { pair, deleted, legs, ledger }
 }
