@@ -85,19 +85,19 @@ pub fn Ledger.before_merge(edit self, pair: Pair, deleted: Tracked) {
   @customized = @returned.filter(place => loses_own(pair.base.at(place), pair.site.at(place)))
 }
 
-// In the merge's own conflicts, `keep_site` drops nothing of the renamed `site`. In the `returns`
-// of what was deleted, it drops all that's at the conflict's path.
-pub fn Ledger.after_merge(edit self, site: Node, merged: [Raised], returns: [Raised]) {
-  if not returns.is_empty() {
+// In the merge's own conflicts, `keep_site` drops nothing of the renamed `site`. In those over
+// something deleted that's `returning`, it drops all that's at the conflict's path.
+pub fn Ledger.after_merge(edit self, site: Node, merged: [Raised], returning: [Raised]) {
+  if not returning.is_empty() {
     // 1. A customization.
-    @costly.extend(showing(returns, @customized))
+    @costly.extend(showing(returning, @customized))
 
     // 2. A renamed item.
-    @costly.extend(showing(returns, @items_in_site))
+    @costly.extend(showing(returning, @items_in_site))
 
     // 3. What a decision chose, in the merge or in the renames.
-    @costly.extend(showing(returns, chosen_places(merged)))
-    @costly.extend(showing_parts(returns, site, @chosen))
+    @costly.extend(showing(returning, chosen_places(merged)))
+    @costly.extend(showing_parts(returning, site, @chosen))
   }
 
   // 4. A deleted setting.

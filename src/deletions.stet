@@ -179,7 +179,7 @@ pub spec fn keeps_out(
 // Raises a conflict for each deleted setting that's back in `merged`, and for each new item that
 // has a deleted one's id, and takes it out again unless it's decided otherwise. One that came by a
 // decision on one of the merge's `earlier` conflicts is left alone, since that showed it.
-pub fn hold_back(
+pub fn ask_about_returns(
   edit merged: Node,
   site: Node,
   deleted: [Path],

@@ -16,10 +16,10 @@ test "an edit records what it deletes, and forgets what it puts back" {
 test "a deleted item only comes back by a decision" {
   (site, standard, deleted) = (config(menu("a")), config(menu("a b c")), [path("m[b]")])
   var held = copy standard, taken = copy standard
-  raised = hold_back(edit held, site, deleted, [], Map())
+  raised = ask_about_returns(edit held, site, deleted, [], Map())
   expect held == config(menu("a c")) and summary(raised) == "item_returns m[b]"
 
-  _ = hold_back(edit taken, site, deleted, [], decide_all(raised, :take_standard))
+  _ = ask_about_returns(edit taken, site, deleted, [], decide_all(raised, :take_standard))
   expect taken == standard
 }
 
@@ -27,7 +27,7 @@ test "an item with a deleted one's id is held back from any list that doesn't ha
   (footer, found) = each((`[]`, "item_returns footer[b]"), (`[{"id":"b"}]`, ""))
   site = config(`{"m":[],"footer":` + footer + `}`)
   var merged = config(`{"footer":[{"id":"b"}],"m":[]}`)
-  expect summary(hold_back(edit merged, site, [path("m[b]")], [], Map())) == found
+  expect summary(ask_about_returns(edit merged, site, [path("m[b]")], [], Map())) == found
 }
 
 test "an item that's part of another conflict isn't asked about twice" {
@@ -36,5 +36,5 @@ test "an item that's part of another conflict isn't asked about twice" {
   conflict = Conflict { path: path("m"), kind: :client_deleted, base, site: none, standard }
   decisions = decide_all([raise(conflict, Map())], :take_standard)
   earlier = [raise(conflict, decisions)]
-  expect hold_back(edit merged, config(`{}`), [path("m[b]")], earlier, decisions) == []
+  expect ask_about_returns(edit merged, config(`{}`), [path("m[b]")], earlier, decisions) == []
 }

@@ -312,13 +312,12 @@ fn Fields.rename_in_item(
         sweep.kept.push(new_item + [to])
         sweep.spared.add(digest(item, to))
         if field.site != field.base {
-          (kept_base, kept) = (base.get(to), site.get(to))
           sweep.losses.push(Loss {
             id: raised.id,
             base: field.base,
             site: field.site,
-            kept_base,
-            kept,
+            kept_base: base.get(to),
+            kept: site.get(to),
           })
         }
 

@@ -3,7 +3,7 @@
 import ./conflicts { Decisions, Raised }
 import ./deletions
 import ./ordering
-import ./pairs { Doubts, has_followed, is_unchanged, loses_nothing, Pair, stays }
+import ./pairs { Doubts, loses_nothing, Pair, stays }
 import ./paths { Path, Step }
 import ./renames { is_ahead, Rename, Renaming }
 import ./tracked_deletions { Tracked }
@@ -73,61 +73,8 @@ fn moved_ahead(pair: Pair, all: Renaming, vacated: Set<Path>) -> Map<Int, Rename
   found
 }
 
-// Makes one version's renames, and takes the `deleted` paths through them. `given` has the doubts
-// that don't come from those. Returns the old paths of what was decided to move.
-pub fn make(
-  edit pair: Pair,
-  all: Renaming,
-  edit deleted: Tracked,
-  given: Doubts,
-  decisions: Decisions,
-) -> List<Path> {
-  claim (old pair.raised).is_prefix_of(pair.raised)
-  claim if renames.renames_nothing(all) {
-    is_unchanged(old pair, pair) and deleted.paths == (old deleted).paths
-  }
-
-  claim every place: Path {
-    every new_place: Path {
-      has_followed(old pair, pair, all, place, new_place, decisions)
-    }
-  }
-
-  asked = pair.raised.size
-  if not all.moves_items() {
-    deleted_ids = deletions.ids(deleted.paths).union(given.deleted_ids)
-    pair.rename(all, Doubts { ..given, deleted_ids }, decisions)
-    deleted.follow(all, pair)
-    return conflicts.taken_sources(pair.raised[asked..])
-  }
-
-  start = copy pair
-  doubts = doubts_of(pair, all, deleted.paths, given)
-
-  // An item that stays in its old list may be in another rename's way, so they're all tried again.
-  var made = copy all, refused = List<Raised>(), kept = List<Rename>(), staying = Set<Path>()
-  var taken = Set<Path>()  // A decision counts even if a later try doesn't raise its conflict.
-  loop {
-    pair.rename(all, doubts, decisions, refused, staying)
-    taken.extend(conflicts.taken_sources(pair.raised[asked..]))
-    (refusals, items) = refused_items(pair.raised[asked..], made, start.site, decisions)
-    if items.is_empty() { break }
-
-    staying.extend(moving_with(made.paths, items))
-    made.paths.retain(rename => not staying.has(rename.from))
-    refused += refusals
-    kept += items
-    pair = copy start
-  }
-
-  deleted.follow(made, pair)
-  restore_places(edit pair, start, made)
-  keep_out(edit pair, start, all, kept)
-  taken.keys()
-}
-
 // Gives the items that were renamed within a list the places that they had at the `start`.
-fn restore_places(edit pair: Pair, start: Pair, made: Renaming) {
+pub fn restore_places(edit pair: Pair, start: Pair, made: Renaming) {
   claim loses_nothing(old pair, pair)
 
   for (list, new_list), new_ids in within_lists(made, pair.skipped) {
@@ -138,7 +85,7 @@ fn restore_places(edit pair: Pair, start: Pair, made: Renaming) {
 
 // Counts the `kept` items as deleted at their new paths. A later version may move the standard's
 // item again, or something in it, and that mustn't double it.
-fn keep_out(edit pair: Pair, start: Pair, all: Renaming, kept: [Rename]) {
+pub fn keep_out(edit pair: Pair, start: Pair, all: Renaming, kept: [Rename]) {
   claim loses_nothing(old pair, pair)
 
   if kept.is_empty() { return }
@@ -174,7 +121,7 @@ fn count_as_deleted(edit pair: Pair, place: [Step], node: Node) {
 
 // An item's rename is asked about if it would undo a deletion or a reordering. A deleted item
 // that's renamed too counts under its new name.
-fn doubts_of(pair: Pair, all: Renaming, deleted: [Path], given: Doubts) -> Doubts {
+pub fn doubts_of(pair: Pair, all: Renaming, deleted: [Path], given: Doubts) -> Doubts {
   items = all.paths.filter(rename => rename.is_item())
   old_lists = items.map(item => list_of(item.from))
   (new_lists, replaced) = (all.follow(old_lists), origins(all, items))
@@ -227,7 +174,7 @@ fn moved_items(pair: Pair, lists: [Path]) -> Set<Path> {
 }
 
 // Those of `raised` that keep one of `site`'s items from its rename, and those renames.
-fn refused_items(
+pub fn refused_items(
   raised: [Raised],
   all: Renaming,
   site: Node,
@@ -247,7 +194,7 @@ fn refused_items(
 }
 
 // The old paths of `items`, and of what's renamed from inside one to inside its new path.
-fn moving_with(all: [Rename], items: [Rename]) -> List<Path> {
+pub fn moving_with(all: [Rename], items: [Rename]) -> List<Path> {
   targets = Map.of(items, item => (item.from, item.to))
   all.filter_map(rename => {
     _ = try paths.first_around(

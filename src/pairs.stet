@@ -531,6 +531,11 @@ fn put_inside(edit parent: Node?, rest: [Step], take setting: Node?) {
   }
 }
 
+// The new paths of the items whose renames weren't made.
+pub fn Pair.kept_items(self) -> List<Path> {
+  @marks.filter(mark => mark.is_kept and paths.is_item(mark.place)).map(mark => mark.place)
+}
+
 pub spec fn is_old_or_standard(before: Node, after: Node, standard: Node, steps: [Step]) -> Bool {
   value = value_at(after, steps)
   value is none or value == value_at(before, steps) or value == value_at(standard, steps)

@@ -1,4 +1,5 @@
 // Takes a site back to the version that it had before a wave, with the edits made since.
+import ./carrying { Lacked, Unwanted }
 import ./conflicts { Decisions }
 import ./contents { Content }
 import ./deletions
@@ -7,7 +8,7 @@ import ./paths { Path, Step }
 import ./renames { Rename, Renaming }
 import ./retries
 import ./tree { Node }
-import ./upgrades { keeps_value, Lacked, Outcome, Unwanted, upgrade }
+import ./upgrades { keeps_value, Outcome, upgrade }
 
 pub spec fn is_inverse(back: [Rename], renaming: [Rename]) -> Bool {
   back.size == renaming.size and every i in 0..back.size {

@@ -1,17 +1,17 @@
-// Takes a site to another version of the standard: renames, then the merge, then deletions.
+// Takes a site to another version of the standard. It's carried through the renames, merged with
+// the standard, and then asked about anything deleted that would be back.
+import ./carrying { Unwanted }
 import ./conflicts { Decisions, is_overruled, Raised }
 import ./contents { Content }
-import ./costs { Ledger }
 import ./deletions { keeps_out, Revived }
 import ./field_renames { is_apart }
-import ./item_renames
 import ./legs { Leg }
 import ./merging
-import ./pairs { Doubts, is_left_behind, own_value, Pair }
+import ./pairs { is_left_behind, own_value, Pair }
 import ./paths { Path, Step }
-import ./renames { is_ahead, leads, Rename, Renaming }
+import ./renames { is_ahead, leads, Renaming }
 import ./retries
-import ./tracked_deletions { Tracked }
+import ./tracked_deletions
 import ./tree { found_at, Node, value_at }
 
 part upgrades_proofs
@@ -94,26 +94,6 @@ pub spec fn renames_nothing(renamings: [Renaming], site: Content) -> Bool {
   site.retries.is_empty() and every renaming in renamings { renames.renames_nothing(renaming) }
 }
 
-// What a reversal's renames shouldn't make. `ids` are those of items that they have to ask about.
-// `places` has the new paths, by version, that only a customization has any need to go to.
-pub data Unwanted { ids: Set<Step> = Set(), places: Map<(Int, Path), Lacked> = Map() }
-
-// What the site didn't have before the wave: the setting itself, or a parent that it passes
-// through.
-pub type Lacked = itself | parent
-
-fn Unwanted.doubts(self, at: Int, renaming: Renaming, site: Node) -> Doubts {
-  var doubts = Doubts { deleted_ids: @ids }
-  if @places.is_empty() { return doubts }
-  for Rename { from, to } in renaming.paths {
-    // Whatever is in the way of one that passes through would go on in its stead.
-    lacked = @places.get((at, to)) else continue
-    if lacked is :itself or site.at(to) is none { doubts.needless.add(from) }
-  }
-
-  doubts
-}
-
 // `renamings` has the renames of each version after `base`, up to and including `standard`, as
 // `Content.renamings` gives them.
 pub fn upgrade(
@@ -175,7 +155,7 @@ pub fn upgrade(
     return outcome
   }
 
-  var carried = carry(base, site, renamings, standard, unwanted, decisions)
+  var carried = carrying.carry(base, site, renamings, standard, unwanted, decisions)
   var pair = take carried.pair, deleted = take carried.deleted, ledger = take carried.ledger
 
   // Moving a deleted item into a deleted list isn't a change to that list.
@@ -190,24 +170,23 @@ pub fn upgrade(
   spec (settled, three_way) = (pair.base, merged)
   var config = merged.node else panic("all three versions have a root")
 
+  // The merge knows of no deletion that the starting version has no path for.
   deleted.excuse(pair.site, merged.raised)
   revived = deleted.revived(pair.site, base, site, renamings)
   later = retries.after(site.retries, renamings.size)
   watched = deleted.paths + retries.deleted_items(later)
-  held_back =
-    deletions.hold_back(edit config, pair.site, watched, merged.raised, decisions, revived)
-  ledger.after_merge(pair.site, merged.raised, held_back)
-
+  returning =
+    deletions.ask_about_returns(edit config, pair.site, watched, merged.raised, decisions, revived)
+  ledger.after_merge(pair.site, merged.raised, returning)
   config.place_all()
-  kept_out = pair.marks
-      .filter(mark => mark.is_kept and mark.place.last() is some(:item(_)))
-      .map(mark => mark.place)
-    + held_back.map(one => one.conflict.path)
+
+  // What a decision keeps out counts as deleted, so that no later version brings it unasked.
+  kept_out = pair.kept_items() + returning.map(one => one.conflict.path)
   remembered = deletions.still_absent(deleted.paths + kept_out, config)
-  spec last_raised = held_back
+  spec last_raised = returning
   outcome = Outcome {
     content: Content { config, deleted: remembered, retries: later },
-    raised: pair.raised + merged.raised + held_back,
+    raised: pair.raised + merged.raised + returning,
     legs: take carried.legs,
     costly: ledger.costly,
   }
@@ -245,89 +224,7 @@ fn plain_legs(
   }
 
   // A reversal has to know which of the standard's own fields weren't renamed.
-  var legs = carry(base, site, renamings, standard, unwanted, decisions).legs
+  var legs = carrying.carry(base, site, renamings, standard, unwanted, decisions).legs
   for edit leg in legs { (leg.skipped, leg.raised_before) = ([], 0) }
   legs
-}
-
-// A site after every version's renames.
-data Carried { pair: Pair, deleted: Tracked, legs: List<Leg>, ledger: Ledger }
-
-fn carry(
-  base: Node,
-  site: Content,
-  renamings: [Renaming],
-  standard: Node,
-  unwanted: Unwanted,
-  decisions: Decisions,
-) -> Carried {
-  claim result.legs.size == renamings.size
-  claim every names: List<Path> {
-    has_come(base, site.config, result.pair, renamings, result.legs, names, decisions)
-  }
-
-  claim if renames_nothing(renamings, site) {
-    pairs.is_unchanged(Pair { base, site: site.config }, result.pair)
-      and result.deleted.paths == site.deleted
-  }
-
-  var pair = Pair { base, site: site.config }, deleted = Tracked(site.deleted)
-  var legs = List<Leg>(), ledger = Ledger(site.config, renamings)
-  for at, renaming in renamings {
-    // Each value of the client's is under the name that it has after the versions so far.
-    invariant legs.size == at
-    invariant every names: List<Path> {
-      has_come(base, site.config, pair, renamings, legs, names, decisions)
-    }
-
-    invariant if renames_nothing(renamings, site) {
-      pairs.is_unchanged(Pair { base, site: site.config }, pair) and deleted.paths == site.deleted
-    }
-
-    asked = pair.raised.size
-    deleted.start_version(renaming)
-    retry = retries.of_version(site.retries, at)
-    retry.disown(edit pair, renamings[at..], standard)
-    spec (earlier, earlier_legs) = (pair, legs)
-    ahead = item_renames.catch_up(edit pair, renaming, edit deleted, retry.vacated)
-    spec caught_up = pair
-    own = renaming.starting_from(ahead)
-    var doubts = unwanted.doubts(at, own, pair.site)
-    doubts.deleted.extend(retry.deleted)
-    doubts.deleted_ids.add_all(deletions.ids(retries.deleted(retries.after(site.retries, at))))
-    ledger.before_renames(pair.site, ahead)
-    taken = item_renames.make(edit pair, own, edit deleted, doubts, decisions)
-    legs.push(Leg {
-      renaming,
-      ahead,
-      skipped: pair.skipped,
-      spared: pair.spared,
-      raised_before: asked,
-    })
-
-    prove every names: List<Path> {
-      has_come(base, site.config, pair, renamings, legs, names, decisions)
-    } by {
-      comes_further(
-        base,
-        site.config,
-        earlier,
-        caught_up,
-        pair,
-        renamings,
-        own,
-        earlier_legs,
-        legs[at],
-        names,
-        decisions,
-      )
-    }
-
-    retry.clear_deleted(edit pair)
-    deleted.add(retry.deleted)
-    ledger.after_renames(own, pair.raised[asked..], taken, pair, deleted)
-    deleted.finish_version(own, pair.site, pair.raised[asked..])
-  }
-
-  Carried { pair, deleted, legs, ledger }
 }

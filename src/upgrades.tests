@@ -3,6 +3,7 @@ import random
 import ./conflicts { Choice, Conflict }
 import ./histories { all_paths, Reversal, value_paths, Wave }
 import ./legs { renames_made }
+import ./renames { Rename }
 import ./reorganizations
 import ./reversals
 import ./samples { config, customized, decide_all, gives, menu, path, renamed }

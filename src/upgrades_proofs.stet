@@ -1,57 +1,8 @@
 // The terms and lemmas behind `upgrade`'s claims.
 part of upgrades
 
-// `keeps_value`, for the renames of the versions that have `legs`.
-spec fn has_come(
-  base: Node,
-  site: Node,
-  pair: Pair,
-  renamings: [Renaming],
-  legs: [Leg],
-  names: [Path],
-  decisions: Decisions,
-) -> Bool {
-  if not (is_one_setting(names, renamings) and legs.size < names.size) { return true }
-  value = own_value(base, site, names[0]) else return true
-  own_value(pair.base, pair.site, names[legs.size]) == value
-    or is_given_up(names, pair.raised, decisions)
-    or is_left_to_tests(names, renamings, legs)
-}
-
-proof fn comes_further(
-  base: Node,
-  site: Node,
-  before: Pair,
-  caught_up: Pair,
-  after: Pair,
-  renamings: [Renaming],
-  own: Renaming,
-  legs: [Leg],
-  leg: Leg,
-  names: [Path],
-  decisions: Decisions,
-) {
-  require legs.size < renamings.size
-    and has_come(base, site, before, renamings, legs, names, decisions)
-  require item_renames.is_caught_up(before, caught_up, leg.ahead)
-  require renamings[legs.size].moves_items() or leg.ahead.is_empty()
-  require renames.starts_from(own, renamings[legs.size], leg.ahead)
-  require caught_up.raised.is_prefix_of(after.raised)
-  require every place: Path {
-    every new_place: Path {
-      pairs.has_followed(caught_up, after, own, place, new_place, decisions)
-    }
-  }
-
-  claim has_come(base, site, after, renamings, legs + [leg], names, decisions)
-
-  at = legs.size
-  if is_one_setting(names, renamings) {
-    renames.leads_alike(own, renamings[at], leg.ahead, names[at], names[at + 1])
-  }
-}
-
-// A value that's still the client's after the renames outlasts the merge and what's held back.
+// A value that's still the client's after the renames outlasts the merge and the conflicts over
+// what's `returning`.
 proof fn through_merge(
   renamed: Pair,
   settled: Node,
@@ -60,7 +11,7 @@ proof fn through_merge(
   config: Node,
   place: Path,
   raised: [Raised],
-  held_back: [Raised],
+  returning: [Raised],
   decisions: Decisions,
 ) {
   require pairs.is_old_or_standard(renamed.base, settled, standard, place)
@@ -69,7 +20,7 @@ proof fn through_merge(
   require merged is some(root) and deletions.spares(renamed.site, root, config, place)
   claim if own_value(renamed.base, renamed.site, place) is some(value) {
     value_at(config, place) == value
-      or is_overruled(place, renamed.raised + raised + held_back, decisions)
+      or is_overruled(place, renamed.raised + raised + returning, decisions)
   }
 }
 
@@ -87,7 +38,7 @@ proof fn last_rename(names: [Path], renamings: [Renaming], versions: Int) {
   if versions > 0 { last_rename(names, renamings, versions - 1) }
 }
 
-// A setting that's held back with a revived one came by a rename that the conflict names.
+// A setting that's left out with a revived one came by a rename that the conflict names.
 proof fn refusal_names_it(
   base: Node,
   site: Node,
