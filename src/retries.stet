@@ -1,15 +1,15 @@
 // What a reversed site has to remember for when its wave is tried again. A version can rename a
 // path and also use the old one, and then the version before it has no name for what's there. Taken
 // back and forward again, that path would follow the rename to another setting.
-import ./conflicts { Raised }
 import ./contents { Content }
 import ./deletions
 import ./field_renames { Held }
 import ./legs { Leg, renames_made }
 import ./pairs { loses_nothing, Pair }
 import ./paths { Path, Step }
-import ./renames { Rename, Renaming }
-import ./reversals
+import ./renames { Renaming }
+import ./reversals { Undoing }
+import ./stopped_renames
 import ./tree { Node }
 import ./upgrades { Outcome }
 
@@ -140,7 +140,8 @@ pub fn remember(edit outcome: Outcome, legs: [Leg], before: Content, gone: [Path
   claim identical(outcome.content.config, old outcome.content.config)
   claim identical(outcome.raised, old outcome.raised) and identical(outcome.legs, old outcome.legs)
 
-  var retries = held_back(outcome, legs, before)
+  var retries =
+    stopped_renames.find(Undoing { before, wave: legs, made: renames_made(legs), outcome })
   again = List.filled_by(legs.size, at => retries[at].apply_to(legs[at].made()))
   config = outcome.content.config
 
@@ -154,7 +155,7 @@ pub fn remember(edit outcome: Outcome, legs: [Leg], before: Content, gone: [Path
 
     // The reversal has given back whatever a deleted setting's rename had replaced.
     rivals = Set.of(namesakes(again[at], places)).difference(Set.of(older)).keys()
-    contested = Set.of(again[at].follow(held_by(config, again[..at], rivals).keys()))
+    contested = Set.of(again[at].follow(occupied(rivals, config, again[..at]).keys()))
     missed = missed_by(leg, retry, older, places)
     (named, misnamed) = ([], leg.made().inverse().follow(misnamed))
     for nth, place in places {
@@ -233,117 +234,11 @@ fn displaced(retries: [Retry], legs: [Leg], before: Content, config: Node) -> Li
     .map(nth => by_wave[nth])
 }
 
-// For each version, the renames that would take what a reversal kept for the setting that was
-// there. That's what a decision kept, and what the client added where they'd had nothing.
-fn held_back(outcome: Outcome, legs: [Leg], before: Content) -> List<Retry> {
-  (config, made) = (outcome.content.config, renames_made(legs))
-  put_back = before.deleted.filter(place => paths.is_item(place[..place.size - 1]))
-  var kept = (kept_places(outcome) + put_back).filter(place => config.at(place) is not none)
-  var retries = List<Retry>(), undone = List<Renaming>()
-  for at, leg in legs {
-    turn = legs.size - 1 - at
-    stopped = outcome.legs[turn].skipped
-    refused = stopped.map(rename => rename.to)
-    unmade = refused + (leg.skipped + leg.ahead).map(rename => rename.from)
-    had = held_by(before.config, made[..at], unmade)
-    has = held_by(config, undone, unmade + leg.ahead.map(move => move.to))
-    var retry = retry_of(leg, refused, kept, had, has)
-
-    // An item that's kept from going back stays as the wave left it.
-    var spared = copy outcome.legs[turn].spared
-    for item in staying_items(stopped) {
-      spared.extend(leg.renaming.fields.unreached(config.at(item), item))
-      kept.push(item)
-    }
-
-    blocked = outcome.raised_in(turn).filter(one => one.conflict.kind is :rename_blocked)
-    retry.fields = leg.renaming.fields.held_in(kept, spared, kept_among(blocked))
-
-    undone.push(Retry { ..retry, unmade: Set.of(refused) }.apply_to(made[at]))
-    kept = undone[at].follow_all_within(kept)
-    retries.push(retry)
-  }
-
-  retries
-}
-
-// `refused` has the old paths of the renames that the reversal didn't take back. The site `had`
-// something at some of the old paths before the wave, and `has` something at some now.
-fn retry_of(leg: Leg, refused: [Path], kept: [Path], had: Set<Path>, has: Set<Path>) -> Retry {
-  // An item that the wave kept from its rename is still there, unless it went with its list.
-  skipped = leg.skipped.map(rename => rename.from)
-  dropped = Set.of(skipped.filter(from => not paths.is_item(from)))
-  staying = Set.of(skipped.filter(from => had.has(from) and not paths.is_within(from, dropped)))
-  suspects = refused
-    + skipped.filter(from => not paths.is_within(from, staying))
-    + leg.ahead.map(move => move.from)
-
-  around = Set.of(kept)
-  taken =
-    suspects.filter(from => has.has(from) and (not had.has(from) or paths.is_within(from, around)))
-  var moving = moving_any(Set.of(suspects), leg.own(), kept + taken)
-  vacated = Set.of(
-    leg.ahead.filter(move => moving.has(move.from) and has.has(move.to)).map(move => move.from)
-  )
-  moving = moving.difference(vacated)
-
-  // Those inside one aren't made either. Each is listed as the site has it, and as the standard
-  // does.
-  not_undone = Set.of(refused + skipped)
-  var unmade = Set<Path>()
-  for nth, Rename { from, .. } in leg.own().paths {
-    written = leg.renaming.paths[nth].from
-    is_inside = not_undone.has(from) and paths.is_within(from, moving)
-    if is_inside or (written != from and paths.is_within(written, moving)) {
-      unmade.extend([from, written])
-    }
-  }
-
-  Retry { unmade, vacated }
-}
-
 // Those of `places` that `renamings` take something in `config` to.
-fn held_by(config: Node, renamings: [Renaming], places: [Path]) -> Set<Path> {
+pub fn occupied(places: [Path], config: Node, renamings: [Renaming]) -> Set<Path> {
   if places.is_empty() { return Set() }
 
   firsts = followed(reversals.backward(renamings), places)
   lasts = followed(renamings, firsts.filter(first => config.at(first) is not none))
   Set.of(lasts).intersection(Set.of(places))
-}
-
-// Where the reversed site has what was kept in each conflict.
-fn kept_places(outcome: Outcome) -> List<Path> {
-  var places = List<Path>()
-  for turn, leg in outcome.legs {
-    if not places.is_empty() { places = leg.made().follow_all_within(places) }
-    places += staying_items(leg.skipped) + kept_among(outcome.raised_in(turn))
-  }
-
-  places
-}
-
-fn staying_items(stopped: [Rename]) -> List<Path> {
-  stopped.map(back => back.from).filter(from => paths.is_item(from))
-}
-
-fn kept_among(raised: [Raised]) -> List<Path> {
-  deletions.disputed(
-    raised.filter(one => not one.takes_standard() and one.conflict.site is not none)
-  )
-}
-
-// Those of the `suspects` among `renaming`'s old paths that would move any of `places`.
-fn moving_any(suspects: Set<Path>, renaming: Renaming, places: [Path]) -> Set<Path> {
-  var found = Set<Path>()
-  if suspects.is_empty() { return found }
-
-  sources = Set.of(renaming.paths.map(rename => rename.from))
-  for place in places {
-    for size in reverse 1..=place.size {
-      around = place[..size]
-      if suspects.has(around) { found.add(copy around) } else if sources.has(around) { break }
-    }
-  }
-
-  found
 }

@@ -1,6 +1,6 @@
 // Draws waves that are edited, reversed and tried again.
 import random
-import ./conflicts { Decisions }
+import ./conflicts { Decisions, Raised }
 import ./histories { all_paths, value_paths, values_in, Wave }
 import ./reorganizations
 

@@ -70,6 +70,16 @@ pub fn undo(
   outcome
 }
 
+// A wave that has just been taken back in a site, which had `before` until that wave. It `made`
+// those renames, and `outcome` is the reversal's.
+pub data Undoing { before: read Content, wave: [Leg], made: [Renaming], outcome: read Outcome }
+
+// The reversal's leg that took back the wave's version `at`.
+pub fn Undoing.turn_of(self, at: Size) -> Int { @wave.size - 1 - at }
+
+// Whether the reversed site has anything at `place`.
+pub fn Undoing.has(self, place: [Step]) -> Bool { @outcome.content.config.at(place) is not none }
+
 // What the client has done to a site since its wave left it as `after`, for an upgrade that goes
 // back by so many `versions`.
 fn edits_since(after: Content, current: Content, versions: Size) -> Content {
