@@ -58,6 +58,15 @@ pub fn Renaming.follow_all_within(self, places: [Path]) -> List<Path> {
   Set.of(@follow(places + parts)).keys()
 }
 
+// Where each of `places` is after all of `renamings`.
+pub fn follow_in_turn(renamings: [Renaming], take places: List<Path>) -> List<Path> {
+  for renaming in renamings {
+    if not places.is_empty() { places = renaming.follow(places) }
+  }
+
+  places
+}
+
 // The renames as they are for a site that has already made the moves in `ahead`.
 pub fn Renaming.starting_from(self, ahead: [Rename]) -> Renaming {
   claim if ahead.is_empty() { identical(result, self) }

@@ -1,8 +1,12 @@
 // Draws waves that are edited, reversed and tried again.
 import random
 import ./conflicts { Decisions, Raised }
+import ./contents { Content }
 import ./histories { all_paths, value_paths, values_in, Wave }
+import ./legs { renames_made }
 import ./reorganizations
+import ./reversals
+import ./upgrades { Outcome }
 
 // `again` is `wave` once more, with `keep_site` for each conflict that wasn't decided the first
 // time.

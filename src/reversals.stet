@@ -1,4 +1,5 @@
 // Takes a site back to the version that it had before a wave, with the edits made since.
+import ./awaited_deletions
 import ./carrying { Lacked, Unwanted }
 import ./conflicts { Decisions }
 import ./contents { Content }
@@ -6,7 +7,8 @@ import ./deletions
 import ./legs { Leg, renames_made }
 import ./paths { Path, Step }
 import ./renames { Rename, Renaming }
-import ./retries
+import ./retries { Retry }
+import ./stopped_renames
 import ./tree { Node }
 import ./upgrades { keeps_value, Outcome, upgrade }
 
@@ -52,7 +54,8 @@ pub fn undo(
     )
   }
 
-  back = backward(renames_made(wave))
+  made = renames_made(wave)
+  back = backward(made)
   if current == after {
     restored = Outcome { content: before, raised: [] }
     prove every names: List<Path> {
@@ -66,19 +69,10 @@ pub fn undo(
 
   edits = edits_since(after, current, back.size)
   var outcome = go_back(after.config, edits, back, before, decisions)
-  retries.remember(edit outcome, wave, before, edits.deleted, current.retries)
+  (outcome.content.deleted, outcome.content.retries) =
+    remembered(Undoing { before, wave, made, outcome }, edits.deleted, current.retries)
   outcome
 }
-
-// A wave that has just been taken back in a site, which had `before` until that wave. It `made`
-// those renames, and `outcome` is the reversal's.
-pub data Undoing { before: read Content, wave: [Leg], made: [Renaming], outcome: read Outcome }
-
-// The reversal's leg that took back the wave's version `at`.
-pub fn Undoing.turn_of(self, at: Size) -> Int { @wave.size - 1 - at }
-
-// Whether the reversed site has anything at `place`.
-pub fn Undoing.has(self, place: [Step]) -> Bool { @outcome.content.config.at(place) is not none }
 
 // What the client has done to a site since its wave left it as `after`, for an upgrade that goes
 // back by so many `versions`.
@@ -164,4 +158,38 @@ fn ids_kept(outcome: Outcome, wanted: Set<Step>) -> Set<Step> {
   }
 
   wanted.difference(missing)
+}
+
+// The deletions and the retries that a reversed site has to remember. It has deleted what's `gone`
+// since its wave, and has the `later` retries for the versions after that.
+fn remembered(undoing: Undoing, gone: [Path], later: [Retry]) -> (List<Path>, List<Retry>) {
+  var found = stopped_renames.find(undoing)
+  traced = awaited_deletions.trace_back(undoing, found, gone)
+  for at, edit retry in found { retry.deleted = traced.awaited[at] }
+
+  (content, wrong) = (undoing.outcome.content, Set.of(traced.wrong_paths))
+  since = content.deleted.filter(place => not wrong.has(place)) + traced.first_paths
+  (
+    deletions.still_absent(undoing.before.deleted + since, content.config),
+    retries.after_reversal(undoing.before.retries, found, later),
+  )
+}
+
+// A wave that has just been taken back in a site, which had `before` until that wave. It `made`
+// those renames, and `outcome` is the reversal's.
+pub data Undoing { before: read Content, wave: [Leg], made: [Renaming], outcome: read Outcome }
+
+// The reversal's leg that took back the wave's version `at`.
+pub fn Undoing.turn_of(self, at: Size) -> Int { @wave.size - 1 - at }
+
+// Whether the reversed site has anything at `place`.
+pub fn Undoing.has(self, place: [Step]) -> Bool { @outcome.content.config.at(place) is not none }
+
+// Those of `places` that `renamings` take something in `config` to.
+pub fn occupied(places: [Path], config: Node, renamings: [Renaming]) -> Set<Path> {
+  if places.is_empty() { return Set() }
+
+  firsts = renames.follow_in_turn(backward(renamings), places)
+  lasts = renames.follow_in_turn(renamings, firsts.filter(first => config.at(first) is not none))
+  Set.of(lasts).intersection(Set.of(places))
 }

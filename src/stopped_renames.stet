@@ -73,8 +73,8 @@ fn exceptions_in(undoing: Undoing, at: Size, undone: [Renaming]) -> Exceptions {
   skipped = leg.skipped.map(rename => rename.from)
   not_undone = back.skipped.map(rename => rename.to)
   old_paths = not_undone + skipped + leg.ahead.map(move => move.from)
-  had = retries.occupied(old_paths, undoing.before.config, undoing.made[..at])
-  has = retries.occupied(
+  had = reversals.occupied(old_paths, undoing.before.config, undoing.made[..at])
+  has = reversals.occupied(
     old_paths + leg.ahead.map(move => move.to),
     undoing.outcome.content.config,
     undone,

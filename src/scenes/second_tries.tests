@@ -93,6 +93,21 @@ test "a deleted group isn't back as an empty one, if it had replaced another set
   })
 }
 
+test "an item that's stranded between two skipped versions doesn't take a deleted one's path"
+    with scenarios {
+  with_server(() => {
+    var office = Office(`{"f":[],"m":[{"id":"a"}]}`, ["a"])
+    office.submit(`{"f":[{"id":"b"}],"m":[]}`, `{"from":"m[a]","to":"f[b]"}`)
+    office.submit(`{"f":[{"id":"c"}],"m":[]}`, `{"from":"f[b]","to":"f[c]"}`)
+    office.roll_out(["a"])
+    edited = `{"f":[{"id":"b","own":1}]}`
+    office.set_config("a", edited)
+    expect office.go_back(1) == 1 and config_of(office.ann, "a") == edited
+    expect office.conflicts("a") == "rename_blocked f[b], rename_blocked f[c]"
+    expect office.try_again() == edited
+  })
+}
+
 test "a deletion at a reused path holds for a replacement standard, unless the site forgets it"
     with scenarios {
   (forgets, asked) = each((false, "setting_returns popup"), (true, ""))
