@@ -15,15 +15,15 @@ test "an edit records what it deletes, and forgets what it puts back" {
 
 test "a deleted item only comes back by a decision" {
   (site, standard, deleted) = (config(menu("a")), config(menu("a b c")), [path("m[b]")])
-  var held = copy standard, taken = copy standard
-  raised = ask_about_returns(edit held, site, deleted, [], Map())
-  expect held == config(menu("a c")) and summary(raised) == "item_returns m[b]"
+  var kept = copy standard, taken = copy standard
+  raised = ask_about_returns(edit kept, site, deleted, [], Map())
+  expect kept == config(menu("a c")) and summary(raised) == "item_returns m[b]"
 
   _ = ask_about_returns(edit taken, site, deleted, [], decide_all(raised, :take_standard))
   expect taken == standard
 }
 
-test "an item with a deleted one's id is held back from any list that doesn't have it yet" {
+test "an item with a deleted one's id is kept out of any list that doesn't have it yet" {
   (footer, found) = each((`[]`, "item_returns footer[b]"), (`[{"id":"b"}]`, ""))
   site = config(`{"m":[],"footer":` + footer + `}`)
   var merged = config(`{"footer":[{"id":"b"}],"m":[]}`)

@@ -18,10 +18,10 @@ type Names = Map<Step, Map<Path, Step>>
 
 // The fields that keep their old names, since a reversal left something else under those. They're
 // those of the `digests` that are within one of the `places`.
-pub data Held { places: Set<Path> = Set(), digests: Set<Text> = Set() }
+pub data Exemptions { places: Set<Path> = Set(), digests: Set<Text> = Set() }
 
-pub fn Held.union(self, other: Held) -> Held {
-  Held { places: @places.union(other.places), digests: @digests.union(other.digests) }
+pub fn Exemptions.union(self, other: Exemptions) -> Exemptions {
+  Exemptions { places: @places.union(other.places), digests: @digests.union(other.digests) }
 }
 
 // One version's field renames. Whichever way they go, an item's path in the older standard says
@@ -33,7 +33,7 @@ pub type Fields {
   is_backward: Bool = false,
   origins: Map<Path, Path> = Map(),
   spared: Set<Text> = Set(),
-  held: Held = Held {},
+  exempt: Exemptions = Exemptions {},
 }
 
 pub fn Fields.new(all: [FieldRename] = []) -> Fields {
@@ -65,17 +65,19 @@ pub fn Fields.sparing(take self, spared: Set<Text>) -> Fields {
   self
 }
 
-pub fn Fields.holding(self, held: Held) -> Fields { Fields { ..self, held: @held.union(held) } }
+pub fn Fields.exempting(self, exempt: Exemptions) -> Fields {
+  Fields { ..self, exempt: @exempt.union(exempt) }
+}
 
 // The fields in the `kept` places, or around one, that a reversal `spared` or kept from a `blocked`
 // rename. Those go by their items' new paths and their old ones, in turn.
-pub fn Fields.held_in(self, kept: [Path], spared: Set<Text>, blocked: [Path]) -> Held {
-  if kept.is_empty() or spared.is_empty() { return Held {} }
+pub fn Fields.exemptions_in(self, kept: [Path], spared: Set<Text>, blocked: [Path]) -> Exemptions {
+  if kept.is_empty() or spared.is_empty() { return Exemptions {} }
 
   places = kept.map(place => paths.first_around(place, start => @may_rename(start)) else place)
   var digests = copy spared
   digests.extend(blocked.map(place => digest(place[..place.size - 1], place[place.size - 1])))
-  Held { places: Set.of(places), digests }
+  Exemptions { places: Set.of(places), digests }
 }
 
 // The digests of the fields in `node` that have an old name, though no rename reaches its `place`.
@@ -95,11 +97,11 @@ pub fn Fields.unreached(self, node: read Node?, place: [Step]) -> List<Text> {
   found
 }
 
-fn Fields.holds(self, place: [Step], new_place: [Step], field: Step) -> Bool {
+fn Fields.is_exempt(self, place: [Step], new_place: [Step], field: Step) -> Bool {
   not @is_backward
-    and not @held.digests.is_empty()
-    and (@held.digests.has(digest(new_place, field)) or @held.digests.has(digest(place, field)))
-    and paths.is_within(place + [field], @held.places)
+    and not @exempt.digests.is_empty()
+    and (@exempt.digests.has(digest(new_place, field)) or @exempt.digests.has(digest(place, field)))
+    and paths.is_within(place + [field], @exempt.places)
 }
 
 // One of the renames is from this name or to it.
@@ -124,7 +126,7 @@ pub fn Fields.new_name(self, place: [Step], new_place: [Step], field: Step) -> S
   claim if result is some(name) { is_named(self, field) and is_named(self, name) }
 
   name = try @look_up(@new_names, place, new_place, field)
-  if @holds(place, new_place, field) { return none }
+  if @is_exempt(place, new_place, field) { return none }
   if @is_backward and not @spared.is_empty() and @spared.has(digest(new_place, field)) {
     none
   } else {
@@ -278,7 +280,7 @@ fn Fields.rename_in_item(
 
     if @new_name(item, new_item, from) is some(to) {
       lifted[to] = Lifted { from, base: base.swap_remove(from), site: site.swap_remove(from) }
-    } else if @holds(item, new_item, from)
+    } else if @is_exempt(item, new_item, from)
         and @look_up(@new_names, item, new_item, from) is some(to) {
       // The starting version has another field under that name, so all of this one is the client's.
       _ = base.swap_remove(from)

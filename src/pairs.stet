@@ -424,7 +424,7 @@ fn Pair.doubted_place(self, rename: Rename, doubts: Doubts) -> Path? {
 }
 
 // An item around `to` that the move would make in the site, and whose id the client has deleted.
-// The merge couldn't hold it back, since by then the site would seem to have had it all along.
+// That can't wait for the merge, since by then the site would seem to have had it all along.
 fn Pair.returning_item(self, to: [Step], deleted_ids: Set<Step>) -> Path? {
   item = try paths.first_around(to[..to.size - 1], path => {
     deleted_ids.has(path[path.size - 1]) and @site.at(path) is none

@@ -4,7 +4,7 @@
 //
 // A reversal works that out by stopped_renames.stet and awaited_deletions.stet. This file has what
 // the site keeps, and how its next wave uses it.
-import ./field_renames { Held }
+import ./field_renames { Exemptions }
 import ./pairs { loses_nothing, Pair }
 import ./paths { Path, Step }
 import ./renames { Renaming }
@@ -13,17 +13,17 @@ import ./tree { Node }
 // For one of the versions after the site's. They go by position, so that they also hold for a
 // standard that replaces a withdrawn one.
 pub data Retry {
-  deleted: List<Path> = [],    // The deletions that only this version has a path for.
-  unmade: Set<Path> = Set(),   // The old paths of renames that aren't to be made.
-  vacated: Set<Path> = Set(),  // Those of items that the client has moved already.
-  fields: Held = Held {},      // The fields that aren't to be renamed.
+  deleted: List<Path> = [],            // The deletions that only this version has a path for.
+  unmade: Set<Path> = Set(),           // The old paths of renames that aren't to be made.
+  vacated: Set<Path> = Set(),          // Those of items that the client has moved already.
+  fields: Exemptions = Exemptions {},  // The fields that aren't to be renamed.
 }
 
 // Leaves out the renames that are stopped.
 pub fn Retry.apply_to(self, renaming: Renaming) -> Renaming {
   Renaming {
     paths: renaming.paths.filter(rename => not @unmade.has(rename.from)),
-    fields: renaming.fields.holding(@fields),
+    fields: renaming.fields.exempting(@fields),
   }
 }
 

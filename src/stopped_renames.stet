@@ -5,7 +5,7 @@
 // reversal keeps that, the site's `phone` is no longer the one that's to become `fax`.
 import ./conflicts { Raised }
 import ./deletions
-import ./field_renames { Held }
+import ./field_renames { Exemptions }
 import ./legs { Leg }
 import ./paths { Path }
 import ./renames { Rename, Renaming }
@@ -147,7 +147,7 @@ fn Exceptions.within(self, stopped: Set<Path>, own: Renaming, written: Renaming)
 // The fields in the `kept` places that one version's renames of fields have to leave alone. If
 // `url` becomes `href`, that's a new `url` that the reversal kept, or any `url` in an item that it
 // kept from going back, which stays as the wave left it.
-fn exempt_fields(undoing: Undoing, at: Size, kept: [Path]) -> Held {
+fn exempt_fields(undoing: Undoing, at: Size, kept: [Path]) -> Exemptions {
   (fields, turn) = (undoing.wave[at].renaming.fields, undoing.turn_of(at))
   var spared = copy undoing.outcome.legs[turn].spared
   for item in staying_items(undoing.outcome.legs[turn]) {
@@ -155,5 +155,5 @@ fn exempt_fields(undoing: Undoing, at: Size, kept: [Path]) -> Held {
   }
 
   blocked = undoing.outcome.raised_in(turn).filter(one => one.conflict.kind is :rename_blocked)
-  fields.held_in(kept, spared, kept_among(blocked))
+  fields.exemptions_in(kept, spared, kept_among(blocked))
 }

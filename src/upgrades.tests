@@ -53,7 +53,7 @@ test "a setting that a later version moves into a kept place is still merged" {
   )
 }
 
-test "a deleted item is held back after the standard drops it, renames its list and adds it again" {
+test "a deleted item is kept out after the standard drops it, renames its list and adds it again" {
   (v1, v2, v3) = (config(menu("a b")), config(menu("a")), config(`{"nav":[{"id":"a"},{"id":"b"}]}`))
   at_v2 = upgrade(v1, customized(menu("a b"), menu("a")), [], v2, Map())
   expect gives(at_v2, menu("a"))
