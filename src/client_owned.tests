@@ -1,9 +1,10 @@
 import random
 import ./conflicts { Choice, Conflict, Decisions }
 import ./contents { Content }
-import ./histories { value_paths, values_in, Wave }
-import ./reorganizations
-import ./samples { config, path, renamed, summary }
+import ./drawn/histories
+import ./drawn/reorganizations
+import ./drawn/trails { Wave }
+import ./samples { config, path, renamed, summary, value_paths, values_in }
 
 test "a skipped version's conflict is settled if both its path and its last name are owned" {
   (owned, is_settled) = each(("b c", true), ("b", false), ("c", false), ("x", false))

@@ -1,10 +1,14 @@
 import random
 import ./conflicts { Choice }
 import ./contents { Content }
-import ./histories { value_paths }
-import ./reorganizations { Story, tag, tagged }
+import ./drawn/choices { gave_up_shown_value, took_value }
+import ./drawn/histories
+import ./drawn/reorganizations { Story, tag, tagged }
 import ./reversals
-import ./samples { config, customized, decide_all, gives, menu, path, renamed, summary, upgraded }
+import ./samples {
+  config, customized, decide_all, gives, holds_value, menu, path, renamed, summary, upgraded,
+  value_paths,
+}
 import ./tree_json
 import ./upgrades { Outcome }
 
@@ -264,24 +268,6 @@ fn settled_stories(seed: Int) -> List<(Story, Outcome)> {
   })
 }
 
-fn shows(side: Node?, value: Str) -> Bool {
-  side is some(node) and (node == :value(value) or value_paths(node).has(value))
-}
-
-fn Outcome.was_told_to_add(self, value: Str) -> Bool {
-  @raised.any(one => one.takes_standard() and shows(one.conflict.standard, value))
-}
-
-// `keep_site` only drops the settings that move, so that's no excuse for a renamed item.
-fn Outcome.was_told_to_drop(self, value: Str) -> Bool {
-  @raised.any(one => {
-    if one.takes_standard() { return shows(one.conflict.site, value) }
-    one.conflict.renamed_from.any(from => not paths.is_item(from))
-      and (shows(one.conflict.standard, value)
-        or one.conflict.altered.any(((_, node)) => shows(node, value)))
-  })
-}
-
 test "in any reorganization, a site with just a setting of its own gets the standard's menus" (
   seed: Int,
 ) {
@@ -299,12 +285,12 @@ fn Story.dropped_unasked(self, outcome: Outcome) -> List<Text> {
   (base, had, has) = (tagged(@base()), tagged(@site.config), tagged(outcome.content.config))
   for value, places in has {
     is_back = base.has(value) and not had.has(value)
-    if places.size > 1 or is_back { expect outcome.was_told_to_add(value) }
+    if places.size > 1 or is_back { expect took_value(outcome, value) }
   }
 
   had.keys().filter(value => {
     is_removed = base.has(value) and not tagged(@latest()).has(value)
-    not (has.has(value) or is_removed or outcome.was_told_to_drop(value))
+    not (has.has(value) or is_removed or gave_up_shown_value(outcome, value))
   })
 }
 
@@ -336,7 +322,7 @@ test "in any reorganization, a client's value stays in its item unless someone c
     for value, place in value_paths(story.site.config) {
       if inherited.has(value) { continue }
       new_place = kept.get(value) else {
-        expect outcome.was_told_to_drop(value)
+        expect gave_up_shown_value(outcome, value)
         continue
       }
 
@@ -346,7 +332,7 @@ test "in any reorganization, a client's value stays in its item unless someone c
       // If a skipped version removed the item, a later one may have put another at its path.
       if inherited.has(item) and not value_paths(story.latest()).has(item) { continue }
       expect outcome.content.config.at(new_place[..new_place.size - 1] + [tag]) == :value(item)
-        or outcome.was_told_to_drop(item)
+        or gave_up_shown_value(outcome, item)
     }
   }
 }
@@ -365,10 +351,10 @@ test "however many renames are blocked, a value is only dropped by a conflict th
       kept = value_paths(outcome.content.config)
       for value, _ in value_paths(story.site.config) {
         if inherited.has(value) or kept.has(value) { continue }
-        expect outcome.was_told_to_drop(value) or outcome.raised.any(one => {
+        expect gave_up_shown_value(outcome, value) or outcome.raised.any(one => {
           one.conflict.kind is :setting_returns
             and not one.takes_standard()
-            and shows(one.conflict.standard, value)
+            and holds_value(one.conflict.standard, value)
         })
       }
     }
@@ -397,7 +383,7 @@ test "in any reorganization, a reversal takes an edit back to where its value wa
     old_places = value_paths(story.site.config)
     for value, place in value_paths(wave.content.config) {
       old_place = old_places.get(value) else continue
-      if place.last() == tag or wave.was_told_to_add(value) or wave.was_told_to_drop(value) {
+      if place.last() == tag or took_value(wave, value) or gave_up_shown_value(wave, value) {
         continue
       }
 

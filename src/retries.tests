@@ -1,11 +1,12 @@
 // Draws waves that are edited, reversed and tried again.
 import random
-import ./conflicts { Decisions, Raised }
+import ./conflicts { Decisions }
 import ./contents { Content }
-import ./histories { all_paths, value_paths, values_in, Wave }
-import ./legs { renames_made }
-import ./reorganizations
-import ./reversals
+import ./drawn/choices { chose_path, chosen_side }
+import ./drawn/histories
+import ./drawn/reorganizations
+import ./drawn/trails { trail, Wave }
+import ./samples { all_paths, value_paths, values_in }
 import ./upgrades { Outcome }
 
 // `again` is `wave` once more, with `keep_site` for each conflict that wasn't decided the first
@@ -63,18 +64,6 @@ fn Wave.edits(self, edit rng: random.Rng) -> Node {
   config
 }
 
-fn trail(renamings: [Renaming], place: [Step]) -> List<Path> {
-  var names: List<Path> = [place]
-  for renaming in renamings { names += renaming.follow([names[names.size - 1]]) }
-  names
-}
-
-// Where `place` is after the wave, and as each of its versions is undone.
-fn Wave.trail_back(self, place: [Step]) -> List<Path> {
-  made = renames_made(@outcome.legs)
-  trail(reversals.backward(made), place)
-}
-
 // Where the renames alone would take `place`, back and then forward again.
 fn Wave.returns_to(self, place: [Step]) -> Path {
   trail(@renamings, @trail_back(place)[@renamings.size])[@renamings.size]
@@ -105,10 +94,6 @@ fn Wave.given_back(self, config: Node, renamings: [Renaming]) -> Set<Path> {
   found
 }
 
-fn Raised.chosen_side(self) -> Node? {
-  if @takes_standard() { @conflict.standard } else { @conflict.site }
-}
-
 // An item around one of `names` was kept from its rename.
 fn Outcome.keeps_item(self, names: [Path]) -> Bool {
   @legs
@@ -116,19 +101,11 @@ fn Outcome.keeps_item(self, names: [Path]) -> Bool {
     .any(rename => rename.is_item() and names.any(name => name.starts_with(rename.from)))
 }
 
-// Someone chose a side of a conflict that had one of `names`.
-fn Outcome.was_told_to_have(self, names: [Path]) -> Bool {
-  @raised.any(one => {
-    (around, chosen) = (one.conflict.path, one.chosen_side())
-    names.any(name => name.starts_with(around) and chosen?.at(name[around.size..]) is not none)
-  })
-}
-
 fn expect_nothing_back(seed: Int) {
   for Attempt { wave, current, undone, again } in attempts(seed) {
     (earlier, renamings) = (wave.deleted_earlier(), undone.content.renamings(wave.renamings))
     replaced = wave.given_back(undone.content.config, renamings)
-    restored = undone.raised.flat_map(one => values_in(one.chosen_side()))
+    restored = undone.raised.flat_map(one => values_in(chosen_side(one)))
     for place in current.deleted {
       // The wave also records what a decision kept out, which the client never had.
       if wave.outcome.content.deleted.has(place) and not earlier.has(place) { continue }
@@ -161,7 +138,7 @@ fn expect_nothing_back(seed: Int) {
       is_same = trail(renamings, names[renamings.size]).last() == place
         or wave.outcome.legs.any(leg => not leg.ahead.is_empty())
         or values_in(wave.outcome.content.config.at(place)).any(value => restored.has(value))
-      expect again.was_told_to_have(names) or (is_same and undone.was_told_to_have(names))
+      expect chose_path(again, names) or (is_same and chose_path(undone, names))
     }
   }
 }

@@ -74,3 +74,33 @@ pub fn upgraded(
     for id, chosen in decide_all(outcome.raised, choice) { decisions[id] = chosen }
   }
 }
+
+// The path of everything inside `node`.
+pub fn all_paths(node: Node) -> List<Path> {
+  node.steps().flat_map(step => {
+    child = node.child(step) else panic("a node has its own steps")
+    ([Path()] + all_paths(child)).map(rest => [step] + rest)
+  })
+}
+
+// The path of each value in `node`, by that value.
+pub fn value_paths(node: Node) -> Map<Text, Path> {
+  var found = Map<Text, Path>()
+  for place in all_paths(node) {
+    if node.at(place) is some(:value(value)) { found[value] = place }
+  }
+
+  found
+}
+
+pub fn values_in(side: Node?) -> List<Text> {
+  match side {
+    none => []
+    some(:value(value)) => [value]
+    some(node) => value_paths(node).keys()
+  }
+}
+
+pub fn holds_value(side: Node?, value: Str) -> Bool {
+  side is some(node) and (node == :value(value) or value_paths(node).has(value))
+}

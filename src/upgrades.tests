@@ -1,12 +1,16 @@
 import json
 import random
-import ./conflicts { Choice, Conflict }
-import ./histories { all_paths, Reversal, value_paths, Wave }
+import ./conflicts { Choice }
+import ./drawn/choices { chose_path, gave_up_setting, ids_in, took_item }
+import ./drawn/histories { Reversal }
+import ./drawn/reorganizations
+import ./drawn/trails { is_within, new_place, Wave }
 import ./legs { renames_made }
 import ./renames { Rename }
-import ./reorganizations
 import ./reversals
-import ./samples { config, customized, decide_all, gives, menu, path, renamed }
+import ./samples {
+  all_paths, config, customized, decide_all, gives, holds_value, menu, path, renamed, value_paths,
+}
 import ./tree_json
 
 test "a customization follows its setting through several versions" {
@@ -303,17 +307,6 @@ fn Versions.upgraded(self, decisions: Decisions = Map()) -> Outcome {
   upgrade(@base, @site, [Renaming { paths: @renaming }], @standard, decisions)
 }
 
-fn is_within(place: [Step], ancestor: [Step]) -> Bool {
-  ancestor.size <= place.size and place[..ancestor.size] == ancestor
-}
-
-// Written apart from `renames.follow`, so that it can judge it.
-fn new_place(renaming: [Rename], place: [Step]) -> Path {
-  around = renaming.filter(rename => is_within(place, rename.from))
-  rename = around.max_by(rename => rename.from.size) else return place
-  rename.to + place[rename.from.size..]
-}
-
 test "a site with no customizations becomes the new standard" (world: World) {
   versions = World { ..world, site: [] }.versions()
   outcome = versions.upgraded()
@@ -446,27 +439,6 @@ test "however they're decided, renames into bare items don't change their order"
   }
 }
 
-// Where `place` is before the wave, and after each of its versions.
-fn Wave.trail(self, place: [Step]) -> List<Path> {
-  var trail: List<Path> = [place]
-  for renaming in @renamings { trail.push(new_place(renaming.paths, trail[trail.size - 1])) }
-  trail
-}
-
-fn Wave.destination(self, place: [Step]) -> Path { @trail(place)[@renamings.size] }
-
-fn holds_value(side: Node?, value: Str) -> Bool {
-  side is some(node) and (node == :value(value) or value_paths(node).has(value))
-}
-
-// Someone chose against the side of a conflict that had `value`, or against a rename of it.
-fn Outcome.was_told_to_drop(self, value: Str, trail: [Path]) -> Bool {
-  @raised.any(raised => {
-    if raised.takes_standard() { return holds_value(raised.conflict.site, value) }
-    raised.conflict.renamed_from.any(from => trail.any(place => is_within(place, from)))
-  })
-}
-
 test "in any history, a client's value is under its new name unless someone chose to drop it" (
   seed: Int,
 ) {
@@ -474,7 +446,7 @@ test "in any history, a client's value is under its new name unless someone chos
     for value, place in value_paths(wave.before.config) {
       if wave.base.at(place) == :value(value) { continue }
       expect wave.outcome.content.config.at(wave.destination(place)) == :value(value)
-        or wave.outcome.was_told_to_drop(value, wave.trail(place))
+        or gave_up_setting(wave.outcome, value, wave.trail(place))
     }
   }
 }
@@ -605,20 +577,6 @@ test "in any history, the standard's values arrive wherever the client has no sa
   }
 }
 
-fn ids_in(node: Node) -> List<Step> {
-  all_paths(node).filter_map(place => place.last()).filter(step => step is :item(_))
-}
-
-// Someone chose the side of a conflict that had an item with this id.
-fn Outcome.was_told_to_add(self, id: Step) -> Bool {
-  @raised.any(raised => {
-    Conflict { path: place, standard, .. } = raised.conflict
-    raised.takes_standard()
-      and standard is some(node)
-      and (place.last() == id or ids_in(node).has(id))
-  })
-}
-
 // This remembers deletions by id alone, so it shares nothing with how the sites remember them.
 test "in any history, a deleted item is in no list until someone chooses to have it" (seed: Int) {
   for events in histories.draw(seed) {
@@ -641,7 +599,7 @@ test "in any history, a deleted item is in no list until someone chooses to have
       }
 
       for id in ids_in(outcome.content.config) {
-        if gone.swap_remove(id) { expect outcome.was_told_to_add(id) }
+        if gone.swap_remove(id) { expect took_item(outcome, id) }
       }
     }
   }
@@ -656,7 +614,7 @@ test "in any history, no list gets an item with a deleted one's id unless someon
     for place in all_paths(wave.outcome.content.config) {
       id = place[place.size - 1]
       if id is :item(_) and wave.before.deleted.any(deleted => deleted.last() == id) {
-        expect had.has(place) or wave.outcome.was_told_to_add(id)
+        expect had.has(place) or took_item(wave.outcome, id)
       }
     }
   }
@@ -673,19 +631,10 @@ test "in any history, a deleted item is remembered under its new name until the 
       if after.config.at(place) is none {
         expect after.deleted.has(place)
       } else if paths.is_item(place) {
-        expect had.has(place) or wave.outcome.was_told_to_add(place[place.size - 1])
+        expect had.has(place) or took_item(wave.outcome, place[place.size - 1])
       }
     }
   }
-}
-
-// Someone chose a side of a conflict that had the setting, under one of its names.
-fn Outcome.was_told_to_have(self, trail: [Path]) -> Bool {
-  @raised.any(raised => {
-    Conflict { path: around, site, standard, .. } = raised.conflict
-    chosen = if raised.takes_standard() { standard } else { site }
-    trail.any(stop => is_within(stop, around) and chosen?.at(stop[around.size..]) is not none)
-  })
 }
 
 // What the site has after `count` versions' renames, including what blocked ones were told to add.
@@ -724,7 +673,7 @@ fn Wave.follow_gone(self, gone: [Path]) -> List<Path> {
 
     // The client's own setting may have that name, or be in an item that has a deleted one's.
     is_own = (had.has(new) and @before.config.at(new) is not none) or @is_in_own_item(place)
-    expect is_own or @outcome.was_told_to_have(@trail(place))
+    expect is_own or chose_path(@outcome, @trail(place))
   }
 
   gone.map(place => @destination(place))
@@ -796,12 +745,12 @@ test "in any history, a site remembers just its deleted settings, and none is ba
         :reversed(reversal) => {
           Reversal { wave, current, outcome } = reversal
           (before, after) = around_waves.pop() else panic("its wave came first")
-          back = Wave { ..wave.inverted(), before: current, outcome }
+          back = Wave { ..wave, renamings: wave.back(), before: current, outcome }
           put_back = all_paths(current.config).map(place => back.destination(place))
           for place in settings_among(before) {
             expect outcome.content.config.at(place) is none
               or put_back.has(place)
-              or outcome.was_told_to_have(wave.trail(place))
+              or chose_path(outcome, wave.trail(place))
           }
 
           recent = gone.filter(place => not after.has(place))
@@ -869,7 +818,7 @@ test "in any history, a reversal forgets no deletion from before its wave or sin
 
 // The wave didn't keep the site's setting, so it only has `value` because the standard does too.
 fn Wave.gave_way_to_standard(self, value: Str, place: [Step]) -> Bool {
-  @outcome.was_told_to_drop(value, @trail(place)) or @outcome.raised.any(raised => {
+  gave_up_setting(@outcome, value, @trail(place)) or @outcome.raised.any(raised => {
     raised.takes_standard()
       and raised.conflict.kind is not :rename_blocked
       and holds_value(raised.conflict.standard, value)
@@ -915,18 +864,10 @@ test "in any history, a reversal keeps each later value unless someone chose to 
     for value, place in value_paths(current.config) {
       if wave.outcome.content.config.at(place) == :value(value) { continue }
       expect holds_value(outcome.content.config, value)
-        or outcome.was_told_to_drop(value, wave.trail_back(place))
+        or gave_up_setting(outcome, value, wave.trail_back(place))
     }
   }
 }
-
-fn Wave.inverted(self) -> Wave {
-  made = renames_made(@outcome.legs).reversed()
-  Wave { ..self, renamings: made.map(renaming => renaming.inverse()) }
-}
-
-// Where `place` is after the wave, and as each of its versions is undone.
-fn Wave.trail_back(self, place: [Step]) -> List<Path> { @inverted().trail(place) }
 
 test "in any history, a reversal gives back each value that no later edit touched" (seed: Int) {
   for reversal in histories.reversals(seed) {

@@ -3,59 +3,20 @@
 //
 // No value is written twice, so a test can tell where one has gone without following any rename.
 import random
-import ./client_owned
-import ./conflicts { Choice, Decisions }
-import ./contents { Content }
-import ./paths { Path }
-import ./renames { Rename, Renaming }
-import ./reversals
-import ./samples { path }
-import ./tree { Node }
-import ./tree_json
-import ./upgrades { Outcome }
-
-// An upgrade of `before` from `base` to `standard`, with every conflict decided.
-pub data Wave {
-  base: Node,
-  before: Content,
-  renamings: List<Renaming>,
-  standard: Node,
-  outcome: Outcome,
-}
+import ../client_owned
+import ../conflicts { Choice, Decisions }
+import ../contents { Content }
+import ../paths { Path }
+import ../renames { Rename, Renaming }
+import ../samples { all_paths, path, value_paths }
+import ../tree { Node }
+import ../tree_json
+import ../upgrades { Outcome }
+import ./trails { Wave }
 
 pub data Reversal { wave: Wave, current: Content, outcome: Outcome }
 
 pub type Event = edited(before: Node, after: Node) | committed(Wave) | reversed(Reversal)
-
-pub fn Wave.undone(self, current: Content, decisions: Decisions = Map()) -> Outcome {
-  reversals.undo(@before, @outcome.content, current, @outcome.legs, decisions)
-}
-
-// The path of everything inside `node`.
-pub fn all_paths(node: Node) -> List<Path> {
-  node.steps().flat_map(step => {
-    child = node.child(step) else panic("a node has its own steps")
-    ([Path()] + all_paths(child)).map(rest => [step] + rest)
-  })
-}
-
-// The path of each value in `node`, by that value.
-pub fn value_paths(node: Node) -> Map<Text, Path> {
-  var found = Map<Text, Path>()
-  for place in all_paths(node) {
-    if node.at(place) is some(:value(value)) { found[value] = place }
-  }
-
-  found
-}
-
-pub fn values_in(side: Node?) -> List<Text> {
-  match side {
-    none => []
-    some(:value(value)) => [value]
-    some(node) => value_paths(node).keys()
-  }
-}
 
 // There are few, so that edits and renames often meet.
 const places: List<Text> = [

@@ -3,15 +3,16 @@
 // Every item has a `tag` that nobody edits, and no value is written twice. So a test can tell where
 // an item or a value has gone without following any rename.
 import random
-import ./conflicts { Decisions }
-import ./contents { Content }
-import ./field_renames { FieldRename, Fields }
-import ./histories { all_paths, Wave }
-import ./paths { Path, Step }
-import ./renames { Rename, Renaming }
-import ./samples { config, path }
-import ./tree { Node }
-import ./upgrades { Outcome }
+import ../conflicts { Decisions }
+import ../contents { Content }
+import ../field_renames { FieldRename, Fields }
+import ../paths { Path, Step }
+import ../renames { Rename, Renaming }
+import ../samples { all_paths, config, path }
+import ../tree { Node }
+import ../upgrades { Outcome }
+import ./histories
+import ./trails { Wave }
 
 pub const tag = Step.setting("tag")
 
