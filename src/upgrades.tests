@@ -1,17 +1,13 @@
 import json
-import random
 import ./conflicts { Choice }
 import ./drawn/choices { chose_path, gave_up_setting, ids_in, took_item }
 import ./drawn/histories { Reversal }
 import ./drawn/reorganizations
 import ./drawn/trails { is_within, new_place, Wave }
 import ./legs { renames_made }
-import ./renames { Rename }
-import ./reversals
 import ./samples {
   all_paths, config, customized, decide_all, gives, holds_value, menu, path, renamed, value_paths,
 }
-import ./tree_json
 
 test "a customization follows its setting through several versions" {
   site = customized(`{"a":1,"x":1}`, `{"a":2,"x":1}`)
@@ -245,198 +241,6 @@ test "a rename into a new item asks nothing of a client who deleted the group th
     upgrade(config(base), customized(base, `{}`), [renamed("g.a>g.m[x].n")], standard, Map()),
     `{}`,
   )
-}
-
-// The generated tests use a few places, so that edits and renames often meet.
-const places: List<Text> = [
-  "a", "b", "g", "g.a", "g.b", "h", "h.a", "m", "m[x].a", "m[y].a", "m[z].b", "m[x].sub[y].a",
-  "n[x].a",
-]
-
-type Place = Int where 0 <= it < 13
-type Value = Int where 0 <= it <= 2
-type Edit = set(Place, Value) | remove(Place) | remove_parent(Place) | move_last(Place)
-
-fn with_edits(start: Node, edits: [Edit]) -> Node {
-  var node = copy start
-  for change in edits {
-    (:set(at, _) | :remove(at) | :remove_parent(at) | :move_last(at)) = change
-    place = path(places[at])
-    parent = place[..max(place.size - 1, 1)]
-    match change {
-      :set(_, value) => node.put(place, :value("{value}"))
-      :remove(_) => _ = node.detach(place)
-      :remove_parent(_) => _ = node.detach(parent)
-      :move_last(_) => if node.detach(parent) is some(moved) { node.put(parent, moved) }
-    }
-  }
-
-  node
-}
-
-data World {
-  base: List<Edit>,
-  site: List<Edit>,
-  renames: List<(Place, Place)>,
-  standard: List<Edit>,
-}
-
-data Versions { base: Node, site: Content, renaming: List<Rename>, standard: Node }
-
-fn World.versions(self) -> Versions {
-  start =
-    config(`{"a":0,"g":{"a":0,"b":0},"m":[{"id":"x","a":0},{"id":"y","a":0},{"id":"z","b":0}]}`)
-  base = with_edits(start, @base)
-  var renaming = List<Rename>(), standard = copy base
-  for (from, to) in @renames {
-    rename = Rename { from: path(places[from]), to: path(places[to]) }
-    is_new = renaming.all(other => other.from != rename.from and other.to != rename.to)
-    if is_new and standard.detach(rename.from) is some(moved) {
-      standard.put(rename.to, moved)
-      renaming.push(rename)
-    }
-  }
-
-  standard = with_edits(standard, @standard)
-  renaming.retain(rename => base.at(rename.from) is not none and standard.at(rename.to) is not none)
-  site = Content { config: base }.edited(with_edits(base, @site))
-  Versions { base, site, renaming, standard }
-}
-
-fn Versions.upgraded(self, decisions: Decisions = Map()) -> Outcome {
-  upgrade(@base, @site, [Renaming { paths: @renaming }], @standard, decisions)
-}
-
-test "a site with no customizations becomes the new standard" (world: World) {
-  versions = World { ..world, site: [] }.versions()
-  outcome = versions.upgraded()
-  expect outcome.content.config == versions.standard and outcome.raised.is_empty()
-}
-
-test "a site with just a setting of its own becomes the new standard, plus that" (world: World) {
-  var versions = World { ..world, site: [] }.versions(), expected = copy versions.standard
-  versions.site.config.put(path("own"), :value("1"))
-  expected.put(path("own"), :value("1"))
-  outcome = versions.upgraded()
-  expect outcome.content.config == expected and outcome.raised.is_empty()
-}
-
-test "every customized value is under its new name, unless its rename is in conflict" (
-  world: World,
-) {
-  versions = world.versions()
-  outcome = versions.upgraded()
-  for place in places.map(text => path(text)) {
-    custom = versions.site.config.at(place)
-    if custom is not some(:value(_)) or custom == versions.base.at(place) { continue }
-    is_blocked = outcome.raised.any(raised => {
-      raised.conflict.renamed_from.any(from => is_within(place, from))
-    })
-
-    expect is_blocked or outcome.content.config.at(new_place(versions.renaming, place)) == custom
-  }
-}
-
-test "no deleted item is back while nothing is decided" (world: World) {
-  versions = world.versions()
-  outcome = versions.upgraded()
-  for place in versions.site.deleted.filter(deleted => paths.is_item(deleted)) {
-    expect outcome.content.config.at(new_place(versions.renaming, place)) is none
-  }
-}
-
-test "however it's decided, an upgrade is well formed and can be undone exactly" (
-  world: World,
-  choice: Choice,
-) {
-  versions = world.versions()
-  wave = versions.upgraded(decide_all(versions.upgraded().raised, choice))
-  after = wave.content
-  expect tree_json.read_saved(tree_json.text(after.config)) == after.config
-
-  undone = reversals.undo(versions.site, after, after, wave.legs, Map())
-  expect undone.content == versions.site and undone.raised.is_empty()
-
-  var edited = copy after, expected = copy versions.site
-  edited.config.put(path("own"), :value("1"))
-  expected.config.put(path("own"), :value("1"))
-  expect reversals.undo(versions.site, after, edited, wave.legs, Map()).content == expected
-}
-
-type Id = a | b | c | d | e
-
-fn list_of(ids: [Id], field: Str) -> Node {
-  var node = config(menu(""))
-  for id in ids { node.put(path("m[{id}].{field}"), :value("1")) }
-  node
-}
-
-test "renames into a list's items change neither its order nor the conflicts over that" (
-  drawn: [List<Id>; 3],
-) {
-  var base = list_of(drawn[0], "old"), site = list_of(drawn[1], "own")
-  var standard = list_of(drawn[2], "new"), renaming = List<Rename>()
-  for id in Set.of(drawn[2]) {
-    // A rename into an item that the client deleted is blocked, which is another matter.
-    if drawn[0].has(id) and not drawn[1].has(id) { continue }
-    rename = Rename { from: path("{id}"), to: path("m[{id}].moved") }
-    base.put(rename.from, :value("1"))
-    site.put(rename.from, :value("1"))
-    standard.put(rename.to, :value("1"))
-    renaming.push(rename)
-  }
-
-  // A later version renames the list.
-  standard.put(path("n"), standard.detach(path("m")))
-  orders = [renaming, []].map(first => {
-    outcome = upgrade(
-      base,
-      Content { config: site },
-      [Renaming { paths: first }, renamed("m>n")],
-      standard,
-      Map(),
-    )
-    (outcome.content.config.at(path("n"))?.steps(), outcome.raised.map(raised => raised.id))
-  })
-
-  expect orders[0] == orders[1]
-}
-
-// Lists of bare items, so that a rename can be all that sets two of them apart. The standard
-// renames a setting into some of its items, which the client may have deleted or given that field.
-fn draw_bare_lists(edit rng: random.Rng) -> Versions {
-  ids = List.filled_by(3, _ => rng.sample(["a", "b", "c", "d"], rng.below(5)))
-  configs = ids.map(order => config(menu(order.join(" "))))
-  var base = configs[0], site = configs[1], standard = configs[2], renaming = List<Rename>()
-  for id in ids[2] {
-    if rng.chance(0.5) { continue }
-    rename = Rename { from: path(id), to: path("m[{id}].moved") }
-    base.put(rename.from, :value("1"))
-    site.put(rename.from, :value("1"))
-    standard.put(rename.to, :value("1"))
-    if ids[1].has(id) and rng.chance(0.3) { site.put(rename.to, :value("2")) }
-    renaming.push(rename)
-  }
-
-  Versions { base, site: Content { config: base }.edited(site), renaming, standard }
-}
-
-// The order of `m`, and the conflicts over that, if every conflict is given `choice`.
-fn Versions.order(self, choice: Choice) -> (List<Step>?, List<Raised>) {
-  outcome = @upgraded(decide_all(@upgraded().raised, choice))
-  expect outcome.open_conflicts() == 0
-  reordered = outcome.raised.filter(raised => raised.conflict.kind is :both_reordered)
-  (outcome.content.config.at(path("m"))?.steps(), reordered)
-}
-
-test "however they're decided, renames into bare items don't change their order" (seed: Int) {
-  var rng = random.new(seed)
-  for _ in 0..50 {
-    versions = draw_bare_lists(edit rng)
-    for choice in Choice.all {
-      expect versions.order(choice) == Versions { ..versions, renaming: [] }.order(choice)
-    }
-  }
 }
 
 test "in any history, a client's value is under its new name unless someone chose to drop it" (

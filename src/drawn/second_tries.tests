@@ -1,13 +1,16 @@
 // Draws waves that are edited, reversed and tried again.
 import random
-import ./conflicts { Decisions }
-import ./contents { Content }
-import ./drawn/choices { chose_path, chosen_side }
-import ./drawn/histories
-import ./drawn/reorganizations
-import ./drawn/trails { trail, Wave }
-import ./samples { all_paths, value_paths, values_in }
-import ./upgrades { Outcome }
+import ../conflicts { Decisions }
+import ../contents { Content }
+import ../paths { Path, Step }
+import ../renames { Renaming }
+import ../samples { all_paths, value_paths, values_in }
+import ../tree { Node }
+import ../upgrades { Outcome }
+import ./choices { chose_path, chosen_side }
+import ./histories
+import ./reorganizations
+import ./trails { trail, Wave }
 
 // `again` is `wave` once more, with `keep_site` for each conflict that wasn't decided the first
 // time.
@@ -149,7 +152,7 @@ test "reversing a wave and trying it again brings back nothing that's deleted, u
   expect_nothing_back(seed)
 }
 
-test "nor does it in these seeds, where an item is kept from going back" {
+test "a second try brings back nothing in the seeds where an item is kept from going back" {
   expect_nothing_back(each(203, 593, 653, 713, 922, 1130, 1285, 2189, 2886, 3032, 4520))
 }
 
