@@ -67,7 +67,7 @@ test "an item's blocked rename costs nothing, unless the item goes with its list
   expect asked(base, base, site, ["m>n m[a]>f[a]"], emptied) == "rename_blocked n"
 }
 
-test "keeping an item in a list that another conflict drops is costly too" {
+test "keeping an item in a list that another conflict drops is costly" {
   base = `{"f":[],"m":[{"id":"a"}]}`
   site = `{"f":[{"id":"a"}],"m":[{"id":"a"}],"n":0}`
   expect asked(base, base, site, ["m>n m[a]>f[a]"], `{"f":[{"id":"a"}],"n":[]}`)

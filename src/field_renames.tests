@@ -11,8 +11,9 @@ test "a field is renamed in every item inside a group, and nowhere else" {
   base = `{"g":{"m":[{"id":"a","n":1}],"n":1},"out":[{"id":"a","n":1}]}`
   own = `{"id":"b","g":{"n":2,"sub":[{"id":"c","n":3}]},"n":4},{"id":"d"}`
   site = base.replace(`[{"id":"a","n":1}],`, `[{"id":"a","n":5},` + own + "],")
+  outcome = upgraded(base, site, ["g:n>k"], base.replace(`"n":1}],`, `"k":1}],`))
   expect gives(
-    upgraded(base, site, ["g:n>k"], base.replace(`"n":1}],`, `"k":1}],`)),
+    outcome,
     site.replace(`"n":3`, `"k":3`).replace(`"n":4`, `"k":4`).replace(`"n":5`, `"k":5`),
   )
 }
@@ -41,15 +42,13 @@ test "an item keeps its place in a submenu that's renamed as a field" {
   base = `{"m":[{"id":"a","sub":[{"id":"b","n":1},{"id":"c"}]}]}`
   site = `{"m":[{"id":"a","sub":[{"id":"c"},{"id":"b","n":2}]}]}`
   (standard, expected) = (base.replace(`"b","n"`, `"x","k"`), site.replace(`"b","n"`, `"x","k"`))
-  expect gives(
-    upgraded(
-      base,
-      site,
-      ["m:sub>kids m:n>k m[a].sub[b]>m[a].kids[x]"],
-      standard.replace("sub", "kids"),
-    ),
-    expected.replace("sub", "kids"),
+  outcome = upgraded(
+    base,
+    site,
+    ["m:sub>kids m:n>k m[a].sub[b]>m[a].kids[x]"],
+    standard.replace("sub", "kids"),
   )
+  expect gives(outcome, expected.replace("sub", "kids"))
 }
 
 test "a client's own field in the way is asked about once, at the item's new path" {
@@ -61,17 +60,12 @@ test "a client's own field in the way is asked about once, at the item's new pat
 }
 
 test "items that are kept from a rename, or were moved already, have their fields renamed" {
-  expect gives(
-    upgraded(menu("a=1"), menu("a=2 x=3"), ["m:n>k m[a]>m[x]"], with_k("x=1")),
-    with_k("a=2 x=3"),
-    "rename_blocked m[x]",
-  )
+  outcome = upgraded(menu("a=1"), menu("a=2 x=3"), ["m:n>k m[a]>m[x]"], with_k("x=1"))
+  expect gives(outcome, with_k("a=2 x=3"), "rename_blocked m[x]")
 
   (site, standard) = (`{"f":[{"id":"x","n":2}]}`, `{"f":[{"id":"x","k":1}]}`)
-  expect gives(
-    upgraded(menu("a=1"), site, ["m:n>k m[a]>f[x]"], standard),
-    standard.replace("1", "2"),
-  )
+  moved = upgraded(menu("a=1"), site, ["m:n>k m[a]>f[x]"], standard)
+  expect gives(moved, standard.replace("1", "2"))
 }
 
 test "remembered deletions follow a field's rename, unless the client has used the new name" {
@@ -107,18 +101,15 @@ test "a reversal takes a field back in new items too, unless it had that name be
   site = each(base, base.replace(`"n":1`, `"n":2`), base.replace(`,"k":1`, ""))
   (versions, name) = each((["m:n>k", ""], `"k"`), (["m:n>k", "m:k>j"], `"j"`))
   (standard, later) = (with_k("a=1 b=1 c"), with_k("a=3 b=4 c=5 d=6"))
-  expect gives(
-    reversed(base, site, versions, standard.replace(`"k"`, name), later.replace(`"k"`, name)),
-    menu("a=3 b=4 c=5 d=6").replace(`"n":4`, `"k":4`),
-  )
+  outcome =
+    reversed(base, site, versions, standard.replace(`"k"`, name), later.replace(`"k"`, name))
+  expect gives(outcome, menu("a=3 b=4 c=5 d=6").replace(`"n":4`, `"k":4`))
 }
 
 test "a reversal leaves the name of a field that was kept from a rename" {
   site = `{"m":[{"id":"a","k":3,"n":1}]}`
-  expect gives(
-    reversed(menu("a=1"), site, ["m:n>k"], with_k("a=1"), with_k("a=4")),
-    site.replace("3", "4"),
-  )
+  outcome = reversed(menu("a=1"), site, ["m:n>k"], with_k("a=1"), with_k("a=4"))
+  expect gives(outcome, site.replace("3", "4"))
 }
 
 test "a reversal reaches the items that left, and not the ones that they joined" {

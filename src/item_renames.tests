@@ -27,18 +27,16 @@ test "an item keeps its place in a renamed list, and through several versions" {
 }
 
 test "in another list, an item is placed as a new one is" {
-  expect gives(
-    upgraded(lists("a b", "c d"), lists("a b=1", "d c own"), ["m[b]>f[x]"], lists("a", "c x d")),
-    lists("a", "d c own x=1"),
-  )
+  outcome =
+    upgraded(lists("a b", "c d"), lists("a b=1", "d c own"), ["m[b]>f[x]"], lists("a", "c x d"))
+  expect gives(outcome, lists("a", "d c own x=1"))
 }
 
 test "an item moves into a submenu, with a renamed field" {
   standard = `{"m":[{"id":"a","sub":[{"id":"x","k":1}]}]}`
-  expect gives(
-    upgraded(menu("a b=1"), menu("a b=2"), ["m[b]>m[a].sub[x] m[b].n>m[a].sub[x].k"], standard),
-    standard.replace("1", "2"),
-  )
+  outcome =
+    upgraded(menu("a b=1"), menu("a b=2"), ["m[b]>m[a].sub[x] m[b].n>m[a].sub[x].k"], standard)
+  expect gives(outcome, standard.replace("1", "2"))
 }
 
 test "a deleted item stays deleted under its new path, unasked" {
@@ -77,11 +75,9 @@ test "an item isn't given a deleted one's id or path unasked" {
     (Content { config: base, deleted: [path(deleted)] }, [renamed("m[b]>f[{to}]")])
   open = upgrades.upgrade(base, site, renamings, standard, Map())
   expect gives(open, if found == "" { lists("", to) } else { lists("b", "") }, found)
-  expect gives(
-    upgrades.upgrade(base, site, renamings, standard, decide_all(open.raised, :take_standard)),
-    lists("", to),
-    found,
-  )
+  decided =
+    upgrades.upgrade(base, site, renamings, standard, decide_all(open.raised, :take_standard))
+  expect gives(decided, lists("", to), found)
 }
 
 test "an item isn't dropped with a list that the client deleted before the standard had it" {
@@ -89,26 +85,19 @@ test "an item isn't dropped with a list that the client deleted before the stand
   (site, renamings) = (Content { config: base, deleted: [path("f")] }, [renamed("m[b]>f[x]")])
   open = upgrades.upgrade(base, site, renamings, standard, Map())
   expect gives(open, menu("b=1"), "rename_blocked f")
-  expect gives(
-    upgrades.upgrade(base, site, renamings, standard, decide_all(open.raised, :take_standard)),
-    lists("", "c x=1"),
-    "rename_blocked f",
-  )
+  decided =
+    upgrades.upgrade(base, site, renamings, standard, decide_all(open.raised, :take_standard))
+  expect gives(decided, lists("", "c x=1"), "rename_blocked f")
 }
 
 test "a deleted item that's renamed too isn't in the way" {
-  expect gives(
-    upgraded(menu("a b"), menu("a=1"), ["m[a]>m[b] m[b]>m[c]"], menu("b c")),
-    menu("b=1"),
-  )
+  outcome = upgraded(menu("a b"), menu("a=1"), ["m[a]>m[b] m[b]>m[c]"], menu("b c"))
+  expect gives(outcome, menu("b=1"))
 }
 
 test "a rename doesn't replace an item that the client moved, unasked" {
-  expect gives(
-    upgraded(menu("a b c"), menu("a c b"), ["m[a]>m[c]"], menu("c b")),
-    menu("a c b"),
-    "rename_blocked m[c]",
-  )
+  outcome = upgraded(menu("a b c"), menu("a c b"), ["m[a]>m[c]"], menu("c b"))
+  expect gives(outcome, menu("a c b"), "rename_blocked m[c]")
 }
 
 test "an item that stays is in the way of one that's renamed to its old path" {
@@ -126,39 +115,27 @@ test "an item that stays is in the way of one that's renamed to its old path" {
       "f[c], rename_blocked m[b]",
     ),
   )
-  expect gives(
-    upgraded(lists("a b", "c"), site, [renames], standard),
-    site,
-    "rename_blocked {found}",
-  )
+  outcome = upgraded(lists("a b", "c"), site, [renames], standard)
+  expect gives(outcome, site, "rename_blocked {found}")
 }
 
 test "an item that stays keeps its fields, and its place in a renamed list" {
   standard = `{"f":[{"id":"c"},{"id":"x","k":1}],"nav":[{"id":"a"}]}`
-  expect gives(
-    upgraded(menu("a b=1"), menu("b=2 a"), ["m>nav m[b]>f[x] m[b].n>f[x].k"], standard),
-    lists("b=2 a", "c").replace(`"m"`, `"nav"`),
-    "rename_blocked f[x]",
-  )
+  outcome = upgraded(menu("a b=1"), menu("b=2 a"), ["m>nav m[b]>f[x] m[b].n>f[x].k"], standard)
+  expect gives(outcome, lists("b=2 a", "c").replace(`"m"`, `"nav"`), "rename_blocked f[x]")
 }
 
 test "what's renamed out of an item that stays is merged as usual" {
   standard = lists("a", "x").replace(`"m"`, `"k":5,"m"`)
-  expect gives(
-    upgraded(menu("a b=1"), menu("b=1 a"), ["m[b]>f[x] m[b].n>k"], standard),
-    lists("b a", "").replace(`"m"`, `"k":5,"m"`),
-    "rename_blocked f[x]",
-  )
+  outcome = upgraded(menu("a b=1"), menu("b=1 a"), ["m[b]>f[x] m[b].n>k"], standard)
+  expect gives(outcome, lists("b a", "").replace(`"m"`, `"k":5,"m"`), "rename_blocked f[x]")
 }
 
 test "one decision keeps an item, and drops a setting, that are both renamed into a deleted list" {
   base = lists("b", "c").replace(`"m"`, `"a":1,"m"`)
   site = menu("b").replace(`"m"`, `"a":2,"m"`)
-  expect gives(
-    upgraded(base, site, ["m[b]>f[x] a>f[c].n"], lists("", "c=1 x")),
-    menu("b"),
-    "rename_blocked f",
-  )
+  outcome = upgraded(base, site, ["m[b]>f[x] a>f[c].n"], lists("", "c=1 x"))
+  expect gives(outcome, menu("b"), "rename_blocked f")
 }
 
 test "a list's conflict shows an item that another conflict leaves in it" {
@@ -172,43 +149,31 @@ test "a list's conflict shows an item that another conflict leaves in it" {
 test "a later version's rename doesn't double an item that stayed" {
   (site, found) =
     each((lists("b a", "c"), "rename_blocked f[x]"), (menu("a b"), "rename_blocked f"))
-  expect gives(
-    upgraded(lists("a b", "c"), site, ["m[b]>f[x]", "f[x]>m[y]"], lists("a y", "c")),
-    site,
-    found,
-  )
+  outcome = upgraded(lists("a b", "c"), site, ["m[b]>f[x]", "f[x]>m[y]"], lists("a y", "c"))
+  expect gives(outcome, site, found)
 }
 
-test "nor does it double an item inside one that stayed" {
+test "a later version's rename doesn't double an item inside one that stayed" {
   base = `{"m":[{"id":"b","sub":[{"id":"s"}]}]}`
   site = base.replace(`]}]`, `]},{"id":"x"}]`)
-  expect gives(
-    upgraded(base, site, ["m[b]>m[x]", "m[x].sub[s]>m[s]"], menu("x s")),
-    site,
-    "rename_blocked m[x]",
-  )
+  outcome = upgraded(base, site, ["m[b]>m[x]", "m[x].sub[s]>m[s]"], menu("x s"))
+  expect gives(outcome, site, "rename_blocked m[x]")
 }
 
-test "nor is the item that was in its way taken for it" {
-  expect gives(
-    upgraded(
-      lists("b=1", "x=2"),
-      lists("b=1", "x=2").replace(`"n":2`, `"k":0,"n":2`),
-      ["m[b]>f[x]", "f[x]>f[y]"],
-      lists("", "y=1"),
-    ),
-    lists("b=1", "y=2").replace(`"n":2`, `"k":0,"n":2`),
-    "rename_blocked f[x]",
+test "a later version's rename doesn't take the item that was in the way for the one that stayed" {
+  outcome = upgraded(
+    lists("b=1", "x=2"),
+    lists("b=1", "x=2").replace(`"n":2`, `"k":0,"n":2`),
+    ["m[b]>f[x]", "f[x]>f[y]"],
+    lists("", "y=1"),
   )
+  expect gives(outcome, lists("b=1", "y=2").replace(`"n":2`, `"k":0,"n":2`), "rename_blocked f[x]")
 }
 
 test "a deleted list comes back with its own items, and without another's deleted one" {
   renames = "m[a]>f[y] m[b]>f[x] f[c]>f[z]"
-  expect gives(
-    upgraded(lists("a b", "c"), menu("b"), [renames], lists("", "x y z"), :take_standard),
-    lists("", "x z"),
-    "rename_blocked f",
-  )
+  decided = upgraded(lists("a b", "c"), menu("b"), [renames], lists("", "x y z"), :take_standard)
+  expect gives(decided, lists("", "x z"), "rename_blocked f")
 }
 
 test "an item that the client has moved already is merged as the same one, in their place" {
@@ -222,7 +187,7 @@ test "an item that the client has moved already is merged as the same one, in th
   expect outcome.content.deleted == if found.starts_with("client") { [path("f[x].n")] } else { [] }
 }
 
-test "such an item follows the renames inside it, and later ones" {
+test "an item that the client has moved already follows the renames inside it, and later ones" {
   base = `{"m":[{"id":"b","n":1,"sub":[{"id":"s"},{"id":"t"}]}]}`
   site = `{"m":[{"id":"x","n":2,"sub":[{"id":"u"},{"id":"t"}]}]}`
   versions = ["m[b]>m[x] m[b].n>m[x].k m[b].sub[s]>m[x].sub[u]", "m>nav m[x]>nav[y]"]

@@ -21,15 +21,10 @@ test "undoing a rename doesn't slip in an item that was deleted before the wave"
   before = customized(menu("x=1"), `{}`)
   after = Content { ..before, config: config(`{"b":1}`) }
   wave = making_all(["m[x].n>b"])
-  expect gives(
-    undo(before, after, after.edited(config(`{"b":2}`)), wave, Map()),
-    `{}`,
-    "rename_blocked m[x]",
-  )
-  expect gives(
-    undo(before, after, after.edited(config(`{"b":1,"m":[{"id":"y"}]}`)), wave, Map()),
-    menu("y"),
-  )
+  undone = undo(before, after, after.edited(config(`{"b":2}`)), wave, Map())
+  expect gives(undone, `{}`, "rename_blocked m[x]")
+  outcome = undo(before, after, after.edited(config(`{"b":1,"m":[{"id":"y"}]}`)), wave, Map())
+  expect gives(outcome, menu("y"))
 }
 
 test "undoing asks nothing about an edit that only passes through a deleted item's id" {

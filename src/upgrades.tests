@@ -25,11 +25,8 @@ test "a place that was kept from one rename can be given up to a later one" {
   [first, second] =
     upgrade(base, site, renamings, standard, Map()).raised else panic("both are blocked")
   decisions = Map.of_pairs([(first.id, Choice.keep_site), (second.id, Choice.take_standard)])
-  expect gives(
-    upgrade(base, site, renamings, standard, decisions),
-    `{"b":9}`,
-    "rename_blocked b, rename_blocked b",
-  )
+  decided = upgrade(base, site, renamings, standard, decisions)
+  expect gives(decided, `{"b":9}`, "rename_blocked b, rename_blocked b")
 }
 
 test "a setting that a later version moves into a kept place is still merged" {
@@ -39,11 +36,8 @@ test "a setting that a later version moves into a kept place is still merged" {
     ("3", `{"g":{"c":3,"x":0}}`, "rename_blocked g, both_changed g.c"),
   )
   site = customized(base, `{"a":{"y":0},"g":{"x":0},"c":` + value + `}`)
-  expect gives(
-    upgrade(config(base), site, [renamed("a>g"), renamed("c>g.c")], standard, Map()),
-    expected,
-    found,
-  )
+  outcome = upgrade(config(base), site, [renamed("a>g"), renamed("c>g.c")], standard, Map())
+  expect gives(outcome, expected, found)
 }
 
 test "a deleted item is kept out after the standard drops it, renames its list and adds it again" {
@@ -60,11 +54,8 @@ test "a deleted item is kept out after the standard drops it, renames its list a
 test "a client's own item isn't taken for one that they deleted from a renamed list" {
   (base, standard) = (`{"n":[{"id":"x"}]}`, config(menu("x")))
   site = customized(base, `{"m":[{"id":"x","n":1}],"n":[]}`)
-  expect gives(
-    upgrade(config(base), site, [renamed("n>m")], standard, Map()),
-    menu("x=1"),
-    "rename_blocked m",
-  )
+  outcome = upgrade(config(base), site, [renamed("n>m")], standard, Map())
+  expect gives(outcome, menu("x=1"), "rename_blocked m")
 }
 
 test "an item stays in its renamed list, though the list's new name once had a deleted one" {
@@ -74,15 +65,13 @@ test "an item stays in its renamed list, though the list's new name once had a d
   expect gives(outcome, menu("x=1")) and outcome.content.deleted == []
 }
 
-test "a rename into such an item doesn't bring back the deleted one's field unasked" {
+test "a rename into an item at a deleted one's path doesn't bring back that one's field unasked" {
   base = config(`{"a":1,"n":[{"id":"x"}]}`)
   site = Content { config: base, deleted: [path("m[x]"), path("m[x].n")] }
   versions = each(["n>m a>m[x].n", ""], ["n>m", "a>m[x].n"])
-  expect gives(
-    upgrade(base, site, versions.map(written => renamed(written)), config(menu("x=1")), Map()),
-    menu("x"),
-    "setting_returns m[x].n",
-  )
+  outcome =
+    upgrade(base, site, versions.map(written => renamed(written)), config(menu("x=1")), Map())
+  expect gives(outcome, menu("x"), "setting_returns m[x].n")
 }
 
 test "a deleted item doesn't come back in another list by way of a rename of its field" {
@@ -93,8 +82,10 @@ test "a deleted item doesn't come back in another list by way of a rename of its
   expect gives(open, `{"foot":[{"id":"c"}],"m":[]}`, "rename_blocked foot[b]")
   expect open.content.deleted == [path("m[b]"), path("foot[b].n"), path("foot[b]")]
 
+  decided =
+    upgrade(config(base), site, renamings, standard, decide_all(open.raised, :take_standard))
   expect gives(
-    upgrade(config(base), site, renamings, standard, decide_all(open.raised, :take_standard)),
+    decided,
     `{"foot":[{"id":"b","label":2},{"id":"c"}],"m":[]}`,
     "rename_blocked foot[b]",
   )
@@ -107,11 +98,9 @@ test "a setting that moves into an item that was deleted long ago is shown as th
   expect gives(open, menu(""), "rename_blocked m[b]")
   expect open.raised[0].conflict.renamed_from == [path("a")]
 
-  expect gives(
-    upgrade(base, site, renamings, config(standard), decide_all(open.raised, :take_standard)),
-    menu("b=2"),
-    "rename_blocked m[b]",
-  )
+  decided =
+    upgrade(base, site, renamings, config(standard), decide_all(open.raised, :take_standard))
+  expect gives(decided, menu("b=2"), "rename_blocked m[b]")
 }
 
 test "a rename only brings back a deleted setting by one decision, which shows all of it" {
@@ -127,11 +116,9 @@ test "a rename only brings back a deleted setting by one decision, which shows a
   expect open.raised[0].conflict.standard == config(taken).at(path(found))
   expect open.raised[0].conflict.renamed_from == renamings[0].paths.map(rename => rename.from)
 
-  expect gives(
-    upgrade(base, site, renamings, config(standard), decide_all(open.raised, :take_standard)),
-    taken,
-    "setting_returns {found}",
-  )
+  decided =
+    upgrade(base, site, renamings, config(standard), decide_all(open.raised, :take_standard))
+  expect gives(decided, taken, "setting_returns {found}")
 }
 
 test "a deleted setting that a blocked rename shows isn't asked about again" {
@@ -139,32 +126,23 @@ test "a deleted setting that a blocked rename shows isn't asked about again" {
   (site, renamings) = (customized(base, `{"a":1}`), [renamed("a>g.a"), renamed("g>h")])
   open = upgrade(config(base), site, renamings, config(standard), Map())
   decisions = decide_all(open.raised, :take_standard)
-  expect gives(
-    upgrade(config(base), site, renamings, config(standard), decisions),
-    standard,
-    "rename_blocked g",
-  )
+  decided = upgrade(config(base), site, renamings, config(standard), decisions)
+  expect gives(decided, standard, "rename_blocked g")
 }
 
 test "a kept place that a later version renames to a deleted setting is asked about there" {
   base = config(`{"b":1}`)
   site = customized(`{"a":1,"b":1}`, `{"g":2}`)
-  expect gives(
-    upgrade(base, site, [renamed("b>g"), renamed("g>a")], config(`{"a":1}`), Map()),
-    `{}`,
-    "rename_blocked g, setting_returns a",
-  )
+  outcome = upgrade(base, site, [renamed("b>g"), renamed("g>a")], config(`{"a":1}`), Map())
+  expect gives(outcome, `{}`, "rename_blocked g, setting_returns a")
 }
 
 test "a kept place that the standard has since dropped doesn't hide a deletion beside it" {
   base = `{"a":1,"b":1,"m":[]}`
   site = Content { config: config(`{"a":2,"m":[]}`), deleted: [path("m[x]")] }
   renamings = [renamed("a>m[x].n"), renamed("m>g b>g.b")]
-  expect gives(
-    upgrade(config(base), site, renamings, config(`{"g":{"b":1}}`), Map()),
-    `{"g":{}}`,
-    "rename_blocked m[x]",
-  )
+  outcome = upgrade(config(base), site, renamings, config(`{"g":{"b":1}}`), Map())
+  expect gives(outcome, `{"g":{}}`, "rename_blocked m[x]")
 }
 
 test "a list that the client emptied isn't filled again when the standard gives its entries ids" {
@@ -182,11 +160,8 @@ test "a list that the client emptied isn't filled again when the standard gives 
 test "a deleted setting's rename doesn't hide that both sides changed its new parent" {
   base = `{"a":1,"g":5}`
   site = customized(base, `{"g":6}`)
-  expect gives(
-    upgrade(config(base), site, [renamed("a>g.a")], config(`{"g":{"a":1}}`), Map()),
-    `{"g":6}`,
-    "rename_blocked g",
-  )
+  outcome = upgrade(config(base), site, [renamed("a>g.a")], config(`{"g":{"a":1}}`), Map())
+  expect gives(outcome, `{"g":6}`, "rename_blocked g")
 }
 
 test "a rename into a new item doesn't count as the standard reordering its list" {
@@ -199,10 +174,8 @@ test "a rename into a new item doesn't count as the standard reordering its list
     ),
   )
   site = customized(base, `{"x":1,"m":[` + items + `]}`)
-  expect gives(
-    upgrade(config(base), site, [renamed("x>m[new].n")], config(menu("new=1 a b")), Map()),
-    expected,
-  )
+  outcome = upgrade(config(base), site, [renamed("x>m[new].n")], config(menu("new=1 a b")), Map())
+  expect gives(outcome, expected)
 }
 
 fn with_phone(items: Str) -> Text { menu(items).replace(`"m":`, `"phone":1,"m":`) }
@@ -211,10 +184,8 @@ test "a rename into an item leaves its list's order alone, even if nothing else 
   (own, standard, expected) = each(("a b n", "n=1 a b", "a b n=1"), ("b a", "a b n=1", "b n=1 a"))
   base = with_phone("a b")
   site = customized(base, with_phone(own))
-  expect gives(
-    upgrade(config(base), site, [renamed("phone>m[n].n")], config(menu(standard)), Map()),
-    menu(expected),
-  )
+  outcome = upgrade(config(base), site, [renamed("phone>m[n].n")], config(menu(standard)), Map())
+  expect gives(outcome, menu(expected))
 }
 
 test "a blocked rename into an item leaves its list's order alone" {
@@ -230,8 +201,7 @@ test "a blocked rename into an item leaves its list's order alone" {
 
 test "a rename into a new item asks nothing of a client who deleted the group that it's all in" {
   (base, standard) = (`{"g":{"a":1}}`, config(`{"g":` + menu("x=1") + `}`))
-  expect gives(
-    upgrade(config(base), customized(base, `{}`), [renamed("g.a>g.m[x].n")], standard, Map()),
-    `{}`,
-  )
+  outcome =
+    upgrade(config(base), customized(base, `{}`), [renamed("g.a>g.m[x].n")], standard, Map())
+  expect gives(outcome, `{}`)
 }
