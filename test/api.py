@@ -4,6 +4,7 @@ import http.client
 import json
 import os
 import subprocess
+import tempfile
 import time
 
 PASSWORD = "a long password"
@@ -40,3 +41,12 @@ def call(token, method, route, *params, body=None, status=200):
 
 def log_in(name):
     return call(None, "POST", "/login", body={"name": name, "password": PASSWORD})["token"]
+
+
+def run_each(*checks):
+    """Runs each on a fresh server, and prints how long it took."""
+    for check in checks:
+        began = time.monotonic()
+        with tempfile.TemporaryDirectory() as data, serving(data):
+            check()
+        print(f"{time.monotonic() - began:7.2f} s  {check.__name__}")

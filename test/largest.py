@@ -6,7 +6,8 @@ SITES sets how many. PROGRAM and PORT say what to run, and where.
 import os
 import tempfile
 
-from api import PASSWORD, call, log_in, serving, slowest
+from api import call, serving, slowest
+from team import Team
 
 SITES = int(os.environ.get("SITES", 12))
 GROUPS, ITEMS, OWN_ITEMS = 1000, 5200, 13300
@@ -24,49 +25,38 @@ def customized(config):
     return groups | {"menu": menu + [{"id": f"own{i}", "n": 1} for i in range(OWN_ITEMS)]}
 
 
-def roll_out(names, first, second):
-    eve = log_in("eve")
-    lead = call(eve, "POST", "/members", body={"name": "ann", "password": PASSWORD, "role": "lead"}, status=201)
-    ann = log_in("ann")
-    call(eve, "POST", "/standards", body={"config": first}, status=201)
-    for name in names:
-        site = {"name": name, "lead": lead["id"], "version": 1, "config": customized(first)}
-        call(eve, "POST", "/sites", body=site, status=201)
+def roll_out(first, second):
+    team = Team(first, SITES, customized(first))
+    team.submit(second, renames=[{"from": f"old{i}", "to": f"new{i}"} for i in range(GROUPS)])
+    [groups] = team.conflict_pages()
+    assert len(groups) == GROUPS and all(group["sites"] == team.names for group in groups)
+    team.keep_site(groups)
 
-    renames = [{"from": f"old{i}", "to": f"new{i}"} for i in range(GROUPS)]
-    call(eve, "POST", "/standards", body={"follows": 1, "config": second, "renames": renames}, status=201)
-    groups = call(eve, "GET", "/rollouts/2/conflicts?limit=1000")["conflicts"]
-    assert len(groups) == GROUPS and all(group["sites"] == names for group in groups)
-    decisions = {group["id"]: "keep_site" for group in groups}
-    call(eve, "POST", "/rollouts/2/decisions", body={"decisions": decisions}, status=204)
-
-    for name in names:
-        seen = {"fingerprint": call(ann, "GET", "/rollouts/2/sites/{}", name)["fingerprint"]}
-        call(ann, "PUT", "/rollouts/2/sites/{}/approval", name, body=seen, status=204)
-
-    assert all(site["status"] == "approved" for site in call(eve, "GET", "/rollouts/2")["sites"])
-    for at in range(0, len(names), 100):
-        call(eve, "POST", "/rollouts/2/waves", body={"sites": names[at : at + 100]}, status=201)
+    team.approve()
+    assert all(site["status"] == "approved" for site in call(team.eve, "GET", "/rollouts/2")["sites"])
+    team.commit()
+    return team
 
 
-def roll_back(names, first, second):
-    eve = log_in("eve")
-    for name in names[:100]:
-        site = call(eve, "GET", "/sites/{}", name)
-        assert site["config"] == customized(second)
-        edit = {"revision": site["revision"], "config": site["config"] | {"later": 1}}
-        call(eve, "PUT", "/sites/{}/config", name, body=edit)
+def roll_back(team, first, second):
+    for name in team.names[:100]:
+        assert team.site(name)["config"] == customized(second)
+        team.edit(name, customized(second) | {"later": 1})
 
-    call(eve, "POST", "/waves/1/reversal", body={})
-    assert call(eve, "GET", "/sites/{}", names[0])["config"] == customized(first) | {"later": 1}
-    assert len(call(eve, "GET", "/sites")["sites"]) == len(names)
-    assert call(eve, "GET", "/waves")["waves"][0]["reversal"]
+    team.reverse()
+    assert team.site(team.names[0])["config"] == customized(first) | {"later": 1}
+    assert len(call(team.eve, "GET", "/sites")["sites"]) == SITES
+    assert call(team.eve, "GET", "/waves")["waves"][0]["reversal"]
 
 
+standards = standard("old", "blue"), standard("new", "navy")
 with tempfile.TemporaryDirectory() as data:
-    for stage in [roll_out, roll_back]:  # The server is killed between them.
-        with serving(data):
-            stage([f"site-{i:03}" for i in range(SITES)], standard("old", "blue"), standard("new", "navy"))
+    with serving(data):
+        team = roll_out(*standards)
+
+    # The server has been killed, so this runs on what it saved.
+    with serving(data):
+        roll_back(team, *standards)
 
 for key, (seconds, size) in slowest.items():
     print(f"{seconds:7.2f} s {size:7} bytes  {key}")

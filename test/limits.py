@@ -1,38 +1,7 @@
 #!/usr/bin/env python3
 """Builds up the costliest data that valid requests can, and checks that the built server still works."""
-import tempfile
-
-from api import PASSWORD, call, log_in, serving
-
-
-class Team:
-    """Eve is the engineer, and Ann leads `count` plain copies of `standard`."""
-
-    def __init__(self, standard, count):
-        self.eve = log_in("eve")
-        member = {"name": "ann", "password": PASSWORD, "role": "lead"}
-        lead = call(self.eve, "POST", "/members", body=member, status=201)["id"]
-        self.ann, self.version = log_in("ann"), None
-        self.submit(standard)
-        self.names = [f"site-{i:03}" for i in range(count)]
-        for name in self.names:
-            call(self.eve, "POST", "/sites", body={"name": name, "lead": lead, "version": 1}, status=201)
-
-    def submit(self, config):
-        body = {"follows": self.version, "config": config}
-        self.version = call(self.eve, "POST", "/standards", body=body, status=201)["version"]
-
-    def edit(self, name, config, status=200, **more):
-        [site] = [site for site in call(self.ann, "GET", "/sites")["sites"] if site["name"] == name]
-        body = {"revision": site["revision"], "config": config, **more}
-        return call(self.ann, "PUT", "/sites/{}/config", name, body=body, status=status)
-
-    def commit(self):
-        for name in self.names:
-            seen = {"fingerprint": call(self.ann, "GET", "/rollouts/{}/sites/{}", self.version, name)["fingerprint"]}
-            call(self.ann, "PUT", "/rollouts/{}/sites/{}/approval", self.version, name, body=seen, status=204)
-
-        call(self.eve, "POST", "/rollouts/{}/waves", self.version, body={"sites": self.names}, status=201)
+from api import call, run_each
+from team import Team
 
 
 def buried(items):
@@ -50,10 +19,10 @@ def deletions_dont_pile_up():
         config = buried([{"id": f"{turn}-{i}"} for i in range(1000)])
         team.edit(name, config, status=200 if turn < 2 else 409)
 
-    remembered = sum(map(len, call(team.ann, "GET", "/sites/{}", name)["deleted_items"]))
+    remembered = sum(map(len, team.site(name)["deleted_items"]))
     assert remembered <= 8 << 20, remembered
     team.edit(name, {"color": "blue"}, forget_deleted=True)
-    assert call(team.ann, "GET", "/sites/{}", name)["deleted_items"] == []
+    assert team.site(name)["deleted_items"] == []
 
 
 def settings_share_the_limit():
@@ -67,7 +36,7 @@ def settings_share_the_limit():
     team.edit(name, buried({f"{i:x}": 1 for i in range(57000)}), forget_deleted=True)
     assert team.edit(name, {}, status=409)["error"] == "too_many_deleted"
     team.edit(name, {}, forget_deleted=True)
-    assert call(team.ann, "GET", "/sites/{}", name)["deleted_settings"] == ["color"]
+    assert team.site(name)["deleted_settings"] == ["color"]
 
 
 def one_site_doesnt_break_a_rollout():
@@ -87,9 +56,9 @@ def a_wave_holds_many_deletions():
         team.edit(name, {"color": "blue", "menus": {"main": []}})
 
     team.submit({"color": "navy", "menus": menus})
-    team.commit()
-    call(team.eve, "POST", "/waves/1/reversal", body={})
-    assert len(call(team.ann, "GET", "/sites/{}", team.names[0])["deleted_items"]) == 13000
+    team.roll_out()
+    team.reverse()
+    assert len(team.site(team.names[0])["deleted_items"]) == 13000
 
 
 def the_largest_conflicts_can_be_listed():
@@ -98,37 +67,31 @@ def the_largest_conflicts_can_be_listed():
         team.edit(name, {"css": name + "c" * 500_000})
 
     team.submit({"css": "b" * 250_000})
-    page, listed = {"next": ""}, []
-    while "next" in page:
-        page = call(team.eve, "GET", "/rollouts/2/conflicts?from={}", page["next"])
-        listed += [name for group in page["conflicts"] for name in group["sites"]]
-
+    listed = [name for page in team.conflict_pages(limit=200) for group in page for name in group["sites"]]
     assert sorted(listed) == team.names
 
 
 def the_largest_conflicts_dont_stop_a_reversal():
     team = Team({"css": "a" * 250_000}, 100)
     team.submit({"css": "b" * 250_000})
-    team.commit()
+    team.roll_out()
     for name in team.names:
         team.edit(name, {"css": name + "c" * 500_000})
 
     decisions = {}
     while len(decisions) < 100:
-        refusal = call(team.eve, "POST", "/waves/1/reversal", body={"decisions": decisions}, status=409)
+        refusal = team.reverse(decisions, status=409)
         assert refusal["conflicts"]
         decisions |= {group["id"]: "keep_site" for group in refusal["conflicts"]}
 
-    call(team.eve, "POST", "/waves/1/reversal", body={"decisions": decisions})
+    team.reverse(decisions)
 
 
-for check in [
+run_each(
     deletions_dont_pile_up,
     settings_share_the_limit,
     one_site_doesnt_break_a_rollout,
     a_wave_holds_many_deletions,
     the_largest_conflicts_can_be_listed,
     the_largest_conflicts_dont_stop_a_reversal,
-]:
-    with tempfile.TemporaryDirectory() as data, serving(data):
-        check()
+)
