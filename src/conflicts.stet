@@ -61,6 +61,13 @@ pub fn raise(take conflict: Conflict, decisions: Decisions) -> Raised {
 // An undecided conflict leaves the site as it is.
 pub fn Raised.takes_standard(self) -> Bool { @choice is some(:take_standard) }
 
+// The ids of those of `raised` that block a rename from any of `sources`.
+pub fn naming(raised: [Raised], sources: Set<Path>) -> List<Text> {
+  raised.filter_map(one => {
+    if one.conflict.renamed_from.any(from => sources.has(from)) { one.id } else { none }
+  })
+}
+
 // The old paths of what was decided to move.
 pub fn taken_sources(raised: [Raised]) -> List<Path> {
   raised.flat_map(one => if one.takes_standard() { one.conflict.renamed_from } else { [] })

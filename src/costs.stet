@@ -8,7 +8,7 @@
 // 4. keep a setting that a rename has put where the client deleted one.
 //
 // An upgrade shows a Ledger its site before and after each version's renames, and the merge.
-import ./conflicts { Raised }
+import ./conflicts { naming, Raised }
 import ./deletions
 import ./ordering
 import ./pairs { Pair }
@@ -55,10 +55,8 @@ pub fn Ledger.after_renames(
 
   @versions_done += 1
 
-  // 1. A customization.
-  for loss in pair.losses {
-    if loses_own(loss.base, loss.site, loss.kept_base, loss.kept) { @costly.add(loss.id) }
-  }
+  // 1. A customization. What's dropped is gone by now, so the renames have asked `loses_own`.
+  @costly.extend(pair.losses)
 
   // 2. A renamed item.
   @costly.extend(dropping(raised, own, @items_in_site))
@@ -112,7 +110,7 @@ fn has_open(raised: [Raised]) -> Bool { raised.any(one => one.choice is none) }
 
 // Whether dropping `site` loses a value, an addition or an order of the client's. It doesn't if
 // they've made the same change to `kept`, which started as `kept_base`. What they deleted stays so.
-fn loses_own(
+pub fn loses_own(
   base: read Node?,
   site: read Node?,
   kept_base: read Node? = none,
@@ -180,13 +178,6 @@ fn dropping(raised: [Raised], renaming: Renaming, items: [Path]) -> List<Text> {
   }
 
   naming(raised, lost)
-}
-
-// The ids of those of `raised` that block a rename from any of `sources`.
-fn naming(raised: [Raised], sources: Set<Path>) -> List<Text> {
-  raised.filter_map(one => {
-    if one.conflict.renamed_from.any(from => sources.has(from)) { one.id } else { none }
-  })
 }
 
 // The places of those of `raised` that were decided for the standard, or for something of the

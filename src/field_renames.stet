@@ -3,7 +3,7 @@
 import codec
 import sha256
 import ./conflicts { Conflict, Decisions, raise, Raised }
-import ./pairs { Loss }
+import ./costs
 import ./paths { Path, Step }
 import ./renames { Rename }
 import ./tree { Children, Node, value_at }
@@ -169,12 +169,13 @@ pub fn Fields.gave_way(self, place: [Step], spared: Set<Text>) -> Bool {
 }
 
 // What a walk came across. `kept` has the places that the site keeps from a rename. `spared` has
-// the digests of the fields that had a new name already, and are still there.
+// the digests of the fields that had a new name already, and are still there. `losses` is as in
+// a Pair.
 pub data Sweep {
   raised: List<Raised> = [],
   kept: List<Path> = [],
   spared: Set<Text> = Set(),
-  losses: List<Loss> = [],
+  losses: List<Text> = [],
 }
 
 // Renames the fields in what the two versions have at `from`, which is on its way to `to`.
@@ -313,14 +314,8 @@ fn Fields.rename_in_item(
       if not raised.takes_standard() {
         sweep.kept.push(new_item + [to])
         sweep.spared.add(digest(item, to))
-        if field.site != field.base {
-          sweep.losses.push(Loss {
-            id: raised.id,
-            base: field.base,
-            site: field.site,
-            kept_base: base.get(to),
-            kept: site.get(to),
-          })
+        if costs.loses_own(field.base, field.site, base.get(to), site.get(to)) {
+          sweep.losses.push(raised.id)
         }
 
         continue

@@ -2,6 +2,7 @@
 // with the new standard, so a customization is compared with the setting that it was made to.
 import ./altered { Originals }
 import ./conflicts { Conflict, Decisions, is_overruled, raise, Raised }
+import ./costs
 import ./field_renames { Fields, is_apart, Sweep }
 import ./paths { Path, Step }
 import ./renames { leads, Rename, renames_nothing, Renaming }
@@ -44,7 +45,7 @@ fn follow_marks(renaming: Renaming, marks: [Mark], spared: Set<Text>) -> List<Ma
 
 // A site and its starting version, on their way through renames. `skipped` has those of the latest
 // renames whose new name holds something else in the site, `spared` says the same of their fields,
-// and `losses` has what they dropped.
+// and `losses` has the ids of their conflicts that drop something of the client's.
 pub data Pair {
   base: Node,
   site: Node,
@@ -52,12 +53,8 @@ pub data Pair {
   raised: List<Raised> = [],
   skipped: List<Rename> = [],
   spared: Set<Text> = Set(),
-  losses: List<Loss> = [],
+  losses: List<Text> = [],
 }
-
-// A customized setting that's dropped by `keep_site` in the conflict with this `id`. The last two
-// fields are what each side has at the place that it was to move to.
-pub data Loss { id: Text, base: Node?, site: Node?, kept_base: Node?, kept: Node? }
 
 // A setting that has left its old place in both versions.
 pub data Moving { rename: Rename, base: Node?, site: Node? }
@@ -150,7 +147,7 @@ pub fn Pair.rename(
   all_moving.sort_by(moving => (moving.rename.to.size, Int(moving.turn())))
   present = Renaming { ..renaming, paths: all_moving.map(moving => moving.rename) }
   @marks = follow_marks(present, @marks, @spared) + marks_in_place
-  @losses += @losses_in(refused, all_moving)
+  @losses += @losses_among(refused, all_moving)
   all_moving.retain(moving => not dropped.has(moving.rename.from))
   @land(all_moving, doubts, originals, decisions)
   @marks += marks_moving
@@ -190,26 +187,18 @@ pub fn Pair.rename(
   @skipped += renaming.paths.filter(rename => dropped.has(rename.from) or staying.has(rename.from))
 }
 
-// What the `refused` conflicts drop, of `all_moving`.
-fn Pair.losses_in(self, refused: [Raised], all_moving: [Moving]) -> List<Loss> {
-  var ids = Map<Path, List<Text>>(), losses = List<Loss>()
-  for one in refused {
-    for from in one.conflict.renamed_from { ids.get_or_insert(from, []).push(one.id) }
-  }
+// The ids of those of `refused` that drop something of the client's with one of `all_moving`.
+fn Pair.losses_among(self, refused: [Raised], all_moving: [Moving]) -> List<Text> {
+  if refused.is_empty() { return [] }
 
-  for moving in all_moving {
-    for id in ids.get(moving.rename.from) else continue {
-      losses.push(@loss_of(moving, id) else continue)
-    }
-  }
-
-  losses
+  lost: List<Path> =
+    all_moving.filter_map(moving => if @would_lose(moving) { moving.rename.from } else { none })
+  conflicts.naming(refused, Set.of(lost))
 }
 
-fn Pair.loss_of(self, moving: Moving, id: Text) -> Loss? {
-  if moving.site is none or moving.site == moving.base { return none }
+fn Pair.would_lose(self, moving: Moving) -> Bool {
   to = moving.rename.to
-  Loss { id, base: moving.base, site: moving.site, kept_base: @base.at(to), kept: @site.at(to) }
+  costs.loses_own(moving.base, moving.site, @base.at(to), @site.at(to))
 }
 
 // The old paths of what `raised` ask about.
@@ -499,7 +488,7 @@ fn Pair.ask(
   @marks.push(Mark { place, is_kept: not raised.takes_standard() })
   if not raised.takes_standard() {
     @skipped += waiting.map(moving => moving.rename)
-    @losses += waiting.filter_map(moving => @loss_of(moving, raised.id))
+    if waiting.any(moving => @would_lose(moving)) { @losses.push(raised.id) }
     return
   }
 

@@ -20,9 +20,10 @@ pub fn Renaming.inverse(self) -> Renaming {
   Renaming { paths: @paths.map(rename => rename.inverse()), fields: @fields.inverse() }
 }
 
-pub fn Renaming.without(self, unmade: [Rename]) -> Renaming {
+pub fn Renaming.without(take self, unmade: [Rename]) -> Renaming {
   sources = Set.of(unmade.map(rename => rename.from))
-  Renaming { ..self, paths: @paths.filter(rename => not sources.has(rename.from)) }
+  @paths.retain(rename => not sources.has(rename.from))
+  self
 }
 
 pub fn Renaming.moves_items(self) -> Bool { @paths.any(rename => rename.is_item()) }
