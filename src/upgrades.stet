@@ -170,7 +170,8 @@ pub fn upgrade(
   spec (settled, three_way) = (pair.base, merged)
   var config = merged.node else panic("all three versions have a root")
 
-  // The merge knows of no deletion that the starting version has no path for.
+  // The merge only knows of deletions from the starting version, so any others are asked about
+  // here.
   deleted.excuse(pair.site, merged.raised)
   revived = deleted.revived(pair.site, base, site, renamings)
   later = retries.after(site.retries, renamings.size)
