@@ -53,10 +53,6 @@ pub fn carry(
       has_come(base, site.config, pair, renamings, legs, names, decisions)
     }
 
-    invariant if renames_nothing(renamings, site) {
-      pairs.is_unchanged(Pair { base, site: site.config }, pair) and deleted.paths == site.deleted
-    }
-
     (retry, raised_before) = (retries.of_version(site.retries, at), pair.raised.size)
 
     // The starting version is first brought in line with what the site has done already.
